@@ -1,0 +1,96 @@
+// Exact fractions of any size. A share's denominator grows at each node that mixes, so a fixed
+// width would overflow after a handful of them.
+
+import big { Integer }
+import ./ratio { Ratio }
+import ./whole
+
+// A fraction is kept in lowest terms, so `==` compares values. Use `compare` in place of `<`.
+pub type Fraction { pub readonly numerator: Integer, pub readonly denominator: Integer }
+  claim @denominator.value() > 0
+
+Fraction is Equal
+
+pub spec fn Fraction.value(self) -> Ratio {
+  Ratio { top: @numerator.value(), bottom: @denominator.value() }
+}
+
+pub fn Fraction.from_int(n: Int) -> Fraction {
+  claim result.value() == ratio.of(n)
+
+  Fraction { numerator: Integer.from_int(n), denominator: Integer.from_int(1) }
+}
+
+pub fn Fraction.zero() -> Fraction { Fraction.from_int(0) }
+
+pub fn Fraction.new(numerator: Int, denominator: Int) -> Fraction {
+  require denominator > 0
+  claim result.value().equals(Ratio { top: numerator, bottom: denominator })
+
+  Fraction.from_big(Integer.from_int(numerator), Integer.from_int(denominator))
+}
+
+pub fn Fraction.from_big(numerator: Integer, denominator: Integer) -> Fraction {
+  require denominator.sign() > 0
+  claim result.value().equals(Ratio { top: numerator.value(), bottom: denominator.value() })
+
+  common = whole.cancel(numerator, denominator)
+  Fraction { numerator: common.left, denominator: common.right }
+}
+
+// Returns -1, 0 or 1, as the fraction is negative, zero or positive.
+pub fn Fraction.sign(self) -> Int {
+  claim result == @numerator.value().sign()
+
+  @numerator.sign()
+}
+
+pub fn Fraction.is_zero(self) -> Bool { @sign() == 0 }
+
+// Returns -1, 0 or 1, as this fraction is less than, equal to or greater than the other.
+pub fn Fraction.compare(self, other: Fraction) -> Int {
+  claim result == @value().minus(other.value()).top.sign()
+
+  @numerator.mul(other.denominator).compare(other.numerator.mul(@denominator))
+}
+
+pub fn Fraction.neg(self) -> Fraction {
+  claim result.value() == @value().negated()
+
+  Fraction { numerator: @numerator.neg(), denominator: @denominator }
+}
+
+pub fn Fraction.add(self, other: Fraction) -> Fraction {
+  claim result.value().equals(@value().plus(other.value()))
+
+  // Only a factor that the denominators share can cancel from the sum. Looking there alone keeps
+  // it cheap to add a short fraction to a very long one.
+  bottoms = whole.cancel(@denominator, other.denominator)
+  top = @numerator.mul(bottoms.right).add(other.numerator.mul(bottoms.left))
+  rest = whole.cancel(top, bottoms.factor)
+  Fraction { numerator: rest.left, denominator: bottoms.left.mul(bottoms.right).mul(rest.right) }
+}
+
+pub fn Fraction.sub(self, other: Fraction) -> Fraction {
+  claim result.value().equals(@value().minus(other.value()))
+
+  @add(other.neg())
+}
+
+pub fn Fraction.mul(self, other: Fraction) -> Fraction {
+  claim result.value().equals(@value().times(other.value()))
+
+  mine = whole.cancel(@numerator, other.denominator)
+  theirs = whole.cancel(other.numerator, @denominator)
+  Fraction { numerator: mine.left.mul(theirs.left), denominator: mine.right.mul(theirs.right) }
+}
+
+// Returns none if the divisor is zero.
+pub fn Fraction.div(self, divisor: Fraction) -> Fraction? {
+  claim (result is none) == (divisor.value().top == 0)
+  claim if result is some(quotient) { quotient.value().times(divisor.value()).equals(@value()) }
+
+  if divisor.is_zero() { return none }
+  top = if divisor.sign() < 0 { divisor.denominator.neg() } else { divisor.denominator }
+  @mul(Fraction { numerator: top, denominator: divisor.numerator.abs() })
+}

@@ -1,7 +1,11 @@
 // Exact fractions of any size. A share's denominator grows at each node that mixes, so a fixed
 // width would overflow after a handful of them.
 
+part fraction_text
+
 import big { Integer }
+import decimal
+import system
 import ./ratio { Ratio }
 import ./whole
 

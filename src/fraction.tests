@@ -1,3 +1,5 @@
+import json
+
 type Denominator = Int where 1 <= it <= 30_000
 
 fn has_lowest_terms(x: Fraction, top: Int, bottom: Int) -> Bool {
@@ -38,4 +40,48 @@ test "nothing overflows" {
   for _ in 0..20 { x = x.mul(step) }
   for _ in 0..20 { x = x.div(step) else panic("step isn't zero") }
   expect x == Fraction.from_int(Int.min_value())
+}
+
+test "decimals and ratios are read exactly" {
+  expect Fraction.parse("12.5") == Fraction(25, 2)
+  expect Fraction.parse("-.1") == Fraction(-1, 10)
+  expect Fraction.parse("+1.5e3") == Fraction.from_int(1500)
+  expect Fraction.parse("25E-3") == Fraction(1, 40)
+  expect Fraction.parse("-2/6") == Fraction(-1, 3)
+  expect Fraction.parse("-0.0") == Fraction.zero()
+}
+
+test "anything else is refused" {
+  text = each("", ".", " 1", "1,000", "nan", "1/0", "1/", "/2", "1/-2", "1.5/2", "1/2/3")
+  expect Fraction.parse(text) is none
+}
+
+test "a short text can't ask for a huge number" {
+  expect Fraction.parse(each("1e999999999", "1e-999999999", "1e5001")) is none
+  expect Fraction.parse("1e5001", max_digits: 5001) is not none
+}
+
+test "a fraction prints as a decimal when that's exact" {
+  expect "{Fraction(-1, 8)} {Fraction(1, 3)} {Fraction(7, 30)}" == "-0.125 1/3 7/30"
+  expect "{Fraction.from_int(100)} {Fraction.zero()} {Fraction(1, 1024)}" == "100 0 0.0009765625"
+}
+
+test "what's printed reads back the same" (top: Int, bottom: Denominator) {
+  x = Fraction(top, bottom)
+  expect Fraction.parse("{x}") == x
+  expect json.decode<Fraction>(json.encode(x)) == x
+}
+
+test "a JSON number is read without passing through a float" {
+  expect json.decode<Fraction>("0.1") == Fraction(1, 10)
+}
+
+test "rounding" {
+  expect Fraction(2, 3).to_fixed(2) == "0.67"
+  expect Fraction(2, 3).to_fixed(2, :down) == "0.66"
+  expect Fraction(-1, 8).to_fixed(2) == "-0.12"
+  expect Fraction(-1, 1000).to_fixed(2) == "0.00"
+  expect Fraction(5, 2).to_fixed(0) == "2"
+  expect Fraction(1, 4).to_float() == 0.25
+  expect Fraction.parse("1e400")?.to_float() is none
 }

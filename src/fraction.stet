@@ -75,6 +75,19 @@ pub fn Fraction.add(self, other: Fraction) -> Fraction {
   Fraction { numerator: rest.left, denominator: bottoms.left.mul(bottoms.right).mul(rest.right) }
 }
 
+// Adds to a running total.
+pub fn Fraction.increase(edit self, amount: Fraction) {
+  claim every total: Ratio {
+    if (old self).value().equals(total) { @value().equals(total.plus(amount.value())) }
+  } by {
+    if (old self).value().equals(total) {
+      ratio.total_stays_equal((old self).value(), total, amount.value(), @value())
+    }
+  }
+
+  self = @add(amount)
+}
+
 pub fn Fraction.sub(self, other: Fraction) -> Fraction {
   claim result.value().equals(@value().minus(other.value()))
 

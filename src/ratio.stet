@@ -18,3 +18,34 @@ pub spec fn Ratio.minus(self, other: Ratio) -> Ratio { @plus(other.negated()) }
 pub spec fn Ratio.times(self, other: Ratio) -> Ratio {
   Ratio { top: @top * other.top, bottom: @bottom * other.bottom }
 }
+
+pub proof fn equality_is_transitive(a: Ratio, b: Ratio, c: Ratio) {
+  require a.equals(b), b.equals(c)
+  claim a.equals(c)
+}
+
+// A running total stays right when it's reduced to lowest terms along the way.
+pub proof fn total_stays_equal(kept: Ratio, exact: Ratio, added: Ratio, next: Ratio) {
+  require kept.equals(exact), next.equals(kept.plus(added))
+  claim next.equals(exact.plus(added))
+
+  prove kept.plus(added).equals(exact.plus(added))
+
+  equality_is_transitive(next, kept.plus(added), exact.plus(added))
+}
+
+// Stand-ins for two values are equal exactly when those values are.
+pub proof fn equals_through(a: Ratio, b: Ratio, exact_a: Ratio, exact_b: Ratio) {
+  require a.equals(exact_a), b.equals(exact_b)
+  claim a.equals(b) == exact_a.equals(exact_b)
+
+  if a.equals(b) {
+    equality_is_transitive(exact_a, a, b)
+    equality_is_transitive(exact_a, b, exact_b)
+  }
+
+  if exact_a.equals(exact_b) {
+    equality_is_transitive(a, exact_a, exact_b)
+    equality_is_transitive(a, exact_b, b)
+  }
+}

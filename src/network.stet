@@ -1,0 +1,43 @@
+// The measurements that a caller supplies.
+
+import ./fraction { Fraction }
+import ./ratio { Ratio }
+
+// A measured flow. Several edges may join the same two nodes, and an edge may return to the node
+// that it left. An edge is known by its index in the network's list.
+pub data Edge { from: Text, to: Text, amount: Fraction }
+
+pub fn Edge.new(from: Str, to: Str, amount: Int) -> Edge {
+  Edge { from, to, amount: Fraction.from_int(amount) }
+}
+
+// Flow begins at sources, and ends at destinations and losses. Any other name on an edge is a
+// junction, which mixes what it receives and passes all of it on.
+pub data Network {
+  sources: List<Text>,
+  destinations: List<Text>,
+  losses: List<Text> = [],
+  edges: List<Edge>,
+}
+
+pub spec fn Network.is_junction(self, name: Text) -> Bool {
+  not @sources.has(name) and not @destinations.has(name) and not @losses.has(name)
+}
+
+// The total of the edges that end at a node.
+pub spec fn inflow(edges: [Edge], node: Text) -> Ratio {
+  last = edges.last() else return ratio.of(0)
+  before = inflow(edges[..edges.size - 1], node)
+  if last.to == node { before.plus(last.amount.value()) } else { before }
+}
+
+// The total of the edges that begin at a node.
+pub spec fn outflow(edges: [Edge], node: Text) -> Ratio {
+  last = edges.last() else return ratio.of(0)
+  before = outflow(edges[..edges.size - 1], node)
+  if last.from == node { before.plus(last.amount.value()) } else { before }
+}
+
+pub spec fn Network.is_unbalanced_at(self, node: Text) -> Bool {
+  @is_junction(node) and not inflow(@edges, node).equals(outflow(@edges, node))
+}

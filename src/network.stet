@@ -41,3 +41,21 @@ pub spec fn outflow(edges: [Edge], node: Text) -> Ratio {
 pub spec fn Network.is_unbalanced_at(self, node: Text) -> Bool {
   @is_junction(node) and not inflow(@edges, node).equals(outflow(@edges, node))
 }
+
+pub spec fn Network.is_balanced(self) -> Bool {
+  every node: Text { not @is_unbalanced_at(node) }
+}
+
+// No name has two roles, no amount is negative, and nothing enters a source or leaves a
+// destination or a loss.
+pub spec fn Network.is_well_formed(self) -> Bool {
+  (every name in @sources { not @destinations.has(name) and not @losses.has(name) })
+    and (every name in @destinations { not @losses.has(name) })
+    and every edge in @edges {
+      edge.amount.value().top == 0
+        or (edge.amount.value().top > 0
+          and not @sources.has(edge.to)
+          and not @destinations.has(edge.from)
+          and not @losses.has(edge.from))
+    }
+}

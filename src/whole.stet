@@ -30,3 +30,11 @@ pub fn divide_exactly(number: Integer, factor: Integer) -> Integer {
   if not division.remainder.is_zero() { panic("a factor leaves no remainder") }
   division.quotient
 }
+
+// The least common multiple of two positive numbers.
+pub fn lcm(a: Integer, b: Integer) -> Integer {
+  require a.sign() > 0, b.sign() > 0
+  claim result.value() > 0
+
+  a.mul(divide_exactly(b, gcd(a, b)))
+}

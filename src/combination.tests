@@ -1,0 +1,54 @@
+// With so few terms and such small numbers, terms often repeat and cancel.
+type Index = Int where 0 <= it <= 2
+type Top = Int where -6 <= it <= 6
+type Bottom = Int where 1 <= it <= 12
+data Part { is_node: Bool, index: Index, top: Top, bottom: Bottom }
+
+fn parts_of(parts: [Part]) -> List<(Term, Fraction)> {
+  parts.map(part => {
+    term: Term = if part.is_node { :node(part.index) } else { :origin(part.index) }
+    (term, Fraction(part.top, part.bottom))
+  })
+}
+
+test "a coefficient is the sum of its term's parts" (parts: List<Part>, index: Index) {
+  var sum = Fraction.zero()
+  for (term, coefficient) in parts_of(parts) {
+    if term == :origin(index) { sum.increase(coefficient) }
+  }
+
+  expect Combination.of(parts_of(parts)).coefficient(:origin(index)) == sum
+}
+
+test "substituting is multiplying out" (outer: List<Part>, first: List<Part>, second: List<Part>) {
+  inner = [parts_of(first), parts_of(second)]
+  var expanded = List<(Term, Fraction)>()
+  for (term, coefficient) in parts_of(outer) {
+    if term is :node(node) and node < 2 {
+      for (replacement, share) in inner[node] {
+        expanded.push((replacement, share.mul(coefficient)))
+      }
+    } else {
+      expanded.push((term, coefficient))
+    }
+  }
+
+  values: List<Combination?> = [Combination.of(inner[0]), Combination.of(inner[1]), none]
+  expect Combination.of(parts_of(outer)).substitute(values) == Combination.of(expanded)
+}
+
+test "x = x/2 + a/8 + 3b/8 gives x = a/4 + 3b/4" {
+  mixed = Combination.of([
+    (:node(0), Fraction(1, 2)),
+    (:origin(0), Fraction(1, 8)),
+    (:origin(1), Fraction(3, 8)),
+  ])
+
+  expect mixed.solved_for(0)
+    == Combination.of([(:origin(1), Fraction(3, 4)), (:origin(0), Fraction(1, 4))])
+  expect mixed.solved_for(1) == mixed
+}
+
+test "x = x has no single solution" {
+  expect Combination.of([(:node(0), Fraction.from_int(1))]).solved_for(0) is none
+}

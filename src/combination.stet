@@ -37,6 +37,11 @@ pub fn Combination.coefficient(self, term: Term) -> Fraction {
   Fraction.from_big(weight, @divisor)
 }
 
+// The nodes that it mentions.
+pub fn Combination.nodes(self) -> List<Int> {
+  @weights.filter_map((term, _) => if term is :node(node) { node } else { none })
+}
+
 // Replaces each node that has a value with that value. `values` has an item for every node.
 pub fn Combination.substitute(self, values: [Combination?]) -> Combination {
   var common = Integer.from_int(1), is_changed = false

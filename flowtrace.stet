@@ -3,6 +3,8 @@
 pub module
 
 import ./src/balance
+import ./src/blend
+import ./src/combination { Combination }
 import ./src/fraction
 import ./src/layout { Layout }
 import ./src/network
@@ -18,6 +20,8 @@ pub type BadEdge = refusal.BadEdge
 pub type EdgeFault = refusal.EdgeFault
 pub type Imbalance = balance.Imbalance
 
+pub type Blend = blend.Blend
+pub type Share = blend.Share
 pub type Circulation = layout.Circulation
 
 // What a Fraction is worth, for use in claims.
@@ -25,6 +29,7 @@ pub type Ratio = ratio.Ratio
 
 pub type Trace {
   layout: Layout,
+  compositions: List<Combination>,
   // The circulation that no source feeds, in the order of each one's first edge. None of it
   // reaches a destination or a loss, so it doesn't affect the rest of the answer.
   pub readonly untraceable: List<Circulation>,
@@ -39,5 +44,25 @@ pub fn Trace.of(network: Network) -> Trace fails Refusal {
 
   refusal.check(network)
   layout = Layout.of(network)
-  Trace { untraceable: layout.circulations(), layout }
+  Trace { compositions: blend.compositions(layout), untraceable: layout.circulations(), layout }
 }
+
+// The blend on the edge that has this index in the network's list.
+pub fn Trace.blend_on(self, edge: Int) -> Blend {
+  require 0 <= edge < @edge_count()
+  claim result.is_whole()
+
+  link = @layout.links[edge]
+  if link.amount.is_zero() { return :no_flow }
+  blend.at_node(@layout, link.from, @compositions[link.from])
+}
+
+// The blend of all that passes through a node or ends there, or none if there's no such node.
+pub fn Trace.blend_at(self, name: Str) -> Blend? {
+  claim if result is some(found) { found.is_whole() }
+
+  node = try @layout.numbers.get(name)
+  blend.at_node(@layout, node, @compositions[node])
+}
+
+pub fn Trace.edge_count(self) -> Int { @layout.links.size }

@@ -32,3 +32,56 @@ test "any flow from a source makes a loop traceable, but an idle pipe doesn't" {
 
   expect traced.untraceable.map(found => found.edges) == if top_up == 0 { [[1, 2]] } else { [] }
 }
+
+fn describe(found: Blend?) -> Text {
+  known = found else return "unknown"
+  match known {
+    :traced(shares) => shares.map(share => "{share.source} {share.fraction}").join(", ")
+    :untraceable => "untraceable"
+    :no_flow => "no flow"
+  }
+}
+
+// Scrap from the mill goes back to the furnace, and takes some of the mill's alloy with it.
+fn steelworks() -> Network {
+  Network {
+    sources: ["ore", "alloy"],
+    destinations: ["castings", "sheet"],
+    losses: ["slag"],
+    edges: [
+      Edge("ore", "furnace", 60),
+      Edge("furnace", "castings", 20),
+      Edge("furnace", "slag", 10),
+      Edge("furnace", "mill", 60),
+      Edge("alloy", "mill", 20),
+      Edge("mill", "furnace", 30),
+      Edge("mill", "sheet", 50),
+    ],
+  }
+}
+
+// Worked by hand, with f and m as the alloy's shares: 90f = 30m, and 80m = 60f + 20.
+test "a recycling loop carries a source to nodes that are upstream of where it enters" {
+  traced = Trace.of(steelworks())
+  expect describe(traced.blend_on(0)) == "ore 1"
+  expect describe(traced.blend_on(1)) == "ore 8/9, alloy 1/9"
+  expect describe(traced.blend_on(5)) == "ore 2/3, alloy 1/3"
+  expect describe(traced.blend_at("slag")) == "ore 8/9, alloy 1/9"
+  expect traced.blend_on(6).share_of("alloy") == Fraction(1, 3)
+  expect traced.blend_on(0).share_of("alloy") == Fraction.zero()
+}
+
+test "idle and untraceable flows have no shares, and don't disturb the rest" {
+  traced = Trace.of(from_well_to_town([
+    Edge("well", "town", 5),
+    Edge("well", "eddy", 0),
+    Edge("eddy", "eddy", 1),
+    Edge("eddy", "spare", 0),
+  ]))
+
+  expect List.filled_by(4, edge => describe(traced.blend_on(edge)))
+    == ["well 1", "no flow", "untraceable", "no flow"]
+  expect ["well", "town", "eddy", "spare", "moon"].map(name => describe(traced.blend_at(name)))
+    == ["well 1", "well 1", "untraceable", "no flow", "unknown"]
+  expect traced.blend_on(2).share_of("well") is none
+}

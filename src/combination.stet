@@ -42,6 +42,17 @@ pub fn Combination.nodes(self) -> List<Int> {
   @weights.filter_map((term, _) => if term is :node(node) { node } else { none })
 }
 
+// The origins that it mentions, in ascending order, with their weights.
+pub fn Combination.origins(self) -> List<(Int, Integer)> {
+  var found = List<(Int, Integer)>()
+  for term, weight in @weights.value {
+    if term is :origin(origin) { found.push((origin, weight)) }
+  }
+
+  found.sort_by_int(((origin, _)) => origin)
+  found
+}
+
 // Replaces each node that has a value with that value. `values` has an item for every node.
 pub fn Combination.substitute(self, values: [Combination?]) -> Combination {
   var common = Integer.from_int(1), is_changed = false

@@ -49,3 +49,8 @@ pub proof fn equals_through(a: Ratio, b: Ratio, exact_a: Ratio, exact_b: Ratio) 
     equality_is_transitive(a, exact_b, b)
   }
 }
+
+pub proof fn tops_add(a: Ratio, b: Ratio, a_top: Int, b_top: Int, bottom: Int) {
+  require bottom > 0, a.equals(Ratio { top: a_top, bottom }), b.equals(Ratio { top: b_top, bottom })
+  claim a.plus(b).equals(Ratio { top: a_top + b_top, bottom })
+}

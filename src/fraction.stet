@@ -5,7 +5,6 @@ part fraction_text
 
 import big { Integer }
 import decimal
-import system
 import ./ratio { Ratio }
 import ./whole
 

@@ -85,3 +85,9 @@ test "rounding" {
   expect Fraction(1, 4).to_float() == 0.25
   expect Fraction.parse("1e400")?.to_float() is none
 }
+
+test "a saved fraction reads back at any length, but damage can't make it huge" {
+  long = Fraction.parse(each("1e6000", "1e-6000"), max_digits: 6000) else panic("a number")
+  expect Fraction.read_saved("{long}") == long
+  expect Fraction.read_saved("1e99999999999") is none
+}

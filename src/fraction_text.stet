@@ -39,7 +39,8 @@ pub Fraction is Shown, FromText {
 
   fn read(text: Str) -> Fraction? { Fraction.parse(text) }
 
-  fn read_saved(text: Str) -> Fraction? { Fraction.parse(text, system.no_limit) }
+  // A printed fraction has no exponent, so this lets any of them through, but not a huge exponent.
+  fn read_saved(text: Str) -> Fraction? { Fraction.parse(text, max_digits: text.size) }
 
   // The exact value, as a decimal if it has one that ends, such as "0.25", and otherwise as "1/3".
   fn text(self) -> Text {

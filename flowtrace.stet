@@ -2,6 +2,7 @@
 
 pub module
 
+import ./src/allocation
 import ./src/balance
 import ./src/blend
 import ./src/combination { Combination }
@@ -23,6 +24,7 @@ pub type Imbalance = balance.Imbalance
 pub type Blend = blend.Blend
 pub type Share = blend.Share
 pub type Circulation = layout.Circulation
+pub type Allocation = allocation.Allocation
 
 // What a Fraction is worth, for use in claims.
 pub type Ratio = ratio.Ratio
@@ -66,3 +68,13 @@ pub fn Trace.blend_at(self, name: Str) -> Blend? {
 }
 
 pub fn Trace.edge_count(self) -> Int { @layout.links.size }
+
+// The source-by-destination table. It has a row for each source, in the order declared, which says
+// how much that source supplied and who received it. Each call works it out again.
+pub fn Trace.table(self) -> Map<Text, Allocation> {
+  sources = @layout.nodes.filter(node => node.role == :source)
+  rows = allocation.by_origin(@layout, @compositions, sources.map(source => source.throughput))
+  var by_source = Map<Text, Allocation>()
+  for number, row in take rows { by_source[sources[number].name] = row }
+  by_source
+}

@@ -85,3 +85,30 @@ test "idle and untraceable flows have no shares, and don't disturb the rest" {
     == ["well 1", "well 1", "untraceable", "no flow", "unknown"]
   expect traced.blend_on(2).share_of("well") is none
 }
+
+fn summary(allocated: Allocation) -> Text {
+  "{allocated.total}: {allocated.delivered}, lost {allocated.lost}"
+}
+
+test "the table accounts for each source among the destinations and losses" {
+  rows = Trace.of(steelworks()).table()
+  expect rows.map((source, row) => "{source} {summary(row)}") == [
+    `ore 60: Map { "castings": 160/9, "sheet": 100/3 }, lost Map { "slag": 80/9 }`,
+    `alloy 20: Map { "castings": 20/9, "sheet": 50/3 }, lost Map { "slag": 10/9 }`,
+  ]
+
+  expect rows["alloy"].received_by("slag") == Fraction(10, 9)
+  expect rows["alloy"].share_of("sheet") == Fraction(5, 6)
+  expect rows["alloy"].received_by(each("mill", "ore", "moon")) is none
+}
+
+test "a source that supplied nothing still has its row" {
+  rows = Trace.of(from_well_to_town([Edge("eddy", "eddy", 1)])).table()
+  expect rows.keys() == ["well"] and rows["well"].total.is_zero()
+  expect rows["well"].received_by("town") == Fraction.zero()
+  expect rows["well"].share_of("town") is none
+}
+
+test "an empty network has an empty table" {
+  expect Trace.of(Network { sources: [], destinations: [], edges: [] }).table().is_empty()
+}

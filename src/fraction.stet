@@ -110,3 +110,21 @@ pub fn Fraction.div(self, divisor: Fraction) -> Fraction? {
   top = if divisor.sign() < 0 { divisor.denominator.neg() } else { divisor.denominator }
   @mul(Fraction { numerator: top, denominator: divisor.numerator.abs() })
 }
+
+pub spec fn total(amounts: [Fraction]) -> Ratio {
+  last = amounts.last() else return ratio.of(0)
+  total(amounts[..amounts.size - 1]).plus(last.value())
+}
+
+pub fn sum(amounts: [Fraction]) -> Fraction {
+  claim result.value().equals(total(amounts))
+
+  var so_far = Fraction.zero()
+  for at, amount in amounts {
+    invariant so_far.value().equals(total(amounts[..at]))
+
+    so_far.increase(amount)
+  }
+
+  so_far
+}

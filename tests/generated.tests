@@ -85,3 +85,19 @@ test "the untraceable edges are those with flow that no source reaches" (routes:
     expect listing.all(found => found.nodes.has(name(flow.from)) and found.nodes.has(name(flow.to)))
   }
 }
+
+test "the table is the model's" (routes: Routes) {
+  flows = flows_of(routes)
+  rows = Trace.of(network_of(flows)).table()
+  expected = Model.of(flows)
+  for source in sources {
+    row = rows[name(source)]
+    supplied = expected.throughput[source]
+    expect row.total == Fraction(supplied, unit)
+    expect row.lost.all((loss, _) => loss == "n5") and not row.delivered.has("n5")
+    for end in ends {
+      top = expected.reach[source][end].mul_int(supplied * expected.throughput[end])
+      expect is_ratio(row.received_by(name(end)), top, expected.divisor.mul_int(unit))
+    }
+  }
+}

@@ -5,6 +5,7 @@ pub module
 import ./src/allocation
 import ./src/balance
 import ./src/blend
+import ./src/charges
 import ./src/combination { Combination }
 import ./src/fraction
 import ./src/layout { Layout }
@@ -25,6 +26,10 @@ pub type Blend = blend.Blend
 pub type Share = blend.Share
 pub type Circulation = layout.Circulation
 pub type Allocation = allocation.Allocation
+
+pub type Place = charges.Place
+pub type Charge = charges.Charge
+pub type ChargeRefusal = charges.ChargeRefusal
 
 // What a Fraction is worth, for use in claims.
 pub type Ratio = ratio.Ratio
@@ -77,4 +82,10 @@ pub fn Trace.table(self) -> Map<Text, Allocation> {
   var by_source = Map<Text, Allocation>()
   for number, row in take rows { by_source[sources[number].name] = row }
   by_source
+}
+
+// Carries charges of one kind, such as costs or emissions, downstream to the destinations and
+// losses that received the flow. Each call solves the network's loops again.
+pub fn Trace.carry(self, added: [Charge]) -> Allocation fails ChargeRefusal {
+  charges.carry(@layout, added)
 }

@@ -112,3 +112,46 @@ test "a source that supplied nothing still has its row" {
 test "an empty network has an empty table" {
   expect Trace.of(Network { sources: [], destinations: [], edges: [] }).table().is_empty()
 }
+
+test "a price at a source follows that source's row of the table" {
+  costs = Trace.of(steelworks()).carry([:per_unit(:node("alloy"), Fraction(9, 1))])
+  expect summary(costs) == `180: Map { "castings": 20, "sheet": 150 }, lost Map { "slag": 10 }`
+}
+
+// With f and m as the cost of a unit: 90f = 30m + 180, and 80m = 60f. So f = 8/3, and m = 2.
+test "a charge inside a loop goes round it, and is received once" {
+  charge: Charge = each(
+    Charge.total(:node("furnace"), Fraction(180, 1)),
+    Charge.per_unit(:node("furnace"), Fraction(2, 1)),
+    Charge.per_unit(:edge(5), Fraction(6, 1)),
+  )
+
+  expect summary(Trace.of(steelworks()).carry([charge]))
+    == `180: Map { "castings": 160/3, "sheet": 100 }, lost Map { "slag": 80/3 }`
+}
+
+test "a charge on a branch stays on it, and a credit can offset it" {
+  costs = Trace.of(steelworks())
+    .carry([:total(:edge(1), Fraction(7, 1)), :total(:node("sheet"), Fraction(-7, 1))])
+
+  expect summary(costs).starts_with(`0: Map { "castings": 7, "sheet": -7 }`)
+    and costs.lost.is_empty()
+}
+
+fn verdict_on(charge: Charge) -> Text {
+  edges = [Edge("well", "town", 5), Edge("eddy", "eddy", 1), Edge("well", "town", 0)]
+  costs = Trace.of(from_well_to_town(edges)).carry([charge]) catch refused { return "{refused}" }
+  "{costs.total}"
+}
+
+test "a charge that nobody could receive is refused, unless it comes to nothing" {
+  one = Fraction(1, 1)
+  expect verdict_on(:total(:node("moon"), one)) == "the network has no node moon"
+  expect verdict_on(:total(:edge(3), one)) == "the network has no edge 3"
+  expect verdict_on(:total(:edge(-1), one)) == "the network has no edge -1"
+  expect verdict_on(:total(:edge(2), one)) == "edge 2 has no flow to carry a charge"
+  expect verdict_on(:per_unit(:node("eddy"), one))
+    == "node eddy is in circulation that never reaches a destination or a loss"
+  expect verdict_on(:per_unit(:edge(2), one)) == "0"
+  expect verdict_on(:total(:node("eddy"), Fraction.zero())) == "0"
+}

@@ -1,7 +1,7 @@
 // Compares the package with the model, on generated networks.
 
 import big { Integer }
-import flowtrace { Blend, Edge, Fraction, Network, Trace }
+import flowtrace { Blend, Charge, Edge, Fraction, Network, Place, Trace }
 import ./model { Flow, Model, ends, node_count, sources }
 
 type Source = Int where 0 <= it <= 2
@@ -99,5 +99,40 @@ test "the table is the model's" (routes: Routes) {
       top = expected.reach[source][end].mul_int(supplied * expected.throughput[end])
       expect is_ratio(row.received_by(name(end)), top, expected.divisor.mul_int(unit))
     }
+  }
+}
+
+// A charge on an edge, or on the node that it leaves.
+data Levy { edge: u8, is_on_node: Bool, is_per_unit: Bool, figure: i8 }
+
+test "carried charges are the model's" (routes: Routes, levies: List<Levy>) {
+  flows = flows_of(routes)
+  expected = Model.of(flows)
+  live = List
+    .filled_by(flows.size, edge => edge)
+    .filter(edge => flows[edge].amount > 0 and expected.is_fed[flows[edge].from])
+  if live.is_empty() { return }
+
+  var charges = List<Charge>(), entering = List.filled(node_count, 0)
+  for levy in levies {
+    edge = live[Int(levy.edge) % live.size]
+    Flow { from, to, amount } = flows[edge]
+    place: Place = if levy.is_on_node { :node(name(from)) } else { :edge(edge) }
+    passing = if levy.is_on_node { expected.throughput[from] } else { amount }
+    figure = Fraction.from_int(levy.figure)
+    charges.push(if levy.is_per_unit { :per_unit(place, figure) } else { :total(place, figure) })
+    entering[if levy.is_on_node { from } else { to }] += Int(levy.figure)
+      * if levy.is_per_unit { passing } else { unit }
+  }
+
+  carried = Trace.of(network_of(flows)).carry(charges)
+  expect carried.total == Fraction(entering.sum(), unit)
+  for end in ends {
+    var top = Integer.from_int(0)
+    for node, quantity in entering {
+      top = top.add(expected.reach[node][end].mul_int(quantity * expected.throughput[end]))
+    }
+
+    expect is_ratio(carried.received_by(name(end)), top, expected.divisor.mul_int(unit))
   }
 }

@@ -13,3 +13,16 @@
 5. Circulation that no source feeds is reported as untraceable, and is never put down to a source.
 6. A cost that I add is received in full, and only by those downstream of where I added it.
 7. Nothing is rounded until I ask for it.
+
+## Other rules
+- Names are compared exactly, so "Town" and "town" are two nodes. A name may be repeated within one list.
+- Several edges may join the same two nodes, and an edge may return to the node that it left.
+- An edge of amount zero is accepted whichever way it points. It has no blend, and doesn't feed a loop.
+- A source, a destination or a loss needn't have an edge. Such a source has a row whose total is zero.
+- A malformed network is refused for its first fault, before its balance is looked at.
+- A discrepancy is inflow minus outflow. Unbalanced junctions are listed in the order that the edges first name them.
+- Shares, rows and recipients are in the order declared. A traced blend gives a share of zero for any name that didn't contribute to it, even one that isn't a source.
+- A charge per unit counts every pass, so flow that goes round a loop twice pays twice.
+- A charge that comes to zero is accepted at any place that exists.
+- `Fraction.parse`, and so JSON, refuses more than 5,000 digits or an exponent beyond that. A caller of `parse` can raise the limit.
+- A Fraction prints as a decimal if that's exact, and otherwise as a ratio. `to_fixed` rounds a tie to even unless it's told otherwise, and rounded amounts may not add up.

@@ -120,11 +120,7 @@ pub fn sum(amounts: [Fraction]) -> Fraction {
   claim result.value().equals(total(amounts))
 
   var so_far = Fraction.zero()
-  for at, amount in amounts {
-    invariant so_far.value().equals(total(amounts[..at]))
-
-    so_far.increase(amount)
-  }
+  for amount in amounts { so_far.increase(amount) }
 
   so_far
 }

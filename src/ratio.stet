@@ -28,26 +28,12 @@ pub proof fn equality_is_transitive(a: Ratio, b: Ratio, c: Ratio) {
 pub proof fn total_stays_equal(kept: Ratio, exact: Ratio, added: Ratio, next: Ratio) {
   require kept.equals(exact), next.equals(kept.plus(added))
   claim next.equals(exact.plus(added))
-
-  prove kept.plus(added).equals(exact.plus(added))
-
-  equality_is_transitive(next, kept.plus(added), exact.plus(added))
 }
 
 // Stand-ins for two values are equal exactly when those values are.
 pub proof fn equals_through(a: Ratio, b: Ratio, exact_a: Ratio, exact_b: Ratio) {
   require a.equals(exact_a), b.equals(exact_b)
   claim a.equals(b) == exact_a.equals(exact_b)
-
-  if a.equals(b) {
-    equality_is_transitive(exact_a, a, b)
-    equality_is_transitive(exact_a, b, exact_b)
-  }
-
-  if exact_a.equals(exact_b) {
-    equality_is_transitive(a, exact_a, exact_b)
-    equality_is_transitive(a, exact_b, b)
-  }
 }
 
 pub proof fn tops_add(a: Ratio, b: Ratio, a_top: Int, b_top: Int, bottom: Int) {

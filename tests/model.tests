@@ -3,44 +3,42 @@
 
 import big { Integer }
 
-// Nodes 0 to 2 are sources, 3 and 4 are destinations, 5 is a loss, and the rest are junctions.
 pub const node_count = 16
-pub const sources = [0, 1, 2]
-pub const ends = [3, 4, 5]
 
-pub data Flow { from: Int, to: Int, amount: Int }
+pub data Flow { from: Int, to: Int, amount: Integer }
 
 // If a quantity q enters at node u, each unit of flow at node v holds q * reach[u][v] / divisor.
 pub data Model {
-  throughput: List<Int>,
+  throughput: List<Integer>,
   is_fed: List<Bool>,
   reach: List<List<Integer>>,
   divisor: Integer,
 }
 
-pub fn Model.of(flows: [Flow]) -> Model {
-  throughput = List.filled_by(node_count, node => {
-    max(
-      flows.sum(flow => if flow.to == node { flow.amount } else { 0 }),
-      flows.sum(flow => if flow.from == node { flow.amount } else { 0 }),
-    )
-  })
+pub fn Model.of(sources: [Int], flows: [Flow]) -> Model {
+  var throughput = List.filled(node_count, Integer.from_int(0))
+  for flow in flows {
+    throughput[flow.to] = throughput[flow.to].add(flow.amount)
+    if sources.has(flow.from) {
+      throughput[flow.from] = throughput[flow.from].add(flow.amount)
+    }
+  }
 
-  var is_fed = List.filled_by(node_count, node => sources.has(node) and throughput[node] > 0)
+  var is_fed = List.filled_by(node_count, node => sources.has(node) and throughput[node].sign() > 0)
   for _ in 0..node_count {
     for flow in flows {
-      if flow.amount > 0 and is_fed[flow.from] { is_fed[flow.to] = true }
+      if flow.amount.sign() > 0 and is_fed[flow.from] { is_fed[flow.to] = true }
     }
   }
 
   // At each fed node, what passes through is what enters there plus what its edges bring.
-  var matrix = List.filled(node_count, List.filled(node_count, 0))
+  var matrix = List.filled(node_count, List.filled(node_count, Integer.from_int(0)))
   for node in 0..node_count {
-    matrix[node][node] = if is_fed[node] { throughput[node] } else { 1 }
+    matrix[node][node] = if is_fed[node] { throughput[node] } else { Integer.from_int(1) }
   }
 
-  for flow in flows {
-    if is_fed[flow.from] { matrix[flow.from][flow.to] -= flow.amount }
+  for Flow { from, to, amount } in flows {
+    if is_fed[from] { matrix[from][to] = matrix[from][to].sub(amount) }
   }
 
   (reach, divisor) = inverse(matrix)
@@ -48,10 +46,9 @@ pub fn Model.of(flows: [Flow]) -> Model {
 }
 
 // Gauss-Jordan elimination without fractions. It returns the adjugate and the determinant.
-fn inverse(matrix: [List<Int>]) -> (List<List<Integer>>, Integer) {
+fn inverse(matrix: [List<Integer>]) -> (List<List<Integer>>, Integer) {
   var rows = List.filled_by(node_count, row => {
-    identity = List.filled_by(node_count, column => Int(column == row))
-    (matrix[row] + identity).map(n => Integer.from_int(n))
+    matrix[row] + List.filled_by(node_count, column => Integer.from_int(Int(column == row)))
   })
 
   var previous = Integer.from_int(1)

@@ -3,7 +3,6 @@
 import ./combination { Combination }
 import ./fraction { Fraction }
 import ./layout { Layout }
-import ./ratio
 
 // The maps are in the order declared, and leave out those who received nothing.
 pub type Allocation {
@@ -12,7 +11,7 @@ pub type Allocation {
   pub readonly lost: Map<Text, Fraction>,
   recipients: Frozen<Set<Text>>,
 }
-  claim @total.value().equals(fraction.total(@delivered.values() + @lost.values()))
+  claim @total.value() == fraction.total(@delivered.values() + @lost.values())
 
 // Returns none if the network has no destination or loss of this name.
 pub fn Allocation.received_by(self, name: Str) -> Fraction? {
@@ -63,10 +62,5 @@ fn audited(total: Fraction, take receipts: Receipts, recipients: Frozen<Set<Text
   Receipts { delivered, lost } = take receipts
   sum = fraction.sum(delivered.values() + lost.values())
   if sum.compare(total) != 0 { panic("all that enters the network is received") }
-  proof ratio.equality_is_transitive(
-    total.value(),
-    sum.value(),
-    fraction.total(delivered.values() + lost.values()),
-  )
   Allocation { total, delivered, lost, recipients }
 }

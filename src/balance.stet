@@ -15,9 +15,9 @@ Imbalance is Shown {
 
 pub spec fn Imbalance.is_true_of(self, network: Network) -> Bool {
   network.is_unbalanced_at(@node)
-    and @inflow.value().equals(inflow(network.edges, @node))
-    and @outflow.value().equals(outflow(network.edges, @node))
-    and @discrepancy.value().equals(@inflow.value().minus(@outflow.value()))
+    and @inflow.value() == inflow(network.edges, @node)
+    and @outflow.value() == outflow(network.edges, @node)
+    and @discrepancy.value() == @inflow.value().minus(@outflow.value())
 }
 
 // Lists the unbalanced junctions, in the order that the edges first name them.
@@ -38,12 +38,6 @@ pub fn imbalances(network: Network) -> List<Imbalance> {
       }
     }
 
-    proof ratio.equals_through(
-      total.received.value(),
-      total.sent.value(),
-      inflow(network.edges, node),
-      outflow(network.edges, node),
-    )
     if not terminals.has(node) and total.received.compare(total.sent) != 0 {
       discrepancy = total.received.sub(total.sent)
       found.push(Imbalance { node, inflow: total.received, outflow: total.sent, discrepancy })
@@ -57,8 +51,7 @@ data Totals { received: Fraction = Fraction.zero(), sent: Fraction = Fraction.ze
 
 spec fn are_totals(totals: Map<Text, Totals>, edges: [Edge], node: Text) -> Bool {
   if totals.get(node) is some(found) {
-    found.received.value().equals(inflow(edges, node))
-      and found.sent.value().equals(outflow(edges, node))
+    found.received.value() == inflow(edges, node) and found.sent.value() == outflow(edges, node)
   } else {
     inflow(edges, node) == ratio.of(0) and outflow(edges, node) == ratio.of(0)
   }

@@ -21,7 +21,7 @@ pub fn Blend.share_of(self, source: Str) -> Fraction? {
 // If it's traced, its shares are all positive and add up to one.
 pub spec fn Blend.is_whole(self) -> Bool {
   if self is :traced(shares) {
-    total(shares).equals(ratio.of(1)) and every share in shares { share.fraction.value().top > 0 }
+    total(shares) == ratio.of(1) and every share in shares { share.fraction.value().top > 0 }
   } else {
     true
   }
@@ -54,22 +54,17 @@ pub fn at_node(layout: Layout, node: Int, composition: Combination) -> Blend {
   divisor = composition.divisor
   var shares = List<Share>(), sum = Integer.from_int(0)
   for (source, weight) in composition.origins() {
-    invariant total(shares).equals(Ratio { top: sum.value(), bottom: divisor.value() })
+    invariant total(shares) == Ratio(sum.value(), divisor.value())
     invariant every share in shares { share.fraction.value().top > 0 }
 
     if weight.sign() <= 0 { panic("a share is positive") }
     fraction = Fraction.from_big(weight, divisor)
-    proof ratio.tops_add(
-      total(shares),
-      fraction.value(),
-      sum.value(),
-      weight.value(),
-      divisor.value(),
-    )
+    proof ratio.tops_add(sum.value(), weight.value(), divisor.value())
     shares.push(Share { source: layout.nodes[source].name, fraction })
     sum = sum.add(weight)
   }
 
   if sum.compare(divisor) != 0 { panic("the shares add up to one") }
+  proof ratio.equal_by_crossing(sum.value(), divisor.value(), 1, 1)
   :traced(shares)
 }

@@ -14,9 +14,7 @@ pub type Fraction { pub readonly numerator: Integer, pub readonly denominator: I
 
 Fraction is Equal
 
-pub spec fn Fraction.value(self) -> Ratio {
-  Ratio { top: @numerator.value(), bottom: @denominator.value() }
-}
+pub spec fn Fraction.value(self) -> Ratio { Ratio(@numerator.value(), @denominator.value()) }
 
 pub fn Fraction.from_int(n: Int) -> Fraction {
   claim result.value() == ratio.of(n)
@@ -28,16 +26,22 @@ pub fn Fraction.zero() -> Fraction { Fraction.from_int(0) }
 
 pub fn Fraction.new(numerator: Int, denominator: Int) -> Fraction {
   require denominator > 0
-  claim result.value().equals(Ratio { top: numerator, bottom: denominator })
+  claim result.value() == Ratio(numerator, denominator)
 
   Fraction.from_big(Integer.from_int(numerator), Integer.from_int(denominator))
 }
 
 pub fn Fraction.from_big(numerator: Integer, denominator: Integer) -> Fraction {
   require denominator.sign() > 0
-  claim result.value().equals(Ratio { top: numerator.value(), bottom: denominator.value() })
+  claim result.value() == Ratio(numerator.value(), denominator.value())
 
   common = whole.cancel(numerator, denominator)
+  proof ratio.equal_by_crossing(
+    common.left.value(),
+    common.right.value(),
+    numerator.value(),
+    denominator.value(),
+  )
   Fraction { numerator: common.left, denominator: common.right }
 }
 
@@ -53,18 +57,35 @@ pub fn Fraction.is_zero(self) -> Bool { @sign() == 0 }
 // Returns -1, 0 or 1, as this fraction is less than, equal to or greater than the other.
 pub fn Fraction.compare(self, other: Fraction) -> Int {
   claim result == @value().minus(other.value()).top.sign()
+  claim (result == 0) == (@value() == other.value())
 
+  spec (a, b) = (@numerator.value(), @denominator.value())
+  spec (c, d) = (other.numerator.value(), other.denominator.value())
+  proof ratio.product_of_quotients(c, d, -1, 1)
+  proof ratio.sum_of_quotients(a, b, -c, d)
+  proof ratio.equal_by_crossing(a, b, c, d)
   @numerator.mul(other.denominator).compare(other.numerator.mul(@denominator))
 }
 
 pub fn Fraction.neg(self) -> Fraction {
   claim result.value() == @value().negated()
 
+  proof ratio.product_of_quotients(@numerator.value(), @denominator.value(), -1, 1)
   Fraction { numerator: @numerator.neg(), denominator: @denominator }
 }
 
 pub fn Fraction.add(self, other: Fraction) -> Fraction {
-  claim result.value().equals(@value().plus(other.value()))
+  claim result.value() == @value().plus(other.value()) by {
+    spec (a, b) = (@numerator.value(), @denominator.value())
+    spec (c, d) = (other.numerator.value(), other.denominator.value())
+    ratio.sum_of_quotients(a, b, c, d)
+    ratio.equal_by_crossing(
+      result.numerator.value(),
+      result.denominator.value(),
+      a * d + c * b,
+      b * d,
+    )
+  }
 
   // Only a factor that the denominators share can cancel from the sum. Looking there alone keeps
   // it cheap to add a short fraction to a very long one.
@@ -76,25 +97,24 @@ pub fn Fraction.add(self, other: Fraction) -> Fraction {
 
 // Adds to a running total.
 pub fn Fraction.increase(edit self, amount: Fraction) {
-  claim every total: Ratio {
-    if (old self).value().equals(total) { @value().equals(total.plus(amount.value())) }
-  } by {
-    if (old self).value().equals(total) {
-      ratio.total_stays_equal((old self).value(), total, amount.value(), @value())
-    }
-  }
+  claim @value() == (old self).value().plus(amount.value())
 
   self = @add(amount)
 }
 
 pub fn Fraction.sub(self, other: Fraction) -> Fraction {
-  claim result.value().equals(@value().minus(other.value()))
+  claim result.value() == @value().minus(other.value())
 
   @add(other.neg())
 }
 
 pub fn Fraction.mul(self, other: Fraction) -> Fraction {
-  claim result.value().equals(@value().times(other.value()))
+  claim result.value() == @value().times(other.value()) by {
+    spec (a, b) = (@numerator.value(), @denominator.value())
+    spec (c, d) = (other.numerator.value(), other.denominator.value())
+    ratio.product_of_quotients(a, b, c, d)
+    ratio.equal_by_crossing(result.numerator.value(), result.denominator.value(), a * c, b * d)
+  }
 
   mine = whole.cancel(@numerator, other.denominator)
   theirs = whole.cancel(other.numerator, @denominator)
@@ -104,11 +124,21 @@ pub fn Fraction.mul(self, other: Fraction) -> Fraction {
 // Returns none if the divisor is zero.
 pub fn Fraction.div(self, divisor: Fraction) -> Fraction? {
   claim (result is none) == (divisor.value().top == 0)
-  claim if result is some(quotient) { quotient.value().times(divisor.value()).equals(@value()) }
+  claim if result is some(quotient) { quotient.value().times(divisor.value()) == @value() }
 
   if divisor.is_zero() { return none }
   top = if divisor.sign() < 0 { divisor.denominator.neg() } else { divisor.denominator }
-  @mul(Fraction { numerator: top, denominator: divisor.numerator.abs() })
+  inverse = Fraction { numerator: top, denominator: divisor.numerator.abs() }
+  prove inverse.value().times(divisor.value()) == ratio.of(1) by {
+    spec (a, b) = (top.value(), inverse.denominator.value())
+    spec (c, d) = (divisor.numerator.value(), divisor.denominator.value())
+    ratio.product_of_quotients(a, b, c, d)
+    ratio.equal_by_crossing(a * c, b * d, 1, 1)
+  }
+
+  proof ratio.times_regroups(@value(), inverse.value(), divisor.value())
+  proof ratio.identities(@value())
+  @mul(inverse)
 }
 
 pub spec fn total(amounts: [Fraction]) -> Ratio {
@@ -117,7 +147,7 @@ pub spec fn total(amounts: [Fraction]) -> Ratio {
 }
 
 pub fn sum(amounts: [Fraction]) -> Fraction {
-  claim result.value().equals(total(amounts))
+  claim result.value() == total(amounts)
 
   var so_far = Fraction.zero()
   for amount in amounts { so_far.increase(amount) }

@@ -39,7 +39,7 @@ pub spec fn outflow(edges: [Edge], node: Text) -> Ratio {
 }
 
 pub spec fn Network.is_unbalanced_at(self, node: Text) -> Bool {
-  @is_junction(node) and not inflow(@edges, node).equals(outflow(@edges, node))
+  @is_junction(node) and inflow(@edges, node) != outflow(@edges, node)
 }
 
 pub spec fn Network.is_balanced(self) -> Bool {

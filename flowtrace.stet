@@ -42,12 +42,17 @@ pub type Trace {
   pub readonly untraceable: List<Circulation>,
 }
 
+// The network that was traced, for use in claims.
+pub spec fn Trace.network(self) -> Network { @layout.network }
+
 // Traces every flow in the network back to its sources.
 pub fn Trace.of(network: Network) -> Trace fails Refusal {
   claim succeeds == (network.is_well_formed() and network.is_balanced())
   claim if fails refused {
     network.is_well_formed() == refused.lists_imbalances_of(network)
   }
+
+  claim if succeeds { identical(result.network(), network) }
 
   refusal.check(network)
   layout = Layout.of(network)
@@ -58,21 +63,31 @@ pub fn Trace.of(network: Network) -> Trace fails Refusal {
 pub fn Trace.blend_on(self, edge: Int) -> Blend {
   require 0 <= edge < @edge_count()
   claim result.is_whole()
+  claim (result is :no_flow) == not @network().edges[edge].has_flow()
 
   link = @layout.links[edge]
   if link.amount.is_zero() { return :no_flow }
+  proof network.ends_have_throughput(@network(), edge)
   blend.at_node(@layout, link.from, @compositions[link.from])
 }
 
 // The blend of all that passes through a node or ends there, or none if there's no such node.
 pub fn Trace.blend_at(self, name: Str) -> Blend? {
   claim if result is some(found) { found.is_whole() }
+  claim (result is not none) == @network().has_node(name)
+  claim if result is some(found) {
+    (found is :no_flow) == (@network().throughput(name).top == 0)
+  }
 
   node = try @layout.numbers.get(name)
   blend.at_node(@layout, node, @compositions[node])
 }
 
-pub fn Trace.edge_count(self) -> Int { @layout.links.size }
+pub fn Trace.edge_count(self) -> Int {
+  claim result == @network().edges.size
+
+  @layout.links.size
+}
 
 // The source-by-destination table. It has a row for each source, in the order declared, which says
 // how much that source supplied and who received it. Each call works it out again.

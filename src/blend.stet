@@ -46,7 +46,9 @@ pub fn compositions(layout: Layout) -> List<Combination> {
 
 // The blend at a node, given its composition.
 pub fn at_node(layout: Layout, node: Int, composition: Combination) -> Blend {
+  proved require 0 <= node < layout.nodes.size
   claim result.is_whole()
+  claim (result is :no_flow) == (layout.nodes[node].throughput.value().top == 0)
 
   if layout.nodes[node].throughput.is_zero() { return :no_flow }
   if not layout.nodes[node].is_fed { return :untraceable }

@@ -1,5 +1,7 @@
 // The measurements that a caller supplies.
 
+part proofs/flows
+
 import ./fraction { Fraction }
 import ./ratio { Ratio }
 
@@ -11,6 +13,8 @@ pub fn Edge.new(from: Str, to: Str, amount: Int) -> Edge {
   Edge { from, to, amount: Fraction.from_int(amount) }
 }
 
+pub spec fn Edge.has_flow(self) -> Bool { @amount.value().top != 0 }
+
 // Flow begins at sources, and ends at destinations and losses. Any other name on an edge is a
 // junction, which mixes what it receives and passes all of it on.
 pub data Network {
@@ -18,6 +22,10 @@ pub data Network {
   destinations: List<Text>,
   losses: List<Text> = [],
   edges: List<Edge>,
+}
+
+pub spec fn Network.has_node(self, name: Text) -> Bool {
+  not @is_junction(name) or any edge in @edges { edge.from == name or edge.to == name }
 }
 
 pub spec fn Network.is_junction(self, name: Text) -> Bool {
@@ -36,6 +44,26 @@ pub spec fn outflow(edges: [Edge], node: Text) -> Ratio {
   last = edges.last() else return ratio.of(0)
   before = outflow(edges[..edges.size - 1], node)
   if last.from == node { before.plus(last.amount.value()) } else { before }
+}
+
+// What a source sends, or what any other node receives.
+pub spec fn Network.throughput(self, node: Text) -> Ratio {
+  if @sources.has(node) { outflow(@edges, node) } else { inflow(@edges, node) }
+}
+
+// The indexes of the edges that bring a node something.
+pub spec fn inlets(edges: [Edge], node: Text) -> [Int] {
+  claim every at in result {
+    0 <= at < edges.size and edges[at].to == node and edges[at].has_flow()
+  }
+
+  claim every at, edge in edges {
+    if edge.to == node and edge.has_flow() { result.has(at) }
+  }
+
+  last = edges.last() else return []
+  before = inlets(edges[..edges.size - 1], node)
+  if last.to == node and last.has_flow() { before + [edges.size - 1] } else { before }
 }
 
 pub spec fn Network.is_unbalanced_at(self, node: Text) -> Bool {

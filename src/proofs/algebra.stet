@@ -67,3 +67,13 @@ pub proof fn times_regroups(a: Ratio, b: Ratio, c: Ratio) {
 }
 
 proof fn is_its_own_quotient(a: Ratio) { claim Ratio(a.top, a.bottom) == a }
+
+pub proof fn sign_of_sum(a: Ratio, b: Ratio) {
+  about a.plus(b)
+  claim if a.top == 0 { a.plus(b) == b }
+  claim if b.top == 0 { a.plus(b) == a }
+  claim if a.top > 0 and b.top > 0 { a.plus(b).top > 0 }
+
+  identities(a)
+  identities(b)
+}

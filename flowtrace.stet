@@ -64,6 +64,8 @@ pub fn Trace.blend_on(self, edge: Int) -> Blend {
   require 0 <= edge < @edge_count()
   claim result.is_whole()
   claim (result is :no_flow) == not @network().edges[edge].has_flow()
+  claim (result is :traced(_))
+    == (@network().edges[edge].has_flow() and @network().is_fed(@network().edges[edge].from))
 
   link = @layout.links[edge]
   if link.amount.is_zero() { return :no_flow }
@@ -75,6 +77,7 @@ pub fn Trace.blend_on(self, edge: Int) -> Blend {
 pub fn Trace.blend_at(self, name: Str) -> Blend? {
   claim if result is some(found) { found.is_whole() }
   claim (result is not none) == @network().has_node(name)
+  claim if result is some(found) { (found is :traced(_)) == @network().is_fed(name) }
   claim if result is some(found) {
     (found is :no_flow) == (@network().throughput(name).top == 0)
   }

@@ -49,6 +49,7 @@ pub fn at_node(layout: Layout, node: Int, composition: Combination) -> Blend {
   proved require 0 <= node < layout.nodes.size
   claim result.is_whole()
   claim (result is :no_flow) == (layout.nodes[node].throughput.value().top == 0)
+  claim (result is :traced(_)) == layout.nodes[node].is_fed
 
   if layout.nodes[node].throughput.is_zero() { return :no_flow }
   if not layout.nodes[node].is_fed { return :untraceable }

@@ -4,8 +4,12 @@ part proofs/numbering
 
 import graph
 import ./fraction { Fraction }
-import ./network { Edge, Network, inflow, inlets, outflow }
+import ./network {
+  Edge, Network, feeds_along, inflow, inlets, outflow, reaches_itself, signs_of_totals,
+  stays_inside,
+}
 import ./ratio
+import ./search
 
 pub type Role = source | destination | loss | junction
 
@@ -23,6 +27,8 @@ pub data Node {
 // An edge between numbered nodes. It has the same index as its Edge.
 pub data Link { from: Int, to: Int, amount: Fraction }
 
+spec fn Link.has_flow(self) -> Bool { @amount.value().top != 0 }
+
 pub type Layout {
   pub readonly network: ProofOnly<Network>,
   // The sources come first, then the destinations and the losses, each in the order declared.
@@ -32,12 +38,32 @@ pub type Layout {
   // Nodes that flow into each other form a group, and any other node is a group by itself. A group
   // comes after all those that supply it, and its members are in ascending order.
   pub readonly groups: List<List<Int>>,
+  // The order in which a search from the sources found the nodes.
+  pub readonly ranks: ProofOnly<List<Int?>>,
 }
   claim @network.is_well_formed() and @network.is_balanced()
   claim is_numbering(@numbers, @nodes)
   claim every name: Text { @numbers.has(name) == @network.has_node(name) }
   claim are_links_for(@links, @network.edges, @nodes)
   claim every node in @nodes { node.is_true_of(@network, @network.edges) }
+  claim every node in @nodes { node.is_fed == @network.is_fed(node.name) }
+  claim are_ranks_for(@ranks, @nodes, @links)
+
+// Each node that's fed has a rank, and is a source or is supplied by a node of lower rank.
+spec fn are_ranks_for(ranks: [Int?], nodes: [Node], links: [Link]) -> Bool {
+  ranks.size == nodes.size and every number, node in nodes {
+    node.is_fed == (ranks[number] is not none)
+      and if ranks[number] is some(own) {
+        own >= 0
+          and (node.role == :source or any link in links {
+            link.to == number
+              and link.has_flow()
+              and ranks.get(link.from) is some(some(earlier))
+              and earlier < own
+          })
+      }
+  }
+}
 
 spec fn is_numbering(numbers: Map<Text, Int>, nodes: [Node]) -> Bool {
   (every number, node in nodes { numbers.get(node.name) == number })
@@ -92,9 +118,10 @@ pub fn Layout.of(network: Network) -> Layout {
     draft.add_link(Link { from, to, amount: edge.amount }, proof_only(network))
   }
 
-  groups = draft.find_groups()
+  ranks = draft.mark_fed(proof_only(network))
   Draft { nodes, links, numbers } = take draft
-  Layout { network: proof_only(network), nodes, links, numbers, groups }
+  groups = find_groups(nodes, links)
+  Layout { network: proof_only(network), nodes, links, numbers, groups, ranks }
 }
 
 // In a balanced network, a group that gets nothing from a source can't send anything out either.
@@ -173,21 +200,53 @@ fn Draft.add_link(edit self, take link: Link, network: ProofOnly<Network>) {
     @nodes[link.to].inlets.push(@links.size)
     @nodes[link.to].throughput.increase(link.amount)
     edit sender = @nodes[link.from]
-    if sender.role == :source {
-      sender.throughput.increase(link.amount)
-      sender.is_fed = true
-    }
+    if sender.role == :source { sender.throughput.increase(link.amount) }
   }
 
   @links.push(link)
 }
 
-fn Draft.find_groups(edit self) -> List<List<Int>> {
-  suppliers = graph.Graph.of(@nodes, (edit edges, node) => {
-    for inlet in node.inlets { edges.add(@links[inlet].from) }
+fn Draft.mark_fed(edit self, network: ProofOnly<Network>) -> ProofOnly<List<Int?>> {
+  proved require @describes(network, network.edges), network.is_well_formed(), network.is_balanced()
+  proved require every name in network.sources { @numbers.has(name) }
+  claim @describes(network, network.edges) and identical(@numbers, old @numbers)
+  claim every node in @nodes { node.is_fed == network.is_fed(node.name) }
+  claim are_ranks_for(result, @nodes, @links)
+
+  is_supplying = @nodes.map(node => node.role == :source and not node.throughput.is_zero())
+  ranks = search.ranks(is_supplying, receivers_of(@links, @nodes.size))
+  prove is_search_of(self, ranks)
+  prove every number, node in @nodes {
+    (ranks[number] is not none) == network.is_fed(node.name)
+  } by {
+    ranked_is_fed(self, network, ranks, number)
+    fed_is_ranked(self, network, ranks, number)
+  }
+
+  for number, edit node in @nodes { node.is_fed = ranks[number] is not none }
+
+  proof_only(ranks)
+}
+
+// For each node, those that it sends something to.
+fn receivers_of(links: [Link], node_count: Size) -> List<List<Int>> {
+  proved require every link in links { 0 <= link.from < node_count }
+  claim result.size == node_count and are_receivers(result, links)
+
+  var receivers = List.filled(node_count, List<Int>())
+  for at, link in links {
+    invariant receivers.size == node_count and are_receivers(receivers, links[..at])
+
+    if not link.amount.is_zero() { receivers[link.from].push(link.to) }
+  }
+
+  receivers
+}
+
+fn find_groups(nodes: [Node], links: [Link]) -> List<List<Int>> {
+  suppliers = graph.Graph.of(nodes, (edit edges, node) => {
+    for inlet in node.inlets { edges.add(links[inlet].from) }
   })
 
-  is_fed = suppliers.ancestors(@nodes.map(node => node.is_fed))
-  for number, edit node in @nodes { node.is_fed = is_fed[number] }
   suppliers.strongly_connected_components().to_lists().map(group => group.sorted())
 }

@@ -66,6 +66,29 @@ pub spec fn inlets(edges: [Edge], node: Text) -> [Int] {
   if last.to == node and last.has_flow() { before + [edges.size - 1] } else { before }
 }
 
+// Whether flow gets from one node to another, along edges that aren't idle. A node reaches itself.
+pub spec fn Network.reaches(self, from: Text, to: Text) -> Bool {
+  opaque
+
+  any steps: Steps { @reaches_within(from, to, steps.count) }
+}
+
+spec data Steps { count: Int }
+
+spec fn Network.reaches_within(self, from: Text, to: Text, steps: Int) -> Bool {
+  decreases steps
+
+  if from == to { return true }
+  steps > 0 and any edge in @edges {
+    edge.to == to and edge.has_flow() and @reaches_within(from, edge.from, steps - 1)
+  }
+}
+
+// Whether a node has any flow that came from a source.
+pub spec fn Network.is_fed(self, node: Text) -> Bool {
+  @throughput(node).top > 0 and any source in @sources { @reaches(source, node) }
+}
+
 pub spec fn Network.is_unbalanced_at(self, node: Text) -> Bool {
   @is_junction(node) and inflow(@edges, node) != outflow(@edges, node)
 }

@@ -22,3 +22,82 @@ pub proof fn ends_have_throughput(network: Network, at: Int) {
   signs_of_totals(network.edges, network.edges[at].to)
   prove not network.is_unbalanced_at(network.edges[at].from)
 }
+
+pub proof fn reaches_itself(network: Network, node: Text) {
+  claim network.reaches(node, node)
+
+  reaches_after(network, node, node, Steps { count: 0 })
+}
+
+proof fn reaches_after(network: Network, from: Text, to: Text, steps: Steps) {
+  require network.reaches_within(from, to, steps.count)
+  claim network.reaches(from, to)
+}
+
+pub proof fn reaches_along(network: Network, start: Text, at: Int) {
+  require 0 <= at < network.edges.size, network.edges[at].has_flow()
+  require network.reaches(start, network.edges[at].from)
+  claim network.reaches(start, network.edges[at].to)
+
+  spec edge = network.edges[at]
+  prove every steps: Steps {
+    if network.reaches_within(start, edge.from, steps.count) { network.reaches(start, edge.to) }
+  } by {
+    reaches_after(network, start, edge.to, Steps { count: max(steps.count, 0) + 1 })
+  }
+}
+
+// Flow never gets out of a set of nodes that no edge leaves.
+pub proof fn stays_inside(network: Network, inside: fn(Text) -> Bool, from: Text, to: Text) {
+  require inside(from), network.reaches(from, to)
+  require every edge in network.edges {
+    if edge.has_flow() and inside(edge.from) { inside(edge.to) }
+  }
+
+  claim inside(to)
+
+  prove every steps: Steps {
+    if network.reaches_within(from, to, steps.count) { inside(to) }
+  } by {
+    stays_inside_within(network, inside, from, to, steps.count)
+  }
+}
+
+proof fn stays_inside_within(
+  network: Network,
+  inside: fn(Text) -> Bool,
+  from: Text,
+  to: Text,
+  steps: Int,
+) {
+  require inside(from), network.reaches_within(from, to, steps)
+  require every edge in network.edges {
+    if edge.has_flow() and inside(edge.from) { inside(edge.to) }
+  }
+
+  decreases steps
+  claim inside(to)
+
+  if from != to {
+    prove every edge in network.edges {
+      if network.reaches_within(from, edge.from, steps - 1) { inside(edge.from) }
+    } by {
+      stays_inside_within(network, inside, from, edge.from, steps - 1)
+    }
+  }
+}
+
+pub proof fn feeds_along(network: Network, at: Int) {
+  require network.is_well_formed(), network.is_balanced()
+  require 0 <= at < network.edges.size, network.edges[at].has_flow()
+  claim if network.is_fed(network.edges[at].from) { network.is_fed(network.edges[at].to) }
+
+  ends_have_throughput(network, at)
+  prove every source in network.sources {
+    if network.reaches(source, network.edges[at].from) {
+      network.reaches(source, network.edges[at].to)
+    }
+  } by {
+    reaches_along(network, source, at)
+  }
+}

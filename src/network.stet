@@ -1,6 +1,6 @@
 // The measurements that a caller supplies.
 
-part proofs/flows
+part proofs/balances, proofs/flows
 
 import ./fraction { Fraction }
 import ./ratio { Ratio }

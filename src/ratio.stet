@@ -1,6 +1,6 @@
 // Rational numbers as a textbook defines them, for claims to be stated in. None of this is built.
 
-part proofs/algebra, proofs/lowest_terms
+part proofs/algebra, proofs/lowest_terms, proofs/sums
 
 // A Ratio is in lowest terms, so `==` compares values.
 pub spec data Ratio { top: Int, bottom: Int }
@@ -33,6 +33,11 @@ pub spec fn Ratio.times(self, other: Ratio) -> Ratio {
   opaque
 
   Ratio(@top * other.top, @bottom * other.bottom)
+}
+
+pub spec fn sum<T: Exact>(items: [T], term: fn(T) -> Ratio) -> Ratio {
+  if items.is_empty() { return of(0) }
+  sum(items[..items.size - 1], term).plus(term(items[items.size - 1]))
 }
 
 spec fn gcd(a: Int, b: Int) -> Int {

@@ -77,3 +77,73 @@ pub proof fn sign_of_sum(a: Ratio, b: Ratio) {
   identities(a)
   identities(b)
 }
+
+pub proof fn sign_of_product(a: Ratio, b: Ratio) {
+  about a.times(b)
+  claim if a.top == 0 or b.top == 0 { a.times(b) == of(0) }
+  claim if a.top > 0 { a.times(b).top.sign() == b.top.sign() }
+  claim if b.top > 0 { a.times(b).top.sign() == a.top.sign() }
+
+  identities(a)
+  identities(b)
+}
+
+pub proof fn commutes(a: Ratio, b: Ratio) {
+  claim a.plus(b) == b.plus(a) and a.times(b) == b.times(a)
+}
+
+pub proof fn plus_regroups(a: Ratio, b: Ratio, c: Ratio) {
+  claim a.plus(b).plus(c) == a.plus(b.plus(c))
+
+  is_its_own_quotient(a)
+  is_its_own_quotient(c)
+  sum_of_quotients(a.top * b.bottom + b.top * a.bottom, a.bottom * b.bottom, c.top, c.bottom)
+  sum_of_quotients(a.top, a.bottom, b.top * c.bottom + c.top * b.bottom, b.bottom * c.bottom)
+}
+
+pub proof fn pairs_regroup(a: Ratio, b: Ratio, c: Ratio, d: Ratio) {
+  claim a.plus(b).plus(c.plus(d)) == a.plus(c).plus(b.plus(d))
+
+  plus_regroups(a, b, c.plus(d))
+  plus_regroups(b, c, d)
+  commutes(b, c)
+  plus_regroups(c, b, d)
+  plus_regroups(a, c, b.plus(d))
+}
+
+pub proof fn distributes(a: Ratio, b: Ratio, c: Ratio) {
+  claim a.times(b.plus(c)) == a.times(b).plus(a.times(c))
+  claim b.plus(c).times(a) == b.times(a).plus(c.times(a))
+
+  is_its_own_quotient(a)
+  spec top = b.top * c.bottom + c.top * b.bottom
+  product_of_quotients(a.top, a.bottom, top, b.bottom * c.bottom)
+  sum_of_quotients(a.top * b.top, a.bottom * b.bottom, a.top * c.top, a.bottom * c.bottom)
+  equal_by_crossing(
+    a.top * top,
+    a.bottom * (b.bottom * c.bottom),
+    a.top * b.top * (a.bottom * c.bottom) + a.top * c.top * (a.bottom * b.bottom),
+    a.bottom * b.bottom * (a.bottom * c.bottom),
+  )
+  commutes(a, b.plus(c))
+  commutes(a, b)
+  commutes(a, c)
+}
+
+pub proof fn negation_cancels(a: Ratio) {
+  claim a.minus(a) == of(0) and a.negated().top.sign() == -a.top.sign()
+
+  is_its_own_quotient(a)
+  product_of_quotients(a.top, a.bottom, -1, 1)
+  tops_add(a.top, -a.top, a.bottom)
+}
+
+pub proof fn plus_cancels(a: Ratio, b: Ratio, c: Ratio) {
+  claim if a.plus(b) == a.plus(c) { b == c }
+
+  commutes(a, b)
+  commutes(a, c)
+  plus_regroups(b, a, a.negated())
+  plus_regroups(c, a, a.negated())
+  negation_cancels(a)
+}

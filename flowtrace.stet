@@ -8,7 +8,7 @@ import ./src/blend
 import ./src/charges
 import ./src/combination { Combination }
 import ./src/fraction
-import ./src/layout { Layout }
+import ./src/layout { Layout, are_untraceable }
 import ./src/network
 import ./src/ratio
 import ./src/refusal
@@ -41,6 +41,7 @@ pub type Trace {
   // reaches a destination or a loss, so it doesn't affect the rest of the answer.
   pub readonly untraceable: List<Circulation>,
 }
+  claim are_untraceable(@untraceable, @network())
 
 // The network that was traced, for use in claims.
 pub spec fn Trace.network(self) -> Network { @layout.network }

@@ -4,9 +4,10 @@ part proofs/numbering
 
 import graph
 import ./fraction { Fraction }
+import ./groups { Groups }
 import ./network {
   Edge, Network, feeds_along, inflow, inlets, outflow, reaches_itself, signs_of_totals,
-  stays_inside,
+  stays_inside, unfed_flow_is_closed,
 }
 import ./ratio
 import ./search
@@ -37,7 +38,7 @@ pub type Layout {
   pub readonly numbers: Map<Text, Int>,
   // Nodes that flow into each other form a group, and any other node is a group by itself. A group
   // comes after all those that supply it, and its members are in ascending order.
-  pub readonly groups: List<List<Int>>,
+  pub readonly groups: Groups,
   // The order in which a search from the sources found the nodes.
   pub readonly ranks: ProofOnly<List<Int?>>,
 }
@@ -48,6 +49,15 @@ pub type Layout {
   claim every node in @nodes { node.is_true_of(@network, @network.edges) }
   claim every node in @nodes { node.is_fed == @network.is_fed(node.name) }
   claim are_ranks_for(@ranks, @nodes, @links)
+  claim @groups.group_of.size == @nodes.size and are_in_flow_order(@groups, @links)
+
+spec fn are_in_flow_order(groups: Groups, links: [Link]) -> Bool {
+  every link in links {
+    if link.has_flow() {
+      (groups.group_of.get(link.from) else 0) <= (groups.group_of.get(link.to) else 0)
+    }
+  }
+}
 
 // Each node that's fed has a rank, and is a source or is supplied by a node of lower rank.
 spec fn are_ranks_for(ranks: [Int?], nodes: [Node], links: [Link]) -> Bool {
@@ -97,6 +107,33 @@ spec fn role_of(network: Network, name: Text) -> Role {
 // Flow that goes round and round without having come from any source. `edges` has their indexes.
 pub data Circulation { nodes: List<Text>, edges: List<Int> }
 
+// Whether these have every edge whose flow no source feeds, and nothing that a source does feed.
+pub spec fn are_untraceable(circulations: [Circulation], network: Network) -> Bool {
+  (every circulation in circulations { circulation.is_unfed(network) })
+    and every index, edge in network.edges {
+      if edge.has_flow() and not network.is_fed(edge.from) {
+        any circulation in circulations { circulation.has_edge(index, edge) }
+      }
+    }
+}
+
+spec fn Circulation.is_unfed(self, network: Network) -> Bool {
+  (every name in @nodes { not network.is_fed(name) }) and every index in @edges {
+    network.edges.get(index) is some(edge) and edge.has_flow() and not network.is_fed(edge.from)
+  }
+}
+
+spec fn Circulation.has_edge(self, index: Int, edge: Edge) -> Bool {
+  @edges.has(index) and @nodes.has(edge.to)
+}
+
+pub spec fn Layout.names(self) -> [Text] {
+  claim result.size == @nodes.size and every number, node in @nodes { result[number] == node.name }
+  claim @network.has_nodes(result)
+
+  @nodes.map(node => node.name)
+}
+
 pub fn Layout.of(network: Network) -> Layout {
   proved require network.is_well_formed() and network.is_balanced()
   claim identical(result.network, network)
@@ -127,16 +164,59 @@ pub fn Layout.of(network: Network) -> Layout {
 // In a balanced network, a group that gets nothing from a source can't send anything out either.
 // So each is a closed circulation, unless it has no flow at all.
 pub fn Layout.circulations(self) -> List<Circulation> {
+  claim are_untraceable(result, @network)
+
+  proof unfed_flow_is_closed(@network, @names())
   var found = List<Circulation>()
-  for group in @groups {
-    if @nodes[group[0]].is_fed { continue }
-    edges = group.flat_map(node => @nodes[node].inlets).sorted()
-    if edges.is_empty() { continue }
-    found.push(Circulation { nodes: group.map(node => @nodes[node].name), edges })
+  for at, group in @groups.members {
+    invariant every circulation in found {
+      circulation.is_unfed(@network) and circulation.edges.size > 0
+    }
+
+    invariant every index, link in @links {
+      if link.has_flow() and not @nodes[link.to].is_fed and @groups.group_of[link.to] < at {
+        any circulation in found { circulation.has_edge(index, @network.edges[index]) }
+      }
+    }
+
+    if @circulation_of(group) is some(circulation) { found.push(circulation) }
   }
 
   found.sort_by_int(circulation => circulation.edges[0])
   found
+}
+
+fn Layout.circulation_of(self, group: [Int]) -> Circulation? {
+  proved require every node in group { 0 <= node < @nodes.size }
+  claim if result is some(found) { found.is_unfed(@network) and found.edges.size > 0 }
+  claim every index, link in @links {
+    if link.has_flow() and not @nodes[link.to].is_fed and group.has(link.to) {
+      result is some(found) and found.has_edge(index, @network.edges[index])
+    }
+  }
+
+  var nodes = List<Text>(), edges = List<Int>()
+  for at, number in group {
+    invariant every name in nodes { not @network.is_fed(name) }
+    invariant every index in edges {
+      0 <= index < @links.size and @links[index].has_flow() and not @nodes[@links[index].to].is_fed
+    }
+
+    invariant every index, link in @links {
+      if link.has_flow() and not @nodes[link.to].is_fed and group[..at].has(link.to) {
+        edges.has(index) and nodes.has(@nodes[link.to].name)
+      }
+    }
+
+    node = @nodes[number]
+    if node.is_fed { continue }
+    nodes.push(node.name)
+    edges.extend(node.inlets)
+  }
+
+  if edges.is_empty() { return none }
+  proof unfed_flow_is_closed(@network, @names())
+  Circulation { nodes, edges: edges.sorted() }
 }
 
 // A layout that has only the first of the network's edges.
@@ -243,10 +323,21 @@ fn receivers_of(links: [Link], node_count: Size) -> List<List<Int>> {
   receivers
 }
 
-fn find_groups(nodes: [Node], links: [Link]) -> List<List<Int>> {
+// The package graph's components aren't proved, so what the proofs need of them is checked.
+fn find_groups(nodes: [Node], links: [Link]) -> Groups {
+  claim result.group_of.size == nodes.size and are_in_flow_order(result, links)
+
   suppliers = graph.Graph.of(nodes, (edit edges, node) => {
     for inlet in node.inlets { edges.add(links[inlet].from) }
   })
 
-  suppliers.strongly_connected_components().to_lists().map(group => group.sorted())
+  components = suppliers.strongly_connected_components().to_lists().map(group => group.sorted())
+  groups = Groups.of(components, nodes.size) else panic("each node is in one component")
+  if links.any(
+    link => not link.amount.is_zero() and groups.group_of[link.from] > groups.group_of[link.to]
+  ) {
+    panic("a component comes after those that supply it")
+  }
+
+  groups
 }

@@ -20,7 +20,7 @@ pub fn concentrations(layout: Layout, injections: [Injection]) -> List<Combinati
 
   mixtures =
     List.filled_by(inputs.size, node => mixture(inputs[node], layout.nodes[node].throughput))
-  equations.solve(mixtures, layout.groups)
+  equations.solve(mixtures, layout.groups.members)
 }
 
 fn inflows(layout: Layout, node: Node) -> List<(Term, Fraction)> {

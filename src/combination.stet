@@ -1,7 +1,10 @@
 // Linear combinations, such as "2/5 of what node 3 holds, plus 3/5 of what came from source 0".
 
+part proofs/weighing
+
 import big { Integer }
 import ./fraction { Fraction }
+import ./ratio { Ratio }
 import ./whole
 
 // A node's contents are unknown until it's solved. An origin is what they're finally expressed in.
@@ -17,19 +20,107 @@ pub type Combination {
   pub readonly divisor: Integer,
 }
   claim @divisor.value() > 0
+  claim every _, weight in @weights.value { weight.value() != 0 }
+
+// A number for each term. Whole numbers will do, since a solution can be scaled up.
+pub spec data Valuation { nodes: List<Int>, origins: List<Int> }
+
+pub spec fn Valuation.at(self, term: Term) -> Int {
+  match term {
+    :node(node) => @nodes.get(node) else 0
+    :origin(origin) => @origins.get(origin) else 0
+  }
+}
+
+pub spec fn Combination.weight(self, term: Term) -> Int { weight_in(@weights.value, term) }
+
+pub spec fn Combination.mentions(self, node: Int) -> Bool { @weight(:node(node)) != 0 }
+
+// Whether it takes a positive part of each node that it mentions.
+pub spec fn Combination.is_positive(self) -> Bool {
+  every node: Int { @weight(:node(node)) >= 0 }
+}
+
+// What it comes to, times its divisor.
+pub spec fn Combination.weighed(self, x: Valuation) -> Int { weighed(@weights.entry_list(), x) }
+
+// Returns 0 if `node = self` is true of these numbers, 1 if the node is more, and -1 if it's less.
+pub spec fn Combination.compared(self, node: Int, x: Valuation) -> Int {
+  opaque
+
+  (x.at(:node(node)) * @divisor.value() - @weighed(x)).sign()
+}
+
+pub spec fn total_of(parts: [(Term, Fraction)], x: Valuation) -> Ratio {
+  ratio.sum(parts, part => part.1.value().times(ratio.of(x.at(part.0))))
+}
 
 // Adds up the parts, which may repeat a term.
 pub fn Combination.of(parts: [(Term, Fraction)]) -> Combination {
+  claim every x: Valuation {
+    Ratio(result.weighed(x), result.divisor.value()) == total_of(parts, x)
+  }
+
+  claim every term: Term {
+    if has_positive_parts(parts, term) { result.weight(term).sign() == Int(has_part(parts, term)) }
+  }
+
   var divisor = Integer.from_int(1)
   for (_, coefficient) in parts { divisor = whole.lcm(divisor, coefficient.denominator) }
 
   var weights = Map<Term, Integer>()
-  for (term, coefficient) in parts {
+  for at, (term, coefficient) in parts {
+    invariant every x: Valuation {
+      Ratio(weighed(weights.entry_list(), x), divisor.value()) == total_of(parts[..at], x)
+    }
+
+    invariant every other: Term {
+      if has_positive_parts(parts[..at], other) {
+        weight_in(weights, other).sign() == Int(has_part(parts[..at], other))
+      }
+    }
+
     scale = whole.divide_exactly(divisor, coefficient.denominator)
+    spec before = weights
     add_weight(edit weights, term, coefficient.numerator.mul(scale))
+    prove every x: Valuation {
+      Ratio(weighed(weights.entry_list(), x), divisor.value()) == total_of(parts[..at + 1], x)
+    } by {
+      part_adds(
+        weighed(before.entry_list(), x),
+        coefficient.numerator.value(),
+        coefficient.denominator.value(),
+        scale.value(),
+        divisor.value(),
+        x.at(term),
+      )
+    }
   }
 
-  reduced(weights, divisor)
+  spec added = weights
+  sum = reduced(weights, divisor)
+  prove every x: Valuation {
+    Ratio(sum.weighed(x), sum.divisor.value()) == total_of(parts, x)
+  } by {
+    ratio.equal_by_crossing(
+      sum.weighed(x),
+      sum.divisor.value(),
+      weighed(added.entry_list(), x),
+      divisor.value(),
+    )
+  }
+
+  sum
+}
+
+pub spec fn has_part(parts: [(Term, Fraction)], term: Term) -> Bool {
+  any part in parts { part.0 == term }
+}
+
+pub spec fn has_positive_parts(parts: [(Term, Fraction)], term: Term) -> Bool {
+  every part in parts {
+    if part.0 == term { part.1.value().top > 0 }
+  }
 }
 
 pub fn Combination.coefficient(self, term: Term) -> Fraction {
@@ -39,6 +130,8 @@ pub fn Combination.coefficient(self, term: Term) -> Fraction {
 
 // The nodes that it mentions.
 pub fn Combination.nodes(self) -> List<Int> {
+  claim every node: Int { result.has(node) == @mentions(node) }
+
   @weights.filter_map((term, _) => if term is :node(node) { node } else { none })
 }
 
@@ -81,12 +174,41 @@ pub fn Combination.substitute(self, values: [Combination?]) -> Combination {
 // Rearranges `node = self` so that the node is only on the left. Returns none if its coefficient is
 // 1 or more, which describes a node that takes in nothing but its own output.
 pub fn Combination.solved_for(self, node: Int) -> Combination? {
+  claim (result is not none) == (@weight(:node(node)) < @divisor.value())
+  claim if result is some(solved) {
+    every x: Valuation { solved.compared(node, x) == @compared(node, x) }
+  }
+
+  claim if result is some(solved) {
+    every other: Int {
+      solved.weight(:node(other)).sign()
+        == if other == node { 0 } else { @weight(:node(other)).sign() }
+    }
+  }
+
   own = @weights.get(Term.node(node)) else return self
   divisor = @divisor.sub(own)
   if divisor.sign() <= 0 { return none }
   var weights = copy @weights.value
   _ = weights.swap_remove(Term.node(node))
-  reduced(weights, divisor)
+  spec others = weights
+  solved = reduced(weights, divisor)
+  prove every x: Valuation { solved.compared(node, x) == @compared(node, x) } by {
+    prove weighed(others.entry_list(), x) == @weighed(x) - own.value() * x.at(:node(node))
+    signs_agree(
+      x.at(:node(node)),
+      solved.weighed(x),
+      solved.divisor.value(),
+      weighed(others.entry_list(), x),
+      divisor.value(),
+    )
+    prove x.at(:node(node)) * divisor.value() - weighed(others.entry_list(), x)
+      == x.at(:node(node)) * @divisor.value() - @weighed(x)
+    unfold solved.compared(node, x)
+    unfold @compared(node, x)
+  }
+
+  solved
 }
 
 fn value_of(term: Term, values: [Combination?]) -> read Combination? {
@@ -95,19 +217,70 @@ fn value_of(term: Term, values: [Combination?]) -> read Combination? {
 }
 
 fn add_weight(edit weights: Map<Term, Integer>, term: Term, take weight: Integer) {
+  claim every x: Valuation {
+    weighed(weights.entry_list(), x)
+      == weighed((old weights).entry_list(), x) + (old weight).value() * x.at(term)
+  }
+
+  claim every other: Term {
+    weight_in(weights, other)
+      == weight_in(old weights, other) + if other == term { (old weight).value() } else { 0 }
+  }
+
   if edit weights.get(term) is some(sum) { sum = sum.add(weight) } else { weights[term] = weight }
 }
 
 fn reduced(take weights: Map<Term, Integer>, divisor: Integer) -> Combination {
   require divisor.sign() > 0
+  claim every x: Valuation {
+    result.weighed(x) * divisor.value()
+      == weighed((old weights).entry_list(), x) * result.divisor.value()
+  }
+
+  claim every term: Term {
+    result.weight(term).sign() == weight_in(old weights, term).sign()
+  }
 
   weights.retain((_, weight) => not weight.is_zero())
+  prove every x: Valuation {
+    weighed(weights.entry_list(), x) == weighed((old weights).entry_list(), x)
+  }
+
+  prove every term: Term { weight_in(weights, term) == weight_in(old weights, term) }
   var factor = divisor
   for _, weight in weights {
     factor = whole.gcd(factor, weight)
     if factor.to_int() == 1 { return Combination { weights: Frozen.of(weights), divisor } }
   }
 
-  for _, edit weight in weights { weight = whole.divide_exactly(weight, factor) }
-  Combination { weights: Frozen.of(weights), divisor: whole.divide_exactly(divisor, factor) }
+  rest = whole.divide_exactly(divisor, factor)
+  divide_weights(edit weights, factor)
+  Combination { weights: Frozen.of(weights), divisor: rest }
+}
+
+fn divide_weights(edit weights: Map<Term, Integer>, factor: Integer) {
+  claim every x: Valuation {
+    weighed(weights.entry_list(), x) * factor.value() == weighed((old weights).entry_list(), x)
+  } by {
+    weighed_scales(weights.entry_list(), (old weights).entry_list(), factor.value(), x)
+  }
+
+  claim every term: Term {
+    weight_in(weights, term) * factor.value() == weight_in(old weights, term)
+  }
+
+  claim every term: Term { weights.has(term) == (old weights).has(term) }
+
+  for at in 0..weights.size {
+    invariant weights.size == (old weights).size
+    invariant every other, entry in weights.entry_list() {
+      before = (old weights).entry_list()[other]
+      entry.key == before.key
+        and entry.value.value() * (if other < at { factor.value() } else { 1 })
+          == before.value.value()
+    }
+
+    edit weight = weights.value_at(at)
+    weight = whole.divide_exactly(weight, factor)
+  }
 }

@@ -1,6 +1,6 @@
 // Linear combinations, such as "2/5 of what node 3 holds, plus 3/5 of what came from source 0".
 
-part proofs/weighing
+part proofs/substitution, proofs/weighing
 
 import big { Integer }
 import ./fraction { Fraction }
@@ -148,10 +148,25 @@ pub fn Combination.origins(self) -> List<(Int, Integer)> {
 
 // Replaces each node that has a value with that value. `values` has an item for every node.
 pub fn Combination.substitute(self, values: [Combination?]) -> Combination {
+  claim result.is_substitution(self, values)
+
   var common = Integer.from_int(1), is_changed = false
   for term, weight in @weights.value {
+    invariant common.value() > 0
+    invariant every node: Int {
+      if @mentions(node) and not _rest.has(:node(node)) { 0 <= node < values.size }
+    }
+
+    invariant is_changed or every node: Int {
+      if @mentions(node) and not _rest.has(:node(node)) { values[node] is none }
+    }
+
     value = value_of(term, values) else continue
-    if @weights.size == 1 and weight == @divisor { return value }
+    if @weights.size == 1 and weight == @divisor {
+      proof copying_substitutes(self, values, term, value)
+      return value
+    }
+
     common = whole.lcm(common, value.divisor)
     is_changed = true
   }
@@ -159,16 +174,75 @@ pub fn Combination.substitute(self, values: [Combination?]) -> Combination {
   if not is_changed { return self }
 
   var weights = Map<Term, Integer>()
-  for term, weight in @weights.value {
+  spec entries = @weights.entry_list()
+  for at in 0..@weights.size {
+    invariant is_expansion(weights, entries[..at], values, common.value())
+
+    term = @weights.key_at(at)
+    weight = @weights.value_at(at)
+    spec before = weights
     if value_of(term, values) is some(value) {
-      scale = weight.mul(whole.divide_exactly(common, value.divisor))
-      for inner, part in value.weights.value { add_weight(edit weights, inner, part.mul(scale)) }
+      scale = whole.divide_exactly(common, value.divisor)
+      add_multiple(edit weights, value, weight.mul(scale))
+      proof value_expands(before, weights, entries[..at + 1], values, common.value(), scale.value())
     } else {
       add_weight(edit weights, term, weight.mul(common))
+      proof term_expands(before, weights, entries[..at + 1], values, common.value())
     }
   }
 
-  reduced(weights, @divisor.mul(common))
+  spec expanded = weights
+  substituted = reduced(weights, @divisor.mul(common))
+  proof expanding_substitutes(self, values, expanded, common.value(), substituted)
+  substituted
+}
+
+// What `substitute` promises of its result, which is self.
+pub spec fn Combination.is_substitution(
+  self,
+  original: Combination,
+  values: [Combination?],
+) -> Bool {
+  // Where the values are true, nothing has changed.
+  (every x: Valuation {
+    if original.has_values_within(values, x, 0) {
+      every node: Int { @compared(node, x) == original.compared(node, x) }
+    }
+  })
+    // Replacing nodes with what's no greater doesn't make it greater.
+    and (every x: Valuation {
+      if original.is_positive() and original.has_values_within(values, x, 1) {
+        every node: Int { @compared(node, x) >= original.compared(node, x) }
+      }
+    })
+    and (if original.is_positive() and are_positive(values) { @is_positive() })
+    and every node: Int {
+      if @mentions(node) { original.leads_to(node, values) }
+    }
+}
+
+// Whether each node that it mentions equals its value, or may also exceed it if `limit` is 1.
+pub spec fn Combination.has_values_within(
+  self,
+  values: [Combination?],
+  x: Valuation,
+  limit: Int,
+) -> Bool {
+  every node, found in values {
+    if @mentions(node) and found is some(value) { 0 <= value.compared(node, x) <= limit }
+  }
+}
+
+pub spec fn are_positive(values: [Combination?]) -> Bool {
+  every found in values {
+    if found is some(value) { value.is_positive() }
+  }
+}
+
+pub spec fn Combination.leads_to(self, node: Int, values: [Combination?]) -> Bool {
+  (@mentions(node) and values.get(node) is some(none)) or any other, found in values {
+    @mentions(other) and found is some(value) and value.mentions(node)
+  }
 }
 
 // Rearranges `node = self` so that the node is only on the left. Returns none if its coefficient is
@@ -212,6 +286,9 @@ pub fn Combination.solved_for(self, node: Int) -> Combination? {
 }
 
 fn value_of(term: Term, values: [Combination?]) -> read Combination? {
+  claim if term is :node(node) { 0 <= node < values.size }
+  claim identical(result, value_in(values, term))
+
   :node(node) = term else return none
   try values[node]
 }
@@ -228,6 +305,30 @@ fn add_weight(edit weights: Map<Term, Integer>, term: Term, take weight: Integer
   }
 
   if edit weights.get(term) is some(sum) { sum = sum.add(weight) } else { weights[term] = weight }
+}
+
+fn add_multiple(edit weights: Map<Term, Integer>, value: Combination, scale: Integer) {
+  claim has_added(weights, old weights, value, scale.value())
+
+  spec entries = value.weights.entry_list()
+  for at in 0..value.weights.size {
+    invariant every x: Valuation {
+      weighed(weights.entry_list(), x)
+        == weighed((old weights).entry_list(), x) + scale.value() * weighed(entries[..at], x)
+    }
+
+    invariant every term: Term {
+      weight_in(weights, term)
+        == weight_in(old weights, term)
+          + if entries[..at].any(entry => entry.key == term) {
+            scale.value() * value.weight(term)
+          } else {
+            0
+          }
+    }
+
+    add_weight(edit weights, value.weights.key_at(at), value.weights.value_at(at).mul(scale))
+  }
 }
 
 fn reduced(take weights: Map<Term, Integer>, divisor: Integer) -> Combination {

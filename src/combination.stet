@@ -36,6 +36,10 @@ pub spec fn Combination.weight(self, term: Term) -> Int { weight_in(@weights.val
 
 pub spec fn Combination.mentions(self, node: Int) -> Bool { @weight(:node(node)) != 0 }
 
+pub spec fn Combination.is_solved(self) -> Bool {
+  every node: Int { not @mentions(node) }
+}
+
 // Whether it takes a positive part of each node that it mentions.
 pub spec fn Combination.is_positive(self) -> Bool {
   every node: Int { @weight(:node(node)) >= 0 }

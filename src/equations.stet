@@ -1,20 +1,49 @@
 // Solves a system of exact linear equations, one loop at a time.
 
-import ./combination { Combination }
+part proofs/elimination
+
+import ./combination { Combination, Valuation }
+import ./groups { Groups }
 
 // `node = value`, where the value doesn't mention the node.
 data Row { node: Int, value: Combination }
 
+// Whether each node equals its item of the list.
+pub spec fn are_true(equations: [Combination], x: Valuation) -> Bool {
+  every node, equation in equations { equation.compared(node, x) == 0 }
+}
+
+// Whether each equation mentions only its own group and earlier ones.
+pub spec fn are_in_order(equations: [Combination], groups: Groups) -> Bool {
+  groups.group_of.size == equations.size and every node, equation in equations {
+    every other: Int {
+      if equation.mentions(other) {
+        0 <= other < equations.size and groups.group_of[other] <= groups.group_of[node]
+      }
+    }
+  }
+}
+
 // Given what each node equals in terms of other nodes and origins, returns it in terms of origins
-// alone. Each node is in one of the groups, and mentions only its own group and earlier ones.
+// alone.
 //
 // The equations have to describe mixing: a node's coefficients on nodes are positive and add up to
 // at most 1, and every loop takes something in. Then there's one solution, whatever the pivots.
-pub fn solve(equations: [Combination], groups: [List<Int>]) -> List<Combination> {
+pub fn solve(equations: [Combination], groups: Groups) -> List<Combination> {
+  proved require are_in_order(equations, groups)
+  claim result.size == equations.size and every value in result { value.is_solved() }
+  claim every x: Valuation {
+    if are_true(result, x) { are_true(equations, x) }
+  }
+
   var values = List<Combination?>.filled(equations.size, none)
-  for group in groups {
+  for at, group in groups.members {
+    invariant are_solutions(values, equations)
+    invariant every node, value in values { (value is not none) == (groups.group_of[node] < at) }
+
+    prove is_next(group, equations, values)
     if group is [node] {
-      values[node] = isolate(node, equations[node].substitute(values))
+      solve_one(equations, node, edit values)
     } else {
       solve_loop(equations, group, edit values)
     }
@@ -23,40 +52,172 @@ pub fn solve(equations: [Combination], groups: [List<Int>]) -> List<Combination>
   values.map(value => value else panic("every node is in a group"))
 }
 
-// Gaussian elimination, in rounds. A round removes many nodes at once, so that a hub's long row is
-// rewritten once for all of its spokes, and the numbers in a long ring grow evenly.
-fn solve_loop(equations: [Combination], group: [Int], edit values: [Combination?]) {
-  var rows = group.map(node => Row { node, value: equations[node] }), eliminated = List<Int>()
-  while not rows.is_empty() {
-    for edit row in rows { row.value = isolate(row.node, row.value.substitute(values)) }
-    pivots = choose_pivots(rows)
-    for row in rows {
-      if not pivots.has(row.node) { continue }
-      values[row.node] = row.value
-      eliminated.push(row.node)
-    }
+fn solve_one(equations: [Combination], node: Int, edit values: [Combination?]) {
+  proved require are_solutions(values, equations), is_next([node], equations, values)
+  claim are_solutions(values, equations) and has_gained(values, old values, [node])
 
-    rows.retain(row => not pivots.has(row.node))
-  }
-
-  // Each value mentions only nodes that were eliminated after it.
-  for node in reverse eliminated {
-    values[node] = (values[node] else panic("a pivot has a value")).substitute(values)
-  }
-
-  if group.any(node => values[node] != equations[node].substitute(values)) {
-    panic("a loop's solution satisfies its equations")
+  values[node] = simplified(node, equations[node], values)
+  prove every x: Valuation {
+    if all_hold(values, x) { all_hold(old values, x) }
   }
 }
 
-fn isolate(node: Int, value: Combination) -> Combination {
-  value.solved_for(node) else panic("every loop takes something in")
+// Gaussian elimination, in rounds. A round removes many nodes at once, so that a hub's long row is
+// rewritten once for all of its spokes, and the numbers in a long ring grow evenly.
+fn solve_loop(equations: [Combination], group: [Int], edit values: [Combination?]) {
+  proved require are_solutions(values, equations), is_next(group, equations, values)
+  claim are_solutions(values, equations) and has_gained(values, old values, group)
+
+  var rows = group.map(node => Row { node, value: equations[node] }), eliminated = List<Int>()
+  prove every x: Valuation {
+    if rows_hold(rows, x) { group_holds(group, equations, x) }
+  }
+
+  while not rows.is_empty() {
+    invariant is_split(group, rows, eliminated, values, old values)
+    invariant is_triangular(eliminated, values, group)
+    invariant every row in rows { is_one_step_from_open(row.value, values, group) }
+    invariant every x: Valuation {
+      if all_hold(values, x) and rows_hold(rows, x) { group_holds(group, equations, x) }
+    }
+
+    decreases rows.size
+
+    simplify(edit rows, values, proof_only(group))
+    eliminate(
+      choose_pivots(rows),
+      edit rows,
+      edit eliminated,
+      edit values,
+      proof_only(group),
+      proof_only(old values),
+    )
+  }
+
+  substitute_back(eliminated, edit values, proof_only(group))
+  prove every x: Valuation {
+    if all_hold(values, x) { all_hold(old values, x) and group_holds(group, equations, x) }
+  }
+}
+
+// Puts the known values into `node = value`, and takes the node out of the right side.
+fn simplified(node: Int, value: Combination, values: [Combination?]) -> Combination {
+  claim every x: Valuation {
+    if all_hold(values, x) { result.compared(node, x) == value.compared(node, x) }
+  }
+
+  claim every other: Int {
+    if result.mentions(other) { other != node and value.leads_to(other, values) }
+  }
+
+  value.substitute(values).solved_for(node) else panic("every loop takes something in")
+}
+
+fn simplify(edit rows: [Row], values: [Combination?], group: ProofOnly<List<Int>>) {
+  proved require every row in rows { is_one_step_from_open(row.value, values, group) }
+  claim rows.size == (old rows).size
+    and every at, row in rows { row.is_simpler_than((old rows)[at], values, group) }
+
+  for at, edit row in rows {
+    invariant every other, done in rows {
+      if other < at {
+        done.is_simpler_than((old rows)[other], values, group)
+      } else {
+        identical(done, (old rows)[other])
+      }
+    }
+
+    row.value = simplified(row.node, row.value, values)
+  }
+}
+
+// Moves the pivots' rows into `values`.
+fn eliminate(
+  pivots: Set<Int>,
+  edit rows: List<Row>,
+  edit eliminated: List<Int>,
+  edit values: [Combination?],
+  group: ProofOnly<List<Int>>,
+  start: ProofOnly<List<Combination?>>,
+) {
+  proved require is_split(group, rows, eliminated, values, start),
+    is_triangular(eliminated, values, group)
+  proved require are_pivots(pivots, rows), every row in rows { is_open(row.value, values, group) }
+  claim is_split(group, rows, eliminated, values, start)
+    and is_triangular(eliminated, values, group)
+  claim every row in rows { is_one_step_from_open(row.value, values, group) }
+  claim every x: Valuation {
+    if all_hold(values, x) and rows_hold(rows, x) {
+      all_hold(old values, x) and rows_hold(old rows, x)
+    }
+  }
+
+  claim rows.size < (old rows).size
+
+  for at, row in rows {
+    invariant has_moved(rows[..at], pivots, values, old values)
+    invariant is_triangular(eliminated, values, group)
+    invariant every node: Int {
+      eliminated.has(node)
+        == ((old eliminated).has(node) or (pivots.has(node) and has_row(rows[..at], node)))
+    }
+
+    if not pivots.has(row.node) { continue }
+    values[row.node] = row.value
+    eliminated.push(row.node)
+  }
+
+  rows.retain(row => not pivots.has(row.node))
+}
+
+// Each value mentions only nodes that were eliminated after it, so the last is solved already.
+fn substitute_back(eliminated: [Int], edit values: [Combination?], group: ProofOnly<List<Int>>) {
+  proved require is_triangular(eliminated, values, group),
+    every node in group { eliminated.has(node) }
+  claim values.size == (old values).size and every node, value in values {
+    if eliminated.has(node) {
+      value is some(found) and found.is_solved()
+    } else {
+      identical(value, (old values)[node])
+    }
+  }
+
+  claim every x: Valuation {
+    if all_hold(values, x) { all_hold(old values, x) }
+  }
+
+  for at, node in reverse eliminated {
+    invariant values.size == (old values).size and every other, value in values {
+      if eliminated[at..].has(other) {
+        value is some(found) and found.is_solved()
+      } else {
+        identical(value, (old values)[other])
+      }
+    }
+
+    invariant every x: Valuation {
+      if all_hold(values, x) { all_hold(old values, x) }
+    }
+
+    spec before = values
+    pivot = values[node] else panic("a pivot has a value")
+    prove every other: Int {
+      if pivot.mentions(other) { eliminated[at + 1..].has(other) and other != node }
+    }
+
+    values[node] = pivot.substitute(values)
+    prove every x: Valuation {
+      if all_hold(values, x) { all_hold(before, x) }
+    }
+  }
 }
 
 // Chooses at least one node, and no two that mention each other. It prefers those whose removal
 // adds the fewest terms to the other rows, which is Markowitz's rule.
 fn choose_pivots(rows: [Row]) -> Set<Int> {
   require not rows.is_empty()
+  proved require are_distinct(rows), every row in rows { not row.value.mentions(row.node) }
+  claim are_pivots(result, rows)
 
   inputs = rows.map(row => row.value.nodes())
   var user_counts = Map<Int, Int>()
@@ -69,7 +230,22 @@ fn choose_pivots(rows: [Row]) -> Set<Int> {
   cheapest_first.sort_by_int(at => costs[at])
 
   var pivots = Set<Int>(), needed = Set<Int>()
-  for at in cheapest_first[..rows.size.ceil_div(2)] {
+  for tried, at in cheapest_first[..rows.size.ceil_div(2)] {
+    invariant if tried == 0 {
+      pivots.is_empty() and needed.is_empty()
+    } else {
+      any row in rows { pivots.has(row.node) }
+    }
+
+    invariant every node in needed { not pivots.has(node) }
+    invariant every row in rows {
+      if pivots.has(row.node) {
+        every node: Int {
+          if row.value.mentions(node) { needed.has(node) }
+        }
+      }
+    }
+
     if needed.has(rows[at].node) or inputs[at].any(node => pivots.has(node)) { continue }
     pivots.add(rows[at].node)
     needed.extend(inputs[at])

@@ -28,7 +28,7 @@ pub data Node {
 // An edge between numbered nodes. It has the same index as its Edge.
 pub data Link { from: Int, to: Int, amount: Fraction }
 
-spec fn Link.has_flow(self) -> Bool { @amount.value().top != 0 }
+pub spec fn Link.has_flow(self) -> Bool { @amount.value().top != 0 }
 
 pub type Layout {
   pub readonly network: ProofOnly<Network>,

@@ -22,17 +22,23 @@ pub type Combination {
   claim @divisor.value() > 0
   claim every _, weight in @weights.value { weight.value() != 0 }
 
-// A number for each term. Whole numbers will do, since a solution can be scaled up.
-pub spec data Valuation { nodes: List<Int>, origins: List<Int> }
+// A number for each node, and for one origin. Whole numbers will do, since a solution can be
+// scaled up.
+pub spec data Valuation { nodes: List<Int>, origin: Int, scale: Int }
+  where Int.min_value() <= origin <= Int.max_value()
 
 pub spec fn Valuation.at(self, term: Term) -> Int {
   match term {
     :node(node) => @nodes.get(node) else 0
-    :origin(origin) => @origins.get(origin) else 0
+    :origin(origin) => if origin == @origin { @scale } else { 0 }
   }
 }
 
 pub spec fn Combination.weight(self, term: Term) -> Int { weight_in(@weights.value, term) }
+
+pub spec fn Combination.part(self, origin: Int) -> Ratio {
+  Ratio(@weight(:origin(origin)), @divisor.value())
+}
 
 pub spec fn Combination.mentions(self, node: Int) -> Bool { @weight(:node(node)) != 0 }
 

@@ -110,3 +110,18 @@ pub spec fn Network.is_well_formed(self) -> Bool {
           and not @losses.has(edge.from))
     }
 }
+
+// How much of something the edges bring to a node, if a unit of each node's flow holds `level` of
+// it.
+pub spec fn brought(edges: [Edge], node: Text, level: fn(Text) -> Ratio) -> Ratio {
+  ratio.subtotal(edges, edge => edge.to, edge => edge.amount.value().times(level(edge.from)), node)
+}
+
+// The rule of even mixing. All of something that's added at a node or brought to it is spread
+// evenly over its throughput, and there's none of it where no source's flow goes.
+pub spec fn Network.mixes_evenly(self, added: fn(Text) -> Ratio, level: fn(Text) -> Ratio) -> Bool {
+  every node: Text {
+    level(node).times(@throughput(node)) == brought(@edges, node, level).plus(added(node))
+      and (@is_fed(node) or level(node).top == 0)
+  }
+}

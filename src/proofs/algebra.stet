@@ -147,3 +147,25 @@ pub proof fn plus_cancels(a: Ratio, b: Ratio, c: Ratio) {
   plus_regroups(c, a, a.negated())
   negation_cancels(a)
 }
+
+pub proof fn factors_swap(a: Ratio, b: Ratio, c: Ratio) {
+  claim a.times(b).times(c) == a.times(c).times(b)
+
+  times_regroups(a, b, c)
+  times_regroups(a, c, b)
+  commutes(b, c)
+}
+
+pub proof fn times_cancels(a: Ratio, b: Ratio, factor: Ratio) {
+  require factor.top > 0
+  claim if a.times(factor) == b.times(factor) { a == b }
+
+  spec inverse = Ratio(factor.bottom, factor.top)
+  is_its_own_quotient(factor)
+  product_of_quotients(factor.top, factor.bottom, factor.bottom, factor.top)
+  equal_by_crossing(factor.top * factor.bottom, factor.bottom * factor.top, 1, 1)
+  times_regroups(a, factor, inverse)
+  times_regroups(b, factor, inverse)
+  identities(a)
+  identities(b)
+}

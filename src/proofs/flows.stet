@@ -101,3 +101,50 @@ pub proof fn feeds_along(network: Network, at: Int) {
     reaches_along(network, source, at)
   }
 }
+
+pub proof fn brought_by_inlets(
+  edges: [Edge],
+  node: Text,
+  level: fn(Text) -> Ratio,
+  factor: Ratio,
+  term: fn(Int) -> Ratio,
+) {
+  require every at, edge in edges {
+    term(at) == edge.amount.value().times(level(edge.from)).times(factor)
+  }
+
+  claim ratio.sum(inlets(edges, node), term) == brought(edges, node, level).times(factor)
+
+  if not edges.is_empty() {
+    spec before = edges[..edges.size - 1]
+    spec last = edges[edges.size - 1]
+    brought_by_inlets(before, node, level, factor, term)
+    ratio.distributes(
+      factor,
+      brought(before, node, level),
+      last.amount.value().times(level(last.from)),
+    )
+  }
+}
+
+pub proof fn nothing_is_brought(network: Network, node: Text, level: fn(Text) -> Ratio) {
+  require network.is_well_formed(), network.is_balanced(), not network.is_fed(node)
+  require every other: Text { network.is_fed(other) or level(other).top == 0 }
+  claim brought(network.edges, node, level).top == 0
+
+  prove every at, edge in network.edges {
+    if edge.to == node and edge.has_flow() { level(edge.from).top == 0 }
+  } by {
+    feeds_along(network, at)
+  }
+
+  brings_nothing(network.edges, node, level)
+}
+
+proof fn brings_nothing(edges: [Edge], node: Text, level: fn(Text) -> Ratio) {
+  require every edge in edges {
+    if edge.to == node and edge.has_flow() { level(edge.from).top == 0 }
+  }
+
+  claim brought(edges, node, level).top == 0
+}

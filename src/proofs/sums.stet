@@ -105,3 +105,17 @@ pub proof fn subtotals_add_up<T: Exact>(
     )
   }
 }
+
+pub proof fn sums_match<T: Exact, U: Exact>(
+  left: [T],
+  f: fn(T) -> Ratio,
+  right: [U],
+  g: fn(U) -> Ratio,
+) {
+  require left.size == right.size, every at, item in left { f(item) == g(right[at]) }
+  claim sum(left, f) == sum(right, g)
+
+  if not left.is_empty() {
+    sums_match(left[..left.size - 1], f, right[..right.size - 1], g)
+  }
+}

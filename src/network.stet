@@ -1,6 +1,6 @@
 // The measurements that a caller supplies.
 
-part proofs/balances, proofs/flows
+part proofs/balances, proofs/even_mixing, proofs/flows
 
 import ./fraction { Fraction }
 import ./ratio { Ratio }
@@ -30,6 +30,10 @@ pub spec fn Network.has_node(self, name: Text) -> Bool {
 
 pub spec fn Network.is_junction(self, name: Text) -> Bool {
   not @sources.has(name) and not @destinations.has(name) and not @losses.has(name)
+}
+
+pub spec fn Network.is_end(self, node: Text) -> Bool {
+  @destinations.has(node) or @losses.has(node)
 }
 
 // The total of the edges that end at a node.
@@ -124,4 +128,9 @@ pub spec fn Network.mixes_evenly(self, added: fn(Text) -> Ratio, level: fn(Text)
     level(node).times(@throughput(node)) == brought(@edges, node, level).plus(added(node))
       and (@is_fed(node) or level(node).top == 0)
   }
+}
+
+// How much of something a node keeps, if a unit of its flow holds `level` of it.
+pub spec fn Network.receipt(self, node: Text, level: Ratio) -> Ratio {
+  if @is_end(node) { level.times(@throughput(node)) } else { ratio.of(0) }
 }

@@ -169,3 +169,50 @@ pub proof fn times_cancels(a: Ratio, b: Ratio, factor: Ratio) {
   identities(a)
   identities(b)
 }
+
+pub proof fn difference_undoes(a: Ratio, b: Ratio) {
+  claim a.minus(b).plus(b) == a and (a.minus(b).top == 0) == (a == b)
+
+  plus_regroups(a, b.negated(), b)
+  commutes(b, b.negated())
+  negation_cancels(b)
+}
+
+pub proof fn order_is_total(a: Ratio, b: Ratio, c: Ratio) {
+  claim a.minus(b).plus(b.minus(c)) == a.minus(c)
+  claim a.minus(b).top.sign() == -b.minus(a).top.sign()
+
+  plus_regroups(a.minus(b), b, c.negated())
+  plus_regroups(a.minus(b), b, a.negated())
+  difference_undoes(a, b)
+  negation_cancels(a)
+  negation_cancels(a.minus(b))
+  plus_cancels(a.minus(b), b.minus(a), a.minus(b).negated())
+}
+
+// The least of zero and the items' values.
+pub spec fn floor_of(names: [Text], f: fn(Text) -> Ratio) -> Ratio {
+  last = names.last() else return of(0)
+  before = floor_of(names[..names.size - 1], f)
+  if f(last).minus(before).top < 0 { f(last) } else { before }
+}
+
+pub proof fn floor_is_least(names: [Text], f: fn(Text) -> Ratio) {
+  claim floor_of(names, f).top == 0
+    or (floor_of(names, f).top < 0 and any name in names { f(name) == floor_of(names, f) })
+  claim every name in names { f(name).minus(floor_of(names, f)).top >= 0 }
+
+  if names.last() is some(last) {
+    spec earlier = names[..names.size - 1]
+    spec before = floor_of(earlier, f)
+    floor_is_least(earlier, f)
+    negation_cancels(f(last))
+    negation_cancels(before)
+    order_is_total(before, f(last), before)
+    prove every name in earlier {
+      f(name).minus(before).plus(before.minus(f(last))) == f(name).minus(f(last))
+    } by {
+      order_is_total(f(name), before, f(last))
+    }
+  }
+}

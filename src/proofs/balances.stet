@@ -80,10 +80,6 @@ proof fn sums_by_node(network: Network, names: [Text], weight: fn(Text) -> Ratio
   )
 }
 
-pub spec fn Network.is_end(self, node: Text) -> Bool {
-  @destinations.has(node) or @losses.has(node)
-}
-
 pub proof fn passes_on(network: Network, node: Text) {
   require network.is_well_formed(), network.is_balanced()
   claim outflow(network.edges, node)

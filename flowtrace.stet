@@ -42,9 +42,30 @@ pub type Trace {
   pub readonly untraceable: List<Circulation>,
 }
   claim are_untraceable(@untraceable, @network())
+  claim blend.are_compositions(@compositions, @layout)
 
 // The network that was traced, for use in claims.
 pub spec fn Trace.network(self) -> Network { @layout.network }
+
+// The part of a node's flow that came from a source, for use in claims.
+pub spec fn Trace.part(self, node: Text, source: Text) -> Ratio {
+  blend.part_at(@layout, @compositions, node, source)
+}
+
+// Each source's parts obey the rule of even mixing at every node.
+pub proof fn sources_mix_evenly(traced: Trace, source: Text) {
+  claim traced.network()
+    .mixes_evenly(node => traced.network().supply(source, node), node => traced.part(node, source))
+
+  blend.parts_mix_evenly(traced.layout, traced.compositions, source)
+  network.mixes_alike(
+    traced.network(),
+    node => traced.layout.network.supply(source, node),
+    node => blend.part_at(traced.layout, traced.compositions, node, source),
+    node => traced.network().supply(source, node),
+    node => traced.part(node, source),
+  )
+}
 
 // Traces every flow in the network back to its sources.
 pub fn Trace.of(network: Network) -> Trace fails Refusal {
@@ -64,6 +85,7 @@ pub fn Trace.of(network: Network) -> Trace fails Refusal {
 pub fn Trace.blend_on(self, edge: Int) -> Blend {
   require 0 <= edge < @edge_count()
   claim result.is_whole()
+  claim result.has_parts(source => @part(@network().edges[edge].from, source))
   claim (result is :no_flow) == not @network().edges[edge].has_flow()
   claim (result is :traced(_))
     == (@network().edges[edge].has_flow() and @network().is_fed(@network().edges[edge].from))
@@ -71,12 +93,13 @@ pub fn Trace.blend_on(self, edge: Int) -> Blend {
   link = @layout.links[edge]
   if link.amount.is_zero() { return :no_flow }
   proof network.ends_have_throughput(@network(), edge)
-  blend.at_node(@layout, link.from, @compositions[link.from])
+  blend.at_node(@layout, @compositions, link.from)
 }
 
 // The blend of all that passes through a node or ends there, or none if there's no such node.
 pub fn Trace.blend_at(self, name: Str) -> Blend? {
   claim if result is some(found) { found.is_whole() }
+  claim if result is some(found) { found.has_parts(source => @part(name, source)) }
   claim (result is not none) == @network().has_node(name)
   claim if result is some(found) { (found is :traced(_)) == @network().is_fed(name) }
   claim if result is some(found) {
@@ -84,7 +107,7 @@ pub fn Trace.blend_at(self, name: Str) -> Blend? {
   }
 
   node = try @layout.numbers.get(name)
-  blend.at_node(@layout, node, @compositions[node])
+  blend.at_node(@layout, @compositions, node)
 }
 
 pub fn Trace.edge_count(self) -> Int {

@@ -1,10 +1,12 @@
 // Whose a flow is.
 
-import big { Integer }
+part proofs/shares
+
 import ./combination { Combination }
 import ./fraction { Fraction }
 import ./layout { Layout }
-import ./mixing { Injection }
+import ./mixing { Injection, level_at }
+import ./network
 import ./ratio { Ratio }
 
 // A traced flow has a share for each source that contributes to it, in the order declared.
@@ -14,6 +16,17 @@ pub data Share { source: Text, fraction: Fraction }
 
 // The fraction that came from a source, or none if this isn't a traced flow.
 pub fn Blend.share_of(self, source: Str) -> Fraction? {
+  claim (result is not none) == (self is :traced(_))
+  claim if self is :traced(shares) and result is some(found) {
+    if shares.any(share => share.source == source) {
+      any share in shares {
+        share.source == source and share.fraction.value() == found.value()
+      }
+    } else {
+      found.value().top == 0
+    }
+  }
+
   :traced(shares) = self else return none
   shares.first_where(share => share.source == source)?.fraction else Fraction.zero()
 }
@@ -27,47 +40,118 @@ pub spec fn Blend.is_whole(self) -> Bool {
   }
 }
 
-spec fn total(shares: [Share]) -> Ratio {
-  last = shares.last() else return ratio.of(0)
-  total(shares[..shares.size - 1]).plus(last.fraction.value())
+spec fn total(shares: [Share]) -> Ratio { ratio.sum(shares, share => share.fraction.value()) }
+
+// If it's traced, it lists once each source whose `part` isn't zero, and gives it that part.
+pub spec fn Blend.has_parts(self, part: fn(Text) -> Ratio) -> Bool {
+  if self is :traced(shares) { are_parts(shares, part) } else { true }
+}
+
+spec fn are_parts(shares: [Share], part: fn(Text) -> Ratio) -> Bool {
+  (every share in shares { share.fraction.value() == part(share.source) })
+    and (every source: Text {
+      part(source).top == 0 or any share in shares { share.source == source }
+    })
+    and ratio.are_distinct(shares.map(share => share.source))
+}
+
+// The part of a node's flow that came from a source.
+pub spec fn part_at(
+  layout: Layout,
+  compositions: [Combination],
+  node: Text,
+  source: Text,
+) -> Ratio {
+  level_at(layout, compositions, layout.numbers.get(source) else -1, node)
+}
+
+pub spec fn are_compositions(values: [Combination], layout: Layout) -> Bool {
+  opaque
+
+  values.size == layout.nodes.size and every origin: Int {
+    layout.network.mixes_evenly(
+      node => supply_at(layout, origin, node),
+      node => level_at(layout, values, origin, node),
+    )
+  }
 }
 
 // Returns what each node's flow is made of. Its origins are the numbers of the sources.
 pub fn compositions(layout: Layout) -> List<Combination> {
+  claim are_compositions(result, layout)
+
   var supplies = List<Injection>()
   for number, node in layout.nodes {
+    invariant mixing.are_at_fed_nodes(supplies, layout)
+    invariant every at: Int {
+      every origin: Int {
+        mixing.injected(supplies, at, origin)
+          == if at == origin and 0 <= at < number {
+            supply_at(layout, at, layout.nodes[at].name)
+          } else {
+            ratio.of(0)
+          }
+      }
+    }
+
+    proof network.reaches_itself(layout.network, node.name)
+    proof network.passes_on(layout.network, node.name)
     if node.role == :source and node.is_fed {
       supplies.push(Injection { node: number, origin: number, quantity: node.throughput })
     }
   }
 
-  mixing.concentrations(layout, supplies)
+  values = mixing.concentrations(layout, supplies)
+  prove every origin: Int {
+    layout.network.mixes_evenly(
+      node => supply_at(layout, origin, node),
+      node => level_at(layout, values, origin, node),
+    )
+  } by {
+    network.mixes_alike(
+      layout.network,
+      node => mixing.added_at(layout, supplies, origin, node),
+      node => level_at(layout, values, origin, node),
+      node => supply_at(layout, origin, node),
+      node => level_at(layout, values, origin, node),
+    )
+  }
+
+  values
 }
 
-// The blend at a node, given its composition.
-pub fn at_node(layout: Layout, node: Int, composition: Combination) -> Blend {
-  proved require 0 <= node < layout.nodes.size
+pub fn at_node(layout: Layout, compositions: [Combination], node: Int) -> Blend {
+  proved require 0 <= node < layout.nodes.size, are_compositions(compositions, layout)
   claim result.is_whole()
   claim (result is :no_flow) == (layout.nodes[node].throughput.value().top == 0)
   claim (result is :traced(_)) == layout.nodes[node].is_fed
+  claim result.has_parts(source => part_at(layout, compositions, layout.nodes[node].name, source))
 
   if layout.nodes[node].throughput.is_zero() { return :no_flow }
   if not layout.nodes[node].is_fed { return :untraceable }
 
-  divisor = composition.divisor
-  var shares = List<Share>(), sum = Integer.from_int(0)
-  for (source, weight) in composition.origins() {
-    invariant total(shares) == Ratio(sum.value(), divisor.value())
-    invariant every share in shares { share.fraction.value().top > 0 }
+  proof origins_are_sources(layout, compositions, node)
+  composition = compositions[node]
+  origins = composition.origins()
+  shares = origins.map(((source, weight)) => {
+    Share {
+      source: layout.nodes[source].name,
+      fraction: Fraction.from_big(weight, composition.divisor),
+    }
+  })
 
-    if weight.sign() <= 0 { panic("a share is positive") }
-    fraction = Fraction.from_big(weight, divisor)
-    proof ratio.tops_add(sum.value(), weight.value(), divisor.value())
-    shares.push(Share { source: layout.nodes[source].name, fraction })
-    sum = sum.add(weight)
+  spec name = layout.nodes[node].name
+  prove every at, share in shares {
+    share.source == layout.nodes[origins[at].0].name
+      and share.fraction.value() == composition.part(origins[at].0)
   }
 
-  if sum.compare(divisor) != 0 { panic("the shares add up to one") }
-  proof ratio.equal_by_crossing(sum.value(), divisor.value(), 1, 1)
+  prove every share in shares {
+    share.fraction.value() == part_at(layout, compositions, name, share.source)
+      and share.fraction.value().top > 0
+  }
+
+  prove are_parts(shares, source => part_at(layout, compositions, name, source))
+  proof shares_add_up(layout, compositions, name, shares)
   :traced(shares)
 }

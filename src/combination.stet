@@ -147,8 +147,38 @@ pub fn Combination.nodes(self) -> List<Int> {
 
 // The origins that it mentions, in ascending order, with their weights.
 pub fn Combination.origins(self) -> List<(Int, Integer)> {
+  claim every item in result {
+    item.1.value() == @weight(:origin(item.0)) and item.1.value() != 0
+  }
+
+  claim every origin: Int {
+    if @weight(:origin(origin)) != 0 {
+      any item in result { item.0 == origin }
+    }
+  }
+
+  claim every i in 0..result.size {
+    every j in 0..i { result[j].0 < result[i].0 }
+  }
+
   var found = List<(Int, Integer)>()
   for term, weight in @weights.value {
+    invariant every item in found {
+      item.1.value() == @weight(:origin(item.0))
+        and item.1.value() != 0
+        and not _rest.has(:origin(item.0))
+    }
+
+    invariant every origin: Int {
+      if @weight(:origin(origin)) != 0 and not _rest.has(:origin(origin)) {
+        any item in found { item.0 == origin }
+      }
+    }
+
+    invariant every i in 0..found.size {
+      every j in 0..i { found[j].0 != found[i].0 }
+    }
+
     if term is :origin(origin) { found.push((origin, weight)) }
   }
 

@@ -134,3 +134,8 @@ pub spec fn Network.mixes_evenly(self, added: fn(Text) -> Ratio, level: fn(Text)
 pub spec fn Network.receipt(self, node: Text, level: Ratio) -> Ratio {
   if @is_end(node) { level.times(@throughput(node)) } else { ratio.of(0) }
 }
+
+// How much of a source's own flow enters the network at a node.
+pub spec fn Network.supply(self, source: Text, node: Text) -> Ratio {
+  if node == source and @sources.has(source) { @throughput(source) } else { ratio.of(0) }
+}

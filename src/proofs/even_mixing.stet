@@ -132,6 +132,28 @@ pub proof fn levels_are_unique(
   }
 }
 
+pub spec fn Network.if_fed(self, node: Text) -> Ratio {
+  if @is_fed(node) { ratio.of(1) } else { ratio.of(0) }
+}
+
+// Each unit of a fed node's flow holds one unit of what the sources supplied.
+pub proof fn fed_flow_mixes_evenly(network: Network, names: [Text]) {
+  require network.is_well_formed(), network.is_balanced(), network.has_nodes(names)
+  claim network.mixes_evenly(node => network.supply(node, node), node => network.if_fed(node))
+
+  unfed_flow_is_closed(network, names)
+  prove every node: Text {
+    network.if_fed(node).times(network.throughput(node))
+      == brought(network.edges, node, other => network.if_fed(other))
+        .plus(network.supply(node, node))
+  } by {
+    brought_evenly(network.edges, node, other => network.if_fed(other), network.if_fed(node))
+    passes_on(network, node)
+    reaches_itself(network, node)
+    ratio.identities(network.throughput(node))
+  }
+}
+
 // In a region that nothing flows into, and where nothing is taken out, no level is negative. If
 // one were, all that supplies the lowest would be as low, right back to a source.
 pub proof fn never_negative(

@@ -119,3 +119,23 @@ pub proof fn sums_match<T: Exact, U: Exact>(
     sums_match(left[..left.size - 1], f, right[..right.size - 1], g)
   }
 }
+
+// Names whose terms are zero can be left out of a sum.
+pub proof fn sum_skips_zeros(few: [Text], all: [Text], f: fn(Text) -> Ratio) {
+  require are_distinct(few), are_distinct(all), every name in few { all.has(name) }
+  require every name in all { few.has(name) or f(name).top == 0 }
+  claim sum(few, f) == sum(all, f)
+
+  prove every name in all { f(name) == subtotal(few, item => item, f, name) } by {
+    subtotal_of_distinct(few, f, name)
+  }
+
+  subtotals_add_up(few, item => item, f, all, f)
+}
+
+proof fn subtotal_of_distinct(names: [Text], f: fn(Text) -> Ratio, name: Text) {
+  require are_distinct(names)
+  claim subtotal(names, item => item, f, name) == if names.has(name) { f(name) } else { of(0) }
+
+  if not names.is_empty() { subtotal_of_distinct(names[..names.size - 1], f, name) }
+}

@@ -119,15 +119,53 @@ pub fn Trace.edge_count(self) -> Int {
 // The source-by-destination table. It has a row for each source, in the order declared, which says
 // how much that source supplied and who received it. Each call works it out again.
 pub fn Trace.table(self) -> Map<Text, Allocation> {
-  sources = @layout.nodes.filter(node => node.role == :source)
-  rows = allocation.by_origin(@layout, @compositions, sources.map(source => source.throughput))
+  claim every name: Text { result.has(name) == @network().sources.has(name) }
+  claim every source, row in result {
+    row.total.value() == network.outflow(@network().edges, source)
+  }
+
+  claim every source, row in result { row.follows(@network(), node => @part(node, source)) }
+
+  supplies = List.filled_by(@layout.source_count, source => @layout.nodes[source].throughput)
+  proof blend.supplies_are_totals(@layout, @compositions, supplies)
+  rows = allocation.by_origin(@layout, @compositions, supplies)
+  spec all = rows
   var by_source = Map<Text, Allocation>()
-  for number, row in take rows { by_source[sources[number].name] = row }
+  for number, row in take rows {
+    invariant every name: Text {
+      by_source.has(name) == (@layout.numbers.get(name) is some(found) and found < number)
+    }
+
+    invariant every name, done in by_source {
+      @layout.numbers.get(name) is some(found) and identical(done, all[found])
+    }
+
+    by_source[@layout.nodes[number].name] = row
+  }
+
   by_source
 }
 
 // Carries charges of one kind, such as costs or emissions, downstream to the destinations and
 // losses that received the flow. Each call solves the network's loops again.
 pub fn Trace.carry(self, added: [Charge]) -> Allocation fails ChargeRefusal {
+  claim succeeds == every charge in added { charge.can_be_carried(@network()) }
+  claim if succeeds {
+    result.total.value() == ratio.sum(added, charge => charge.quantity(@network()))
+  }
+
+  claim if succeeds { charges.is_even_mix(result, added, @network()) }
+  claim if succeeds { charges.is_only_downstream(result, added, @network()) }
+
+  // Nobody is paid unless there's a credit.
+  claim if succeeds and every charge in added { charge.quantity(@network()).top >= 0 } {
+    every name: Text { result.amount(name).top >= 0 }
+  }
+
+  proof ratio.sums_agree(
+    added,
+    charge => charge.quantity(@network()),
+    charge => charge.quantity(@layout.network),
+  )
   charges.carry(@layout, added)
 }

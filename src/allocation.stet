@@ -1,8 +1,13 @@
 // An amount, divided among the destinations and losses that received it.
 
+part proofs/receipts
+
 import ./combination { Combination }
 import ./fraction { Fraction }
 import ./layout { Layout }
+import ./mixing { level_at }
+import ./network { Network }
+import ./ratio { Ratio }
 
 // The maps are in the order declared, and leave out those who received nothing.
 pub type Allocation {
@@ -13,8 +18,27 @@ pub type Allocation {
 }
   claim @total.value() == fraction.total(@delivered.values() + @lost.values())
 
+// Whether each destination and loss has all that its flow holds, given how much a unit of it does.
+pub spec fn Allocation.follows(self, network: Network, level: fn(Text) -> Ratio) -> Bool {
+  every name: Text {
+    @has_recipient(name) == network.is_end(name)
+      and @amount(name) == network.receipt(name, level(name))
+      and @delivered.has(name) == (network.destinations.has(name) and @amount(name).top != 0)
+      and @lost.has(name) == (network.losses.has(name) and @amount(name).top != 0)
+  }
+}
+
+pub spec fn Allocation.has_recipient(self, name: Text) -> Bool { @recipients.has(name) }
+
+pub spec fn Allocation.amount(self, name: Text) -> Ratio {
+  amount_in(if @delivered.has(name) { @delivered } else { @lost }, name)
+}
+
 // Returns none if the network has no destination or loss of this name.
 pub fn Allocation.received_by(self, name: Str) -> Fraction? {
+  claim (result is not none) == @has_recipient(name)
+  claim if result is some(found) { found.value() == @amount(name) }
+
   if not @recipients.has(name) { return none }
   if @delivered.get(name) is some(amount) { return amount }
   @lost.get(name) else Fraction.zero()
@@ -22,7 +46,12 @@ pub fn Allocation.received_by(self, name: Str) -> Fraction? {
 
 // The part of the total that went to a destination or a loss. Returns none if the network has none
 // of this name, or if the total is zero.
-pub fn Allocation.share_of(self, name: Str) -> Fraction? { (try @received_by(name)).div(@total) }
+pub fn Allocation.share_of(self, name: Str) -> Fraction? {
+  claim (result is not none) == (@has_recipient(name) and @total.value().top != 0)
+  claim if result is some(share) { share.value().times(@total.value()) == @amount(name) }
+
+  (try @received_by(name)).div(@total)
+}
 
 data Receipts { delivered: Map<Text, Fraction> = Map(), lost: Map<Text, Fraction> = Map() }
 
@@ -33,34 +62,105 @@ pub fn by_origin(
   concentrations: [Combination],
   totals: [Fraction],
 ) -> List<Allocation> {
+  proved require concentrations.size == layout.nodes.size
+  proved require are_totals(totals, layout, concentrations)
+  claim result.size == totals.size
+  claim every origin, allocated in result {
+    identical(allocated.total, totals[origin])
+      and allocated.follows(layout.network, name => level_at(layout, concentrations, origin, name))
+  }
+
   var receipts = List.filled(totals.size, Receipts {}), names = Set<Text>()
   for number, node in layout.nodes {
+    invariant receipts.size == totals.size
+    invariant every origin, received in receipts {
+      received.is_filled(layout, concentrations, origin, number)
+    }
+
+    invariant every name: Text {
+      names.has(name) == (layout.network.is_end(name) and is_before(layout, name, number))
+    }
+
     if node.role is :source | :junction { continue }
     names.add(node.name)
-    for (origin, weight) in concentrations[number].origins() {
-      edit amounts = if node.role == :loss {
-        receipts[origin].lost
-      } else {
-        receipts[origin].delivered
-      }
-
-      per_unit = Fraction.from_big(weight, concentrations[number].divisor)
-      amounts[node.name] = per_unit.mul(node.throughput)
-    }
+    add_receipts(edit receipts, layout, concentrations, number)
   }
 
   recipients = Frozen.of(names)
+  prove every name: Text { recipients.has(name) == layout.network.is_end(name) }
+  spec all = receipts
   var allocations = List<Allocation>()
   for origin, received in take receipts {
-    allocations.push(audited(totals[origin], received, recipients))
+    invariant allocations.size == origin
+    invariant every done, allocated in allocations {
+      identical(allocated.total, totals[done])
+        and allocated.follows(layout.network, name => level_at(layout, concentrations, done, name))
+    }
+
+    proof receipts_add_up(all[origin], layout, concentrations, origin)
+    Receipts { delivered, lost } = take received
+    allocations.push(Allocation { total: totals[origin], delivered, lost, recipients })
   }
 
   allocations
 }
 
-fn audited(total: Fraction, take receipts: Receipts, recipients: Frozen<Set<Text>>) -> Allocation {
-  Receipts { delivered, lost } = take receipts
-  sum = fraction.sum(delivered.values() + lost.values())
-  if sum.compare(total) != 0 { panic("all that enters the network is received") }
-  Allocation { total, delivered, lost, recipients }
+// Whether these are the only origins, and the destinations and losses have this much of each.
+pub spec fn are_totals(totals: [Fraction], layout: Layout, concentrations: [Combination]) -> Bool {
+  (every origin, total in totals {
+    total.value() == ratio.sum(
+      layout.names(),
+      name => layout.network.receipt(name, level_at(layout, concentrations, origin, name)),
+    )
+  })
+    and every value in concentrations {
+      every origin: Int {
+        value.weight(:origin(origin)) == 0 or 0 <= origin < totals.size
+      }
+    }
+}
+
+// Records what one destination or loss received of each origin.
+fn add_receipts(
+  edit receipts: [Receipts],
+  layout: Layout,
+  concentrations: [Combination],
+  number: Int,
+) {
+  proved require 0 <= number < layout.nodes.size, concentrations.size == layout.nodes.size
+  proved require layout.nodes[number].role is :destination | :loss
+  proved require every origin: Int {
+    concentrations[number].weight(:origin(origin)) == 0 or 0 <= origin < receipts.size
+  }
+
+  proved require every origin, received in receipts {
+    received.is_filled(layout, concentrations, origin, number)
+  }
+
+  claim every origin, received in receipts {
+    received.is_filled(layout, concentrations, origin, number + 1)
+  }
+
+  node = layout.nodes[number]
+  if node.throughput.is_zero() { return }
+  origins = concentrations[number].origins()
+  for at, (origin, weight) in origins {
+    invariant every other, received in receipts {
+      received.is_filled(
+        layout,
+        concentrations,
+        other,
+        number + Int(origins[..at].any(item => item.0 == other)),
+      )
+    }
+
+    edit amounts = if node.role == :loss {
+      receipts[origin].lost
+    } else {
+      receipts[origin].delivered
+    }
+
+    per_unit = Fraction.from_big(weight, concentrations[number].divisor)
+    amounts[node.name] = per_unit.mul(node.throughput)
+  }
 }

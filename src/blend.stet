@@ -2,6 +2,7 @@
 
 part proofs/shares
 
+import ./allocation
 import ./combination { Combination }
 import ./fraction { Fraction }
 import ./layout { Layout }

@@ -1,9 +1,14 @@
 // Carries a quantity, such as a cost or emissions, downstream with the flow.
 
+part proofs/carrying
+
 import ./allocation { Allocation }
+import ./combination { Combination }
 import ./fraction { Fraction }
 import ./layout { Layout }
-import ./mixing { Injection }
+import ./mixing { Injection, level_at }
+import ./network { Levels, Network }
+import ./ratio { Ratio }
 
 // A node by its name, or an edge by its index in the network's list.
 pub type Place = node(Text) | edge(Int)
@@ -34,14 +39,126 @@ ChargeRefusal is Shown {
   }
 }
 
+pub spec fn Place.is_in(self, network: Network) -> Bool {
+  match self {
+    :node(name) => network.has_node(name)
+    :edge(index) => 0 <= index < network.edges.size
+  }
+}
+
+// The node where a charge at this place is mixed in.
+pub spec fn Place.entry(self, network: Network) -> Text {
+  match self {
+    :node(name) => name
+    :edge(index) => if network.edges.get(index) is some(edge) { edge.to } else { "" }
+  }
+}
+
+pub spec fn Place.flow(self, network: Network) -> Ratio {
+  match self {
+    :node(name) => network.throughput(name)
+    :edge(index) => if network.edges.get(index) is some(edge) {
+      edge.amount.value()
+    } else {
+      ratio.of(0)
+    }
+  }
+}
+
+pub spec fn Charge.place(self) -> Place {
+  :total(place, _) | :per_unit(place, _) = self
+  place
+}
+
+// What the charge comes to.
+pub spec fn Charge.quantity(self, network: Network) -> Ratio {
+  match self {
+    :total(_, quantity) => quantity.value()
+    :per_unit(place, rate) => rate.value().times(place.flow(network))
+  }
+}
+
+// Its place exists, and either it comes to nothing or a source's flow is there to carry it.
+pub spec fn Charge.can_be_carried(self, network: Network) -> Bool {
+  @place().is_in(network)
+    and (@quantity(network).top == 0
+      or (@place().flow(network).top != 0 and network.is_fed(@place().entry(network))))
+}
+
+// How much the charges add at a node.
+pub spec fn charged_at(charges: [Charge], network: Network, node: Text) -> Ratio {
+  ratio.subtotal(
+    charges,
+    charge => charge.place().entry(network),
+    charge => charge.quantity(network),
+    node,
+  )
+}
+
+// Whether this is where the charges end up when they're mixed evenly with the flow.
+pub spec fn is_even_mix(carried: Allocation, charges: [Charge], network: Network) -> Bool {
+  opaque
+
+  any levels: Levels {
+    network.mixes_evenly(node => charged_at(charges, network, node), node => levels.at(node))
+      and carried.follows(network, node => levels.at(node))
+  }
+}
+
+// Whether everyone who received something is downstream of a charge that came to something.
+pub spec fn is_only_downstream(carried: Allocation, charges: [Charge], network: Network) -> Bool {
+  every name: Text {
+    carried.amount(name).top == 0 or any charge in charges {
+      charge.quantity(network).top != 0 and network.reaches(charge.place().entry(network), name)
+    }
+  }
+}
+
 pub fn carry(layout: Layout, charges: [Charge]) -> Allocation fails ChargeRefusal {
-  injections = charges.filter_map(charge => injection_for(layout, charge))
-  total = fraction.sum(injections.map(injection => injection.quantity))
-  allocation.by_origin(layout, mixing.concentrations(layout, injections), [total])[0]
+  claim succeeds == every charge in charges { charge.can_be_carried(layout.network) }
+  claim if succeeds {
+    result.total.value() == ratio.sum(charges, charge => charge.quantity(layout.network))
+  }
+
+  claim if succeeds { is_even_mix(result, charges, layout.network) }
+  claim if succeeds { is_only_downstream(result, charges, layout.network) }
+  claim if succeeds and every charge in charges { charge.quantity(layout.network).top >= 0 } {
+    every name: Text { result.amount(name).top >= 0 }
+  }
+
+  var injections = List<Injection>(), total = Fraction.zero()
+  for at, charge in charges {
+    invariant every done in charges[..at] { done.can_be_carried(layout.network) }
+    invariant total.value() == ratio.sum(charges[..at], done => done.quantity(layout.network))
+    invariant are_injections_for(injections, charges[..at], layout)
+
+    injection = injection_for(layout, charge) else continue
+    total.increase(injection.quantity)
+    injections.push(injection)
+  }
+
+  values = mixing.concentrations(layout, injections)
+  proof charges_are_received(layout, charges, injections, values, total)
+  carried = allocation.by_origin(layout, values, [total])[0]
+  proof levels_exist(layout, charges, values, carried)
+  proof receipts_are_fair(layout, charges, values, carried)
+  carried
 }
 
 // Returns none for a charge that comes to nothing.
 fn injection_for(layout: Layout, charge: Charge) -> Injection? fails ChargeRefusal {
+  claim succeeds == charge.can_be_carried(layout.network)
+  claim if succeeds {
+    if result is some(injection) {
+      injection.origin == 0
+        and injection.quantity.value() == charge.quantity(layout.network)
+        and layout.numbers.get(charge.place().entry(layout.network)) == injection.node
+        and layout.nodes[injection.node].is_fed
+    } else {
+      charge.quantity(layout.network).top == 0
+    }
+  }
+
   :total(place, figure) | :per_unit(place, figure) = charge
   (node, flow) = locate(layout, place) else fail :unknown_place(place)
   quantity = if charge is :per_unit(_, _) { figure.mul(flow) } else { figure }
@@ -53,6 +170,12 @@ fn injection_for(layout: Layout, charge: Charge) -> Injection? fails ChargeRefus
 
 // Returns the node where a charge at this place is mixed in, and the flow through the place.
 fn locate(layout: Layout, place: Place) -> (Int, Fraction)? {
+  claim (result is not none) == place.is_in(layout.network)
+  claim if result is some((node, flow)) {
+    layout.numbers.get(place.entry(layout.network)) == node
+      and flow.value() == place.flow(layout.network)
+  }
+
   match place {
     :node(name) => {
       node = try layout.numbers.get(name)

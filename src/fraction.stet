@@ -141,10 +141,7 @@ pub fn Fraction.div(self, divisor: Fraction) -> Fraction? {
   @mul(inverse)
 }
 
-pub spec fn total(amounts: [Fraction]) -> Ratio {
-  last = amounts.last() else return ratio.of(0)
-  total(amounts[..amounts.size - 1]).plus(last.value())
-}
+pub spec fn total(amounts: [Fraction]) -> Ratio { ratio.sum(amounts, amount => amount.value()) }
 
 pub fn sum(amounts: [Fraction]) -> Fraction {
   claim result.value() == total(amounts)

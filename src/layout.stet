@@ -34,6 +34,7 @@ pub type Layout {
   pub readonly network: ProofOnly<Network>,
   // The sources come first, then the destinations and the losses, each in the order declared.
   pub readonly nodes: List<Node>,
+  pub readonly source_count: Size,
   pub readonly links: List<Link>,
   pub readonly numbers: Map<Text, Int>,
   // Nodes that flow into each other form a group, and any other node is a group by itself. A group
@@ -45,6 +46,8 @@ pub type Layout {
   claim @network.is_well_formed() and @network.is_balanced()
   claim is_numbering(@numbers, @nodes)
   claim every name: Text { @numbers.has(name) == @network.has_node(name) }
+  claim @source_count <= @nodes.size
+  claim every number, node in @nodes { (node.role == :source) == (number < @source_count) }
   claim are_links_for(@links, @network.edges, @nodes)
   claim every node in @nodes { node.is_true_of(@network, @network.edges) }
   claim every node in @nodes { node.is_fed == @network.is_fed(node.name) }
@@ -140,10 +143,12 @@ pub fn Layout.of(network: Network) -> Layout {
 
   var draft = Draft {}
   draft.declare(network.sources, :source, proof_only(network))
+  source_count = draft.nodes.size
+  spec sources = draft
   draft.declare(network.destinations, :destination, proof_only(network))
   draft.declare(network.losses, :loss, proof_only(network))
   for at, edge in network.edges {
-    invariant draft.describes(network, network.edges[..at])
+    invariant draft.describes(network, network.edges[..at]) and draft.extends(sources)
     invariant every name: Text {
       draft.numbers.has(name)
         == (not network.is_junction(name)
@@ -158,7 +163,7 @@ pub fn Layout.of(network: Network) -> Layout {
   ranks = draft.mark_fed(proof_only(network))
   Draft { nodes, links, numbers } = take draft
   groups = find_groups(nodes, links)
-  Layout { network: proof_only(network), nodes, links, numbers, groups, ranks }
+  Layout { network: proof_only(network), nodes, source_count, links, numbers, groups, ranks }
 }
 
 // In a balanced network, a group that gets nothing from a source can't send anything out either.
@@ -232,15 +237,21 @@ spec fn Draft.is_start_of(self, network: Network) -> Bool {
   @links.size <= network.edges.size and @describes(network, network.edges[..@links.size])
 }
 
+// Whether the nodes that it had before still have their numbers.
+spec fn Draft.extends(self, before: Draft) -> Bool {
+  before.nodes.size <= @nodes.size
+    and every number, node in before.nodes { @nodes[number].name == node.name }
+}
+
 fn Draft.declare(edit self, names: [Text], role: Role, network: ProofOnly<Network>) {
   proved require @is_start_of(network), every name in names { role_of(network, name) == role }
-  claim @is_start_of(network) and @links.size == old @links.size
+  claim @is_start_of(network) and @links.size == old @links.size and @extends(old self)
   claim every name: Text {
     @numbers.has(name) == ((old @numbers).has(name) or names.has(name))
   }
 
   for at, added in names {
-    invariant @is_start_of(network) and @links.size == old @links.size
+    invariant @is_start_of(network) and @links.size == old @links.size and @extends(old self)
     invariant every name: Text {
       @numbers.has(name) == ((old @numbers).has(name) or names[..at].has(name))
     }
@@ -252,7 +263,7 @@ fn Draft.declare(edit self, names: [Text], role: Role, network: ProofOnly<Networ
 // Returns a name's number. If the name is new, it's added with this role.
 fn Draft.number(edit self, name: Text, role: Role, network: ProofOnly<Network>) -> Int {
   proved require @is_start_of(network), @numbers.has(name) or role_of(network, name) == role
-  claim @is_start_of(network) and @links.size == old @links.size
+  claim @is_start_of(network) and @links.size == old @links.size and @extends(old self)
   claim @numbers.get(name) == result
   claim every other: Text {
     other == name or @numbers.get(other) == (old @numbers).get(other)
@@ -272,7 +283,7 @@ fn Draft.add_link(edit self, take link: Link, network: ProofOnly<Network>) {
   proved require @numbers.get(network.edges[@links.size].from) == link.from
   proved require @numbers.get(network.edges[@links.size].to) == link.to
   proved require identical(network.edges[@links.size].amount, link.amount)
-  claim @is_start_of(network) and @links.size == old @links.size + 1
+  claim @is_start_of(network) and @links.size == old @links.size + 1 and @extends(old self)
   claim identical(@numbers, old @numbers)
 
   // A link that carried nothing doesn't connect its ends, so it can't feed a loop.
@@ -291,6 +302,7 @@ fn Draft.mark_fed(edit self, network: ProofOnly<Network>) -> ProofOnly<List<Int?
   proved require every name in network.sources { @numbers.has(name) }
   claim @describes(network, network.edges) and identical(@numbers, old @numbers)
   claim every node in @nodes { node.is_fed == network.is_fed(node.name) }
+  claim @extends(old self)
   claim are_ranks_for(result, @nodes, @links)
 
   is_supplying = @nodes.map(node => node.role == :source and not node.throughput.is_zero())

@@ -139,3 +139,10 @@ pub spec fn Network.receipt(self, node: Text, level: Ratio) -> Ratio {
 pub spec fn Network.supply(self, source: Text, node: Text) -> Ratio {
   if node == source and @sources.has(source) { @throughput(source) } else { ratio.of(0) }
 }
+
+// A level for each node, for a claim that says that some levels exist.
+pub spec data Levels { nodes: List<Text>, values: List<Ratio> }
+
+pub spec fn Levels.at(self, node: Text) -> Ratio {
+  if @nodes.find(node) is some(at) { @values.get(at) else ratio.of(0) } else { ratio.of(0) }
+}

@@ -163,3 +163,44 @@ proof fn shares_add_up(layout: Layout, values: [Combination], name: Text, shares
     source => part_at(layout, values, name, source),
   )
 }
+
+pub proof fn supply_is_received(layout: Layout, values: [Combination], origin: Int) {
+  require are_compositions(values, layout), 0 <= origin < layout.source_count
+  claim layout.nodes[origin].throughput.value() == ratio.sum(
+    layout.names(),
+    name => layout.network.receipt(name, level_at(layout, values, origin, name)),
+  )
+
+  unfold are_compositions(values, layout)
+  network.nothing_is_lost(
+    layout.network,
+    layout.names(),
+    name => supply_at(layout, origin, name),
+    name => level_at(layout, values, origin, name),
+  )
+  ratio.sum_of_one(layout.names(), name => supply_at(layout, origin, name), origin)
+}
+
+pub proof fn supplies_are_totals(layout: Layout, values: [Combination], supplies: [Fraction]) {
+  require are_compositions(values, layout), supplies.size == layout.source_count
+  require every source, supply in supplies { identical(supply, layout.nodes[source].throughput) }
+  claim values.size == layout.nodes.size and allocation.are_totals(supplies, layout, values)
+
+  unfold are_compositions(values, layout)
+  prove every origin, supply in supplies {
+    supply.value() == ratio.sum(
+      layout.names(),
+      name => layout.network.receipt(name, level_at(layout, values, origin, name)),
+    )
+  } by {
+    supply_is_received(layout, values, origin)
+  }
+
+  prove every node, value in values {
+    every origin: Int {
+      value.weight(:origin(origin)) == 0 or 0 <= origin < supplies.size
+    }
+  } by {
+    origins_are_sources(layout, values, node)
+  }
+}

@@ -139,3 +139,13 @@ proof fn subtotal_of_distinct(names: [Text], f: fn(Text) -> Ratio, name: Text) {
 
   if not names.is_empty() { subtotal_of_distinct(names[..names.size - 1], f, name) }
 }
+
+pub proof fn sums_join<T: Exact>(left: [T], right: [T], f: fn(T) -> Ratio) {
+  claim sum(left + right, f) == sum(left, f).plus(sum(right, f))
+
+  if not right.is_empty() {
+    spec before = right[..right.size - 1]
+    sums_join(left, before, f)
+    plus_regroups(sum(left, f), sum(before, f), f(right[right.size - 1]))
+  }
+}

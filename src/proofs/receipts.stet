@@ -1,0 +1,69 @@
+// Why an Allocation's maps add up to its total.
+
+part of allocation
+
+spec fn amount_in(amounts: Map<Text, Fraction>, name: Text) -> Ratio {
+  if amounts.get(name) is some(amount) { amount.value() } else { ratio.of(0) }
+}
+
+spec fn is_before(layout: Layout, name: Text, limit: Int) -> Bool {
+  layout.numbers.get(name) is some(number) and number < limit
+}
+
+// Whether it has what's due to the nodes whose numbers are below the limit, and nothing else.
+spec fn Receipts.is_filled(
+  self,
+  layout: Layout,
+  values: [Combination],
+  origin: Int,
+  limit: Int,
+) -> Bool {
+  every name: Text {
+    due = if is_before(layout, name, limit) {
+      layout.network.receipt(name, level_at(layout, values, origin, name))
+    } else {
+      ratio.of(0)
+    }
+
+    has_just(
+      @delivered,
+      name,
+      if layout.network.destinations.has(name) { due } else { ratio.of(0) },
+    ) and has_just(@lost, name, if layout.network.losses.has(name) { due } else { ratio.of(0) })
+  }
+}
+
+spec fn has_just(amounts: Map<Text, Fraction>, name: Text, due: Ratio) -> Bool {
+  amount_in(amounts, name) == due and amounts.has(name) == (due.top != 0)
+}
+
+proof fn values_add_up(amounts: Map<Text, Fraction>, names: [Text]) {
+  require ratio.are_distinct(names), every name, _ in amounts { names.has(name) }
+  claim fraction.total(amounts.values()) == ratio.sum(names, name => amount_in(amounts, name))
+
+  ratio.sum_skips_zeros(amounts.keys(), names, name => amount_in(amounts, name))
+  ratio.sums_match(
+    amounts.values(),
+    amount => amount.value(),
+    amounts.keys(),
+    name => amount_in(amounts, name),
+  )
+}
+
+proof fn receipts_add_up(received: Receipts, layout: Layout, values: [Combination], origin: Int) {
+  require received.is_filled(layout, values, origin, layout.nodes.size)
+  claim fraction.total(received.delivered.values() + received.lost.values()) == ratio.sum(
+    layout.names(),
+    name => layout.network.receipt(name, level_at(layout, values, origin, name)),
+  )
+
+  values_add_up(received.delivered, layout.names())
+  values_add_up(received.lost, layout.names())
+  ratio.sums_join(received.delivered.values(), received.lost.values(), amount => amount.value())
+  ratio.sums_add(
+    layout.names(),
+    name => amount_in(received.delivered, name),
+    name => amount_in(received.lost, name),
+    name => layout.network.receipt(name, level_at(layout, values, origin, name)),
+  )
+}

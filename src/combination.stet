@@ -1,6 +1,6 @@
 // Linear combinations, such as "2/5 of what node 3 holds, plus 3/5 of what came from source 0".
 
-part proofs/substitution, proofs/weighing
+part proofs/bounds, proofs/substitution, proofs/weighing
 
 import big { Integer }
 import ./fraction { Fraction }
@@ -57,6 +57,8 @@ pub spec fn Combination.weighed(self, x: Valuation) -> Int { weighed(@weights.en
 // Returns 0 if `node = self` is true of these numbers, 1 if the node is more, and -1 if it's less.
 pub spec fn Combination.compared(self, node: Int, x: Valuation) -> Int {
   opaque
+
+  claim -1 <= result <= 1
 
   (x.at(:node(node)) * @divisor.value() - @weighed(x)).sign()
 }
@@ -188,15 +190,15 @@ pub fn Combination.origins(self) -> List<(Int, Integer)> {
 
 // Replaces each node that has a value with that value. `values` has an item for every node.
 pub fn Combination.substitute(self, values: [Combination?]) -> Combination {
+  proved require every node: Int {
+    if @mentions(node) { 0 <= node < values.size }
+  }
+
   claim result.is_substitution(self, values)
 
   var common = Integer.from_int(1), is_changed = false
   for term, weight in @weights.value {
     invariant common.value() > 0
-    invariant every node: Int {
-      if @mentions(node) and not _rest.has(:node(node)) { 0 <= node < values.size }
-    }
-
     invariant is_changed or every node: Int {
       if @mentions(node) and not _rest.has(:node(node)) { values[node] is none }
     }
@@ -326,7 +328,7 @@ pub fn Combination.solved_for(self, node: Int) -> Combination? {
 }
 
 fn value_of(term: Term, values: [Combination?]) -> read Combination? {
-  claim if term is :node(node) { 0 <= node < values.size }
+  proved require if term is :node(node) { 0 <= node < values.size }
   claim identical(result, value_in(values, term))
 
   :node(node) = term else return none

@@ -4,6 +4,7 @@ part proofs/elimination
 
 import ./combination { Combination, Valuation }
 import ./groups { Groups }
+import ./whole
 
 // `node = value`, where the value doesn't mention the node.
 data Row { node: Int, value: Combination }
@@ -24,13 +25,24 @@ pub spec fn are_in_order(equations: [Combination], groups: Groups) -> Bool {
   }
 }
 
+pub spec fn are_under(equations: [Combination], ceiling: Valuation) -> Bool {
+  ceiling.is_ceiling() and every node, equation in equations { equation.is_under(node, ceiling) }
+}
+
 // Given what each node equals in terms of other nodes and origins, returns it in terms of origins
 // alone.
 //
-// The equations have to describe mixing: a node's coefficients on nodes are positive and add up to
-// at most 1, and every loop takes something in. Then there's one solution, whatever the pivots.
-pub fn solve(equations: [Combination], groups: Groups) -> List<Combination> {
-  proved require are_in_order(equations, groups)
+// The equations have to describe mixing, so that every loop takes something in. The ceiling shows
+// that they do: each node's equation comes to less than the node's own number there. That stays
+// true as they're rearranged, and so there's one solution, whatever the pivots.
+pub fn solve(
+  equations: [Combination],
+  groups: Groups,
+  ceiling: ProofOnly<Valuation>,
+) -> List<Combination> {
+  proved require are_in_order(equations, groups), are_under(equations, ceiling)
+  claim never panics except [whole.divide_exactly, "deep recursion"]
+  claim terminates
   claim result.size == equations.size and every value in result { value.is_solved() }
   claim every x: Valuation {
     if are_true(result, x) { are_true(equations, x) }
@@ -38,25 +50,36 @@ pub fn solve(equations: [Combination], groups: Groups) -> List<Combination> {
 
   var values = List<Combination?>.filled(equations.size, none)
   for at, group in groups.members {
-    invariant are_solutions(values, equations)
+    invariant are_solutions(values, equations) and all_under(values, ceiling)
     invariant every node, value in values { (value is not none) == (groups.group_of[node] < at) }
 
     prove is_next(group, equations, values)
     if group is [node] {
-      solve_one(equations, node, edit values)
+      solve_one(equations, node, edit values, ceiling)
     } else {
-      solve_loop(equations, group, edit values)
+      solve_loop(equations, group, edit values, ceiling)
     }
   }
 
-  values.map(value => value else panic("every node is in a group"))
+  prove every node, value in values {
+    groups.group_of[node] < groups.members.size and value is not none
+  }
+
+  values.map(value => value else never)
 }
 
-fn solve_one(equations: [Combination], node: Int, edit values: [Combination?]) {
+fn solve_one(
+  equations: [Combination],
+  node: Int,
+  edit values: [Combination?],
+  ceiling: ProofOnly<Valuation>,
+) {
+  proved require are_under(equations, ceiling), all_under(values, ceiling)
   proved require are_solutions(values, equations), is_next([node], equations, values)
+  claim all_under(values, ceiling)
   claim are_solutions(values, equations) and has_gained(values, old values, [node])
 
-  values[node] = simplified(node, equations[node], values)
+  values[node] = simplified(node, equations[node], values, ceiling)
   prove every x: Valuation {
     if all_hold(values, x) { all_hold(old values, x) }
   }
@@ -64,8 +87,15 @@ fn solve_one(equations: [Combination], node: Int, edit values: [Combination?]) {
 
 // Gaussian elimination, in rounds. A round removes many nodes at once, so that a hub's long row is
 // rewritten once for all of its spokes, and the numbers in a long ring grow evenly.
-fn solve_loop(equations: [Combination], group: [Int], edit values: [Combination?]) {
+fn solve_loop(
+  equations: [Combination],
+  group: [Int],
+  edit values: [Combination?],
+  ceiling: ProofOnly<Valuation>,
+) {
+  proved require are_under(equations, ceiling), all_under(values, ceiling)
   proved require are_solutions(values, equations), is_next(group, equations, values)
+  claim all_under(values, ceiling)
   claim are_solutions(values, equations) and has_gained(values, old values, group)
 
   var rows = group.map(node => Row { node, value: equations[node] }), eliminated = List<Int>()
@@ -81,9 +111,10 @@ fn solve_loop(equations: [Combination], group: [Int], edit values: [Combination?
       if all_hold(values, x) and rows_hold(rows, x) { group_holds(group, equations, x) }
     }
 
+    invariant all_under(values, ceiling) and rows_under(rows, ceiling)
     decreases rows.size
 
-    simplify(edit rows, values, proof_only(group))
+    simplify(edit rows, values, proof_only(group), ceiling)
     eliminate(
       choose_pivots(rows),
       edit rows,
@@ -91,17 +122,29 @@ fn solve_loop(equations: [Combination], group: [Int], edit values: [Combination?
       edit values,
       proof_only(group),
       proof_only(old values),
+      ceiling,
     )
   }
 
-  substitute_back(eliminated, edit values, proof_only(group))
+  substitute_back(eliminated, edit values, proof_only(group), ceiling)
   prove every x: Valuation {
     if all_hold(values, x) { all_hold(old values, x) and group_holds(group, equations, x) }
   }
 }
 
 // Puts the known values into `node = value`, and takes the node out of the right side.
-fn simplified(node: Int, value: Combination, values: [Combination?]) -> Combination {
+fn simplified(
+  node: Int,
+  value: Combination,
+  values: [Combination?],
+  ceiling: ProofOnly<Valuation>,
+) -> Combination {
+  proved require all_under(values, ceiling), value.is_under(node, ceiling)
+  proved require every other: Int {
+    if value.mentions(other) { 0 <= other < values.size }
+  }
+
+  claim result.is_under(node, ceiling)
   claim every x: Valuation {
     if all_hold(values, x) { result.compared(node, x) == value.compared(node, x) }
   }
@@ -110,11 +153,21 @@ fn simplified(node: Int, value: Combination, values: [Combination?]) -> Combinat
     if result.mentions(other) { other != node and value.leads_to(other, values) }
   }
 
-  value.substitute(values).solved_for(node) else panic("every loop takes something in")
+  substituted = value.substitute(values)
+  prove value.has_values_within(values, ceiling, 1)
+  proof combination.under_means_solvable(substituted, node, ceiling)
+  substituted.solved_for(node) else never
 }
 
-fn simplify(edit rows: [Row], values: [Combination?], group: ProofOnly<List<Int>>) {
+fn simplify(
+  edit rows: [Row],
+  values: [Combination?],
+  group: ProofOnly<List<Int>>,
+  ceiling: ProofOnly<Valuation>,
+) {
+  proved require all_under(values, ceiling), rows_under(rows, ceiling)
   proved require every row in rows { is_one_step_from_open(row.value, values, group) }
+  claim rows_under(rows, ceiling)
   claim rows.size == (old rows).size
     and every at, row in rows { row.is_simpler_than((old rows)[at], values, group) }
 
@@ -127,7 +180,9 @@ fn simplify(edit rows: [Row], values: [Combination?], group: ProofOnly<List<Int>
       }
     }
 
-    row.value = simplified(row.node, row.value, values)
+    invariant rows_under(rows, ceiling)
+
+    row.value = simplified(row.node, row.value, values, ceiling)
   }
 }
 
@@ -139,10 +194,13 @@ fn eliminate(
   edit values: [Combination?],
   group: ProofOnly<List<Int>>,
   start: ProofOnly<List<Combination?>>,
+  ceiling: ProofOnly<Valuation>,
 ) {
+  proved require all_under(values, ceiling), rows_under(rows, ceiling)
   proved require is_split(group, rows, eliminated, values, start),
     is_triangular(eliminated, values, group)
   proved require are_pivots(pivots, rows), every row in rows { is_open(row.value, values, group) }
+  claim all_under(values, ceiling) and rows_under(rows, ceiling)
   claim is_split(group, rows, eliminated, values, start)
     and is_triangular(eliminated, values, group)
   claim every row in rows { is_one_step_from_open(row.value, values, group) }
@@ -155,6 +213,7 @@ fn eliminate(
   claim rows.size < (old rows).size
 
   for at, row in rows {
+    invariant all_under(values, ceiling)
     invariant has_moved(rows[..at], pivots, values, old values)
     invariant is_triangular(eliminated, values, group)
     invariant every node: Int {
@@ -171,9 +230,16 @@ fn eliminate(
 }
 
 // Each value mentions only nodes that were eliminated after it, so the last is solved already.
-fn substitute_back(eliminated: [Int], edit values: [Combination?], group: ProofOnly<List<Int>>) {
+fn substitute_back(
+  eliminated: [Int],
+  edit values: [Combination?],
+  group: ProofOnly<List<Int>>,
+  ceiling: ProofOnly<Valuation>,
+) {
+  proved require all_under(values, ceiling), every node in group { 0 <= node < values.size }
   proved require is_triangular(eliminated, values, group),
     every node in group { eliminated.has(node) }
+  claim all_under(values, ceiling)
   claim values.size == (old values).size and every node, value in values {
     if eliminated.has(node) {
       value is some(found) and found.is_solved()
@@ -199,8 +265,11 @@ fn substitute_back(eliminated: [Int], edit values: [Combination?], group: ProofO
       if all_hold(values, x) { all_hold(old values, x) }
     }
 
+    invariant all_under(values, ceiling)
+
     spec before = values
-    pivot = values[node] else panic("a pivot has a value")
+    pivot = values[node] else never
+    prove pivot.has_values_within(values, ceiling, 1)
     prove every other: Int {
       if pivot.mentions(other) { eliminated[at + 1..].has(other) and other != node }
     }
@@ -225,7 +294,11 @@ fn choose_pivots(rows: [Row]) -> Set<Int> {
     for node in mentioned { user_counts.increment(node) }
   }
 
-  costs = List.filled_by(rows.size, at => inputs[at].size * (user_counts.get(rows[at].node) else 0))
+  // Any pivots give the same answer, so costs that are too large to count may as well tie.
+  costs = List.filled_by(
+    rows.size,
+    at => inputs[at].size.saturating_mul(user_counts.get(rows[at].node) else 0),
+  )
   var cheapest_first = List.filled_by(rows.size, at => at)
   cheapest_first.sort_by_int(at => costs[at])
 

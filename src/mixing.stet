@@ -1,6 +1,6 @@
 // The rule of proportional mixing.
 
-part proofs/mixtures
+part proofs/ceiling, proofs/mixtures
 
 import ./combination { Combination, Term, has_part, has_positive_parts, Valuation, total_of }
 import ./equations
@@ -53,7 +53,8 @@ pub fn concentrations(layout: Layout, injections: [Injection]) -> List<Combinati
   }
 
   system = mixtures(layout, injections)
-  values = equations.solve(system, layout.groups)
+  proof has_ceiling(layout, injections, system)
+  values = equations.solve(system, layout.groups, proof_only(ceiling_of(layout, system)))
   prove every origin: Int {
     layout.network.mixes_evenly(
       name => added_at(layout, injections, origin, name),
@@ -131,9 +132,7 @@ fn mixture(inputs: [(Term, Fraction)], throughput: Fraction) -> Combination {
     }
   }
 
-  parts = inputs.map(((term, amount)) => {
-    (term, amount.div(throughput) else panic("a node that's fed has some throughput"))
-  })
+  parts = inputs.map(((term, amount)) => { (term, amount.div(throughput) else never) })
 
   prove every at, part in parts {
     part.0 == inputs[at].0 and part.1.value().top.sign() == inputs[at].1.value().top.sign()

@@ -143,3 +143,13 @@ spec fn has_moved(
       (pivots.has(node) and has_row(rows, node)) or identical(value, before[node])
     }
 }
+
+spec fn all_under(values: [Combination?], ceiling: Valuation) -> Bool {
+  ceiling.is_ceiling() and every node, found in values {
+    if found is some(value) { value.is_under(node, ceiling) }
+  }
+}
+
+spec fn rows_under(rows: [Row], ceiling: Valuation) -> Bool {
+  every row in rows { row.value.is_under(row.node, ceiling) }
+}

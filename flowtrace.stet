@@ -2,6 +2,9 @@
 
 pub module
 
+must only panic explicitly
+
+import graph
 import ./src/allocation
 import ./src/balance
 import ./src/blend
@@ -12,6 +15,7 @@ import ./src/layout { Layout, are_untraceable }
 import ./src/network
 import ./src/ratio
 import ./src/refusal
+import ./src/whole
 
 pub type Fraction = fraction.Fraction
 pub type Edge = network.Edge
@@ -76,6 +80,20 @@ pub fn Trace.of(network: Network) -> Trace fails Refusal {
 
   claim if succeeds { identical(result.network(), network) }
 
+  // Only the packages big and graph can stop it. The first two of these check their answers, the
+  // next five are graph's own, and the recursion is big's.
+  claim never panics except [
+    whole.divide_exactly,
+    layout.find_groups,
+    graph.Graph.add,
+    graph.Graph.end_node,
+    graph.Graph.strongly_connected_components,
+    graph.Graph.checked,
+    graph.components_of,
+    "deep recursion",
+  ]
+  claim terminates
+
   refusal.check(network)
   layout = Layout.of(network)
   Trace { compositions: blend.compositions(layout), untraceable: layout.circulations(), layout }
@@ -89,6 +107,8 @@ pub fn Trace.blend_on(self, edge: Int) -> Blend {
   claim (result is :no_flow) == not @network().edges[edge].has_flow()
   claim (result is :traced(_))
     == (@network().edges[edge].has_flow() and @network().is_fed(@network().edges[edge].from))
+  claim never panics except [whole.divide_exactly, "deep recursion"]
+  claim terminates
 
   link = @layout.links[edge]
   if link.amount.is_zero() { return :no_flow }
@@ -105,6 +125,9 @@ pub fn Trace.blend_at(self, name: Str) -> Blend? {
   claim if result is some(found) {
     (found is :no_flow) == (@network().throughput(name).top == 0)
   }
+
+  claim never panics except [whole.divide_exactly, "deep recursion"]
+  claim terminates
 
   node = try @layout.numbers.get(name)
   blend.at_node(@layout, @compositions, node)
@@ -125,6 +148,8 @@ pub fn Trace.table(self) -> Map<Text, Allocation> {
   }
 
   claim every source, row in result { row.follows(@network(), node => @part(node, source)) }
+  claim never panics except [whole.divide_exactly, "deep recursion"]
+  claim terminates
 
   supplies = List.filled_by(@layout.source_count, source => @layout.nodes[source].throughput)
   proof blend.supplies_are_totals(@layout, @compositions, supplies)
@@ -161,6 +186,9 @@ pub fn Trace.carry(self, added: [Charge]) -> Allocation fails ChargeRefusal {
   claim if succeeds and every charge in added { charge.quantity(@network()).top >= 0 } {
     every name: Text { result.amount(name).top >= 0 }
   }
+
+  claim never panics except [whole.divide_exactly, "deep recursion"]
+  claim terminates
 
   proof ratio.sums_agree(
     added,

@@ -27,9 +27,11 @@ pub type Combination {
 pub spec data Valuation { nodes: List<Int>, origin: Int, scale: Int }
   where Int.min_value() <= origin <= Int.max_value()
 
+pub spec fn Valuation.node(self, node: Int) -> Int { @nodes.get(node) else 0 }
+
 pub spec fn Valuation.at(self, term: Term) -> Int {
   match term {
-    :node(node) => @nodes.get(node) else 0
+    :node(node) => @node(node)
     :origin(origin) => if origin == @origin { @scale } else { 0 }
   }
 }
@@ -60,7 +62,7 @@ pub spec fn Combination.compared(self, node: Int, x: Valuation) -> Int {
 
   claim -1 <= result <= 1
 
-  (x.at(:node(node)) * @divisor.value() - @weighed(x)).sign()
+  (x.node(node) * @divisor.value() - @weighed(x)).sign()
 }
 
 pub spec fn total_of(parts: [(Term, Fraction)], x: Valuation) -> Ratio {
@@ -310,16 +312,16 @@ pub fn Combination.solved_for(self, node: Int) -> Combination? {
   spec others = weights
   solved = reduced(weights, divisor)
   prove every x: Valuation { solved.compared(node, x) == @compared(node, x) } by {
-    prove weighed(others.entry_list(), x) == @weighed(x) - own.value() * x.at(:node(node))
+    prove weighed(others.entry_list(), x) == @weighed(x) - own.value() * x.node(node)
     signs_agree(
-      x.at(:node(node)),
+      x.node(node),
       solved.weighed(x),
       solved.divisor.value(),
       weighed(others.entry_list(), x),
       divisor.value(),
     )
-    prove x.at(:node(node)) * divisor.value() - weighed(others.entry_list(), x)
-      == x.at(:node(node)) * @divisor.value() - @weighed(x)
+    prove x.node(node) * divisor.value() - weighed(others.entry_list(), x)
+      == x.node(node) * @divisor.value() - @weighed(x)
     unfold solved.compared(node, x)
     unfold @compared(node, x)
   }

@@ -103,7 +103,8 @@ fn solve_loop(
     if rows_hold(rows, x) { group_holds(group, equations, x) }
   }
 
-  while not rows.is_empty() {
+  for round in 0..group.size {
+    invariant rows.size <= group.size - round
     invariant is_split(group, rows, eliminated, values, old values)
     invariant is_triangular(eliminated, values, group)
     invariant every row in rows { is_one_step_from_open(row.value, values, group) }
@@ -112,8 +113,8 @@ fn solve_loop(
     }
 
     invariant all_under(values, ceiling) and rows_under(rows, ceiling)
-    decreases rows.size
 
+    if rows.is_empty() { break }
     simplify(edit rows, values, proof_only(group), ceiling)
     eliminate(
       choose_pivots(rows),
@@ -139,7 +140,7 @@ fn simplified(
   values: [Combination?],
   ceiling: ProofOnly<Valuation>,
 ) -> Combination {
-  proved require all_under(values, ceiling), value.is_under(node, ceiling)
+  proved require node >= 0, all_under(values, ceiling), value.is_under(node, ceiling)
   proved require every other: Int {
     if value.mentions(other) { 0 <= other < values.size }
   }
@@ -166,7 +167,10 @@ fn simplify(
   ceiling: ProofOnly<Valuation>,
 ) {
   proved require all_under(values, ceiling), rows_under(rows, ceiling)
-  proved require every row in rows { is_one_step_from_open(row.value, values, group) }
+  proved require every row in rows {
+    row.node >= 0 and is_one_step_from_open(row.value, values, group)
+  }
+
   claim rows_under(rows, ceiling)
   claim rows.size == (old rows).size
     and every at, row in rows { row.is_simpler_than((old rows)[at], values, group) }

@@ -25,8 +25,7 @@ fn parse_decimal(text: Str, max_digits: Size) -> Fraction? {
 
 // Rounds to this many decimal places. Rounded amounts may no longer add up exactly.
 pub fn Fraction.to_fixed(self, places: Size, rounding: Round = :half_even) -> Text {
-  units = @numerator.mul(power_of_ten(places)).div_rounded(@denominator, rounding)
-    else panic("a denominator is positive")
+  units = @numerator.mul(power_of_ten(places)).div_rounded(@denominator, rounding) else never
   with_point(units, places)
 }
 
@@ -46,8 +45,7 @@ pub Fraction is Shown, FromText {
   fn text(self) -> Text {
     // If a decimal ends, it does so within one place for each bit of its denominator.
     places = @denominator.magnitude.bit_length()
-    scaled = @numerator.mul(power_of_ten(places)).div_rem_truncated(@denominator)
-      else panic("a denominator is positive")
+    scaled = @numerator.mul(power_of_ten(places)).div_rem_truncated(@denominator) else never
     if not scaled.remainder.is_zero() { return "{@numerator}/{@denominator}" }
     with_point(scaled.quotient, places).without_trailing_zeros()
   }

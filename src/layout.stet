@@ -337,6 +337,7 @@ fn receivers_of(links: [Link], node_count: Size) -> List<List<Int>> {
 
 // The package graph's components aren't proved, so what the proofs need of them is checked.
 fn find_groups(nodes: [Node], links: [Link]) -> Groups {
+  proved require are_in_range(nodes, links)
   claim result.group_of.size == nodes.size and are_in_flow_order(result, links)
 
   suppliers = graph.Graph.of(nodes, (edit edges, node) => {

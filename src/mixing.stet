@@ -84,13 +84,19 @@ fn mixtures(layout: Layout, injections: [Injection]) -> List<Combination> {
     invariant every node, parts in inputs { are_inputs(parts, layout, injections[..at], node) }
 
     spec before = inputs
-    inputs[injection.node].push((:origin(injection.origin), injection.quantity))
+    inject(edit inputs, injection)
     prove every node, parts in inputs { are_inputs(parts, layout, injections[..at + 1], node) } by {
       injection_is_input(before[node], parts, layout, injections[..at + 1], node)
     }
   }
 
   List.filled_by(inputs.size, node => mixture(inputs[node], layout.nodes[node].throughput))
+}
+
+fn inject(edit inputs: [List<(Term, Fraction)>], injection: Injection) {
+  proved require 0 <= injection.node < inputs.size
+
+  inputs[injection.node].push((:origin(injection.origin), injection.quantity))
 }
 
 fn inflows(layout: Layout, number: Int) -> List<(Term, Fraction)> {
@@ -102,6 +108,19 @@ fn inflows(layout: Layout, number: Int) -> List<(Term, Fraction)> {
   if not node.is_fed { return [] }
   parts =
     node.inlets.map(inlet => (Term.node(layout.links[inlet].from), layout.links[inlet].amount))
+  prove every at, link in layout.links {
+    if link.to == number and link.has_flow() { node.inlets.has(at) }
+  }
+
+  prove every inlet in node.inlets {
+    layout.links[inlet].to == number and layout.links[inlet].amount.value().top > 0
+  }
+
+  prove every at, part in parts {
+    part.0 == :node(layout.links[node.inlets[at]].from) and part.1.value().top > 0
+  }
+
+  prove has_suppliers(parts, layout, number)
   prove every x: Valuation { total_of(parts, x) == arriving(layout, number, x) } by {
     ratio.sums_match(
       parts,

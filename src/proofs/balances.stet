@@ -4,7 +4,9 @@ part of network
 
 // Whether the list has each of the network's nodes once, and nothing else.
 pub spec fn Network.has_nodes(self, names: [Text]) -> Bool {
-  ratio.are_distinct(names) and every name: Text { names.has(name) == @has_node(name) }
+  ratio.are_distinct(names) and (every name in names { @has_node(name) }) and every name: Text {
+    if @has_node(name) { names.has(name) }
+  }
 }
 
 spec fn sent(edges: [Edge], weight: fn(Text) -> Ratio) -> Ratio {

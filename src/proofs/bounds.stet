@@ -12,7 +12,7 @@ proof fn weighed_gap(
   at: Int,
 ) {
   require have_positive_nodes(entries), low.scale == 0, high.scale == 0
-  require every node: Int { low.at(:node(node)) <= factor * high.at(:node(node)) }
+  require every node: Int { low.node(node) <= factor * high.node(node) }
   claim factor * weighed(entries, high) - weighed(entries, low)
     >= if entries.get(at) is some(entry) {
       entry.value.value() * (factor * high.at(entry.key) - low.at(entry.key))
@@ -32,10 +32,11 @@ pub proof fn gap_shows(
   factor: Int,
   node: Int,
 ) {
+  require 0 <= node <= Int.max_value()
   require value.is_positive(), low.scale == 0, high.scale == 0
-  require every other: Int { low.at(:node(other)) <= factor * high.at(:node(other)) }
+  require every other: Int { low.node(other) <= factor * high.node(other) }
   claim factor * value.weighed(high) - value.weighed(low)
-    >= value.weight(:node(node)) * (factor * high.at(:node(node)) - low.at(:node(node)))
+    >= value.weight(:node(node)) * (factor * high.node(node) - low.node(node))
 
   spec entries = value.weights.entry_list()
   prove every entry in entries {
@@ -63,6 +64,7 @@ pub spec fn Combination.is_under(self, node: Int, ceiling: Valuation) -> Bool {
 
 // Such a node can't be made of nothing but itself.
 pub proof fn under_means_solvable(value: Combination, node: Int, ceiling: Valuation) {
+  require 0 <= node <= Int.max_value()
   require ceiling.is_ceiling(), value.is_under(node, ceiling)
   claim value.weight(:node(node)) < value.divisor.value()
 

@@ -23,6 +23,12 @@ pub proof fn nothing_is_lost(
   }
 
   prove every edge in edges { network.has_node(edge.to) }
+  prove every node in names {
+    level(node).times(network.throughput(node)) == brought(edges, node, level).plus(added(node))
+  } by {
+    is_even_at(network, added, level, node)
+  }
+
   sums_by_node(network, names, level)
   ratio.subtotals_add_up(
     edges,
@@ -48,6 +54,17 @@ pub proof fn nothing_is_lost(
     ratio.sum(names, node => network.receipt(node, level(node))),
     ratio.sum(names, added),
   )
+}
+
+proof fn is_even_at(
+  network: Network,
+  added: fn(Text) -> Ratio,
+  level: fn(Text) -> Ratio,
+  node: Text,
+) {
+  require network.mixes_evenly(added, level), network.has_node(node)
+  claim level(node).times(network.throughput(node))
+    == brought(network.edges, node, level).plus(added(node))
 }
 
 // Nothing gets to a node that isn't downstream of where it was added.

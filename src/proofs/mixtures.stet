@@ -23,7 +23,7 @@ spec fn mentions_suppliers(equation: Combination, layout: Layout, node: Int) -> 
 
 spec fn carried(layout: Layout, inlet: Int, x: Valuation) -> Ratio {
   link = layout.links.get(inlet) else return ratio.of(0)
-  link.amount.value().times(ratio.of(x.at(:node(link.from))))
+  link.amount.value().times(ratio.of(x.node(link.from)))
 }
 
 spec fn arriving(layout: Layout, number: Int, x: Valuation) -> Ratio {
@@ -118,6 +118,7 @@ proof fn solution_mixes_evenly(
   origin: Int,
 ) {
   require are_equations(system, layout, injections), are_at_fed_nodes(injections, layout)
+  require Int.min_value() <= origin <= Int.max_value()
   require values.size == system.size, every value in values { value.is_solved() }
   require every x: Valuation {
     if equations.are_true(values, x) { equations.are_true(system, x) }
@@ -131,7 +132,7 @@ proof fn solution_mixes_evenly(
   spec x = combination.valuation_of(values, origin)
   prove every node, value in values {
     value.compared(node, x) == 0
-      and ratio.of(x.at(:node(node))) == value.part(origin).times(ratio.of(x.scale))
+      and ratio.of(x.node(node)) == value.part(origin).times(ratio.of(x.scale))
   } by {
     combination.valuation_fits(values, origin, node)
   }
@@ -195,7 +196,7 @@ proof fn fed_node_is_even(
     layout.network.is_fed(name)
   require values.size == system.size, x.scale > 0
   require every node, value in values {
-    ratio.of(x.at(:node(node))) == value.part(x.origin).times(ratio.of(x.scale))
+    ratio.of(x.node(node)) == value.part(x.origin).times(ratio.of(x.scale))
   }
 
   claim is_even_at(layout, injections, values, x.origin, name)

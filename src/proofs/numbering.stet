@@ -95,3 +95,9 @@ spec fn is_found(draft: Draft, ranks: [Int?], name: Text) -> Bool {
     and draft.nodes.get(number) is some(node)
     and (node.role == :source or ranks.get(number) is some(some(_)))
 }
+
+spec fn are_in_range(nodes: [Node], links: [Link]) -> Bool {
+  (every node in nodes {
+    every inlet in node.inlets { 0 <= inlet < links.size }
+  }) and every link in links { 0 <= link.from < nodes.size and 0 <= link.to < nodes.size }
+}

@@ -51,6 +51,7 @@ proof fn values_add_up(amounts: Map<Text, Fraction>, names: [Text]) {
 }
 
 proof fn receipts_add_up(received: Receipts, layout: Layout, values: [Combination], origin: Int) {
+  require 0 <= origin <= Size.max_items()
   require received.is_filled(layout, values, origin, layout.nodes.size)
   claim fraction.total(received.delivered.values() + received.lost.values()) == ratio.sum(
     layout.names(),

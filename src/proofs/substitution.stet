@@ -95,13 +95,60 @@ proof fn value_expands(
   spec last = entries[entries.size - 1]
   if last.key is :node(node) and value_in(values, last.key) is some(value) {
     prove scale > 0
+    spec factor = last.value.value() * scale
+    prove if last.value.value() > 0 { factor > 0 }
     prove every x: Valuation {
-      common * weighed(entries, x) - weighed(after.entry_list(), x)
-        == common * weighed(earlier, x)
-          - weighed(before.entry_list(), x)
-          + last.value.value() * scale * (x.at(last.key) * value.divisor.value() - value.weighed(x))
+      (if value.compared(node, x) == 0 {
+        shortfall(after, entries, common, x) == shortfall(before, earlier, common, x)
+      })
+        and if last.value.value() > 0 and value.compared(node, x) >= 0 {
+          shortfall(after, entries, common, x) >= shortfall(before, earlier, common, x)
+        }
+    } by {
+      prove weighed(entries, x) == weighed(earlier, x) + last.value.value() * x.node(node)
+      gap_grows(
+        weighed(earlier, x),
+        weighed(before.entry_list(), x),
+        last.value.value(),
+        x.node(node),
+        value.weighed(x),
+        value.divisor.value(),
+        scale,
+      )
+      unfold value.compared(node, x)
+    }
+
+    prove if have_positive_nodes(entries) {
+      last.value.value() > 0 and have_positive_nodes(earlier)
     }
   }
+}
+
+// How far the expansion falls short of the entries that it stands for.
+spec fn shortfall(
+  weights: Map<Term, Integer>,
+  entries: [MapEntry<Term, Integer>],
+  common: Int,
+  x: Valuation,
+) -> Int {
+  common * weighed(entries, x) - weighed(weights.entry_list(), x)
+}
+
+proof fn gap_grows(
+  total: Int,
+  expanded: Int,
+  weight: Int,
+  level: Int,
+  value: Int,
+  divisor: Int,
+  scale: Int,
+) {
+  require scale > 0
+
+  spec before = scale * divisor * total - expanded
+  spec after = scale * divisor * (total + weight * level) - (expanded + weight * scale * value)
+  claim if level * divisor == value { after == before }
+  claim if weight > 0 and level * divisor >= value { after >= before }
 }
 
 proof fn term_expands(
@@ -135,6 +182,7 @@ proof fn expanding_substitutes(
   common: Int,
   after: Combination,
 ) {
+  require values.size <= Size.max_items()
   require common > 0, is_expansion(expanded, original.weights.entry_list(), values, common)
   require every node: Int {
     if original.mentions(node) { 0 <= node < values.size }
@@ -200,7 +248,7 @@ proof fn comparisons_follow(
       common * original.weighed(x),
     )
   } by {
-    spec level = x.at(:node(node))
+    spec level = x.node(node)
     spec divisor = original.divisor.value()
     signs_agree(level, after.weighed(x), after.divisor.value(), expanded, divisor * common)
     signs_agree(level, original.weighed(x), divisor, common * original.weighed(x), divisor * common)
@@ -216,6 +264,7 @@ proof fn copying_substitutes(
   term: Term,
   value: Combination,
 ) {
+  require values.size <= Size.max_items()
   require original.weights.size == 1, original.weights.get(term) == original.divisor
   require identical(value_in(values, term), value)
   claim value.is_substitution(original, values)

@@ -65,6 +65,7 @@ pub proof fn solved_weighs(value: Combination, x: Valuation) {
 pub spec fn valuation_of(values: [Combination], origin: Int) -> Valuation {
   opaque
 
+  require Int.min_value() <= origin <= Int.max_value()
   claim result.origin == origin and result.scale > 0 and result.nodes.size == values.size
   claim every node, value in values {
     result.nodes[node] * value.divisor.value() == value.weight(:origin(origin)) * result.scale
@@ -81,9 +82,10 @@ pub spec fn valuation_of(values: [Combination], origin: Int) -> Valuation {
 }
 
 pub proof fn valuation_fits(values: [Combination], origin: Int, node: Int) {
+  require Int.min_value() <= origin <= Int.max_value()
   require 0 <= node < values.size, values[node].is_solved()
   claim values[node].compared(node, valuation_of(values, origin)) == 0
-  claim ratio.of(valuation_of(values, origin).at(:node(node)))
+  claim ratio.of(valuation_of(values, origin).node(node))
     == values[node].part(origin).times(ratio.of(valuation_of(values, origin).scale))
 
   spec x = valuation_of(values, origin)
@@ -92,7 +94,7 @@ pub proof fn valuation_fits(values: [Combination], origin: Int, node: Int) {
   unfold value.compared(node, x)
   ratio.product_of_quotients(value.weight(:origin(origin)), value.divisor.value(), x.scale, 1)
   ratio.equal_by_crossing(
-    x.at(:node(node)),
+    x.node(node),
     1,
     value.weight(:origin(origin)) * x.scale,
     value.divisor.value(),
@@ -101,8 +103,8 @@ pub proof fn valuation_fits(values: [Combination], origin: Int, node: Int) {
 
 pub proof fn true_means_equal(equation: Combination, node: Int, x: Valuation) {
   claim (equation.compared(node, x) == 0)
-    == (Ratio(equation.weighed(x), equation.divisor.value()) == ratio.of(x.at(:node(node))))
+    == (Ratio(equation.weighed(x), equation.divisor.value()) == ratio.of(x.node(node)))
 
   unfold equation.compared(node, x)
-  ratio.equal_by_crossing(equation.weighed(x), equation.divisor.value(), x.at(:node(node)), 1)
+  ratio.equal_by_crossing(equation.weighed(x), equation.divisor.value(), x.node(node), 1)
 }

@@ -190,10 +190,5 @@ pub fn Trace.carry(self, added: [Charge]) -> Allocation fails ChargeRefusal {
   claim never panics except [whole.divide_exactly, "deep recursion"]
   claim terminates
 
-  proof ratio.sums_agree(
-    added,
-    charge => charge.quantity(@network()),
-    charge => charge.quantity(@layout.network),
-  )
   charges.carry(@layout, added)
 }

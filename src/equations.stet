@@ -184,8 +184,6 @@ fn simplify(
       }
     }
 
-    invariant rows_under(rows, ceiling)
-
     row.value = simplified(row.node, row.value, values, ceiling)
   }
 }

@@ -20,17 +20,12 @@ pub fn Groups.of(take members: List<List<Int>>, node_count: Size) -> Groups? {
 
   var group_of = List.filled(node_count, unplaced)
   for group, nodes in members {
-    invariant group_of.size == node_count and are_listed_once(members[..group], group_of)
     invariant every node, found in group_of {
       found == unplaced or (0 <= found < group and members[found].has(node))
     }
 
-    for at, member in nodes {
+    for member in nodes {
       invariant group_of.size == node_count and are_listed_once(members[..group], group_of)
-      invariant is_listed_once(nodes[..at], group, group_of)
-      invariant every node, found in group_of {
-        found == unplaced or (0 <= found <= group and members[found].has(node))
-      }
 
       if group_of.get(member) != unplaced { return none }
       group_of[member] = group

@@ -202,7 +202,6 @@ fn Layout.circulation_of(self, group: [Int]) -> Circulation? {
 
   var nodes = List<Text>(), edges = List<Int>()
   for at, number in group {
-    invariant every name in nodes { not @network.is_fed(name) }
     invariant every index in edges {
       0 <= index < @links.size and @links[index].has_flow() and not @nodes[@links[index].to].is_fed
     }
@@ -250,14 +249,7 @@ fn Draft.declare(edit self, names: [Text], role: Role, network: ProofOnly<Networ
     @numbers.has(name) == ((old @numbers).has(name) or names.has(name))
   }
 
-  for at, added in names {
-    invariant @is_start_of(network) and @links.size == old @links.size and @extends(old self)
-    invariant every name: Text {
-      @numbers.has(name) == ((old @numbers).has(name) or names[..at].has(name))
-    }
-
-    _ = @number(added, role, network)
-  }
+  for added in names { _ = @number(added, role, network) }
 }
 
 // Returns a name's number. If the name is new, it's added with this role.

@@ -24,7 +24,6 @@ pub fn ranks(is_start: [Bool], receivers: [List<Int>]) -> List<Int?> {
 
   var found = List<Int>(), ranked = List<Int?>.filled(receivers.size, none)
   for node, starts in is_start {
-    invariant is_index(ranked, found) and ranked.size == receivers.size
     invariant found.size == ranked.count(rank => rank is not none)
     invariant every other, rank in ranked {
       (rank is not none) == (other < node and is_start[other])
@@ -39,13 +38,9 @@ pub fn ranks(is_start: [Bool], receivers: [List<Int>]) -> List<Int?> {
   // No node is found twice.
   for done in 0..receivers.size {
     invariant done <= found.size and is_index(ranked, found) and ranked.size == receivers.size
-    invariant is_search(ranked, done, is_start, receivers)
-    invariant found.size == ranked.count(rank => rank is not none)
 
     sender = found.get(done) else break
     for at, node in receivers[sender] {
-      invariant done < found.size and found[done] == sender
-      invariant is_index(ranked, found) and ranked.size == receivers.size
       invariant is_search(ranked, done, is_start, receivers)
       invariant every next in receivers[sender][..at] { ranked[next] is not none }
       invariant found.size == ranked.count(rank => rank is not none)

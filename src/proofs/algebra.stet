@@ -7,7 +7,6 @@ pub proof fn equal_by_crossing(a: Int, b: Int, c: Int, d: Int) {
   claim (Ratio(a, b) == Ratio(c, d)) == (a * d == c * b)
 
   keeps_value(a, b)
-  keeps_value(c, d)
   x = Ratio(a, b)
   y = Ratio(c, d)
   if a * d == c * b { has_one_form(x, y) }
@@ -18,7 +17,6 @@ pub proof fn sum_of_quotients(a: Int, b: Int, c: Int, d: Int) {
   claim Ratio(a, b).plus(Ratio(c, d)) == Ratio(a * d + c * b, b * d)
 
   keeps_value(a, b)
-  keeps_value(c, d)
   x = Ratio(a, b)
   y = Ratio(c, d)
   equal_by_crossing(x.top * y.bottom + y.top * x.bottom, x.bottom * y.bottom, a * d + c * b, b * d)
@@ -29,7 +27,6 @@ pub proof fn product_of_quotients(a: Int, b: Int, c: Int, d: Int) {
   claim Ratio(a, b).times(Ratio(c, d)) == Ratio(a * c, b * d)
 
   keeps_value(a, b)
-  keeps_value(c, d)
   x = Ratio(a, b)
   y = Ratio(c, d)
   equal_by_crossing(x.top * y.top, x.bottom * y.bottom, a * c, b * d)
@@ -49,19 +46,13 @@ pub proof fn identities(a: Ratio) {
   claim a.times(of(0)) == of(0) and of(0).times(a) == of(0)
 
   is_its_own_quotient(a)
-  sum_of_quotients(a.top, a.bottom, 0, 1)
-  sum_of_quotients(0, 1, a.top, a.bottom)
-  product_of_quotients(a.top, a.bottom, 1, 1)
-  product_of_quotients(1, 1, a.top, a.bottom)
   product_of_quotients(a.top, a.bottom, 0, 1)
-  product_of_quotients(0, 1, a.top, a.bottom)
 }
 
 pub proof fn times_regroups(a: Ratio, b: Ratio, c: Ratio) {
   claim a.times(b).times(c) == a.times(b.times(c))
 
   is_its_own_quotient(a)
-  is_its_own_quotient(c)
   product_of_quotients(a.top * b.top, a.bottom * b.bottom, c.top, c.bottom)
   product_of_quotients(a.top, a.bottom, b.top * c.top, b.bottom * c.bottom)
 }
@@ -73,9 +64,6 @@ pub proof fn sign_of_sum(a: Ratio, b: Ratio) {
   claim if a.top == 0 { a.plus(b) == b }
   claim if b.top == 0 { a.plus(b) == a }
   claim if a.top > 0 and b.top > 0 { a.plus(b).top > 0 }
-
-  identities(a)
-  identities(b)
 }
 
 pub proof fn sign_of_product(a: Ratio, b: Ratio) {
@@ -83,9 +71,6 @@ pub proof fn sign_of_product(a: Ratio, b: Ratio) {
   claim if a.top == 0 or b.top == 0 { a.times(b) == of(0) }
   claim if a.top > 0 { a.times(b).top.sign() == b.top.sign() }
   claim if b.top > 0 { a.times(b).top.sign() == a.top.sign() }
-
-  identities(a)
-  identities(b)
 }
 
 pub proof fn commutes(a: Ratio, b: Ratio) {
@@ -95,7 +80,6 @@ pub proof fn commutes(a: Ratio, b: Ratio) {
 pub proof fn plus_regroups(a: Ratio, b: Ratio, c: Ratio) {
   claim a.plus(b).plus(c) == a.plus(b.plus(c))
 
-  is_its_own_quotient(a)
   is_its_own_quotient(c)
   sum_of_quotients(a.top * b.bottom + b.top * a.bottom, a.bottom * b.bottom, c.top, c.bottom)
   sum_of_quotients(a.top, a.bottom, b.top * c.bottom + c.top * b.bottom, b.bottom * c.bottom)
@@ -104,11 +88,8 @@ pub proof fn plus_regroups(a: Ratio, b: Ratio, c: Ratio) {
 pub proof fn pairs_regroup(a: Ratio, b: Ratio, c: Ratio, d: Ratio) {
   claim a.plus(b).plus(c.plus(d)) == a.plus(c).plus(b.plus(d))
 
-  plus_regroups(a, b, c.plus(d))
   plus_regroups(b, c, d)
-  commutes(b, c)
   plus_regroups(c, b, d)
-  plus_regroups(a, c, b.plus(d))
 }
 
 pub proof fn distributes(a: Ratio, b: Ratio, c: Ratio) {
@@ -125,9 +106,6 @@ pub proof fn distributes(a: Ratio, b: Ratio, c: Ratio) {
     a.top * b.top * (a.bottom * c.bottom) + a.top * c.top * (a.bottom * b.bottom),
     a.bottom * b.bottom * (a.bottom * c.bottom),
   )
-  commutes(a, b.plus(c))
-  commutes(a, b)
-  commutes(a, c)
 }
 
 pub proof fn negation_cancels(a: Ratio) {
@@ -141,8 +119,6 @@ pub proof fn negation_cancels(a: Ratio) {
 pub proof fn plus_cancels(a: Ratio, b: Ratio, c: Ratio) {
   claim if a.plus(b) == a.plus(c) { b == c }
 
-  commutes(a, b)
-  commutes(a, c)
   plus_regroups(b, a, a.negated())
   plus_regroups(c, a, a.negated())
   negation_cancels(a)
@@ -153,7 +129,6 @@ pub proof fn factors_swap(a: Ratio, b: Ratio, c: Ratio) {
 
   times_regroups(a, b, c)
   times_regroups(a, c, b)
-  commutes(b, c)
 }
 
 pub proof fn times_cancels(a: Ratio, b: Ratio, factor: Ratio) {
@@ -174,7 +149,6 @@ pub proof fn difference_undoes(a: Ratio, b: Ratio) {
   claim a.minus(b).plus(b) == a and (a.minus(b).top == 0) == (a == b)
 
   plus_regroups(a, b.negated(), b)
-  commutes(b, b.negated())
   negation_cancels(b)
 }
 
@@ -186,7 +160,6 @@ pub proof fn order_is_total(a: Ratio, b: Ratio, c: Ratio) {
   plus_regroups(a.minus(b), b, a.negated())
   difference_undoes(a, b)
   negation_cancels(a)
-  negation_cancels(a.minus(b))
   plus_cancels(a.minus(b), b.minus(a), a.minus(b).negated())
 }
 
@@ -206,7 +179,6 @@ pub proof fn floor_is_least(names: [Text], f: fn(Text) -> Ratio) {
     spec earlier = names[..names.size - 1]
     spec before = floor_of(earlier, f)
     floor_is_least(earlier, f)
-    negation_cancels(f(last))
     negation_cancels(before)
     order_is_total(before, f(last), before)
     prove every name in earlier {

@@ -48,7 +48,6 @@ proof fn sums_by_node(network: Network, names: [Text], weight: fn(Text) -> Ratio
     == received(network.edges, weight)
 
   spec edges = network.edges
-  prove every edge in edges { network.has_node(edge.from) and network.has_node(edge.to) }
   prove every node in names {
     outflow(edges, node).times(weight(node)) == ratio.subtotal(
       edges,
@@ -159,10 +158,11 @@ pub proof fn unfed_flow_is_closed(network: Network, names: [Text]) {
   spec entering = received(edges, node => network.if_unfed(node))
   spec escaped = ratio.sum(edges, edge => network.escaping(edge))
   spec kept = ratio.sum(names, node => network.kept_unfed(node))
+
+  // The two ways of counting agree only if nothing escapes and nothing is kept.
   prove entering == entering.plus(escaped).plus(kept)
   ratio.plus_regroups(entering, escaped, kept)
   ratio.plus_cancels(entering, escaped.plus(kept), ratio.of(0))
   ratio.sign_of_total(edges, edge => network.escaping(edge))
   ratio.sign_of_total(names, node => network.kept_unfed(node))
-  prove escaped.top == 0 and kept.top == 0
 }

@@ -39,9 +39,6 @@ pub proof fn gap_shows(
     >= value.weight(:node(node)) * (factor * high.node(node) - low.node(node))
 
   spec entries = value.weights.entry_list()
-  prove every entry in entries {
-    value.weight(entry.key) == entry.value.value() and entry.value.value() != 0
-  }
 
   weighed_gap(
     entries,

@@ -84,7 +84,6 @@ proof fn has_ceiling(layout: Layout, injections: [Injection], system: [Combinati
       }
 
       combination.solved_weighs(equation, ceiling)
-      unfold equation.compared(node, ceiling)
     }
   }
 }

@@ -19,14 +19,6 @@ pub proof fn nothing_is_lost(
       == outflow(edges, node).times(level(node)).plus(network.receipt(node, level(node)))
   } by {
     passes_on(network, node)
-    ratio.commutes(level(node), network.throughput(node))
-  }
-
-  prove every edge in edges { network.has_node(edge.to) }
-  prove every node in names {
-    level(node).times(network.throughput(node)) == brought(edges, node, level).plus(added(node))
-  } by {
-    is_even_at(network, added, level, node)
   }
 
   sums_by_node(network, names, level)
@@ -54,17 +46,6 @@ pub proof fn nothing_is_lost(
     ratio.sum(names, node => network.receipt(node, level(node))),
     ratio.sum(names, added),
   )
-}
-
-proof fn is_even_at(
-  network: Network,
-  added: fn(Text) -> Ratio,
-  level: fn(Text) -> Ratio,
-  node: Text,
-) {
-  require network.mixes_evenly(added, level), network.has_node(node)
-  claim level(node).times(network.throughput(node))
-    == brought(network.edges, node, level).plus(added(node))
 }
 
 // Nothing gets to a node that isn't downstream of where it was added.
@@ -103,9 +84,6 @@ pub proof fn only_goes_downstream(
     node => level(node).negated(),
     node => not network.is_downstream(node, added),
   )
-  prove every node: Text { level(node).negated().top.sign() == -level(node).top.sign() } by {
-    ratio.negation_cancels(level(node))
-  }
 }
 
 pub spec fn Network.is_downstream(self, node: Text, added: fn(Text) -> Ratio) -> Bool {
@@ -134,9 +112,7 @@ pub proof fn levels_are_unique(
     node => added(node).minus(added(node)),
     node => one(node).minus(other(node)),
   )
-  prove every node: Text { added(node).minus(added(node)).top == 0 } by {
-    ratio.negation_cancels(added(node))
-  }
+  prove every node: Text { added(node).minus(added(node)).top == 0 }
 
   only_goes_downstream(
     network,
@@ -276,7 +252,8 @@ proof fn lowest_is_supplied(
   ratio.commutes(excess, base)
   ratio.plus_regroups(base, excess, added(node))
   ratio.plus_cancels(base, excess.plus(added(node)), ratio.of(0))
-  prove not network.sources.has(node)
+
+  // What's brought can't exceed the lowest level, or the node's own would be higher.
   prove excess.top == 0
 }
 

@@ -20,14 +20,9 @@ pub proof fn ends_have_throughput(network: Network, at: Int) {
 
   signs_of_totals(network.edges, network.edges[at].from)
   signs_of_totals(network.edges, network.edges[at].to)
-  prove not network.is_unbalanced_at(network.edges[at].from)
 }
 
-pub proof fn reaches_itself(network: Network, node: Text) {
-  claim network.reaches(node, node)
-
-  reaches_after(network, node, node, Steps { count: 0 })
-}
+pub proof fn reaches_itself(network: Network, node: Text) { claim network.reaches(node, node) }
 
 proof fn reaches_after(network: Network, from: Text, to: Text, steps: Steps) {
   require network.reaches_within(from, to, steps.count)

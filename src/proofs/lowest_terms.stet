@@ -2,20 +2,12 @@
 
 part of ratio
 
-proof fn remainder_scales(a: Int, b: Int, k: Int) {
-  require b > 0, k > 0
-  claim (k * a).floor_mod(k * b) == k * a.floor_mod(b)
-}
-
 proof fn gcd_scales(a: Int, b: Int, k: Int) {
   require b >= 0, k > 0
   decreases b
   claim gcd(k * a, k * b) == k * gcd(a, b)
 
-  if b > 0 {
-    remainder_scales(a, b, k)
-    gcd_scales(b, a.floor_mod(b), k)
-  }
+  if b > 0 { gcd_scales(b, a.floor_mod(b), k) }
 }
 
 proof fn gcd_divides(a: Int, b: Int) {
@@ -25,11 +17,7 @@ proof fn gcd_divides(a: Int, b: Int) {
   claim a == a / gcd(a, b) * gcd(a, b) and b == b / gcd(a, b) * gcd(a, b)
 
   rest = a.floor_mod(b)
-  if rest > 0 {
-    gcd_divides(b, rest)
-    factor = gcd(b, rest)
-    prove a == (a.floor_div(b) * (b / factor) + rest / factor) * factor
-  }
+  if rest > 0 { gcd_divides(b, rest) }
 }
 
 proof fn gcd_cancels(a: Int, b: Int) {

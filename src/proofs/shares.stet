@@ -20,8 +20,6 @@ pub proof fn parts_mix_evenly(layout: Layout, values: [Combination], source: Tex
   )
 
   spec origin = layout.numbers.get(source) else -1
-  prove if layout.network.sources.has(source) { layout.network.has_node(source) }
-  unfold are_compositions(values, layout)
   network.mixes_alike(
     layout.network,
     node => supply_at(layout, origin, node),
@@ -61,8 +59,6 @@ pub proof fn origins_are_sources(layout: Layout, values: [Combination], node: In
     )
     prove level_at(layout, values, origin, layout.nodes[node].name) == values[node].part(origin)
   }
-
-  unfold are_compositions(values, layout)
 }
 
 spec fn all_supplies(layout: Layout, sources: [Text], node: Text) -> Ratio {
@@ -137,13 +133,6 @@ proof fn shares_add_up(layout: Layout, values: [Combination], name: Text, shares
     supplies_pool(layout, names, node)
   }
 
-  network.mixes_alike(
-    given,
-    node => all_supplies(layout, names, node),
-    node => all_parts(layout, values, names, node),
-    node => given.supply(node, node),
-    node => all_parts(layout, values, names, node),
-  )
   network.fed_flow_mixes_evenly(given, names)
   network.levels_are_unique(
     given,
@@ -171,7 +160,6 @@ pub proof fn supply_is_received(layout: Layout, values: [Combination], origin: I
     name => layout.network.receipt(name, level_at(layout, values, origin, name)),
   )
 
-  unfold are_compositions(values, layout)
   network.nothing_is_lost(
     layout.network,
     layout.names(),
@@ -186,7 +174,6 @@ pub proof fn supplies_are_totals(layout: Layout, values: [Combination], supplies
   require every source, supply in supplies { identical(supply, layout.nodes[source].throughput) }
   claim values.size == layout.nodes.size and allocation.are_totals(supplies, layout, values)
 
-  unfold are_compositions(values, layout)
   prove every origin, supply in supplies {
     supply.value() == ratio.sum(
       layout.names(),

@@ -115,7 +115,6 @@ proof fn value_expands(
         value.divisor.value(),
         scale,
       )
-      unfold value.compared(node, x)
     }
 
     prove if have_positive_nodes(entries) {
@@ -251,9 +250,6 @@ proof fn comparisons_follow(
     spec level = x.node(node)
     spec divisor = original.divisor.value()
     signs_agree(level, after.weighed(x), after.divisor.value(), expanded, divisor * common)
-    signs_agree(level, original.weighed(x), divisor, common * original.weighed(x), divisor * common)
-    unfold after.compared(node, x)
-    unfold original.compared(node, x)
   }
 }
 
@@ -272,7 +268,6 @@ proof fn copying_substitutes(
   prove every x: Valuation { original.weighed(x) == original.divisor.value() * x.at(term) }
 
   if term is :node(copied) {
-    prove original.mentions(copied)
     prove every x: Valuation {
       every node: Int {
         compares_alike(
@@ -282,15 +277,6 @@ proof fn copying_substitutes(
           value.compared(copied, x),
         )
       }
-    } by {
-      comparisons_follow(
-        original,
-        value,
-        original.divisor.value() * value.weighed(x),
-        value.divisor.value(),
-        x,
-      )
-      unfold value.compared(copied, x)
     }
   }
 }

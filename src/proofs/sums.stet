@@ -55,7 +55,7 @@ pub proof fn sum_of_one<T: Exact>(items: [T], f: fn(T) -> Ratio, at: Int) {
   claim sum(items, f) == f(items[at])
 
   spec before = items[..items.size - 1]
-  if at < before.size { sum_of_one(before, f, at) } else { sign_of_total(before, f) }
+  if at < before.size { sum_of_one(before, f, at) }
 }
 
 // The sum of the items that are filed under a name.

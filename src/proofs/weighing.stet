@@ -57,7 +57,6 @@ pub proof fn solved_weighs(value: Combination, x: Valuation) {
   claim value.weighed(x) == value.weight(:origin(x.origin)) * x.scale
 
   spec entries = value.weights.entry_list()
-  prove every entry in entries { value.weight(entry.key) != 0 and entry.key is :origin(_) }
   weighed_alone(entries, x, entries.find_where(entry => entry.key == :origin(x.origin)) else -1)
 }
 
@@ -91,7 +90,6 @@ pub proof fn valuation_fits(values: [Combination], origin: Int, node: Int) {
   spec x = valuation_of(values, origin)
   spec value = values[node]
   solved_weighs(value, x)
-  unfold value.compared(node, x)
   ratio.product_of_quotients(value.weight(:origin(origin)), value.divisor.value(), x.scale, 1)
   ratio.equal_by_crossing(
     x.node(node),
@@ -105,6 +103,5 @@ pub proof fn true_means_equal(equation: Combination, node: Int, x: Valuation) {
   claim (equation.compared(node, x) == 0)
     == (Ratio(equation.weighed(x), equation.divisor.value()) == ratio.of(x.node(node)))
 
-  unfold equation.compared(node, x)
   ratio.equal_by_crossing(equation.weighed(x), equation.divisor.value(), x.node(node), 1)
 }

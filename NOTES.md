@@ -22,6 +22,8 @@
 - A malformed network is refused for its first fault, before its balance is looked at.
 - A discrepancy is inflow minus outflow. Unbalanced junctions are listed in the order that the edges first name them.
 - Shares, rows and recipients are in the order declared. A traced blend gives a share of zero for any name that didn't contribute to it, even one that isn't a source.
+- A circulation's nodes are in the order that the edges first name them, and its edges are in ascending order.
+- If several charges can't be carried, the refusal is for the first.
 - A charge per unit counts every pass, so flow that goes round a loop twice pays twice.
 - A charge that comes to zero is accepted at any place that exists.
 - `Fraction.parse`, and so JSON, refuses more than 5,000 digits or an exponent beyond that. A caller of `parse` can raise the limit.

@@ -4,7 +4,7 @@ Once water, power or recycled material has been mixed, whose was it? Give this S
 
 ## Using it
 
-Add this folder to your project with `stet add PATH_TO_THIS_FOLDER local/flowtrace`.
+Add this folder to your project with `stet add PATH_TO_THIS_FOLDER local/flowtrace`. Adding it and making your first release prove some of its claims again, which takes a minute or two.
 
 ```stet
 import local/flowtrace { Edge, Fraction, Network, Trace }
@@ -74,30 +74,45 @@ Exact numbers get longer with each mixing that a flow has been through, so time 
 
 | Network | `Trace.of` | `table` | `carry` | Memory |
 |-|-:|-:|-:|-:|
-| A main that serves 500,000 houses (1,000,000 edges) | 4 s | 3 s | 2 s | 1.6 GB |
-| 100,000 separate loops of four junctions | 4 s | 0.5 s | 2 s | 950 MB |
-| A hub that trades both ways with 100,000 spokes | 2 s | 0.3 s | 2 s | 430 MB |
-| One ring of 10,000 junctions | 5 s | 21 s | 9 s | 310 MB |
-| A chain of 20,000 junctions, half of which mix | 5 s | 44 s | 13 s | 540 MB |
-| A 20 by 20 mesh with flow both ways on every link | 1 s | 0.2 s | 1 s | 14 MB |
-| The same, 34 by 34 | 38 s | 2 s | 34 s | 45 MB |
+| A main that serves 500,000 houses (1,000,000 edges) | 5 s | 2 s | 2 s | 1.6 GB |
+| 100,000 separate loops of four junctions | 2 s | 0.2 s | 0.6 s | 940 MB |
+| A hub that trades both ways with 100,000 spokes | 0.8 s | 0.1 s | 0.5 s | 440 MB |
+| One ring of 10,000 junctions | 1.5 s | 5 s | 3 s | 300 MB |
+| A chain of 20,000 junctions, half of which mix | 2.5 s | 18 s | 7 s | 530 MB |
+| A 20 by 20 mesh with flow both ways on every link | 0.5 s | 0.1 s | 0.4 s | 13 MB |
+| The same, 34 by 34 | 27 s | 0.5 s | 17 s | 46 MB |
 
 The package sets no limit on a network, so limit one that comes from outside.
 
 ## What's proved, checked and tested
 
-**Proved,** for every call that returns or fails:
+The claims are in flowtrace.stet. They're stated on the network that you gave, in words that src/network.stet defines, and the longer proofs are in src/proofs/.
+
+**Proved,** for every network and every list of charges:
 - A network is refused exactly when it's malformed or one of its junctions doesn't balance. If it's well formed, the refusal names every unbalanced junction and no other node, with its true inflow, outflow and discrepancy.
-- Adding, subtracting, multiplying, dividing and comparing Fractions is exact. Canceling a common factor relies on a check, on every call, that it left no remainder.
+- A flow is traced exactly when a source reaches it along edges that aren't idle. Any other flow is untraceable, and `:no_flow` is given only where there's none. `blend_at` knows just the names that are in the network.
+- `untraceable` lists every edge whose flow no source feeds, with the node that it enters. It lists no other edge, and no node that a source feeds.
+- Blends are an even mix. At each fed node, a source's share times the node's throughput is what that source supplies there, plus what the edges bring of it. An edge has the blend of the node that it leaves. That rule has only one answer, loops included.
+- The shares of a traced blend are positive and add up to one, and no source is listed twice.
+- The table has a row for each source and for no other name. A row's total is what the source supplied. Each destination or loss has that source's share of its flow, and those amounts add up to the total.
+- Charges are refused exactly when one is at an unknown place, or comes to something where no source's flow can carry it. Otherwise their total is what was charged, they're mixed evenly with the flow, and what's received adds up to that total. Only those downstream of a charge receive any, and nobody's amount is negative unless a charge is.
+- Adding, subtracting, multiplying, dividing and comparing Fractions is exact.
+- `Trace.of`, `blend_on`, `blend_at`, `table` and `carry` always end. They never panic, apart from the cases below.
 
-**Checked on every call,** which would panic before it gave a wrong answer. It's proved that no answer gets past the first two checks:
-- The shares of a traced blend are positive, and add up to one.
-- What an Allocation's destinations and losses received adds up to its total.
-- The solution of each loop satisfies the loop's equations.
+**Where the proofs stop.** They assume the claims of Stet's own packages, such as `big`. They don't limit time or memory. These can still cause a panic:
+- An index outside your list of edges, given to `blend_on`, or a denominator that isn't positive, given to a Fraction.
+- A panic in the package `graph`, which finds the loops, and holds up to 2^30 nodes or edges.
+- Running out of stack in `big`'s multiplication or division.
+- One of the two checks below. Those and `graph`'s are the calls of `panic` that `stet add` reports.
 
-**Only tested,** by examples worked by hand, and against a separate, plain model on generated networks:
-- That the blends, the table and the carried charges are those of even mixing.
-- That an Allocation's total is what the source supplied, or what was charged.
-- That just the circulation which no source feeds is called untraceable.
+**Checked on every call,** because `big` and `graph` don't prove it. A call would panic before it gave a wrong answer, and no test has made one do so:
+- Dividing by a greatest common divisor, or into a common multiple, leaves no remainder.
+- The loops that `graph` finds have each node once, and come in the order of the flow.
 
-Reading, printing and rounding Fractions, keeping them in lowest terms, and which fault a malformed network is refused for, are only tested too. Nothing proves that a call never panics, or that it ends.
+**Only tested,** by examples worked by hand, and mostly against a separate, plain model on generated networks:
+- How the untraceable edges and nodes are divided into circulations, with each listed once and no idle node among them.
+- The order of shares, rows, recipients, circulations and imbalances.
+- Which fault a malformed network or a charge is refused for, and how a refusal is worded.
+- Reading, printing and rounding Fractions, and keeping them in lowest terms, which `==` relies on.
+
+The model also checks the blends, the table and the charges, in case a claim is wrong. After changing a proof, run slow/importer.sh, which releases the example above as a user would.

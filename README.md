@@ -103,7 +103,7 @@ The claims are in flowtrace.stet. They're stated on the network that you gave, i
 - An index outside your list of edges, given to `blend_on`, or a denominator that isn't positive, given to a Fraction.
 - A panic in the package `graph`, which finds the loops, and holds up to 2^30 nodes or edges.
 - Running out of stack in `big`'s multiplication or division.
-- One of the two checks below. Those and `graph`'s are the calls of `panic` that `stet add` reports.
+- One of the two checks below.
 
 **Checked on every call,** because `big` and `graph` don't prove it. A call would panic before it gave a wrong answer, and no test has made one do so:
 - Dividing by a greatest common divisor, or into a common multiple, leaves no remainder.

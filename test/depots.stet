@@ -5,29 +5,78 @@ import flowtrace { Edge, Fraction, Network, Trace }
 import random
 import tasks
 
-// Each depot mixes two sources of its own, and sends all of that to the plant.
-fn depots(count: Int) -> Network {
-  var rng = random.new(1), sources = List<Text>(), edges = List<Edge>(), total = 0
-  for n in 0..count {
-    (a, b) = (1 + rng.below(10_000_000), 1 + rng.below(10_000_000))
-    sources.extend(["a{n}", "b{n}"])
-    edges.extend([Edge("a{n}", "depot{n}", a), Edge("b{n}", "depot{n}", b)])
-    edges.push(Edge("depot{n}", "plant", a + b))
-    total += a + b
+// Each depot mixes two sources. They're its own, or the same two for all the depots, and then it
+// may also take some flow back from the plant.
+type Supply = own | common | recycled
+
+// How a depot's flow gets to the plant.
+type Route = direct | through_pipe | through_hub
+
+data Shape { depot_count: Int, supply: Supply, route: Route }
+
+Shape is Shown {
+  fn text(self) -> Text { "{@depot_count} depots, {@supply.name}, {@route.name}" }
+}
+
+fn reading(edit rng: random.Rng) -> Int { 1 + rng.below(10_000_000_000_000) }
+
+fn Shape.network(self) -> Network {
+  var rng = random.new(1), sources = List<Text>(), edges = List<Edge>()
+  var onward = Map<Text, Int>(), supplied = 0
+  for n in 0..@depot_count {
+    depot = "depot {n}"
+    var held = 0
+    for kind in ["ore", "scrap"] {
+      source = if @supply == :own { "{kind} {n}" } else { "{kind}" }
+      amount = reading(edit rng)
+      sources.push(source)
+      edges.push(Edge(source, depot, amount))
+      held += amount
+    }
+
+    supplied += held
+    if @supply == :recycled {
+      amount = reading(edit rng)
+      edges.push(Edge("plant", depot, amount))
+      held += amount
+    }
+
+    next: Text = match @route {
+      :direct => "plant"
+      :through_pipe => "pipe {n}"
+      :through_hub => "hub {rng.below(2)}"
+    }
+
+    edges.push(Edge(depot, next, held))
+    if next != "plant" { onward.get_or_insert(next, 0) += held }
   }
 
-  edges.push(Edge("plant", "town", total))
+  for node, amount in onward { edges.push(Edge(node, "plant", amount)) }
+  edges.push(Edge("plant", "town", supplied))
   Network { sources, destinations: ["town"], edges }
 }
 
-// About ten times the CPU time that each network needs, and a few times the memory.
-const limits = tasks.Limits { cpu: :total(3s), memory: 1 << 30 }
+// About ten times the CPU time that a network needs, and a few times the memory.
+const limits = tasks.Limits { cpu: :total(5s), memory: 1 << 30 }
 
-fn main() {
-  network = depots(40_000)
+fn is_cheap(shape: Shape) -> Bool {
+  network = shape.network()
+  start = Clock.monotonic()
   cost = tasks.isolated(limits: limits, () => {
     Trace.of(network).carry([:per_unit(:node(network.sources[0]), Fraction(1, 1))]).total
+  }) catch tasks.StopReport(report) {
+    Console.print("{shape}: {report}")
+    return false
+  }
+
+  Console.print("{shape}: carried {cost} in {Clock.monotonic() - start}")
+  true
+}
+
+fn main() -> u8 {
+  shapes = Supply.all.flat_map(supply => {
+    Route.all.map(route => Shape { depot_count: 40_000, supply, route })
   })
 
-  Console.print("traced, and carried {cost}")
+  if shapes.count(shape => not is_cheap(shape)) == 0 { 0 } else { 1 }
 }

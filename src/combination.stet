@@ -211,7 +211,9 @@ pub fn Combination.substitute(self, values: [Combination?]) -> Combination {
       return value
     }
 
-    common = whole.lcm(common, value.divisor)
+    // A node that sends all of its flow here has its divisor in its weight. Unless that's canceled
+    // first, `common` gets longer with each such node, however short the answer is.
+    common = whole.lcm(common, whole.cancel(weight, value.divisor).right)
     is_changed = true
   }
 
@@ -226,8 +228,8 @@ pub fn Combination.substitute(self, values: [Combination?]) -> Combination {
     weight = @weights.value_at(at)
     spec before = weights
     if value_of(term, values) is some(value) {
-      scale = whole.divide_exactly(common, value.divisor)
-      add_multiple(edit weights, value, weight.mul(scale))
+      scale = whole.divide_exactly(weight.mul(common), value.divisor)
+      add_multiple(edit weights, value, scale)
       proof value_expands(before, weights, entries[..at + 1], values, common.value(), scale.value())
     } else {
       add_weight(edit weights, term, weight.mul(common))

@@ -87,16 +87,14 @@ proof fn value_expands(
     is_expansion(before, entries[..entries.size - 1], values, common)
   require entries.last() is some(last)
     and value_in(values, last.key) is some(value)
-    and scale * value.divisor.value() == common
-    and has_added(after, before, value, last.value.value() * scale)
+    and scale * value.divisor.value() == last.value.value() * common
+    and has_added(after, before, value, scale)
   claim is_expansion(after, entries, values, common)
 
   spec earlier = entries[..entries.size - 1]
   spec last = entries[entries.size - 1]
   if last.key is :node(node) and value_in(values, last.key) is some(value) {
-    prove scale > 0
-    spec factor = last.value.value() * scale
-    prove if last.value.value() > 0 { factor > 0 }
+    prove if last.value.value() > 0 { scale > 0 }
     prove every x: Valuation {
       (if value.compared(node, x) == 0 {
         shortfall(after, entries, common, x) == shortfall(before, earlier, common, x)
@@ -113,6 +111,7 @@ proof fn value_expands(
         x.node(node),
         value.weighed(x),
         value.divisor.value(),
+        common,
         scale,
       )
     }
@@ -140,14 +139,15 @@ proof fn gap_grows(
   level: Int,
   value: Int,
   divisor: Int,
+  common: Int,
   scale: Int,
 ) {
-  require scale > 0
+  require scale * divisor == weight * common
 
-  spec before = scale * divisor * total - expanded
-  spec after = scale * divisor * (total + weight * level) - (expanded + weight * scale * value)
+  spec before = common * total - expanded
+  spec after = common * (total + weight * level) - (expanded + scale * value)
   claim if level * divisor == value { after == before }
-  claim if weight > 0 and level * divisor >= value { after >= before }
+  claim if scale > 0 and level * divisor >= value { after >= before }
 }
 
 proof fn term_expands(

@@ -12,10 +12,15 @@ type Supply = own | common | recycled
 // How a depot's flow gets to the plant.
 type Route = direct | through_pipe | through_hub
 
-data Shape { depot_count: Int, supply: Supply, route: Route }
+// Where each depot sends a part of its flow instead, if anywhere.
+type Diversion = undiverted | leaking
+
+data Shape { depot_count: Int, supply: Supply, route: Route, diversion: Diversion }
 
 Shape is Shown {
-  fn text(self) -> Text { "{@depot_count} depots, {@supply.name}, {@route.name}" }
+  fn text(self) -> Text {
+    "{@depot_count} depots, {@supply.name}, {@route.name}, {@diversion.name}"
+  }
 }
 
 fn reading(edit rng: random.Rng) -> Int { 1 + rng.below(10_000_000_000_000) }
@@ -41,6 +46,13 @@ fn Shape.network(self) -> Network {
       held += amount
     }
 
+    if @diversion == :leaking {
+      amount = rng.below(min(held, reading(edit rng)))
+      edges.push(Edge(depot, "leak", amount))
+      held -= amount
+      supplied -= amount
+    }
+
     next: Text = match @route {
       :direct => "plant"
       :through_pipe => "pipe {n}"
@@ -53,7 +65,7 @@ fn Shape.network(self) -> Network {
 
   for node, amount in onward { edges.push(Edge(node, "plant", amount)) }
   edges.push(Edge("plant", "town", supplied))
-  Network { sources, destinations: ["town"], edges }
+  Network { sources, destinations: ["town"], losses: ["leak"], edges }
 }
 
 // About ten times the CPU time that a network needs, and a few times the memory.
@@ -74,9 +86,10 @@ fn is_cheap(shape: Shape) -> Bool {
 }
 
 fn main() -> u8 {
-  shapes = Supply.all.flat_map(supply => {
-    Route.all.map(route => Shape { depot_count: 40_000, supply, route })
+  var shapes = Supply.all.flat_map(supply => {
+    Route.all.map(route => Shape { depot_count: 40_000, supply, route, diversion: :undiverted })
   })
 
+  shapes.push(Shape { depot_count: 5_000, supply: :own, route: :direct, diversion: :leaking })
   if shapes.count(shape => not is_cheap(shape)) == 0 { 0 } else { 1 }
 }

@@ -13,7 +13,7 @@ type Supply = own | common | recycled
 type Route = direct | through_pipe | through_hub
 
 // Where each depot sends a part of its flow instead, if anywhere.
-type Diversion = undiverted | leaking
+type Diversion = undiverted | leaking | bypassing
 
 data Shape { depot_count: Int, supply: Supply, route: Route, diversion: Diversion }
 
@@ -46,11 +46,18 @@ fn Shape.network(self) -> Network {
       held += amount
     }
 
-    if @diversion == :leaking {
-      amount = rng.below(min(held, reading(edit rng)))
-      edges.push(Edge(depot, "leak", amount))
-      held -= amount
-      supplied -= amount
+    diverted = if @diversion == :undiverted { 0 } else { rng.below(held) }
+    held -= diverted
+    match @diversion {
+      :undiverted => {}
+      :leaking => {
+        edges.push(Edge(depot, "leak", diverted))
+        supplied -= diverted
+      }
+      :bypassing => {
+        edges.push(Edge(depot, "bypass", diverted))
+        onward.get_or_insert("bypass", 0) += diverted
+      }
     }
 
     next: Text = match @route {
@@ -68,8 +75,8 @@ fn Shape.network(self) -> Network {
   Network { sources, destinations: ["town"], losses: ["leak"], edges }
 }
 
-// About ten times the CPU time that a network needs, and a few times the memory.
-const limits = tasks.Limits { cpu: :total(5s), memory: 1 << 30 }
+// About ten times the CPU time that a network needs, and room for its memory.
+const limits = tasks.Limits { cpu: :total(5s), memory: 2 << 30 }
 
 fn is_cheap(shape: Shape) -> Bool {
   network = shape.network()
@@ -86,10 +93,19 @@ fn is_cheap(shape: Shape) -> Bool {
 }
 
 fn main() -> u8 {
-  var shapes = Supply.all.flat_map(supply => {
-    Route.all.map(route => Shape { depot_count: 40_000, supply, route, diversion: :undiverted })
-  })
+  var shapes = List<Shape>()
+  for supply in Supply.all {
+    for route in Route.all {
+      shapes.push(Shape { depot_count: 40_000, supply, route, diversion: :undiverted })
+    }
+  }
 
-  shapes.push(Shape { depot_count: 5_000, supply: :own, route: :direct, diversion: :leaking })
+  // A diversion makes the plant's weights long, so these have fewer depots, and no hubs.
+  for diversion in [Diversion.leaking, :bypassing] {
+    for route in [Route.direct, :through_pipe] {
+      shapes.push(Shape { depot_count: 5_500, supply: :own, route, diversion })
+    }
+  }
+
   if shapes.count(shape => not is_cheap(shape)) == 0 { 0 } else { 1 }
 }

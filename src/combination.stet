@@ -394,7 +394,7 @@ fn reduced(take weights: Map<Term, Integer>, divisor: Integer) -> Combination {
   }
 
   prove every term: Term { weight_in(weights, term) == weight_in(old weights, term) }
-  var factor = divisor
+  var factor = whole.gcd(divisor, mingled(weights))
   for _, weight in weights {
     factor = whole.gcd(factor, weight)
     if factor.to_int() == 1 { return Combination { weights: Frozen.of(weights), divisor } }
@@ -403,6 +403,16 @@ fn reduced(take weights: Map<Term, Integer>, divisor: Integer) -> Combination {
   rest = whole.divide_exactly(divisor, factor)
   divide_weights(edit weights, factor)
   Combination { weights: Frozen.of(weights), divisor: rest }
+}
+
+// A number that has every factor that's common to the weights, and seldom many more. One long gcd
+// with it does nearly all the work, where each weight in turn might remove only a small factor.
+// Their plain sum wouldn't do, since a blend's weights add up to its divisor.
+fn mingled(weights: Map<Term, Integer>) -> Integer {
+  var sum = Integer.from_int(0)
+  for at in 0..weights.size { sum = sum.add(weights.value_at(at).mul_int(at + 1)) }
+
+  sum
 }
 
 fn divide_weights(edit weights: Map<Term, Integer>, factor: Integer) {

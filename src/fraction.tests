@@ -76,6 +76,16 @@ test "a JSON number is read without passing through a float" {
   expect json.decode<Fraction>("0.1") == Fraction(1, 10)
 }
 
+fn json_complaint(text: Str) -> Text {
+  _ = json.decode<Fraction>(text) catch e { return e.reason }
+  "accepted"
+}
+
+test "JSON that's too long to read back is told of the limit" {
+  long = Fraction.parse("1e-5000") else panic("it's within the limit")
+  expect json_complaint(json.encode(long)).contains("5,000")
+}
+
 test "rounding" {
   expect Fraction(2, 3).to_fixed(2) == "0.67"
   expect Fraction(2, 3).to_fixed(2, :down) == "0.66"

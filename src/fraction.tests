@@ -86,6 +86,20 @@ test "JSON that's too long to read back is told of the limit" {
   expect json_complaint(json.encode(long)).contains("5,000")
 }
 
+// Each way in which a number can be long, with `size` as what the limit counts.
+fn long_numbers(size: Size) -> List<Text> {
+  digits = "7".repeat(size)
+  [digits, "-{digits}/3", "1/{digits}", ".{digits}", "1e{size}", "1e-{size}", "1.5e-{size - 1}"]
+}
+
+test "a number is read up to the limit, and past it JSON names the limit" {
+  size = each(4999, 5000, 5001)
+  text = long_numbers(size)[each(0..7)]
+  expect Fraction.parse(text, max_digits: size) is not none
+  expect Fraction.parse(text, max_digits: size - 1) is none
+  expect json_complaint("\"{text}\"").contains(if size <= 5000 { "accepted" } else { "5,000" })
+}
+
 test "rounding" {
   expect Fraction(2, 3).to_fixed(2) == "0.67"
   expect Fraction(2, 3).to_fixed(2, :down) == "0.66"

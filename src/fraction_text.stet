@@ -3,8 +3,8 @@
 part of fraction
 
 // Reads a decimal such as "12.5" or "-3e-2", or a ratio of whole numbers such as "1/3". Returns
-// none for anything else, or if the digits or the exponent go past `max_digits`, since
-// "1e999999999" would otherwise fill the memory.
+// none for anything else, for more than `max_digits` digits in a number, or if the last digit is
+// more places than that from the units, since "1e999999999" would otherwise fill the memory.
 pub fn Fraction.parse(text: Str, max_digits: Size = big.max_decimal_digits) -> Fraction? {
   (before, after) = text.cut('/')
   bottom = after else return parse_decimal(text, max_digits)
@@ -34,7 +34,9 @@ pub fn Fraction.to_float(self) -> F64? { @numerator.divide_to_float(@denominator
 
 pub Fraction is Shown, FromText {
   is_number = true
-  misfit = "must be a number such as 12.5 or 1/3"
+
+  misfit =
+    "must be a number such as 12.5 or 1/3, of at most {big.max_decimal_digits.with_commas()} digits"
 
   fn read(text: Str) -> Fraction? { Fraction.parse(text) }
 

@@ -1,3 +1,4 @@
+import big { Integer }
 import json
 
 type Denominator = Int where 1 <= it <= 30_000
@@ -27,6 +28,44 @@ test "arithmetic agrees with Ints, in lowest terms" (
   } else {
     expect c == 0
   }
+}
+
+// Products of a few of these are far longer than an Int, and often have long factors in common.
+type Factor = two | five | short | long | longer
+type Factors = List<Factor> where it.size <= 8
+data Long { is_negative: Bool, top: Factors, bottom: Factors }
+
+fn product(factors: Factors) -> Integer {
+  var all = Integer.from_int(1)
+  for factor in factors {
+    all = all.mul(match factor {
+      :two => Integer.from_int(2).pow(37)
+      :five => Integer.from_int(5).pow(23)
+      :short => Integer.from_int(21)
+      :long => Integer.from_int(Int.max_value())
+      :longer => Integer.from_int(2).pow(127).sub_int(1)
+    })
+  }
+
+  all
+}
+
+fn Long.fraction(self) -> Fraction {
+  Fraction.from_big(product(@top).mul_int(if @is_negative { -1 } else { 1 }), product(@bottom))
+}
+
+// Euclid's algorithm, in place of the gcd that the code uses.
+fn is_reduced(x: Fraction) -> Bool {
+  var a = x.numerator.abs(), b = copy x.denominator
+  while a.div_rem_floor(b) is some(division) { a = replace(edit b, division.remainder) }
+  a.to_int() == 1
+}
+
+test "long fractions are in lowest terms too" (first: Long, second: Long) {
+  x = first.fraction()
+  y = second.fraction()
+  expect [x, x.add(y), x.sub(y), x.mul(y), x.div(y) else panic("y isn't zero")].all(is_reduced)
+  expect x.add(y).sub(y) == x
 }
 
 test "zero has one form" {
@@ -72,6 +111,15 @@ test "what's printed reads back the same" (top: Int, bottom: Denominator) {
   expect json.decode<Fraction>(json.encode(x)) == x
 }
 
+test "a long fraction reads back, and is a decimal if it can be" (long: Long) {
+  x = long.fraction()
+  expect Fraction.parse("{x}") == x
+
+  // No denominator here has more than 296 twos or fives.
+  ends = x.mul(Fraction.parse("1e300") else panic("a number")).denominator.to_int() == 1
+  expect "{x}".has('/') != ends
+}
+
 test "a JSON number is read without passing through a float" {
   expect json.decode<Fraction>("0.1") == Fraction(1, 10)
 }
@@ -106,8 +154,14 @@ test "rounding" {
   expect Fraction(-1, 8).to_fixed(2) == "-0.12"
   expect Fraction(-1, 1000).to_fixed(2) == "0.00"
   expect Fraction(5, 2).to_fixed(0) == "2"
+  expect Fraction(7, 2).to_fixed(0) == "4"
   expect Fraction(1, 4).to_float() == 0.25
   expect Fraction.parse("1e400")?.to_float() is none
+}
+
+test "a share has a float, though its two parts are too long for one" {
+  hair = Fraction.parse("1e-400") else panic("a number")
+  expect Fraction(1, 4).add(hair).to_float() == 0.25
 }
 
 test "a saved fraction reads back at any length, but damage can't make it huge" {

@@ -10,6 +10,8 @@ import ./ratio { Ratio }
 pub data Edge { from: Text, to: Text, amount: Fraction }
 
 pub fn Edge.new(from: Str, to: Str, amount: Int) -> Edge {
+  claim result.from == from and result.to == to and result.amount.value() == ratio.of(amount)
+
   Edge { from, to, amount: Fraction.from_int(amount) }
 }
 

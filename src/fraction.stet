@@ -142,12 +142,3 @@ pub fn Fraction.div(self, divisor: Fraction) -> Fraction? {
 }
 
 pub spec fn total(amounts: [Fraction]) -> Ratio { ratio.sum(amounts, amount => amount.value()) }
-
-pub fn sum(amounts: [Fraction]) -> Fraction {
-  claim result.value() == total(amounts)
-
-  var so_far = Fraction.zero()
-  for amount in amounts { so_far.increase(amount) }
-
-  so_far
-}

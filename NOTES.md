@@ -4,6 +4,10 @@
 - **Do losses bear cost?** SPEC.md carries a quantity "to whoever received the flow". Here a loss takes its share like any destination, and is marked as a loss. It isn't charged on to the destinations, since SPEC.md doesn't say which of them would pay.
 - **Does untraceable circulation stop the trace?** SPEC.md refuses unbalanced nodes, but only "reports" circulation. So the rest of the network is still traced.
 - **How close is balanced?** Exactly. Real meters seldom agree, but any tolerance would break rule 1, so the caller records the gap as a loss or a source of its own.
+- **How many sources must it handle?** SPEC.md gives no sizes. With thousands, memory can grow with their square (README.md has figures), because every node's blend is kept, and its shares have one common denominator. Keeping each share apart would mend the leaking depots but slow down loops, and the solver would have to be proved again.
+- **Should JSON read back every answer?** It writes any Fraction, but reads at most 5,000 digits, so that a long number from outside can't tie the program up. A chain of 20,000 junctions gives longer answers than that.
+- **Should a misspelled source have a share?** A blend's `share_of` gives it zero, while an Allocation's gives none for an unknown name. To tell the two apart, each Blend would have to carry the sources' names.
+- **Should charges be readable from JSON?** A caller's JSON type can hold a Network, but one that holds a Charge doesn't compile, since a Place prints as words and has no JSON form. Giving it one would fix a format that SPEC.md doesn't ask for.
 
 ## Rules that must always hold
 1. All that a source supplied turns up among the destinations and losses, no more and no less.

@@ -66,7 +66,7 @@ Flow begins at sources, and ends at destinations and losses. Any other name on a
 | `traced.carry(charges)` | An `Allocation` of the charges. Each is `:total(place, quantity)` or `:per_unit(place, rate)`, at `:node(name)` or `:edge(index)`, and may be negative. It fails if the place is unknown, or if no flow could take the charge to a destination or a loss. |
 | An `Allocation` | `total`, the Maps `delivered` and `lost`, and `received_by(name)` and `share_of(name)`. The Maps leave out those who received nothing. |
 
-Amounts are `Fraction`s of any size. For a measurement that isn't whole, write `Edge { from, to, amount }`, with an amount from `Fraction(25, 2)` or `Fraction.parse("12.5")`, which returns none for a text that isn't a number. A Fraction has `add`, `sub`, `mul`, `div` and `compare`. It prints exactly, and only `to_fixed` and `to_float` round.
+Amounts are `Fraction`s of any size. For a measurement that isn't whole, write `Edge { from, to, amount }`, with an amount from `Fraction(25, 2)` or `Fraction.parse("12.5")`, which returns none for a text that isn't a number. A Fraction has `add`, `sub`, `mul`, `div` and `compare`. It prints exactly, and only `to_fixed` and `to_float` round. JSON writes a Fraction of any length but reads at most 5,000 digits, which a very large network's answers can pass. Read those as text, and give `Fraction.parse` a larger `max_digits`.
 
 ## How far it goes
 
@@ -81,6 +81,15 @@ Exact numbers get longer with each mixing that a flow has been through, so time 
 | A chain of 20,000 junctions, half of which mix | 2.5 s | 18 s | 7 s | 530 MB |
 | A 20 by 20 mesh with flow both ways on every link | 0.5 s | 0.1 s | 0.4 s | 13 MB |
 | The same, 34 by 34 | 27 s | 0.5 s | 17 s | 46 MB |
+
+With thousands of sources, memory can grow with the square of their number, even though each share is short. These have seven-digit amounts, and were measured on a faster machine.
+
+| Network | `Trace.of` | `table` | Memory |
+|-|-:|-:|-:|
+| 40,000 depots that each mix two sources of their own, and send it all to one plant | 0.3 s | 0.05 s | 270 MB |
+| 10,000 such depots that each lose some | 0.8 s | 0.8 s | 870 MB |
+| The same, 20,000 | 3 s | 3 s | 3 GB |
+| A river that 5,000 sources join in turn | 0.6 s | 0.01 s | 1.6 GB |
 
 The package sets no limit on a network, so limit one that comes from outside.
 
@@ -114,5 +123,6 @@ The claims are in flowtrace.stet. They're stated on the network that you gave, i
 - The order of shares, rows, recipients, circulations and imbalances.
 - Which fault a malformed network or a charge is refused for, and how a refusal is worded.
 - Reading, printing and rounding Fractions, and keeping them in lowest terms, which `==` relies on.
+- The time and memory that many depots feeding one plant take.
 
 The model also checks the blends, the table and the charges, in case a claim is wrong. After changing a proof, run slow/importer.sh, which releases the example above as a user would.

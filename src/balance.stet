@@ -31,7 +31,6 @@ pub fn imbalances(network: Network) -> List<Imbalance> {
   totals = totals_by_node(network.edges)
   var found = List<Imbalance>()
   for node, total in totals {
-    invariant every imbalance in found { imbalance.is_true_of(network) }
     invariant every done: Text {
       if network.is_unbalanced_at(done) and not _rest.has(done) {
         found.any(imbalance => imbalance.node == done)

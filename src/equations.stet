@@ -80,9 +80,6 @@ fn solve_one(
   claim are_solutions(values, equations) and has_gained(values, old values, [node])
 
   values[node] = simplified(node, equations[node], values, ceiling)
-  prove every x: Valuation {
-    if all_hold(values, x) { all_hold(old values, x) }
-  }
 }
 
 // Gaussian elimination, in rounds. A round removes many nodes at once, so that a hub's long row is
@@ -99,19 +96,17 @@ fn solve_loop(
   claim are_solutions(values, equations) and has_gained(values, old values, group)
 
   var rows = group.map(node => Row { node, value: equations[node] }), eliminated = List<Int>()
-  prove every x: Valuation {
-    if rows_hold(rows, x) { group_holds(group, equations, x) }
-  }
 
   for round in 0..group.size {
     invariant rows.size <= group.size - round
     invariant is_split(group, rows, eliminated, values, old values)
     invariant is_triangular(eliminated, values, group)
-    invariant every row in rows { is_one_step_from_open(row.value, values, group) }
     invariant every x: Valuation {
       if all_hold(values, x) and rows_hold(rows, x) { group_holds(group, equations, x) }
     }
 
+    // One substitution clears the last round's pivots from a row, and each row stays solvable.
+    invariant every row in rows { is_one_step_from_open(row.value, values, group) }
     invariant all_under(values, ceiling) and rows_under(rows, ceiling)
 
     if rows.is_empty() { break }
@@ -128,9 +123,6 @@ fn solve_loop(
   }
 
   substitute_back(eliminated, edit values, proof_only(group), ceiling)
-  prove every x: Valuation {
-    if all_hold(values, x) { all_hold(old values, x) and group_holds(group, equations, x) }
-  }
 }
 
 // Puts the known values into `node = value`, and takes the node out of the right side.
@@ -155,7 +147,6 @@ fn simplified(
   }
 
   substituted = value.substitute(values)
-  prove value.has_values_within(values, ceiling, 1)
   proof combination.under_means_solvable(substituted, node, ceiling)
   substituted.solved_for(node) else never
 }
@@ -263,13 +254,13 @@ fn substitute_back(
       }
     }
 
+    // Whatever satisfies the new values satisfied the old ones.
     invariant every x: Valuation {
       if all_hold(values, x) { all_hold(old values, x) }
     }
 
     invariant all_under(values, ceiling)
 
-    spec before = values
     pivot = values[node] else never
     prove pivot.has_values_within(values, ceiling, 1)
     prove every other: Int {
@@ -277,9 +268,6 @@ fn substitute_back(
     }
 
     values[node] = pivot.substitute(values)
-    prove every x: Valuation {
-      if all_hold(values, x) { all_hold(before, x) }
-    }
   }
 }
 

@@ -24,7 +24,6 @@ pub fn ranks(is_start: [Bool], receivers: [List<Int>]) -> List<Int?> {
 
   var found = List<Int>(), ranked = List<Int?>.filled(receivers.size, none)
   for node, starts in is_start {
-    invariant found.size == ranked.count(rank => rank is not none)
     invariant every other, rank in ranked {
       (rank is not none) == (other < node and is_start[other])
     }

@@ -44,9 +44,6 @@ pub proof fn identities(a: Ratio) {
   claim a.plus(of(0)) == a and of(0).plus(a) == a
   claim a.times(of(1)) == a and of(1).times(a) == a
   claim a.times(of(0)) == of(0) and of(0).times(a) == of(0)
-
-  is_its_own_quotient(a)
-  product_of_quotients(a.top, a.bottom, 0, 1)
 }
 
 pub proof fn times_regroups(a: Ratio, b: Ratio, c: Ratio) {
@@ -179,7 +176,6 @@ pub proof fn floor_is_least(names: [Text], f: fn(Text) -> Ratio) {
     spec earlier = names[..names.size - 1]
     spec before = floor_of(earlier, f)
     floor_is_least(earlier, f)
-    negation_cancels(before)
     order_is_total(before, f(last), before)
     prove every name in earlier {
       f(name).minus(before).plus(before.minus(f(last))) == f(name).minus(f(last))

@@ -90,7 +90,6 @@ pub proof fn passes_on(network: Network, node: Text) {
   claim network.throughput(node).top >= 0
 
   signs_of_totals(network.edges, node)
-  prove not network.is_unbalanced_at(node)
 }
 
 spec fn Network.if_unfed(self, node: Text) -> Ratio {
@@ -131,14 +130,6 @@ pub proof fn unfed_flow_is_closed(network: Network, names: [Text]) {
   } by {
     passes_on(network, node)
     reaches_itself(network, node)
-    ratio.identities(network.throughput(node))
-  }
-
-  prove every edge in edges {
-    edge.amount.value().times(network.if_unfed(edge.from))
-      == edge.amount.value().times(network.if_unfed(edge.to)).plus(network.escaping(edge))
-  } by {
-    ratio.identities(edge.amount.value())
   }
 
   sums_by_node(network, names, node => network.if_unfed(node))

@@ -1,24 +1,23 @@
 # Notes
 
 ## Open questions
-- **Do losses bear cost?** SPEC.md carries a quantity "to whoever received the flow". Here a loss takes its share like any destination, and is marked as a loss. It isn't charged on to the destinations, since SPEC.md doesn't say which of them would pay.
-- **Does untraceable circulation stop the trace?** SPEC.md refuses unbalanced nodes, but only "reports" circulation. So the rest of the network is still traced.
-- **How close is balanced?** Exactly. Real meters seldom agree, but any tolerance would break rule 1, so the caller records the gap as a loss or a source of its own.
-- **How many sources must it handle?** SPEC.md gives no sizes. With thousands, memory can grow with their square (README.md has figures), because every node's blend is kept, and its shares have one common denominator. Keeping each share apart would mend the leaking depots but slow down loops, and the solver would have to be proved again.
-- **Should JSON read back every answer?** It writes any Fraction, but reads at most 5,000 digits, so that a long number from outside can't tie the program up. A chain of 20,000 junctions gives longer answers than that.
-- **Should a misspelled source have a share?** A blend's `share_of` gives it zero, while an Allocation's gives none for an unknown name. To tell the two apart, each Blend would have to carry the sources' names.
-- **Should charges be readable from JSON?** A caller's JSON type can hold a Network, but one that holds a Charge doesn't compile, since a Place prints as words and has no JSON form. Giving it one would fix a format that SPEC.md doesn't ask for.
+None. The owner settled the earlier seven as they stood, and they're now among the other rules.
 
 ## Rules that must always hold
-1. All that a source supplied turns up among the destinations and losses, no more and no less.
+1. All that a source supplied turns up among the destinations and losses, no more and no less. Over any span of a run, its opening stock plus what it supplied is exactly what was delivered, lost and left in store. So it is for charges.
 2. The shares on every traced edge add up to exactly one, and none is negative.
-3. What leaves a node is an even mix of what entered it, however often it has been round a loop.
-4. If a node doesn't balance, I get no answer, and I'm told which node and by how much. A network that balances is never called unbalanced.
-5. Circulation that no source feeds is reported as untraceable, and is never put down to a source.
-6. A cost that I add is received in full, and only by those downstream of where I added it.
+3. What leaves a node is an even mix of what entered it, however often it has been round a loop. A store mixes its opening stock in too, and what stays there has the same blend as what leaves.
+4. If a node doesn't balance, I get no answer, and I'm told which node and by how much. A network that balances is never called unbalanced. A store needn't balance, but it never closes below zero.
+5. Circulation that no source feeds is reported as untraceable, and is never put down to a source. Stock still belongs to its sources, so it feeds a loop, and a store is never shown as a source.
+6. A cost that I add is received in full, and only by those downstream of where I added it. What reaches a store is held with the stock, and leaves with it in proportion.
 7. Nothing is rounded until I ask for it.
+8. A later period's flows and charges never change an earlier period's figures.
+9. If I stop, and open a new run with the closing stock and the held charges, everyone receives exactly what they would in one long run.
 
 ## Other rules
+- A loss bears its share of a charge like any destination. That isn't charged on to the destinations.
+- Untraceable circulation doesn't stop the rest of the network from being traced.
+- Balance is exact, with no tolerance. The caller records a gap between meters as a loss or a source of its own.
 - Names are compared exactly, so "Town" and "town" are two nodes. A name may be repeated within one list.
 - Several edges may join the same two nodes, and an edge may return to the node that it left.
 - An edge of amount zero is accepted whichever way it points. It has no blend, and doesn't feed a loop.
@@ -31,4 +30,18 @@
 - A charge per unit counts every pass, so flow that goes round a loop twice pays twice.
 - A charge that comes to zero is accepted at any place that exists.
 - `Fraction.parse`, and so JSON, refuses a number of more than 5,000 digits, or one whose last digit is more than 5,000 places from the units, such as 1e5001 or 1.5e-5000. JSON's error names the limit. A caller of `parse` can raise the limit.
+- A caller's JSON type can hold a Network, but not a Charge.
 - A Fraction prints as a decimal if that's exact, and otherwise as a ratio. `to_fixed` rounds a tie to even unless it's told otherwise, and rounded amounts may not add up.
+
+### Runs
+- A span is given by its first and last periods, and includes both. One that's empty or goes outside the run has no table.
+- A run is refused for the first store that's repeated or has another role, then for the first bad opening stock, then for having no periods, and then for its first faulty period.
+- Opening stock from a name that isn't a source is refused even if it's zero.
+- A name in two of the lists of sources, destinations and losses is a fault of period 0.
+- A malformed period is refused before its balance is looked at. Otherwise one refusal lists its unbalanced junctions and its overdrawn stores, each in the order that the edges first name them.
+- Only a store's closing stock has to be zero or more, so it may send on what enters in the same period.
+- Every period has all the sources, destinations, losses and stores, and just the junctions that its own edges name. An empty store that nothing enters has no flow.
+- An edge is known by its period, and its index in that period's list.
+- A charge per unit at a store counts its opening stock and all that enters in that period.
+- If several of a run's charges can't be carried, the refusal is for the first in the list, whatever its period. A charge in a period that doesn't exist is refused even if it's zero.
+- A row lists stores in the order declared, and leaves out those that hold none of the source or of the charges.

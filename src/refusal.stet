@@ -47,7 +47,7 @@ pub fn check(network: Network) fails Refusal {
   if not found.is_empty() { fail :unbalanced(found) }
 }
 
-fn check_form(network: Network) fails Refusal {
+pub fn check_form(network: Network) fails Refusal {
   claim succeeds == network.is_well_formed()
   claim if fails refusal { refusal is not :unbalanced(_) }
 

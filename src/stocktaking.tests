@@ -1,0 +1,88 @@
+import ./network { Edge }
+
+fn holding(name: Str, source: Str, amount: Int) -> Store {
+  Store { name, opening: Map.of_pairs([(source, Fraction.from_int(amount))]) }
+}
+
+fn waterworks() -> Run {
+  Run {
+    sources: ["river", "well"],
+    destinations: ["town", "farm"],
+    losses: ["leak"],
+    stores: [holding("tank", "well", 20)],
+    periods: [
+      [Edge("river", "tank", 80), Edge("tank", "town", 40)],
+      [],
+      [Edge("well", "tank", 40), Edge("tank", "farm", 50), Edge("tank", "leak", 25)],
+    ],
+  }
+}
+
+fn verdict(run: Run) -> Text {
+  found = stocks(run) catch refused { return "{refused}" }
+  found.map(stock => "{stock["tank"]}").join(" ")
+}
+
+fn verdict_with(take stores: List<Store>) -> Text { verdict(Run { ..waterworks(), stores }) }
+
+fn with_period_1(take edges: List<Edge>) -> Run {
+  var changed = waterworks()
+  changed.periods[1] = edges
+  changed
+}
+
+test "a store's closing stock opens the next period" {
+  expect verdict(waterworks()) == "20 60 60 25"
+}
+
+test "a store may be emptied, and may send on what enters in the same period" {
+  expect verdict(Run {
+    ..waterworks(),
+    periods: [[Edge("tank", "town", 50), Edge("river", "tank", 30)]],
+  }) == "20 0"
+}
+
+test "an overdrawn store is listed with its period's unbalanced junctions" {
+  overdrawn = with_period_1([Edge("tank", "main", 70), Edge("main", "town", 68)])
+  expect stocks(overdrawn) fails :unbalanced(1, [_], [_])
+  expect verdict(overdrawn)
+    == "period 1 doesn't balance: tank is 10 short; main receives 70 and sends 68, a discrepancy of 2"
+  expect verdict(with_period_1([Edge("tank", "town", 61)]))
+    == "period 1 doesn't balance: tank is 1 short"
+  expect stocks(with_period_1([Edge("river", "main", 1)])) fails :unbalanced(1, [_], [])
+}
+
+test "a malformed period is refused as a network would be" {
+  expect verdict(with_period_1([Edge("tank", "town", 99), Edge("tank", "well", 1)]))
+    == "in period 1, edge 1, from tank to well, flows into a source"
+  expect stocks(Run { ..waterworks(), losses: ["town"] }) fails :malformed(0, :two_roles("town"))
+}
+
+test "the first faulty period is the one that's named" {
+  var faulty = with_period_1([Edge("tank", "town", 61)])
+  faulty.periods[2].push(Edge("river", "town", -1))
+  expect stocks(faulty) fails :unbalanced(1, _, _)
+}
+
+test "a store has one declaration, and no other role" {
+  tank = holding("tank", "well", 20)
+  expect verdict_with([tank, tank]) == "tank is declared as a store twice"
+  name = each("town", "river", "leak")
+  expect verdict_with([tank, Store { name }])
+    == "{name} is both a store and a source, a destination or a loss"
+}
+
+test "opening stock is from a source, and isn't negative" {
+  expect verdict_with([holding("tank", "well", -1)]) == "tank opens with a negative amount of well"
+  name = each("rain", "town", "tank")
+  expect verdict_with([holding("tank", name, each(20, 0))])
+    == "tank opens with {name}, which isn't a source"
+}
+
+test "the stores are checked first, and then that there are periods" {
+  empty = Run { ..waterworks(), losses: ["town"], periods: [] }
+  rain = holding("tank", "rain", 1)
+  expect stocks(Run { ..empty, stores: [rain, rain] }) fails :repeated_store("tank")
+  expect stocks(Run { ..empty, stores: [rain] }) fails :stock_without_source(_)
+  expect verdict(empty) == "the run has no periods"
+}

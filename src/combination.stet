@@ -1,6 +1,6 @@
 // Linear combinations, such as "2/5 of what node 3 holds, plus 3/5 of what came from source 0".
 
-part proofs/bounds, proofs/substitution, proofs/weighing
+part combination_sums, proofs/bounds, proofs/substitution, proofs/weighing
 
 import big { Integer }
 import ./fraction { Fraction }

@@ -52,3 +52,21 @@ test "x = x/2 + a/8 + 3b/8 gives x = a/4 + 3b/4" {
 test "x = x has no single solution" {
   expect Combination.of([(:node(0), Fraction.from_int(1))]).solved_for(0) is none
 }
+
+fn of_origins(tops: [Int], bottom: Int) -> Combination {
+  Combination.total(
+    List.filled_by(tops.size, origin => Combination.single(origin, Fraction(tops[origin], bottom)))
+  )
+}
+
+test "combinations are added and scaled origin by origin" {
+  sum = Combination.total([of_origins([1, 1, 3], 2), of_origins([1, -3], 6)])
+  expect "{sum.parts()}" == "[(0, 2/3), (2, 1.5)]"
+  expect sum.scaled(Fraction(-6, 5)) == of_origins([-4, 0, -9], 5)
+  expect sum.scaled(Fraction.zero()) == Combination.total([])
+}
+
+test "expanding replaces the first origins once, and leaves the rest" {
+  swapped = [of_origins([0, 1], 1), of_origins([1, 0, 2], 3)]
+  expect of_origins([1, 3, 5], 7).expanded(swapped) == of_origins([1, 1, 7], 7)
+}

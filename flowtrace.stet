@@ -12,9 +12,14 @@ import ./src/charges
 import ./src/combination { Combination }
 import ./src/fraction
 import ./src/layout { Layout, are_untraceable }
+import ./src/ledger { Ledger }
 import ./src/network
 import ./src/ratio
 import ./src/refusal
+import ./src/run
+import ./src/schedule { Schedule }
+import ./src/stocktaking
+import ./src/supplies
 import ./src/whole
 
 pub type Fraction = fraction.Fraction
@@ -34,6 +39,13 @@ pub type Allocation = allocation.Allocation
 pub type Place = charges.Place
 pub type Charge = charges.Charge
 pub type ChargeRefusal = charges.ChargeRefusal
+
+pub type Store = run.Store
+pub type Run = run.Run
+
+pub type RunRefusal = stocktaking.RunRefusal
+pub type BadStock = stocktaking.BadStock
+pub type Shortfall = stocktaking.Shortfall
 
 // What a Fraction is worth, for use in claims.
 pub type Ratio = ratio.Ratio
@@ -191,4 +203,35 @@ pub fn Trace.carry(self, added: [Charge]) -> Allocation fails ChargeRefusal {
   claim terminates
 
   charges.carry(@layout, added)
+}
+
+pub type RunTrace {
+  supplied: Ledger,
+  // For each period, the circulation that neither a source nor any stock feeds.
+  pub readonly untraceable: List<List<Circulation>>,
+}
+
+// Traces every period of a run, and carries each store's stock from one to the next.
+pub fn RunTrace.of(run: Run) -> RunTrace fails RunRefusal {
+  schedule = Frozen.of(Schedule.of(run))
+  RunTrace {
+    supplied: supplies.follow(schedule, run.stores),
+    untraceable: schedule.periods.map(period => period.layout.circulations()),
+  }
+}
+
+// The blend on the edge that has this index in a period's list, or none if there's no such edge.
+pub fn RunTrace.blend_on(self, period: Int, edge: Int) -> Blend? {
+  booked = try @supplied.schedule.periods.get(period)
+  if not booked.has_edge(edge) { return none }
+  link = booked.layout.links[edge]
+  if link.amount.is_zero() { return Blend.no_flow }
+  supplies.blend_at(@supplied, period, link.from)
+}
+
+// The blend at a node in a period, or none if there's no such period or it has no such node. At a
+// store, that's the blend of what leaves and of what stays.
+pub fn RunTrace.blend_at(self, period: Int, name: Str) -> Blend? {
+  booked = try @supplied.schedule.periods.get(period)
+  supplies.blend_at(@supplied, period, try booked.node(name))
 }

@@ -5,6 +5,7 @@ pub module
 must only panic explicitly
 
 import graph
+import ./src/account
 import ./src/allocation
 import ./src/balance
 import ./src/blend
@@ -46,6 +47,8 @@ pub type Run = run.Run
 pub type RunRefusal = stocktaking.RunRefusal
 pub type BadStock = stocktaking.BadStock
 pub type Shortfall = stocktaking.Shortfall
+
+pub type Account = account.Account
 
 // What a Fraction is worth, for use in claims.
 pub type Ratio = ratio.Ratio
@@ -234,4 +237,14 @@ pub fn RunTrace.blend_on(self, period: Int, edge: Int) -> Blend? {
 pub fn RunTrace.blend_at(self, period: Int, name: Str) -> Blend? {
   booked = try @supplied.schedule.periods.get(period)
   supplies.blend_at(@supplied, period, try booked.node(name))
+}
+
+// A row for each source, in the order declared, from the start of period `first` to the end of
+// period `last`. Returns none if that span is empty or goes outside the run.
+pub fn RunTrace.table(self, first: Int, last: Int) -> Map<Text, Account>? {
+  rows = try @supplied.accounts(first, last)
+  var by_source = Map<Text, Account>()
+  for at, row in take rows { by_source[@supplied.schedule.sources[at]] = row }
+
+  by_source
 }

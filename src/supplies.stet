@@ -11,7 +11,8 @@ import ./schedule { Schedule }
 // The ledger's origins are the stores and then the sources.
 pub fn follow(schedule: Frozen<Schedule>, stores: [Store]) -> Ledger {
   opening = stores.map(store => opening_of(schedule, store))
-  Ledger.of(schedule, opening, schedule.periods.map(period => supplied_in(schedule, period)))
+  added = schedule.periods.map(period => supplied_in(schedule, period))
+  Ledger.of(schedule, schedule.sources.size, opening, added)
 }
 
 fn opening_of(schedule: Schedule, store: Store) -> Combination {

@@ -1,6 +1,6 @@
 // Runs that were worked out by hand.
 
-import flowtrace { Blend, Circulation, Edge, Fraction, Run, RunTrace, Store }
+import flowtrace { Account, Blend, Circulation, Edge, Fraction, Run, RunTrace, Store }
 
 fn whole(n: Int) -> Fraction { Fraction.from_int(n) }
 
@@ -130,4 +130,63 @@ test "a faulty period leaves no answer for any" {
     and tank.amount == whole(10)
     and main.node == "main"
     and [main.inflow, main.outflow, main.discrepancy] == [whole(70), whole(68), whole(2)]
+}
+
+fn listed(amounts: Map<Text, Fraction>) -> Text {
+  amounts.map((name, amount) => "{name} {amount}").join(", ")
+}
+
+// At the start | added | delivered | lost | at the end
+fn summary(row: Account) -> Text {
+  [
+    listed(row.opening),
+    "{row.added}",
+    listed(row.delivered),
+    listed(row.lost),
+    listed(row.closing),
+  ].join(" | ")
+}
+
+fn rows_of(run: Run, first: Int, last: Int) -> List<Text> {
+  rows = RunTrace.of(run).table(first, last) else panic("it's a span of the run")
+  rows.map((source, row) => "{source}: {summary(row)}")
+}
+
+test "a span's table accounts for each source's stock and supply" {
+  expect rows_of(waterworks(), 0, 2) == [
+    "river:  | 80 | town 32, farm 24 | leak 12 | tank 12",
+    "well: tank 20 | 40 | town 8, farm 26 | leak 13 | tank 13",
+  ]
+
+  expect rows_of(waterworks(), 1, 2) == [
+    "river: tank 48 | 0 | farm 24 | leak 12 | tank 12",
+    "well: tank 12 | 40 | farm 26 | leak 13 | tank 13",
+  ]
+}
+
+test "a span that's empty or goes outside the run has no table" {
+  (first, last) = each((2, 3), (-1, 0), (1, 0), (3, 3), (Int.min_value(), Int.max_value()))
+  expect RunTrace.of(waterworks()).table(first, last) is none
+}
+
+test "an emptied store has no stock in the table" {
+  expect rows_of(emptied(), 1, 1)
+    == ["river: tank 48 | 0 | farm 48 |  | ", "well: tank 12 | 0 | farm 12 |  | "]
+  expect rows_of(emptied(), 2, 2) == ["river:  | 0 |  |  | ", "well:  | 10 | town 4 |  | tank 6"]
+}
+
+test "the table follows a loop through a store" {
+  expect rows_of(scrapyard(), 0, 0)
+    == ["ore:  | 60 | sheet 52.5 |  | pile 7.5", "alloy: pile 30 | 0 | sheet 17.5 |  | pile 12.5"]
+}
+
+test "stores are in the order declared, without those that hold none of a source" {
+  stores: List<Store> = [
+    holding("vat", [("well", 1), ("river", 2)]),
+    Store { name: "cask" },
+    holding("tank", [("river", 0), ("well", 3)]),
+  ]
+
+  expect rows_of(Run { ..waterworks(), stores, periods: [[Edge("tank", "cask", 1)]] }, 0, 0)
+    == ["river: vat 2 | 0 |  |  | vat 2", "well: vat 1, tank 3 | 0 |  |  | vat 1, cask 1, tank 2"]
 }

@@ -18,6 +18,7 @@ import ./src/network
 import ./src/ratio
 import ./src/refusal
 import ./src/run
+import ./src/run_charges
 import ./src/schedule { Schedule }
 import ./src/stocktaking
 import ./src/supplies
@@ -49,6 +50,8 @@ pub type BadStock = stocktaking.BadStock
 pub type Shortfall = stocktaking.Shortfall
 
 pub type Account = account.Account
+pub type PeriodCharge = run_charges.PeriodCharge
+pub type RunChargeRefusal = run_charges.RunChargeRefusal
 
 // What a Fraction is worth, for use in claims.
 pub type Ratio = ratio.Ratio
@@ -247,4 +250,18 @@ pub fn RunTrace.table(self, first: Int, last: Int) -> Map<Text, Account>? {
   for at, row in take rows { by_source[@supplied.schedule.sources[at]] = row }
 
   by_source
+}
+
+// Charges that have been carried through a run.
+pub type RunCharges { carried: Ledger }
+
+// Carries charges of one kind through the run. Each call solves every period's loops again.
+pub fn RunTrace.carry(self, added: [PeriodCharge]) -> RunCharges fails RunChargeRefusal {
+  RunCharges { carried: run_charges.follow(@supplied.schedule, added) }
+}
+
+// The charges from the start of period `first` to the end of period `last`, including earlier ones
+// that the stores still held. Returns none if that span is empty or goes outside the run.
+pub fn RunCharges.account(self, first: Int, last: Int) -> Account? {
+  (try @carried.accounts(first, last))[0]
 }

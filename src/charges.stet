@@ -146,7 +146,7 @@ pub fn carry(layout: Layout, charges: [Charge]) -> Allocation fails ChargeRefusa
 }
 
 // Returns none for a charge that comes to nothing.
-fn injection_for(layout: Layout, charge: Charge) -> Injection? fails ChargeRefusal {
+pub fn injection_for(layout: Layout, charge: Charge) -> Injection? fails ChargeRefusal {
   claim succeeds == charge.can_be_carried(layout.network)
   claim if succeeds {
     if result is some(injection) {

@@ -1,6 +1,8 @@
 // Runs that were worked out by hand.
 
-import flowtrace { Account, Blend, Circulation, Edge, Fraction, Run, RunTrace, Store }
+import flowtrace {
+  Account, Blend, Circulation, Edge, Fraction, PeriodCharge, Run, RunChargeRefusal, RunTrace, Store,
+}
 
 fn whole(n: Int) -> Fraction { Fraction.from_int(n) }
 
@@ -189,4 +191,90 @@ test "stores are in the order declared, without those that hold none of a source
 
   expect rows_of(Run { ..waterworks(), stores, periods: [[Edge("tank", "cask", 1)]] }, 0, 0)
     == ["river: vat 2 | 0 |  |  | vat 2", "well: vat 1, tank 3 | 0 |  |  | vat 1, cask 1, tank 2"]
+}
+
+fn total(period: Int, name: Str, quantity: Int) -> PeriodCharge {
+  PeriodCharge { period, charge: :total(:node(name), whole(quantity)) }
+}
+
+fn per_unit(period: Int, name: Str, rate: Int) -> PeriodCharge {
+  PeriodCharge { period, charge: :per_unit(:node(name), whole(rate)) }
+}
+
+fn on_edge(period: Int, index: Int, quantity: Int) -> PeriodCharge {
+  PeriodCharge { period, charge: :total(:edge(index), whole(quantity)) }
+}
+
+fn bills() -> List<PeriodCharge> {
+  [total(0, "tank", 60), per_unit(0, "river", 3), per_unit(1, "tank", 1), per_unit(2, "well", 4)]
+}
+
+fn costs_of(run: Run, added: [PeriodCharge], first: Int, last: Int) -> Text {
+  carried = RunTrace.of(run).carry(added) catch RunChargeRefusal(refused) { return "{refused}" }
+  summary(carried.account(first, last) else return "no span")
+}
+
+test "a charge stays with the stock, and leaves with it in proportion" {
+  expect costs_of(waterworks(), bills(), 0, 2)
+    == " | 520 | town 120, farm 200 | leak 100 | tank 100"
+  expect costs_of(waterworks(), bills(), 2, 2) == "tank 240 | 160 | farm 200 | leak 100 | tank 100"
+  expect costs_of(waterworks(), bills(), 2, each(1, 3)) == "no span"
+}
+
+test "a charge per unit at a store counts its opening stock and all that enters" {
+  expect costs_of(scrapyard(), [per_unit(0, "pile", 1)], 0, 0) == " | 60 | sheet 35 |  | pile 25"
+}
+
+test "a charge on an edge that leaves a store isn't held there" {
+  expect costs_of(waterworks(), [on_edge(2, 1, 9)], 0, 2) == " | 9 | farm 9 |  | "
+}
+
+test "a new run goes on from the closing stock and the held charges" {
+  expect rows_of(waterworks(), 0, 0)
+    == ["river:  | 80 | town 32 |  | tank 48", "well: tank 20 | 0 | town 8 |  | tank 12"]
+  expect costs_of(waterworks(), bills(), 0, 0) == " | 300 | town 120 |  | tank 180"
+
+  resumed = Run {
+    ..waterworks(),
+    stores: [holding("tank", [("river", 48), ("well", 12)])],
+    periods: waterworks().periods[1..],
+  }
+
+  expect rows_of(resumed, 0, 1) == rows_of(waterworks(), 1, 2)
+  added = [total(0, "tank", 180), per_unit(0, "tank", 1), per_unit(1, "well", 4)]
+  expect costs_of(resumed, added, 0, 1) == " | 400 | farm 200 | leak 100 | tank 100"
+}
+
+test "an emptied store keeps none of its charges" {
+  expect costs_of(emptied(), bills()[..2], 1, 1) == "tank 180 | 0 | farm 180 |  | "
+  expect costs_of(emptied(), bills()[..2], 2, 2) == " | 0 |  |  | "
+}
+
+test "a charge needs traced flow or stock to carry it" {
+  expect costs_of(garden(), [total(0, "pump", 7)], 0, 2)
+    == "in period 0, node pump is in circulation that never reaches a destination or a loss"
+  expect costs_of(garden(), [total(1, "pump", 7)], 0, 2)
+    == "in period 1, the network has no node pump"
+  expect costs_of(garden(), [total(2, "pump", 7)], 0, 2) == " | 7 |  |  | pond 7"
+
+  dry = Run { ..garden(), periods: [[]] }
+  expect costs_of(dry, [total(0, "pond", 7)], 0, 0)
+    == "in period 0, node pond has no flow to carry a charge"
+  expect costs_of(dry, [per_unit(0, "pond", 7)], 0, 0) == " | 0 |  |  | "
+}
+
+test "a charge in a period or at a place that doesn't exist is refused" {
+  traced = RunTrace.of(waterworks())
+  outside = each(-1, 3)
+  expect costs_of(waterworks(), bills() + [total(outside, "tank", each(1, 0))], 0, 0)
+    == "the run has no period {outside}"
+
+  // The edges and nodes that book the stock come just after the caller's.
+  expect traced.carry([on_edge(1, each(0, 1), 1)]) fails :in_period(1, :unknown_place(_))
+  expect traced.carry([total(0, "+".repeat(each(5..9)), 1)]) fails :in_period(0, :unknown_place(_))
+}
+
+test "the refusal is for the first bad charge in the list" {
+  expect RunTrace.of(waterworks())
+    .carry([total(2, "moon", 1), total(0, "sun", 1)]) fails :in_period(2, _)
 }

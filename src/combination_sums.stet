@@ -43,5 +43,7 @@ fn weighted_sum(parts: [(Integer, Combination)], divisor: Integer) -> Combinatio
 
 // How much it has of each origin that it mentions, in ascending order.
 pub fn Combination.parts(self) -> List<(Int, Fraction)> {
-  @origins().map(((origin, weight)) => (origin, Fraction.from_big(weight, @divisor)))
+  origins = @origins()
+  amounts = Fraction.all_over(origins.map(((_, weight)) => weight), @divisor)
+  List.filled_by(origins.size, at => (origins[at].0, amounts[at]))
 }

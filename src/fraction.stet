@@ -45,6 +45,20 @@ pub fn Fraction.from_big(numerator: Integer, denominator: Integer) -> Fraction {
   Fraction { numerator: common.left, denominator: common.right }
 }
 
+// The same as `from_big` on each numerator, but several times faster if the numbers are long.
+pub fn Fraction.all_over(numerators: [Integer], denominator: Integer) -> List<Fraction> {
+  require denominator.sign() > 0
+
+  shared = whole.shared_factor(numerators, denominator)
+  numerators.map(numerator => {
+    factor = whole.gcd(numerator, shared)
+    Fraction {
+      numerator: whole.divide_exactly(numerator, factor),
+      denominator: whole.divide_exactly(denominator, factor),
+    }
+  })
+}
+
 // Returns -1, 0 or 1, as the fraction is negative, zero or positive.
 pub fn Fraction.sign(self) -> Int {
   claim result == @numerator.value().sign()

@@ -169,3 +169,12 @@ test "a saved fraction reads back at any length, but damage can't make it huge" 
   expect Fraction.read_saved("{long}") == long
   expect Fraction.read_saved("1e99999999999") is none
 }
+
+// Small numbers often share factors, and the powers make them longer than an Int.
+test "fractions over one denominator are each in lowest terms" (tops: List<i8>, bottom: u8) {
+  power = each(1, 30)
+  numerators = tops.map(top => Integer.from_int(top).pow(power))
+  denominator = Integer.from_int(Int(bottom) + 1).pow(power)
+  expect Fraction.all_over(numerators, denominator)
+    == numerators.map(numerator => Fraction.from_big(numerator, denominator))
+}

@@ -38,3 +38,16 @@ pub fn lcm(a: Integer, b: Integer) -> Integer {
 
   a.mul(divide_exactly(b, gcd(a, b)))
 }
+
+// A factor of `base` that has all that `base` has in common with any one of the numbers. It's
+// usually short, and finding it takes one long gcd, however many numbers there are.
+pub fn shared_factor(numbers: [Integer], base: Integer) -> Integer {
+  require base.sign() > 0
+
+  var product = Integer.from_int(1)
+  for number in numbers {
+    product = (product.mul(number).div_rem_floor(base) else never).remainder
+  }
+
+  gcd(base, product)
+}

@@ -142,7 +142,7 @@ fn measure(run: Run) -> Text {
 }
 
 // Several times the CPU time that a shape needs, and room for its memory.
-const limits = tasks.Limits { cpu: :total(60s), memory: 1 << 30 }
+const limits = tasks.Limits { cpu: :total(40s), memory: 1 << 30 }
 
 fn main() {
   for shape in Shape.all {

@@ -86,3 +86,61 @@ test "the stores are checked first, and then that there are periods" {
   expect stocks(Run { ..empty, stores: [rain] }) fails :stock_without_source(_)
   expect verdict(empty) == "the run has no periods"
 }
+
+// With so few names and such small amounts, a period often has several faults, or none.
+type Name = well | town | tank | vat | main | spur
+type Amount = Int where 0 <= it <= 2
+data Pipe { from: Name, to: Name, amount: Amount }
+
+// The refusal that the ticket asks for, worked out with plain lists and Ints.
+fn expected_refusal(periods: [List<Pipe>], tank: Int) -> RunRefusal? {
+  if periods.is_empty() { return RunRefusal.no_periods }
+  var stock = Map.of_pairs([(Name.vat, 0), (Name.tank, tank)])
+  for period, pipes in periods {
+    var junctions = List<Imbalance>(), shortfalls = List<Shortfall>()
+    for node in Set.of(pipes.flat_map(pipe => [pipe.from, pipe.to])) {
+      received = pipes.sum(pipe => if pipe.to == node { Int(pipe.amount) } else { 0 })
+      sent = pipes.sum(pipe => if pipe.from == node { Int(pipe.amount) } else { 0 })
+      if edit stock.get(node) is some(held) {
+        held += received - sent
+        if held < 0 {
+          shortfalls.push(Shortfall { store: node.name, amount: Fraction(-held, 1) })
+        }
+      } else if node is :main | :spur and received != sent {
+        junctions.push(Imbalance {
+          node: node.name,
+          inflow: Fraction(received, 1),
+          outflow: Fraction(sent, 1),
+          discrepancy: Fraction(received - sent, 1),
+        })
+      }
+    }
+
+    if junctions.size + shortfalls.size > 0 {
+      return RunRefusal.unbalanced(period, junctions, shortfalls)
+    }
+  }
+
+  none
+}
+
+test "a run is refused for its first unbalanced period, with all its gaps in order" (
+  drawn: List<List<Pipe>>,
+  tank: Amount,
+) {
+  periods = drawn.map(pipes => pipes.filter(pipe => pipe.to != :well and pipe.from != :town))
+  run = Run {
+    sources: ["well"],
+    destinations: ["town"],
+    stores: [Store { name: "vat" }, holding("tank", "well", tank)],
+    periods: periods.map(
+      pipes => pipes.map(pipe => Edge(pipe.from.name, pipe.to.name, pipe.amount))
+    ),
+  }
+
+  if expected_refusal(periods, tank) is some(expected) {
+    expect stocks(run) fails refused and refused == expected
+  } else {
+    expect stocks(run) succeeds
+  }
+}

@@ -1,7 +1,8 @@
 // The measurements that a caller supplies for a run of periods.
 
 import ./fraction { Fraction }
-import ./network { Edge, Network }
+import ./network { Edge, Network, inflow, outflow }
+import ./ratio { Ratio }
 
 // A junction that may keep flow from one period to the next. `opening` has how much of each source
 // it holds before the first period.
@@ -19,6 +20,7 @@ pub data Run {
 // One period's measurements, in which a store is a junction that needn't balance.
 pub fn Run.network(self, period: Int) -> Network {
   require 0 <= period < @periods.size
+  claim identical(result, @measured(period))
 
   Network {
     sources: @sources,
@@ -27,3 +29,62 @@ pub fn Run.network(self, period: Int) -> Network {
     edges: @periods[period],
   }
 }
+
+// The same, for use in claims.
+pub spec fn Run.measured(self, period: Int) -> Network {
+  edges = @periods.get(period) else []
+  Network { sources: @sources, destinations: @destinations, losses: @losses, edges }
+}
+
+pub spec fn Run.has_store(self, name: Text) -> Bool {
+  any store in @stores { store.name == name }
+}
+
+// What a store holds at the start of a period. Any other node holds nothing.
+pub spec fn Run.stock(self, period: Int, name: Text) -> Ratio {
+  decreases period
+
+  store = @stores.first_where(found => found.name == name) else return ratio.of(0)
+  if period <= 0 { return fraction.total(store.opening.values()) }
+  edges = @measured(period - 1).edges
+  @stock(period - 1, name).plus(inflow(edges, name).minus(outflow(edges, name)))
+}
+
+// Each store is declared once, has no other role, and opens with amounts of sources that aren't
+// negative. There's at least one period.
+pub spec fn Run.is_well_formed(self) -> Bool {
+  @has_good_names() and @has_good_opening() and @periods.size > 0
+}
+
+pub spec fn Run.has_good_names(self) -> Bool {
+  (every i in 0..@stores.size {
+    every j in 0..i { @stores[i].name != @stores[j].name }
+  }) and every store in @stores { @measured(0).is_junction(store.name) }
+}
+
+pub spec fn Run.has_good_opening(self) -> Bool {
+  every store in @stores {
+    every source, amount in store.opening { amount.value().top >= 0 and @sources.has(source) }
+  }
+}
+
+pub spec fn Run.is_unbalanced_at(self, period: Int, node: Text) -> Bool {
+  @measured(period).is_unbalanced_at(node) and not @has_store(node)
+}
+
+pub spec fn Run.is_overdrawn_at(self, period: Int, store: Text) -> Bool {
+  @stock(period + 1, store).top < 0
+}
+
+// The period is well formed, its junctions balance, and no store closes below zero.
+pub spec fn Run.is_sound_in(self, period: Int) -> Bool {
+  @measured(period).is_well_formed() and every node: Text {
+    not @is_unbalanced_at(period, node) and not @is_overdrawn_at(period, node)
+  }
+}
+
+pub spec fn Run.is_sound_before(self, end: Int) -> Bool {
+  @is_well_formed() and every period in 0..end { @is_sound_in(period) }
+}
+
+pub spec fn Run.is_sound(self) -> Bool { @is_sound_before(@periods.size) }

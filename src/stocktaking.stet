@@ -2,6 +2,8 @@
 
 import ./balance { Imbalance }
 import ./fraction { Fraction }
+import ./network
+import ./ratio
 import ./refusal { Refusal }
 import ./run { Run, Store }
 
@@ -38,25 +40,88 @@ RunRefusal is Shown {
   }
 }
 
+// Whether it names the first faulty period, and all of that period's gaps. If the stores are at
+// fault, or there are no periods, it names none.
+pub spec fn RunRefusal.is_true_of(self, run: Run) -> Bool {
+  match self {
+    :malformed(period, _) => 0 <= period < run.periods.size
+      and run.is_sound_before(period)
+      and not run.measured(period).is_well_formed()
+    :unbalanced(period, junctions, stores) => 0 <= period < run.periods.size
+      and run.is_sound_before(period)
+      and run.measured(period).is_well_formed()
+      and junctions.size + stores.size > 0
+      and are_imbalances(junctions, run, period)
+      and are_shortfalls(stores, run, period)
+    else => not run.is_well_formed()
+  }
+}
+
+spec fn are_imbalances(listed: [Imbalance], run: Run, period: Int) -> Bool {
+  (every found in listed {
+    found.is_true_of(run.measured(period)) and not run.has_store(found.node)
+  })
+    and every node: Text {
+      if run.is_unbalanced_at(period, node) { listed.any(found => found.node == node) }
+    }
+}
+
+spec fn are_shortfalls(listed: [Shortfall], run: Run, period: Int) -> Bool {
+  (every found in listed { found.is_true_of(run, period) }) and every store: Text {
+    if run.is_overdrawn_at(period, store) { listed.any(found => found.store == store) }
+  }
+}
+
+spec fn Shortfall.is_true_of(self, run: Run, period: Int) -> Bool {
+  run.is_overdrawn_at(period, @store) and @amount.value() == run.stock(period + 1, @store).negated()
+}
+
 // Each store's stock, by its name.
 pub type Stocks = Map<Text, Fraction>
 
+pub spec fn are_stocks(held: Stocks, run: Run, period: Int) -> Bool {
+  every name: Text {
+    held.has(name) == run.has_store(name)
+      and run.stock(period, name).top >= 0
+      and if held.get(name) is some(amount) { amount.value() == run.stock(period, name) }
+  }
+}
+
 // Returns the stocks at the start of each period, and then those at the end of the last.
 pub fn stocks(run: Run) -> List<Stocks> fails RunRefusal {
+  claim succeeds == run.is_sound()
+  claim if fails refused { refused.is_true_of(run) }
+  claim if succeeds {
+    result.size == run.periods.size + 1
+      and every period, held in result { are_stocks(held, run, period) }
+  }
+
   check_names(run)
   check_opening(run)
   if run.periods.is_empty() { fail :no_periods }
 
-  var found: List<Stocks> = [Map.of(run.stores, store => (store.name, opening_total(store)))]
-  for period in 0..run.periods.size { found.push(closing(run, period, found[period])) }
+  var found: List<Stocks> = [opening_stocks(run)]
+  for period in 0..run.periods.size {
+    invariant found.size == period + 1 and run.is_sound_before(period)
+    invariant every at, held in found { are_stocks(held, run, at) }
+
+    found.push(closing(run, period, found[period]))
+  }
 
   found
 }
 
 fn check_names(run: Run) fails RunRefusal {
+  claim succeeds == run.has_good_names()
+  claim if fails refused { refused is :repeated_store(_) | :store_with_role(_) }
+
   terminals = Set.of(run.sources + run.destinations + run.losses)
   var seen = Set<Text>()
-  for store in run.stores {
+  for at, store in run.stores {
+    invariant every name: Text {
+      seen.has(name) == any earlier in 0..at { run.stores[earlier].name == name }
+    }
+
     if seen.has(store.name) { fail :repeated_store(store.name) }
     if terminals.has(store.name) { fail :store_with_role(store.name) }
     seen.add(store.name)
@@ -64,6 +129,9 @@ fn check_names(run: Run) fails RunRefusal {
 }
 
 fn check_opening(run: Run) fails RunRefusal {
+  claim succeeds == run.has_good_opening()
+  claim if fails refused { refused is :negative_stock(_) | :stock_without_source(_) }
+
   sources = Set.of(run.sources)
   for store in run.stores {
     for source, amount in store.opening {
@@ -75,9 +143,25 @@ fn check_opening(run: Run) fails RunRefusal {
   }
 }
 
+fn opening_stocks(run: Run) -> Stocks {
+  proved require run.is_well_formed()
+  claim are_stocks(result, run, 0)
+
+  Map.of(run.stores, store => (store.name, opening_total(store)))
+}
+
 fn opening_total(store: Store) -> Fraction {
+  claim result.value() == fraction.total(store.opening.values())
+  claim if every _, amount in store.opening { amount.value().top >= 0 } { result.value().top >= 0 }
+
+  amounts = store.opening.values()
   var total = Fraction.zero()
-  for amount in store.opening.values() { total.increase(amount) }
+  for at, amount in amounts {
+    invariant total.value() == fraction.total(amounts[..at])
+    invariant if every done in amounts[..at] { done.value().top >= 0 } { total.value().top >= 0 }
+
+    total.increase(amount)
+  }
 
   total
 }
@@ -85,14 +169,38 @@ fn opening_total(store: Store) -> Fraction {
 // A store's discrepancy is the change in its stock.
 fn closing(run: Run, period: Int, opening: Stocks) -> Stocks fails RunRefusal {
   require 0 <= period < run.periods.size
+  proved require run.is_sound_before(period), are_stocks(opening, run, period)
+  claim succeeds == run.is_sound_in(period)
+  claim if fails refused { refused.is_true_of(run) }
+  claim if succeeds { are_stocks(result, run, period + 1) }
 
-  network = run.network(period)
-  refusal.check_form(network) catch fault { fail :malformed(period, fault) }
+  measured = run.network(period)
+  refusal.check_form(measured) catch fault { fail :malformed(period, fault) }
 
+  imbalances = balance.imbalances(measured)
   var closed = copy opening, junctions = List<Imbalance>(), shortfalls = List<Shortfall>()
-  for imbalance in balance.imbalances(network) {
+  for at, imbalance in imbalances {
+    invariant every name: Text { closed.has(name) == opening.has(name) }
+    invariant every name, amount in closed {
+      amount.value()
+        == run.stock(period + Int(imbalances[..at].any(done => done.node == name)), name)
+    }
+
+    invariant every found in junctions {
+      found.is_true_of(measured) and not run.has_store(found.node)
+    }
+
+    invariant every found in shortfalls { found.is_true_of(run, period) }
+    invariant every done in imbalances[..at] {
+      (run.has_store(done.node) or junctions.any(found => found.node == done.node))
+        and if run.is_overdrawn_at(period, done.node) {
+          shortfalls.any(found => found.store == done.node)
+        }
+    }
+
     if opening.get(imbalance.node) is some(before) {
       after = before.add(imbalance.discrepancy)
+      prove after.value() == run.stock(period + 1, imbalance.node)
       if after.sign() < 0 {
         shortfalls.push(Shortfall { store: imbalance.node, amount: after.neg() })
       }
@@ -103,6 +211,14 @@ fn closing(run: Run, period: Int, opening: Stocks) -> Stocks fails RunRefusal {
     }
   }
 
+  prove every name: Text {
+    imbalances.any(found => found.node == name)
+      or run.stock(period + 1, name) == run.stock(period, name)
+  } by {
+    ratio.negation_cancels(network.inflow(measured.edges, name))
+  }
+
+  prove are_imbalances(junctions, run, period) and are_shortfalls(shortfalls, run, period)
   if junctions.size + shortfalls.size > 0 { fail :unbalanced(period, junctions, shortfalls) }
   closed
 }

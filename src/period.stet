@@ -1,11 +1,17 @@
 // One period of a run, booked as a balanced network. The opening stock flows in from one more
 // source, the past, and the closing stock flows out to one more destination, the future.
 
+part proofs/booking
+
 import ./layout { Layout }
-import ./network { Edge, Network }
-import ./stocktaking { Stocks }
+import ./network { Edge, Network, brought, inflow, outflow }
+import ./ratio { Ratio }
+import ./run { Run }
+import ./stocktaking { Stocks, are_stocks }
 
 pub type Period {
+  pub readonly run: ProofOnly<Run>,
+  pub readonly number: Size,
   pub readonly opening: Stocks,
   pub readonly closing: Stocks,
   // The caller's edges come first in the layout, so they keep their indexes.
@@ -14,37 +20,78 @@ pub type Period {
   past: Text,
   future: Text,
 }
+  claim are_stocks(@opening, @run, @number) and are_stocks(@closing, @run, @number + 1)
+  claim @edge_count == @run.measured(@number).edges.size
+  claim @edge_count <= @layout.network.edges.size
+    and identical(@layout.network.edges[..@edge_count], @run.measured(@number).edges)
+  claim @booking().is_valid()
 
-pub fn Period.of(measured: Network, stores: [Text], opening: Stocks, closing: Stocks) -> Period {
-  past = unused_name(measured, stores)
+pub fn Period.of(run: Run, number: Size, opening: Stocks, closing: Stocks) -> Period {
+  require number < run.periods.size
+  proved require run.is_sound(), are_stocks(opening, run, number)
+  proved require are_stocks(closing, run, number + 1)
+  claim identical(result.run, run) and result.number == number
+
+  past = unused_name(run, number)
   future = past + "+"
   booked = Network {
-    sources: measured.sources + [past],
-    destinations: measured.destinations + [future],
-    losses: measured.losses,
-    edges: measured.edges
-      + stores.map(store => Edge { from: past, to: store, amount: opening[store] })
-      + stores.map(store => Edge { from: store, to: future, amount: closing[store] }),
+    sources: run.sources + [past],
+    destinations: run.destinations + [future],
+    losses: run.losses,
+    edges: run.periods[number]
+      + run.stores.map(store => Edge { from: past, to: store.name, amount: opening[store.name] })
+      + run.stores.map(store => Edge { from: store.name, to: future, amount: closing[store.name] }),
   }
 
-  layout = Layout.of(booked)
-  Period { opening, closing, edge_count: measured.edges.size, layout, past, future }
+  spec booking = Booking { run, period: number, past, future, network: booked }
+  prove booking.is_valid()
+  proof booking_balances(booking)
+  Period {
+    run: proof_only(run),
+    number,
+    opening,
+    closing,
+    edge_count: run.periods[number].size,
+    layout: Layout.of(booked),
+    past,
+    future,
+  }
 }
 
 // The caller may use any text as a name, so this is longer than all of them.
-fn unused_name(measured: Network, stores: [Text]) -> Text {
-  var longest = 0
-  for name in measured.sources + measured.destinations + measured.losses + stores {
-    longest = max(longest, name.size)
+fn unused_name(run: Run, period: Size) -> Text {
+  require period < run.periods.size
+  claim every name: Text {
+    if run.has_node(period, name) { name.size < result.size }
   }
 
-  for edge in measured.edges { longest = max(longest, max(edge.from.size, edge.to.size)) }
+  names = run.sources
+    + run.destinations
+    + run.losses
+    + run.stores.map(store => store.name)
+    + run.periods[period].map(edge => edge.from)
+    + run.periods[period].map(edge => edge.to)
 
-  "+".repeat(longest + 1)
+  var unused: Text = "+"
+  for at, name in names {
+    invariant every done in names[..at] { done.size < unused.size }
+
+    for _ in unused.size..name.size + 1 { unused.push('+') }
+  }
+
+  unused
 }
 
 // The number of one of the caller's nodes.
 pub fn Period.node(self, name: Str) -> Int? {
+  claim (result is not none) == @run.has_node(@number, name)
+  claim if result is some(found) { @layout.numbers.get(name) == found }
+  claim if result is some(found) {
+    @layout.nodes[found].throughput.value() == @run.throughput(@number, name)
+      and @layout.nodes[found].is_fed == @run.is_fed(@number, name)
+  }
+
+  proof nodes_are_kept(@booking(), name)
   if name == @past or name == @future { return none }
   @layout.numbers.get(name)
 }

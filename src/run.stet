@@ -1,7 +1,7 @@
 // The measurements that a caller supplies for a run of periods.
 
 import ./fraction { Fraction }
-import ./network { Edge, Network, inflow, outflow }
+import ./network { Edge, Network, brought, inflow, outflow }
 import ./ratio { Ratio }
 
 // A junction that may keep flow from one period to the next. `opening` has how much of each source
@@ -88,3 +88,37 @@ pub spec fn Run.is_sound_before(self, end: Int) -> Bool {
 }
 
 pub spec fn Run.is_sound(self) -> Bool { @is_sound_before(@periods.size) }
+
+pub spec fn Run.has_node(self, period: Int, name: Text) -> Bool {
+  @measured(period).has_node(name) or @has_store(name)
+}
+
+// A store's throughput is its opening stock and all that enters.
+pub spec fn Run.throughput(self, period: Int, node: Text) -> Ratio {
+  @measured(period).throughput(node).plus(@stock(period, node))
+}
+
+// Whether a node has any flow that came from a source or from stock.
+pub spec fn Run.is_fed(self, period: Int, node: Text) -> Bool {
+  opaque
+
+  @throughput(period, node).top > 0 and any start: Text {
+    (@sources.has(start) or @stock(period, start).top > 0)
+      and @measured(period).reaches(start, node)
+  }
+}
+
+// The rule of even mixing, in one period. `entering` is how much of something is added at a node,
+// or is in its opening stock.
+pub spec fn Run.mixes_evenly(
+  self,
+  period: Int,
+  entering: fn(Text) -> Ratio,
+  level: fn(Text) -> Ratio,
+) -> Bool {
+  every node: Text {
+    level(node).times(@throughput(period, node))
+        == brought(@measured(period).edges, node, level).plus(entering(node))
+      and (@is_fed(period, node) or level(node).top == 0)
+  }
+}

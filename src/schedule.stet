@@ -16,10 +16,7 @@ pub type Schedule {
 pub fn Schedule.of(run: Run) -> Schedule fails RunRefusal {
   stocks = stocktaking.stocks(run)
   stores = run.stores.map(store => store.name)
-  periods = List.filled_by(
-    run.periods.size,
-    at => Period.of(run.network(at), stores, stocks[at], stocks[at + 1]),
-  )
+  periods = List.filled_by(run.periods.size, at => Period.of(run, at, stocks[at], stocks[at + 1]))
 
   Schedule {
     sources: Set.of(run.sources).keys(),

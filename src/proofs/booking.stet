@@ -1,0 +1,295 @@
+// Why the booked network balances, and is true to the caller's period.
+
+part of period
+
+spec data Booking { run: Run, period: Int, past: Text, future: Text, network: Network }
+
+spec fn Period.booking(self) -> Booking {
+  Booking { run: @run, period: @number, past: @past, future: @future, network: @layout.network }
+}
+
+spec fn Booking.measured(self) -> Network { @run.measured(@period) }
+
+spec fn Booking.is_valid(self) -> Bool {
+  opaque
+
+  count = @measured().edges.size
+  @run.is_well_formed()
+    and @run.is_sound_in(@period)
+    and @period >= 0
+    and (every name: Text { @run.stock(@period, name).top >= 0 })
+    and not @run.has_node(@period, @past)
+    and not @run.has_node(@period, @future)
+    and @past != @future
+    and @network.sources == @run.sources + [@past]
+    and @network.destinations == @run.destinations + [@future]
+    and @network.losses == @run.losses
+    and @network.edges.size == count + 2 * @run.stores.size
+    and identical(@network.edges[..count], @measured().edges)
+    and every at, store in @run.stores {
+      moves(@network.edges[count + at], @past, store.name, @run.stock(@period, store.name))
+        and moves(
+          @network.edges[count + @run.stores.size + at],
+          store.name,
+          @future,
+          @run.stock(@period + 1, store.name),
+        )
+    }
+}
+
+spec fn moves(edge: Edge, from: Text, to: Text, amount: Ratio) -> Bool {
+  edge.from == from and edge.to == to and edge.amount.value() == amount
+}
+
+// The edges that bring the opening stock, and those that take the closing stock away.
+spec fn Booking.arrivals(self) -> [Edge] {
+  require @is_valid()
+
+  @network.edges[@measured().edges.size..@measured().edges.size + @run.stores.size]
+}
+
+spec fn Booking.departures(self) -> [Edge] {
+  require @is_valid()
+
+  @network.edges[@measured().edges.size + @run.stores.size..]
+}
+
+proof fn edges_split(booking: Booking) {
+  require booking.is_valid()
+
+  spec run = booking.run
+  claim identical(
+    booking.network.edges,
+    booking.measured().edges + booking.arrivals() + booking.departures(),
+  )
+  claim booking.arrivals().size == run.stores.size and every at, edge in booking.arrivals() {
+    moves(edge, booking.past, run.stores[at].name, run.stock(booking.period, run.stores[at].name))
+  }
+
+  claim booking.departures().size == run.stores.size and every at, edge in booking.departures() {
+    name = run.stores[at].name
+    moves(edge, name, booking.future, run.stock(booking.period + 1, name))
+  }
+}
+
+proof fn totals_join(left: [Edge], right: [Edge], node: Text) {
+  claim inflow(left + right, node) == inflow(left, node).plus(inflow(right, node))
+  claim outflow(left + right, node) == outflow(left, node).plus(outflow(right, node))
+
+  if right.last() is some(last) {
+    spec before = right[..right.size - 1]
+    totals_join(left, before, node)
+    ratio.plus_regroups(inflow(left, node), inflow(before, node), last.amount.value())
+    ratio.plus_regroups(outflow(left, node), outflow(before, node), last.amount.value())
+  }
+}
+
+// The totals of a node that at most one edge enters, or that at most one leaves.
+proof fn totals_of_one(edges: [Edge], node: Text, at: Int) {
+  claim if every other, edge in edges { (edge.to == node) == (other == at) } {
+    inflow(edges, node)
+      == if edges.get(at) is some(edge) { edge.amount.value() } else { ratio.of(0) }
+  }
+
+  claim if every other, edge in edges { (edge.from == node) == (other == at) } {
+    outflow(edges, node)
+      == if edges.get(at) is some(edge) { edge.amount.value() } else { ratio.of(0) }
+  }
+
+  if not edges.is_empty() { totals_of_one(edges[..edges.size - 1], node, at) }
+}
+
+proof fn stock_totals(booking: Booking, node: Text) {
+  require booking.is_valid(), node != booking.past, node != booking.future
+  claim inflow(booking.arrivals(), node) == booking.run.stock(booking.period, node)
+  claim outflow(booking.departures(), node) == booking.run.stock(booking.period + 1, node)
+  claim outflow(booking.arrivals(), node).top == 0 and inflow(booking.departures(), node).top == 0
+
+  edges_split(booking)
+  spec at = booking.run.stores.find_where(store => store.name == node) else -1
+  prove every other, store in booking.run.stores { (store.name == node) == (other == at) }
+  totals_of_one(booking.arrivals(), node, at)
+  totals_of_one(booking.departures(), node, at)
+  totals_of_one(booking.arrivals(), node, -1)
+  totals_of_one(booking.departures(), node, -1)
+}
+
+proof fn booked_totals(booking: Booking, node: Text) {
+  require booking.is_valid(), node != booking.past, node != booking.future
+  claim inflow(booking.network.edges, node)
+    == inflow(booking.measured().edges, node).plus(booking.run.stock(booking.period, node))
+  claim outflow(booking.network.edges, node)
+    == outflow(booking.measured().edges, node).plus(booking.run.stock(booking.period + 1, node))
+
+  edges_split(booking)
+  stock_totals(booking, node)
+  totals_join(booking.measured().edges, booking.arrivals(), node)
+  totals_join(booking.measured().edges + booking.arrivals(), booking.departures(), node)
+}
+
+proof fn stock_makes_up(stock: Ratio, received: Ratio, sent: Ratio) {
+  claim received.plus(stock) == sent.plus(stock.plus(received.minus(sent)))
+
+  ratio.difference_undoes(received, sent)
+  ratio.plus_regroups(stock, received.minus(sent), sent)
+  ratio.commutes(sent, stock.plus(received.minus(sent)))
+  ratio.commutes(received, stock)
+}
+
+// Each booked edge is one of the caller's, or brings a store's stock, or takes it away.
+proof fn kinds_of_edge(booking: Booking) {
+  require booking.is_valid()
+
+  spec run = booking.run
+  claim every edge in booking.network.edges {
+    (any given in booking.measured().edges { identical(given, edge) })
+      or (run.has_store(edge.to)
+        and moves(edge, booking.past, edge.to, run.stock(booking.period, edge.to)))
+      or (run.has_store(edge.from)
+        and moves(edge, edge.from, booking.future, run.stock(booking.period + 1, edge.from)))
+  }
+
+  edges_split(booking)
+}
+
+proof fn booking_balances(booking: Booking) {
+  require booking.is_valid()
+  claim booking.network.is_well_formed() and booking.network.is_balanced()
+
+  kinds_of_edge(booking)
+  spec edges = booking.measured().edges
+  prove every node: Text {
+    if booking.network.is_junction(node) { not booking.network.is_unbalanced_at(node) }
+  } by {
+    booked_totals(booking, node)
+    stock_makes_up(
+      booking.run.stock(booking.period, node),
+      inflow(edges, node),
+      outflow(edges, node),
+    )
+    prove not booking.run.is_unbalanced_at(booking.period, node)
+  }
+}
+
+// Apart from the past and the future, the booked network has the run's own nodes and flows.
+proof fn nodes_are_kept(booking: Booking, node: Text) {
+  require booking.is_valid()
+
+  spec is_own = node != booking.past and node != booking.future
+  claim booking.run.has_node(booking.period, node) == (is_own and booking.network.has_node(node))
+  claim if is_own {
+    booking.network.throughput(node) == booking.run.throughput(booking.period, node)
+  }
+
+  claim if is_own {
+    booking.network.is_fed(node) == booking.run.is_fed(booking.period, node)
+  }
+
+  edges_split(booking)
+  kinds_of_edge(booking)
+  if is_own {
+    booked_totals(booking, node)
+    prove booking.network.throughput(node) == booking.run.throughput(booking.period, node)
+    fed_if_booked_is(booking, node)
+    booked_is_fed(booking, node)
+    unfold booking.run.is_fed(booking.period, node)
+  }
+}
+
+spec fn Booking.is_reached(self, node: Text) -> Bool {
+  any start: Text {
+    (@run.sources.has(start) or @run.stock(@period, start).top > 0)
+      and @measured().reaches(start, node)
+  }
+}
+
+spec fn Booking.is_reached_as_booked(self, node: Text) -> Bool {
+  any source in @network.sources { @network.reaches(source, node) }
+}
+
+proof fn reach_spreads(booking: Booking) {
+  require booking.is_valid()
+  claim every edge in booking.network.edges {
+    if edge.has_flow() and (edge.from == booking.past or booking.is_reached(edge.from)) {
+      edge.to == booking.future or booking.is_reached(edge.to)
+    }
+  }
+
+  kinds_of_edge(booking)
+  prove every at, edge in booking.measured().edges {
+    if edge.has_flow() and booking.is_reached(edge.from) { booking.is_reached(edge.to) }
+  } by {
+    prove every start: Text {
+      if booking.measured().reaches(start, edge.from) { booking.measured().reaches(start, edge.to) }
+    } by {
+      network.reaches_along(booking.measured(), start, at)
+    }
+  }
+
+  prove every node: Text {
+    if booking.run.stock(booking.period, node).top > 0 { booking.is_reached(node) }
+  } by {
+    network.reaches_itself(booking.measured(), node)
+  }
+}
+
+proof fn fed_if_booked_is(booking: Booking, node: Text) {
+  require booking.is_valid(), node != booking.past, node != booking.future
+  claim if booking.is_reached_as_booked(node) { booking.is_reached(node) }
+
+  reach_spreads(booking)
+  booking_balances(booking)
+  prove every source in booking.network.sources {
+    if booking.network.reaches(source, node) { booking.is_reached(node) }
+  } by {
+    network.reaches_itself(booking.measured(), source)
+    network.stays_inside(
+      booking.network,
+      other => other == booking.past or other == booking.future or booking.is_reached(other),
+      source,
+      node,
+    )
+  }
+}
+
+proof fn booked_is_fed(booking: Booking, node: Text) {
+  require booking.is_valid()
+  claim if booking.is_reached(node) { booking.is_reached_as_booked(node) }
+
+  spec booked = booking.network
+  prove every at, edge in booking.measured().edges {
+    if edge.has_flow() and booking.is_reached_as_booked(edge.from) {
+      booking.is_reached_as_booked(edge.to)
+    }
+  } by {
+    prove every source in booked.sources {
+      if booked.reaches(source, edge.from) { booked.reaches(source, edge.to) }
+    } by {
+      network.reaches_along(booked, source, at)
+    }
+  }
+
+  prove every at, store in booking.run.stores {
+    if booking.run.stock(booking.period, store.name).top > 0 {
+      booked.reaches(booking.past, store.name)
+    }
+  } by {
+    network.reaches_itself(booked, booking.past)
+    network.reaches_along(booked, booking.past, booking.measured().edges.size + at)
+  }
+
+  prove every start: Text {
+    if (booking.run.sources.has(start) or booking.run.stock(booking.period, start).top > 0)
+        and booking.measured().reaches(start, node) {
+      booking.is_reached_as_booked(node)
+    }
+  } by {
+    network.reaches_itself(booked, start)
+    network.stays_inside(
+      booking.measured(),
+      other => booking.is_reached_as_booked(other),
+      start,
+      node,
+    )
+  }
+}

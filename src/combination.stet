@@ -1,6 +1,6 @@
 // Linear combinations, such as "2/5 of what node 3 holds, plus 3/5 of what came from source 0".
 
-part combination_sums, proofs/bounds, proofs/substitution, proofs/weighing
+part combination_sums, proofs/bounds, proofs/substitution, proofs/weighing, proofs/worth
 
 import big { Integer }
 import ./fraction { Fraction }
@@ -386,6 +386,10 @@ fn reduced(take weights: Map<Term, Integer>, divisor: Integer) -> Combination {
 
   claim every term: Term {
     result.weight(term).sign() == weight_in(old weights, term).sign()
+  }
+
+  claim every term: Term {
+    result.weight(term) * divisor.value() == weight_in(old weights, term) * result.divisor.value()
   }
 
   weights.retain((_, weight) => not weight.is_zero())

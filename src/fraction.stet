@@ -49,14 +49,22 @@ pub fn Fraction.from_big(numerator: Integer, denominator: Integer) -> Fraction {
 pub fn Fraction.all_over(numerators: [Integer], denominator: Integer) -> List<Fraction> {
   require denominator.sign() > 0
 
+  claim result.size == numerators.size and every at, found in result {
+    found.value() == Ratio(numerators[at].value(), denominator.value())
+  }
+
   shared = whole.shared_factor(numerators, denominator)
-  numerators.map(numerator => {
-    factor = whole.gcd(numerator, shared)
-    Fraction {
-      numerator: whole.divide_exactly(numerator, factor),
-      denominator: whole.divide_exactly(denominator, factor),
-    }
-  })
+  numerators.map(numerator => canceled(numerator, denominator, whole.gcd(numerator, shared)))
+}
+
+fn canceled(numerator: Integer, denominator: Integer, factor: Integer) -> Fraction {
+  proved require denominator.value() > 0, factor.value() >= 0
+  claim result.value() == Ratio(numerator.value(), denominator.value())
+
+  top = whole.divide_exactly(numerator, factor)
+  bottom = whole.divide_exactly(denominator, factor)
+  proof ratio.equal_by_crossing(top.value(), bottom.value(), numerator.value(), denominator.value())
+  Fraction { numerator: top, denominator: bottom }
 }
 
 // Returns -1, 0 or 1, as the fraction is negative, zero or positive.

@@ -1,12 +1,12 @@
 // One period of a run, booked as a balanced network. The opening stock flows in from one more
 // source, the past, and the closing stock flows out to one more destination, the future.
 
-part proofs/booking
+part proofs/booked_mixing, proofs/booking
 
 import ./layout { Layout }
 import ./network { Edge, Network, brought, inflow, outflow }
 import ./ratio { Ratio }
-import ./run { Run }
+import ./run { Run, Store }
 import ./stocktaking { Stocks, are_stocks }
 
 pub type Period {
@@ -94,6 +94,16 @@ pub fn Period.node(self, name: Str) -> Int? {
   proof nodes_are_kept(@booking(), name)
   if name == @past or name == @future { return none }
   @layout.numbers.get(name)
+}
+
+// The number of a node that every period has.
+pub fn Period.declared(self, name: Str) -> Int {
+  proved require @run.has_node(@number, name)
+  claim @layout.numbers.get(name) == result
+  claim @layout.nodes[result].throughput.value() == @run.throughput(@number, name)
+  claim @layout.nodes[result].is_fed == @run.is_fed(@number, name)
+
+  @node(name) else never
 }
 
 pub fn Period.has_edge(self, index: Int) -> Bool { 0 <= index < @edge_count }

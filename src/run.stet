@@ -40,6 +40,8 @@ pub spec fn Run.has_store(self, name: Text) -> Bool {
   any store in @stores { store.name == name }
 }
 
+pub spec fn Run.is_end(self, name: Text) -> Bool { @destinations.has(name) or @losses.has(name) }
+
 // What a store holds at the start of a period. Any other node holds nothing.
 pub spec fn Run.stock(self, period: Int, name: Text) -> Ratio {
   decreases period

@@ -1,28 +1,60 @@
 // A run that has been accepted, with its periods booked.
 
 import ./period { Period }
+import ./ratio
 import ./run { Run }
 import ./stocktaking { RunRefusal }
 
 // The lists have each name once, in the order declared.
 pub type Schedule {
+  pub readonly run: ProofOnly<Run>,
   pub readonly sources: List<Text>,
   pub readonly destinations: List<Text>,
   pub readonly losses: List<Text>,
   pub readonly stores: List<Text>,
   pub readonly periods: List<Period>,
 }
+  claim @run.is_well_formed() and @run.measured(0).is_well_formed()
+  claim has_each_once(@sources, @run.sources)
+  claim has_each_once(@destinations, @run.destinations) and has_each_once(@losses, @run.losses)
+  claim @stores.size == @run.stores.size
+    and every at, name in @stores { name == @run.stores[at].name }
+  claim ratio.are_distinct(@stores)
+  claim @periods.size == @run.periods.size
+  claim every at, period in @periods { identical(period.run, @run) and period.number == at }
+
+spec fn has_each_once(names: [Text], declared: [Text]) -> Bool {
+  ratio.are_distinct(names)
+    and (every name in names { declared.has(name) })
+    and every name in declared { names.has(name) }
+}
 
 pub fn Schedule.of(run: Run) -> Schedule fails RunRefusal {
+  claim succeeds == run.is_sound()
+  claim if fails refused { refused.is_true_of(run) }
+  claim if succeeds { identical(result.run, run) }
+
   stocks = stocktaking.stocks(run)
-  stores = run.stores.map(store => store.name)
-  periods = List.filled_by(run.periods.size, at => Period.of(run, at, stocks[at], stocks[at + 1]))
+  var periods = List<Period>()
+  for at in 0..run.periods.size {
+    invariant periods.size == at
+    invariant every done, period in periods { identical(period.run, run) and period.number == done }
+
+    periods.push(Period.of(run, at, stocks[at], stocks[at + 1]))
+  }
 
   Schedule {
-    sources: Set.of(run.sources).keys(),
-    destinations: Set.of(run.destinations).keys(),
-    losses: Set.of(run.losses).keys(),
-    stores,
+    run: proof_only(run),
+    sources: each_once(run.sources),
+    destinations: each_once(run.destinations),
+    losses: each_once(run.losses),
+    stores: run.stores.map(store => store.name),
     periods,
   }
+}
+
+fn each_once(declared: [Text]) -> List<Text> {
+  claim has_each_once(result, declared)
+
+  Set.of(declared).keys()
 }

@@ -305,6 +305,26 @@ proof fn mixes_negate(network: Network, added: fn(Text) -> Ratio, level: fn(Text
   }
 }
 
+pub proof fn mixes_scale(
+  network: Network,
+  added: fn(Text) -> Ratio,
+  level: fn(Text) -> Ratio,
+  factor: Ratio,
+) {
+  require network.mixes_evenly(added, level)
+  claim network.mixes_evenly(node => added(node).times(factor), node => level(node).times(factor))
+
+  spec edges = network.edges
+  prove every node: Text {
+    level(node).times(factor).times(network.throughput(node))
+      == brought(edges, node, other => level(other).times(factor)).plus(added(node).times(factor))
+  } by {
+    brought_scales(edges, node, level, factor, other => level(other).times(factor))
+    ratio.factors_swap(level(node), factor, network.throughput(node))
+    ratio.distributes(factor, brought(edges, node, level), added(node))
+  }
+}
+
 // The rule only depends on the values of its two functions.
 pub proof fn mixes_alike(
   network: Network,

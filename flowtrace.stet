@@ -12,14 +12,17 @@ import ./src/blend
 import ./src/charges
 import ./src/combination { Combination }
 import ./src/fraction
+import ./src/journal
 import ./src/layout { Layout, are_untraceable }
 import ./src/ledger { Ledger }
 import ./src/network
+import ./src/period { edge_is_as_its_ends }
 import ./src/ratio
 import ./src/refusal
 import ./src/run
 import ./src/run_charges
 import ./src/schedule { Schedule }
+import ./src/step
 import ./src/stocktaking
 import ./src/supplies
 import ./src/whole
@@ -55,6 +58,10 @@ pub type RunChargeRefusal = run_charges.RunChargeRefusal
 
 // What a Fraction is worth, for use in claims.
 pub type Ratio = ratio.Ratio
+
+// The way of a source's flow, or of some charges, through a run and through one period, for claims.
+pub type Course = journal.Course
+pub type Passage = step.Passage
 
 pub type Trace {
   layout: Layout,
@@ -216,52 +223,162 @@ pub type RunTrace {
   // For each period, the circulation that neither a source nor any stock feeds.
   pub readonly untraceable: List<List<Circulation>>,
 }
+  claim supplies.follows_sources(@supplied.journal)
+
+// The run that was traced, for use in claims.
+pub spec fn RunTrace.run(self) -> Run { @supplied.journal.schedule.run }
+
+// The way of a source's flow through the run, for use in claims.
+pub spec fn RunTrace.course(self, source: Text) -> Course {
+  @supplied.journal.course(@supplied.journal.schedule.sources.find(source) else 0)
+}
+
+// The part of a node's flow that came from a source, for use in claims.
+pub spec fn RunTrace.part(self, period: Int, node: Text, source: Text) -> Ratio {
+  supplies.part_at(@supplied.journal, period, node, source)
+}
+
+// Each source's opening stock and supply obey the rule of even mixing in every period.
+pub proof fn stock_mixes_evenly(traced: RunTrace, source: Text) {
+  require traced.run().sources.has(source)
+
+  spec course = traced.course(source)
+  claim identical(course.run(), traced.run())
+  claim supplies.is_of_source(course, source) and course.is_even_mix()
+  claim every period in 0..traced.run().periods.size {
+    every node: Text {
+      traced.part(period, node, source) == course.at(period).level(node)
+    }
+  }
+
+  journal.course_mixes_evenly(course)
+}
 
 // Traces every period of a run, and carries each store's stock from one to the next.
 pub fn RunTrace.of(run: Run) -> RunTrace fails RunRefusal {
+  claim succeeds == run.is_sound()
+  claim if fails refused { refused.is_true_of(run) }
+  claim if succeeds { identical(result.run(), run) }
+  claim never panics except [
+    whole.divide_exactly,
+    layout.find_groups,
+    graph.Graph.add,
+    graph.Graph.end_node,
+    graph.Graph.strongly_connected_components,
+    graph.Graph.checked,
+    graph.components_of,
+    "deep recursion",
+  ]
+  claim terminates
+
   schedule = Frozen.of(Schedule.of(run))
   RunTrace {
     supplied: supplies.follow(schedule, run.stores),
-    untraceable: schedule.periods.map(period => period.layout.circulations()),
+    untraceable: schedule.periods.map(booked => booked.layout.circulations()),
   }
 }
 
 // The blend on the edge that has this index in a period's list, or none if there's no such edge.
 pub fn RunTrace.blend_on(self, period: Int, edge: Int) -> Blend? {
-  booked = try @supplied.schedule.periods.get(period)
+  spec edges = @run().measured(period).edges
+  claim (result is not none) == (0 <= edge < edges.size)
+  claim if result is some(found) {
+    found.has_parts(source => @part(period, edges[edge].from, source))
+  }
+
+  claim if result is some(found) {
+    (found is :no_flow) == not edges[edge].has_flow()
+      and (found is :traced(_))
+        == (edges[edge].has_flow() and @run().is_fed(period, edges[edge].from))
+  }
+
+  claim never panics except [whole.divide_exactly, "deep recursion"]
+  claim terminates
+
+  booked = try @supplied.journal.schedule.periods.get(period)
   if not booked.has_edge(edge) { return none }
   link = booked.layout.links[edge]
   if link.amount.is_zero() { return Blend.no_flow }
-  supplies.blend_at(@supplied, period, link.from)
+  proof edge_is_as_its_ends(booked, edge)
+  @blend_at(period, booked.layout.nodes[link.from].name)
 }
 
 // The blend at a node in a period, or none if there's no such period or it has no such node. At a
 // store, that's the blend of what leaves and of what stays.
 pub fn RunTrace.blend_at(self, period: Int, name: Str) -> Blend? {
-  booked = try @supplied.schedule.periods.get(period)
-  supplies.blend_at(@supplied, period, try booked.node(name))
+  claim (result is not none)
+    == (0 <= period < @run().periods.size and @run().has_node(period, name))
+  claim if result is some(found) { found.has_parts(source => @part(period, name, source)) }
+  claim if result is some(found) {
+    (found is :no_flow) == (@run().throughput(period, name).top == 0)
+      and (found is :traced(_)) == @run().is_fed(period, name)
+  }
+
+  claim never panics except [whole.divide_exactly, "deep recursion"]
+  claim terminates
+
+  supplies.blend_at(@supplied, period, name)
 }
 
 // A row for each source, in the order declared, from the start of period `first` to the end of
 // period `last`. Returns none if that span is empty or goes outside the run.
 pub fn RunTrace.table(self, first: Int, last: Int) -> Map<Text, Account>? {
+  claim (result is not none) == (0 <= first <= last < @run().periods.size)
+  claim if result is some(found) {
+    every name: Text { found.has(name) == @run().sources.has(name) }
+  }
+
+  claim if result is some(found) {
+    every source, row in found { row.adds_up() and row.follows(@course(source), first, last) }
+  }
+
+  claim never panics except [whole.divide_exactly, "deep recursion"]
+  claim terminates
+
+  sources = @supplied.journal.schedule.sources
   rows = try @supplied.accounts(first, last)
+  spec all = rows
   var by_source = Map<Text, Account>()
-  for at, row in take rows { by_source[@supplied.schedule.sources[at]] = row }
+  for at, row in take rows {
+    invariant every name: Text { by_source.has(name) == sources[..at].has(name) }
+    invariant every name, done in by_source {
+      sources.find(name) is some(found) and identical(done, all[found])
+    }
+
+    by_source[sources[at]] = row
+  }
 
   by_source
 }
 
 // Charges that have been carried through a run.
 pub type RunCharges { carried: Ledger }
+  claim @carried.journal.count == 1
+
+// The way of the charges through the run, for use in claims.
+pub spec fn RunCharges.course(self) -> Course { @carried.journal.course(0) }
 
 // Carries charges of one kind through the run. Each call solves every period's loops again.
 pub fn RunTrace.carry(self, added: [PeriodCharge]) -> RunCharges fails RunChargeRefusal {
-  RunCharges { carried: run_charges.follow(@supplied.schedule, added) }
+  claim succeeds == every charge in added { charge.can_be_carried(@run()) }
+  claim if succeeds { identical(result.course().run(), @run()) }
+  claim if succeeds { run_charges.is_of_charges(result.course(), added) }
+  claim if succeeds { result.course().is_even_mix() }
+  claim never panics except [whole.divide_exactly, "deep recursion"]
+  claim terminates
+
+  carried = run_charges.follow(@supplied.journal.schedule, added)
+  proof journal.course_mixes_evenly(carried.journal.course(0))
+  RunCharges { carried }
 }
 
 // The charges from the start of period `first` to the end of period `last`, including earlier ones
 // that the stores still held. Returns none if that span is empty or goes outside the run.
 pub fn RunCharges.account(self, first: Int, last: Int) -> Account? {
+  claim (result is not none) == (0 <= first <= last < @course().run().periods.size)
+  claim if result is some(found) { found.adds_up() and found.follows(@course(), first, last) }
+  claim never panics except [whole.divide_exactly, "deep recursion"]
+  claim terminates
+
   (try @carried.accounts(first, last))[0]
 }

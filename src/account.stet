@@ -1,7 +1,11 @@
 // What became of a source's flow, or of the charges, over a span of periods.
 
-import ./combination { Combination }
+import ./allocation { amount_in, has_just }
+import ./combination { Combination, parts_in }
 import ./fraction { Fraction }
+import ./journal { Course }
+import ./network { Levels }
+import ./ratio { Ratio }
 
 // The maps are in the order declared, and leave out those who have none of it.
 pub data Account {
@@ -15,6 +19,38 @@ pub data Account {
   closing: Map<Text, Fraction>,
 }
 
+// The opening stock and what was added is exactly what was delivered, lost and left in store.
+pub spec fn Account.adds_up(self) -> Bool {
+  total(@opening).plus(@added.value()) == total(@delivered).plus(total(@lost)).plus(total(@closing))
+}
+
+spec fn total(amounts: Map<Text, Fraction>) -> Ratio { fraction.total(amounts.values()) }
+
+// Whether it has the course's figures for the periods `first..=last`, and leaves out the zeros.
+pub spec fn Account.follows(self, course: Course, first: Int, last: Int) -> Bool {
+  run = course.run()
+  0 <= first <= last < run.periods.size
+    and @added.value() == course.added(first, last + 1)
+    and every name: Text {
+      received = course.received(first, last + 1, name)
+      has_just(@opening, name, course.at(first).held(name))
+        and has_just(
+          @delivered,
+          name,
+          if run.destinations.has(name) { received } else { ratio.of(0) },
+        )
+        and has_just(@lost, name, if run.losses.has(name) { received } else { ratio.of(0) })
+        and has_just(@closing, name, course.at(last).kept(name))
+    }
+}
+
+// Whether each of the names has its item of `values`, and nobody else has anything.
+pub spec fn are_amounts(amounts: Map<Text, Fraction>, names: [Text], values: [Ratio]) -> Bool {
+  every name: Text {
+    has_just(amounts, name, Levels { nodes: names, values }.at(name))
+  }
+}
+
 // Given what each name has, returns who has how much of each origin. The origins are the `count`
 // that begin at `first`.
 pub fn by_origin(
@@ -23,12 +59,55 @@ pub fn by_origin(
   first: Size,
   count: Size,
 ) -> List<Map<Text, Fraction>> {
-  require values.size == names.size
+  proved require values.size == names.size, ratio.are_distinct(names)
+  proved require every value in values { value.is_within(first, first + count) }
+  claim result.size == count
+  claim every thing, found in result { are_amounts(found, names, parts_in(values, first + thing)) }
 
   var amounts = List.filled(count, Map<Text, Fraction>())
   for at, name in names {
-    for (origin, amount) in values[at].parts() { amounts[origin - first][name] = amount }
+    invariant amounts.size == count and every thing, found in amounts {
+      are_amounts(found, names[..at], parts_in(values, first + thing))
+    }
+
+    enter(edit amounts, name, values[at], first)
   }
 
   amounts
+}
+
+// Records what one name has of each origin.
+fn enter(edit amounts: [Map<Text, Fraction>], name: Text, value: Combination, first: Size) {
+  proved require value.is_within(first, first + amounts.size)
+  proved require every found in amounts { not found.has(name) }
+  claim every thing, found in amounts { has_just(found, name, value.any_part(first + thing)) }
+  claim every thing, found in amounts {
+    every other: Text {
+      other == name or identical(found.get(other), (old amounts)[thing].get(other))
+    }
+  }
+
+  parts = value.parts()
+  for at, (origin, amount) in parts {
+    invariant every thing, found in amounts {
+      is_done = parts[..at].any(item => item.0 == first + thing)
+      has_just(found, name, if is_done { value.any_part(first + thing) } else { ratio.of(0) })
+    }
+
+    invariant every thing, found in amounts {
+      every other: Text {
+        other == name or identical(found.get(other), (old amounts)[thing].get(other))
+      }
+    }
+
+    amounts[origin - first][name] = amount
+  }
+}
+
+pub proof fn amounts_add_up(amounts: Map<Text, Fraction>, names: [Text], values: [Ratio]) {
+  require are_amounts(amounts, names, values), ratio.are_distinct(names), names.size == values.size
+  claim total(amounts) == ratio.total(values)
+
+  allocation.values_add_up(amounts, names)
+  ratio.sums_match(names, name => amount_in(amounts, name), values, amount => amount)
 }

@@ -48,7 +48,7 @@ pub spec fn Blend.has_parts(self, part: fn(Text) -> Ratio) -> Bool {
   if self is :traced(shares) { are_parts(shares, part) } else { true }
 }
 
-spec fn are_parts(shares: [Share], part: fn(Text) -> Ratio) -> Bool {
+pub spec fn are_parts(shares: [Share], part: fn(Text) -> Ratio) -> Bool {
   (every share in shares { share.fraction.value() == part(share.source) })
     and (every source: Text {
       part(source).top == 0 or any share in shares { share.source == source }

@@ -1,129 +1,164 @@
-// Follows some things, such as the sources' flows or the charges, through the periods of a run.
+// Works out what a journal's periods come to, for a node or for a span.
 //
-// What a store holds gets longer to write with each period. So a period is solved without knowing
-// it, in short numbers: origin n stands for what store n holds at the period's start. The things
-// that are followed are the origins after those. The long numbers come in when someone asks.
+// What a store holds gets longer to write with each period. So each period is a Step, which is
+// solved in short numbers without knowing that. The long numbers come in here, when someone asks.
 
-import ./account { Account }
-import ./combination { Combination }
+part proofs/accounting
+
+import ./account { Account, are_amounts }
+import ./combination { Combination, parts_in, worths }
 import ./fraction { Fraction }
-import ./mixing { Injection }
-import ./period { Period }
-import ./schedule { Schedule }
+import ./journal { Course, Journal, span_adds_up, stock_carries }
+import ./network { Levels }
+import ./ratio { Ratio }
 import ./transfer { Transfer }
 
 // How many periods apart the stores' contents are worked out in advance. To do that for every
 // period would take longer than all the rest of a year's tracing.
 const checkpoint_interval = 16
 
-// A period, solved in terms of what the stores hold at its start.
-data Step {
-  added: List<Injection>,
-  // What a unit of each node's flow holds.
-  levels: List<Combination>,
-  transfer: Transfer,
-}
-
 pub type Ledger {
-  pub readonly schedule: Frozen<Schedule>,
-  // How many things it follows.
-  count: Size,
-  steps: List<Step>,
+  pub readonly journal: Journal,
   // What each store holds at the start of period 0, and of each interval after it.
   checkpoints: List<List<Combination>>,
 }
+  claim @checkpoints.size * checkpoint_interval >= @journal.steps.size
+  claim are_checkpoints(@checkpoints, @journal)
 
-// `opening` has what each store holds at first, and `added` what enters the flow in each period.
-pub fn Ledger.of(
-  schedule: Frozen<Schedule>,
-  count: Size,
-  take opening: List<Combination>,
-  added: [List<Injection>],
-) -> Ledger {
-  steps = List.filled_by(added.size, at => solve(schedule, schedule.periods[at], added[at]))
-  var checkpoints: List<List<Combination>> = [opening]
-  for done in 0..(steps.size - 1) / checkpoint_interval {
+pub fn Ledger.of(take journal: Journal) -> Ledger {
+  claim identical(result.journal, old journal)
+
+  var checkpoints: List<List<Combination>> = [journal.opening]
+  for done in 0..(journal.steps.size - 1) / checkpoint_interval {
+    invariant checkpoints.size == done + 1 and are_checkpoints(checkpoints, journal)
+
     last = (done + 1) * checkpoint_interval - 1
-    checkpoints.push(steps[last].transfer.kept.map(held => resolve(held, last, steps, checkpoints)))
+    checkpoints.push(resolve_all(journal.steps[last].transfer.kept, last, journal, checkpoints))
   }
 
-  Ledger { schedule, count, steps, checkpoints }
-}
-
-fn solve(schedule: Schedule, period: Period, added: [Injection]) -> Step {
-  var injections = copy added
-  for origin, store in schedule.stores {
-    if period.opening[store].is_zero() { continue }
-    node = period.layout.numbers[store]
-    injections.push(Injection { node, origin, quantity: Fraction.from_int(1) })
-  }
-
-  levels = mixing.concentrations(period.layout, injections)
-  kept =
-    schedule.stores.map(store => levels[period.layout.numbers[store]].scaled(period.closing[store]))
-  received = (schedule.destinations + schedule.losses).map(end => {
-    node = period.layout.numbers[end]
-    levels[node].scaled(period.layout.nodes[node].throughput)
-  })
-
-  Step { added, levels, transfer: Transfer { kept, received } }
+  Ledger { journal, checkpoints }
 }
 
 // Puts what the stores hold at the start of a period into a value that's in terms of that.
 fn resolve(
   value: Combination,
   period: Int,
-  steps: [Step],
+  journal: Journal,
   checkpoints: [List<Combination>],
 ) -> Combination {
+  proved require 0 <= period < journal.steps.size, period < checkpoints.size * checkpoint_interval
+  proved require are_checkpoints(checkpoints, journal), value.is_within(0, journal.limit())
+  claim is_resolved(result, value, period, journal)
+
   latest = period / checkpoint_interval
   var earlier = copy value
   for at in reverse latest * checkpoint_interval..period {
-    earlier = earlier.expanded(steps[at].transfer.kept)
+    invariant is_restated(earlier, at, value, period, journal)
+
+    spec later = earlier
+    earlier = earlier.expanded(journal.steps[at].transfer.kept)
+    proof expanding_restates(earlier, later, at, value, period, journal)
   }
 
-  earlier.expanded(checkpoints[latest])
+  resolved = earlier.expanded(checkpoints[latest])
+  proof expanding_resolves(
+    resolved,
+    earlier,
+    checkpoints[latest],
+    latest * checkpoint_interval,
+    value,
+    period,
+    journal,
+  )
+  resolved
+}
+
+fn resolve_all(
+  values: [Combination],
+  period: Int,
+  journal: Journal,
+  checkpoints: [List<Combination>],
+) -> List<Combination> {
+  proved require 0 <= period < journal.steps.size, period < checkpoints.size * checkpoint_interval
+  proved require are_checkpoints(checkpoints, journal)
+  proved require every value in values { value.is_within(0, journal.limit()) }
+  claim every value in result {
+    value.is_within(journal.schedule.stores.size, journal.limit())
+  }
+
+  claim result.size == values.size and every thing in 0..journal.count {
+    course = journal.course(thing)
+    parts_in(result, course.origin) == worths(values, course.amounts(period), course.origin)
+  }
+
+  var resolved = List<Combination>()
+  for at, value in values {
+    invariant resolved.size == at
+    invariant every done, found in resolved { is_resolved(found, values[done], period, journal) }
+
+    resolved.push(resolve(value, period, journal, checkpoints))
+  }
+
+  resolved
 }
 
 // What a unit of a node's flow holds in a period.
 pub fn Ledger.level(self, period: Int, node: Int) -> Combination {
-  resolve(@steps[period].levels[node], period, @steps, @checkpoints)
+  proved require 0 <= period < @journal.steps.size, 0 <= node < @journal.steps[period].levels.size
+  claim is_resolved(result, @journal.steps[period].levels[node], period, @journal)
+
+  resolve(@journal.steps[period].levels[node], period, @journal, @checkpoints)
 }
 
 // An account of each thing from the start of one period to the end of another, or none if those
 // aren't a span of the run.
 pub fn Ledger.accounts(self, first: Int, last: Int) -> List<Account>? {
-  if not (0 <= first <= last < @steps.size) { return none }
+  claim (result is not none) == (0 <= first <= last < @journal.steps.size)
+  claim if result is some(found) {
+    found.size == @journal.count and every thing, row in found {
+      row.adds_up() and row.follows(@journal.course(thing), first, last)
+    }
+  }
 
-  stores = @schedule.stores
-  held = List.filled_by(stores.size, store => Combination.single(store, Fraction.from_int(1)))
-  span = across(@steps[first..=last])
-  split = @schedule.destinations.size
+  if not (0 <= first <= last < @journal.steps.size) { return none }
 
-  opening = @amounts(stores, held, first)
-  added = @added_in(@steps[first..=last])
-  delivered = @amounts(@schedule.destinations, span.received[..split], first)
-  lost = @amounts(@schedule.losses, span.received[split..], first)
-  closing = @amounts(stores, span.kept, first)
-  List.filled_by(@count, at => {
+  schedule = @journal.schedule
+  span = @journal.across(first, last + 1)
+  split = schedule.destinations.size
+  held = each_store(schedule.stores.size)
+
+  opening = @amounts(schedule.stores, held, first)
+  added = @journal.added(first, last + 1)
+  delivered = @amounts(schedule.destinations, span.received[..split], first)
+  lost = @amounts(schedule.losses, span.received[split..], first)
+  closing = @amounts(schedule.stores, span.kept, first)
+  rows = List.filled_by(@journal.count, thing => {
     Account {
-      opening: opening[at],
-      added: added[at],
-      delivered: delivered[at],
-      lost: lost[at],
-      closing: closing[at],
+      opening: opening[thing],
+      added: added[thing],
+      delivered: delivered[thing],
+      lost: lost[thing],
+      closing: closing[thing],
     }
   })
+
+  prove every thing, row in rows {
+    row.adds_up() and row.follows(@journal.course(thing), first, last)
+  } by {
+    spec course = @journal.course(thing)
+    stores_are_held(held, course.amounts(first), course.origin)
+    span_is_received(course, span, first, last + 1)
+    account_is_true(row, course, first, last)
+  }
+
+  rows
 }
 
-// Joining halves keeps most of the work on short numbers, where a period at a time wouldn't.
-fn across(steps: [Step]) -> Transfer {
-  require not steps.is_empty()
-  decreases steps.size
+// What each store holds, in terms of that.
+fn each_store(count: Size) -> List<Combination> {
+  claim result.size == count and are_units(result)
 
-  if steps is [only] { return only.transfer }
-  middle = steps.size / 2
-  across(steps[..middle]).then(across(steps[middle..]))
+  List.filled_by(count, store => Combination.single(store, Fraction.from_int(1)))
 }
 
 // Who has how much of each thing. The values are in terms of the stores at the period's start.
@@ -133,17 +168,14 @@ fn Ledger.amounts(
   values: [Combination],
   period: Int,
 ) -> List<Map<Text, Fraction>> {
-  resolved = values.map(value => resolve(value, period, @steps, @checkpoints))
-  account.by_origin(names, resolved, @schedule.stores.size, @count)
-}
-
-fn Ledger.added_in(self, steps: [Step]) -> List<Fraction> {
-  var totals = List.filled(@count, Fraction.zero())
-  for step in steps {
-    for injection in step.added {
-      totals[injection.origin - @schedule.stores.size].increase(injection.quantity)
-    }
+  proved require 0 <= period < @journal.steps.size, names.size == values.size
+  proved require ratio.are_distinct(names)
+  proved require every value in values { value.is_within(0, @journal.limit()) }
+  claim result.size == @journal.count and every thing, amounts in result {
+    course = @journal.course(thing)
+    are_amounts(amounts, names, worths(values, course.amounts(period), course.origin))
   }
 
-  totals
+  resolved = resolve_all(values, period, @journal, @checkpoints)
+  account.by_origin(names, resolved, @journal.schedule.stores.size, @journal.count)
 }

@@ -40,6 +40,8 @@ pub spec fn sum<T: Exact>(items: [T], term: fn(T) -> Ratio) -> Ratio {
   sum(items[..items.size - 1], term).plus(term(items[items.size - 1]))
 }
 
+pub spec fn total(amounts: [Ratio]) -> Ratio { sum(amounts, amount => amount) }
+
 spec fn gcd(a: Int, b: Int) -> Int {
   opaque
 

@@ -2,10 +2,14 @@
 
 import ./charges { Charge, ChargeRefusal, Place }
 import ./combination { Combination }
+import ./journal { Course, Journal }
 import ./ledger { Ledger }
 import ./mixing { Injection }
-import ./period { Period }
+import ./period { Period, is_as_booked }
+import ./ratio { Ratio }
+import ./run { Run }
 import ./schedule { Schedule }
+import ./step
 
 // A charge at a place in one period. An edge is known by its index in that period's list.
 pub data PeriodCharge { period: Int, charge: Charge }
@@ -21,29 +25,128 @@ RunChargeRefusal is Shown {
   }
 }
 
-// The ledger has one origin after the stores, which is all the charges.
-pub fn follow(schedule: Frozen<Schedule>, placed: [PeriodCharge]) -> Ledger fails RunChargeRefusal {
-  var added = List.filled(schedule.periods.size, List<Injection>())
-  for PeriodCharge { period, charge } in placed {
-    booked = schedule.periods.get(period) else fail :unknown_period(period)
-    found = injection_for(booked, charge) catch refused { fail :in_period(period, refused) }
-    if found is some(injection) {
-      added[period].push(Injection { ..injection, origin: schedule.stores.size })
+// Its period and its place exist, and either it comes to nothing or there's traced flow or stock to
+// carry it.
+pub spec fn PeriodCharge.can_be_carried(self, run: Run) -> Bool {
+  0 <= @period < run.periods.size
+    and is_in(@charge.place(), run, @period)
+    and (@quantity(run).top == 0 or (@flow(run).top != 0 and run.is_fed(@period, @entry(run))))
+}
+
+spec fn is_in(place: Place, run: Run, period: Int) -> Bool {
+  match place {
+    :node(name) => run.has_node(period, name)
+    :edge(index) => 0 <= index < run.measured(period).edges.size
+  }
+}
+
+// The node where it's mixed in.
+spec fn PeriodCharge.entry(self, run: Run) -> Text { @charge.place().entry(run.measured(@period)) }
+
+spec fn PeriodCharge.flow(self, run: Run) -> Ratio {
+  if @charge.place() is :node(name) {
+    run.throughput(@period, name)
+  } else {
+    @charge.place().flow(run.measured(@period))
+  }
+}
+
+// What it comes to.
+spec fn PeriodCharge.quantity(self, run: Run) -> Ratio {
+  match @charge {
+    :total(_, quantity) => quantity.value()
+    :per_unit(_, rate) => rate.value().times(@flow(run))
+  }
+}
+
+spec fn charged_in(placed: [PeriodCharge], run: Run, period: Int) -> Ratio {
+  ratio.sum(placed, one => if one.period == period { one.quantity(run) } else { ratio.of(0) })
+}
+
+spec fn charged_at(placed: [PeriodCharge], run: Run, period: Int, node: Text) -> Ratio {
+  ratio.sum(placed, one => {
+    if one.period == period and one.entry(run) == node { one.quantity(run) } else { ratio.of(0) }
+  })
+}
+
+// Whether the stores open with none of it, and it gains just what's charged.
+pub spec fn is_of_charges(course: Course, placed: [PeriodCharge]) -> Bool {
+  run = course.run()
+  (every store: Text { course.at(0).held(store).top == 0 })
+    and every period in 0..run.periods.size {
+      course.at(period).total_added() == charged_in(placed, run, period) and every node: Text {
+        course.at(period).added(node) == charged_at(placed, run, period, node)
+      }
     }
+}
+
+// The ledger follows one thing, which is all the charges.
+pub fn follow(schedule: Frozen<Schedule>, placed: [PeriodCharge]) -> Ledger fails RunChargeRefusal {
+  claim succeeds == every one in placed { one.can_be_carried(schedule.run) }
+  claim if succeeds {
+    identical(result.journal.schedule, schedule) and result.journal.count == 1
   }
 
-  Ledger.of(schedule, 1, List.filled(schedule.stores.size, Combination.total([])), added)
+  claim if succeeds { is_of_charges(result.journal.course(0), placed) }
+
+  origin = schedule.stores.size
+  var added = List.filled(schedule.periods.size, List<Injection>())
+  for at, one in placed {
+    invariant every done in placed[..at] { done.can_be_carried(schedule.run) }
+    invariant added.size == schedule.periods.size and every period, injections in added {
+      are_injections_for(injections, placed[..at], schedule.periods[period], origin)
+    }
+
+    booked = schedule.periods.get(one.period) else fail :unknown_period(one.period)
+    found = injection_for(booked, one) catch refused { fail :in_period(one.period, refused) }
+    if found is some(injection) { added[one.period].push(Injection { ..injection, origin }) }
+  }
+
+  opening = List.filled(schedule.stores.size, Combination.total([]))
+  Ledger.of(Journal.of(schedule, 1, opening, added))
+}
+
+spec fn are_injections_for(
+  injections: [Injection],
+  placed: [PeriodCharge],
+  period: Period,
+  origin: Int,
+) -> Bool {
+  step.are_additions(injections, period, origin, origin + 1)
+    and step.total_of(injections, origin) == charged_in(placed, period.run, period.number)
+    and every node: Text {
+      mixing.added_at(period.layout, injections, origin, node)
+        == charged_at(placed, period.run, period.number, node)
+    }
 }
 
 // Returns none for a charge that comes to nothing.
-fn injection_for(period: Period, charge: Charge) -> Injection? fails ChargeRefusal {
-  :total(place, _) | :per_unit(place, _) = charge
+fn injection_for(period: Period, placed: PeriodCharge) -> Injection? fails ChargeRefusal {
+  proved require placed.period == period.number, period.number < period.run.periods.size
+  claim succeeds == placed.can_be_carried(period.run)
+  claim if succeeds {
+    if result is some(injection) {
+      injection.quantity.value() == placed.quantity(period.run)
+        and period.run.has_node(period.number, placed.entry(period.run))
+        and period.layout.numbers.get(placed.entry(period.run)) == injection.node
+        and period.layout.nodes[injection.node].is_fed
+    } else {
+      placed.quantity(period.run).top == 0
+    }
+  }
+
+  :total(place, _) | :per_unit(place, _) = placed.charge
   if not has_place(period, place) { fail :unknown_place(place) }
-  charges.injection_for(period.layout, charge)
+  proof is_as_booked(period, placed.entry(period.run))
+  prove place.entry(period.layout.network) == placed.entry(period.run)
+  prove place.flow(period.layout.network) == placed.flow(period.run)
+  charges.injection_for(period.layout, placed.charge)
 }
 
 // The layout also has the nodes and edges that book the stock, which can't be charged.
 fn has_place(period: Period, place: Place) -> Bool {
+  claim result == is_in(place, period.run, period.number)
+
   match place {
     :node(name) => period.node(name) is not none
     :edge(index) => period.has_edge(index)

@@ -1,23 +1,92 @@
 // Follows the sources' flows through a run.
 
+import ./allocation { amount_in }
 import ./blend { Blend, Share }
 import ./combination { Combination }
+import ./journal { Course, Journal, are_added, is_opening }
 import ./ledger { Ledger }
 import ./mixing { Injection }
-import ./period { Period }
-import ./run { Store }
+import ./network { outflow }
+import ./period { Period, source_feeds }
+import ./ratio { Ratio }
+import ./run { Run, Store }
 import ./schedule { Schedule }
+import ./step { are_additions, total_of }
 
-// The ledger's origins are the stores and then the sources.
+// Whether it opens with the source's stock, and gains just what the source supplies.
+pub spec fn is_of_source(course: Course, source: Text) -> Bool {
+  run = course.run()
+  (every store in run.stores {
+    course.at(0).held(store.name) == amount_in(store.opening, source)
+  })
+    and every period in 0..run.periods.size {
+      course.at(period).total_added() == outflow(run.measured(period).edges, source)
+        and every node: Text {
+          course.at(period).added(node) == run.measured(period).supply(source, node)
+        }
+    }
+}
+
+// Whether the things that it follows are the sources, in their order.
+pub spec fn follows_sources(journal: Journal) -> Bool {
+  journal.count == journal.schedule.sources.size
+    and every thing, source in journal.schedule.sources {
+      is_of_source(journal.course(thing), source)
+    }
+}
+
 pub fn follow(schedule: Frozen<Schedule>, stores: [Store]) -> Ledger {
-  opening = stores.map(store => opening_of(schedule, store))
-  added = schedule.periods.map(period => supplied_in(schedule, period))
-  Ledger.of(schedule, schedule.sources.size, opening, added)
+  proved require identical(stores, schedule.run.stores)
+  claim identical(result.journal.schedule, schedule) and follows_sources(result.journal)
+
+  var opening = List<Combination>(), added = List<List<Injection>>()
+  for at, store in stores {
+    invariant opening.size == at
+    invariant every done, held in opening { is_opening_of(held, schedule, stores[done]) }
+
+    opening.push(opening_of(schedule, store))
+  }
+
+  for at, period in schedule.periods {
+    invariant added.size == at
+    invariant every done, supplies in added {
+      are_supplies(supplies, schedule, schedule.periods[done])
+    }
+
+    added.push(supplied_in(schedule, period))
+  }
+
+  proof opening_is_in_stock(opening, schedule)
+  journal = Journal.of(schedule, schedule.sources.size, opening, added)
+  prove follows_sources(journal)
+  Ledger.of(journal)
+}
+
+spec fn is_opening_of(held: Combination, schedule: Schedule, store: Store) -> Bool {
+  every origin: Int {
+    held.part(origin)
+      == if schedule.sources.get(origin - schedule.stores.size) is some(source) {
+        amount_in(store.opening, source)
+      } else {
+        ratio.of(0)
+      }
+  }
 }
 
 fn opening_of(schedule: Schedule, store: Store) -> Combination {
+  claim is_opening_of(result, schedule, store)
+
   var amounts = List<Combination>()
   for at, source in schedule.sources {
+    invariant every origin: Int {
+      ratio.sum(amounts, value => value.part(origin))
+        == if 0 <= origin - schedule.stores.size < at {
+          amount_in(store.opening, schedule.sources[origin - schedule.stores.size])
+        } else {
+          ratio.of(0)
+        }
+    }
+
     amount = store.opening.get(source) else continue
     amounts.push(Combination.single(schedule.stores.size + at, amount))
   }
@@ -25,25 +94,102 @@ fn opening_of(schedule: Schedule, store: Store) -> Combination {
   Combination.total(amounts)
 }
 
+proof fn opening_is_in_stock(opening: [Combination], schedule: Schedule) {
+  require opening.size == schedule.stores.size
+  require every at, held in opening { is_opening_of(held, schedule, schedule.run.stores[at]) }
+  claim is_opening(opening, schedule, schedule.sources.size)
+
+  prove every store in schedule.run.stores {
+    schedule.run.stock(0, store.name).top != 0
+      or every _, amount in store.opening { amount.value().top == 0 }
+  } by {
+    ratio.sign_of_total(store.opening.values(), amount => amount.value())
+  }
+}
+
+spec fn are_supplies(added: [Injection], schedule: Schedule, period: Period) -> Bool {
+  first = schedule.stores.size
+  are_additions(added, period, first, first + schedule.sources.size)
+    and every thing, source in schedule.sources { is_supply(added, period, first + thing, source) }
+}
+
+spec fn is_supply(added: [Injection], period: Period, origin: Int, source: Text) -> Bool {
+  measured = period.run.measured(period.number)
+  total_of(added, origin) == outflow(measured.edges, source) and every node: Text {
+    mixing.added_at(period.layout, added, origin, node) == measured.supply(source, node)
+  }
+}
+
 fn supplied_in(schedule: Schedule, period: Period) -> List<Injection> {
+  proved require identical(period.run, schedule.run)
+  claim are_supplies(result, schedule, period)
+
+  first = schedule.stores.size
   var supplies = List<Injection>()
   for at, source in schedule.sources {
-    node = period.layout.numbers[source]
+    invariant are_additions(supplies, period, first, first + at)
+    invariant every thing in 0..at {
+      is_supply(supplies, period, first + thing, schedule.sources[thing])
+    }
+
+    node = period.declared(source)
     quantity = period.layout.nodes[node].throughput
+    prove quantity.value() == outflow(period.run.measured(period.number).edges, source)
+    proof nothing_is_added(supplies, period, first + at)
     if quantity.is_zero() { continue }
-    supplies.push(Injection { node, origin: schedule.stores.size + at, quantity })
+    proof source_feeds(period, source)
+    supplies.push(Injection { node, origin: first + at, quantity })
   }
 
   supplies
 }
 
-pub fn blend_at(supplied: Ledger, period: Int, node: Int) -> Blend {
-  schedule = supplied.schedule
-  found = schedule.periods[period].layout.nodes[node]
-  if found.throughput.is_zero() { return :no_flow }
-  if not found.is_fed { return :untraceable }
+proof fn nothing_is_added(added: [Injection], period: Period, origin: Int) {
+  require every injection in added { injection.origin != origin }
+  claim total_of(added, origin).top == 0
+  claim every node: Text { mixing.added_at(period.layout, added, origin, node).top == 0 }
 
-  :traced(supplied.level(period, node).parts().map(((origin, fraction)) => {
-    Share { source: schedule.sources[origin - schedule.stores.size], fraction }
-  }))
+  if not added.is_empty() { nothing_is_added(added[..added.size - 1], period, origin) }
+}
+
+// The part of a node's flow that came from a source.
+pub spec fn part_at(journal: Journal, period: Int, node: Text, source: Text) -> Ratio {
+  thing = journal.schedule.sources.find(source) else return ratio.of(0)
+  if 0 <= period < journal.steps.size {
+    journal.course(thing).at(period).level(node)
+  } else {
+    ratio.of(0)
+  }
+}
+
+pub fn blend_at(supplied: Ledger, period: Int, name: Str) -> Blend? {
+  spec run = supplied.journal.schedule.run
+  proved require follows_sources(supplied.journal)
+  claim (result is not none) == (0 <= period < run.periods.size and run.has_node(period, name))
+  claim if result is some(found) {
+    (found is :no_flow) == (run.throughput(period, name).top == 0)
+      and (found is :traced(_)) == run.is_fed(period, name)
+  }
+
+  claim if result is some(found) {
+    found.has_parts(source => part_at(supplied.journal, period, name, source))
+  }
+
+  schedule = supplied.journal.schedule
+  booked = try schedule.periods.get(period)
+  node = try booked.node(name)
+  if booked.layout.nodes[node].throughput.is_zero() { return Blend.no_flow }
+  if not booked.layout.nodes[node].is_fed { return Blend.untraceable }
+
+  first = schedule.stores.size
+  level = supplied.level(period, node)
+  parts = level.parts()
+  shares =
+    parts.map(((origin, fraction)) => Share { source: schedule.sources[origin - first], fraction })
+  prove every thing, source in schedule.sources {
+    part_at(supplied.journal, period, name, source) == level.part(first + thing)
+  }
+
+  prove blend.are_parts(shares, source => part_at(supplied.journal, period, name, source))
+  Blend.traced(shares)
 }

@@ -202,3 +202,19 @@ pub proof fn nothing_is_lost(
     end => level(end).times(period.run.throughput(period.number, end)),
   )
 }
+
+pub proof fn closing_adds_up(period: Period, level: fn(Text) -> Ratio, amounts: [Ratio]) {
+  require amounts.size == period.run.stores.size
+  require every at, store in period.run.stores {
+    amounts[at] == level(store.name).times(period.run.stock(period.number + 1, store.name))
+  }
+
+  claim period.closing_total(level) == ratio.total(amounts)
+
+  ratio.sums_match(
+    period.run.stores,
+    store => level(store.name).times(period.run.stock(period.number + 1, store.name)),
+    amounts,
+    amount => amount,
+  )
+}

@@ -293,3 +293,51 @@ proof fn booked_is_fed(booking: Booking, node: Text) {
     )
   }
 }
+
+pub proof fn is_as_booked(period: Period, name: Text) {
+  require period.run.has_node(period.number, name)
+  claim period.layout.network.has_node(name)
+  claim period.layout.network.throughput(name) == period.run.throughput(period.number, name)
+  claim period.layout.network.is_fed(name) == period.run.is_fed(period.number, name)
+
+  nodes_are_kept(period.booking(), name)
+}
+
+pub proof fn stock_feeds(period: Period, store: Text) {
+  require period.run.stock(period.number, store).top != 0
+  claim period.run.is_fed(period.number, store)
+
+  spec measured = period.run.measured(period.number)
+  prove measured.is_well_formed()
+  network.signs_of_totals(measured.edges, store)
+  network.reaches_itself(measured, store)
+  unfold period.run.is_fed(period.number, store)
+}
+
+pub proof fn source_feeds(period: Period, source: Text) {
+  require period.run.sources.has(source), period.run.throughput(period.number, source).top != 0
+  claim period.run.is_fed(period.number, source)
+
+  spec measured = period.run.measured(period.number)
+  prove measured.is_well_formed()
+  network.signs_of_totals(measured.edges, source)
+  network.reaches_itself(measured, source)
+  unfold period.run.is_fed(period.number, source)
+}
+
+// An edge's flow is fed just when the node that it enters is, and both its ends have flow.
+pub proof fn edge_is_as_its_ends(period: Period, index: Int) {
+  spec run = period.run
+  spec edges = run.measured(period.number).edges
+
+  require 0 <= index < edges.size, edges[index].has_flow()
+
+  claim run.throughput(period.number, edges[index].from).top > 0
+  claim run.is_fed(period.number, edges[index].from) == run.is_fed(period.number, edges[index].to)
+
+  prove identical(period.layout.network.edges[index], edges[index])
+  network.ends_have_throughput(period.layout.network, index)
+  network.unfed_flow_is_closed(period.layout.network, period.layout.names())
+  nodes_are_kept(period.booking(), edges[index].from)
+  nodes_are_kept(period.booking(), edges[index].to)
+}

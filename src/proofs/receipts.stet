@@ -2,7 +2,7 @@
 
 part of allocation
 
-spec fn amount_in(amounts: Map<Text, Fraction>, name: Text) -> Ratio {
+pub spec fn amount_in(amounts: Map<Text, Fraction>, name: Text) -> Ratio {
   if amounts.get(name) is some(amount) { amount.value() } else { ratio.of(0) }
 }
 
@@ -33,11 +33,11 @@ spec fn Receipts.is_filled(
   }
 }
 
-spec fn has_just(amounts: Map<Text, Fraction>, name: Text, due: Ratio) -> Bool {
+pub spec fn has_just(amounts: Map<Text, Fraction>, name: Text, due: Ratio) -> Bool {
   amount_in(amounts, name) == due and amounts.has(name) == (due.top != 0)
 }
 
-proof fn values_add_up(amounts: Map<Text, Fraction>, names: [Text]) {
+pub proof fn values_add_up(amounts: Map<Text, Fraction>, names: [Text]) {
   require ratio.are_distinct(names), every name, _ in amounts { names.has(name) }
   claim fraction.total(amounts.values()) == ratio.sum(names, name => amount_in(amounts, name))
 

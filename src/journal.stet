@@ -1,0 +1,187 @@
+// Every period of a run, solved, with what the stores held at first. It follows `count` things,
+// whose origins come after the stores'.
+
+part proofs/spans
+
+import ./combination { Combination, parts_in, worths }
+import ./fraction { Fraction }
+import ./mixing { Injection }
+import ./network { Levels }
+import ./ratio { Ratio }
+import ./run { Run }
+import ./schedule { Schedule }
+import ./step { Passage, Step, are_additions, passage_adds_up, passage_mixes, transfer_is_true }
+import ./transfer { Transfer }
+
+pub type Journal {
+  pub readonly schedule: Frozen<Schedule>,
+  pub readonly count: Size,
+  pub readonly opening: List<Combination>,
+  pub readonly steps: List<Step>,
+}
+  claim is_opening(@opening, @schedule, @count)
+  claim @steps.size == @schedule.periods.size
+  claim every at, step in @steps { step.solves(@schedule, @schedule.periods[at], @count) }
+
+// The first origin that it doesn't use.
+pub spec fn Journal.limit(self) -> Int { @schedule.stores.size + @count }
+
+// Each store has only the things that are followed, and none of them if it's empty.
+pub spec fn is_opening(opening: [Combination], schedule: Schedule, count: Int) -> Bool {
+  opening.size == schedule.stores.size and every at, held in opening {
+    held.is_within(opening.size, opening.size + count)
+      and (schedule.run.stock(0, schedule.stores[at]).top != 0 or held.is_within(0, 0))
+  }
+}
+
+pub spec fn are_added(added: [List<Injection>], schedule: Schedule, count: Int) -> Bool {
+  added.size == schedule.periods.size and every at, injections in added {
+    are_additions(
+      injections,
+      schedule.periods[at],
+      schedule.stores.size,
+      schedule.stores.size + count,
+    )
+  }
+}
+
+// `opening` has what each store holds at first, and `added` what enters the flow in each period.
+pub fn Journal.of(
+  schedule: Frozen<Schedule>,
+  count: Size,
+  take opening: List<Combination>,
+  added: [List<Injection>],
+) -> Journal {
+  proved require is_opening(opening, schedule, count), are_added(added, schedule, count)
+  claim identical(result.schedule, schedule) and result.count == count
+  claim identical(result.opening, old opening)
+  claim every at, step in result.steps { identical(step.added, added[at]) }
+
+  var steps = List<Step>()
+  for at, injections in added {
+    invariant steps.size == at and every done, step in steps {
+      step.solves(schedule, schedule.periods[done], count) and identical(step.added, added[done])
+    }
+
+    steps.push(Step.of(schedule, at, injections, count))
+  }
+
+  Journal { schedule, count, opening, steps }
+}
+
+// The way of one thing through the run, for use in claims.
+pub spec type Course { internal journal: Journal, internal origin: Int }
+  where journal.schedule.stores.size <= origin <= Int.max_value()
+
+pub spec fn Journal.course(self, thing: Int) -> Course {
+  require 0 <= thing <= Size.largest()
+
+  Course { journal: self, origin: @schedule.stores.size + thing }
+}
+
+pub spec fn Course.run(self) -> Run { @journal.schedule.run }
+
+pub spec fn Course.at(self, period: Int) -> Passage {
+  require 0 <= period < @journal.steps.size
+
+  Passage {
+    schedule: @journal.schedule,
+    period: @journal.schedule.periods[period],
+    step: @journal.steps[period],
+    count: @journal.count,
+    amounts: @amounts(period),
+    origin: @origin,
+  }
+}
+
+// What a destination or a loss receives in the periods `first..end`.
+pub spec fn Course.received(self, first: Int, end: Int, name: Text) -> Ratio {
+  decreases end
+
+  if not (0 <= first < end <= @journal.steps.size) { return ratio.of(0) }
+  @received(first, end - 1, name).plus(@at(end - 1).received(name))
+}
+
+// What's supplied or charged in the periods `first..end`.
+pub spec fn Course.added(self, first: Int, end: Int) -> Ratio {
+  decreases end
+
+  if not (0 <= first < end <= @journal.steps.size) { return ratio.of(0) }
+  @added(first, end - 1).plus(@at(end - 1).total_added())
+}
+
+// Whether it mixes evenly in every period, and each period opens with what the last one kept.
+pub spec fn Course.is_even_mix(self) -> Bool {
+  (every period in 0..@journal.steps.size { @at(period).is_even_mix() })
+    and every period in 1..@journal.steps.size {
+      every store: Text { @at(period).held(store) == @at(period - 1).kept(store) }
+    }
+}
+
+// The transfer over the periods `first..end`. Joining halves keeps most of the work on short
+// numbers, where a period at a time wouldn't.
+pub fn Journal.across(self, first: Int, end: Int) -> Transfer {
+  require 0 <= first < end <= @steps.size
+  claim result.fits(@schedule, @count)
+  claim every thing in 0..@count { @course(thing).has_transfer(result, first, end) }
+  decreases end - first
+
+  if end == first + 1 {
+    prove every thing in 0..@count {
+      @course(thing).has_transfer(@steps[first].transfer, first, end)
+    } by {
+      step_transfers(@course(thing), first)
+    }
+
+    return @steps[first].transfer
+  }
+
+  middle = first + (end - first) / 2
+  earlier = @across(first, middle)
+  later = @across(middle, end)
+  joined = earlier.then(later)
+  proof transfer.join_fits(joined, earlier, later, @schedule, @count)
+  prove every thing in 0..@count { @course(thing).has_transfer(joined, first, end) } by {
+    transfers_join(@course(thing), earlier, later, joined, first, middle, end)
+  }
+
+  joined
+}
+
+// How much of each thing is added in the periods `first..end`.
+pub fn Journal.added(self, first: Int, end: Int) -> List<Fraction> {
+  require 0 <= first < end <= @steps.size
+  claim result.size == @count
+  claim every thing, total in result { total.value() == @course(thing).added(first, end) }
+
+  stores = @schedule.stores.size
+  var totals = List.filled(@count, Fraction.zero())
+  for period in first..end {
+    invariant totals.size == @count
+    invariant every thing, total in totals { total.value() == @course(thing).added(first, period) }
+
+    add_to(edit totals, @steps[period].added, stores)
+  }
+
+  totals
+}
+
+fn add_to(edit totals: [Fraction], added: [Injection], first: Size) {
+  proved require every injection in added { first <= injection.origin < first + totals.size }
+  claim every thing, total in totals {
+    total.value() == (old totals)[thing].value().plus(step.total_of(added, first + thing))
+  }
+
+  for at, injection in added {
+    invariant every thing, total in totals {
+      total.value() == (old totals)[thing].value().plus(step.total_of(added[..at], first + thing))
+    }
+
+    proof ratio.plus_regroups(
+      (old totals)[injection.origin - first].value(),
+      step.total_of(added[..at], injection.origin),
+      injection.quantity.value(),
+    )
+    totals[injection.origin - first].increase(injection.quantity)
+  }
+}

@@ -1,0 +1,178 @@
+// Why the periods of a span can be joined, and lose nothing between them.
+
+part of journal
+
+// How much of it each store holds at the start of a period.
+internal spec fn Course.amounts(self, period: Int) -> [Ratio] {
+  decreases period
+  claim result.size == @journal.schedule.stores.size
+
+  if not (0 < period <= @journal.steps.size) { return parts_in(@journal.opening, @origin) }
+  worths(@journal.steps[period - 1].transfer.kept, @amounts(period - 1), @origin)
+}
+
+internal spec fn Course.ends(self) -> [Text] {
+  @journal.schedule.destinations + @journal.schedule.losses
+}
+
+internal spec fn Course.has_transfer(self, transfer: Transfer, first: Int, end: Int) -> Bool {
+  worths(transfer.kept, @amounts(first), @origin) == @amounts(end)
+    and transfer.received.size == @ends().size
+    and every at, value in transfer.received {
+      value.worth(@amounts(first), @origin) == @received(first, end, @ends()[at])
+    }
+}
+
+pub proof fn passages_are_valid(course: Course, period: Int) {
+  require 0 <= period < course.journal.steps.size
+  decreases period
+  claim course.at(period).is_valid()
+
+  spec schedule = course.journal.schedule
+  if period > 0 {
+    passages_are_valid(course, period - 1)
+    transfer_is_true(course.at(period - 1))
+  }
+
+  prove every at, amount in course.amounts(period) {
+    amount.top == 0 or schedule.run.stock(period, schedule.stores[at]).top != 0
+  }
+
+  unfold course.at(period).is_valid()
+}
+
+// What a period keeps is what the next one holds.
+pub proof fn stock_carries(course: Course, period: Int) {
+  require 0 <= period < course.journal.steps.size
+
+  spec after = Levels { nodes: course.journal.schedule.stores, values: course.amounts(period + 1) }
+  claim every store: Text { after.at(store) == course.at(period).kept(store) }
+
+  passages_are_valid(course, period)
+  transfer_is_true(course.at(period))
+}
+
+pub proof fn course_mixes_evenly(course: Course) {
+  claim course.is_even_mix()
+
+  prove every period in 0..course.journal.steps.size { course.at(period).is_even_mix() } by {
+    passages_are_valid(course, period)
+    passage_mixes(course.at(period))
+  }
+
+  prove every period in 1..course.journal.steps.size {
+    every store: Text {
+      course.at(period).held(store) == course.at(period - 1).kept(store)
+    }
+  } by {
+    stock_carries(course, period - 1)
+  }
+}
+
+proof fn step_transfers(course: Course, period: Int) {
+  require 0 <= period < course.journal.steps.size
+  claim course.has_transfer(course.journal.steps[period].transfer, period, period + 1)
+
+  passages_are_valid(course, period)
+  transfer_is_true(course.at(period))
+}
+
+proof fn receipts_join(course: Course, first: Int, middle: Int, end: Int, name: Text) {
+  require 0 <= first <= middle <= end <= course.journal.steps.size
+  decreases end
+  claim course.received(first, end, name)
+    == course.received(first, middle, name).plus(course.received(middle, end, name))
+
+  if middle < end {
+    receipts_join(course, first, middle, end - 1, name)
+    ratio.plus_regroups(
+      course.received(first, middle, name),
+      course.received(middle, end - 1, name),
+      course.at(end - 1).received(name),
+    )
+  }
+}
+
+proof fn transfers_join(
+  course: Course,
+  earlier: Transfer,
+  later: Transfer,
+  joined: Transfer,
+  first: Int,
+  middle: Int,
+  end: Int,
+) {
+  require 0 <= first < middle < end <= course.journal.steps.size
+  require course.has_transfer(earlier, first, middle), course.has_transfer(later, middle, end)
+  require joined.is_join_of(earlier, later)
+  claim course.has_transfer(joined, first, end)
+
+  transfer.join_is_worth(joined, earlier, later, course.amounts(first), course.origin)
+  prove every name in course.ends() {
+    course.received(first, end, name)
+      == course.received(first, middle, name).plus(course.received(middle, end, name))
+  } by {
+    receipts_join(course, first, middle, end, name)
+  }
+}
+
+internal spec fn Course.all_received(self, first: Int, end: Int) -> Ratio {
+  ratio.sum(@ends(), name => @received(first, end, name))
+}
+
+proof fn balances_chain(
+  held: Ratio,
+  added: Ratio,
+  received: Ratio,
+  kept: Ratio,
+  more: Ratio,
+  out: Ratio,
+  left: Ratio,
+) {
+  require held.plus(added) == received.plus(kept), kept.plus(more) == out.plus(left)
+  claim held.plus(added.plus(more)) == received.plus(out).plus(left)
+
+  ratio.plus_regroups(held, added, more)
+  ratio.plus_regroups(received, kept, more)
+  ratio.plus_regroups(received, out, left)
+}
+
+// What the stores held and what was added is what was received and what they still hold.
+pub proof fn span_adds_up(course: Course, first: Int, end: Int) {
+  require 0 <= first <= end <= course.journal.steps.size
+  decreases end
+  claim ratio.total(course.amounts(first)).plus(course.added(first, end))
+    == course.all_received(first, end).plus(ratio.total(course.amounts(end)))
+
+  if first == end {
+    ratio.sign_of_total(course.ends(), name => course.received(first, end, name))
+  } else {
+    spec last = end - 1
+    spec passage = course.at(last)
+    span_adds_up(course, first, last)
+    passages_are_valid(course, last)
+    passage_adds_up(passage)
+    transfer_is_true(passage)
+    ratio.sums_match(
+      course.ends(),
+      name => passage.received(name),
+      passage.received_amounts(),
+      amount => amount,
+    )
+    ratio.sums_add(
+      course.ends(),
+      name => course.received(first, last, name),
+      name => passage.received(name),
+      name => course.received(first, end, name),
+    )
+    balances_chain(
+      ratio.total(course.amounts(first)),
+      course.added(first, last),
+      course.all_received(first, last),
+      ratio.total(course.amounts(last)),
+      passage.total_added(),
+      ratio.total(passage.received_amounts()),
+      ratio.total(course.amounts(end)),
+    )
+  }
+}

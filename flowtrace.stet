@@ -282,6 +282,7 @@ pub fn RunTrace.of(run: Run) -> RunTrace fails RunRefusal {
 pub fn RunTrace.blend_on(self, period: Int, edge: Int) -> Blend? {
   spec edges = @run().measured(period).edges
   claim (result is not none) == (0 <= edge < edges.size)
+  claim if result is some(found) { found.is_whole() }
   claim if result is some(found) {
     found.has_parts(source => @part(period, edges[edge].from, source))
   }
@@ -308,6 +309,7 @@ pub fn RunTrace.blend_on(self, period: Int, edge: Int) -> Blend? {
 pub fn RunTrace.blend_at(self, period: Int, name: Str) -> Blend? {
   claim (result is not none)
     == (0 <= period < @run().periods.size and @run().has_node(period, name))
+  claim if result is some(found) { found.is_whole() }
   claim if result is some(found) { found.has_parts(source => @part(period, name, source)) }
   claim if result is some(found) {
     (found is :no_flow) == (@run().throughput(period, name).top == 0)

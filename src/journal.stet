@@ -10,7 +10,10 @@ import ./network { Levels }
 import ./ratio { Ratio }
 import ./run { Run }
 import ./schedule { Schedule }
-import ./step { Passage, Step, are_additions, passage_adds_up, passage_mixes, transfer_is_true }
+import ./step {
+  Passage, Step, are_additions, passage_adds_up, passage_is_never_negative, passage_mixes,
+  transfer_is_true,
+}
 import ./transfer { Transfer }
 
 pub type Journal {
@@ -116,6 +119,15 @@ pub spec fn Course.is_even_mix(self) -> Bool {
     and every period in 1..@journal.steps.size {
       every store: Text { @at(period).held(store) == @at(period - 1).kept(store) }
     }
+}
+
+// Whether no flow and no store ever holds a negative amount of it.
+pub spec fn Course.is_never_negative(self) -> Bool {
+  every period in 0..@journal.steps.size {
+    every node: Text {
+      @at(period).level(node).top >= 0 and @at(period).held(node).top >= 0
+    }
+  }
 }
 
 // The transfer over the periods `first..end`. Joining halves keeps most of the work on short

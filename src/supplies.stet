@@ -1,17 +1,22 @@
 // Follows the sources' flows through a run.
 
+part proofs/pooling
+
 import ./allocation { amount_in }
 import ./blend { Blend, Share }
 import ./combination { Combination }
-import ./journal { Course, Journal, are_added, is_opening }
+import ./journal {
+  Course, Journal, are_added, is_opening, course_is_never_negative, passages_are_valid,
+  stock_carries,
+}
 import ./ledger { Ledger }
 import ./mixing { Injection }
 import ./network { outflow }
-import ./period { Period, source_feeds }
+import ./period { Period, closing_stock_is_fed, fed_flow_is_full, is_well_formed, source_feeds }
 import ./ratio { Ratio }
 import ./run { Run, Store }
 import ./schedule { Schedule }
-import ./step { are_additions, total_of }
+import ./step { Passage, are_additions, passage_mixes, total_of }
 
 // Whether it opens with the source's stock, and gains just what the source supplies.
 pub spec fn is_of_source(course: Course, source: Text) -> Bool {
@@ -171,6 +176,7 @@ pub fn blend_at(supplied: Ledger, period: Int, name: Str) -> Blend? {
       and (found is :traced(_)) == run.is_fed(period, name)
   }
 
+  claim if result is some(found) { found.is_whole() }
   claim if result is some(found) {
     found.has_parts(source => part_at(supplied.journal, period, name, source))
   }
@@ -191,5 +197,10 @@ pub fn blend_at(supplied: Ledger, period: Int, name: Str) -> Blend? {
   }
 
   prove blend.are_parts(shares, source => part_at(supplied.journal, period, name, source))
+  prove every thing, source in schedule.sources { level.part(first + thing).top >= 0 } by {
+    supply_is_never_negative(supplied.journal.course(thing), source)
+  }
+
+  proof parts_add_up(supplied.journal, period, name, shares)
   Blend.traced(shares)
 }

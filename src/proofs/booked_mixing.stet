@@ -218,3 +218,128 @@ pub proof fn closing_adds_up(period: Period, level: fn(Text) -> Ratio, amounts: 
     amount => amount,
   )
 }
+
+// A unit of the past's flow holds one unit of stock, if there's any.
+spec fn Period.from_past(self, node: Text) -> Ratio {
+  if node == @past { @layout.network.if_fed(node) } else { ratio.of(0) }
+}
+
+// What has to be added to keep the stock in the past, and out of the stores.
+spec fn Period.held_back(self, node: Text) -> Ratio {
+  if node == @past { @layout.network.throughput(node) } else { @run.stock(@number, node).negated() }
+}
+
+proof fn past_mixes(period: Period) {
+  claim period.layout.network.mixes_evenly(
+    node => period.held_back(node),
+    node => period.from_past(node),
+  )
+
+  spec booking = period.booking()
+  spec booked = period.layout.network
+  spec past = period.past
+  kinds_of_edge(booking)
+  edges_split(booking)
+  network.reaches_itself(booked, past)
+  network.passes_on(booked, past)
+  network.signs_of_totals(booked.edges, past)
+  prove booked.sources.has(past) and not period.run.has_node(period.number, past)
+  prove every at, store in period.run.stores {
+    period.run.stock(period.number, store.name).top == 0 or booked.is_fed(past)
+  } by {
+    prove moves(
+      booked.edges[period.edge_count + at],
+      past,
+      store.name,
+      period.run.stock(period.number, store.name),
+    )
+  }
+
+  prove every node: Text {
+    period.from_past(node).times(booked.throughput(node))
+      == brought(booked.edges, node, other => period.from_past(other)).plus(period.held_back(node))
+  } by {
+    spec stock = period.run.stock(period.number, node)
+    ratio.identities(booked.throughput(node))
+    if node == period.future or node == past {
+      network.brought_evenly(booked.edges, node, other => period.from_past(other), ratio.of(0))
+    } else {
+      brought_as_booked(booking, node, other => period.from_past(other))
+      network.brought_evenly(
+        booking.measured().edges,
+        node,
+        other => period.from_past(other),
+        ratio.of(0),
+      )
+      ratio.identities(stock)
+      ratio.negation_cancels(stock)
+    }
+  }
+}
+
+// All the stock and all that the sources supply make up the whole of every fed flow.
+pub proof fn fed_flow_is_full(
+  period: Period,
+  entering: fn(Text) -> Ratio,
+  level: fn(Text) -> Ratio,
+) {
+  spec run = period.run
+
+  require period.layout.network.mixes_evenly(entering, level)
+  require every node: Text {
+    entering(node)
+      == run.stock(period.number, node).plus(run.measured(period.number).supply(node, node))
+  }
+
+  claim every node: Text {
+    if run.is_fed(period.number, node) { level(node) == ratio.of(1) }
+  }
+
+  spec booked = period.layout.network
+  past_mixes(period)
+  prove every node: Text {
+    booked.supply(node, node) == entering(node).plus(period.held_back(node))
+  } by {
+    supply_as_booked(period, node)
+  }
+
+  network.mixes_add(
+    booked,
+    entering,
+    level,
+    node => period.held_back(node),
+    node => period.from_past(node),
+    node => booked.supply(node, node),
+    node => level(node).plus(period.from_past(node)),
+  )
+  network.fed_flow_mixes_evenly(booked, period.layout.names())
+  network.levels_are_unique(
+    booked,
+    period.layout.names(),
+    node => booked.supply(node, node),
+    node => level(node).plus(period.from_past(node)),
+    node => booked.if_fed(node),
+  )
+  prove every node: Text {
+    if run.is_fed(period.number, node) { level(node) == ratio.of(1) }
+  } by {
+    nodes_are_kept(period.booking(), node)
+    if not run.has_node(period.number, node) {
+      strangers_have_nothing(run, period.number, node, level)
+    }
+  }
+}
+
+proof fn supply_as_booked(period: Period, node: Text) {
+  spec stock = period.run.stock(period.number, node)
+  claim period.layout.network.supply(node, node)
+    == stock
+      .plus(period.run.measured(period.number).supply(node, node))
+      .plus(period.held_back(node))
+
+  prove period.layout.network.sources.has(node)
+    == (node == period.past or period.run.sources.has(node))
+  prove if period.layout.network.sources.has(node) { stock.top == 0 }
+  nodes_are_kept(period.booking(), node)
+  ratio.negation_cancels(stock)
+}

@@ -341,3 +341,24 @@ pub proof fn edge_is_as_its_ends(period: Period, index: Int) {
   nodes_are_kept(period.booking(), edges[index].from)
   nodes_are_kept(period.booking(), edges[index].to)
 }
+
+pub proof fn is_well_formed(period: Period) {
+  claim period.run.measured(period.number).is_well_formed()
+}
+
+pub proof fn closing_stock_is_fed(period: Period, name: Text) {
+  claim period.run.stock(period.number + 1, name).top == 0 or period.run.is_fed(period.number, name)
+
+  spec booking = period.booking()
+  spec booked = period.layout.network
+  if period.run.stores.find_where(store => store.name == name) is some(at) {
+    spec index = period.edge_count + period.run.stores.size + at
+    prove moves(booked.edges[index], name, period.future, period.run.stock(period.number + 1, name))
+    if booked.edges[index].has_flow() {
+      network.ends_have_throughput(booked, index)
+      network.unfed_flow_is_closed(booked, period.layout.names())
+      prove booked.is_end(period.future) and booked.is_fed(period.future)
+      nodes_are_kept(booking, name)
+    }
+  }
+}

@@ -282,6 +282,21 @@ pub proof fn passage_mixes(passage: Passage) {
   )
 }
 
+pub proof fn passage_is_never_negative(passage: Passage) {
+  require passage.is_valid()
+  require every node: Text { passage.held(node).top >= 0 and passage.added(node).top >= 0 }
+  claim every node: Text { passage.level(node).top >= 0 }
+
+  passage_mixes(passage)
+  network.never_negative(
+    passage.period.layout.network,
+    passage.period.layout.names(),
+    name => passage.held(name).plus(passage.added(name)),
+    name => passage.booked_level(name),
+    _ => true,
+  )
+}
+
 internal spec fn Passage.closing_amounts(self) -> [Ratio] {
   combination.worths(@step.transfer.kept, @amounts, @origin)
 }

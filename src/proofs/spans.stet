@@ -176,3 +176,39 @@ pub proof fn span_adds_up(course: Course, first: Int, end: Int) {
     )
   }
 }
+
+internal spec fn Course.has_no_credit(self) -> Bool {
+  (every store: Text { @at(0).held(store).top >= 0 }) and every period in 0..@journal.steps.size {
+    every node: Text { @at(period).added(node).top >= 0 }
+  }
+}
+
+proof fn period_is_never_negative(course: Course, period: Int) {
+  require course.has_no_credit(), 0 <= period < course.journal.steps.size
+  decreases period
+
+  spec passage = course.at(period)
+  claim every node: Text { passage.level(node).top >= 0 and passage.held(node).top >= 0 }
+
+  if period > 0 {
+    period_is_never_negative(course, period - 1)
+    stock_carries(course, period - 1)
+  }
+
+  prove every node: Text { passage.held(node).top >= 0 }
+  passages_are_valid(course, period)
+  passage_is_never_negative(passage)
+}
+
+pub proof fn course_is_never_negative(course: Course) {
+  require course.has_no_credit()
+  claim course.is_never_negative()
+
+  prove every period in 0..course.journal.steps.size {
+    every node: Text {
+      course.at(period).level(node).top >= 0 and course.at(period).held(node).top >= 0
+    }
+  } by {
+    period_is_never_negative(course, period)
+  }
+}

@@ -16,7 +16,7 @@ import ./src/journal
 import ./src/layout { Layout, are_untraceable }
 import ./src/ledger { Ledger }
 import ./src/network
-import ./src/period { edge_is_as_its_ends }
+import ./src/period { are_untraceable_in, edge_is_as_its_ends }
 import ./src/ratio
 import ./src/refusal
 import ./src/run
@@ -224,6 +224,8 @@ pub type RunTrace {
   pub readonly untraceable: List<List<Circulation>>,
 }
   claim supplies.follows_sources(@supplied.journal)
+  claim @untraceable.size == @run().periods.size
+  claim every number, listed in @untraceable { are_untraceable_in(listed, @run(), number) }
 
 // The run that was traced, for use in claims.
 pub spec fn RunTrace.run(self) -> Run { @supplied.journal.schedule.run }
@@ -274,7 +276,7 @@ pub fn RunTrace.of(run: Run) -> RunTrace fails RunRefusal {
   schedule = Frozen.of(Schedule.of(run))
   RunTrace {
     supplied: supplies.follow(schedule, run.stores),
-    untraceable: schedule.periods.map(booked => booked.layout.circulations()),
+    untraceable: schedule.periods.map(booked => booked.circulations()),
   }
 }
 
@@ -366,6 +368,14 @@ pub fn RunTrace.carry(self, added: [PeriodCharge]) -> RunCharges fails RunCharge
   claim if succeeds { identical(result.course().run(), @run()) }
   claim if succeeds { run_charges.is_of_charges(result.course(), added) }
   claim if succeeds { result.course().is_even_mix() }
+
+  // Nobody is paid unless there's a credit.
+  claim if succeeds and every charge in added { charge.quantity(@run()).top >= 0 } {
+    result.course().is_never_negative()
+  } by {
+    run_charges.only_credits_are_negative(result.course(), added)
+  }
+
   claim never panics except [whole.divide_exactly, "deep recursion"]
   claim terminates
 

@@ -3,7 +3,7 @@
 
 part proofs/booked_mixing, proofs/booking
 
-import ./layout { Layout }
+import ./layout { Circulation, Layout }
 import ./network { Edge, Network, brought, inflow, outflow }
 import ./ratio { Ratio }
 import ./run { Run, Store }
@@ -107,3 +107,31 @@ pub fn Period.declared(self, name: Str) -> Int {
 }
 
 pub fn Period.has_edge(self, index: Int) -> Bool { 0 <= index < @edge_count }
+
+// Stock is always fed, so these have only the caller's edges.
+pub fn Period.circulations(self) -> List<Circulation> {
+  claim are_untraceable_in(result, @run, @number)
+
+  found = @layout.circulations()
+  proof circulations_are_kept(self, found)
+  found
+}
+
+// Whether these have every edge whose flow neither a source nor any stock feeds, with the node that
+// it enters, and nothing that's fed.
+pub spec fn are_untraceable_in(listed: [Circulation], run: Run, period: Int) -> Bool {
+  edges = run.measured(period).edges
+  (every circulation in listed {
+    (every name in circulation.nodes { not run.is_fed(period, name) })
+      and every index in circulation.edges {
+        edges.get(index) is some(edge) and edge.has_flow() and not run.is_fed(period, edge.from)
+      }
+  })
+    and every index, edge in edges {
+      if edge.has_flow() and not run.is_fed(period, edge.from) {
+        any circulation in listed {
+          circulation.edges.has(index) and circulation.nodes.has(edge.to)
+        }
+      }
+    }
+}

@@ -2,7 +2,7 @@
 
 import ./charges { Charge, ChargeRefusal, Place }
 import ./combination { Combination }
-import ./journal { Course, Journal }
+import ./journal { Course, Journal, course_is_never_negative }
 import ./ledger { Ledger }
 import ./mixing { Injection }
 import ./period { Period, is_as_booked }
@@ -52,7 +52,7 @@ spec fn PeriodCharge.flow(self, run: Run) -> Ratio {
 }
 
 // What it comes to.
-spec fn PeriodCharge.quantity(self, run: Run) -> Ratio {
+pub spec fn PeriodCharge.quantity(self, run: Run) -> Ratio {
   match @charge {
     :total(_, quantity) => quantity.value()
     :per_unit(_, rate) => rate.value().times(@flow(run))
@@ -151,4 +151,25 @@ fn has_place(period: Period, place: Place) -> Bool {
     :node(name) => period.node(name) is not none
     :edge(index) => period.has_edge(index)
   }
+}
+
+pub proof fn only_credits_are_negative(course: Course, placed: [PeriodCharge]) {
+  require is_of_charges(course, placed)
+  require every one in placed { one.quantity(course.run()).top >= 0 }
+  claim course.is_never_negative()
+
+  prove every period in 0..course.run().periods.size {
+    every node: Text { charged_at(placed, course.run(), period, node).top >= 0 }
+  } by {
+    sign_of_charges(placed, course.run(), period)
+  }
+
+  course_is_never_negative(course)
+}
+
+proof fn sign_of_charges(placed: [PeriodCharge], run: Run, period: Int) {
+  require every one in placed { one.quantity(run).top >= 0 }
+  claim every node: Text { charged_at(placed, run, period, node).top >= 0 }
+
+  if not placed.is_empty() { sign_of_charges(placed[..placed.size - 1], run, period) }
 }

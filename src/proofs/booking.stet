@@ -362,3 +362,52 @@ pub proof fn closing_stock_is_fed(period: Period, name: Text) {
     }
   }
 }
+
+// A booked edge that has flow leaves a fed node, unless it's one of the caller's.
+proof fn stock_is_fed(period: Period, index: Int) {
+  spec booked = period.layout.network
+
+  require period.edge_count <= index < booked.edges.size, booked.edges[index].has_flow()
+
+  claim booked.is_fed(booked.edges[index].from)
+
+  spec edge = booked.edges[index]
+  spec stores = period.run.stores.size
+  edges_split(period.booking())
+  prove if index < period.edge_count + stores {
+    identical(edge, period.booking().arrivals()[index - period.edge_count])
+  } else {
+    identical(edge, period.booking().departures()[index - period.edge_count - stores])
+  }
+
+  prove booked.sources.has(edge.from) or booked.is_end(edge.to)
+  network.ends_have_throughput(booked, index)
+  network.reaches_itself(booked, edge.from)
+  network.unfed_flow_is_closed(booked, period.layout.names())
+}
+
+proof fn circulations_are_kept(period: Period, found: [Circulation]) {
+  require layout.are_untraceable(found, period.layout.network)
+  claim are_untraceable_in(found, period.run, period.number)
+
+  spec run = period.run
+  spec booked = period.layout.network
+  prove every name: Text {
+    run.is_fed(period.number, name) == (run.has_node(period.number, name) and booked.is_fed(name))
+  } by {
+    nodes_are_kept(period.booking(), name)
+    if not run.has_node(period.number, name) {
+      strangers_have_nothing(run, period.number, name, _ => ratio.of(0))
+    }
+  }
+
+  prove every index, edge in booked.edges {
+    if edge.has_flow() and index >= period.edge_count { booked.is_fed(edge.from) }
+  } by {
+    stock_is_fed(period, index)
+  }
+
+  prove every index, edge in run.measured(period.number).edges {
+    identical(booked.edges[index], edge) and run.has_node(period.number, edge.from)
+  }
+}

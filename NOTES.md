@@ -30,7 +30,7 @@ None. The owner settled the earlier seven as they stood, and they're now among t
 - A charge per unit counts every pass, so flow that goes round a loop twice pays twice.
 - A charge that comes to zero is accepted at any place that exists.
 - `Fraction.parse`, and so JSON, refuses a number of more than 5,000 digits, or one whose last digit is more than 5,000 places from the units, such as 1e5001 or 1.5e-5000. JSON's error names the limit. A caller of `parse` can raise the limit.
-- A caller's JSON type can hold a Network, but not a Charge.
+- A caller's JSON type can hold a Network or a Run, but not a Charge.
 - A Fraction prints as a decimal if that's exact, and otherwise as a ratio. `to_fixed` rounds a tie to even unless it's told otherwise, and rounded amounts may not add up.
 
 ### Runs

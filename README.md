@@ -1,6 +1,6 @@
 # flowtrace
 
-Once water, power or recycled material has been mixed, whose was it? Give this Stet package the measured amount on each edge of a network. Assuming that each node mixes its inputs evenly, it works out the blend on every edge, where each source's flow ended up, and who bears a cost or an emission. Recycling loops are solved as equations, and every answer is an exact fraction.
+Once water, power or recycled material has been mixed, whose was it? Give this Stet package the measured amount on each edge of a network. Assuming that each node mixes its inputs evenly, it works out the blend on every edge, where each source's flow ended up, and who bears a cost or an emission. Recycling loops are solved as equations, and every answer is an exact fraction. It can also trace a run of periods, with stores that carry stock from one to the next.
 
 ## Using it
 
@@ -66,7 +66,72 @@ Flow begins at sources, and ends at destinations and losses. Any other name on a
 | `traced.carry(charges)` | An `Allocation` of the charges. Each is `:total(place, quantity)` or `:per_unit(place, rate)`, at `:node(name)` or `:edge(index)`, and may be negative. It fails if the place is unknown, or if no flow could take the charge to a destination or a loss. |
 | An `Allocation` | `total`, the Maps `delivered` and `lost`, and `received_by(name)` and `share_of(name)`. The Maps leave out those who received nothing. |
 
+**Check the spelling of a source that you give to a blend's `share_of`.** It gives zero for a misspelled source, just as for one that contributed nothing.
+
 Amounts are `Fraction`s of any size. For a measurement that isn't whole, write `Edge { from, to, amount }`, with an amount from `Fraction(25, 2)` or `Fraction.parse("12.5")`, which returns none for a text that isn't a number. A Fraction has `add`, `sub`, `mul`, `div` and `compare`. It prints exactly, and only `to_fixed` and `to_float` round. JSON writes a Fraction of any length but reads at most 5,000 digits, which a very large network's answers can pass. Read those as text, and give `Fraction.parse` a larger `max_digits`.
+
+## A run of periods
+
+A store is a junction that may keep flow. In each period it mixes its opening stock evenly with all that enters, and what leaves and what stays both have that blend. The stock still belongs to its sources, and holds its share of the charges.
+
+```stet
+import local/flowtrace { Edge, Fraction, PeriodCharge, Run, RunTrace, Store }
+
+fn main() {
+  traced = RunTrace.of(Run {
+    sources: ["river", "well"],
+    destinations: ["town", "farm"],
+    losses: ["leak"],
+    stores: [Store { name: "tank", opening: Map.of_pairs([("well", Fraction.from_int(20))]) }],
+    periods: [
+      [Edge("river", "tank", 80), Edge("tank", "town", 40)],
+      [],
+      [Edge("well", "tank", 40), Edge("tank", "farm", 50), Edge("tank", "leak", 25)],
+    ],
+  })
+
+  if traced.blend_at(2, "tank") is some(:traced(shares)) {
+    for share in shares { Console.print("the tank ends {share.fraction} {share.source}") }
+  }
+
+  rows = traced.table(1, 2) else panic("periods 1 to 2 are in the run")
+  for source, row in rows {
+    Console.print("{source} opened with {row.opening} and supplied {row.added}")
+    Console.print("  delivered {row.delivered}, lost {row.lost}, kept {row.closing}")
+  }
+
+  carried = traced.carry([
+    PeriodCharge { period: 0, charge: :total(:node("tank"), Fraction.from_int(60)) },
+    PeriodCharge { period: 2, charge: :per_unit(:node("well"), Fraction.from_int(4)) },
+  ])
+
+  costs = carried.account(0, 2) else panic("periods 0 to 2 are in the run")
+  Console.print("of {costs.added} charged, {costs.delivered} is borne and {costs.closing} is held")
+}
+```
+
+```text
+the tank ends 0.48 river
+the tank ends 0.52 well
+river opened with Map { "tank": 48 } and supplied 0
+  delivered Map { "farm": 24 }, lost Map { "leak": 12 }, kept Map { "tank": 12 }
+well opened with Map { "tank": 12 } and supplied 40
+  delivered Map { "farm": 26 }, lost Map { "leak": 13 }, kept Map { "tank": 13 }
+of 220 charged, Map { "town": 24, "farm": 98 } is borne and Map { "tank": 49 } is held
+```
+
+Periods are numbered from 0. A span is given by its first and last periods, and includes both.
+
+| Call | What it gives |
+|-|-|
+| `RunTrace.of(run)` | The traced run. It fails with `:repeated_store`, `:store_with_role`, `:negative_stock`, `:stock_without_source` or `:no_periods`. Otherwise it names the first faulty period, with `:malformed(period, refusal)`, or with `:unbalanced(period, junctions, stores)`, which also lists the shortfall of each store that would close below zero. |
+| `traced.blend_on(period, index)`, `traced.blend_at(period, name)` | A blend, or none if there's no such period, edge or node. |
+| `traced.untraceable[period]` | Each circulation that neither a source nor any stock feeds. |
+| `traced.table(first, last)` | A Map from each source to its `Account`, or none if the span is empty or goes outside the run. |
+| `traced.carry(charges)` | The carried charges, whose `account(first, last)` gives their `Account` for a span, or none. It fails with `:unknown_period`, or with `:in_period(period, refusal)` if that period has no such place, or neither traced flow nor stock to carry the charge. |
+| An `Account` | `opening` and `closing`, with each store's stock at the span's start and end; `added`, which is what was supplied or charged; and `delivered` and `lost`. The Maps leave out those who have none. |
+
+A charge per unit at a store counts its opening stock and all that enters in that period. To value the opening stock, charge a total at the store in period 0. To go on in a new run, open each store with the table's `closing` amounts, and charge it the charges' `closing` amount in that way.
 
 ## How far it goes
 
@@ -91,11 +156,22 @@ With thousands of sources, memory can grow with the square of their number, even
 | The same, 20,000 | 3 s | 3 s | 3 GB |
 | A river that 5,000 sources join in turn | 0.6 s | 0.01 s | 1.6 GB |
 
-The package sets no limit on a network, so limit one that comes from outside.
+In a run, the numbers get longer with each period, unless the stores are emptied. These are for 365 periods of 75 edges, with ten sources, ten destinations and losses, five stores that never empty, random four-digit readings and 15 charges in each period. They were measured on one core of the faster machine by test/year.stet, and none needs more than 150 MB.
+
+| Each period's network | `RunTrace.of` | Twelve monthly tables | `carry` and twelve accounts | Digits in a closing stock's denominator |
+|-|-:|-:|-:|-:|
+| Five separate loops, each with a store | 0.1 s | 0.1 s | 0.1 s | 3,700 |
+| One chain through all the stores | 0.1 s | 0.3 s | 0.2 s | 10,000 |
+| One loop through all the stores | 0.3 s | 1.3 s | 0.8 s | 21,000 |
+| A mesh of loops, in which nearly every junction mixes | 0.6 s | 3.1 s | 2.2 s | 37,000 |
+
+Tables take up to twice as long if a source goes straight to the destinations too, and longer with more destinations. Each table and blend is worked out when you ask for it, and a blend late in the third run takes about 8 ms. Stores that supply each other cost far more than separate ones: 30 periods and their table take 0.2 s for a chain of 30 stores and 13 s for a chain of 100, but 0.4 s for 1,000 separate stores.
+
+The package sets no limit on a network or a run, so limit one that comes from outside.
 
 ## What's proved, checked and tested
 
-The claims are in flowtrace.stet. They're stated on the network that you gave, in words that src/network.stet defines, and the longer proofs are in src/proofs/.
+The claims are in flowtrace.stet. They're stated on the network or the run that you gave, in words that src/network.stet and src/run.stet define, and the longer proofs are in src/proofs/.
 
 **Proved,** for every network and every list of charges:
 - A network is refused exactly when it's malformed or one of its junctions doesn't balance. If it's well formed, the refusal names every unbalanced junction and no other node, with its true inflow, outflow and discrepancy.
@@ -108,8 +184,17 @@ The claims are in flowtrace.stet. They're stated on the network that you gave, i
 - Adding, subtracting, multiplying, dividing and comparing Fractions is exact.
 - `Trace.of`, `blend_on`, `blend_at`, `table` and `carry` always end. They never panic, apart from the cases below.
 
+**Proved,** for every run and every list of charges:
+- A run is refused exactly when its stores are badly declared, it has no periods, or a period is malformed, has an unbalanced junction or overdraws a store. Unless it's one of the first two, the refusal names the first faulty period. If that's well formed, it lists every unbalanced junction and overdrawn store and no other, with the true amounts.
+- A flow is traced exactly when a source or some stock reaches it in that period. Each period's `untraceable` lists every other edge that has flow, and nothing that's fed.
+- In each period, each source's flow mixes evenly, starting from what the stores hold of it. That's the opening stock that you gave in period 0, and after that it's the source's share of the last period's closing stock. A blend gives those shares, which are positive and add up to one.
+- A span has a table exactly when it's within the run and isn't empty. The table has a row for each source and for no other name, with just the figures that the even mixing gives for those periods.
+- Charges are refused exactly when one is in an unknown period or place, or comes to something where there's neither traced flow nor stock. Otherwise they mix evenly with the flow and the stock, and a span's account has just the figures that gives. No flow or store holds a negative amount unless a charge is negative.
+- Over any span, the opening stock plus what was added is exactly what was delivered, lost and left in store, for each source and for the charges.
+- `RunTrace.of`, `blend_on`, `blend_at`, `table`, `carry` and `account` always end. They never panic, apart from the cases below.
+
 **Where the proofs stop.** They assume the claims of Stet's own packages, such as `big`. They don't limit time or memory. These can still cause a panic:
-- An index outside your list of edges, given to `blend_on`, or a denominator that isn't positive, given to a Fraction.
+- An index outside your list of edges, given to a Trace's `blend_on`, or a denominator that isn't positive, given to a Fraction.
 - A panic in the package `graph`, which finds the loops, and holds up to 2^30 nodes or edges.
 - Running out of stack in `big`'s multiplication or division.
 - One of the two checks below.
@@ -118,11 +203,13 @@ The claims are in flowtrace.stet. They're stated on the network that you gave, i
 - Dividing by a greatest common divisor, or into a common multiple, leaves no remainder.
 - The loops that `graph` finds have each node once, and come in the order of the flow.
 
-**Only tested,** by examples worked by hand, and mostly against a separate, plain model on generated networks:
+**Only tested,** by examples worked by hand, and mostly against a separate, plain model on generated networks and runs:
+- That a later period never changes an earlier one's figures, and that a new run from the closing stock and held charges gives everyone what one long run would.
+- That a run's charges reach only those downstream.
 - How the untraceable edges and nodes are divided into circulations, with each listed once and no idle node among them.
-- The order of shares, rows, recipients, circulations and imbalances.
-- Which fault a malformed network or a charge is refused for, and how a refusal is worded.
+- The order of shares, rows, recipients, stores, circulations, imbalances and shortfalls.
+- Which fault a malformed network, a badly declared store or a charge is refused for, and how a refusal is worded.
 - Reading, printing and rounding Fractions, and keeping them in lowest terms, which `==` relies on.
-- The time and memory that many depots feeding one plant take.
+- The time and memory that many depots feeding one plant take, and that a year's run takes.
 
-The model also checks the blends, the table and the charges, in case a claim is wrong. After changing a proof, run slow/importer.sh, which releases the example above as a user would.
+The models also check the blends, the tables and the charges, in case a claim is wrong. After changing a proof, run slow/importer.sh, which releases the examples above as a user would.

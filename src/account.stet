@@ -94,12 +94,6 @@ fn enter(edit amounts: [Map<Text, Fraction>], name: Text, value: Combination, fi
       has_just(found, name, if is_done { value.any_part(first + thing) } else { ratio.of(0) })
     }
 
-    invariant every thing, found in amounts {
-      every other: Text {
-        other == name or identical(found.get(other), (old amounts)[thing].get(other))
-      }
-    }
-
     amounts[origin - first][name] = amount
   }
 }

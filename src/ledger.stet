@@ -53,6 +53,7 @@ fn resolve(
   latest = period / checkpoint_interval
   var earlier = copy value
   for at in reverse latest * checkpoint_interval..period {
+    // Each step back puts the value in terms of the stock of one period earlier.
     invariant is_restated(earlier, at, value, period, journal)
 
     spec later = earlier
@@ -60,17 +61,7 @@ fn resolve(
     proof expanding_restates(earlier, later, at, value, period, journal)
   }
 
-  resolved = earlier.expanded(checkpoints[latest])
-  proof expanding_resolves(
-    resolved,
-    earlier,
-    checkpoints[latest],
-    latest * checkpoint_interval,
-    value,
-    period,
-    journal,
-  )
-  resolved
+  earlier.expanded(checkpoints[latest])
 }
 
 fn resolve_all(
@@ -91,15 +82,7 @@ fn resolve_all(
     parts_in(result, course.origin) == worths(values, course.amounts(period), course.origin)
   }
 
-  var resolved = List<Combination>()
-  for at, value in values {
-    invariant resolved.size == at
-    invariant every done, found in resolved { is_resolved(found, values[done], period, journal) }
-
-    resolved.push(resolve(value, period, journal, checkpoints))
-  }
-
-  resolved
+  values.map(value => resolve(value, period, journal, checkpoints))
 }
 
 // What a unit of a node's flow holds in a period.

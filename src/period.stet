@@ -44,6 +44,8 @@ pub fn Period.of(run: Run, number: Size, opening: Stocks, closing: Stocks) -> Pe
   }
 
   spec booking = Booking { run, period: number, past, future, network: booked }
+
+  // The new names are unused, and each store has one edge from the past and one to the future.
   prove booking.is_valid()
   proof booking_balances(booking)
   Period {

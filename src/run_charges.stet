@@ -138,8 +138,6 @@ fn injection_for(period: Period, placed: PeriodCharge) -> Injection? fails Charg
   :total(place, _) | :per_unit(place, _) = placed.charge
   if not has_place(period, place) { fail :unknown_place(place) }
   proof is_as_booked(period, placed.entry(period.run))
-  prove place.entry(period.layout.network) == placed.entry(period.run)
-  prove place.flow(period.layout.network) == placed.flow(period.run)
   charges.injection_for(period.layout, placed.charge)
 }
 

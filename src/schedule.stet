@@ -35,14 +35,7 @@ pub fn Schedule.of(run: Run) -> Schedule fails RunRefusal {
   claim if succeeds { identical(result.run, run) }
 
   stocks = stocktaking.stocks(run)
-  var periods = List<Period>()
-  for at in 0..run.periods.size {
-    invariant periods.size == at
-    invariant every done, period in periods { identical(period.run, run) and period.number == done }
-
-    periods.push(Period.of(run, at, stocks[at], stocks[at + 1]))
-  }
-
+  periods = List.filled_by(run.periods.size, at => Period.of(run, at, stocks[at], stocks[at + 1]))
   Schedule {
     run: proof_only(run),
     sources: each_once(run.sources),

@@ -103,7 +103,6 @@ pub fn stocks(run: Run) -> List<Stocks> fails RunRefusal {
   var found: List<Stocks> = [opening_stocks(run)]
   for period in 0..run.periods.size {
     invariant found.size == period + 1 and run.is_sound_before(period)
-    invariant every at, held in found { are_stocks(held, run, at) }
 
     found.push(closing(run, period, found[period]))
   }
@@ -158,7 +157,6 @@ fn opening_total(store: Store) -> Fraction {
   var total = Fraction.zero()
   for at, amount in amounts {
     invariant total.value() == fraction.total(amounts[..at])
-    invariant if every done in amounts[..at] { done.value().top >= 0 } { total.value().top >= 0 }
 
     total.increase(amount)
   }
@@ -218,7 +216,6 @@ fn closing(run: Run, period: Int, opening: Stocks) -> Stocks fails RunRefusal {
     ratio.negation_cancels(network.inflow(measured.edges, name))
   }
 
-  prove are_imbalances(junctions, run, period) and are_shortfalls(shortfalls, run, period)
   if junctions.size + shortfalls.size > 0 { fail :unbalanced(period, junctions, shortfalls) }
   closed
 }

@@ -29,13 +29,7 @@ pub fn Transfer.then(self, later: Transfer) -> Transfer {
   require later.received.size == @received.size
   claim result.is_join_of(self, later)
 
-  var kept = List<Combination>(), received = List<Combination>()
-  for at, held in later.kept {
-    invariant kept.size == at
-    invariant every done, value in kept { value.is_expansion_of(later.kept[done], @kept) }
-
-    kept.push(held.expanded(@kept))
-  }
+  var received = List<Combination>()
 
   for at, more in later.received {
     invariant received.size == at
@@ -46,7 +40,7 @@ pub fn Transfer.then(self, later: Transfer) -> Transfer {
     received.push(Combination.total([@received[at], more.expanded(@kept)]))
   }
 
-  Transfer { kept, received }
+  Transfer { kept: later.kept.map(held => held.expanded(@kept)), received }
 }
 
 pub spec fn Transfer.is_join_of(self, earlier: Transfer, later: Transfer) -> Bool {
@@ -127,11 +121,5 @@ pub proof fn join_is_worth(
       combination.expansion_is_worth(expanded, later.received[at], earlier.kept, held, origin)
       combination.worth_adds(earlier.received[at], expanded, value, held, origin)
     }
-  }
-
-  prove every at, value in joined.kept {
-    value.worth(held, origin) == later.kept[at].worth(between, origin)
-  } by {
-    combination.expansion_is_worth(value, later.kept[at], earlier.kept, held, origin)
   }
 }

@@ -67,22 +67,6 @@ proof fn expanding_restates(
   }
 }
 
-proof fn expanding_resolves(
-  resolved: Combination,
-  earlier: Combination,
-  held: [Combination],
-  at: Int,
-  value: Combination,
-  period: Int,
-  journal: Journal,
-) {
-  require is_restated(earlier, at, value, period, journal), is_checkpoint(held, at, journal)
-  require resolved.is_expansion_of(earlier, held)
-  claim is_resolved(resolved, value, period, journal)
-
-  combination.expansion_is_within(resolved, earlier, held, held.size, journal.limit())
-}
-
 spec fn are_units(values: [Combination]) -> Bool {
   every at, value in values {
     value.is_within(at, at + 1) and value.any_part(at) == ratio.of(1)

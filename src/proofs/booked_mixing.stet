@@ -117,7 +117,6 @@ proof fn future_receives(period: Period, entering: fn(Text) -> Ratio, level: fn(
   spec future = period.future
   edges_split(booking)
   prove period.layout.network.is_end(future) and not period.run.has_node(period.number, future)
-  brought_joins(booking.measured().edges, booking.arrivals(), future, level)
   brought_joins(booking.measured().edges + booking.arrivals(), booking.departures(), future, level)
   network.brought_evenly(booking.measured().edges, future, level, ratio.of(0))
   network.brought_evenly(booking.arrivals(), future, level, ratio.of(0))

@@ -132,8 +132,6 @@ proof fn stock_makes_up(stock: Ratio, received: Ratio, sent: Ratio) {
 
   ratio.difference_undoes(received, sent)
   ratio.plus_regroups(stock, received.minus(sent), sent)
-  ratio.commutes(sent, stock.plus(received.minus(sent)))
-  ratio.commutes(received, stock)
 }
 
 // Each booked edge is one of the caller's, or brings a store's stock, or takes it away.
@@ -148,8 +146,6 @@ proof fn kinds_of_edge(booking: Booking) {
       or (run.has_store(edge.from)
         and moves(edge, edge.from, booking.future, run.stock(booking.period + 1, edge.from)))
   }
-
-  edges_split(booking)
 }
 
 proof fn booking_balances(booking: Booking) {
@@ -185,14 +181,11 @@ proof fn nodes_are_kept(booking: Booking, node: Text) {
     booking.network.is_fed(node) == booking.run.is_fed(booking.period, node)
   }
 
-  edges_split(booking)
-  kinds_of_edge(booking)
   if is_own {
     booked_totals(booking, node)
     prove booking.network.throughput(node) == booking.run.throughput(booking.period, node)
     fed_if_booked_is(booking, node)
     booked_is_fed(booking, node)
-    unfold booking.run.is_fed(booking.period, node)
   }
 }
 
@@ -215,7 +208,6 @@ proof fn reach_spreads(booking: Booking) {
     }
   }
 
-  kinds_of_edge(booking)
   prove every at, edge in booking.measured().edges {
     if edge.has_flow() and booking.is_reached(edge.from) { booking.is_reached(edge.to) }
   } by {
@@ -238,11 +230,9 @@ proof fn fed_if_booked_is(booking: Booking, node: Text) {
   claim if booking.is_reached_as_booked(node) { booking.is_reached(node) }
 
   reach_spreads(booking)
-  booking_balances(booking)
   prove every source in booking.network.sources {
     if booking.network.reaches(source, node) { booking.is_reached(node) }
   } by {
-    network.reaches_itself(booking.measured(), source)
     network.stays_inside(
       booking.network,
       other => other == booking.past or other == booking.future or booking.is_reached(other),
@@ -257,24 +247,12 @@ proof fn booked_is_fed(booking: Booking, node: Text) {
   claim if booking.is_reached(node) { booking.is_reached_as_booked(node) }
 
   spec booked = booking.network
-  prove every at, edge in booking.measured().edges {
-    if edge.has_flow() and booking.is_reached_as_booked(edge.from) {
-      booking.is_reached_as_booked(edge.to)
-    }
-  } by {
-    prove every source in booked.sources {
-      if booked.reaches(source, edge.from) { booked.reaches(source, edge.to) }
-    } by {
-      network.reaches_along(booked, source, at)
-    }
-  }
 
   prove every at, store in booking.run.stores {
     if booking.run.stock(booking.period, store.name).top > 0 {
       booked.reaches(booking.past, store.name)
     }
   } by {
-    network.reaches_itself(booked, booking.past)
     network.reaches_along(booked, booking.past, booking.measured().edges.size + at)
   }
 
@@ -284,7 +262,6 @@ proof fn booked_is_fed(booking: Booking, node: Text) {
       booking.is_reached_as_booked(node)
     }
   } by {
-    network.reaches_itself(booked, start)
     network.stays_inside(
       booking.measured(),
       other => booking.is_reached_as_booked(other),
@@ -308,10 +285,8 @@ pub proof fn stock_feeds(period: Period, store: Text) {
   claim period.run.is_fed(period.number, store)
 
   spec measured = period.run.measured(period.number)
-  prove measured.is_well_formed()
   network.signs_of_totals(measured.edges, store)
   network.reaches_itself(measured, store)
-  unfold period.run.is_fed(period.number, store)
 }
 
 pub proof fn source_feeds(period: Period, source: Text) {
@@ -319,10 +294,8 @@ pub proof fn source_feeds(period: Period, source: Text) {
   claim period.run.is_fed(period.number, source)
 
   spec measured = period.run.measured(period.number)
-  prove measured.is_well_formed()
   network.signs_of_totals(measured.edges, source)
   network.reaches_itself(measured, source)
-  unfold period.run.is_fed(period.number, source)
 }
 
 // An edge's flow is fed just when the node that it enters is, and both its ends have flow.
@@ -335,7 +308,6 @@ pub proof fn edge_is_as_its_ends(period: Period, index: Int) {
   claim run.throughput(period.number, edges[index].from).top > 0
   claim run.is_fed(period.number, edges[index].from) == run.is_fed(period.number, edges[index].to)
 
-  prove identical(period.layout.network.edges[index], edges[index])
   network.ends_have_throughput(period.layout.network, index)
   network.unfed_flow_is_closed(period.layout.network, period.layout.names())
   nodes_are_kept(period.booking(), edges[index].from)
@@ -372,13 +344,7 @@ proof fn stock_is_fed(period: Period, index: Int) {
   claim booked.is_fed(booked.edges[index].from)
 
   spec edge = booked.edges[index]
-  spec stores = period.run.stores.size
   edges_split(period.booking())
-  prove if index < period.edge_count + stores {
-    identical(edge, period.booking().arrivals()[index - period.edge_count])
-  } else {
-    identical(edge, period.booking().departures()[index - period.edge_count - stores])
-  }
 
   prove booked.sources.has(edge.from) or booked.is_end(edge.to)
   network.ends_have_throughput(booked, index)
@@ -405,9 +371,5 @@ proof fn circulations_are_kept(period: Period, found: [Circulation]) {
     if edge.has_flow() and index >= period.edge_count { booked.is_fed(edge.from) }
   } by {
     stock_is_fed(period, index)
-  }
-
-  prove every index, edge in run.measured(period.number).edges {
-    identical(booked.edges[index], edge) and run.has_node(period.number, edge.from)
   }
 }

@@ -63,21 +63,6 @@ proof fn levels_are_solved(
   }
 
   claim are_levels(levels, period, stores, added)
-
-  prove every origin: Int {
-    period.layout.network.mixes_evenly(
-      name => unit_at(period, stores, added, origin, name),
-      name => level_at(period.layout, levels, origin, name),
-    )
-  } by {
-    network.mixes_alike(
-      period.layout.network,
-      name => mixing.added_at(period.layout, all, origin, name),
-      name => level_at(period.layout, levels, origin, name),
-      name => unit_at(period, stores, added, origin, name),
-      name => level_at(period.layout, levels, origin, name),
-    )
-  }
 }
 
 proof fn levels_are_within(
@@ -187,7 +172,6 @@ proof fn origin_mixes(passage: Passage, origin: Int) {
   spec stores = passage.schedule.stores
   spec added = passage.step.added
   spec levels = passage.step.levels
-  prove are_levels(levels, period, stores, added)
   network.mixes_alike(
     period.layout.network,
     name => unit_at(period, stores, added, origin, name),
@@ -334,17 +318,11 @@ pub proof fn transfer_is_true(passage: Passage) {
   spec period = passage.period
   spec transfer = passage.step.transfer
   prove passage.step.solves(schedule, period, passage.count) and identical(period.run, schedule.run)
-  prove every at, store in schedule.stores {
-    passage.closing_amounts()[at] == passage.kept(store)
-  } by {
-    prove period.run.has_store(store)
-    scaled_is_worth(passage, store, period.run.stock(period.number + 1, store), transfer.kept[at])
-  }
+  prove every at, store in schedule.stores { passage.closing_amounts()[at] == passage.kept(store) }
 
   prove every at, end in schedule.destinations + schedule.losses {
     passage.received_amounts()[at] == passage.received(end)
   } by {
-    prove period.run.is_end(end)
     scaled_is_worth(passage, end, period.run.throughput(period.number, end), transfer.received[at])
   }
 }
@@ -393,7 +371,6 @@ proof fn entering_adds_up(passage: Passage) {
   spec stores = passage.schedule.stores
   spec added = passage.step.added
   spec origin = passage.origin
-  prove every store in stores { names.has(store) } by { is_as_booked(period, store) }
   ratio.sum_skips_zeros(stores, names, name => passage.held(name))
   ratio.sums_match(stores, name => passage.held(name), passage.amounts, amount => amount)
   additions_add_up(period, added, origin)

@@ -132,9 +132,7 @@ proof fn balances_chain(
   require held.plus(added) == received.plus(kept), kept.plus(more) == out.plus(left)
   claim held.plus(added.plus(more)) == received.plus(out).plus(left)
 
-  ratio.plus_regroups(held, added, more)
   ratio.plus_regroups(received, kept, more)
-  ratio.plus_regroups(received, out, left)
 }
 
 // What the stores held and what was added is what was received and what they still hold.

@@ -259,7 +259,6 @@ pub proof fn expansion_is_worth(
 
   spec parts = parts_in(values, origin)
   expansion_draws(after, original, values, held)
-  prove every part in parts { part.times(ratio.of(1)) == part } by { ratio.identities(part) }
   drawn_is_linear(original, draws(values, held), parts, ratio.of(1), worths(values, held, origin))
   ratio.identities(original.drawn(parts))
   ratio.plus_regroups(after.drawn(held), original.drawn(parts), original.part(origin))
@@ -330,5 +329,4 @@ pub proof fn worth_scales(
   }
 
   ratio.distributes(factor, value.drawn(held), value.part(origin))
-  ratio.commutes(factor, value.worth(held, origin))
 }

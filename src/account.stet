@@ -46,9 +46,9 @@ pub spec fn Account.follows(self, course: Course, first: Int, last: Int) -> Bool
 
 // Whether each of the names has its item of `values`, and nobody else has anything.
 pub spec fn are_amounts(amounts: Map<Text, Fraction>, names: [Text], values: [Ratio]) -> Bool {
-  every name: Text {
+  (every name: Text {
     has_just(amounts, name, Levels { nodes: names, values }.at(name))
-  }
+  }) and every at, name in names { values.get(at) == amount_in(amounts, name) }
 }
 
 // Given what each name has, returns who has how much of each origin. The origins are the `count`

@@ -43,6 +43,9 @@ pub fn Combination.total(values: [Combination]) -> Combination {
 
 pub fn Combination.scaled(self, factor: Fraction) -> Combination {
   claim every origin: Int { result.part(origin) == factor.value().times(@part(origin)) }
+  claim every origin: Int {
+    @weight(:origin(origin)) != 0 or result.weight(:origin(origin)) == 0
+  }
 
   weighted_sum([(factor.numerator, self)], factor.denominator)
 }

@@ -67,21 +67,38 @@ fn unused_name(run: Run, period: Size) -> Text {
     if run.has_node(period, name) { name.size < result.size }
   }
 
-  names = run.sources
-    + run.destinations
-    + run.losses
-    + run.stores.map(store => store.name)
-    + run.periods[period].map(edge => edge.from)
-    + run.periods[period].map(edge => edge.to)
+  edges = run.periods[period]
+  longest = max(
+    max(longest_of(run.sources), max(longest_of(run.destinations), longest_of(run.losses))),
+    max(longest_of(run.stores.map(store => store.name)), longest_end_of(edges)),
+  )
 
   var unused: Text = "+"
-  for at, name in names {
-    invariant every done in names[..at] { done.size < unused.size }
+  for size in 0..longest {
+    invariant unused.size == size + 1
 
-    for _ in unused.size..name.size + 1 { unused.push('+') }
+    unused.push('+')
   }
 
   unused
+}
+
+fn longest_of(names: [Text]) -> Size {
+  claim every name in names { name.size <= result }
+
+  var longest: Size = 0
+  for name in names { longest = max(longest, name.size) }
+
+  longest
+}
+
+fn longest_end_of(edges: [Edge]) -> Size {
+  claim every edge in edges { edge.from.size <= result and edge.to.size <= result }
+
+  var longest: Size = 0
+  for edge in edges { longest = max(longest, max(edge.from.size, edge.to.size)) }
+
+  longest
 }
 
 // The number of one of the caller's nodes.

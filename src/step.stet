@@ -48,13 +48,47 @@ pub fn Step.of(schedule: Schedule, at: Size, take added: List<Injection>, count:
   proof levels_are_solved(period, schedule.stores, added, injections, levels)
   proof levels_are_within(period, schedule.stores, added, levels, schedule.stores.size + count)
 
-  kept = schedule.stores.map(store => levels[period.declared(store)].scaled(period.closing[store]))
-  received = (schedule.destinations + schedule.losses).map(end => {
+  spec limit = schedule.stores.size + count
+  kept = kept_in(schedule.stores, period, levels, proof_only(limit))
+  received = received_by(schedule.destinations + schedule.losses, period, levels, proof_only(limit))
+  Step { added, levels, transfer: Transfer { kept, received } }
+}
+
+fn kept_in(
+  stores: [Text],
+  period: Period,
+  levels: [Combination],
+  limit: ProofOnly<Int>,
+) -> List<Combination> {
+  proved require levels.size == period.layout.nodes.size,
+    every level in levels { level.is_within(0, limit) }
+  proved require every store in stores { period.run.has_store(store) }
+  claim result.size == stores.size and every value in result { value.is_within(0, limit) }
+  claim every at, store in stores {
+    is_scaled(result[at], levels, period, store, period.run.stock(period.number + 1, store))
+  }
+
+  stores.map(store => levels[period.declared(store)].scaled(period.closing[store]))
+}
+
+fn received_by(
+  ends: [Text],
+  period: Period,
+  levels: [Combination],
+  limit: ProofOnly<Int>,
+) -> List<Combination> {
+  proved require levels.size == period.layout.nodes.size,
+    every level in levels { level.is_within(0, limit) }
+  proved require every end in ends { period.run.is_end(end) }
+  claim result.size == ends.size and every value in result { value.is_within(0, limit) }
+  claim every at, end in ends {
+    is_scaled(result[at], levels, period, end, period.run.throughput(period.number, end))
+  }
+
+  ends.map(end => {
     node = period.declared(end)
     levels[node].scaled(period.layout.nodes[node].throughput)
   })
-
-  Step { added, levels, transfer: Transfer { kept, received } }
 }
 
 // Adds one unit of each store's own origin, unless it opens empty.

@@ -106,17 +106,35 @@ pub spec fn Step.solves(self, schedule: Schedule, period: Period, count: Int) ->
     and are_additions(@added, period, schedule.stores.size, limit)
     and are_levels(@levels, period, schedule.stores, @added)
     and (every at, store in schedule.stores {
-      @scales(period, store, period.run.stock(period.number + 1, store), @transfer.kept[at])
+      is_scaled(
+        @transfer.kept[at],
+        @levels,
+        period,
+        store,
+        period.run.stock(period.number + 1, store),
+      )
     })
     and every at, end in schedule.destinations + schedule.losses {
-      @scales(period, end, period.run.throughput(period.number, end), @transfer.received[at])
+      is_scaled(
+        @transfer.received[at],
+        @levels,
+        period,
+        end,
+        period.run.throughput(period.number, end),
+      )
     }
 }
 
 // Whether the value is this amount of a node's flow.
-spec fn Step.scales(self, period: Period, name: Text, amount: Ratio, value: Combination) -> Bool {
+spec fn is_scaled(
+  value: Combination,
+  levels: [Combination],
+  period: Period,
+  name: Text,
+  amount: Ratio,
+) -> Bool {
   period.layout.numbers.get(name) is some(node)
-    and @levels.get(node) is some(level)
+    and levels.get(node) is some(level)
     and every origin: Int { value.part(origin) == amount.times(level.part(origin)) }
 }
 
@@ -290,7 +308,7 @@ internal spec fn Passage.received_amounts(self) -> [Ratio] {
 }
 
 proof fn scaled_is_worth(passage: Passage, name: Text, amount: Ratio, value: Combination) {
-  require passage.is_valid(), passage.step.scales(passage.period, name, amount, value)
+  require passage.is_valid(), is_scaled(value, passage.step.levels, passage.period, name, amount)
   claim value.worth(passage.amounts, passage.origin) == passage.booked_level(name).times(amount)
 
   if passage.period.layout.numbers.get(name) is some(node) {

@@ -50,7 +50,11 @@ spec fn Combination.expanded_part(self, values: [Combination], origin: Int) -> R
 }
 
 spec fn replaced_part(origin: Int, values: [Combination], other: Int) -> Ratio {
-  if values.get(origin) is some(value) { value.part(other) } else { ratio.of(Int(origin == other)) }
+  if values.get(origin) is some(value) {
+    value.any_part(other)
+  } else {
+    ratio.of(Int(origin == other))
+  }
 }
 
 spec fn weighted_part(parts: [(Integer, Combination)], divisor: Int, origin: Int) -> Ratio {
@@ -58,7 +62,7 @@ spec fn weighted_part(parts: [(Integer, Combination)], divisor: Int, origin: Int
 
   last = parts.last() else return ratio.of(0)
   weighted_part(parts[..parts.size - 1], divisor, origin)
-    .plus(Ratio(last.0.value(), divisor).times(last.1.part(origin)))
+    .plus(Ratio(last.0.value(), divisor).times(last.1.any_part(origin)))
 }
 
 proof fn multiple_adds(
@@ -105,7 +109,7 @@ proof fn picked_once(origins: [(Int, Integer)], origin: Int, amount: Ratio) {
 }
 
 spec fn Combination.drawn_by(self, origin: Int, held: [Ratio]) -> Ratio {
-  if held.get(origin) is some(amount) { @part(origin).times(amount) } else { ratio.of(0) }
+  if held.get(origin) is some(amount) { @any_part(origin).times(amount) } else { ratio.of(0) }
 }
 
 // The origins that it doesn't mention can be left out of what it draws.
@@ -139,7 +143,7 @@ proof fn weighted_as_sum<T: Exact>(
 ) {
   require divisor > 0, parts.size == items.size
   require every at, part in parts {
-    term(items[at]) == Ratio(part.0.value(), divisor).times(part.1.part(origin))
+    term(items[at]) == Ratio(part.0.value(), divisor).times(part.1.any_part(origin))
   }
 
   claim weighted_part(parts, divisor, origin) == ratio.sum(items, term)
@@ -159,20 +163,21 @@ proof fn sum_expands(
   require Int.min_value() <= origin <= Int.max_value(), values.size <= Size.max_items()
   require are_origins_of(origins, value), parts.size == origins.size
   require every at, part in parts {
-    part.0.value() == value.weight(:origin(origins[at].0))
-      and part.1.part(origin) == replaced_part(origins[at].0, values, origin)
+    Ratio(part.0.value(), value.divisor.value()) == value.any_part(origins[at].0)
+      and part.1.any_part(origin) == replaced_part(origins[at].0, values, origin)
   }
 
   claim weighted_part(parts, value.divisor.value(), origin) == value.expanded_part(values, origin)
 
   spec held = parts_in(values, origin)
   spec own = if 0 <= origin < values.size { ratio.of(0) } else { value.part(origin) }
+
   weighted_as_sum(
     parts,
     value.divisor.value(),
     origin,
     origins,
-    item => value.part(item.0).times(replaced_part(item.0, values, origin)),
+    item => value.any_part(item.0).times(replaced_part(item.0, values, origin)),
   )
   drawn_by_origins(value, origins, held)
   picked_once(origins, origin, own)
@@ -181,7 +186,7 @@ proof fn sum_expands(
     origins,
     item => value.drawn_by(item.0, held),
     item => if item.0 == origin { own } else { ratio.of(0) },
-    item => value.part(item.0).times(replaced_part(item.0, values, origin)),
+    item => value.any_part(item.0).times(replaced_part(item.0, values, origin)),
   )
 }
 

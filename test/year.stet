@@ -141,8 +141,9 @@ fn measure(run: Run) -> Text {
     + "whole year {done - charged}, {digits} digits"
 }
 
-// Several times the CPU time that a shape needs, and room for its memory.
-const limits = tasks.Limits { cpu: :total(40s), memory: 1 << 30 }
+// About six times the CPU time that the slowest shape needs under `stet test`, whose build is three
+// times slower than that of `stet build`, and room for its memory.
+const limits = tasks.Limits { cpu: :total(120s), memory: 1 << 30 }
 
 fn main() {
   for shape in Shape.all {

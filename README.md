@@ -4,7 +4,7 @@ Once water, power or recycled material has been mixed, whose was it? Give this S
 
 ## Using it
 
-Add this folder to your project with `stet add PATH_TO_THIS_FOLDER local/flowtrace`. Adding it and making your first release prove some of its claims again, which takes a minute or two.
+Add this folder to your project with `stet add PATH_TO_THIS_FOLDER local/flowtrace`. Adding it and making your first release prove some of its claims again, which takes a few minutes.
 
 ```stet
 import local/flowtrace { Edge, Fraction, Network, Trace }

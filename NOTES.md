@@ -1,7 +1,8 @@
 # Notes
 
 ## Open questions
-None. The owner settled the earlier seven as they stood, and they're now among the other rules.
+1. **Should a rounded row add up, even if a figure then isn't the nearest?** The ticket on rounding asks for the nearest multiples, but those can break rules 1 and 6: a charge of 100 in three equal parts would be billed as 99.99. The rules win, so it's 33.34, 33.33 and 33.33. A row whose nearest multiples add up gets just those.
+2. **Should what was supplied or charged, or a store's stock, be the last to move?** For now any figure may, so that the row is as near as it can be. So 0.3 and 0.3 of 0.6 all round to 0 at a step of 1, and one month's rounded closing stock can be a step from the next month's rounded opening stock. Moving stock last would make that rarer, but no way of rounding one row at a time rules it out.
 
 ## Rules that must always hold
 1. All that a source supplied turns up among the destinations and losses, no more and no less. Over any span of a run, its opening stock plus what it supplied is exactly what was delivered, lost and left in store. So it is for charges.
@@ -13,6 +14,7 @@ None. The owner settled the earlier seven as they stood, and they're now among t
 7. Nothing is rounded until I ask for it.
 8. A later period's flows and charges never change an earlier period's figures.
 9. If I stop, and open a new run with the closing stock and the held charges, everyone receives exactly what they would in one long run.
+10. Every rounded figure is a whole multiple of the step, and is less than one step from the exact figure. So a figure that's already a multiple never changes.
 
 ## Other rules
 - A loss bears its share of a charge like any destination. That isn't charged on to the destinations.
@@ -31,7 +33,7 @@ None. The owner settled the earlier seven as they stood, and they're now among t
 - A charge that comes to zero is accepted at any place that exists.
 - `Fraction.parse`, and so JSON, refuses a number of more than 5,000 digits, or one whose last digit is more than 5,000 places from the units, such as 1e5001 or 1.5e-5000. JSON's error names the limit. A caller of `parse` can raise the limit.
 - A caller's JSON type can hold a Network or a Run, but not a Charge.
-- A Fraction prints as a decimal if that's exact, and otherwise as a ratio. `to_fixed` rounds a tie to even unless it's told otherwise, and rounded amounts may not add up.
+- A Fraction prints as a decimal if that's exact, and otherwise as a ratio. `to_fixed` rounds a tie to even unless it's told otherwise, and amounts that it rounds one by one may not add up.
 
 ### Runs
 - A span is given by its first and last periods, and includes both. One that's empty or goes outside the run has no table.
@@ -45,3 +47,11 @@ None. The owner settled the earlier seven as they stood, and they're now among t
 - A charge per unit at a store counts its opening stock and all that enters in that period.
 - If several of a run's charges can't be carried, the refusal is for the first in the list, whatever its period. A charge in a period that doesn't exist is refused even if it's zero.
 - A row lists stores in the order declared, and leaves out those that hold none of the source or of the charges.
+
+### Rounded rows
+- Each figure goes to the nearest multiple of the step, and a tie to the even one. If the row then doesn't add up, as few figures as possible move to the multiple on their other side, starting with those that were nearest to halfway.
+- Of figures that were equally near, the first moves, in this order: destinations, losses, what was supplied or charged, closing stock and opening stock. Names go in the row's order.
+- A credit rounds to just the opposite of the same charge.
+- Each row is rounded by itself, so the rounded rows of several sources or months needn't add up to the rounding of their total.
+- A recipient that's left out of a rounded Allocation is still known to `received_by`, which gives zero. `share_of` divides the rounded figures.
+- An Account that a caller built or edited so that it doesn't add up is rounded in the same way. If no moves can make it add up, each figure stays at its nearest multiple.

@@ -50,7 +50,7 @@
 
 ### Rounded rows
 - Each figure goes to the nearest multiple of the step, and a tie to the even one. If the row then doesn't add up, as few figures as possible move to the multiple on their other side, starting with those that were nearest to halfway.
-- Of figures that were equally near, the first moves, in this order: destinations, losses, what was supplied or charged, closing stock and opening stock. Names go in the row's order.
+- Of figures that were equally near, the first moves, in this order: destinations, losses, closing stock, opening stock, and what was supplied or charged. Names go in the row's order.
 - A credit rounds to just the opposite of the same charge.
 - Each row is rounded by itself, so the rounded rows of several sources or months needn't add up to the rounding of their total.
 - A recipient that's left out of a rounded Allocation is still known to `received_by`, which gives zero. `share_of` divides the rounded figures.

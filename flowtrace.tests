@@ -155,3 +155,78 @@ test "a charge that nobody could receive is refused, unless it comes to nothing"
   expect verdict_on(:per_unit(:edge(2), one)) == "0"
   expect verdict_on(:total(:node("eddy"), Fraction.zero())) == "0"
 }
+
+fn rounded(row: Allocation, step: Str) -> Text {
+  size = Fraction.parse(step) else panic("a step is a number")
+  summary(row.rounded(size) else return "no answer")
+}
+
+test "a row is rounded to cents, and the exact one stays as it was" {
+  traced = Trace.of(steelworks())
+  rows = traced.table()
+  expect rounded(rows["ore"], "0.01")
+    == `60: Map { "castings": 17.78, "sheet": 33.33 }, lost Map { "slag": 8.89 }`
+  expect rounded(rows["alloy"], "0.01")
+    == `20: Map { "castings": 2.22, "sheet": 16.67 }, lost Map { "slag": 1.11 }`
+  expect rows["ore"].delivered["castings"] == Fraction(160, 9)
+  expect traced.table()["ore"].delivered["castings"] == Fraction(160, 9)
+}
+
+test "a coarse step leaves out those whose figures come to zero" {
+  rows = Trace.of(steelworks()).table()
+  expect rounded(rows["ore"], "10")
+    == `60: Map { "castings": 20, "sheet": 30 }, lost Map { "slag": 10 }`
+  expect rounded(rows["alloy"], "10") == `20: Map { "sheet": 20 }, lost Map {}`
+  expect rounded(rows["ore"], "1000") == `0: Map {}, lost Map {}`
+}
+
+test "a rounded row answers for each recipient, even one that's left out" {
+  row = try Trace.of(steelworks()).table()["alloy"].rounded(Fraction(10, 1))
+  expect row.received_by("slag") == Fraction.zero() and row.share_of("slag") == Fraction.zero()
+  expect row.received_by("sheet") == Fraction(20, 1) and row.share_of("sheet") == Fraction(1, 1)
+  expect row.received_by("mill") is none
+}
+
+test "a credit is rounded like a charge" {
+  traced = Trace.of(steelworks())
+  expect rounded(traced.carry([:total(:node("furnace"), Fraction(180, 1))]), "0.05")
+    == `180: Map { "castings": 53.35, "sheet": 100 }, lost Map { "slag": 26.65 }`
+  expect rounded(traced.carry([:total(:node("furnace"), Fraction(-180, 1))]), "0.05")
+    == `-180: Map { "castings": -53.35, "sheet": -100 }, lost Map { "slag": -26.65 }`
+}
+
+test "what was supplied is rounded too" {
+  rows = Trace.of(Network {
+    sources: ["river", "well"],
+    destinations: ["town", "farm"],
+    edges: [
+      Edge { from: "river", to: "town", amount: Fraction(73, 10) },
+      Edge { from: "river", to: "farm", amount: Fraction(31, 10) },
+    ],
+  }).table()
+
+  expect rounded(rows["river"], "1") == `10: Map { "town": 7, "farm": 3 }, lost Map {}`
+  expect rounded(rows["well"], "1") == `0: Map {}, lost Map {}`
+}
+
+test "a rounded charge is still received in full" {
+  traced = Trace.of(Network {
+    sources: ["well"],
+    destinations: ["town", "farm"],
+    losses: ["leak"],
+    edges: [Edge("well", "leak", 1), Edge("well", "farm", 1), Edge("well", "town", 1)],
+  })
+
+  costs = traced.carry([:total(:node("well"), Fraction(100, 1))])
+  expect rounded(costs, "0.01")
+    == `100: Map { "town": 33.34, "farm": 33.33 }, lost Map { "leak": 33.33 }`
+  expect rounded(costs, "100") == `100: Map { "town": 100 }, lost Map {}`
+}
+
+test "a step that isn't positive gives no answer" {
+  traced = Trace.of(steelworks())
+  rows = traced.table().values()
+    + [traced.carry([]), traced.carry([:total(:node("furnace"), Fraction(180, 1))])]
+  step = each("0", "-0.01")
+  expect rows.all(row => rounded(row, step) == "no answer")
+}

@@ -8,6 +8,7 @@ import ./layout { Layout }
 import ./mixing { level_at }
 import ./network { Network }
 import ./ratio { Ratio }
+import ./rounding { Sides, with_figures }
 
 // The maps are in the order declared, and leave out those who received nothing.
 pub type Allocation {
@@ -51,6 +52,19 @@ pub fn Allocation.share_of(self, name: Str) -> Fraction? {
   claim if result is some(share) { share.value().times(@total.value()) == @amount(name) }
 
   (try @received_by(name)).div(@total)
+}
+
+// The row with every figure rounded to a multiple of the step, or none if that isn't positive. Each
+// goes to the nearest multiple, unless some have to go the other way for the row to add up.
+pub fn Allocation.rounded(self, step: Fraction) -> Allocation? {
+  if step.sign() <= 0 { return none }
+  sides = Sides { went: @delivered.values() + @lost.values(), came: [@total] }.rounded(step)
+  Allocation {
+    total: sides.came[0],
+    delivered: with_figures(@delivered, sides.went[..@delivered.size]),
+    lost: with_figures(@lost, sides.went[@delivered.size..]),
+    recipients: @recipients,
+  }
 }
 
 data Receipts { delivered: Map<Text, Fraction> = Map(), lost: Map<Text, Fraction> = Map() }

@@ -81,3 +81,15 @@ fn Count.is_further_than(self, other: Count) -> Bool {
   if @unit == other.unit { return @rest.magnitude.compare(other.rest.magnitude) > 0 }
   @rest.mul(other.unit).magnitude.compare(other.rest.mul(@unit).magnitude) > 0
 }
+
+// Gives each name its item of `figures`, and leaves out those whose figure is zero.
+pub fn with_figures(amounts: Map<Text, Fraction>, figures: [Fraction]) -> Map<Text, Fraction> {
+  proved require figures.size == amounts.size
+
+  var named = Map<Text, Fraction>()
+  for at, name in amounts.keys() {
+    if not figures[at].is_zero() { named[name] = figures[at] }
+  }
+
+  named
+}

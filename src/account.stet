@@ -6,6 +6,7 @@ import ./fraction { Fraction }
 import ./journal { Course }
 import ./network { Levels }
 import ./ratio { Ratio }
+import ./rounding { Sides, with_figures }
 
 // The maps are in the order declared, and leave out those who have none of it.
 pub data Account {
@@ -42,6 +43,28 @@ pub spec fn Account.follows(self, course: Course, first: Int, last: Int) -> Bool
         and has_just(@lost, name, if run.losses.has(name) { received } else { ratio.of(0) })
         and has_just(@closing, name, course.at(last).kept(name))
     }
+}
+
+// The row with every figure rounded to a multiple of the step, or none if that isn't positive. Each
+// goes to the nearest multiple, unless some have to go the other way for the row to add up.
+pub fn Account.rounded(self, step: Fraction) -> Account? {
+  if step.sign() <= 0 { return none }
+  sides = @sides().rounded(step)
+  received = @delivered.size + @lost.size
+  Account {
+    opening: with_figures(@opening, sides.came[..@opening.size]),
+    added: sides.came[@opening.size],
+    delivered: with_figures(@delivered, sides.went[..@delivered.size]),
+    lost: with_figures(@lost, sides.went[@delivered.size..received]),
+    closing: with_figures(@closing, sides.went[received..]),
+  }
+}
+
+fn Account.sides(self) -> Sides {
+  Sides {
+    went: @delivered.values() + @lost.values() + @closing.values(),
+    came: @opening.values() + [@added],
+  }
 }
 
 // Whether each of the names has its item of `values`, and nobody else has anything.

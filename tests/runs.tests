@@ -278,3 +278,40 @@ test "the refusal is for the first bad charge in the list" {
   expect RunTrace.of(waterworks())
     .carry([total(2, "moon", 1), total(0, "sun", 1)]) fails :in_period(2, _)
 }
+
+fn rounded(row: Account, step: Fraction) -> Text {
+  summary(row.rounded(step) else return "no answer")
+}
+
+test "a rounded tie goes to the even multiple" {
+  rows = try RunTrace.of(scrapyard()).table(0, 0)
+  expect rounded(rows["ore"], whole(1)) == " | 60 | sheet 52 |  | pile 8"
+  expect rounded(rows["alloy"], whole(1)) == "pile 30 | 0 | sheet 18 |  | pile 12"
+}
+
+fn held_charges() -> Account {
+  carried = RunTrace.of(waterworks()).carry([total(0, "tank", 60), per_unit(2, "well", 4)])
+  carried.account(2, 2) else panic("it's a span of the run")
+}
+
+test "held charges are rounded too" {
+  expect summary(held_charges()) == "tank 36 | 160 | farm 98 | leak 49 | tank 49"
+  expect held_charges().rounded(whole(1)) == held_charges()
+  expect rounded(held_charges(), whole(10)) == "tank 40 | 160 | farm 100 | leak 50 | tank 50"
+}
+
+// The nearest multiples would have 0 + 200 come in, and only 100 go out.
+test "a rounded account still adds up" {
+  expect rounded(held_charges(), whole(100)) == " | 200 | farm 100 | leak 100 | "
+}
+
+test "a step that isn't positive rounds no account" {
+  rows = (try RunTrace.of(scrapyard()).table(0, 0)).values() + [held_charges()]
+  step = each(whole(0), Fraction(-1, 100))
+  expect rows.all(row => row.rounded(step) is none)
+}
+
+test "an account that can't be made to add up is rounded figure by figure" {
+  edited = Account { ..held_charges(), added: whole(1004) }
+  expect rounded(edited, whole(10)) == "tank 40 | 1000 | farm 100 | leak 50 | tank 50"
+}

@@ -92,7 +92,12 @@ fn measure(shape: Str, network: Network) {
   first = traced.carry([:per_unit(:node("s0"), Fraction(1, 1))])
   if first.delivered != rows["s0"].delivered { fail WrongAccounts { shape } }
   times = "trace {solved - start}, table {tabled - solved}, carry {Clock.monotonic() - checked}"
-  Console.print("{shape}, {network.edges.size} edges: {times}")
+
+  carried = Clock.monotonic()
+  books = first.rounded(Fraction(1, 100)) else panic("a cent is positive")
+  if books.total != first.total { fail WrongAccounts { shape } }
+  rounding = Clock.monotonic() - carried
+  Console.print("{shape}, {network.edges.size} edges: {times}, round {rounding}")
 }
 
 fn main() {

@@ -117,6 +117,19 @@ fn check_accounts(accounts: [Account]) {
   }
 }
 
+fn check_rounding(accounts: [Account]) {
+  for exact in accounts {
+    row = exact.rounded(Fraction(1, 100)) else panic("a cent is positive")
+    var left = copy row.added
+    for amount in row.opening.values() { left.increase(amount) }
+    for amount in row.delivered.values() + row.lost.values() + row.closing.values() {
+      left = left.sub(amount)
+    }
+
+    if not left.is_zero() { panic("a rounded row is out by {left}") }
+  }
+}
+
 fn measure(run: Run) -> Text {
   start = Clock.monotonic()
   traced = RunTrace.of(run)
@@ -128,6 +141,9 @@ fn measure(run: Run) -> Text {
   charged = Clock.monotonic()
   year = traced.table(0, run.periods.size - 1) else panic("it's a span")
   done = Clock.monotonic()
+  for rows in tables { check_rounding(rows.values()) }
+  check_rounding(costs)
+  rounded = Clock.monotonic()
 
   check_accounts(costs)
   for source, row in year {
@@ -138,7 +154,7 @@ fn measure(run: Run) -> Text {
 
   digits = year["s0"].closing.values().map(held => held.denominator.decimal().size).max() else 0
   "trace {solved - start}, tables {tabled - solved}, charges {charged - tabled}, "
-    + "whole year {done - charged}, {digits} digits"
+    + "whole year {done - charged}, rounding {rounded - done}, {digits} digits"
 }
 
 // About six times the CPU time that the slowest shape needs under `stet test`, whose build is three

@@ -6,7 +6,10 @@ import ./fraction { Fraction }
 import ./journal { Course }
 import ./network { Levels }
 import ./ratio { Ratio }
-import ./rounding { Sides, with_figures }
+import ./rounding {
+  Sides, names_keep_figures, nearest_steps, round_amounts, rounds, steps_in, with_figures,
+}
+import ./whole
 
 // The maps are in the order declared, and leave out those who have none of it.
 pub data Account {
@@ -48,23 +51,64 @@ pub spec fn Account.follows(self, course: Course, first: Int, last: Int) -> Bool
 // The row with every figure rounded to a multiple of the step, or none if that isn't positive. Each
 // goes to the nearest multiple, unless some have to go the other way for the row to add up.
 pub fn Account.rounded(self, step: Fraction) -> Account? {
+  claim (result is not none) == (step.value().top > 0)
+  claim if result is some(found) { found.is_rounding_of(self, step) }
+  claim if result is some(found) and @adds_up() { found.adds_up() }
+  claim never panics except [whole.divide_exactly, "deep recursion"]
+  claim terminates
+
   if step.sign() <= 0 { return none }
-  sides = @sides().rounded(step)
+  Sides { went, came } = @sides().rounded(step)
   received = @delivered.size + @lost.size
-  Account {
-    opening: with_figures(@opening, sides.came[..@opening.size]),
-    added: sides.came[@opening.size],
-    delivered: with_figures(@delivered, sides.went[..@delivered.size]),
-    lost: with_figures(@lost, sides.went[@delivered.size..received]),
-    closing: with_figures(@closing, sides.went[received..]),
+  found = Account {
+    opening: with_figures(@opening, came[..@opening.size]),
+    added: came[@opening.size],
+    delivered: with_figures(@delivered, went[..@delivered.size]),
+    lost: with_figures(@lost, went[@delivered.size..received]),
+    closing: with_figures(@closing, went[received..]),
   }
+
+  spec is_plain = @nearest_add_up(step)
+  proof names_keep_figures(found.opening, @opening, came[..@opening.size], step, is_plain)
+  proof names_keep_figures(found.delivered, @delivered, went[..@delivered.size], step, is_plain)
+  proof names_keep_figures(found.lost, @lost, went[@delivered.size..received], step, is_plain)
+  proof names_keep_figures(found.closing, @closing, went[received..], step, is_plain)
+  proof rounding.totals_split(came, @opening.size)
+  proof rounding.totals_split(went, received)
+  proof rounding.totals_split(went[..received], @delivered.size)
+  found
 }
 
 fn Account.sides(self) -> Sides {
+  claim identical(result.went, @delivered.values() + @lost.values() + @closing.values())
+  claim identical(result.came, @opening.values() + [@added])
+  claim result.adds_up() == @adds_up()
+
+  proof ratio.sums_join(@delivered.values(), @lost.values(), amount => amount.value())
+  proof ratio.sums_join(
+    @delivered.values() + @lost.values(),
+    @closing.values(),
+    amount => amount.value(),
+  )
   Sides {
     went: @delivered.values() + @lost.values() + @closing.values(),
     came: @opening.values() + [@added],
   }
+}
+
+// Whether every figure is rounded, and is at its nearest multiple if those add up.
+pub spec fn Account.is_rounding_of(self, exact: Account, step: Fraction) -> Bool {
+  is_plain = exact.nearest_add_up(step)
+  round_amounts(@opening, exact.opening, step, is_plain)
+    and rounds(@added.value(), exact.added, step, is_plain)
+    and round_amounts(@delivered, exact.delivered, step, is_plain)
+    and round_amounts(@lost, exact.lost, step, is_plain)
+    and round_amounts(@closing, exact.closing, step, is_plain)
+}
+
+pub spec fn Account.nearest_add_up(self, step: Fraction) -> Bool {
+  steps_in(@opening, step) + nearest_steps(@added, step)
+    == steps_in(@delivered, step) + steps_in(@lost, step) + steps_in(@closing, step)
 }
 
 // Whether each of the names has its item of `values`, and nobody else has anything.

@@ -8,7 +8,10 @@ import ./layout { Layout }
 import ./mixing { level_at }
 import ./network { Network }
 import ./ratio { Ratio }
-import ./rounding { Sides, with_figures }
+import ./rounding {
+  Sides, have_figures, nearest_steps, round_amounts, rounds, steps_in, with_figures,
+}
+import ./whole
 
 // The maps are in the order declared, and leave out those who received nothing.
 pub type Allocation {
@@ -57,14 +60,37 @@ pub fn Allocation.share_of(self, name: Str) -> Fraction? {
 // The row with every figure rounded to a multiple of the step, or none if that isn't positive. Each
 // goes to the nearest multiple, unless some have to go the other way for the row to add up.
 pub fn Allocation.rounded(self, step: Fraction) -> Allocation? {
-  if step.sign() <= 0 { return none }
-  sides = Sides { went: @delivered.values() + @lost.values(), came: [@total] }.rounded(step)
-  Allocation {
-    total: sides.came[0],
-    delivered: with_figures(@delivered, sides.went[..@delivered.size]),
-    lost: with_figures(@lost, sides.went[@delivered.size..]),
-    recipients: @recipients,
+  claim (result is not none) == (step.value().top > 0)
+  claim if result is some(found) { found.is_rounding_of(self, step) }
+  claim if result is some(found) {
+    every name: Text { found.has_recipient(name) == @has_recipient(name) }
   }
+
+  claim never panics except [whole.divide_exactly, "deep recursion"]
+  claim terminates
+
+  if step.sign() <= 0 { return none }
+  sides = @sides().rounded(step)
+  delivered = with_figures(@delivered, sides.went[..@delivered.size])
+  lost = with_figures(@lost, sides.went[@delivered.size..])
+  proof rounded_receipts_add_up(self, sides, delivered, lost, step)
+  Allocation { total: sides.came[0], delivered, lost, recipients: @recipients }
+}
+
+fn Allocation.sides(self) -> Sides {
+  Sides { went: @delivered.values() + @lost.values(), came: [@total] }
+}
+
+// Whether every figure is rounded, and is at its nearest multiple if those add up.
+pub spec fn Allocation.is_rounding_of(self, exact: Allocation, step: Fraction) -> Bool {
+  is_plain = exact.nearest_add_up(step)
+  rounds(@total.value(), exact.total, step, is_plain)
+    and round_amounts(@delivered, exact.delivered, step, is_plain)
+    and round_amounts(@lost, exact.lost, step, is_plain)
+}
+
+pub spec fn Allocation.nearest_add_up(self, step: Fraction) -> Bool {
+  nearest_steps(@total, step) == steps_in(@delivered, step) + steps_in(@lost, step)
 }
 
 data Receipts { delivered: Map<Text, Fraction> = Map(), lost: Map<Text, Fraction> = Map() }

@@ -1,53 +1,220 @@
 // Rounds a row's figures to multiples of a step, so that they still add up.
 
+part proofs/multiples
+
 import big { Integer }
+import ./allocation { amount_in, has_just }
 import ./fraction { Fraction }
+import ./ratio { Ratio }
 
 // The two sides of a row: where an amount went, and where it came from.
 pub data Sides { went: List<Fraction>, came: List<Fraction> }
+
+pub spec fn Sides.adds_up(self) -> Bool { fraction.total(@went) == fraction.total(@came) }
+
+// Whether it's a whole multiple of the step, and less than one step from the exact figure.
+pub spec fn is_rounded(found: Ratio, exact: Ratio, step: Ratio) -> Bool {
+  opaque
+
+  is_multiple(found, step)
+    and found.minus(exact).minus(step).top < 0
+    and exact.minus(found).minus(step).top < 0
+}
+
+spec fn is_multiple(found: Ratio, step: Ratio) -> Bool {
+  opaque
+
+  step.top > 0
+    and found == ratio.of((found.top * step.bottom) / (found.bottom * step.top)).times(step)
+}
+
+// The whole number that's nearest to a quotient, or the even one if two are as near.
+spec fn half_even(top: Int, bottom: Int) -> Int {
+  opaque
+
+  if bottom <= 0 { return 0 }
+  below = top.floor_div(bottom)
+  twice_over = 2 * top.floor_mod(bottom)
+  if twice_over < bottom or (twice_over == bottom and below % 2 == 0) { below } else { below + 1 }
+}
+
+pub spec fn nearest_steps(figure: Fraction, step: Fraction) -> Int {
+  half_even(
+    figure.numerator.value() * step.denominator.value(),
+    figure.denominator.value() * step.numerator.value(),
+  )
+}
+
+pub spec fn nearest(figure: Fraction, step: Fraction) -> Ratio {
+  ratio.of(nearest_steps(figure, step)).times(step.value())
+}
+
+pub spec fn steps_in(amounts: Map<Text, Fraction>, step: Fraction) -> Int {
+  amounts.values().sum(amount => nearest_steps(amount, step))
+}
+
+// Whether the sides would agree if every figure went to its nearest multiple.
+pub spec fn Sides.nearest_add_up(self, step: Fraction) -> Bool {
+  @went.sum(figure => nearest_steps(figure, step))
+    == @came.sum(figure => nearest_steps(figure, step))
+}
+
+// Whether `found` is a rounding of `exact`, which has to be the nearest if `is_plain`.
+pub spec fn rounds(found: Ratio, exact: Fraction, step: Fraction, is_plain: Bool) -> Bool {
+  is_rounded(found, exact.value(), step.value()) and (not is_plain or found == nearest(exact, step))
+}
+
+pub spec fn round_each(
+  found: [Fraction],
+  exact: [Fraction],
+  step: Fraction,
+  is_plain: Bool,
+) -> Bool {
+  found.size == exact.size
+    and every at, figure in found { rounds(figure.value(), exact[at], step, is_plain) }
+}
+
+// Whether each name's figure is rounded, with those that come to zero left out and no name added.
+pub spec fn round_amounts(
+  found: Map<Text, Fraction>,
+  exact: Map<Text, Fraction>,
+  step: Fraction,
+  is_plain: Bool,
+) -> Bool {
+  (every name, amount in exact { rounds(amount_in(found, name), amount, step, is_plain) })
+    and every name, amount in found { exact.has(name) and amount.value().top != 0 }
+}
 
 // Takes each figure to its nearest multiple of the step. If the sides then differ, moves those that
 // were nearest to halfway to the multiple on their other side, until they agree.
 pub fn Sides.rounded(self, step: Fraction) -> Sides {
   proved require step.sign() > 0
+  claim round_each(result.went, @went, step, @nearest_add_up(step))
+  claim round_each(result.came, @came, step, @nearest_add_up(step))
+  claim if @adds_up() { result.adds_up() }
 
-  figures = round_together(@went + @came.map(figure => figure.neg()), step)
-  Sides { went: figures[..@went.size], came: figures[@went.size..].map(figure => figure.neg()) }
+  exact = @went + opposites(@came)
+  proof sides_join(self, exact[@went.size..], exact, step)
+  figures = round_together(exact, step)
+  found = Sides { went: figures[..@went.size], came: opposites(figures[@went.size..]) }
+  proof sides_join(found, figures[@went.size..], figures, step)
+  prove every at, figure in found.came {
+    rounds(figure.value(), @came[at], step, @nearest_add_up(step))
+  } by {
+    spec joined = @went.size + at
+    opposites_round(figure, @came[at], figures[joined], exact[joined], step, @nearest_add_up(step))
+  }
+
+  found
+}
+
+fn opposites(figures: [Fraction]) -> List<Fraction> {
+  claim result.size == figures.size
+  claim every at, figure in result { are_opposite(figure, figures[at]) }
+
+  figures.map(figure => figure.neg())
 }
 
 // Rounds figures that add up to zero, so that they still do.
 fn round_together(figures: [Fraction], step: Fraction) -> List<Fraction> {
   proved require step.sign() > 0
+  claim round_each(result, figures, step, figures.sum(figure => nearest_steps(figure, step)) == 0)
+  claim if fraction.total(figures) == ratio.of(0) { fraction.total(result) == ratio.of(0) }
 
   counts = figures.map(figure => Count.of(figure, step))
-  settled(counts).map(steps => Fraction.from_big(steps.mul(step.numerator), step.denominator))
+  wholes = settled(counts)
+  multiples = wholes.map(steps => multiple(steps, step))
+  proof counts_add_up(counts, figures, step)
+  proof multiples_add_up(wholes, multiples, step.value())
+  prove every at, found in multiples {
+    is_rounded(found.value(), figures[at].value(), step.value())
+  } by {
+    neighbor_is_rounded(counts[at], wholes[at].value(), figures[at], step)
+  }
+
+  multiples
+}
+
+fn multiple(steps: Integer, step: Fraction) -> Fraction {
+  claim result.value() == ratio.of(steps.value()).times(step.value())
+
+  proof ratio.product_of_quotients(
+    steps.value(),
+    1,
+    step.numerator.value(),
+    step.denominator.value(),
+  )
+  Fraction.from_big(steps.mul(step.numerator), step.denominator)
 }
 
 // A figure, counted in steps. It's exactly `nearest + rest / unit` of them.
 type Count { nearest: Integer, rest: Integer, unit: Integer }
+  claim @unit.value() > 0 and -@unit.value() <= 2 * @rest.value() <= @unit.value()
+
+spec fn Count.value(self) -> Ratio {
+  Ratio(@nearest.value() * @unit.value() + @rest.value(), @unit.value())
+}
+
+// Whether this is the whole number on one side of it or the other.
+spec fn Count.is_next_to(self, whole: Int) -> Bool {
+  whole == @nearest.value() or whole == @nearest.value() + @rest.value().sign()
+}
+
+spec fn Count.is_of(self, figure: Fraction, step: Fraction) -> Bool {
+  @unit.value() == figure.denominator.value() * step.numerator.value()
+    and @nearest.value() * @unit.value() + @rest.value()
+      == figure.numerator.value() * step.denominator.value()
+    and @nearest.value() == nearest_steps(figure, step)
+}
 
 fn Count.of(figure: Fraction, step: Fraction) -> Count {
   proved require step.sign() > 0
+  claim result.is_of(figure, step)
 
   top = figure.numerator.mul(step.denominator)
   unit = figure.denominator.mul(step.numerator)
   nearest = top.div_rounded(unit, :half_even) else never
+  proof nearest_is_unique(nearest.value(), top.value(), unit.value())
   Count { nearest, rest: top.sub(nearest.mul(unit)), unit }
 }
 
 // A whole number for each count. If the counts add up to zero, so do these.
 fn settled(counts: [Count]) -> List<Integer> {
+  claim result.size == counts.size
+  claim every at, whole in result { counts[at].is_next_to(whole.value()) }
+  claim if counts.sum(count => count.nearest.value()) == 0 {
+    every at, whole in result { whole.value() == counts[at].nearest.value() }
+  }
+
+  claim if ratio.sum(counts, count => count.value()) == ratio.of(0) {
+    result.sum(whole => whole.value()) == 0
+  }
+
   var wholes = counts.map(count => count.nearest), excess = Integer.from_int(0)
-  for whole in wholes { excess = excess.add(whole) }
+  for at, count in counts {
+    invariant excess.value() == counts[..at].sum(done => done.nearest.value())
+
+    excess = excess.add(count.nearest)
+  }
 
   if excess.is_zero() { return wholes }
   direction = -excess.sign()
   queue = movable(counts, direction)
 
   // Only counts that don't add up to zero can be further out than the moves can make up.
+  proof moves_are_enough(counts, direction)
   wanted = excess.abs().to_int() else return wholes
   if wanted > queue.size { return wholes }
-  for move in queue[..wanted] { wholes[move.at] = wholes[move.at].add_int(direction) }
+  for done, move in queue[..wanted] {
+    invariant wholes.size == counts.size
+    invariant wholes.sum(whole => whole.value()) == excess.value() + done * direction
+    invariant every at, whole in wholes { counts[at].is_next_to(whole.value()) }
+    invariant every later in done..queue.size {
+      wholes[queue[later].at].value() == counts[queue[later].at].nearest.value()
+    }
+
+    wholes[move.at] = wholes[move.at].add_int(direction)
+  }
 
   wholes
 }
@@ -57,8 +224,22 @@ data Move { at: Int, distance: Int }
 
 // The counts that lie in this direction from their nearest whole numbers, furthest first.
 fn movable(counts: [Count], direction: Int) -> List<Move> {
+  claim result.size == counts.count(count => count.rest.value().sign() == direction)
+  claim every move in result {
+    0 <= move.at < counts.size and counts[move.at].rest.value().sign() == direction
+  }
+
+  claim result.all_distinct(move => move.at)
+
   var queue = List<Move>()
   for at, count in counts {
+    invariant queue.size == counts[..at].count(done => done.rest.value().sign() == direction)
+    invariant every move in queue {
+      0 <= move.at < at and counts[move.at].rest.value().sign() == direction
+    }
+
+    invariant queue.all_distinct(move => move.at)
+
     if count.rest.sign() == direction { queue.push(Move { at, distance: count.rough_distance() }) }
   }
 
@@ -85,9 +266,14 @@ fn Count.is_further_than(self, other: Count) -> Bool {
 // Gives each name its item of `figures`, and leaves out those whose figure is zero.
 pub fn with_figures(amounts: Map<Text, Fraction>, figures: [Fraction]) -> Map<Text, Fraction> {
   proved require figures.size == amounts.size
+  claim have_figures(result, amounts, figures)
 
   var named = Map<Text, Fraction>()
-  for at, name in amounts.keys() {
+  names = amounts.keys()
+  for at, name in names {
+    invariant every done in 0..at { has_just(named, names[done], figures[done].value()) }
+    invariant every other, _ in named { names[..at].has(other) }
+
     if not figures[at].is_zero() { named[name] = figures[at] }
   }
 

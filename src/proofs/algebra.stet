@@ -54,7 +54,7 @@ pub proof fn times_regroups(a: Ratio, b: Ratio, c: Ratio) {
   product_of_quotients(a.top, a.bottom, b.top * c.top, b.bottom * c.bottom)
 }
 
-proof fn is_its_own_quotient(a: Ratio) { claim Ratio(a.top, a.bottom) == a }
+pub proof fn is_its_own_quotient(a: Ratio) { claim Ratio(a.top, a.bottom) == a }
 
 pub proof fn sign_of_sum(a: Ratio, b: Ratio) {
   about a.plus(b)

@@ -30,7 +30,7 @@ proof fn gcd_cancels(a: Int, b: Int) {
   gcd_scales(a / gcd(a, b), b / gcd(a, b), gcd(a, b))
 }
 
-proof fn keeps_value(top: Int, bottom: Int) {
+pub proof fn keeps_value(top: Int, bottom: Int) {
   require bottom > 0
   claim Ratio(top, bottom).top * bottom == top * Ratio(top, bottom).bottom
 

@@ -68,3 +68,31 @@ proof fn receipts_add_up(received: Receipts, layout: Layout, values: [Combinatio
     name => layout.network.receipt(name, level_at(layout, values, origin, name)),
   )
 }
+
+proof fn rounded_receipts_add_up(
+  exact: Allocation,
+  sides: Sides,
+  delivered: Map<Text, Fraction>,
+  lost: Map<Text, Fraction>,
+  step: Fraction,
+) {
+  spec (split, is_plain) = (exact.delivered.size, exact.nearest_add_up(step))
+
+  require rounding.round_each(
+    sides.went,
+    exact.delivered.values() + exact.lost.values(),
+    step,
+    is_plain,
+  )
+  require have_figures(delivered, exact.delivered, sides.went[..split])
+  require have_figures(lost, exact.lost, sides.went[split..])
+
+  claim round_amounts(delivered, exact.delivered, step, is_plain)
+  claim round_amounts(lost, exact.lost, step, is_plain)
+  claim fraction.total(delivered.values() + lost.values()) == fraction.total(sides.went)
+
+  rounding.names_keep_figures(delivered, exact.delivered, sides.went[..split], step, is_plain)
+  rounding.names_keep_figures(lost, exact.lost, sides.went[split..], step, is_plain)
+  rounding.totals_split(sides.went, split)
+  ratio.sums_join(delivered.values(), lost.values(), amount => amount.value())
+}

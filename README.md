@@ -1,6 +1,6 @@
 # flowtrace
 
-Once water, power or recycled material has been mixed, whose was it? Give this Stet package the measured amount on each edge of a network. Assuming that each node mixes its inputs evenly, it works out the blend on every edge, where each source's flow ended up, and who bears a cost or an emission. Recycling loops are solved as equations, and every answer is an exact fraction. It can also trace a run of periods, with stores that carry stock from one to the next.
+Once water, power or recycled material has been mixed, whose was it? Give this Stet package the measured amount on each edge of a network. Assuming that each node mixes its inputs evenly, it works out the blend on every edge, where each source's flow ended up, and who bears a cost or an emission. Recycling loops are solved as equations, and every answer is an exact fraction. It can also trace a run of periods, with stores that carry stock from one to the next, and round a whole row for the books.
 
 ## Using it
 
@@ -38,6 +38,9 @@ fn main() {
   costs = traced.carry([:total(:node("furnace"), Fraction.from_int(180))])
   for name, cost in costs.delivered { Console.print("{name} bears {cost.to_fixed(2)}") }
   for name, cost in costs.lost { Console.print("{cost.to_fixed(2)} was spent on {name}") }
+
+  books = traced.table()["ore"].rounded(Fraction(1, 100)) else panic("the step is positive")
+  Console.print("to post {books.total} of ore: {books.delivered}, lost {books.lost}")
 }
 ```
 
@@ -49,6 +52,7 @@ alloy: Map { "castings": 20/9, "sheet": 50/3 }, lost Map { "slag": 10/9 }
 castings bears 53.33
 sheet bears 100.00
 26.67 was spent on slag
+to post 60 of ore: Map { "castings": 17.78, "sheet": 33.33 }, lost Map { "slag": 8.89 }
 ```
 
 demo/main.stet is a longer example, which `stet run demo/main.stet` builds and runs.
@@ -65,10 +69,11 @@ Flow begins at sources, and ends at destinations and losses. Any other name on a
 | `traced.table()` | A Map from each source to an `Allocation` of what it supplied. |
 | `traced.carry(charges)` | An `Allocation` of the charges. Each is `:total(place, quantity)` or `:per_unit(place, rate)`, at `:node(name)` or `:edge(index)`, and may be negative. It fails if the place is unknown, or if no flow could take the charge to a destination or a loss. |
 | An `Allocation` | `total`, the Maps `delivered` and `lost`, and `received_by(name)` and `share_of(name)`. The Maps leave out those who received nothing. |
+| `row.rounded(step)` | An `Allocation` whose figures are multiples of the step and still add up, or none if the step isn't positive. See [Rounding a row](#rounding-a-row). |
 
 **Check the spelling of a source that you give to a blend's `share_of`.** It gives zero for a misspelled source, just as for one that contributed nothing.
 
-Amounts are `Fraction`s of any size. For a measurement that isn't whole, write `Edge { from, to, amount }`, with an amount from `Fraction(25, 2)` or `Fraction.parse("12.5")`, which returns none for a text that isn't a number. A Fraction has `add`, `sub`, `mul`, `div` and `compare`. It prints exactly, and only `to_fixed` and `to_float` round. JSON writes a Fraction of any length but reads at most 5,000 digits, which a very large network's answers can pass. Read those as text, and give `Fraction.parse` a larger `max_digits`.
+Amounts are `Fraction`s of any size. For a measurement that isn't whole, write `Edge { from, to, amount }`, with an amount from `Fraction(25, 2)` or `Fraction.parse("12.5")`, which returns none for a text that isn't a number. A Fraction has `add`, `sub`, `mul`, `div` and `compare`. It prints exactly, and only `to_fixed`, `to_float` and a row's `rounded` round. JSON writes a Fraction of any length but reads at most 5,000 digits, which a very large network's answers can pass. Read those as text, and give `Fraction.parse` a larger `max_digits`.
 
 ## A run of periods
 
@@ -107,6 +112,9 @@ fn main() {
 
   costs = carried.account(0, 2) else panic("periods 0 to 2 are in the run")
   Console.print("of {costs.added} charged, {costs.delivered} is borne and {costs.closing} is held")
+
+  tens = costs.rounded(Fraction.from_int(10)) else panic("the step is positive")
+  Console.print("in tens, {tens.delivered} is borne and {tens.closing} is held")
 }
 ```
 
@@ -118,6 +126,7 @@ river opened with Map { "tank": 48 } and supplied 0
 well opened with Map { "tank": 12 } and supplied 40
   delivered Map { "farm": 26 }, lost Map { "leak": 13 }, kept Map { "tank": 13 }
 of 220 charged, Map { "town": 24, "farm": 98 } is borne and Map { "tank": 49 } is held
+in tens, Map { "town": 20, "farm": 100 } is borne and Map { "tank": 50 } is held
 ```
 
 Periods are numbered from 0. A span is given by its first and last periods, and includes both.
@@ -130,8 +139,17 @@ Periods are numbered from 0. A span is given by its first and last periods, and 
 | `traced.table(first, last)` | A Map from each source to its `Account`, or none if the span is empty or goes outside the run. |
 | `traced.carry(charges)` | The carried charges, whose `account(first, last)` gives their `Account` for a span, or none. It fails with `:unknown_period`, or with `:in_period(period, refusal)` if that period has no such place, or neither traced flow nor stock to carry the charge. |
 | An `Account` | `opening` and `closing`, with each store's stock at the span's start and end; `added`, which is what was supplied or charged; and `delivered` and `lost`. The Maps leave out those who have none. |
+| `account.rounded(step)` | An `Account` whose figures are multiples of the step and still add up, or none if the step isn't positive. |
 
 A charge per unit at a store counts its opening stock and all that enters in that period. To value the opening stock, charge a total at the store in period 0. To go on in a new run, open each store with the table's `closing` amounts, and charge it the charges' `closing` amount in that way.
+
+## Rounding a row
+
+`rounded(step)` rounds every figure of an `Allocation` or an `Account`, including what was supplied or charged and the stock. The step is any positive Fraction, such as 0.01, 0.05 or 1000. The names keep their order, and those whose figure comes to zero are left out.
+
+Each figure goes to the nearest multiple of the step, and a tie to the even one, **unless the row would then not add up.** In that case as few figures as possible go to the multiple on their other side, starting with those that were nearest to halfway, and with the first of equals. So 100 in three equal parts becomes 33.34, 33.33 and 33.33, where `to_fixed` would lose a cent. No figure is ever a whole step from the exact one.
+
+Each row is rounded by itself. One month's rounded closing stock can be a step from the next month's rounded opening stock, and twelve rounded months needn't add up to the rounded year. To go on in a new run, use the exact closing amounts.
 
 ## How far it goes
 
@@ -167,11 +185,13 @@ In a run, the numbers get longer with each period, unless the stores are emptied
 
 Tables take up to twice as long if a source goes straight to the destinations too, and longer with more destinations. Each table and blend is worked out when you ask for it, and a blend late in the third run takes about 8 ms. Stores that supply each other cost far more than separate ones: 30 periods and their table take 0.2 s for a chain of 30 stores and 13 s for a chain of 100, but 0.4 s for 1,000 separate stores.
 
+On the faster machine, rounding a row with 500,000 recipients takes 0.3 s (test/billing.stet), and rounding any of those years' twelve tables and accounts takes under 0.1 s.
+
 The package sets no limit on a network or a run, so limit one that comes from outside.
 
 ## What's proved, checked and tested
 
-The claims are in flowtrace.stet. They're stated on the network or the run that you gave, in words that src/network.stet and src/run.stet define, and the longer proofs are in src/proofs/.
+The claims are in flowtrace.stet, apart from those on `rounded`, which are in src/allocation.stet and src/account.stet. They're stated on the network or the run that you gave, in words that src/network.stet and src/run.stet define, and the longer proofs are in src/proofs/.
 
 **Proved,** for every network and every list of charges:
 - A network is refused exactly when it's malformed or one of its junctions doesn't balance. If it's well formed, the refusal names every unbalanced junction and no other node, with its true inflow, outflow and discrepancy.
@@ -193,6 +213,13 @@ The claims are in flowtrace.stet. They're stated on the network or the run that 
 - Over any span, the opening stock plus what was added is exactly what was delivered, lost and left in store, for each source and for the charges.
 - `RunTrace.of`, `blend_on`, `blend_at`, `table`, `carry` and `account` always end. They never panic, apart from the cases below.
 
+**Proved,** for every row and every step:
+- `rounded` gives an answer exactly when the step is positive.
+- Every rounded figure is a whole multiple of the step, and is less than one step from the exact figure. A name is left out exactly when its figure comes to zero, and no name is added.
+- A row that adds up, as all of the package's do, still adds up exactly.
+- If the nearest multiples add up, with ties going to the even one, they're the answer.
+- `rounded` always ends. It never panics, apart from the cases below.
+
 **Where the proofs stop.** They assume the claims of Stet's own packages, such as `big`. They don't limit time or memory. These can still cause a panic:
 - An index outside your list of edges, given to a Trace's `blend_on`, or a denominator that isn't positive, given to a Fraction.
 - A panic in the package `graph`, which finds the loops, and holds up to 2^30 nodes or edges.
@@ -209,7 +236,8 @@ The claims are in flowtrace.stet. They're stated on the network or the run that 
 - How the untraceable edges and nodes are divided into circulations, with each listed once and no idle node among them.
 - The order of shares, rows, recipients, stores, circulations, imbalances and shortfalls.
 - Which fault a malformed network, a badly declared store or a charge is refused for, and how a refusal is worded.
-- Reading, printing and rounding Fractions, and keeping them in lowest terms, which `==` relies on.
-- The time and memory that many depots feeding one plant take, and that a year's run takes.
+- Which figures of a rounded row move when the nearest multiples don't add up: that they're as few as possible, that no other row that adds up is nearer in total, and that a credit rounds to the opposite of a charge. A rounded row's order is only tested too.
+- Reading, printing and rounding single Fractions, and keeping them in lowest terms, which `==` relies on.
+- The time and memory that many depots feeding one plant take, and that a year's run takes, and the time that rounding takes.
 
 The models also check the blends, the tables and the charges, in case a claim is wrong. After changing a proof, run slow/importer.sh, which releases the examples above as a user would.

@@ -84,7 +84,6 @@ fn Account.sides(self) -> Sides {
   claim identical(result.came, @opening.values() + [@added])
   claim result.adds_up() == @adds_up()
 
-  proof ratio.sums_join(@delivered.values(), @lost.values(), amount => amount.value())
   proof ratio.sums_join(
     @delivered.values() + @lost.values(),
     @closing.values(),

@@ -206,9 +206,7 @@ fn settled(counts: [Count]) -> List<Integer> {
   wanted = excess.abs().to_int() else return wholes
   if wanted > queue.size { return wholes }
   for done, move in queue[..wanted] {
-    invariant wholes.size == counts.size
     invariant wholes.sum(whole => whole.value()) == excess.value() + done * direction
-    invariant every at, whole in wholes { counts[at].is_next_to(whole.value()) }
     invariant every later in done..queue.size {
       wholes[queue[later].at].value() == counts[queue[later].at].nearest.value()
     }

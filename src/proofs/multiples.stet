@@ -42,7 +42,6 @@ proof fn bounds_add(a: Ratio, b: Ratio, direction: Int, m: Int, n: Int) {
   claim direction * a.plus(b).top <= (m + n) * a.plus(b).bottom
 
   bound_is_kept(a.top * b.bottom + b.top * a.bottom, a.bottom * b.bottom, direction, m + n)
-  unfold a.plus(b)
 }
 
 proof fn difference_of_quotients(a: Int, b: Int, c: Int, d: Int) {
@@ -64,7 +63,6 @@ proof fn near_is_rounded(steps: Int, a: Int, b: Int, c: Int, d: Int) {
   difference_of_quotients(a, b, steps * c, d)
   difference_of_quotients(steps * c * b - a * d, d * b, c, d)
   difference_of_quotients(a * d - steps * c * b, b * d, c, d)
-  unfold is_rounded(ratio.of(steps).times(Ratio(c, d)), Ratio(a, b), Ratio(c, d))
 }
 
 proof fn neighbor_is_rounded(count: Count, steps: Int, figure: Fraction, step: Fraction) {
@@ -124,11 +122,6 @@ proof fn nearest_is_unique(steps: Int, top: Int, unit: Int) {
   spec twice_off = 2 * (top - steps * unit)
   claim (steps == half_even(top, unit))
     == (-unit <= twice_off <= unit and (-unit < twice_off < unit or steps % 2 == 0))
-
-  cases steps < top.floor_div(unit)
-  cases steps > top.floor_div(unit) + 1
-  cases steps == top.floor_div(unit)
-  unfold half_even(top, unit)
 }
 
 spec fn are_opposite(a: Fraction, b: Fraction) -> Bool {
@@ -141,7 +134,6 @@ proof fn nearest_is_opposite(a: Fraction, b: Fraction, step: Fraction) {
 
   spec top = b.numerator.value() * step.denominator.value()
   spec unit = b.denominator.value() * step.numerator.value()
-  nearest_is_unique(half_even(top, unit), top, unit)
   nearest_is_unique(-half_even(top, unit), -top, unit)
 }
 
@@ -186,8 +178,6 @@ proof fn opposites_round(
     difference_of_quotients(-a, b, -c, d)
     difference_of_quotients(-c, d, -a, b)
     multiples_negate(a, b, step.value())
-    unfold is_rounded(found.value(), exact.value(), step.value())
-    unfold is_rounded(found_opposite.value(), exact_opposite.value(), step.value())
   }
 
   if is_plain {
@@ -206,12 +196,9 @@ proof fn multiples_are_known(steps: Int, step: Ratio) {
   claim is_multiple(ratio.of(steps).times(step), step)
 
   spec found = Ratio(steps * step.top, step.bottom)
-  ratio.is_its_own_quotient(step)
   ratio.product_of_quotients(steps, 1, step.top, step.bottom)
   ratio.keeps_value(steps * step.top, step.bottom)
-  prove found.top * step.bottom == steps * (found.bottom * step.top)
   prove (found.top * step.bottom) / (found.bottom * step.top) == steps
-  unfold is_multiple(found, step)
 }
 
 proof fn multiples_negate(a: Int, b: Int, step: Ratio) {
@@ -220,7 +207,6 @@ proof fn multiples_negate(a: Int, b: Int, step: Ratio) {
 
   spec other = Ratio(-a, b)
   spec steps = (other.top * step.bottom) / (other.bottom * step.top)
-  unfold is_multiple(other, step)
   ratio.is_its_own_quotient(step)
   ratio.product_of_quotients(steps, 1, step.top, step.bottom)
   ratio.product_of_quotients(-steps, 1, step.top, step.bottom)
@@ -239,7 +225,6 @@ proof fn sides_join(sides: Sides, negated: [Fraction], all: [Fraction], step: Fr
 
   opposites_add_up(negated, sides.came, step)
   ratio.sums_join(sides.went, negated, figure => figure.value())
-  ratio.commutes(fraction.total(sides.went), fraction.total(negated))
   ratio.plus_cancels(
     fraction.total(negated),
     fraction.total(sides.went),

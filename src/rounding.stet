@@ -88,7 +88,7 @@ pub spec fn round_amounts(
 // Takes each figure to its nearest multiple of the step. If the sides then differ, moves those that
 // were nearest to halfway to the multiple on their other side, until they agree.
 pub fn Sides.rounded(self, step: Fraction) -> Sides {
-  proved require step.sign() > 0
+  require step.sign() > 0
   claim round_each(result.went, @went, step, @nearest_add_up(step))
   claim round_each(result.came, @came, step, @nearest_add_up(step))
   claim if @adds_up() { result.adds_up() }
@@ -117,7 +117,7 @@ fn opposites(figures: [Fraction]) -> List<Fraction> {
 
 // Rounds figures that add up to zero, so that they still do.
 fn round_together(figures: [Fraction], step: Fraction) -> List<Fraction> {
-  proved require step.sign() > 0
+  require step.sign() > 0
   claim round_each(result, figures, step, figures.sum(figure => nearest_steps(figure, step)) == 0)
   claim if fraction.total(figures) == ratio.of(0) { fraction.total(result) == ratio.of(0) }
 
@@ -168,7 +168,7 @@ spec fn Count.is_of(self, figure: Fraction, step: Fraction) -> Bool {
 }
 
 fn Count.of(figure: Fraction, step: Fraction) -> Count {
-  proved require step.sign() > 0
+  require step.sign() > 0
   claim result.is_of(figure, step)
 
   top = figure.numerator.mul(step.denominator)
@@ -201,7 +201,7 @@ fn settled(counts: [Count]) -> List<Integer> {
   direction = -excess.sign()
   queue = movable(counts, direction)
 
-  // Only counts that don't add up to zero can be further out than the moves can make up.
+  // There are too few moves only if the counts don't add up to zero, as in an edited Account.
   proof moves_are_enough(counts, direction)
   wanted = excess.abs().to_int() else return wholes
   if wanted > queue.size { return wholes }

@@ -191,7 +191,7 @@ The package sets no limit on a network or a run, so limit one that comes from ou
 
 ## What's proved, checked and tested
 
-The claims are in flowtrace.stet, apart from those on `rounded`, which are in src/allocation.stet and src/account.stet. They're stated on the network or the run that you gave, in words that src/network.stet and src/run.stet define, and the longer proofs are in src/proofs/.
+The claims are in flowtrace.stet, apart from those on `rounded`, which are in src/allocation.stet and src/account.stet. They're stated on the network or the run that you gave, in words that src/network.stet, src/run.stet and src/rounding.stet define, and the longer proofs are in src/proofs/.
 
 **Proved,** for every network and every list of charges:
 - A network is refused exactly when it's malformed or one of its junctions doesn't balance. If it's well formed, the refusal names every unbalanced junction and no other node, with its true inflow, outflow and discrepancy.

@@ -12,7 +12,7 @@ fn town(meters: [Int]) -> Trace {
   Trace.of(Network { sources: ["well"], destinations, edges })
 }
 
-// About ten times the CPU time that a row needs under `stet test`.
+// A row needs about a second under `stet test`, so this leaves room for a much slower machine.
 const limits = tasks.Limits { cpu: :total(40s) }
 
 fn measure(shape: Str, exact: Allocation) {

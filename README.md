@@ -191,36 +191,38 @@ The package sets no limit on a network or a run, so limit one that comes from ou
 
 ## What's proved, checked and tested
 
-The claims are in flowtrace.stet, apart from those on `rounded`, which are in src/allocation.stet and src/account.stet. They're stated on the network or the run that you gave, in words that src/network.stet, src/run.stet and src/rounding.stet define, and the longer proofs are in src/proofs/.
+Most claims are in flowtrace.stet. Those on `rounded` are in src/allocation.stet and src/account.stet, and those on arithmetic in src/fraction.stet. Their terms are defined in src/network.stet, src/run.stet and src/rounding.stet, and the longer proofs are in src/proofs/.
 
 **Proved,** for every network and every list of charges:
 - A network is refused exactly when it's malformed or one of its junctions doesn't balance. If it's well formed, the refusal names every unbalanced junction and no other node, with its true inflow, outflow and discrepancy.
-- A flow is traced exactly when a source reaches it along edges that aren't idle. Any other flow is untraceable, and `:no_flow` is given only where there's none. `blend_at` knows just the names that are in the network.
+- A flow is traced exactly when a source feeds it, along edges whose amounts aren't zero. Any other flow is untraceable, and `:no_flow` is given only where there's none. `blend_at` knows just the names that are in the network.
 - `untraceable` lists every edge whose flow no source feeds, with the node that it enters. It lists no other edge, and no node that a source feeds.
-- Blends are an even mix. At each fed node, a source's share times the node's throughput is what that source supplies there, plus what the edges bring of it. An edge has the blend of the node that it leaves. That rule has only one answer, loops included.
+- Blends are an even mix. A source's share at a node is its part of all that enters there, and an edge has the blend of the node that it leaves. Only one set of blends fits that rule, even with loops.
 - The shares of a traced blend are positive and add up to one, and no source is listed twice.
 - The table has a row for each source and for no other name. A row's total is what the source supplied. Each destination or loss has that source's share of its flow, and those amounts add up to the total.
-- Charges are refused exactly when one is at an unknown place, or comes to something where no source's flow can carry it. Otherwise their total is what was charged, they're mixed evenly with the flow, and what's received adds up to that total. Only those downstream of a charge receive any, and nobody's amount is negative unless a charge is.
-- Adding, subtracting, multiplying, dividing and comparing Fractions is exact.
-- `Trace.of`, `blend_on`, `blend_at`, `table` and `carry` always end. They never panic, apart from the cases below.
+- Charges are refused exactly when one is at an unknown place, or doesn't come to zero and has no traced flow to carry it.
+- Carried charges mix evenly with the flow, and what's received adds up to what was charged. Only those downstream of a charge receive any, and nobody's amount is negative unless a charge is.
+- A Fraction's `add`, `sub`, `mul`, `div` and `compare` are exact. `==` is only tested.
 
 **Proved,** for every run and every list of charges:
-- A run is refused exactly when its stores are badly declared, it has no periods, or a period is malformed, has an unbalanced junction or overdraws a store. Unless it's one of the first two, the refusal names the first faulty period. If that's well formed, it lists every unbalanced junction and overdrawn store and no other, with the true amounts.
-- A flow is traced exactly when a source or some stock reaches it in that period. Each period's `untraceable` lists every other edge that has flow, and nothing that's fed.
+- A run is refused exactly when its stores are badly declared, it has no periods, or a period is faulty. A faulty period is malformed, has an unbalanced junction or overdraws a store.
+- A refusal for a faulty period names the first one. Unless that period is malformed, it lists every unbalanced junction and overdrawn store and no other, with the true amounts.
+- A flow is traced exactly when a source or some stock reaches it in that period. Each period's `untraceable` lists every other edge that has flow, and nothing that's traced.
 - In each period, each source's flow mixes evenly, starting from what the stores hold of it. That's the opening stock that you gave in period 0, and after that it's the source's share of the last period's closing stock. A blend gives those shares, which are positive and add up to one.
 - A span has a table exactly when it's within the run and isn't empty. The table has a row for each source and for no other name, with just the figures that the even mixing gives for those periods.
-- Charges are refused exactly when one is in an unknown period or place, or comes to something where there's neither traced flow nor stock. Otherwise they mix evenly with the flow and the stock, and a span's account has just the figures that gives. No flow or store holds a negative amount unless a charge is negative.
+- Charges are refused exactly when one is in an unknown period or place, or doesn't come to zero and has neither traced flow nor stock to carry it.
+- Carried charges mix evenly with the flow and the stock, and a span's account has just the figures that gives. No flow or store holds a negative amount unless a charge is negative.
 - Over any span, the opening stock plus what was added is exactly what was delivered, lost and left in store, for each source and for the charges.
-- `RunTrace.of`, `blend_on`, `blend_at`, `table`, `carry` and `account` always end. They never panic, apart from the cases below.
 
 **Proved,** for every row and every step:
 - `rounded` gives an answer exactly when the step is positive.
 - Every rounded figure is a whole multiple of the step, and is less than one step from the exact figure. A name is left out exactly when its figure comes to zero, and no name is added.
-- A row that adds up, as all of the package's do, still adds up exactly.
+- A row that adds up, as all of the package's do, still adds up exactly. That holds within one row only: a destination's rounded figures from several sources needn't add up to what it received.
 - If the nearest multiples add up, with ties going to the even one, they're the answer.
-- `rounded` always ends. It never panics, apart from the cases below.
 
-**Where the proofs stop.** They assume the claims of Stet's own packages, such as `big`. They don't limit time or memory. These can still cause a panic:
+It's also proved that `Trace.of`, `RunTrace.of`, `blend_on`, `blend_at`, `table`, `carry`, `account` and `rounded` always end, and never panic apart from the cases below.
+
+**Where the proofs stop.** They assume the claims of Stet's own packages, such as `big`. They don't limit time or memory, and a call that ends can still take minutes, as with a hundred stores that supply each other. These can still cause a panic:
 - An index outside your list of edges, given to a Trace's `blend_on`, or a denominator that isn't positive, given to a Fraction.
 - A panic in the package `graph`, which finds the loops, and holds up to 2^30 nodes or edges.
 - Running out of stack in `big`'s multiplication or division.
@@ -233,7 +235,7 @@ The claims are in flowtrace.stet, apart from those on `rounded`, which are in sr
 **Only tested,** by examples worked by hand, and mostly against a separate, plain model on generated networks and runs:
 - That a later period never changes an earlier one's figures, and that a new run from the closing stock and held charges gives everyone what one long run would.
 - That a run's charges reach only those downstream.
-- How the untraceable edges and nodes are divided into circulations, with each listed once and no idle node among them.
+- How the untraceable edges and nodes are divided into circulations, with each listed once and no node among them that has no flow.
 - The order of shares, rows, recipients, stores, circulations, imbalances and shortfalls.
 - Which fault a malformed network, a badly declared store or a charge is refused for, and how a refusal is worded.
 - Which figures of a rounded row move when the nearest multiples don't add up: that they're as few as possible, that no other row that adds up is nearer in total, and that a credit rounds to the opposite of a charge. A rounded row's order is only tested too.

@@ -50,3 +50,70 @@ README.md or NOTES.md allows each of these, but each could hurt a user.
 3. **A rounded table needn't match what a destination received, and the same name always takes the odd step.** Three sources each send 1 to a junction, which sends 1 each to town, farm and mill. At a step of 1, every row gives town 1, so the table shows town with 3, and farm and mill with nothing. Each source's row can add up to a step to that gap.
 4. **A closing stock that's saved as JSON may not load again.** A chain of three stores, with four edges a day and four-digit readings, passes 5,000 digits in its second year. `json.encode` writes the next Run without complaint, and `json.decode` refuses it. README.md puts this limit down to "a very large network", and advises going on from the exact closing amounts, which it says have up to 37,000 digits after a year. They can still be read as text, by `Fraction.parse` with a larger `max_digits`.
 5. **An edited Account that doesn't add up can come back looking as if it did.** With 3 added, and 1.1 delivered to each of x and y, a step of 1 gives x 2 and y 1. Nothing shows that 0.8 was missing.
+
+## 2027-01-09, at d964a2f
+Two more bugs, of memory and of speed, both in runs with a single store. I saw no wrong answer and no panic.
+
+### What I tried
+All of it was from another project, which took the package by `stet add`.
+- 12,000 generated networks and runs, against a new model in Python, this time mostly for refusals. Of those, 3,268 were refused and 4,535 had a charge refused, often with several faults at once. The fault that's named, its wording and the order of its details all agreed, as did every circulation, table and account, and spans out to the limits of an Int.
+- Eight tasks reading one RunTrace at once, a 6,000-digit decimal read back from JSON as text, and slow/importer.sh. All were right.
+- The time and memory of shapes that the last review left: very many periods, very many names of which each period uses a few, idle periods, one-way grids, 17-digit readings, charges with odd denominators, and asking for every blend.
+
+Both bugs use the sources river and well, and one store, tank, that opens with 1,000,000 of well. The figures are from `stet build`, with up to three programs running on four cores.
+
+### Bug 1: a year of orders from one tank takes many gigabytes
+**Input.** The tank fills k orders a day for 365 days. Each order is a destination, from order0 up, so it has just one edge in the whole run. Day p has these edges:
+
+```stet
+fn day(p: Int, k: Int) -> List<Edge> {
+  [Edge("river", "tank", 300 * k + p), Edge("well", "tank", 250 * k + 7 * p % 100)]
+    + List.filled_by(k, i => Edge("tank", "order{p * k + i}", 100 + 7919 * (p * k + i) % 900))
+}
+```
+
+Trace the run, and ask for twelve monthly tables.
+
+**The right answer** is those tables in a few hundred megabytes at most. The package itself gives them in that if each month is opened as a new run from the last one's closing stock, with only that month's orders declared. With k = 100 there are 37,230 edges, the longest denominator has under 1,500 digits, and the tank ends with about 602695.4602 of river.
+
+**What it did.** Where it finished, the tables' checksums were the same. But `RunTrace.of` alone takes about 600 bytes for each destination in each period, whether or not that period names it:
+
+| Orders a day | One run | Twelve monthly runs |
+|-:|-:|-:|
+| 25 | 2.3 GB, 4 s | 23 MB, 0.6 s |
+| 100 | 8 GB, 14 s | 89 MB, 2 s |
+| 300 | I stopped `RunTrace.of` at 14 GB, on course for about 24 | 285 MB, 6 s |
+
+So an ordinary machine runs out of memory on 2 MB of readings. With one order in each period, 2,000 periods of two edges take 2.2 GB. Sources do it too: a silo that takes in 100 new lots a day for a year, each a source, takes 6.7 GB.
+
+README.md says only that a run's tables take "longer with more destinations". It gives a year's run 150 MB, and a single network with 500,000 destinations 1.6 GB.
+
+### Bug 2: a year of five-minute readings at one tank takes ten minutes to trace
+**Input.** The one destination is town, and there are 105,120 periods. Period p has these edges:
+
+```stet
+fn reading(p: Int) -> List<Edge> {
+  [
+    Edge("river", "tank", 1000 + 7919 * p % 8999),
+    Edge("well", "tank", 1000 + 104729 * p % 8999),
+    Edge("tank", "town", 2000 + 6007 * p % 17999),
+  ]
+}
+```
+
+Trace the run, and ask for the tables of its twelve equal spans.
+
+**The right answer** is those tables in some seconds. The figures are long, at up to 215,000 digits, but 15 lines of plain Python work out the same exact tables from the readings in under 7 s. The tank ends with about 754722.7094 of river.
+
+**What it did.** The tables' checksums were the same, but `RunTrace.of` took nearly ten minutes before anything could be asked. Three times the periods cost 18 times as much:
+
+| Readings | Periods | `RunTrace.of` | Twelve tables | All of it in Python |
+|-|-:|-:|-:|-:|
+| Hourly | 8,760 | 1 s | 0.2 s | not timed |
+| Every 15 minutes | 35,040 | 33 s | 1.5 s | 1.1 s |
+| Every 5 minutes | 105,120 | 583 s, 1.7 GB | 9 s | 6.6 s |
+
+Opening each month as a new run doesn't help: that took 593 s. On a like run of 35,040 periods, `carry` and its accounts took another 35 s. README.md says that the numbers get longer with each period, but times nothing past 365 periods, and puts its warning of minutes down to many stores.
+
+### For the owner to decide
+1. **A year's blends take far longer than its tables.** SPEC.md promises the blend on every edge. I took a run of the size that the ticket on runs named: 365 periods of 75 edges, ten sources, and five stores in a two-way ring. Tracing it, twelve tables and the charges take under 4 s, but `blend_on` for every edge takes 40 s. README.md gives 8 ms for one late blend, and no total. Edges that leave one node have the same blend, so a caller can save much of that by asking `blend_at` once for each node.

@@ -1,11 +1,14 @@
 // Networks and runs that are saved as JSON, and loaded again.
 
-import flowtrace { Edge, Fraction, Run, RunTrace, Store }
+import big { Integer }
+import flowtrace { Edge, Fraction, Network, Run, RunTrace, Store }
 import json { Json }
+import ./run_samples { RunPlan }
+import ./samples { Plan, Sample }
 
-data SavedRun is Json { run: Run }
+data Saved is Json { network: Network? = none, run: Run? = none }
 
-fn loaded(run: Run) -> Run { json.decode<SavedRun>(json.encode(SavedRun { run })).run }
+fn Saved.loaded(self) -> Saved { json.decode<Saved>(json.encode(self)) }
 
 fn chain(amounts: [Int]) -> List<Edge> {
   names = ["river", "a", "b", "c", "town"]
@@ -34,7 +37,42 @@ test "a run that opens with two years' exact closing stock loads again" {
   })
 
   next = Run { ..run, stores, periods: [chain([4512, 6665, 3597, 4973])] }
-  expect loaded(next) == next
-  expect (try RunTrace.of(loaded(next)).table(0, 0))["river"].delivered["town"].to_fixed(4)
-    == "3287.0160"
+  loaded = try Saved { run: next }.loaded().run
+  expect loaded == next
+  expect (try RunTrace.of(loaded).table(0, 0))["river"].delivered["town"].to_fixed(4) == "3287.0160"
+}
+
+// Powers of these are written as whole numbers, as decimals and as ratios, of up to 12,000 digits.
+table Base | value: Int {
+  one      | 1
+  two      | 2
+  three    | 3
+  ten      | 10
+}
+
+type Thousands = Int where 0 <= it <= 12
+data Power { base: Base, thousands: Thousands }
+data Long { is_negative: Bool, top: Power, bottom: Power }
+
+fn Power.value(self) -> Integer { Integer.from_int(@base.value).pow(1000 * @thousands) }
+
+fn Long.fraction(self) -> Fraction {
+  Fraction.from_big(@top.value().mul_int(if @is_negative { -1 } else { 1 }), @bottom.value())
+}
+
+test "any network loads as it was saved" (plan: Plan, long: Long) {
+  var network = copy Sample.of(plan).network
+  network.edges.push(Edge { from: "well", to: "town", amount: long.fraction() })
+  expect Saved { network }.loaded().network == network
+}
+
+test "any run loads as it was saved" (plan: RunPlan, stock: Long, reading: Long) {
+  var run = plan.run()
+  run.stores.push(Store {
+    name: "tank",
+    opening: Map.of_pairs([(run.sources[0], stock.fraction())]),
+  })
+
+  run.periods.push([Edge { from: "tank", to: "town", amount: reading.fraction() }])
+  expect Saved { run }.loaded().run == run
 }

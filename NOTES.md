@@ -15,6 +15,7 @@
 8. A later period's flows and charges never change an earlier period's figures.
 9. If I stop, and open a new run with the closing stock and the held charges, everyone receives exactly what they would in one long run.
 10. Every rounded figure is a whole multiple of the step, and is less than one step from the exact figure. So a figure that's already a multiple never changes.
+11. A network or a run that I save as JSON loads again exactly.
 
 ## Other rules
 - A loss bears its share of a charge like any destination. That isn't charged on to the destinations.
@@ -31,7 +32,8 @@
 - If several charges can't be carried, the refusal is for the first.
 - A charge per unit counts every pass, so flow that goes round a loop twice pays twice.
 - A charge that comes to zero is accepted at any place that exists.
-- `Fraction.parse`, and so JSON, refuses a number of more than 5,000 digits, or one whose last digit is more than 5,000 places from the units, such as 1e5001 or 1.5e-5000. JSON's error names the limit. A caller of `parse` can raise the limit.
+- `Fraction.parse` refuses a number of more than 5,000 digits, or one whose last digit is more than 5,000 places from the units, such as 1e5001 or 1.5e-5000. Its caller can raise the limit.
+- JSON and other formats raise that limit to the length of the number's text, so they refuse only an exponent that goes past both. The error says to write the number out in full.
 - A caller's JSON type can hold a Network or a Run, but not a Charge.
 - A Fraction prints as a decimal if that's exact, and otherwise as a ratio. `to_fixed` rounds a tie to even unless it's told otherwise, and amounts that it rounds one by one may not add up.
 

@@ -73,7 +73,7 @@ Flow begins at sources, and ends at destinations and losses. Any other name on a
 
 **Check the spelling of a source that you give to a blend's `share_of`.** It gives zero for a misspelled source, just as for one that contributed nothing.
 
-Amounts are `Fraction`s of any size. For a measurement that isn't whole, write `Edge { from, to, amount }`, with an amount from `Fraction(25, 2)` or `Fraction.parse("12.5")`, which returns none for a text that isn't a number. A Fraction has `add`, `sub`, `mul`, `div` and `compare`. It prints exactly, and only `to_fixed`, `to_float` and a row's `rounded` round. JSON writes a Fraction of any length but reads at most 5,000 digits, which a very large network's answers can pass. Read those as text, and give `Fraction.parse` a larger `max_digits`.
+Amounts are `Fraction`s of any size. For a measurement that isn't whole, write `Edge { from, to, amount }`, with an amount from `Fraction(25, 2)` or `Fraction.parse("12.5")`, which returns none for a text that isn't a number. A Fraction has `add`, `sub`, `mul`, `div` and `compare`. It prints exactly, and only `to_fixed`, `to_float` and a row's `rounded` round. JSON reads back every Fraction that it writes, however long, but refuses a short text that stands for a huge number, such as 1e5001. `Fraction.parse` reads at most 5,000 digits, unless you give it a larger `max_digits`.
 
 ## A run of periods
 
@@ -239,6 +239,7 @@ It's also proved that `Trace.of`, `RunTrace.of`, `blend_on`, `blend_at`, `table`
 - The order of shares, rows, recipients, stores, circulations, imbalances and shortfalls.
 - Which fault a malformed network, a badly declared store or a charge is refused for, and how a refusal is worded.
 - Which figures of a rounded row move when the nearest multiples don't add up: that they're as few as possible, that no other row that adds up is nearer in total, and that a credit rounds to the opposite of a charge. A rounded row's order is only tested too.
+- That a network or a run loads from JSON as it was saved.
 - Reading, printing and rounding single Fractions, and keeping them in lowest terms, which `==` relies on.
 - The time and memory that many depots feeding one plant take, and that a year's run takes, and the time that rounding takes.
 

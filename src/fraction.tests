@@ -129,9 +129,17 @@ fn json_complaint(text: Str) -> Text {
   "accepted"
 }
 
-test "JSON that's too long to read back is told of the limit" {
-  long = Fraction.parse("1e-5000") else panic("it's within the limit")
-  expect json_complaint(json.encode(long)).contains("5,000")
+test "JSON reads back what it writes, however long" {
+  long = Fraction.parse(each("1e-5000", "-1e100000", "1e-100000"), 100_000) else panic("a number")
+  expect json.decode<Fraction>(json.encode(long)) == long
+  expect json.decode<Fraction>("{long}") == long
+}
+
+test "JSON refuses a short text that stands for a huge number, and says why" {
+  text = each("1e5001", "1e-5001", "1.5e-5000", "1e999999999", "1e-999999999")
+  expect json_complaint(each(text, "\"{text}\""))
+    == "must be a number such as 12.5 or 1/3, written out in full if its last digit is more than "
+      + "5,000 places from the units"
 }
 
 // Each way in which a number can be long, with `size` as what the limit counts.
@@ -140,12 +148,14 @@ fn long_numbers(size: Size) -> List<Text> {
   [digits, "-{digits}/3", "1/{digits}", ".{digits}", "1e{size}", "1e-{size}", "1.5e-{size - 1}"]
 }
 
-test "a number is read up to the limit, and past it JSON names the limit" {
+test "a number is read up to the limit, and past it JSON reads those written out in full" {
   size = each(4999, 5000, 5001)
   text = long_numbers(size)[each(0..7)]
   expect Fraction.parse(text, max_digits: size) is not none
   expect Fraction.parse(text, max_digits: size - 1) is none
-  expect json_complaint("\"{text}\"").contains(if size <= 5000 { "accepted" } else { "5,000" })
+  expect (Fraction.parse(text) is not none) == (size <= 5000)
+  expect json_complaint("\"{text}\"")
+    .contains(if size <= 5000 or not text.has('e') { "accepted" } else { "5,000" })
 }
 
 test "rounding" {

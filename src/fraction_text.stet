@@ -35,13 +35,13 @@ pub fn Fraction.to_float(self) -> F64? { @numerator.divide_to_float(@denominator
 pub Fraction is Shown, FromText {
   is_number = true
 
-  misfit =
-    "must be a number such as 12.5 or 1/3, of at most {big.max_decimal_digits.with_commas()} digits"
-
-  fn read(text: Str) -> Fraction? { Fraction.parse(text) }
+  misfit = "must be a number such as 12.5 or 1/3, written out in full if its last digit is more "
+    + "than {big.max_decimal_digits.with_commas()} places from the units"
 
   // A printed fraction has no exponent, so this lets any of them through, but not a huge exponent.
-  fn read_saved(text: Str) -> Fraction? { Fraction.parse(text, max_digits: text.size) }
+  fn read(text: Str) -> Fraction? {
+    Fraction.parse(text, max_digits: max(text.size, big.max_decimal_digits))
+  }
 
   // The exact value, as a decimal if it has one that ends, such as "0.25", and otherwise as "1/3".
   fn text(self) -> Text {

@@ -223,6 +223,19 @@ test "a rounded charge is still received in full" {
   expect rounded(costs, "100") == `100: Map { "town": 100 }, lost Map {}`
 }
 
+test "a recipient moves, and not what was charged" {
+  traced = Trace.of(Network {
+    sources: ["w"],
+    destinations: ["a", "b"],
+    edges: [Edge("w", "a", 1), Edge("w", "b", 1)],
+  })
+
+  expect rounded(traced.carry([:total(:node("w"), Fraction(20_600, 1))]), "1000")
+    == `21000: Map { "a": 11000, "b": 10000 }, lost Map {}`
+  expect rounded(traced.carry([:total(:node("w"), Fraction(-20_600, 1))]), "1000")
+    == `-21000: Map { "a": -11000, "b": -10000 }, lost Map {}`
+}
+
 test "a step that isn't positive gives no answer" {
   traced = Trace.of(steelworks())
   rows = traced.table().values()

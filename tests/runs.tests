@@ -315,3 +315,26 @@ test "an account that can't be made to add up is rounded figure by figure" {
   edited = Account { ..held_charges(), added: whole(1004) }
   expect rounded(edited, whole(10)) == "tank 40 | 1000 | farm 100 | leak 50 | tank 50"
 }
+
+// River's rounded row, when it sends these tenths past a tank that holds 10.45 and has no edges.
+fn past_the_tank(tenths: [(Text, Int)]) -> Text {
+  tank = Store { name: "tank", opening: Map.of_pairs([("river", Fraction(1045, 100))]) }
+  traced = RunTrace.of(Run {
+    sources: ["river"],
+    destinations: ["a", "b", "c"],
+    stores: [tank, holding("x", []), holding("y", []), holding("z", [])],
+    periods: [tenths.map(((to, sent)) => Edge { from: "river", to, amount: Fraction(sent, 10) })],
+  })
+
+  rounded((traced.table(0, 0) else panic("it's a span of the run"))["river"], whole(1))
+}
+
+test "a destination moves, and not a tank that nothing touched" {
+  expect past_the_tank([("a", 33), ("b", 33), ("c", 34)])
+    == "tank 10 | 10 | a 3, b 3, c 4 |  | tank 10"
+}
+
+test "when no recipient can move, what was supplied does, and then stock that changed" {
+  expect past_the_tank([("x", 4), ("y", 4)]) == "tank 10 | 0 |  |  | tank 10"
+  expect past_the_tank([("x", 3), ("y", 4), ("z", 3)]) == "tank 10 | 1 |  |  | tank 10, y 1"
+}

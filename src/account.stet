@@ -30,6 +30,11 @@ pub spec fn Account.adds_up(self) -> Bool {
 
 spec fn total(amounts: Map<Text, Fraction>) -> Ratio { fraction.total(amounts.values()) }
 
+// Whether a store has the same figure at both ends of the span.
+pub spec fn Account.is_unchanged(self, store: Text) -> Bool {
+  amount_in(@opening, store) == amount_in(@closing, store)
+}
+
 // Whether it has the course's figures for the periods `first..=last`, and leaves out the zeros.
 pub spec fn Account.follows(self, course: Course, first: Int, last: Int) -> Bool {
   run = course.run()
@@ -54,6 +59,10 @@ pub fn Account.rounded(self, step: Fraction) -> Account? {
   claim (result is not none) == (step.value().top > 0)
   claim if result is some(found) { found.is_rounding_of(self, step) }
   claim if result is some(found) and @adds_up() { found.adds_up() }
+  claim if result is some(found) {
+    every store: Text { if @is_unchanged(store) { found.is_unchanged(store) } }
+  }
+
   claim never panics except [whole.divide_exactly, "deep recursion"]
   claim terminates
 

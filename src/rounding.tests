@@ -1,3 +1,5 @@
+import ./account { Account }
+
 fn numbers(text: Str) -> List<Fraction> {
   text.words().map(word => Fraction.parse(word) else panic("{word} is a number"))
 }
@@ -118,4 +120,71 @@ test "no rounding that adds up is nearer" (outs: Figures, ins: Figures, top: Bot
 
   credit = Sides { went: went.map(figure => figure.neg()), came: exact.came.map(one => one.neg()) }
   expect credit.rounded(step).all() == found.all().map(figure => figure.neg())
+}
+
+// A store with no `closing` figure closes as it opened.
+data Held { opening: Figure, closing: Figure? }
+type Stores = List<Held> where it.size <= 3
+type Recipients = List<Figure> where it.size <= 2
+
+fn by_position(figures: [Fraction]) -> Map<Text, Fraction> {
+  var named = Map<Text, Fraction>()
+  for at, figure in figures {
+    if not figure.is_zero() { named["{at}"] = figure }
+  }
+
+  named
+}
+
+// The figures go destinations, losses, closing stock, opening stock, and what was added.
+fn account_of(all: [Fraction], delivered: Size, received: Size, stores: Size) -> Account {
+  Account {
+    delivered: by_position(all[..delivered]),
+    lost: by_position(all[delivered..received]),
+    closing: by_position(all[received..received + stores]),
+    opening: by_position(all[received + stores..all.size - 1]),
+    added: all[all.size - 1],
+  }
+}
+
+test "recipients move first, then what was added, then stock, and unchanged stock never" (
+  delivered: Recipients,
+  lost: Recipients,
+  stores: Stores,
+  top: Bottom,
+  per: Bottom,
+) {
+  step = Fraction(top, per)
+  received = delivered.size + lost.size
+  went = (delivered + lost + stores.map(held => held.closing else held.opening)).map(f => f.exact())
+  opening = stores.map(held => held.opening.exact())
+  exact = went + opening + [sum(went).sub(sum(opening))]
+  plain = exact.map(figure => nearest(figure, step))
+  places = List.filled_by(exact.size, at => at)
+  stock = places[received..exact.size - 1]
+  unchanged = stock.filter(at => {
+    store = (at - received) % stores.size
+    opening[store] == went[received + store]
+  })
+
+  sound = every_rounding(exact, step).filter(all => {
+    sum(all[..went.size]) == sum(all[went.size..]) and unchanged.all(at => all[at] == plain[at])
+  })
+
+  best = try sound.min_by(all => {
+    moved = places.filter(at => all[at] != plain[at])
+    off = sum(places.map(at => distance(all[at], exact[at])))
+    (
+      moved.size,
+      moved.count(at => stock.has(at)),
+      moved.has(exact.size - 1),
+      off.to_fixed(40).pad_start(50, '0'),
+      moved,
+    )
+  })
+
+  sign = Fraction.from_int(each(1, -1))
+  row = account_of(exact.map(figure => figure.mul(sign)), delivered.size, received, stores.size)
+  expect row.rounded(step)
+    == account_of(best.map(figure => figure.mul(sign)), delivered.size, received, stores.size)
 }

@@ -1,8 +1,7 @@
 # Notes
 
 ## Open questions
-1. **Should a rounded row add up, even if a figure then isn't the nearest?** The ticket on rounding asks for the nearest multiples, but those can break rules 1 and 6: a charge of 100 in three equal parts would be billed as 99.99. The rules win, so it's 33.34, 33.33 and 33.33. A row whose nearest multiples add up gets just those.
-2. **Should what was supplied or charged, or a store's stock, be the last to move?** For now any figure may, so that the row is as near as it can be. So 0.3 and 0.3 of 0.6 all round to 0 at a step of 1, and one month's rounded closing stock can be a step from the next month's rounded opening stock. Moving stock last would make that rarer, but no way of rounding one row at a time rules it out.
+None.
 
 ## Rules that must always hold
 1. All that a source supplied turns up among the destinations and losses, no more and no less. Over any span of a run, its opening stock plus what it supplied is exactly what was delivered, lost and left in store. So it is for charges.
@@ -16,6 +15,7 @@
 9. If I stop, and open a new run with the closing stock and the held charges, everyone receives exactly what they would in one long run.
 10. Every rounded figure is a whole multiple of the step, and is less than one step from the exact figure. So a figure that's already a multiple never changes.
 11. A network or a run that I save as JSON loads again exactly.
+12. A store whose exact figure is the same at both ends of a span has the same rounded figure at both.
 
 ## Other rules
 - A loss bears its share of a charge like any destination. That isn't charged on to the destinations.
@@ -51,9 +51,10 @@
 - A row lists stores in the order declared, and leaves out those that hold none of the source or of the charges.
 
 ### Rounded rows
-- Each figure goes to the nearest multiple of the step, and a tie to the even one. If the row then doesn't add up, as few figures as possible move to the multiple on their other side, starting with those that were nearest to halfway.
-- Of figures that were equally near, the first moves, in this order: destinations, losses, closing stock, opening stock, and what was supplied or charged. Names go in the row's order.
+- Each figure goes to the nearest multiple of the step, and a tie to the even one. If the row then doesn't add up, as few figures as possible move to the multiple on their other side.
+- Destinations and losses move first, however near to a multiple they were. When no more of them can help, what was supplied or charged moves, and then stock that changed.
+- Within each of those groups, the figure that was nearest to halfway moves first. Of those that were equally near, the first moves: destinations before losses, closing stock before opening stock, and names in the row's order.
 - A credit rounds to just the opposite of the same charge.
 - Each row is rounded by itself, so the rounded rows of several sources or months needn't add up to the rounding of their total.
 - A recipient that's left out of a rounded Allocation is still known to `received_by`, which gives zero. `share_of` divides the rounded figures.
-- An Account that a caller built or edited so that it doesn't add up is rounded in the same way. If no moves can make it add up, each figure stays at its nearest multiple.
+- An Account that a caller built or edited so that it doesn't add up is rounded in the same way. If no moves that are allowed can make it add up, each figure stays at its nearest multiple.

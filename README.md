@@ -147,9 +147,9 @@ A charge per unit at a store counts its opening stock and all that enters in tha
 
 `rounded(step)` rounds every figure of an `Allocation` or an `Account`, including what was supplied or charged and the stock. The step is any positive Fraction, such as 0.01, 0.05 or 1000. The names keep their order, and those whose figure comes to zero are left out.
 
-Each figure goes to the nearest multiple of the step, and a tie to the even one, **unless the row would then not add up.** In that case as few figures as possible go to the multiple on their other side, starting with those that were nearest to halfway, and with the first of equals. So 100 in three equal parts becomes 33.34, 33.33 and 33.33, where `to_fixed` would lose a cent. No figure is ever a whole step from the exact one.
+Each figure goes to the nearest multiple of the step, and a tie to the even one, **unless the row would then not add up.** In that case as few figures as possible go to the multiple on their other side. Destinations and losses move first. Only when no more of them can help does what was supplied or charged move, and stock moves last of all. A store whose exact figure is the same at both ends of the span never moves. Within each group, those that were nearest to halfway move first, and the first of equals. So 100 in three equal parts becomes 33.34, 33.33 and 33.33, where `to_fixed` would lose a cent. No figure is ever a whole step from the exact one.
 
-Each row is rounded by itself. One month's rounded closing stock can be a step from the next month's rounded opening stock, and twelve rounded months needn't add up to the rounded year. To go on in a new run, use the exact closing amounts.
+Each row is rounded by itself. When stock has to move, one month's rounded closing stock can be a step from the next month's rounded opening stock. And twelve rounded months needn't add up to the rounded year. To go on in a new run, use the exact closing amounts.
 
 ## How far it goes
 
@@ -219,6 +219,7 @@ Most claims are in flowtrace.stet. Those on `rounded` are in src/allocation.stet
 - Every rounded figure is a whole multiple of the step, and is less than one step from the exact figure. A name is left out exactly when its figure comes to zero, and no name is added.
 - A row that adds up, as all of the package's do, still adds up exactly. That holds within one row only: a destination's rounded figures from several sources needn't add up to what it received.
 - If the nearest multiples add up, with ties going to the even one, they're the answer.
+- A store whose exact figure is the same at both ends of an Account has the same rounded figure at both.
 
 It's also proved that `Trace.of`, `RunTrace.of`, `blend_on`, `blend_at`, `table`, `carry`, `account` and `rounded` always end, and never panic apart from the cases below.
 
@@ -238,7 +239,7 @@ It's also proved that `Trace.of`, `RunTrace.of`, `blend_on`, `blend_at`, `table`
 - How the untraceable edges and nodes are divided into circulations, with each listed once and no node among them that has no flow.
 - The order of shares, rows, recipients, stores, circulations, imbalances and shortfalls.
 - Which fault a malformed network, a badly declared store or a charge is refused for, and how a refusal is worded.
-- Which figures of a rounded row move when the nearest multiples don't add up: that they're as few as possible, that no other row that adds up is nearer in total, and that a credit rounds to the opposite of a charge. A rounded row's order is only tested too.
+- Which figures of a rounded row move when the nearest multiples don't add up: that they're as few as possible, that they go in the order given above, that unchanged stock is at its nearest multiple, and that a credit rounds to the opposite of a charge. A rounded row's order is only tested too.
 - That a network or a run loads from JSON as it was saved.
 - Reading, printing and rounding single Fractions, and keeping them in lowest terms, which `==` relies on.
 - The time and memory that many depots feeding one plant take, and that a year's run takes, and the time that rounding takes.

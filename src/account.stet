@@ -1,5 +1,7 @@
 // What became of a source's flow, or of the charges, over a span of periods.
 
+part proofs/unchanged_stock
+
 import ./allocation { amount_in, has_just }
 import ./combination { Combination, parts_in }
 import ./fraction { Fraction }
@@ -7,7 +9,7 @@ import ./journal { Course }
 import ./network { Levels }
 import ./ratio { Ratio }
 import ./rounding {
-  Sides, names_keep_figures, nearest_steps, round_amounts, rounds, steps_in, with_figures,
+  Sides, Turn, names_keep_figures, nearest_steps, round_amounts, rounds, steps_in, with_figures,
 }
 import ./whole
 
@@ -60,15 +62,78 @@ pub fn Account.rounded(self, step: Fraction) -> Account? {
   claim if result is some(found) { found.is_rounding_of(self, step) }
   claim if result is some(found) and @adds_up() { found.adds_up() }
   claim if result is some(found) {
-    every store: Text { if @is_unchanged(store) { found.is_unchanged(store) } }
+    every store: Text {
+      if @is_unchanged(store) { found.is_unchanged(store) }
+    }
   }
 
   claim never panics except [whole.divide_exactly, "deep recursion"]
   claim terminates
 
   if step.sign() <= 0 { return none }
-  Sides { went, came } = @sides().rounded(step)
+
+  // A figure that's already a multiple never moves, so unchanged stock is rounded first.
+  fixed = Account {
+    ..self,
+    opening: with_unchanged_rounded(@opening, @closing, step),
+    closing: with_unchanged_rounded(@closing, @opening, step),
+  }
+
+  found = fixed.rounded_together(step)
+  proof fixing_keeps_sums(self, fixed, step)
+  proof fixed_stock_is_rounded(
+    found.opening,
+    fixed.opening,
+    @opening,
+    @closing,
+    step,
+    @nearest_add_up(step),
+  )
+  proof fixed_stock_is_rounded(
+    found.closing,
+    fixed.closing,
+    @closing,
+    @opening,
+    step,
+    @nearest_add_up(step),
+  )
+  found
+}
+
+// Takes each store that has the same figure at the span's other end to its nearest multiple.
+fn with_unchanged_rounded(
+  stock: Map<Text, Fraction>,
+  other_end: Map<Text, Fraction>,
+  step: Fraction,
+) -> Map<Text, Fraction> {
+  require step.sign() > 0
+  claim is_fixed(result, stock, other_end, step)
+
+  var fixed = Map<Text, Fraction>()
+  for at, name in stock.keys() {
+    invariant fixed.keys() == stock.keys()[..at]
+    invariant every done, amount in fixed {
+      amount.value() == fixed_amount(stock, other_end, done, step)
+    }
+
+    amount = stock[name]
+    is_unchanged = other_end.get(name) is some(other) and other.compare(amount) == 0
+    fixed[name] = if is_unchanged { rounding.nearest_multiple(amount, step) } else { amount }
+  }
+
+  fixed
+}
+
+fn Account.rounded_together(self, step: Fraction) -> Account {
+  require step.sign() > 0
+  claim result.is_rounding_of(self, step)
+  claim if @adds_up() { result.adds_up() }
+
   received = @delivered.size + @lost.size
+  turns = List.filled(received, Turn.received)
+    + List.filled(@closing.size + @opening.size, Turn.stock)
+    + [Turn.added]
+  Sides { went, came } = @sides().rounded(turns, step)
   found = Account {
     opening: with_figures(@opening, came[..@opening.size]),
     added: came[@opening.size],

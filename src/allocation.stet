@@ -9,7 +9,7 @@ import ./mixing { level_at }
 import ./network { Network }
 import ./ratio { Ratio }
 import ./rounding {
-  Sides, have_figures, nearest_steps, round_amounts, rounds, steps_in, with_figures,
+  Sides, Turn, have_figures, nearest_steps, round_amounts, rounds, steps_in, with_figures,
 }
 import ./whole
 
@@ -70,7 +70,8 @@ pub fn Allocation.rounded(self, step: Fraction) -> Allocation? {
   claim terminates
 
   if step.sign() <= 0 { return none }
-  sides = @sides().rounded(step)
+  turns = List.filled(@delivered.size + @lost.size, Turn.received) + [Turn.added]
+  sides = @sides().rounded(turns, step)
   delivered = with_figures(@delivered, sides.went[..@delivered.size])
   lost = with_figures(@lost, sides.went[@delivered.size..])
   proof rounded_receipts_add_up(self, sides, delivered, lost, step)

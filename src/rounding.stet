@@ -10,6 +10,9 @@ import ./ratio { Ratio }
 // The two sides of a row: where an amount went, and where it came from.
 pub data Sides { went: List<Fraction>, came: List<Fraction> }
 
+// Figures move in this order. What a destination or a loss received goes first.
+pub type Turn = received | added | stock
+
 pub spec fn Sides.adds_up(self) -> Bool { fraction.total(@went) == fraction.total(@came) }
 
 // Whether it's a whole multiple of the step, and less than one step from the exact figure.
@@ -85,17 +88,18 @@ pub spec fn round_amounts(
     and every name, amount in found { exact.has(name) and amount.value().top != 0 }
 }
 
-// Takes each figure to its nearest multiple of the step. If the sides then differ, moves those that
-// were nearest to halfway to the multiple on their other side, until they agree.
-pub fn Sides.rounded(self, step: Fraction) -> Sides {
-  require step.sign() > 0
+// Takes each figure to its nearest multiple of the step. If the sides then differ, moves figures to
+// the multiple on their other side until they agree. `turns` has an item for each of `went` and
+// then of `came`, and within a turn, those that were nearest to halfway move first.
+pub fn Sides.rounded(self, turns: [Turn], step: Fraction) -> Sides {
+  require step.sign() > 0, turns.size == @went.size + @came.size
   claim round_each(result.went, @went, step, @nearest_add_up(step))
   claim round_each(result.came, @came, step, @nearest_add_up(step))
   claim if @adds_up() { result.adds_up() }
 
   exact = @went + opposites(@came)
   proof sides_join(self, exact[@went.size..], exact, step)
-  figures = round_together(exact, step)
+  figures = round_together(exact, turns, step)
   found = Sides { went: figures[..@went.size], came: opposites(figures[@went.size..]) }
   proof sides_join(found, figures[@went.size..], figures, step)
   prove every at, figure in found.came {
@@ -116,13 +120,13 @@ fn opposites(figures: [Fraction]) -> List<Fraction> {
 }
 
 // Rounds figures that add up to zero, so that they still do.
-fn round_together(figures: [Fraction], step: Fraction) -> List<Fraction> {
-  require step.sign() > 0
+fn round_together(figures: [Fraction], turns: [Turn], step: Fraction) -> List<Fraction> {
+  require step.sign() > 0, turns.size == figures.size
   claim round_each(result, figures, step, figures.sum(figure => nearest_steps(figure, step)) == 0)
   claim if fraction.total(figures) == ratio.of(0) { fraction.total(result) == ratio.of(0) }
 
   counts = figures.map(figure => Count.of(figure, step))
-  wholes = settled(counts)
+  wholes = settled(counts, turns)
   multiples = wholes.map(steps => multiple(steps, step))
   proof counts_add_up(counts, figures, step)
   proof multiples_add_up(wholes, multiples, step.value())
@@ -133,6 +137,13 @@ fn round_together(figures: [Fraction], step: Fraction) -> List<Fraction> {
   }
 
   multiples
+}
+
+pub fn nearest_multiple(figure: Fraction, step: Fraction) -> Fraction {
+  require step.sign() > 0
+  claim result.value() == nearest(figure, step)
+
+  multiple(Count.of(figure, step).nearest, step)
 }
 
 fn multiple(steps: Integer, step: Fraction) -> Fraction {
@@ -179,7 +190,8 @@ fn Count.of(figure: Fraction, step: Fraction) -> Count {
 }
 
 // A whole number for each count. If the counts add up to zero, so do these.
-fn settled(counts: [Count]) -> List<Integer> {
+fn settled(counts: [Count], turns: [Turn]) -> List<Integer> {
+  require turns.size == counts.size
   claim result.size == counts.size
   claim every at, whole in result { counts[at].is_next_to(whole.value()) }
   claim if counts.sum(count => count.nearest.value()) == 0 {
@@ -199,7 +211,7 @@ fn settled(counts: [Count]) -> List<Integer> {
 
   if excess.is_zero() { return wholes }
   direction = -excess.sign()
-  queue = movable(counts, direction)
+  queue = movable(counts, turns, direction)
 
   // There are too few moves only if the counts don't add up to zero, as in an edited Account.
   proof moves_are_enough(counts, direction)
@@ -217,11 +229,13 @@ fn settled(counts: [Count]) -> List<Integer> {
   wholes
 }
 
-// A count that can move, and roughly how far it is from its nearest whole number.
-data Move { at: Int, distance: Int }
+// A count that can move, and roughly how near it is to its nearest whole number.
+data Move { at: Int, turn: Turn, nearness: Integer }
 
-// The counts that lie in this direction from their nearest whole numbers, furthest first.
-fn movable(counts: [Count], direction: Int) -> List<Move> {
+// The counts that lie in this direction from their nearest whole numbers, in the order that they
+// move.
+fn movable(counts: [Count], turns: [Turn], direction: Int) -> List<Move> {
+  require turns.size == counts.size, direction != 0
   claim result.size == counts.count(count => count.rest.value().sign() == direction)
   claim every move in result {
     0 <= move.at < counts.size and counts[move.at].rest.value().sign() == direction
@@ -238,22 +252,27 @@ fn movable(counts: [Count], direction: Int) -> List<Move> {
 
     invariant queue.all_distinct(move => move.at)
 
-    if count.rest.sign() == direction { queue.push(Move { at, distance: count.rough_distance() }) }
+    if count.rest.sign() == direction {
+      queue.push(Move { at, turn: turns[at], nearness: count.nearness() })
+    }
   }
 
-  // Comparing long fractions is slow, so it only settles what the rough distances can't. It isn't
-  // needed where they're zero, since no list is long enough for those to make up a step.
+  // Comparing long fractions is slow, so it only settles what the rough figures can't.
   queue.sort_with((a, b) => {
-    if a.distance != b.distance { return a.distance > b.distance }
-    a.distance > 0 and counts[a.at].is_further_than(counts[b.at])
+    if a.turn != b.turn { return Int(a.turn) < Int(b.turn) }
+    if a.nearness != b.nearness { return a.nearness.compare(b.nearness) < 0 }
+    counts[a.at].is_further_than(counts[b.at])
   })
 
   queue
 }
 
-// The first 60 binary places of its distance from its nearest whole number.
-fn Count.rough_distance(self) -> Int {
-  (@rest.abs().mul_int(1 << 60).div_rem_floor(@unit) else never).quotient.to_int() else never
+// One over its distance from its nearest whole number, to 60 binary places. The distance itself
+// wouldn't tell tiny ones apart.
+fn Count.nearness(self) -> Integer {
+  require @rest.sign() != 0
+
+  (@unit.mul_int(1 << 60).div_rem_floor(@rest.abs()) else never).quotient
 }
 
 fn Count.is_further_than(self, other: Count) -> Bool {

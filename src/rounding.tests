@@ -4,12 +4,19 @@ fn numbers(text: Str) -> List<Fraction> {
   text.words().map(word => Fraction.parse(word) else panic("{word} is a number"))
 }
 
+// Gives every figure the same turn.
+fn Sides.rounded_alike(self, step: Fraction) -> Sides {
+  require step.sign() > 0
+
+  @rounded(List.filled(@went.size + @came.size, Turn.received), step)
+}
+
 // Rounds a row that's written as "where it went = where it came from".
 fn round(row: Str, step: Str = "1") -> Text {
   (went, came) = row.cut('=')
   size = numbers(step)[0]
   if size.sign() <= 0 { panic("a step is positive") }
-  found = Sides { went: numbers(went), came: numbers(came else "") }.rounded(size)
+  found = Sides { went: numbers(went), came: numbers(came else "") }.rounded_alike(size)
   [found.went, found.came].map(side => side.map(figure => "{figure}").join(" ")).join(" = ")
 }
 
@@ -42,12 +49,20 @@ test "the slightest difference decides which moves" {
   expect round("0.4{hair}1 0.4{hair}3 0.1{nines}6 = 1") == "0 1 0 = 1"
 }
 
+test "of recipients that are only a hair from a multiple, the furthest moves" {
+  hairs = numbers(each("1e-30 2e-30 3e-31", "1e-400 1.{"0".repeat(40)}1e-400 1e-400"))
+  stock = Fraction(1, 3).sub(sum(hairs))
+  exact = Sides { went: hairs + [stock, Fraction(1, 3), Fraction(1, 3)], came: numbers("1") }
+  turns = List.filled(3, Turn.received) + List.filled(3, Turn.stock) + [Turn.added]
+  expect exact.rounded(turns, Fraction(1, 1)).went == numbers("0 1 0 0 0 0")
+}
+
 test "sides that no moves can bring together stay at their nearest multiples" {
   expect round("1.2 1.2 = 9") == "1 1 = 9"
   expect round("1.2 = 1e20") == "1 = 100000000000000000000"
 }
 
-// Small denominators make ties common. A hair is too small to show in a rough distance.
+// Small denominators make ties common. A hair is too small to show in a Move's nearness.
 type Bottom = Int where 1 <= it <= 12
 data Figure { top: i8, bottom: Bottom, hairs: i8, has_hairs: Bool }
 type Figures = List<Figure> where it.size <= 4
@@ -99,12 +114,17 @@ fn every_rounding(figures: [Fraction], step: Fraction) -> List<List<Fraction>> {
   all
 }
 
-test "no rounding that adds up is nearer" (outs: Figures, ins: Figures, top: Bottom, per: Bottom) {
+test "within a turn, no rounding that adds up is nearer" (
+  outs: Figures,
+  ins: Figures,
+  top: Bottom,
+  per: Bottom,
+) {
   step = Fraction(top, per)
   went = outs.map(figure => figure.exact())
   came = ins.map(figure => figure.exact())
   exact = Sides { went, came: came + [sum(went).sub(sum(came))] }
-  found = exact.rounded(step)
+  found = exact.rounded_alike(step)
 
   sound = every_rounding(exact.all(), step)
     .map(all => Sides { went: all[..went.size], came: all[went.size..] })
@@ -119,7 +139,7 @@ test "no rounding that adds up is nearer" (outs: Figures, ins: Figures, top: Bot
   expect Fraction.from_int(moved).mul(step) == gap
 
   credit = Sides { went: went.map(figure => figure.neg()), came: exact.came.map(one => one.neg()) }
-  expect credit.rounded(step).all() == found.all().map(figure => figure.neg())
+  expect credit.rounded_alike(step).all() == found.all().map(figure => figure.neg())
 }
 
 // A store with no `closing` figure closes as it opened.

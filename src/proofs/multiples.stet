@@ -264,3 +264,87 @@ pub proof fn totals_split(all: [Fraction], at: Int) {
 
   ratio.sums_join(all[..at], all[at..], figure => figure.value())
 }
+
+pub proof fn nearest_is_rounded(figure: Fraction, step: Fraction) {
+  require step.numerator.value() > 0
+  claim is_rounded(nearest(figure, step), figure.value(), step.value())
+
+  spec (a, b) = (figure.numerator.value(), figure.denominator.value())
+  spec (c, d) = (step.numerator.value(), step.denominator.value())
+  nearest_is_unique(nearest_steps(figure, step), a * d, b * c)
+  near_is_rounded(nearest_steps(figure, step), a, b, c, d)
+}
+
+proof fn half_even_is_by_value(a: Int, b: Int, c: Int, d: Int) {
+  require b > 0, d > 0, a * d == c * b
+  claim half_even(a, b) == half_even(c, d)
+
+  spec steps = half_even(a, b)
+  nearest_is_unique(steps, a, b)
+  nearest_is_unique(steps, c, d)
+  prove (a - steps * b) * d == (c - steps * d) * b
+}
+
+pub proof fn nearest_is_by_value(one: Fraction, other: Fraction, step: Fraction) {
+  require step.numerator.value() > 0
+  claim if one.value() == other.value() { nearest_steps(one, step) == nearest_steps(other, step) }
+
+  spec (a, b) = (one.numerator.value(), one.denominator.value())
+  spec (c, d) = (other.numerator.value(), other.denominator.value())
+  spec (e, f) = (step.numerator.value(), step.denominator.value())
+  ratio.equal_by_crossing(a, b, c, d)
+  if a * d == c * b { half_even_is_by_value(a * f, b * e, c * f, d * e) }
+}
+
+pub proof fn multiple_is_nearest(figure: Fraction, steps: Int, step: Fraction) {
+  require step.numerator.value() > 0
+  claim if figure.value() == ratio.of(steps).times(step.value()) {
+    nearest_steps(figure, step) == steps
+  }
+
+  spec (a, b) = (figure.numerator.value(), figure.denominator.value())
+  spec (c, d) = (step.numerator.value(), step.denominator.value())
+  ratio.product_of_quotients(steps, 1, c, d)
+  ratio.equal_by_crossing(a, b, steps * c, d)
+  nearest_is_unique(steps, a * d, b * c)
+}
+
+// No other multiple is less than a step from a multiple.
+pub proof fn multiple_stays(found: Ratio, steps: Int, step: Ratio) {
+  spec exact = ratio.of(steps).times(step)
+  claim if is_rounded(found, exact, step) { found == exact }
+
+  if is_rounded(found, exact, step) {
+    spec own = (found.top * step.bottom) / (found.bottom * step.top)
+    prove step.top > 0 and found == ratio.of(own).times(step)
+    multiples_are_apart(own, steps, step)
+    multiples_are_apart(steps, own, step)
+  }
+}
+
+proof fn multiples_are_apart(m: Int, n: Int, step: Ratio) {
+  require step.top > 0
+  claim if m > n {
+    ratio.of(m).times(step).minus(ratio.of(n).times(step)).minus(step).top >= 0
+  }
+
+  spec (c, d) = (step.top, step.bottom)
+  ratio.is_its_own_quotient(step)
+  ratio.product_of_quotients(m, 1, c, d)
+  ratio.product_of_quotients(n, 1, c, d)
+  difference_of_quotients(m * c, d, n * c, d)
+  difference_of_quotients(m * c * d - n * c * d, d * d, c, d)
+}
+
+pub proof fn steps_agree(left: [Fraction], right: [Fraction], step: Fraction) {
+  require left.size == right.size
+  require every at, figure in left {
+    nearest_steps(figure, step) == nearest_steps(right[at], step)
+  }
+
+  claim left.sum(one => nearest_steps(one, step)) == right.sum(one => nearest_steps(one, step))
+
+  if not left.is_empty() {
+    steps_agree(left[..left.size - 1], right[..right.size - 1], step)
+  }
+}

@@ -1,0 +1,59 @@
+// Traces runs that declare many names, of which each period uses a few. Their time and memory have
+// to follow the readings, and not the names times the periods.
+
+import flowtrace { Account, Edge, Fraction, PeriodCharge, Run, RunTrace }
+import tasks
+import ./support/trial { check_about, holding, is_within, twelve_spans, twelve_tables }
+
+fn reading(n: Int) -> Int { 100 + 7919 * n % 900 }
+
+// Returns twelve tables, once it has carried a charge through their spans too.
+fn books(run: Run) -> List<Map<Text, Account>> {
+  traced = RunTrace.of(run)
+  tables = twelve_tables(traced)
+  carried =
+    traced.carry([PeriodCharge { period: 0, charge: :total(:node("tank"), Fraction(1000, 1)) }])
+  for (first, last) in twelve_spans(run.periods.size) {
+    _ = carried.account(first, last) else panic("it's a span")
+  }
+
+  tables
+}
+
+fn orders() {
+  tables = books(Run {
+    sources: ["river", "well"],
+    destinations: List.filled_by(36_500, n => "order{n}"),
+    stores: [holding("tank", "well", 1_000_000)],
+    periods: List.filled_by(365, p => {
+      [Edge("river", "tank", 30_000 + p), Edge("well", "tank", 25_000 + 7 * p % 100)]
+        + List.filled_by(100, i => Edge("tank", "order{100 * p + i}", reading(100 * p + i)))
+    }),
+  })
+
+  check_about(tables[0]["river"].delivered["order0"], "2.8436")
+  check_about(tables[11]["river"].delivered["order36499"], "373.0588")
+  check_about(tables[11]["river"].closing["tank"], "602695.4602")
+}
+
+fn lots() {
+  tables = books(Run {
+    sources: ["well"] + List.filled_by(9125, n => "lot{n}"),
+    destinations: ["town"],
+    stores: [holding("tank", "well", 1_000_000)],
+    periods: List.filled_by(365, p => {
+      List.filled_by(25, i => Edge("lot{25 * p + i}", "tank", reading(25 * p + i)))
+        + [Edge("tank", "town", 13_750)]
+    }),
+  })
+
+  check_about(tables[11]["well"].closing["tank"], "6841.8761")
+  check_about(tables[11]["lot0"].closing["tank"], "0.6842")
+}
+
+const limits = tasks.Limits { cpu: :total(30s), memory: 1 << 30 }
+
+fn main() -> u8 {
+  verdicts = [is_within(limits, "orders", () => orders()), is_within(limits, "lots", () => lots())]
+  if verdicts.has(false) { 1 } else { 0 }
+}

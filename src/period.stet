@@ -25,6 +25,10 @@ pub type Period {
   claim @edge_count <= @layout.network.edges.size
     and identical(@layout.network.edges[..@edge_count], @run.measured(@number).edges)
   claim @booking().is_valid()
+  // A name that's only declared takes no room, or a run would grow with its names times its periods.
+  claim every name, _ in @layout.numbers {
+    name == @past or name == @future or @run.is_in_use(@number, name)
+  }
 
 pub fn Period.of(run: Run, number: Size, opening: Stocks, closing: Stocks) -> Period {
   require number < run.periods.size

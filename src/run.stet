@@ -95,6 +95,11 @@ pub spec fn Run.has_node(self, period: Int, name: Text) -> Bool {
   @measured(period).has_node(name) or @has_store(name)
 }
 
+// Whether it's a store, or one of the period's edges names it.
+pub spec fn Run.is_in_use(self, period: Int, name: Text) -> Bool {
+  @has_store(name) or any edge in @measured(period).edges { edge.from == name or edge.to == name }
+}
+
 // A store's throughput is its opening stock and all that enters.
 pub spec fn Run.throughput(self, period: Int, node: Text) -> Ratio {
   @measured(period).throughput(node).plus(@stock(period, node))

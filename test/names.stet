@@ -1,7 +1,8 @@
 // Traces runs that declare many names, of which each period uses a few. Their time and memory have
 // to follow the readings, and not the names times the periods.
 
-import flowtrace { Account, Edge, Fraction, PeriodCharge, Run, RunTrace }
+import flowtrace { Account, Edge, Fraction, PeriodCharge, Run, RunTrace, Store }
+import random
 import tasks
 import ./support/trial { check_about, holding, is_within, twelve_spans, twelve_tables }
 
@@ -51,9 +52,62 @@ fn lots() {
   check_about(tables[11]["lot0"].closing["tank"], "0.6842")
 }
 
-const limits = tasks.Limits { cpu: :total(30s), memory: 1 << 30 }
+// Each of 3,000 periods passes some flow through the tank, between names drawn from these many.
+data Counts { sources: Int, destinations: Int, losses: Int }
+
+fn drawn(counts: Counts) {
+  var rng = random.new(1)
+  sources = List.filled_by(counts.sources, n => "s{n}")
+  destinations = List.filled_by(counts.destinations, n => "d{n}")
+  losses = List.filled_by(counts.losses, n => "l{n}")
+  periods: List<List<Edge>> = List.filled_by(3_000, _ => {
+    (sent, lost) = (1 + rng.below(999), 1 + rng.below(99))
+    [
+      Edge(sources[rng.below(sources.size)], "tank", sent + lost),
+      Edge("tank", destinations[rng.below(destinations.size)], sent),
+      Edge("tank", losses[rng.below(losses.size)], lost),
+    ]
+  })
+
+  traced =
+    RunTrace.of(Run { sources, destinations, losses, stores: [Store { name: "tank" }], periods })
+  carried = traced.carry(List.filled_by(periods.size, period => {
+    PeriodCharge { period, charge: :per_unit(:node("tank"), Fraction(1, 1)) }
+  }))
+
+  for period, edges in periods {
+    costs = carried.account(period, period) else panic("it's a span")
+    if costs.delivered[edges[1].to] != edges[1].amount {
+      panic("period {period} is charged wrongly")
+    }
+  }
+
+  rows = traced.table(0, periods.size - 1) else panic("it's a span")
+  if not periods.all(edges => rows[edges[0].from].lost.has(edges[2].to)) {
+    panic("a loss is missing")
+  }
+}
+
+const year_limits = tasks.Limits { cpu: :total(30s), memory: 1 << 30 }
+
+// About ten times the CPU time that a drawn run needs under `stet test`.
+const drawn_limits = tasks.Limits { cpu: :total(5s), memory: 1 << 30 }
 
 fn main() -> u8 {
-  verdicts = [is_within(limits, "orders", () => orders()), is_within(limits, "lots", () => lots())]
+  var verdicts: List<Bool> = [
+    is_within(year_limits, "orders", () => orders()),
+    is_within(year_limits, "lots", () => lots()),
+  ]
+
+  sizes = [3, 100_000]
+  for sources in sizes {
+    for destinations in sizes {
+      for losses in sizes {
+        counts = Counts { sources, destinations, losses }
+        verdicts.push(is_within(drawn_limits, "{counts}", () => drawn(counts)))
+      }
+    }
+  }
+
   if verdicts.has(false) { 1 } else { 0 }
 }

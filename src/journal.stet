@@ -14,7 +14,7 @@ import ./step {
   Passage, Step, are_additions, passage_adds_up, passage_is_never_negative, passage_mixes,
   transfer_is_true,
 }
-import ./transfer { Transfer }
+import ./transfer { Transfer, receipt_of }
 
 pub type Journal {
   pub readonly schedule: Frozen<Schedule>,

@@ -6,12 +6,14 @@
 part proofs/accounting
 
 import ./account { Account, are_amounts }
+import ./allocation { amount_in, has_just }
 import ./combination { Combination, parts_in, worths }
 import ./fraction { Fraction }
 import ./journal { Course, Journal, span_adds_up, stock_carries }
 import ./network { Levels }
 import ./ratio { Ratio }
-import ./transfer { Transfer }
+import ./terminals
+import ./transfer { Receipts, receipt_of }
 
 // How many periods apart the stores' contents are worked out in advance. To do that for every
 // period would take longer than all the rest of a year's tracing.
@@ -107,13 +109,12 @@ pub fn Ledger.accounts(self, first: Int, last: Int) -> List<Account>? {
 
   schedule = @journal.schedule
   span = @journal.across(first, last + 1)
-  split = schedule.destinations.size
   held = each_store(schedule.stores.size)
 
   opening = @amounts(schedule.stores, held, first)
   added = @journal.added(first, last + 1)
-  delivered = @amounts(schedule.destinations, span.received[..split], first)
-  lost = @amounts(schedule.losses, span.received[split..], first)
+  delivered = @receipts(schedule.terminals.destinations, span.received, first)
+  lost = @receipts(schedule.terminals.losses, span.received, first)
   closing = @amounts(schedule.stores, span.kept, first)
   rows = List.filled_by(@journal.count, thing => {
     Account {
@@ -130,7 +131,6 @@ pub fn Ledger.accounts(self, first: Int, last: Int) -> List<Account>? {
   } by {
     spec course = @journal.course(thing)
     stores_are_held(held, course.amounts(first), course.origin)
-    span_is_received(course, span, first, last + 1)
     account_is_true(row, course, first, last)
   }
 
@@ -142,6 +142,34 @@ fn each_store(count: Size) -> List<Combination> {
   claim result.size == count and are_units(result)
 
   List.filled_by(count, store => Combination.single(store, Fraction.from_int(1)))
+}
+
+// How much of each thing these ends received.
+fn Ledger.receipts(
+  self,
+  ends: Set<Text>,
+  received: Receipts,
+  period: Int,
+) -> List<Map<Text, Fraction>> {
+  proved require 0 <= period < @journal.steps.size
+  proved require every _, value in received { value.is_within(0, @journal.limit()) }
+  claim result.size == @journal.count and every thing, amounts in result {
+    course = @journal.course(thing)
+    every name: Text {
+      has_just(
+        amounts,
+        name,
+        if ends.has(name) {
+          receipt_of(received, name, course.amounts(period), course.origin)
+        } else {
+          ratio.of(0)
+        },
+      )
+    }
+  }
+
+  names = terminals.in_order(received.keys(), ends)
+  @amounts(names, names.map(name => received[name]), period)
 }
 
 // Who has how much of each thing. The values are in terms of the stores at the period's start.

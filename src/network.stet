@@ -27,7 +27,11 @@ pub data Network {
 }
 
 pub spec fn Network.has_node(self, name: Text) -> Bool {
-  not @is_junction(name) or any edge in @edges { edge.from == name or edge.to == name }
+  not @is_junction(name) or is_named(@edges, name)
+}
+
+pub spec fn is_named(edges: [Edge], name: Text) -> Bool {
+  any edge in edges { edge.from == name or edge.to == name }
 }
 
 pub spec fn Network.is_junction(self, name: Text) -> Bool {

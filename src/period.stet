@@ -1,13 +1,15 @@
 // One period of a run, booked as a balanced network. The opening stock flows in from one more
-// source, the past, and the closing stock flows out to one more destination, the future.
+// source, the past, and the closing stock flows out to one more destination, the future. Of the
+// run's own terminals, it has only those that its edges name.
 
 part proofs/booked_mixing, proofs/booking
 
-import ./layout { Circulation, Layout }
-import ./network { Edge, Network, brought, inflow, outflow }
+import ./layout { Circulation, Layout, Role }
+import ./network { Edge, Network, brought, inflow, is_named, outflow }
 import ./ratio { Ratio }
 import ./run { Run, Store }
 import ./stocktaking { Stocks, are_stocks }
+import ./terminals { Terminals, longest_of }
 
 pub type Period {
   pub readonly run: ProofOnly<Run>,
@@ -25,24 +27,32 @@ pub type Period {
   claim @edge_count <= @layout.network.edges.size
     and identical(@layout.network.edges[..@edge_count], @run.measured(@number).edges)
   claim @booking().is_valid()
-  // A name that's only declared takes no room, or a run would grow with its names times its periods.
+  // A name that's only declared takes no room, or a run would grow with its names times its
+  // periods.
   claim every name, _ in @layout.numbers {
     name == @past or name == @future or @run.is_in_use(@number, name)
   }
 
-pub fn Period.of(run: Run, number: Size, opening: Stocks, closing: Stocks) -> Period {
+pub fn Period.of(
+  run: Run,
+  terminals: Terminals,
+  number: Size,
+  opening: Stocks,
+  closing: Stocks,
+) -> Period {
   require number < run.periods.size
   proved require run.is_sound(), are_stocks(opening, run, number)
-  proved require are_stocks(closing, run, number + 1)
+  proved require are_stocks(closing, run, number + 1), terminals.are_of(run)
   claim identical(result.run, run) and result.number == number
 
-  past = unused_name(run, number)
+  used = terminals.network(run.periods[number])
+  past = unused_name(run, terminals, number)
   future = past + "+"
   booked = Network {
-    sources: run.sources + [past],
-    destinations: run.destinations + [future],
-    losses: run.losses,
-    edges: run.periods[number]
+    sources: used.sources + [past],
+    destinations: used.destinations + [future],
+    losses: used.losses,
+    edges: used.edges
       + run.stores.map(store => Edge { from: past, to: store.name, amount: opening[store.name] })
       + run.stores.map(store => Edge { from: store.name, to: future, amount: closing[store.name] }),
   }
@@ -65,15 +75,16 @@ pub fn Period.of(run: Run, number: Size, opening: Stocks, closing: Stocks) -> Pe
 }
 
 // The caller may use any text as a name, so this is longer than all of them.
-fn unused_name(run: Run, period: Size) -> Text {
+fn unused_name(run: Run, terminals: Terminals, period: Size) -> Text {
   require period < run.periods.size
+  proved require terminals.are_of(run)
   claim every name: Text {
     if run.has_node(period, name) { name.size < result.size }
   }
 
   edges = run.periods[period]
   longest = max(
-    max(longest_of(run.sources), max(longest_of(run.destinations), longest_of(run.losses))),
+    terminals.longest,
     max(longest_of(run.stores.map(store => store.name)), longest_end_of(edges)),
   )
 
@@ -87,15 +98,6 @@ fn unused_name(run: Run, period: Size) -> Text {
   unused
 }
 
-fn longest_of(names: [Text]) -> Size {
-  claim every name in names { name.size <= result }
-
-  var longest: Size = 0
-  for name in names { longest = max(longest, name.size) }
-
-  longest
-}
-
 fn longest_end_of(edges: [Edge]) -> Size {
   claim every edge in edges { edge.from.size <= result and edge.to.size <= result }
 
@@ -105,9 +107,9 @@ fn longest_end_of(edges: [Edge]) -> Size {
   longest
 }
 
-// The number of one of the caller's nodes.
+// The number of one of the caller's nodes, or none if the period doesn't use it.
 pub fn Period.node(self, name: Str) -> Int? {
-  claim (result is not none) == @run.has_node(@number, name)
+  claim (result is not none) == @run.is_in_use(@number, name)
   claim if result is some(found) { @layout.numbers.get(name) == found }
   claim if result is some(found) {
     @layout.nodes[found].throughput.value() == @run.throughput(@number, name)
@@ -119,14 +121,63 @@ pub fn Period.node(self, name: Str) -> Int? {
   @layout.numbers.get(name)
 }
 
-// The number of a node that every period has.
-pub fn Period.declared(self, name: Str) -> Int {
-  proved require @run.has_node(@number, name)
+// The number of a node that the period is known to use.
+pub fn Period.number_of(self, name: Str) -> Int {
+  proved require @run.is_in_use(@number, name)
   claim @layout.numbers.get(name) == result
   claim @layout.nodes[result].throughput.value() == @run.throughput(@number, name)
   claim @layout.nodes[result].is_fed == @run.is_fed(@number, name)
 
   @node(name) else never
+}
+
+// The sources that its edges name.
+pub fn Period.sources(self) -> List<Text> {
+  claim ratio.are_distinct(result)
+  claim every name: Text {
+    result.has(name) == (@run.sources.has(name) and @run.is_in_use(@number, name))
+  }
+
+  @names_with(role => role == :source)
+}
+
+// The destinations and losses that its edges name.
+pub fn Period.ends(self) -> List<Text> {
+  claim every name: Text {
+    result.has(name) == (@run.is_end(name) and @run.is_in_use(@number, name))
+  }
+
+  @names_with(role => role is :destination | :loss)
+}
+
+fn Period.names_with(self, is_wanted: pure fn(Role) -> Bool) -> List<Text> {
+  claim ratio.are_distinct(result)
+  claim every name: Text {
+    result.has(name)
+      == (name != @past
+        and name != @future
+        and @layout.numbers.get(name) is some(number)
+        and is_wanted(@layout.nodes[number].role))
+  }
+
+  var names = List<Text>()
+  for at, node in @layout.nodes {
+    invariant ratio.are_distinct(names)
+    invariant every name: Text {
+      names.has(name)
+        == (name != @past
+          and name != @future
+          and @layout.numbers.get(name) is some(number)
+          and number < at
+          and is_wanted(@layout.nodes[number].role))
+    }
+
+    if is_wanted(node.role) and node.name != @past and node.name != @future {
+      names.push(node.name)
+    }
+  }
+
+  names
 }
 
 pub fn Period.has_edge(self, index: Int) -> Bool { 0 <= index < @edge_count }

@@ -1,7 +1,7 @@
 // The measurements that a caller supplies for a run of periods.
 
 import ./fraction { Fraction }
-import ./network { Edge, Network, brought, inflow, outflow }
+import ./network { Edge, Network, brought, inflow, is_named, outflow }
 import ./ratio { Ratio }
 
 // A junction that may keep flow from one period to the next. `opening` has how much of each source
@@ -97,7 +97,7 @@ pub spec fn Run.has_node(self, period: Int, name: Text) -> Bool {
 
 // Whether it's a store, or one of the period's edges names it.
 pub spec fn Run.is_in_use(self, period: Int, name: Text) -> Bool {
-  @has_store(name) or any edge in @measured(period).edges { edge.from == name or edge.to == name }
+  @has_store(name) or is_named(@measured(period).edges, name)
 }
 
 // A store's throughput is its opening stock and all that enters.

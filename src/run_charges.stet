@@ -5,11 +5,12 @@ import ./combination { Combination }
 import ./journal { Course, Journal, course_is_never_negative }
 import ./ledger { Ledger }
 import ./mixing { Injection }
-import ./period { Period, is_as_booked }
+import ./period { Period, is_as_booked, unused_has_no_flow }
 import ./ratio { Ratio }
 import ./run { Run }
 import ./schedule { Schedule }
 import ./step
+import ./terminals { Terminals }
 
 // A charge at a place in one period. An edge is known by its index in that period's list.
 pub data PeriodCharge { period: Int, charge: Charge }
@@ -98,7 +99,10 @@ pub fn follow(schedule: Frozen<Schedule>, placed: [PeriodCharge]) -> Ledger fail
     }
 
     booked = schedule.periods.get(one.period) else fail :unknown_period(one.period)
-    found = injection_for(booked, one) catch refused { fail :in_period(one.period, refused) }
+    found = injection_for(booked, schedule.terminals, one) catch refused {
+      fail :in_period(one.period, refused)
+    }
+
     if found is some(injection) { added[one.period].push(Injection { ..injection, origin }) }
   }
 
@@ -121,8 +125,10 @@ spec fn are_injections_for(
 }
 
 // Returns none for a charge that comes to nothing.
-fn injection_for(period: Period, placed: PeriodCharge) -> Injection? fails ChargeRefusal {
+fn injection_for(period: Period, terminals: Terminals, placed: PeriodCharge) -> Injection?
+    fails ChargeRefusal {
   proved require placed.period == period.number, period.number < period.run.periods.size
+  proved require terminals.are_of(period.run)
   claim succeeds == placed.can_be_carried(period.run)
   claim if succeeds {
     if result is some(injection) {
@@ -135,15 +141,28 @@ fn injection_for(period: Period, placed: PeriodCharge) -> Injection? fails Charg
     }
   }
 
-  :total(place, _) | :per_unit(place, _) = placed.charge
-  if not has_place(period, place) { fail :unknown_place(place) }
+  :total(place, figure) | :per_unit(place, figure) = placed.charge
+  if not uses_place(period, place) {
+    if not (place is :node(name) and terminals.has(name)) { fail :unknown_place(place) }
+
+    // Every period has the run's terminals, though one that it doesn't use has no flow.
+    proof unused_has_no_flow(period.run, period.number, placed.entry(period.run))
+    if placed.charge is :per_unit(_, _) or figure.is_zero() { return none }
+    fail :no_flow(place)
+  }
+
   proof is_as_booked(period, placed.entry(period.run))
   charges.injection_for(period.layout, placed.charge)
 }
 
 // The layout also has the nodes and edges that book the stock, which can't be charged.
-fn has_place(period: Period, place: Place) -> Bool {
-  claim result == is_in(place, period.run, period.number)
+fn uses_place(period: Period, place: Place) -> Bool {
+  claim result
+    == if place is :node(name) {
+      period.run.is_in_use(period.number, name)
+    } else {
+      is_in(place, period.run, period.number)
+    }
 
   match place {
     :node(name) => period.node(name) is not none

@@ -4,19 +4,19 @@ import ./period { Period }
 import ./ratio
 import ./run { Run }
 import ./stocktaking { RunRefusal }
+import ./terminals { Terminals }
 
 // The lists have each name once, in the order declared.
 pub type Schedule {
   pub readonly run: ProofOnly<Run>,
+  pub readonly terminals: Terminals,
   pub readonly sources: List<Text>,
-  pub readonly destinations: List<Text>,
-  pub readonly losses: List<Text>,
   pub readonly stores: List<Text>,
   pub readonly periods: List<Period>,
 }
   claim @run.is_well_formed() and @run.measured(0).is_well_formed()
   claim has_each_once(@sources, @run.sources)
-  claim has_each_once(@destinations, @run.destinations) and has_each_once(@losses, @run.losses)
+  claim @terminals.are_of(@run) and @sources == @terminals.sources.keys()
   claim @stores.size == @run.stores.size
     and every at, name in @stores { name == @run.stores[at].name }
   claim ratio.are_distinct(@stores)
@@ -29,25 +29,31 @@ spec fn has_each_once(names: [Text], declared: [Text]) -> Bool {
     and every name in declared { names.has(name) }
 }
 
+// The destinations and the losses.
+pub spec fn Schedule.ends(self) -> [Text] {
+  opaque
+
+  claim ratio.are_distinct(result) and every name: Text { result.has(name) == @run.is_end(name) }
+
+  ratio.union(@terminals.destinations.keys(), @terminals.losses.keys())
+}
+
 pub fn Schedule.of(run: Run) -> Schedule fails RunRefusal {
   claim succeeds == run.is_sound()
   claim if fails refused { refused.is_true_of(run) }
   claim if succeeds { identical(result.run, run) }
 
   stocks = stocktaking.stocks(run)
-  periods = List.filled_by(run.periods.size, at => Period.of(run, at, stocks[at], stocks[at + 1]))
+  terminals = Terminals.of(run)
+  periods = List.filled_by(run.periods.size, at => {
+    Period.of(run, terminals, at, stocks[at], stocks[at + 1])
+  })
+
   Schedule {
     run: proof_only(run),
-    sources: each_once(run.sources),
-    destinations: each_once(run.destinations),
-    losses: each_once(run.losses),
+    sources: terminals.sources.keys(),
+    terminals,
     stores: run.stores.map(store => store.name),
     periods,
   }
-}
-
-fn each_once(declared: [Text]) -> List<Text> {
-  claim has_each_once(result, declared)
-
-  Set.of(declared).keys()
 }

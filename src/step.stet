@@ -10,10 +10,11 @@ import ./mixing { Injection, level_at }
 import ./network { Levels }
 import ./period {
   Period, closing_adds_up, is_as_booked, mixes_as_given, nothing_is_lost, stock_feeds,
+  unused_has_no_flow,
 }
 import ./ratio { Ratio }
 import ./schedule { Schedule }
-import ./transfer { Transfer }
+import ./transfer { Receipts, Transfer, receipt_of }
 
 pub data Step {
   added: List<Injection>,
@@ -50,7 +51,7 @@ pub fn Step.of(schedule: Schedule, at: Size, take added: List<Injection>, count:
 
   spec limit = schedule.stores.size + count
   kept = kept_in(schedule.stores, period, levels, proof_only(limit))
-  received = received_by(schedule.destinations + schedule.losses, period, levels, proof_only(limit))
+  received = received_in(period, levels, proof_only(limit))
   Step { added, levels, transfer: Transfer { kept, received } }
 }
 
@@ -68,27 +69,29 @@ fn kept_in(
     is_scaled(result[at], levels, period, store, period.run.stock(period.number + 1, store))
   }
 
-  stores.map(store => levels[period.declared(store)].scaled(period.closing[store]))
+  stores.map(store => levels[period.number_of(store)].scaled(period.closing[store]))
 }
 
-fn received_by(
-  ends: [Text],
-  period: Period,
-  levels: [Combination],
-  limit: ProofOnly<Int>,
-) -> List<Combination> {
+fn received_in(period: Period, levels: [Combination], limit: ProofOnly<Int>) -> Receipts {
   proved require levels.size == period.layout.nodes.size,
     every level in levels { level.is_within(0, limit) }
-  proved require every end in ends { period.run.is_end(end) }
-  claim result.size == ends.size and every value in result { value.is_within(0, limit) }
-  claim every at, end in ends {
-    is_scaled(result[at], levels, period, end, period.run.throughput(period.number, end))
+  claim every _, value in result { value.is_within(0, limit) }
+  claim are_receipts(result, levels, period)
+
+  var received = Receipts()
+  ends = period.ends()
+  for at, end in ends {
+    invariant every name: Text { received.has(name) == ends[..at].has(name) }
+    invariant every name, value in received {
+      value.is_within(0, limit)
+        and is_scaled(value, levels, period, name, period.run.throughput(period.number, name))
+    }
+
+    node = period.number_of(end)
+    received[end] = levels[node].scaled(period.layout.nodes[node].throughput)
   }
 
-  ends.map(end => {
-    node = period.declared(end)
-    levels[node].scaled(period.layout.nodes[node].throughput)
-  })
+  received
 }
 
 // Adds one unit of each store's own origin, unless it opens empty.
@@ -109,7 +112,7 @@ fn with_stock(added: [Injection], period: Period, stores: [Text]) -> List<Inject
 
     if period.opening[store].is_zero() { continue }
     proof stock_feeds(period, store)
-    node = period.declared(store)
+    node = period.number_of(store)
     proof mixing.nothing_is_injected(added, node, origin)
     injections.push(Injection { node, origin, quantity: Fraction.from_int(1) })
   }

@@ -6,6 +6,7 @@ import ./network
 import ./ratio
 import ./refusal { Refusal }
 import ./run { Run, Store }
+import ./terminals { Terminals }
 
 // The numbers are those of the faulty period. `malformed` holds `:two_roles` or `:bad_edge`.
 pub type RunRefusal =
@@ -96,25 +97,29 @@ pub fn stocks(run: Run) -> List<Stocks> fails RunRefusal {
       and every period, held in result { are_stocks(held, run, period) }
   }
 
-  check_names(run)
-  check_opening(run)
+  terminals = Terminals.of(run)
+  check_names(run, terminals)
+  check_opening(run, terminals)
   if run.periods.is_empty() { fail :no_periods }
+
+  // A name with two roles is a fault of period 0, even if no edge names it.
+  refusal.check_form(run.network(0)) catch fault { fail :malformed(0, fault) }
 
   var found: List<Stocks> = [opening_stocks(run)]
   for period in 0..run.periods.size {
     invariant found.size == period + 1 and run.is_sound_before(period)
 
-    found.push(closing(run, period, found[period]))
+    found.push(closing(run, terminals, period, found[period]))
   }
 
   found
 }
 
-fn check_names(run: Run) fails RunRefusal {
+fn check_names(run: Run, terminals: Terminals) fails RunRefusal {
+  proved require terminals.are_of(run)
   claim succeeds == run.has_good_names()
   claim if fails refused { refused is :repeated_store(_) | :store_with_role(_) }
 
-  terminals = Set.of(run.sources + run.destinations + run.losses)
   var seen = Set<Text>()
   for at, store in run.stores {
     invariant every name: Text {
@@ -127,15 +132,15 @@ fn check_names(run: Run) fails RunRefusal {
   }
 }
 
-fn check_opening(run: Run) fails RunRefusal {
+fn check_opening(run: Run, terminals: Terminals) fails RunRefusal {
+  proved require terminals.are_of(run)
   claim succeeds == run.has_good_opening()
   claim if fails refused { refused is :negative_stock(_) | :stock_without_source(_) }
 
-  sources = Set.of(run.sources)
   for store in run.stores {
     for source, amount in store.opening {
       if amount.sign() < 0 { fail :negative_stock(BadStock { store: store.name, source }) }
-      if not sources.has(source) {
+      if not terminals.sources.has(source) {
         fail :stock_without_source(BadStock { store: store.name, source })
       }
     }
@@ -165,17 +170,17 @@ fn opening_total(store: Store) -> Fraction {
 }
 
 // A store's discrepancy is the change in its stock.
-fn closing(run: Run, period: Int, opening: Stocks) -> Stocks fails RunRefusal {
+fn closing(run: Run, terminals: Terminals, period: Int, opening: Stocks) -> Stocks
+    fails RunRefusal {
   require 0 <= period < run.periods.size
   proved require run.is_sound_before(period), are_stocks(opening, run, period)
+  proved require terminals.are_of(run), run.measured(0).is_well_formed()
   claim succeeds == run.is_sound_in(period)
   claim if fails refused { refused.is_true_of(run) }
   claim if succeeds { are_stocks(result, run, period + 1) }
 
-  measured = run.network(period)
-  refusal.check_form(measured) catch fault { fail :malformed(period, fault) }
-
-  imbalances = balance.imbalances(measured)
+  spec measured = run.measured(period)
+  imbalances = imbalances_in(run, terminals, period) catch fault { fail :malformed(period, fault) }
   var closed = copy opening, junctions = List<Imbalance>(), shortfalls = List<Shortfall>()
   for at, imbalance in imbalances {
     invariant every name: Text { closed.has(name) == opening.has(name) }
@@ -189,16 +194,16 @@ fn closing(run: Run, period: Int, opening: Stocks) -> Stocks fails RunRefusal {
     }
 
     invariant every found in shortfalls { found.is_true_of(run, period) }
-    invariant every done in imbalances[..at] {
-      (run.has_store(done.node) or junctions.any(found => found.node == done.node))
-        and if run.is_overdrawn_at(period, done.node) {
-          shortfalls.any(found => found.store == done.node)
-        }
+    invariant every done in 0..at {
+      node = imbalances[done].node
+      (run.has_store(node) or junctions.any(found => found.node == node))
+        and if run.is_overdrawn_at(period, node) { shortfalls.any(found => found.store == node) }
     }
 
     if opening.get(imbalance.node) is some(before) {
       after = before.add(imbalance.discrepancy)
       prove after.value() == run.stock(period + 1, imbalance.node)
+      prove (after.sign() < 0) == run.is_overdrawn_at(period, imbalance.node)
       if after.sign() < 0 {
         shortfalls.push(Shortfall { store: imbalance.node, amount: after.neg() })
       }
@@ -218,4 +223,28 @@ fn closing(run: Run, period: Int, opening: Stocks) -> Stocks fails RunRefusal {
 
   if junctions.size + shortfalls.size > 0 { fail :unbalanced(period, junctions, shortfalls) }
   closed
+}
+
+// The stores and junctions whose inflow isn't their outflow. Fails if the period is malformed.
+fn imbalances_in(run: Run, terminals: Terminals, period: Int) -> List<Imbalance> fails Refusal {
+  spec measured = run.measured(period)
+
+  require 0 <= period < run.periods.size
+  proved require terminals.are_of(run), run.measured(0).is_well_formed()
+  claim succeeds == measured.is_well_formed()
+  claim if succeeds {
+    (every found in result { found.is_true_of(measured) }) and every node: Text {
+      if measured.is_unbalanced_at(node) { result.any(found => found.node == node) }
+    }
+  }
+
+  used = terminals.network(run.periods[period])
+  prove every node: Text {
+    used.is_unbalanced_at(node) == measured.is_unbalanced_at(node)
+  } by {
+    network.unnamed_has_no_flow(measured.edges, node)
+  }
+
+  refusal.check_form(used)
+  balance.imbalances(used)
 }

@@ -12,7 +12,9 @@ import ./journal {
 import ./ledger { Ledger }
 import ./mixing { Injection }
 import ./network { outflow }
-import ./period { Period, closing_stock_is_fed, fed_flow_is_full, is_well_formed, source_feeds }
+import ./period {
+  Period, closing_stock_is_fed, fed_flow_is_full, is_well_formed, source_feeds, unused_has_no_flow,
+}
 import ./ratio { Ratio }
 import ./run { Run, Store }
 import ./schedule { Schedule }
@@ -130,20 +132,36 @@ fn supplied_in(schedule: Schedule, period: Period) -> List<Injection> {
   claim are_supplies(result, schedule, period)
 
   first = schedule.stores.size
+  sources = period.sources()
   var supplies = List<Injection>()
-  for at, source in schedule.sources {
-    invariant are_additions(supplies, period, first, first + at)
-    invariant every thing in 0..at {
-      is_supply(supplies, period, first + thing, schedule.sources[thing])
+  for at, source in sources {
+    invariant are_additions(supplies, period, first, first + schedule.sources.size)
+    invariant every injection in supplies {
+      sources[..at].has(schedule.sources[injection.origin - first])
     }
 
-    node = period.declared(source)
+    invariant every thing, done in schedule.sources {
+      if sources[..at].has(done) { is_supply(supplies, period, first + thing, done) }
+    }
+
+    origin = first + (schedule.terminals.sources.position(source) else never)
+    prove schedule.sources[origin - first] == source
+    node = period.number_of(source)
     quantity = period.layout.nodes[node].throughput
     prove quantity.value() == outflow(period.run.measured(period.number).edges, source)
-    proof nothing_is_added(supplies, period, first + at)
+    proof nothing_is_added(supplies, period, origin)
     if quantity.is_zero() { continue }
     proof source_feeds(period, source)
-    supplies.push(Injection { node, origin: first + at, quantity })
+    supplies.push(Injection { node, origin, quantity })
+  }
+
+  prove every thing, source in schedule.sources {
+    is_supply(supplies, period, first + thing, source)
+  } by {
+    if not sources.has(source) {
+      nothing_is_added(supplies, period, first + thing)
+      unused_has_no_flow(period.run, period.number, source)
+    }
   }
 
   supplies
@@ -183,7 +201,9 @@ pub fn blend_at(supplied: Ledger, period: Int, name: Str) -> Blend? {
 
   schedule = supplied.journal.schedule
   booked = try schedule.periods.get(period)
-  node = try booked.node(name)
+  proof unused_has_no_flow(run, period, name)
+  node = booked.node(name)
+    else return if schedule.terminals.has(name) { Blend.no_flow } else { none }
   if booked.layout.nodes[node].throughput.is_zero() { return Blend.no_flow }
   if not booked.layout.nodes[node].is_fed { return Blend.untraceable }
 

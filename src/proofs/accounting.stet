@@ -92,40 +92,36 @@ proof fn stores_are_held(units: [Combination], held: [Ratio], origin: Int) {
   }
 }
 
-spec fn receipts(course: Course, names: [Text], first: Int, end: Int) -> [Ratio] {
-  opaque
-
-  claim result.size == names.size
-  claim every at, name in names { result[at] == course.received(first, end, name) }
-
-  names.map(name => course.received(first, end, name))
+// Whether each of these ends has what it received in the periods `first..end`, and nobody else has.
+spec fn are_received(
+  amounts: Map<Text, Fraction>,
+  ends: [Text],
+  course: Course,
+  first: Int,
+  end: Int,
+) -> Bool {
+  every name: Text {
+    has_just(
+      amounts,
+      name,
+      if ends.has(name) { course.received(first, end, name) } else { ratio.of(0) },
+    )
+  }
 }
 
-proof fn span_is_received(course: Course, span: Transfer, first: Int, end: Int) {
-  require course.has_transfer(span, first, end)
-
-  spec schedule = course.journal.schedule
-  spec split = schedule.destinations.size
-  claim worths(span.received[..split], course.amounts(first), course.origin)
-    == receipts(course, schedule.destinations, first, end)
-  claim worths(span.received[split..], course.amounts(first), course.origin)
-    == receipts(course, schedule.losses, first, end)
-}
-
-proof fn receipts_add_up(course: Course, first: Int, end: Int) {
-  spec schedule = course.journal.schedule
+proof fn receipts_add_up(row: Account, course: Course, first: Int, end: Int) {
+  require are_received(row.delivered, course.run().destinations, course, first, end)
+  require are_received(row.lost, course.run().losses, course, first, end)
   claim course.all_received(first, end)
-    == ratio.total(receipts(course, schedule.destinations, first, end))
-      .plus(ratio.total(receipts(course, schedule.losses, first, end)))
+    == fraction.total(row.delivered.values()).plus(fraction.total(row.lost.values()))
 
-  spec delivered = receipts(course, schedule.destinations, first, end)
-  spec lost = receipts(course, schedule.losses, first, end)
-  ratio.sums_join(delivered, lost, amount => amount)
-  ratio.sums_match(
+  allocation.values_add_up(row.delivered, course.ends())
+  allocation.values_add_up(row.lost, course.ends())
+  ratio.sums_add(
     course.ends(),
+    name => amount_in(row.delivered, name),
+    name => amount_in(row.lost, name),
     name => course.received(first, end, name),
-    delivered + lost,
-    amount => amount,
   )
 }
 
@@ -136,25 +132,15 @@ proof fn account_is_true(row: Account, course: Course, first: Int, last: Int) {
   require 0 <= first <= last < course.journal.steps.size
   require are_amounts(row.opening, schedule.stores, course.amounts(first))
   require row.added.value() == course.added(first, end)
-  require are_amounts(
-    row.delivered,
-    schedule.destinations,
-    receipts(course, schedule.destinations, first, end),
-  )
-  require are_amounts(row.lost, schedule.losses, receipts(course, schedule.losses, first, end))
+  require are_received(row.delivered, course.run().destinations, course, first, end)
+  require are_received(row.lost, course.run().losses, course, first, end)
   require are_amounts(row.closing, schedule.stores, course.amounts(end))
 
   claim row.adds_up() and row.follows(course, first, last)
 
   account.amounts_add_up(row.opening, schedule.stores, course.amounts(first))
-  account.amounts_add_up(
-    row.delivered,
-    schedule.destinations,
-    receipts(course, schedule.destinations, first, end),
-  )
-  account.amounts_add_up(row.lost, schedule.losses, receipts(course, schedule.losses, first, end))
   account.amounts_add_up(row.closing, schedule.stores, course.amounts(end))
-  receipts_add_up(course, first, end)
+  receipts_add_up(row, course, first, end)
   span_adds_up(course, first, end)
   stock_carries(course, last)
 }

@@ -178,20 +178,23 @@ pub proof fn nothing_is_lost(
 
   spec booked = period.layout.network
   prove every name: Text {
-    booked.is_end(name) == (period.run.is_end(name) or name == period.future)
+    booked.is_end(name)
+      == ((period.run.is_end(name) and is_named(period.booking().measured().edges, name))
+        or name == period.future)
   }
 
   prove not period.run.is_end(period.future)
   network.nothing_is_lost(booked, period.layout.names(), entering, level)
-  ratio.sum_skips_zeros(
-    ends + [period.future],
-    period.layout.names(),
-    node => booked.receipt(node, level(node)),
-  )
+
+  // The ends that the period doesn't use receive nothing.
+  spec all = ratio.union(period.layout.names(), ends)
+  ratio.sum_skips_zeros(period.layout.names(), all, node => booked.receipt(node, level(node)))
+  ratio.sum_skips_zeros(ends + [period.future], all, node => booked.receipt(node, level(node)))
   future_receives(period, entering, level)
   prove every end in ends {
-    booked.throughput(end) == period.run.throughput(period.number, end)
+    booked.receipt(end, level(end)) == level(end).times(period.run.throughput(period.number, end))
   } by {
+    network.unnamed_has_no_flow(period.booking().measured().edges, end)
     nodes_are_kept(period.booking(), end)
   }
 
@@ -337,7 +340,9 @@ proof fn supply_as_booked(period: Period, node: Text) {
       .plus(period.held_back(node))
 
   prove period.layout.network.sources.has(node)
-    == (node == period.past or period.run.sources.has(node))
+    == (node == period.past
+      or (period.run.sources.has(node) and is_named(period.booking().measured().edges, node)))
+  network.unnamed_has_no_flow(period.booking().measured().edges, node)
   prove if period.layout.network.sources.has(node) { stock.top == 0 }
   nodes_are_kept(period.booking(), node)
   ratio.negation_cancels(stock)

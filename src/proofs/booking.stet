@@ -21,9 +21,13 @@ spec fn Booking.is_valid(self) -> Bool {
     and not @run.has_node(@period, @past)
     and not @run.has_node(@period, @future)
     and @past != @future
-    and @network.sources == @run.sources + [@past]
-    and @network.destinations == @run.destinations + [@future]
-    and @network.losses == @run.losses
+    and (every name: Text {
+      is_used = is_named(@measured().edges, name)
+      @network.sources.has(name) == (name == @past or (is_used and @run.sources.has(name)))
+        and @network.destinations.has(name)
+          == (name == @future or (is_used and @run.destinations.has(name)))
+        and @network.losses.has(name) == (is_used and @run.losses.has(name))
+    })
     and @network.edges.size == count + 2 * @run.stores.size
     and identical(@network.edges[..count], @measured().edges)
     and every at, store in @run.stores {
@@ -158,6 +162,7 @@ proof fn booking_balances(booking: Booking) {
     if booking.network.is_junction(node) { not booking.network.is_unbalanced_at(node) }
   } by {
     booked_totals(booking, node)
+    network.unnamed_has_no_flow(edges, node)
     stock_makes_up(
       booking.run.stock(booking.period, node),
       inflow(edges, node),
@@ -167,12 +172,12 @@ proof fn booking_balances(booking: Booking) {
   }
 }
 
-// Apart from the past and the future, the booked network has the run's own nodes and flows.
+// Apart from the past and the future, the booked network has the nodes in use, and the run's flows.
 proof fn nodes_are_kept(booking: Booking, node: Text) {
   require booking.is_valid()
 
   spec is_own = node != booking.past and node != booking.future
-  claim booking.run.has_node(booking.period, node) == (is_own and booking.network.has_node(node))
+  claim booking.run.is_in_use(booking.period, node) == (is_own and booking.network.has_node(node))
   claim if is_own {
     booking.network.throughput(node) == booking.run.throughput(booking.period, node)
   }
@@ -183,9 +188,10 @@ proof fn nodes_are_kept(booking: Booking, node: Text) {
 
   if is_own {
     booked_totals(booking, node)
+    network.unnamed_has_no_flow(booking.measured().edges, node)
     prove booking.network.throughput(node) == booking.run.throughput(booking.period, node)
     fed_if_booked_is(booking, node)
-    booked_is_fed(booking, node)
+    if booking.run.is_in_use(booking.period, node) { booked_is_fed(booking, node) }
   }
 }
 
@@ -242,8 +248,23 @@ proof fn fed_if_booked_is(booking: Booking, node: Text) {
   }
 }
 
-proof fn booked_is_fed(booking: Booking, node: Text) {
+proof fn reach_spreads_as_booked(booking: Booking) {
   require booking.is_valid()
+  claim every at, edge in booking.measured().edges {
+    if edge.has_flow() and booking.is_reached_as_booked(edge.from) {
+      booking.is_reached_as_booked(edge.to)
+    }
+  } by {
+    prove every source in booking.network.sources {
+      if booking.network.reaches(source, edge.from) { booking.network.reaches(source, edge.to) }
+    } by {
+      network.reaches_along(booking.network, source, at)
+    }
+  }
+}
+
+proof fn booked_is_fed(booking: Booking, node: Text) {
+  require booking.is_valid(), booking.run.is_in_use(booking.period, node)
   claim if booking.is_reached(node) { booking.is_reached_as_booked(node) }
 
   spec booked = booking.network
@@ -256,15 +277,26 @@ proof fn booked_is_fed(booking: Booking, node: Text) {
     network.reaches_along(booked, booking.past, booking.measured().edges.size + at)
   }
 
+  prove every edge in booking.measured().edges {
+    booking.run.is_in_use(booking.period, edge.from)
+      and if edge.has_flow() and booking.is_reached_as_booked(edge.from) {
+        booking.is_reached_as_booked(edge.to)
+      }
+  } by {
+    reach_spreads_as_booked(booking)
+  }
+
   prove every start: Text {
     if (booking.run.sources.has(start) or booking.run.stock(booking.period, start).top > 0)
         and booking.measured().reaches(start, node) {
       booking.is_reached_as_booked(node)
     }
   } by {
+    network.reaches_itself(booked, start)
     network.stays_inside(
       booking.measured(),
-      other => booking.is_reached_as_booked(other),
+      other => booking.is_reached_as_booked(other)
+        or not booking.run.is_in_use(booking.period, other),
       start,
       node,
     )
@@ -273,11 +305,18 @@ proof fn booked_is_fed(booking: Booking, node: Text) {
 
 pub proof fn is_as_booked(period: Period, name: Text) {
   require period.run.has_node(period.number, name)
-  claim period.layout.network.has_node(name)
+  claim period.layout.network.has_node(name) == period.run.is_in_use(period.number, name)
   claim period.layout.network.throughput(name) == period.run.throughput(period.number, name)
   claim period.layout.network.is_fed(name) == period.run.is_fed(period.number, name)
 
   nodes_are_kept(period.booking(), name)
+}
+
+pub proof fn unused_has_no_flow(run: Run, period: Int, name: Text) {
+  claim run.is_in_use(period, name)
+    or (run.throughput(period, name).top == 0 and not run.is_fed(period, name))
+
+  network.unnamed_has_no_flow(run.measured(period).edges, name)
 }
 
 pub proof fn stock_feeds(period: Period, store: Text) {

@@ -143,3 +143,9 @@ proof fn brings_nothing(edges: [Edge], node: Text, level: fn(Text) -> Ratio) {
 
   claim brought(edges, node, level).top == 0
 }
+
+pub proof fn unnamed_has_no_flow(edges: [Edge], node: Text) {
+  claim is_named(edges, node) or (inflow(edges, node).top == 0 and outflow(edges, node).top == 0)
+
+  if not edges.is_empty() { unnamed_has_no_flow(edges[..edges.size - 1], node) }
+}

@@ -114,15 +114,17 @@ pub spec fn Step.solves(self, schedule: Schedule, period: Period, count: Int) ->
         period.run.stock(period.number + 1, store),
       )
     })
-    and every at, end in schedule.destinations + schedule.losses {
-      is_scaled(
-        @transfer.received[at],
-        @levels,
-        period,
-        end,
-        period.run.throughput(period.number, end),
-      )
-    }
+    and are_receipts(@transfer.received, @levels, period)
+}
+
+// Whether each end that's in use receives all of its node's flow.
+spec fn are_receipts(received: Receipts, levels: [Combination], period: Period) -> Bool {
+  every end: Text {
+    received.has(end) == (period.run.is_end(end) and period.run.is_in_use(period.number, end))
+      and if received.get(end) is some(value) {
+        is_scaled(value, levels, period, end, period.run.throughput(period.number, end))
+      }
+  }
 }
 
 // Whether the value is this amount of a node's flow.
@@ -303,10 +305,6 @@ internal spec fn Passage.closing_amounts(self) -> [Ratio] {
   combination.worths(@step.transfer.kept, @amounts, @origin)
 }
 
-internal spec fn Passage.received_amounts(self) -> [Ratio] {
-  combination.worths(@step.transfer.received, @amounts, @origin)
-}
-
 proof fn scaled_is_worth(passage: Passage, name: Text, amount: Ratio, value: Combination) {
   require passage.is_valid(), is_scaled(value, passage.step.levels, passage.period, name, amount)
   claim value.worth(passage.amounts, passage.origin) == passage.booked_level(name).times(amount)
@@ -328,20 +326,24 @@ pub proof fn transfer_is_true(passage: Passage) {
   spec schedule = passage.schedule
   claim passage.closing_amounts().size == schedule.stores.size
     and every at, store in schedule.stores { passage.closing_amounts()[at] == passage.kept(store) }
-  claim passage.received_amounts().size == schedule.destinations.size + schedule.losses.size
-    and every at, end in schedule.destinations + schedule.losses {
-      passage.received_amounts()[at] == passage.received(end)
-    }
+  claim every end in schedule.ends() {
+    receipt_of(passage.step.transfer.received, end, passage.amounts, passage.origin)
+      == passage.received(end)
+  }
 
   spec period = passage.period
   spec transfer = passage.step.transfer
   prove passage.step.solves(schedule, period, passage.count) and identical(period.run, schedule.run)
   prove every at, store in schedule.stores { passage.closing_amounts()[at] == passage.kept(store) }
 
-  prove every at, end in schedule.destinations + schedule.losses {
-    passage.received_amounts()[at] == passage.received(end)
+  prove every end in schedule.ends() {
+    receipt_of(transfer.received, end, passage.amounts, passage.origin) == passage.received(end)
   } by {
-    scaled_is_worth(passage, end, period.run.throughput(period.number, end), transfer.received[at])
+    if transfer.received.get(end) is some(value) {
+      scaled_is_worth(passage, end, period.run.throughput(period.number, end), value)
+    } else {
+      unused_has_no_flow(period.run, period.number, end)
+    }
   }
 }
 
@@ -404,11 +406,13 @@ proof fn entering_adds_up(passage: Passage) {
 pub proof fn passage_adds_up(passage: Passage) {
   require passage.is_valid()
   claim ratio.total(passage.amounts).plus(passage.total_added())
-    == ratio.total(passage.received_amounts()).plus(ratio.total(passage.closing_amounts()))
+    == ratio
+      .sum(passage.schedule.ends(), end => passage.received(end))
+      .plus(ratio.total(passage.closing_amounts()))
 
   spec period = passage.period
   spec schedule = passage.schedule
-  spec ends = schedule.destinations + schedule.losses
+  spec ends = schedule.ends()
   prove identical(period.run, schedule.run)
   passage_mixes(passage)
   transfer_is_true(passage)
@@ -420,11 +424,10 @@ pub proof fn passage_adds_up(passage: Passage) {
     name => passage.booked_level(name),
   )
   prove every end in ends { period.run.has_node(period.number, end) }
-  ratio.sums_match(
+  ratio.sums_agree(
     ends,
     end => passage.booked_level(end).times(period.run.throughput(period.number, end)),
-    passage.received_amounts(),
-    amount => amount,
+    end => passage.received(end),
   )
   closing_adds_up(period, name => passage.booked_level(name), passage.closing_amounts())
 }

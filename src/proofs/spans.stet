@@ -11,16 +11,12 @@ internal spec fn Course.amounts(self, period: Int) -> [Ratio] {
   worths(@journal.steps[period - 1].transfer.kept, @amounts(period - 1), @origin)
 }
 
-internal spec fn Course.ends(self) -> [Text] {
-  @journal.schedule.destinations + @journal.schedule.losses
-}
+internal spec fn Course.ends(self) -> [Text] { @journal.schedule.ends() }
 
 internal spec fn Course.has_transfer(self, transfer: Transfer, first: Int, end: Int) -> Bool {
-  worths(transfer.kept, @amounts(first), @origin) == @amounts(end)
-    and transfer.received.size == @ends().size
-    and every at, value in transfer.received {
-      value.worth(@amounts(first), @origin) == @received(first, end, @ends()[at])
-    }
+  worths(transfer.kept, @amounts(first), @origin) == @amounts(end) and every name in @ends() {
+    receipt_of(transfer.received, name, @amounts(first), @origin) == @received(first, end, name)
+  }
 }
 
 pub proof fn passages_are_valid(course: Course, period: Int) {
@@ -150,13 +146,6 @@ pub proof fn span_adds_up(course: Course, first: Int, end: Int) {
     span_adds_up(course, first, last)
     passages_are_valid(course, last)
     passage_adds_up(passage)
-    transfer_is_true(passage)
-    ratio.sums_match(
-      course.ends(),
-      name => passage.received(name),
-      passage.received_amounts(),
-      amount => amount,
-    )
     ratio.sums_add(
       course.ends(),
       name => course.received(first, last, name),
@@ -169,7 +158,7 @@ pub proof fn span_adds_up(course: Course, first: Int, end: Int) {
       course.all_received(first, last),
       ratio.total(course.amounts(last)),
       passage.total_added(),
-      ratio.total(passage.received_amounts()),
+      ratio.sum(course.ends(), name => passage.received(name)),
       ratio.total(course.amounts(end)),
     )
   }

@@ -149,3 +149,15 @@ pub proof fn sums_join<T: Exact>(left: [T], right: [T], f: fn(T) -> Ratio) {
     plus_regroups(sum(left, f), sum(before, f), f(right[right.size - 1]))
   }
 }
+
+// The names of either list, once each.
+pub spec fn union(left: [Text], right: [Text]) -> [Text] {
+  require are_distinct(left)
+  decreases right.size
+  claim are_distinct(result)
+  claim every name: Text { result.has(name) == (left.has(name) or right.has(name)) }
+
+  last = right.last() else return left
+  before = union(left, right[..right.size - 1])
+  if before.has(last) { before } else { before + [last] }
+}

@@ -55,18 +55,6 @@ proof fn fixing_keeps_steps(
   rounding.steps_agree(fixed.values(), stock.values(), step)
 }
 
-// The names of either list, once each.
-spec fn union(left: [Text], right: [Text]) -> [Text] {
-  require ratio.are_distinct(left)
-  decreases right.size
-  claim ratio.are_distinct(result)
-  claim every name: Text { result.has(name) == (left.has(name) or right.has(name)) }
-
-  last = right.last() else return left
-  before = union(left, right[..right.size - 1])
-  if before.has(last) { before } else { before + [last] }
-}
-
 // Both sides of the row change by the same amount.
 proof fn fixing_keeps_sums(exact: Account, fixed: Account, step: Fraction) {
   require step.numerator.value() > 0
@@ -92,7 +80,7 @@ proof fn fixing_keeps_sums(exact: Account, fixed: Account, step: Fraction) {
     }
   }
 
-  spec names = union(exact.opening.keys(), exact.closing.keys())
+  spec names = ratio.union(exact.opening.keys(), exact.closing.keys())
   total_shifts(fixed.opening, exact.opening, names)
   total_shifts(fixed.closing, exact.closing, names)
   prove every store: Text {

@@ -1,7 +1,9 @@
 // Traces runs of very many periods, whose stock gets very long to write. That mustn't be paid for
 // again every few periods.
 
-import flowtrace { Edge, Run, RunTrace }
+import big { Integer }
+import flowtrace { Edge, Fraction, PeriodCharge, Run, RunTrace }
+import random
 import tasks
 import ./support/trial { check_about, holding, is_within, twelve_tables }
 
@@ -22,8 +24,45 @@ fn one_tank(period_count: Size, river: Str) {
   check_about(twelve_tables(traced)[11]["river"].closing["tank"], river)
 }
 
+// The ways in which stock gets long. `inherited` opens with the stock of a long run before it.
+table Shape     | stores: Int | sources: Int | periods: Int {
+  three_sources | 1           | 3            | 40_000
+  two_in_a_row  | 2           | 2            | 16_000
+  inherited     | 1           | 2            | 8_000
+}
+
+fn Shape.run(self) -> Run {
+  var rng = random.new(1)
+  sources = List.filled_by(@sources, n => "s{n}")
+  var stores = List.filled_by(@stores, n => holding("t{n}", "s0", 10_000_000))
+  if self == :inherited {
+    part = Fraction.from_big(Integer.from_int(2).pow(400_000), Integer.from_int(3).pow(252_370))
+    stores[0].opening["s0"] = stores[0].opening["s0"].sub(part)
+    stores[0].opening["s1"] = part
+  }
+
+  names = stores.map(store => store.name) + [Text("town")]
+  periods = List.filled_by(@periods, _ => {
+    sources.map(source => Edge(source, "t0", 1000 + rng.below(9000))) + List.filled_by(
+      @stores,
+      n => Edge(names[n], names[n + 1], @sources * (1000 + rng.below(9000))),
+    )
+  })
+
+  Run { sources, destinations: ["town"], stores, periods }
+}
+
+fn drawn(run: Run) {
+  traced = RunTrace.of(run)
+  last = run.periods.size - 1
+  _ = traced.blend_at(last, "town") else panic("it's in the run")
+  carried =
+    traced.carry([PeriodCharge { period: 0, charge: :total(:node("t0"), Fraction(1000, 1)) }])
+  _ = carried.account(last, last) else panic("it's a span")
+}
+
 fn main() -> u8 {
-  verdicts = [
+  var verdicts: List<Bool> = [
     is_within(
       tasks.Limits { cpu: :total(15s) },
       "quarter-hours",
@@ -35,6 +74,11 @@ fn main() -> u8 {
       () => one_tank(105_120, "754722.7094"),
     ),
   ]
+
+  for shape in Shape.all {
+    run = shape.run()
+    verdicts.push(is_within(tasks.Limits { cpu: :total(30s) }, shape.name, () => drawn(run)))
+  }
 
   if verdicts.has(false) { 1 } else { 0 }
 }

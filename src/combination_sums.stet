@@ -134,3 +134,13 @@ pub fn Combination.parts(self) -> List<(Int, Fraction)> {
   amounts = Fraction.all_over(origins.map(((_, weight)) => weight), @divisor)
   List.filled_by(origins.size, at => (origins[at].0, amounts[at]))
 }
+
+// Roughly how many bits it takes to write, which is a guide to what arithmetic on it will cost.
+pub fn Combination.bulk(self) -> F64 {
+  var bits = F64(@divisor.magnitude.bit_length())
+  for _, weight in @weights.value { bits += F64(weight.magnitude.bit_length()) }
+
+  bits
+}
+
+pub fn total_bulk(values: [Combination]) -> F64 { values.sum(value => value.bulk()) }

@@ -14,7 +14,7 @@ import ./step {
   Passage, Step, are_additions, passage_adds_up, passage_is_never_negative, passage_mixes,
   transfer_is_true,
 }
-import ./transfer { Transfer, receipt_of }
+import ./transfer { Receipts, Transfer, receipt_of }
 
 pub type Journal {
   pub readonly schedule: Frozen<Schedule>,
@@ -130,34 +130,63 @@ pub spec fn Course.is_never_negative(self) -> Bool {
   }
 }
 
+// Whether a transfer is wanted for its receipts too, or only for what the stores keep.
+pub type Detail = stock | stock_and_receipts
+
 // The transfer over the periods `first..end`. Joining halves keeps most of the work on short
 // numbers, where a period at a time wouldn't.
-pub fn Journal.across(self, first: Int, end: Int) -> Transfer {
+pub fn Journal.across(self, first: Int, end: Int, detail: Detail) -> Transfer {
   require 0 <= first < end <= @steps.size
-  claim result.fits(@schedule, @count)
-  claim every thing in 0..@count { @course(thing).has_transfer(result, first, end) }
+  claim @has_transfer(result, first, end, detail)
   decreases end - first
 
   if end == first + 1 {
-    prove every thing in 0..@count {
-      @course(thing).has_transfer(@steps[first].transfer, first, end)
-    } by {
+    step = @steps[first].transfer
+    found = if detail == :stock { Transfer { kept: step.kept, received: Map() } } else { step }
+    prove every thing in 0..@count { @course(thing).has_transfer(found, first, end, detail) } by {
       step_transfers(@course(thing), first)
     }
 
-    return @steps[first].transfer
+    return found
   }
 
   middle = first + (end - first) / 2
-  earlier = @across(first, middle)
-  later = @across(middle, end)
+  earlier = @across(first, middle, detail)
+  later = @across(middle, end, detail)
   joined = earlier.then(later)
-  proof transfer.join_fits(joined, earlier, later, @schedule, @count)
-  prove every thing in 0..@count { @course(thing).has_transfer(joined, first, end) } by {
-    transfers_join(@course(thing), earlier, later, joined, first, middle, end)
+  proof spans_join(self, earlier, later, joined, first, middle, end, detail)
+  joined
+}
+
+// The transfer over some consecutive periods, up to but not including `end`.
+pub data Stride { transfer: Transfer, end: Int }
+
+// Begins with one period, and doubles their number until the stride is long enough, or gets to
+// `end`.
+pub fn Journal.stride(
+  self,
+  first: Int,
+  end: Int,
+  detail: Detail,
+  is_long_enough: pure fn(Stride) -> Bool,
+) -> Stride {
+  require 0 <= first < end <= @steps.size
+  claim first < result.end <= end and @has_transfer(result.transfer, first, result.end, detail)
+
+  var stride = Stride { transfer: @across(first, first + 1, detail), end: first + 1 }
+  while stride.end < end and not is_long_enough(stride) {
+    invariant first < stride.end <= end
+      and @has_transfer(stride.transfer, first, stride.end, detail)
+    decreases end - stride.end
+
+    next = min(2 * stride.end - first, end)
+    later = @across(stride.end, next, detail)
+    joined = stride.transfer.then(later)
+    proof spans_join(self, stride.transfer, later, joined, first, stride.end, next, detail)
+    stride = Stride { transfer: joined, end: next }
   }
 
-  joined
+  stride
 }
 
 // How much of each thing is added in the periods `first..end`.

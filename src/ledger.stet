@@ -7,84 +7,84 @@ part proofs/accounting
 
 import ./account { Account, are_amounts }
 import ./allocation { amount_in, has_just }
-import ./combination { Combination, parts_in, worths }
+import ./combination { Combination, parts_in, total_bulk, worths }
 import ./fraction { Fraction }
-import ./journal { Course, Journal, span_adds_up, stock_carries }
+import ./journal { Course, Journal, Stride, receipts_join, span_adds_up, stock_carries }
 import ./network { Levels }
 import ./ratio { Ratio }
 import ./terminals
-import ./transfer { Receipts, receipt_of }
+import ./transfer { Receipts, Transfer, receipt_of }
 
-// How many periods apart the stores' contents are worked out in advance. To do that for every
-// period would take longer than all the rest of a year's tracing.
-const checkpoint_interval = 16
+// What each store holds at the start of a period.
+data Checkpoint { period: Int, held: List<Combination> }
 
 pub type Ledger {
   pub readonly journal: Journal,
-  // What each store holds at the start of period 0, and of each interval after it.
-  checkpoints: List<List<Combination>>,
+  // For the start of each period, and for the run's end, the last checkpoint that isn't after it.
+  checkpoints: List<Frozen<Checkpoint>>,
 }
-  claim @checkpoints.size * checkpoint_interval >= @journal.steps.size
-  claim are_checkpoints(@checkpoints, @journal)
+  claim @checkpoints.size == @journal.steps.size + 1 and are_checkpoints(@checkpoints, @journal)
 
 pub fn Ledger.of(take journal: Journal) -> Ledger {
   claim identical(result.journal, old journal)
 
-  var checkpoints: List<List<Combination>> = [journal.opening]
-  for done in 0..(journal.steps.size - 1) / checkpoint_interval {
-    invariant checkpoints.size == done + 1 and are_checkpoints(checkpoints, journal)
+  var latest = Frozen.of(Checkpoint { period: 0, held: journal.opening })
+  var checkpoints: List<Frozen<Checkpoint>> = [latest]
+  while latest.period < journal.steps.size {
+    invariant checkpoints.size == latest.period + 1 and latest.period <= journal.steps.size
+    invariant is_stock(latest.held, latest.period, journal)
+      and are_checkpoints(checkpoints, journal)
+    decreases journal.steps.size - latest.period
 
-    last = (done + 1) * checkpoint_interval - 1
-    checkpoints.push(resolve_all(journal.steps[last].transfer.kept, last, journal, checkpoints))
+    bulk = total_bulk(latest.held)
+    stride = journal.stride(latest.period, journal.steps.size, :stock, so_far => {
+      is_checkpoint_due(so_far.transfer.kept, so_far.end - latest.period, bulk)
+    })
+
+    checkpoints.grow_to(stride.end, latest)
+    held = advanced(latest.value, stride, proof_only(journal))
+    latest = Frozen.of(Checkpoint { period: stride.end, held })
+    checkpoints.push(latest)
   }
 
   Ledger { journal, checkpoints }
 }
 
-// Puts what the stores hold at the start of a period into a value that's in terms of that.
-fn resolve(
-  value: Combination,
-  period: Int,
-  journal: Journal,
-  checkpoints: [List<Combination>],
-) -> Combination {
-  proved require 0 <= period < journal.steps.size, period < checkpoints.size * checkpoint_interval
-  proved require are_checkpoints(checkpoints, journal), value.is_within(0, journal.limit())
-  claim is_resolved(result, value, period, journal)
+// Decides when to work out the stock again, given what's kept over some periods since a checkpoint
+// of this bulk. It changes only how long things take.
+fn is_checkpoint_due(kept: [Combination], periods: Int, stock_bulk: F64) -> Bool {
+  bulk = total_bulk(kept)
 
-  latest = period / checkpoint_interval
-  var earlier = copy value
-  for at in reverse latest * checkpoint_interval..period {
-    // Each step back puts the value in terms of the stock of one period earlier.
-    invariant is_restated(earlier, at, value, period, journal)
-
-    spec later = earlier
-    earlier = earlier.expanded(journal.steps[at].transfer.kept)
-    proof expanding_restates(earlier, later, at, value, period, journal)
-  }
-
-  earlier.expanded(checkpoints[latest])
+  // A checkpoint takes long gcds, but a blend has to step back to one through every period between.
+  // So they're as close as they can be while those steps cost less than the blend's own long gcd.
+  periods >= 16 and 16.0 * (bulk + 32.0 * F64(periods) * F64(kept.size)) > stock_bulk
 }
 
-fn resolve_all(
-  values: [Combination],
-  period: Int,
-  journal: Journal,
-  checkpoints: [List<Combination>],
-) -> List<Combination> {
-  proved require 0 <= period < journal.steps.size, period < checkpoints.size * checkpoint_interval
-  proved require are_checkpoints(checkpoints, journal)
-  proved require every value in values { value.is_within(0, journal.limit()) }
-  claim every value in result {
-    value.is_within(journal.schedule.stores.size, journal.limit())
+// What each store holds at the end of a stride that begins at the checkpoint.
+fn advanced(start: Checkpoint, stride: Stride, journal: ProofOnly<Journal>) -> List<Combination> {
+  proved require is_stock(start.held, start.period, journal)
+  proved require journal.has_transfer(stride.transfer, start.period, stride.end, :stock)
+  claim is_stock(result, stride.end, journal)
+
+  held = stride.transfer.kept.map(value => value.expanded(start.held))
+  prove every at, value in held {
+    is_resolved(value, stride.transfer.kept[at], start.period, journal)
+  } by {
+    stock_resolves(value, stride.transfer.kept[at], start.held, start.period, journal)
   }
 
-  claim result.size == values.size and every thing in 0..journal.count {
-    course = journal.course(thing)
-    parts_in(result, course.origin) == worths(values, course.amounts(period), course.origin)
-  }
+  held
+}
 
-  values.map(value => resolve(value, period, journal, checkpoints))
+// What each store holds at the start of a period, or at the run's end.
+fn Ledger.stock(self, period: Int) -> List<Combination> {
+  proved require 0 <= period <= @journal.steps.size
+  claim is_stock(result, period, @journal)
+
+  latest = @checkpoints[period]
+  if latest.period == period { return latest.held }
+  stride = Stride { transfer: @journal.across(latest.period, period, :stock), end: period }
+  advanced(latest.value, stride, proof_only(@journal))
 }
 
 // What a unit of a node's flow holds in a period.
@@ -92,7 +92,21 @@ pub fn Ledger.level(self, period: Int, node: Int) -> Combination {
   proved require 0 <= period < @journal.steps.size, 0 <= node < @journal.steps[period].levels.size
   claim is_resolved(result, @journal.steps[period].levels[node], period, @journal)
 
-  resolve(@journal.steps[period].levels[node], period, @journal, @checkpoints)
+  level = @journal.steps[period].levels[node]
+  latest = @checkpoints[period]
+  var earlier = copy level
+  for at in reverse latest.period..period {
+    // Each step back puts the level in terms of the stock of one period earlier.
+    invariant is_restated(earlier, at, level, period, @journal)
+
+    spec later = earlier
+    earlier = earlier.expanded(@journal.steps[at].transfer.kept)
+    proof expanding_restates(earlier, later, at, level, period, @journal)
+  }
+
+  found = earlier.expanded(latest.held)
+  proof stock_resolves(found, earlier, latest.held, latest.period, @journal)
+  found
 }
 
 // An account of each thing from the start of one period to the end of another, or none if those
@@ -108,14 +122,13 @@ pub fn Ledger.accounts(self, first: Int, last: Int) -> List<Account>? {
   if not (0 <= first <= last < @journal.steps.size) { return none }
 
   schedule = @journal.schedule
-  span = @journal.across(first, last + 1)
-  held = each_store(schedule.stores.size)
-
-  opening = @amounts(schedule.stores, held, first)
+  held = @stock(first)
+  span = @span(held, first, last + 1)
+  opening = @amounts(schedule.stores, held)
   added = @journal.added(first, last + 1)
-  delivered = @receipts(schedule.terminals.destinations, span.received, first)
-  lost = @receipts(schedule.terminals.losses, span.received, first)
-  closing = @amounts(schedule.stores, span.kept, first)
+  delivered = @receipts(schedule.terminals.destinations, span.received)
+  lost = @receipts(schedule.terminals.losses, span.received)
+  closing = @amounts(schedule.stores, span.kept)
   rows = List.filled_by(@journal.count, thing => {
     Account {
       opening: opening[thing],
@@ -129,38 +142,35 @@ pub fn Ledger.accounts(self, first: Int, last: Int) -> List<Account>? {
   prove every thing, row in rows {
     row.adds_up() and row.follows(@journal.course(thing), first, last)
   } by {
-    spec course = @journal.course(thing)
-    stores_are_held(held, course.amounts(first), course.origin)
-    account_is_true(row, course, first, last)
+    account_is_true(row, @journal.course(thing), first, last)
   }
 
   rows
 }
 
-// What each store holds, in terms of that.
-fn each_store(count: Size) -> List<Combination> {
-  claim result.size == count and are_units(result)
+// Where the periods `first..end` send each thing, given what the stores hold at their start.
+fn Ledger.span(self, opening: [Combination], first: Int, end: Int) -> Transfer {
+  proved require 0 <= first < end <= @journal.steps.size, is_stock(opening, first, @journal)
+  claim is_stock(result.kept, end, @journal) and are_receipts(result.received, first, end, @journal)
 
-  List.filled_by(count, store => Combination.single(store, Fraction.from_int(1)))
+  stride = Stride { transfer: @journal.across(first, end, :stock_and_receipts), end }
+  var received = Receipts()
+  spec before = received
+  transfer.add_receipts(edit received, stride.transfer.received, opening)
+  proof receipts_grow(received, before, stride, opening, first, first, @journal)
+  Transfer { kept: @stock(end), received }
 }
 
 // How much of each thing these ends received.
-fn Ledger.receipts(
-  self,
-  ends: Set<Text>,
-  received: Receipts,
-  period: Int,
-) -> List<Map<Text, Fraction>> {
-  proved require 0 <= period < @journal.steps.size
-  proved require every _, value in received { value.is_within(0, @journal.limit()) }
+fn Ledger.receipts(self, ends: Set<Text>, received: Receipts) -> List<Map<Text, Fraction>> {
+  proved require every _, value in received { is_of_things(value, @journal) }
   claim result.size == @journal.count and every thing, amounts in result {
-    course = @journal.course(thing)
     every name: Text {
       has_just(
         amounts,
         name,
         if ends.has(name) {
-          receipt_of(received, name, course.amounts(period), course.origin)
+          part_of(received, name, @journal.course(thing).origin)
         } else {
           ratio.of(0)
         },
@@ -169,24 +179,16 @@ fn Ledger.receipts(
   }
 
   names = terminals.in_order(received.keys(), ends)
-  @amounts(names, names.map(name => received[name]), period)
+  @amounts(names, names.map(name => received[name]))
 }
 
-// Who has how much of each thing. The values are in terms of the stores at the period's start.
-fn Ledger.amounts(
-  self,
-  names: [Text],
-  values: [Combination],
-  period: Int,
-) -> List<Map<Text, Fraction>> {
-  proved require 0 <= period < @journal.steps.size, names.size == values.size
-  proved require ratio.are_distinct(names)
-  proved require every value in values { value.is_within(0, @journal.limit()) }
+// Who has how much of each thing.
+fn Ledger.amounts(self, names: [Text], values: [Combination]) -> List<Map<Text, Fraction>> {
+  proved require names.size == values.size, ratio.are_distinct(names)
+  proved require every value in values { is_of_things(value, @journal) }
   claim result.size == @journal.count and every thing, amounts in result {
-    course = @journal.course(thing)
-    are_amounts(amounts, names, worths(values, course.amounts(period), course.origin))
+    are_amounts(amounts, names, parts_in(values, @journal.course(thing).origin))
   }
 
-  resolved = resolve_all(values, period, @journal, @checkpoints)
-  account.by_origin(names, resolved, @journal.schedule.stores.size, @journal.count)
+  account.by_origin(names, values, @journal.schedule.stores.size, @journal.count)
 }

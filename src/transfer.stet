@@ -39,7 +39,7 @@ pub fn Transfer.then(self, later: Transfer) -> Transfer {
 }
 
 // Adds later receipts, which are in terms of what the stores then held.
-fn add_receipts(edit received: Receipts, later: Receipts, held: [Combination]) {
+pub fn add_receipts(edit received: Receipts, later: Receipts, held: [Combination]) {
   claim every end: Text {
     is_sum(received.get(end), (old received).get(end), later.get(end), held)
   }
@@ -75,7 +75,7 @@ pub spec fn Transfer.is_join_of(self, earlier: Transfer, later: Transfer) -> Boo
 }
 
 // Whether the sum is the first, plus the second with the stock put in. Either may be missing.
-spec fn is_sum(
+pub spec fn is_sum(
   sum: Combination?,
   first: Combination?,
   second: Combination?,
@@ -113,7 +113,7 @@ pub proof fn join_fits(
   }
 }
 
-proof fn sum_is_within(
+pub proof fn sum_is_within(
   sum: Combination,
   first: Combination?,
   second: Combination?,
@@ -170,7 +170,7 @@ pub proof fn join_is_worth(
   }
 }
 
-proof fn sum_is_worth(
+pub proof fn sum_is_worth(
   sum: Receipts,
   first: Receipts,
   second: Receipts,

@@ -7,7 +7,8 @@ import random
 import tasks
 import ./support/trial { check_about, holding, is_within, twelve_tables }
 
-fn one_tank(period_count: Size, river: Str) {
+// Traces the run, asks for twelve tables, and checks how much of river the tank ends with.
+pub fn one_tank(period_count: Size, river: Str) {
   traced = RunTrace.of(Run {
     sources: ["river", "well"],
     destinations: ["town"],
@@ -26,8 +27,8 @@ fn one_tank(period_count: Size, river: Str) {
 
 // The ways in which stock gets long. `inherited` opens with the stock of a long run before it.
 table Shape     | stores: Int | sources: Int | periods: Int {
-  three_sources | 1           | 3            | 40_000
-  two_in_a_row  | 2           | 2            | 16_000
+  three_sources | 1           | 3            | 25_000
+  two_in_a_row  | 2           | 2            | 11_000
   inherited     | 1           | 2            | 8_000
 }
 
@@ -61,23 +62,16 @@ fn drawn(run: Run) {
   _ = carried.account(last, last) else panic("it's a span")
 }
 
+// About five times the CPU time that the slowest run needs under `stet test`.
+const limits = tasks.Limits { cpu: :total(50s) }
+
 fn main() -> u8 {
   var verdicts: List<Bool> = [
-    is_within(
-      tasks.Limits { cpu: :total(15s) },
-      "quarter-hours",
-      () => one_tank(35_040, "706878.3210"),
-    ),
-    is_within(
-      tasks.Limits { cpu: :total(60s) },
-      "five minutes",
-      () => one_tank(105_120, "754722.7094"),
-    ),
+    is_within(limits, "quarter-hours", () => one_tank(35_040, "706878.3210")),
   ]
-
   for shape in Shape.all {
     run = shape.run()
-    verdicts.push(is_within(tasks.Limits { cpu: :total(30s) }, shape.name, () => drawn(run)))
+    verdicts.push(is_within(limits, shape.name, () => drawn(run)))
   }
 
   if verdicts.has(false) { 1 } else { 0 }

@@ -2,13 +2,20 @@
 
 part of ledger
 
-spec fn are_checkpoints(checkpoints: [List<Combination>], journal: Journal) -> Bool {
-  every at, held in checkpoints { is_checkpoint(held, at * checkpoint_interval, journal) }
+spec fn are_checkpoints(checkpoints: [Frozen<Checkpoint>], journal: Journal) -> Bool {
+  every period, latest in checkpoints {
+    0 <= latest.period <= period and is_stock(latest.held, latest.period, journal)
+  }
 }
 
-spec fn is_checkpoint(held: [Combination], period: Int, journal: Journal) -> Bool {
+// Whether it mentions only the things that are followed, and no store.
+spec fn is_of_things(value: Combination, journal: Journal) -> Bool {
+  value.is_within(journal.schedule.stores.size, journal.limit())
+}
+
+spec fn is_stock(held: [Combination], period: Int, journal: Journal) -> Bool {
   held.size == journal.schedule.stores.size
-    and (every value in held { value.is_within(held.size, journal.limit()) })
+    and (every value in held { is_of_things(value, journal) })
     and every thing in 0..journal.count {
       parts_in(held, journal.course(thing).origin) == journal.course(thing).amounts(period)
     }
@@ -21,11 +28,10 @@ pub spec fn is_resolved(
   period: Int,
   journal: Journal,
 ) -> Bool {
-  found.is_within(journal.schedule.stores.size, journal.limit())
-    and every thing in 0..journal.count {
-      course = journal.course(thing)
-      found.part(course.origin) == value.worth(course.amounts(period), course.origin)
-    }
+  is_of_things(found, journal) and every thing in 0..journal.count {
+    course = journal.course(thing)
+    found.part(course.origin) == value.worth(course.amounts(period), course.origin)
+  }
 }
 
 // Whether it's worth the same at the start of period `at` as the value is in its own.
@@ -67,29 +73,87 @@ proof fn expanding_restates(
   }
 }
 
-spec fn are_units(values: [Combination]) -> Bool {
-  every at, value in values {
-    value.is_within(at, at + 1) and value.any_part(at) == ratio.of(1)
+// Putting the stock into a value gives what it's worth.
+proof fn stock_resolves(
+  found: Combination,
+  value: Combination,
+  held: [Combination],
+  period: Int,
+  journal: Journal,
+) {
+  require is_stock(held, period, journal), value.is_within(0, journal.limit())
+  require found.is_expansion_of(value, held)
+  claim is_resolved(found, value, period, journal)
+
+  combination.expansion_is_within(found, value, held, held.size, journal.limit())
+}
+
+spec fn part_of(received: Receipts, end: Text, origin: Int) -> Ratio {
+  if received.get(end) is some(value) { value.any_part(origin) } else { ratio.of(0) }
+}
+
+spec fn are_receipts(received: Receipts, first: Int, end: Int, journal: Journal) -> Bool {
+  (every _, value in received { is_of_things(value, journal) })
+    and every thing in 0..journal.count {
+      course = journal.course(thing)
+      every name in course.ends() {
+        part_of(received, name, course.origin) == course.received(first, end, name)
+      }
+    }
+}
+
+proof fn receipts_grow(
+  after: Receipts,
+  before: Receipts,
+  stride: Stride,
+  held: [Combination],
+  first: Int,
+  at: Int,
+  journal: Journal,
+) {
+  spec more = stride.transfer.received
+
+  require 0 <= first <= at < stride.end <= journal.steps.size
+  require is_stock(held, at, journal), are_receipts(before, first, at, journal)
+  require journal.has_transfer(stride.transfer, at, stride.end, :stock_and_receipts)
+  require every end: Text {
+    transfer.is_sum(after.get(end), before.get(end), more.get(end), held)
+  }
+
+  claim are_receipts(after, first, stride.end, journal)
+
+  prove every end, value in after { is_of_things(value, journal) } by {
+    transfer.sum_is_within(value, before.get(end), more.get(end), held, held.size, journal.limit())
+  }
+
+  prove every thing in 0..journal.count {
+    course = journal.course(thing)
+    every name in course.ends() {
+      part_of(after, name, course.origin) == course.received(first, stride.end, name)
+    }
+  } by {
+    spec course = journal.course(thing)
+    prove every name in course.ends() {
+      part_of(after, name, course.origin) == course.received(first, stride.end, name)
+    } by {
+      receipts_join(course, first, at, stride.end, name)
+      sum_has_parts(after, before, more, name, held, course.origin)
+    }
   }
 }
 
-proof fn unit_draws(value: Combination, at: Int, held: [Ratio]) {
-  require at >= 0, value.is_within(at, at + 1), value.any_part(at) == ratio.of(1)
-  claim value.drawn(held) == (held.get(at) else ratio.of(0))
-
-  if held.last() is some(last) {
-    unit_draws(value, at, held[..held.size - 1])
-    ratio.identities(last)
-  }
-}
-
-proof fn stores_are_held(units: [Combination], held: [Ratio], origin: Int) {
-  require are_units(units), units.size == held.size, origin >= held.size
-  claim worths(units, held, origin) == held
-
-  prove every at, value in units { value.worth(held, origin) == held[at] } by {
-    unit_draws(value, at, held)
-  }
+proof fn sum_has_parts(
+  after: Receipts,
+  before: Receipts,
+  more: Receipts,
+  end: Text,
+  held: [Combination],
+  origin: Int,
+) {
+  require transfer.is_sum(after.get(end), before.get(end), more.get(end), held)
+  require held.size <= origin <= Int.max_value()
+  claim part_of(after, end, origin)
+    == part_of(before, end, origin).plus(receipt_of(more, end, parts_in(held, origin), origin))
 }
 
 // Whether each of these ends has what it received in the periods `first..end`, and nobody else has.

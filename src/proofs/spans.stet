@@ -13,10 +13,32 @@ internal spec fn Course.amounts(self, period: Int) -> [Ratio] {
 
 internal spec fn Course.ends(self) -> [Text] { @journal.schedule.ends() }
 
-internal spec fn Course.has_transfer(self, transfer: Transfer, first: Int, end: Int) -> Bool {
-  worths(transfer.kept, @amounts(first), @origin) == @amounts(end) and every name in @ends() {
-    receipt_of(transfer.received, name, @amounts(first), @origin) == @received(first, end, name)
+internal spec fn Course.has_transfer(
+  self,
+  transfer: Transfer,
+  first: Int,
+  end: Int,
+  detail: Detail,
+) -> Bool {
+  worths(transfer.kept, @amounts(first), @origin) == @amounts(end)
+    and (detail == :stock or @has_receipts(transfer.received, first, end))
+}
+
+internal spec fn Course.has_receipts(self, received: Receipts, first: Int, end: Int) -> Bool {
+  every name in @ends() {
+    receipt_of(received, name, @amounts(first), @origin) == @received(first, end, name)
   }
+}
+
+pub spec fn Journal.has_transfer(
+  self,
+  transfer: Transfer,
+  first: Int,
+  end: Int,
+  detail: Detail,
+) -> Bool {
+  transfer.fits(@schedule, @count)
+    and every thing in 0..@count { @course(thing).has_transfer(transfer, first, end, detail) }
 }
 
 pub proof fn passages_are_valid(course: Course, period: Int) {
@@ -67,13 +89,18 @@ pub proof fn course_mixes_evenly(course: Course) {
 
 proof fn step_transfers(course: Course, period: Int) {
   require 0 <= period < course.journal.steps.size
-  claim course.has_transfer(course.journal.steps[period].transfer, period, period + 1)
+  claim course.has_transfer(
+    course.journal.steps[period].transfer,
+    period,
+    period + 1,
+    :stock_and_receipts,
+  )
 
   passages_are_valid(course, period)
   transfer_is_true(course.at(period))
 }
 
-proof fn receipts_join(course: Course, first: Int, middle: Int, end: Int, name: Text) {
+pub proof fn receipts_join(course: Course, first: Int, middle: Int, end: Int, name: Text) {
   require 0 <= first <= middle <= end <= course.journal.steps.size
   decreases end
   claim course.received(first, end, name)
@@ -97,11 +124,13 @@ proof fn transfers_join(
   first: Int,
   middle: Int,
   end: Int,
+  detail: Detail,
 ) {
   require 0 <= first < middle < end <= course.journal.steps.size
-  require course.has_transfer(earlier, first, middle), course.has_transfer(later, middle, end)
+  require course.has_transfer(earlier, first, middle, detail),
+    course.has_transfer(later, middle, end, detail)
   require joined.is_join_of(earlier, later)
-  claim course.has_transfer(joined, first, end)
+  claim course.has_transfer(joined, first, end, detail)
 
   transfer.join_is_worth(joined, earlier, later, course.amounts(first), course.origin)
   prove every name in course.ends() {
@@ -109,6 +138,29 @@ proof fn transfers_join(
       == course.received(first, middle, name).plus(course.received(middle, end, name))
   } by {
     receipts_join(course, first, middle, end, name)
+  }
+}
+
+proof fn spans_join(
+  journal: Journal,
+  earlier: Transfer,
+  later: Transfer,
+  joined: Transfer,
+  first: Int,
+  middle: Int,
+  end: Int,
+  detail: Detail,
+) {
+  require 0 <= first < middle < end <= journal.steps.size, joined.is_join_of(earlier, later)
+  require journal.has_transfer(earlier, first, middle, detail)
+  require journal.has_transfer(later, middle, end, detail)
+  claim journal.has_transfer(joined, first, end, detail)
+
+  transfer.join_fits(joined, earlier, later, journal.schedule, journal.count)
+  prove every thing in 0..journal.count {
+    journal.course(thing).has_transfer(joined, first, end, detail)
+  } by {
+    transfers_join(journal.course(thing), earlier, later, joined, first, middle, end, detail)
   }
 }
 

@@ -1,7 +1,8 @@
 // Traces runs in which many stores supply each other. One run mustn't cost much more than opening
 // each period as a new one.
 
-import flowtrace { Edge, Fraction, PeriodCharge, Run, RunTrace }
+import flowtrace { Account, Edge, Fraction, PeriodCharge, Run, RunTrace, Store }
+import random
 import tasks
 import ./support/trial { check_about, holding, is_within }
 
@@ -60,11 +61,83 @@ fn chain() {
   if figures != "[1970470, 2018970, 892235, 982235]" { panic("the year has {figures}") }
 }
 
+// Which store each one supplies. In `scattered`, they're drawn again for each period.
+type Shape = row | ring | pairs_in_turn | scattered
+
+const store_count = 60
+
+fn Shape.run(self) -> Run {
+  var rng = random.new(1), periods = List<List<Edge>>()
+  for p in 0..(if self == :pairs_in_turn { 72 } else { 18 }) {
+    var pipes: List<(Text, Text)> = [("river", "t0"), ("t{store_count - 1}", "town")]
+    for i in 0..store_count {
+      next = match self {
+        :row => if i + 1 < store_count { i + 1 } else { continue }
+        :ring => (i + 1) % store_count
+        :pairs_in_turn => if (i + p) % 2 == 0 { (i + 1) % store_count } else { continue }
+        :scattered => rng.below(store_count)
+      }
+
+      pipes.push(("t{i}", "t{next}"))
+    }
+
+    periods.push(pipes.map(((from, to)) => Edge(from, to, 1000 + rng.below(9000))))
+  }
+
+  Run {
+    sources: ["river", "well"],
+    destinations: ["town"],
+    stores: List.filled_by(store_count, i => holding("t{i}", ["river", "well"][i % 2], 1_000_000)),
+    periods,
+  }
+}
+
+fn in_one_run(run: Run) -> List<Map<Text, Account>> {
+  traced = RunTrace.of(run)
+  _ = traced.table(1, run.periods.size - 1)
+  List.filled_by(run.periods.size, p => traced.table(p, p) else panic("it's a span"))
+}
+
+fn in_a_run_each(run: Run) -> List<Map<Text, Account>> {
+  var stores = copy run.stores, tables = List<Map<Text, Account>>()
+  for edges in run.periods {
+    rows = RunTrace.of(Run {
+      sources: copy run.sources,
+      destinations: ["town"],
+      stores: copy stores,
+      periods: [edges],
+    }).table(0, 0) else panic("it's a span")
+
+    stores = stores.map(store => Store {
+      name: store.name,
+      opening: Map.of(run.sources, source => {
+        (source, rows[source].closing.get(store.name) else Fraction.zero())
+      }),
+    })
+
+    tables.push(rows)
+  }
+
+  tables
+}
+
+fn keeps_pace(shape: Shape) -> Bool {
+  run = shape.run()
+  start = Clock.monotonic()
+  expected = in_a_run_each(run)
+  pace = Clock.monotonic() - start
+  is_within(tasks.Limits { cpu: :total(pace * 5) }, "{shape.name}, against {pace}", () => {
+    if in_one_run(run) != expected { panic("one run has other tables") }
+  })
+}
+
 fn main() -> u8 {
-  verdicts = [
+  var verdicts: List<Bool> = [
     is_within(tasks.Limits { cpu: :total(15s) }, "hub", () => hub()),
     is_within(tasks.Limits { cpu: :total(30s) }, "chain", () => chain()),
   ]
+
+  for shape in Shape.all { verdicts.push(keeps_pace(shape)) }
 
   if verdicts.has(false) { 1 } else { 0 }
 }

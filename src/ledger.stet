@@ -50,10 +50,16 @@ pub fn Ledger.of(take journal: Journal) -> Ledger {
   Ledger { journal, checkpoints }
 }
 
+// Whether a stride would be bulkier than the amounts that it's applied to, if it were doubled.
+// Where n stores supply each other, joining two strides takes n³ products, and applying one takes
+// only n² for each thing. So joining pays only while a stride's numbers are much the shorter.
+fn outweighs(stride_bulk: F64, amounts_bulk: F64) -> Bool { 2.0 * stride_bulk > amounts_bulk }
+
 // Decides when to work out the stock again, given what's kept over some periods since a checkpoint
 // of this bulk. It changes only how long things take.
 fn is_checkpoint_due(kept: [Combination], periods: Int, stock_bulk: F64) -> Bool {
   bulk = total_bulk(kept)
+  if outweighs(bulk, stock_bulk) { return true }
 
   // A checkpoint takes long gcds, but a blend has to step back to one through every period between.
   // So they're as close as they can be while those steps cost less than the blend's own long gcd.
@@ -150,15 +156,41 @@ pub fn Ledger.accounts(self, first: Int, last: Int) -> List<Account>? {
 
 // Where the periods `first..end` send each thing, given what the stores hold at their start.
 fn Ledger.span(self, opening: [Combination], first: Int, end: Int) -> Transfer {
-  proved require 0 <= first < end <= @journal.steps.size, is_stock(opening, first, @journal)
+  proved require 0 <= first <= end <= @journal.steps.size, is_stock(opening, first, @journal)
   claim is_stock(result.kept, end, @journal) and are_receipts(result.received, first, end, @journal)
 
-  stride = Stride { transfer: @journal.across(first, end, :stock_and_receipts), end }
-  var received = Receipts()
-  spec before = received
-  transfer.add_receipts(edit received, stride.transfer.received, opening)
-  proof receipts_grow(received, before, stride, opening, first, first, @journal)
-  Transfer { kept: @stock(end), received }
+  var at = first, held = copy opening, received = Receipts()
+  while at < end {
+    invariant first <= at <= end
+    invariant is_stock(held, at, @journal) and are_receipts(received, first, at, @journal)
+    decreases end - at
+
+    bulk = total_bulk(held)
+    per_store = bulk / F64(max(held.size, 1))
+    stride = @journal.stride(at, end, :stock_and_receipts, so_far => {
+      outweighs(
+        so_far.transfer.bulk(),
+        bulk + bulk_of_totals(received, so_far.transfer.received, per_store),
+      )
+    })
+
+    spec before = received
+    transfer.add_receipts(edit received, stride.transfer.received, held)
+    proof receipts_grow(received, before, stride, held, first, at, @journal)
+    at = stride.end
+    held = @stock(at)
+  }
+
+  Transfer { kept: held, received }
+}
+
+// The bulk of the totals that more receipts would be added to. An end that has none yet will get
+// one that's about as bulky as a store's stock.
+fn bulk_of_totals(totals: Receipts, more: Receipts, per_store: F64) -> F64 {
+  var bulk = 0.0
+  for end, _ in more { bulk += totals.get(end)?.bulk() else per_store }
+
+  bulk
 }
 
 // How much of each thing these ends received.

@@ -1,7 +1,7 @@
 // Where one or more consecutive periods send what the stores hold at their start, and what's added
 // during them. Origin n stands for what store n holds at the start.
 
-import ./combination { Combination, worths }
+import ./combination { Combination, total_bulk, worths }
 import ./ratio { Ratio }
 import ./schedule { Schedule }
 
@@ -27,6 +27,13 @@ pub spec fn Transfer.fits(self, schedule: Schedule, count: Int) -> Bool {
 spec fn Transfer.is_within(self, limit: Int) -> Bool {
   (every value in @kept { value.is_within(0, limit) })
     and every _, value in @received { value.is_within(0, limit) }
+}
+
+pub fn Transfer.bulk(self) -> F64 {
+  var bits = total_bulk(@kept)
+  for _, value in @received { bits += value.bulk() }
+
+  bits
 }
 
 // These periods, followed by the ones that come next.

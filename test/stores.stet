@@ -131,12 +131,14 @@ fn keeps_pace(shape: Shape) -> Bool {
   })
 }
 
+// About six times the CPU time that each needs under `stet test`, whose build is the slower.
+const limits = tasks.Limits { cpu: :total(30s) }
+
 fn main() -> u8 {
   var verdicts: List<Bool> = [
-    is_within(tasks.Limits { cpu: :total(15s) }, "hub", () => hub()),
-    is_within(tasks.Limits { cpu: :total(30s) }, "chain", () => chain()),
+    is_within(limits, "hub", () => hub()),
+    is_within(limits, "chain", () => chain()),
   ]
-
   for shape in Shape.all { verdicts.push(keeps_pace(shape)) }
 
   if verdicts.has(false) { 1 } else { 0 }

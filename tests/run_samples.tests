@@ -7,7 +7,7 @@ import ./run_model { Amounts, total }
 // Some look like the names that the package books stock under.
 pub const node_names: List<Text> = ["", "+", "++", "+++", "a", "A", "b", "c", "d", "e", "é"]
 
-// A run can be long enough to pass two of the package's checkpoints.
+// A run can be long enough to pass several of the package's checkpoints.
 pub type PeriodCount = Int where 1 <= it <= 35
 pub data RunPlan { seed: u32, period_count: PeriodCount }
 

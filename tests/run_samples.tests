@@ -1,5 +1,6 @@
 // Turns generated values into a run that balances.
 
+import big { Integer }
 import flowtrace { Edge, Fraction, Run, Store }
 import random { Rng }
 import ./run_model { Amounts, total }
@@ -7,9 +8,10 @@ import ./run_model { Amounts, total }
 // Some look like the names that the package books stock under.
 pub const node_names: List<Text> = ["", "+", "++", "+++", "a", "A", "b", "c", "d", "e", "é"]
 
-// A run can be long enough to pass several of the package's checkpoints.
 pub type PeriodCount = Int where 1 <= it <= 35
-pub data RunPlan { seed: u32, period_count: PeriodCount }
+
+// The package takes short stock a period at a time, and joins many periods if the stock is long.
+pub data RunPlan { seed: u32, period_count: PeriodCount, has_long_stock: Bool }
 
 pub fn pick(edit rng: Rng, names: [Text]) -> Text { names[rng.below(names.size)] }
 
@@ -22,6 +24,13 @@ pub fn RunPlan.run(self) -> Run {
   stores = names[6..6 + rng.below(4)].map(name => {
     var opening = Amounts()
     for _ in 0..rng.below(3) { opening[pick(edit rng, sources)] = amount(edit rng) }
+
+    if @has_long_stock {
+      part = Fraction.from_big(Integer.from_int(2).pow(300), Integer.from_int(3).pow(190))
+      opening.get_or_insert(sources[0], Fraction.zero()).increase(part)
+      opening.get_or_insert(pick(edit rng, sources), Fraction.zero())
+        .increase(Fraction(1, 1).sub(part))
+    }
 
     Store { name, opening }
   })

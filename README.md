@@ -183,7 +183,23 @@ In a run, the numbers get longer with each period, unless the stores are emptied
 | One loop through all the stores | 0.3 s | 1.3 s | 0.8 s | 21,000 |
 | A mesh of loops, in which nearly every junction mixes | 0.6 s | 3.1 s | 2.2 s | 37,000 |
 
-Tables take up to twice as long if a source goes straight to the destinations too, and longer with more destinations. Each table and blend is worked out when you ask for it, and a blend late in the third run takes about 8 ms. Stores that supply each other cost far more than separate ones: 30 periods and their table take 0.2 s for a chain of 30 stores and 13 s for a chain of 100, but 0.4 s for 1,000 separate stores.
+Tables take up to twice as long if a source goes straight to the destinations too, and longer with more destinations. Each table and blend is worked out when you ask for it, and a blend late in the third run takes about 8 ms.
+
+These runs are long or wide in other ways, and have one or two sources unless the table says otherwise. The times are from test/names.stet, test/stores.stet and slow/readings.stet, and include `RunTrace.of`.
+
+| Run | What's asked for | Time | Memory |
+|-|-|-:|-:|
+| A year of 100 one-off orders a day from one tank (36,500 destinations) | Twelve tables and charges | 3 s | 130 MB |
+| A year of 25 one-off lots a day into one tank (9,126 sources) | Twelve tables and charges | 2 s | 190 MB |
+| A hub that trades both ways with 100 stores, for 12 periods | Twelve tables and charges | 2 s | 150 MB |
+| A year through a chain of 100 stores, with one source | The year's table | 3 s | 870 MB |
+| A year of quarter-hours at one tank | Twelve tables | 3 s | 260 MB |
+| A year of five-minute readings at one tank | Twelve tables | 20 s | 1.1 GB |
+
+A source, a destination or a loss costs nothing in a period whose edges don't name it. These still cost a lot:
+- **Many stores.** Each takes about 2 KB in every period, even while it's idle or empty, so a year of 2,000 takes 1.6 GB. Where stores supply each other, a period's cost grows with the square of their number.
+- **Mixing through many stores for long.** The chain above is quick because its figures are whole. With two sources, tracing it takes 4 s for 30 periods and 40 s for 90, and carrying a charge takes as long, even with one source.
+- **Very many periods.** Once the stock is long, twice the periods take about four times as long, and so does each blend. Asking for all of a year's blends may take minutes, and far longer with frequent readings.
 
 On the faster machine, rounding a row with 500,000 recipients takes 0.3 s (test/billing.stet), and rounding any of those years' twelve tables and accounts takes under 0.1 s.
 
@@ -223,7 +239,7 @@ Most claims are in flowtrace.stet. Those on `rounded` are in src/allocation.stet
 
 It's also proved that `Trace.of`, `RunTrace.of`, `blend_on`, `blend_at`, `table`, `carry`, `account` and `rounded` always end, and never panic apart from the cases below.
 
-**Where the proofs stop.** They assume the claims of Stet's own packages, such as `big`. They don't limit time or memory, and a call that ends can still take minutes, as with a hundred stores that supply each other. These can still cause a panic:
+**Where the proofs stop.** They assume the claims of Stet's own packages, such as `big`. They don't limit time or memory, and a call that ends can still take minutes, as with several sources' flow through a long chain of stores. These can still cause a panic:
 - An index outside your list of edges, given to a Trace's `blend_on`, or a denominator that isn't positive, given to a Fraction.
 - A panic in the package `graph`, which finds the loops, and holds up to 2^30 nodes or edges.
 - Running out of stack in `big`'s multiplication or division.
@@ -242,6 +258,6 @@ It's also proved that `Trace.of`, `RunTrace.of`, `blend_on`, `blend_at`, `table`
 - Which figures of a rounded row move when the nearest multiples don't add up: that they're as few as possible, that they go in the order given above, that unchanged stock is at its nearest multiple, and that a credit rounds to the opposite of a charge. A rounded row's order is only tested too.
 - That a network or a run loads from JSON as it was saved.
 - Reading, printing and rounding single Fractions, and keeping them in lowest terms, which `==` relies on.
-- The time and memory that many depots feeding one plant take, and that a year's run takes, and the time that rounding takes.
+- The time and memory that many depots feeding one plant take, and that a year's run takes, even with many one-off names. The time that frequent readings, stores that supply each other and rounding take.
 
-The models also check the blends, the tables and the charges, in case a claim is wrong. After changing a proof, run slow/importer.sh, which releases the examples above as a user would.
+The models also check the blends, the tables and the charges, in case a claim is wrong. After changing a proof, run slow/importer.sh, which releases the examples above as a user would. After changing src/ledger.stet, build and run slow/readings.stet.

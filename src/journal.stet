@@ -175,6 +175,7 @@ pub fn Journal.stride(
 
   var stride = Stride { transfer: @across(first, first + 1, detail), end: first + 1 }
   while stride.end < end and not is_long_enough(stride) {
+    // However it was split, the stride is the transfer over all of its periods.
     invariant first < stride.end <= end
       and @has_transfer(stride.transfer, first, stride.end, detail)
     decreases end - stride.end

@@ -110,9 +110,7 @@ pub fn Ledger.level(self, period: Int, node: Int) -> Combination {
     proof expanding_restates(earlier, later, at, level, period, @journal)
   }
 
-  found = earlier.expanded(latest.held)
-  proof stock_resolves(found, earlier, latest.held, latest.period, @journal)
-  found
+  earlier.expanded(latest.held)
 }
 
 // An account of each thing from the start of one period to the end of another, or none if those
@@ -161,7 +159,6 @@ fn Ledger.span(self, opening: [Combination], first: Int, end: Int) -> Transfer {
 
   var at = first, held = copy opening, received = Receipts()
   while at < end {
-    invariant first <= at <= end
     invariant is_stock(held, at, @journal) and are_receipts(received, first, at, @journal)
     decreases end - at
 

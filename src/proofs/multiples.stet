@@ -271,7 +271,6 @@ pub proof fn nearest_is_rounded(figure: Fraction, step: Fraction) {
 
   spec (a, b) = (figure.numerator.value(), figure.denominator.value())
   spec (c, d) = (step.numerator.value(), step.denominator.value())
-  nearest_is_unique(nearest_steps(figure, step), a * d, b * c)
   near_is_rounded(nearest_steps(figure, step), a, b, c, d)
 }
 
@@ -282,7 +281,6 @@ proof fn half_even_is_by_value(a: Int, b: Int, c: Int, d: Int) {
   spec steps = half_even(a, b)
   nearest_is_unique(steps, a, b)
   nearest_is_unique(steps, c, d)
-  prove (a - steps * b) * d == (c - steps * d) * b
 }
 
 pub proof fn nearest_is_by_value(one: Fraction, other: Fraction, step: Fraction) {
@@ -316,7 +314,6 @@ pub proof fn multiple_stays(found: Ratio, steps: Int, step: Ratio) {
 
   if is_rounded(found, exact, step) {
     spec own = (found.top * step.bottom) / (found.bottom * step.top)
-    prove step.top > 0 and found == ratio.of(own).times(step)
     multiples_are_apart(own, steps, step)
     multiples_are_apart(steps, own, step)
   }

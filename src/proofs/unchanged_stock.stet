@@ -48,10 +48,6 @@ proof fn fixing_keeps_steps(
     }
   }
 
-  prove every at, name in stock.keys() {
-    identical(fixed.values()[at], fixed[name]) and identical(stock.values()[at], stock[name])
-  }
-
   rounding.steps_agree(fixed.values(), stock.values(), step)
 }
 

@@ -171,13 +171,15 @@ pub fn Journal.stride(
   is_long_enough: pure fn(Stride) -> Bool,
 ) -> Stride {
   require 0 <= first < end <= @steps.size
-  claim first < result.end <= end and @has_transfer(result.transfer, first, result.end, detail)
+  claim first < result.end <= end
+  claim @has_transfer(result.transfer, first, result.end, detail)
 
   var stride = Stride { transfer: @across(first, first + 1, detail), end: first + 1 }
   while stride.end < end and not is_long_enough(stride) {
-    // However it was split, the stride is the transfer over all of its periods.
     invariant first < stride.end <= end
-      and @has_transfer(stride.transfer, first, stride.end, detail)
+
+    // However it was split, the stride is the transfer over all of its periods.
+    invariant @has_transfer(stride.transfer, first, stride.end, detail)
     decreases end - stride.end
 
     next = min(2 * stride.end - first, end)

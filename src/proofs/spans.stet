@@ -68,6 +68,12 @@ pub proof fn stock_carries(course: Course, period: Int) {
 
   passages_are_valid(course, period)
   transfer_is_true(course.at(period))
+
+  // The prover needs a long search unless the stores and the other names are taken apart.
+  prove every at, store in after.nodes { after.values[at] == course.at(period).kept(store) }
+  prove every name: Text {
+    after.nodes.has(name) or course.at(period).kept(name).top == 0
+  }
 }
 
 pub proof fn course_mixes_evenly(course: Course) {

@@ -1,3 +1,5 @@
+import ./test/support/examples { describe }
+
 fn from_well_to_town(take edges: List<Edge>) -> Network {
   Network { sources: ["well"], destinations: ["town"], edges }
 }
@@ -31,15 +33,6 @@ test "any flow from a source makes a loop traceable, but an idle pipe doesn't" {
   ]))
 
   expect traced.untraceable.map(found => found.edges) == if top_up == 0 { [[1, 2]] } else { [] }
-}
-
-fn describe(found: Blend?) -> Text {
-  known = found else return "unknown"
-  match known {
-    :traced(shares) => shares.map(share => "{share.source} {share.fraction}").join(", ")
-    :untraceable => "untraceable"
-    :no_flow => "no flow"
-  }
 }
 
 // Scrap from the mill goes back to the furnace, and takes some of the mill's alloy with it.

@@ -1,22 +1,5 @@
 import ./network { Edge }
-
-fn holding(name: Str, source: Str, amount: Int) -> Store {
-  Store { name, opening: Map.of_pairs([(source, Fraction.from_int(amount))]) }
-}
-
-fn waterworks() -> Run {
-  Run {
-    sources: ["river", "well"],
-    destinations: ["town", "farm"],
-    losses: ["leak"],
-    stores: [holding("tank", "well", 20)],
-    periods: [
-      [Edge("river", "tank", 80), Edge("tank", "town", 40)],
-      [],
-      [Edge("well", "tank", 40), Edge("tank", "farm", 50), Edge("tank", "leak", 25)],
-    ],
-  }
-}
+import ../test/support/examples { holding, waterworks }
 
 fn verdict(run: Run) -> Text {
   found = stocks(run) catch refused { return "{refused}" }
@@ -65,7 +48,7 @@ test "the first faulty period is the one that's named" {
 }
 
 test "a store has one declaration, and no other role" {
-  tank = holding("tank", "well", 20)
+  tank = holding("tank", [("well", 20)])
   expect verdict_with([tank, tank]) == "tank is declared as a store twice"
   name = each("town", "river", "leak")
   expect verdict_with([tank, Store { name }])
@@ -73,15 +56,16 @@ test "a store has one declaration, and no other role" {
 }
 
 test "opening stock is from a source, and isn't negative" {
-  expect verdict_with([holding("tank", "well", -1)]) == "tank opens with a negative amount of well"
+  expect verdict_with([holding("tank", [("well", -1)])])
+    == "tank opens with a negative amount of well"
   name = each("rain", "town", "tank")
-  expect verdict_with([holding("tank", name, each(20, 0))])
+  expect verdict_with([holding("tank", [(name, each(20, 0))])])
     == "tank opens with {name}, which isn't a source"
 }
 
 test "the stores are checked first, and then that there are periods" {
   empty = Run { ..waterworks(), losses: ["town"], periods: [] }
-  rain = holding("tank", "rain", 1)
+  rain = holding("tank", [("rain", 1)])
   expect stocks(Run { ..empty, stores: [rain, rain] }) fails :repeated_store("tank")
   expect stocks(Run { ..empty, stores: [rain] }) fails :stock_without_source(_)
   expect verdict(empty) == "the run has no periods"
@@ -92,7 +76,7 @@ type Name = well | town | tank | vat | main | spur
 type Amount = Int where 0 <= it <= 2
 data Pipe { from: Name, to: Name, amount: Amount }
 
-// The refusal that the ticket asks for, worked out with plain lists and Ints.
+// The refusal that a run should get, worked out with plain lists and Ints.
 fn expected_refusal(periods: [List<Pipe>], tank: Int) -> RunRefusal? {
   if periods.is_empty() { return RunRefusal.no_periods }
   var stock = Map.of_pairs([(Name.vat, 0), (Name.tank, tank)])
@@ -132,7 +116,7 @@ test "a run is refused for its first unbalanced period, with all its gaps in ord
   run = Run {
     sources: ["well"],
     destinations: ["town"],
-    stores: [Store { name: "vat" }, holding("tank", "well", tank)],
+    stores: [Store { name: "vat" }, holding("tank", [("well", tank)])],
     periods: periods.map(
       pipes => pipes.map(pipe => Edge(pipe.from.name, pipe.to.name, pipe.amount))
     ),

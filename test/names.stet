@@ -4,7 +4,8 @@
 import flowtrace { Account, Edge, Fraction, PeriodCharge, Run, RunTrace, Store }
 import random
 import tasks
-import ./support/trial { check_about, holding, is_within, twelve_spans, twelve_tables }
+import ./support/examples { holding }
+import ./support/trial { check_about, is_within, twelve_spans, twelve_tables }
 
 fn reading(n: Int) -> Int { 100 + 7919 * n % 900 }
 
@@ -25,7 +26,7 @@ fn orders() {
   tables = books(Run {
     sources: ["river", "well"],
     destinations: List.filled_by(36_500, n => "order{n}"),
-    stores: [holding("tank", "well", 1_000_000)],
+    stores: [holding("tank", [("well", 1_000_000)])],
     periods: List.filled_by(365, p => {
       [Edge("river", "tank", 30_000 + p), Edge("well", "tank", 25_000 + 7 * p % 100)]
         + List.filled_by(100, i => Edge("tank", "order{100 * p + i}", reading(100 * p + i)))
@@ -41,7 +42,7 @@ fn lots() {
   tables = books(Run {
     sources: ["well"] + List.filled_by(9125, n => "lot{n}"),
     destinations: ["town"],
-    stores: [holding("tank", "well", 1_000_000)],
+    stores: [holding("tank", [("well", 1_000_000)])],
     periods: List.filled_by(365, p => {
       List.filled_by(25, i => Edge("lot{25 * p + i}", "tank", reading(25 * p + i)))
         + [Edge("tank", "town", 13_750)]

@@ -5,14 +5,15 @@ import big { Integer }
 import flowtrace { Edge, Fraction, PeriodCharge, Run, RunTrace }
 import random
 import tasks
-import ./support/trial { check_about, holding, is_within, twelve_tables }
+import ./support/examples { holding }
+import ./support/trial { check_about, is_within, twelve_tables }
 
 // Traces the run, asks for twelve tables, and checks how much of river the tank ends with.
 pub fn one_tank(period_count: Size, river: Str) {
   traced = RunTrace.of(Run {
     sources: ["river", "well"],
     destinations: ["town"],
-    stores: [holding("tank", "well", 1_000_000)],
+    stores: [holding("tank", [("well", 1_000_000)])],
     periods: List.filled_by(period_count, p => {
       [
         Edge("river", "tank", 1000 + 7919 * p % 8999),
@@ -35,7 +36,7 @@ table Shape     | stores: Int | sources: Int | periods: Int {
 fn Shape.run(self) -> Run {
   var rng = random.new(1)
   sources = List.filled_by(@sources, n => "s{n}")
-  var stores = List.filled_by(@stores, n => holding("t{n}", "s0", 10_000_000))
+  var stores = List.filled_by(@stores, n => holding("t{n}", [("s0", 10_000_000)]))
   if self == :inherited {
     part = Fraction.from_big(Integer.from_int(2).pow(400_000), Integer.from_int(3).pow(252_370))
     stores[0].opening["s0"] = stores[0].opening["s0"].sub(part)

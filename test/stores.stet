@@ -4,7 +4,8 @@
 import flowtrace { Account, Edge, Fraction, PeriodCharge, Run, RunTrace, Store }
 import random
 import tasks
-import ./support/trial { check_about, holding, is_within }
+import ./support/examples { holding }
+import ./support/trial { check_about, is_within }
 
 fn reading(i: Int, p: Int) -> Int { (7919 * i + 104729 * p + 31 * i * p) % 9000 }
 
@@ -12,8 +13,8 @@ fn hub() {
   traced = RunTrace.of(Run {
     sources: ["river", "well"],
     destinations: ["town"],
-    stores: [holding("hub", "well", 1_000_000)]
-      + List.filled_by(100, i => holding("t{i}", "well", 100_000)),
+    stores: [holding("hub", [("well", 1_000_000)])]
+      + List.filled_by(100, i => holding("t{i}", [("well", 100_000)])),
     periods: List.filled_by(12, p => {
       var edges: List<Edge> = [
         Edge("river", "hub", 300_000 + p),
@@ -45,7 +46,7 @@ fn hub() {
 }
 
 fn chain() {
-  stores = List.filled_by(100, i => holding("t{i}", "river", 1_000_000))
+  stores = List.filled_by(100, i => holding("t{i}", [("river", 1_000_000)]))
   names = [Text("river")] + stores.map(store => store.name) + [Text("town")]
   traced = RunTrace.of(Run {
     sources: ["river"],
@@ -87,7 +88,9 @@ fn Shape.run(self) -> Run {
   Run {
     sources: ["river", "well"],
     destinations: ["town"],
-    stores: List.filled_by(store_count, i => holding("t{i}", ["river", "well"][i % 2], 1_000_000)),
+    stores: List.filled_by(store_count, i => holding("t{i}", [
+      (["river", "well"][i % 2], 1_000_000),
+    ])),
     periods,
   }
 }

@@ -1,28 +1,11 @@
 // Runs that were worked out by hand.
 
 import flowtrace {
-  Account, Blend, Circulation, Edge, Fraction, PeriodCharge, Run, RunChargeRefusal, RunTrace, Store,
+  Account, Circulation, Edge, Fraction, PeriodCharge, Run, RunChargeRefusal, RunTrace, Store,
 }
+import ../test/support/examples { describe, holding, waterworks }
 
 fn whole(n: Int) -> Fraction { Fraction.from_int(n) }
-
-fn holding(name: Str, amounts: [(Text, Int)]) -> Store {
-  Store { name, opening: Map.of(amounts, ((source, amount)) => (source, whole(amount))) }
-}
-
-fn waterworks() -> Run {
-  Run {
-    sources: ["river", "well"],
-    destinations: ["town", "farm"],
-    losses: ["leak"],
-    stores: [holding("tank", [("well", 20)])],
-    periods: [
-      [Edge("river", "tank", 80), Edge("tank", "town", 40)],
-      [],
-      [Edge("well", "tank", 40), Edge("tank", "farm", 50), Edge("tank", "leak", 25)],
-    ],
-  }
-}
 
 fn emptied() -> Run {
   var run = waterworks()
@@ -54,14 +37,6 @@ fn garden() -> Run {
     destinations: [],
     stores: [Store { name: "pond" }],
     periods: [circuit, [Edge("river", "pond", 10)], circuit],
-  }
-}
-
-fn describe(found: Blend?) -> Text {
-  match found else return "unknown" {
-    :traced(shares) => shares.map(share => "{share.source} {share.fraction}").join(", ")
-    :untraceable => "untraceable"
-    :no_flow => "no flow"
   }
 }
 

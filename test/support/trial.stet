@@ -1,11 +1,7 @@
 // What the scripts that time long runs share.
 
-import flowtrace { Account, Fraction, RunTrace, Store }
+import flowtrace { Account, Fraction, RunTrace }
 import tasks
-
-pub fn holding(name: Str, source: Str, amount: Int) -> Store {
-  Store { name, opening: Map.of_pairs([(Text(source), Fraction.from_int(amount))]) }
-}
 
 // The first and last periods of twelve consecutive spans, as nearly equal as can be.
 pub fn twelve_spans(period_count: Int) -> List<(Int, Int)> {

@@ -3,6 +3,7 @@
 import flowtrace { Allocation, Charge, Edge, Fraction, Network, Trace }
 import random
 import tasks
+import ./support/trial { timed }
 
 const house_count = 500_000
 
@@ -17,9 +18,8 @@ const limits = tasks.Limits { cpu: :total(40s) }
 
 fn measure(shape: Str, exact: Allocation) {
   cent = Fraction(1, 100)
-  start = Clock.monotonic()
-  bill = tasks.isolated(limits: limits, () => exact.rounded(cent)) else panic("a cent is positive")
-  Console.print("{shape}: {Clock.monotonic() - start}")
+  bill = timed(limits, shape, () => exact.rounded(cent) else panic("a cent is positive"))
+    else panic("rounding was stopped")
 
   var total = Fraction.zero()
   for name, amount in exact.delivered {

@@ -4,6 +4,7 @@
 import flowtrace { Edge, Fraction, Network, Trace }
 import random
 import tasks
+import ./support/trial { is_within }
 
 // Each depot mixes two sources. They're its own, or the same two for all the depots, and then it
 // may also take some flow back from the plant.
@@ -78,18 +79,8 @@ fn Shape.network(self) -> Network {
 // About ten times the CPU time that a network needs, and room for its memory.
 const limits = tasks.Limits { cpu: :total(5s), memory: 2 << 30 }
 
-fn is_cheap(shape: Shape) -> Bool {
-  network = shape.network()
-  start = Clock.monotonic()
-  cost = tasks.isolated(limits: limits, () => {
-    Trace.of(network).carry([:per_unit(:node(network.sources[0]), Fraction(1, 1))]).total
-  }) catch tasks.StopReport(report) {
-    Console.print("{shape}: {report}")
-    return false
-  }
-
-  Console.print("{shape}: carried {cost} in {Clock.monotonic() - start}")
-  true
+fn trace_and_charge(network: Network) {
+  _ = Trace.of(network).carry([:per_unit(:node(network.sources[0]), Fraction(1, 1))])
 }
 
 fn main() -> u8 {
@@ -107,5 +98,10 @@ fn main() -> u8 {
     }
   }
 
-  if shapes.count(shape => not is_cheap(shape)) == 0 { 0 } else { 1 }
+  verdicts = shapes.map(shape => {
+    network = shape.network()
+    is_within(limits, "{shape}", () => trace_and_charge(network))
+  })
+
+  if verdicts.has(false) { 1 } else { 0 }
 }

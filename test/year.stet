@@ -5,6 +5,7 @@
 import flowtrace { Account, Edge, Fraction, PeriodCharge, Run, RunTrace, Store }
 import random
 import tasks
+import ./support/trial { timed }
 
 const month_lengths = [31, 28, 31, 30, 31, 30, 31, 31, 30, 31, 30, 31]
 const edge_count = 75
@@ -164,6 +165,7 @@ const limits = tasks.Limits { cpu: :total(120s), memory: 1 << 30 }
 fn main() {
   for shape in Shape.all {
     run = shape.run()
-    Console.print("{shape.name}: {tasks.isolated(limits: limits, () => measure(run))}")
+    parts = timed(limits, shape.name, () => measure(run)) else panic("the year was stopped")
+    Console.print("  {parts}")
   }
 }

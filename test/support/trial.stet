@@ -1,4 +1,4 @@
-// What the scripts that time long runs share.
+// What the scripts that time large networks and long runs share.
 
 import flowtrace { Account, Fraction, RunTrace }
 import tasks
@@ -17,14 +17,29 @@ pub fn check_about(found: Fraction, expected: Str) {
   if found.to_fixed(4) != expected { panic("{found.to_fixed(4)} should be {expected}") }
 }
 
-// Prints how long the work took, or why it was stopped. Returns whether it kept to the limits.
-pub fn is_within<E: Copy>(limits: tasks.Limits, name: Str, work: fn() fails E) -> Bool {
+// Prints how long the work took, or why it was stopped. Returns its result if it kept to the
+// limits.
+pub fn timed<R: Copy + Owned, E: Copy>(
+  limits: tasks.Limits,
+  name: Str,
+  work: fn() -> R fails E,
+) -> R? {
   start = Clock.monotonic()
-  tasks.isolated(limits: limits, () => work()) catch tasks.StopReport(report) {
+  found = tasks.isolated(limits: limits, () => work()) catch tasks.StopReport(report) {
     Console.print("{name}: {report}")
-    return false
+    return none
   }
 
   Console.print("{name}: {Clock.monotonic() - start}")
-  true
+  found
+}
+
+// The same, for work that has no result.
+pub fn is_within<E: Copy>(limits: tasks.Limits, name: Str, work: fn() fails E) -> Bool {
+  finished = timed(limits, name, () => {
+    work()
+    true
+  })
+
+  finished is not none
 }

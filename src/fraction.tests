@@ -95,25 +95,21 @@ test "anything else is refused" {
   expect Fraction.parse(text) is none
 }
 
-test "a short text can't ask for a huge number" {
-  expect Fraction.parse(each("1e999999999", "1e-999999999", "1e5001")) is none
-  expect Fraction.parse("1e5001", max_digits: 5001) is not none
-}
-
 test "a fraction prints as a decimal when that's exact" {
   expect "{Fraction(-1, 8)} {Fraction(1, 3)} {Fraction(7, 30)}" == "-0.125 1/3 7/30"
   expect "{Fraction.from_int(100)} {Fraction.zero()} {Fraction(1, 1024)}" == "100 0 0.0009765625"
 }
 
-test "what's printed reads back the same" (top: Int, bottom: Denominator) {
-  x = Fraction(top, bottom)
-  expect Fraction.parse("{x}") == x
-  expect json.decode<Fraction>(json.encode(x)) == x
+fn reads_back(x: Fraction) -> Bool {
+  Fraction.parse("{x}") == x and json.decode<Fraction>(json.encode(x)) == x
 }
 
-test "a long fraction reads back, and is a decimal if it can be" (long: Long) {
+test "what's printed reads back the same" (top: Int, bottom: Denominator, long: Long) {
+  expect reads_back(Fraction(top, bottom)) and reads_back(long.fraction())
+}
+
+test "a long fraction is a decimal if it can be" (long: Long) {
   x = long.fraction()
-  expect Fraction.parse("{x}") == x
 
   // No denominator here has more than 296 twos or fives.
   ends = x.mul(Fraction.parse("1e300") else panic("a number")).denominator.to_int() == 1
@@ -130,13 +126,15 @@ fn json_complaint(text: Str) -> Text {
 }
 
 test "JSON reads back what it writes, however long" {
-  long = Fraction.parse(each("1e-5000", "-1e100000", "1e-100000"), 100_000) else panic("a number")
+  text = each("1e-5000", "1e6000", "1e-6000", "-1e100000", "1e-100000")
+  long = Fraction.parse(text, max_digits: 100_000) else panic("a number")
   expect json.decode<Fraction>(json.encode(long)) == long
   expect json.decode<Fraction>("{long}") == long
 }
 
-test "JSON refuses a short text that stands for a huge number, and says why" {
-  text = each("1e5001", "1e-5001", "1.5e-5000", "1e999999999", "1e-999999999")
+test "a short text can't ask for a huge number, and JSON says why" {
+  text = each("1e5001", "1e-5001", "1.5e-5000", "1e999999999", "1e-999999999", "1e99999999999")
+  expect Fraction.parse(text) is none
   expect json_complaint(each(text, "\"{text}\""))
     == "must be a number such as 12.5 or 1/3, written out in full if its last digit is more than "
       + "5,000 places from the units"
@@ -172,12 +170,6 @@ test "rounding" {
 test "a share has a float, though its two parts are too long for one" {
   hair = Fraction.parse("1e-400") else panic("a number")
   expect Fraction(1, 4).add(hair).to_float() == 0.25
-}
-
-test "a saved fraction reads back at any length, but damage can't make it huge" {
-  long = Fraction.parse(each("1e6000", "1e-6000"), max_digits: 6000) else panic("a number")
-  expect Fraction.read_saved("{long}") == long
-  expect Fraction.read_saved("1e99999999999") is none
 }
 
 // Small numbers often share factors, and the powers make them longer than an Int.

@@ -1,7 +1,7 @@
 // Runs that were worked out by hand.
 
 import flowtrace {
-  Account, Circulation, Edge, Fraction, PeriodCharge, Run, RunChargeRefusal, RunTrace, Store,
+  Account, Blend, Circulation, Edge, Fraction, PeriodCharge, Run, RunChargeRefusal, RunTrace, Store,
 }
 import ../test/support/examples { describe, holding, waterworks }
 
@@ -40,6 +40,16 @@ fn garden() -> Run {
   }
 }
 
+// Mill is served before town, farm never is, and period 1 names only the tank and town.
+fn millrace() -> Run {
+  Run {
+    sources: ["river", "well"],
+    destinations: ["town", "farm", "mill"],
+    stores: [holding("tank", [("well", 30)])],
+    periods: [[Edge("river", "tank", 10), Edge("tank", "mill", 8)], [Edge("tank", "town", 12)]],
+  }
+}
+
 fn blends_at(run: Run, name: Str) -> List<Text> {
   traced = RunTrace.of(run)
   List.filled_by(run.periods.size, period => describe(traced.blend_at(period, name)))
@@ -72,6 +82,10 @@ test "stock feeds a loop, but not before it arrives" {
 
 test "an empty store that nothing enters has no flow" {
   expect blends_at(Run { ..garden(), periods: [[]] }, "pond") == ["no flow"]
+}
+
+test "a name that a period doesn't use has no flow in it" {
+  expect RunTrace.of(millrace()).blend_at(1, each("river", "farm", "mill")) == Blend.no_flow
 }
 
 test "there's no blend outside the run, or on an edge that its period doesn't have" {
@@ -107,6 +121,10 @@ test "a faulty period leaves no answer for any" {
     and tank.amount == whole(10)
     and main.node == "main"
     and [main.inflow, main.outflow, main.discrepancy] == [whole(70), whole(68), whole(2)]
+}
+
+test "a name can't have two roles, even if no edge has it" {
+  expect RunTrace.of(Run { ..millrace(), losses: ["farm"] }) fails :malformed(0, :two_roles("farm"))
 }
 
 fn listed(amounts: Map<Text, Fraction>) -> Text {
@@ -166,6 +184,17 @@ test "stores are in the order declared, without those that hold none of a source
 
   expect rows_of(Run { ..waterworks(), stores, periods: [[Edge("tank", "cask", 1)]] }, 0, 0)
     == ["river: vat 2 | 0 |  |  | vat 2", "well: vat 1, tank 3 | 0 |  |  | vat 1, cask 1, tank 2"]
+}
+
+test "recipients are in the order declared, not the order served" {
+  expect rows_of(millrace(), 0, 1) == [
+    "river:  | 10 | town 3, mill 2 |  | tank 5",
+    "well: tank 30 | 0 | town 9, mill 6 |  | tank 15",
+  ]
+}
+
+test "a table leaves out those who were served only before its span" {
+  expect rows_of(millrace(), 1, 1)[0] == "river: tank 8 | 0 | town 3 |  | tank 5"
 }
 
 fn total(period: Int, name: Str, quantity: Int) -> PeriodCharge {
@@ -238,6 +267,36 @@ test "a charge needs traced flow or stock to carry it" {
   expect costs_of(dry, [per_unit(0, "pond", 7)], 0, 0) == " | 0 |  |  | "
 }
 
+test "a name that a period doesn't use can take only a charge that comes to nothing" {
+  expect costs_of(millrace(), [total(1, "mill", 5)], 0, 1)
+    == "in period 1, node mill has no flow to carry a charge"
+  expect costs_of(millrace(), [per_unit(1, "mill", 5), total(1, "river", 0)], 0, 1)
+    == " | 0 |  |  | "
+}
+
+test "a charge at a destination stays there" {
+  expect costs_of(millrace(), [total(0, "mill", 5), per_unit(1, "town", 2)], 0, 1)
+    == " | 29 | town 24, mill 5 |  | "
+}
+
+test "two stores may supply each other" {
+  run = Run {
+    sources: ["river", "well"],
+    destinations: ["town"],
+    stores: [holding("a", [("river", 30)]), holding("b", [("well", 30)])],
+    periods: [
+      [Edge("a", "b", 10), Edge("b", "a", 10)],
+      [Edge("a", "b", 20), Edge("b", "town", 25)],
+    ],
+  }
+
+  expect blends_at(run, "a")[0] == "river 0.8, well 0.2"
+  expect blends_at(run, "b")[0] == "river 0.2, well 0.8"
+  expect rows_of(run, 0, 1)
+    == ["river: a 30 | 0 | town 11 |  | a 8, b 11", "well: b 30 | 0 | town 14 |  | a 2, b 14"]
+  expect costs_of(run, [total(0, "a", 100)], 0, 1) == " | 100 | town 110/3 |  | a 80/3, b 110/3"
+}
+
 test "a charge in a period or at a place that doesn't exist is refused" {
   traced = RunTrace.of(waterworks())
   outside = each(-1, 3)
@@ -291,17 +350,27 @@ test "an account that can't be made to add up is rounded figure by figure" {
   expect rounded(edited, whole(10)) == "tank 40 | 1000 | farm 100 | leak 50 | tank 50"
 }
 
-// River's rounded row, when it sends these tenths past a tank that holds 10.45 and has no edges.
-fn past_the_tank(tenths: [(Text, Int)]) -> Text {
-  tank = Store { name: "tank", opening: Map.of_pairs([("river", Fraction(1045, 100))]) }
+// River's row for a whole run, rounded to whole numbers, when a tank opens with this much of it.
+fn rounded_with_tank(opening: Fraction, take periods: List<List<Edge>>) -> Text {
+  last = periods.size - 1
+  tank = Store { name: "tank", opening: Map.of_pairs([("river", opening)]) }
   traced = RunTrace.of(Run {
     sources: ["river"],
     destinations: ["a", "b", "c"],
     stores: [tank, holding("x", []), holding("y", []), holding("z", [])],
-    periods: [tenths.map(((to, sent)) => Edge { from: "river", to, amount: Fraction(sent, 10) })],
+    periods,
   })
 
-  rounded((traced.table(0, 0) else panic("it's a span of the run"))["river"], whole(1))
+  rounded((traced.table(0, last) else panic("it's a span of the run"))["river"], whole(1))
+}
+
+fn in_tenths(from: Str, sent: [(Text, Int)]) -> List<Edge> {
+  sent.map(((to, tenths)) => Edge { from, to, amount: Fraction(tenths, 10) })
+}
+
+// River sends these tenths past a tank that holds 10.45 and has no edges.
+fn past_the_tank(tenths: [(Text, Int)]) -> Text {
+  rounded_with_tank(Fraction(1045, 100), [in_tenths("river", tenths)])
 }
 
 test "a destination moves, and not a tank that nothing touched" {
@@ -312,4 +381,15 @@ test "a destination moves, and not a tank that nothing touched" {
 test "when no recipient can move, what was supplied does, and then stock that changed" {
   expect past_the_tank([("x", 4), ("y", 4)]) == "tank 10 | 0 |  |  | tank 10"
   expect past_the_tank([("x", 3), ("y", 4), ("z", 3)]) == "tank 10 | 1 |  |  | tank 10, y 1"
+}
+
+test "a tank that's filled and drawn back to where it began doesn't move either" {
+  drawn = in_tenths("tank", [("a", 33), ("b", 33), ("c", 34)])
+  expect rounded_with_tank(Fraction(1045, 100), [[Edge("river", "tank", 10)], drawn])
+    == "tank 10 | 10 | a 3, b 3, c 4 |  | tank 10"
+}
+
+test "closing stock moves before opening stock" {
+  expect rounded_with_tank(Fraction(5, 2), [[Edge("river", "tank", 1)]])
+    == "tank 2 | 1 |  |  | tank 3"
 }

@@ -65,20 +65,20 @@ pub type Passage = step.Passage
 
 pub type Trace {
   layout: Layout,
-  compositions: List<Combination>,
+  levels: List<Combination>,
   // The circulation that no source feeds, in the order of each one's first edge. None of it
   // reaches a destination or a loss, so it doesn't affect the rest of the answer.
   pub readonly untraceable: List<Circulation>,
 }
   claim are_untraceable(@untraceable, @network())
-  claim blend.are_compositions(@compositions, @layout)
+  claim blend.are_source_levels(@levels, @layout)
 
 // The network that was traced, for use in claims.
 pub spec fn Trace.network(self) -> Network { @layout.network }
 
 // The part of a node's flow that came from a source, for use in claims.
 pub spec fn Trace.part(self, node: Text, source: Text) -> Ratio {
-  blend.part_at(@layout, @compositions, node, source)
+  blend.part_at(@layout, @levels, node, source)
 }
 
 // Each source's parts obey the rule of even mixing at every node.
@@ -86,11 +86,11 @@ pub proof fn sources_mix_evenly(traced: Trace, source: Text) {
   claim traced.network()
     .mixes_evenly(node => traced.network().supply(source, node), node => traced.part(node, source))
 
-  blend.parts_mix_evenly(traced.layout, traced.compositions, source)
+  blend.parts_mix_evenly(traced.layout, traced.levels, source)
   network.mixes_alike(
     traced.network(),
     node => traced.layout.network.supply(source, node),
-    node => blend.part_at(traced.layout, traced.compositions, node, source),
+    node => blend.part_at(traced.layout, traced.levels, node, source),
     node => traced.network().supply(source, node),
     node => traced.part(node, source),
   )
@@ -121,7 +121,7 @@ pub fn Trace.of(network: Network) -> Trace fails Refusal {
 
   refusal.check(network)
   layout = Layout.of(network)
-  Trace { compositions: blend.compositions(layout), untraceable: layout.circulations(), layout }
+  Trace { levels: blend.source_levels(layout), untraceable: layout.circulations(), layout }
 }
 
 // The blend on the edge that has this index in the network's list.
@@ -138,7 +138,7 @@ pub fn Trace.blend_on(self, edge: Int) -> Blend {
   link = @layout.links[edge]
   if link.amount.is_zero() { return :no_flow }
   proof network.ends_have_throughput(@network(), edge)
-  blend.at_node(@layout, @compositions, link.from)
+  blend.at_node(@layout, @levels, link.from)
 }
 
 // The blend of all that passes through a node or ends there, or none if there's no such node.
@@ -155,7 +155,7 @@ pub fn Trace.blend_at(self, name: Str) -> Blend? {
   claim terminates
 
   node = try @layout.numbers.get(name)
-  blend.at_node(@layout, @compositions, node)
+  blend.at_node(@layout, @levels, node)
 }
 
 pub fn Trace.edge_count(self) -> Int {
@@ -177,8 +177,8 @@ pub fn Trace.table(self) -> Map<Text, Allocation> {
   claim terminates
 
   supplies = List.filled_by(@layout.source_count, source => @layout.nodes[source].throughput)
-  proof blend.supplies_are_totals(@layout, @compositions, supplies)
-  rows = allocation.by_origin(@layout, @compositions, supplies)
+  proof blend.supplies_are_totals(@layout, @levels, supplies)
+  rows = allocation.by_origin(@layout, @levels, supplies)
   spec all = rows
   var by_source = Map<Text, Allocation>()
   for number, row in take rows {

@@ -97,25 +97,21 @@ pub spec fn Allocation.nearest_add_up(self, step: Fraction) -> Bool {
 data Receipts { delivered: Map<Text, Fraction> = Map(), lost: Map<Text, Fraction> = Map() }
 
 // Returns where each origin ended up. `totals` says how much of each entered the network, and
-// `concentrations` how much of each is in a unit of flow at each node.
-pub fn by_origin(
-  layout: Layout,
-  concentrations: [Combination],
-  totals: [Fraction],
-) -> List<Allocation> {
-  proved require concentrations.size == layout.nodes.size
-  proved require are_totals(totals, layout, concentrations)
+// `levels` how much of each is in a unit of flow at each node.
+pub fn by_origin(layout: Layout, levels: [Combination], totals: [Fraction]) -> List<Allocation> {
+  proved require levels.size == layout.nodes.size
+  proved require are_totals(totals, layout, levels)
   claim result.size == totals.size
   claim every origin, allocated in result {
     identical(allocated.total, totals[origin])
-      and allocated.follows(layout.network, name => level_at(layout, concentrations, origin, name))
+      and allocated.follows(layout.network, name => level_at(layout, levels, origin, name))
   }
 
   var receipts = List.filled(totals.size, Receipts {}), names = Set<Text>()
   for number, node in layout.nodes {
     invariant receipts.size == totals.size
     invariant every origin, received in receipts {
-      received.is_filled(layout, concentrations, origin, number)
+      received.is_filled(layout, levels, origin, number)
     }
 
     invariant every name: Text {
@@ -124,7 +120,7 @@ pub fn by_origin(
 
     if node.role is :source | :junction { continue }
     names.add(node.name)
-    add_receipts(edit receipts, layout, concentrations, number)
+    add_receipts(edit receipts, layout, levels, number)
   }
 
   recipients = Frozen.of(names)
@@ -135,10 +131,10 @@ pub fn by_origin(
     invariant allocations.size == origin
     invariant every done, allocated in allocations {
       identical(allocated.total, totals[done])
-        and allocated.follows(layout.network, name => level_at(layout, concentrations, done, name))
+        and allocated.follows(layout.network, name => level_at(layout, levels, done, name))
     }
 
-    proof receipts_add_up(all[origin], layout, concentrations, origin)
+    proof receipts_add_up(all[origin], layout, levels, origin)
     Receipts { delivered, lost } = take received
     allocations.push(Allocation { total: totals[origin], delivered, lost, recipients })
   }
@@ -147,14 +143,14 @@ pub fn by_origin(
 }
 
 // Whether these are the only origins, and the destinations and losses have this much of each.
-pub spec fn are_totals(totals: [Fraction], layout: Layout, concentrations: [Combination]) -> Bool {
+pub spec fn are_totals(totals: [Fraction], layout: Layout, levels: [Combination]) -> Bool {
   (every origin, total in totals {
     total.value() == ratio.sum(
       layout.names(),
-      name => layout.network.receipt(name, level_at(layout, concentrations, origin, name)),
+      name => layout.network.receipt(name, level_at(layout, levels, origin, name)),
     )
   })
-    and every value in concentrations {
+    and every value in levels {
       every origin: Int {
         value.weight(:origin(origin)) == 0 or 0 <= origin < totals.size
       }
@@ -162,34 +158,29 @@ pub spec fn are_totals(totals: [Fraction], layout: Layout, concentrations: [Comb
 }
 
 // Records what one destination or loss received of each origin.
-fn add_receipts(
-  edit receipts: [Receipts],
-  layout: Layout,
-  concentrations: [Combination],
-  number: Int,
-) {
-  proved require 0 <= number < layout.nodes.size, concentrations.size == layout.nodes.size
+fn add_receipts(edit receipts: [Receipts], layout: Layout, levels: [Combination], number: Int) {
+  proved require 0 <= number < layout.nodes.size, levels.size == layout.nodes.size
   proved require layout.nodes[number].role is :destination | :loss
   proved require every origin: Int {
-    concentrations[number].weight(:origin(origin)) == 0 or 0 <= origin < receipts.size
+    levels[number].weight(:origin(origin)) == 0 or 0 <= origin < receipts.size
   }
 
   proved require every origin, received in receipts {
-    received.is_filled(layout, concentrations, origin, number)
+    received.is_filled(layout, levels, origin, number)
   }
 
   claim every origin, received in receipts {
-    received.is_filled(layout, concentrations, origin, number + 1)
+    received.is_filled(layout, levels, origin, number + 1)
   }
 
   node = layout.nodes[number]
   if node.throughput.is_zero() { return }
-  origins = concentrations[number].origins()
+  origins = levels[number].origins()
   for at, (origin, weight) in origins {
     invariant every other, received in receipts {
       received.is_filled(
         layout,
-        concentrations,
+        levels,
         other,
         number + Int(origins[..at].any(item => item.0 == other)),
       )
@@ -201,7 +192,7 @@ fn add_receipts(
       receipts[origin].delivered
     }
 
-    per_unit = Fraction.from_big(weight, concentrations[number].divisor)
+    per_unit = Fraction.from_big(weight, levels[number].divisor)
     amounts[node.name] = per_unit.mul(node.throughput)
   }
 }

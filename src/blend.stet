@@ -57,16 +57,11 @@ pub spec fn are_parts(shares: [Share], part: fn(Text) -> Ratio) -> Bool {
 }
 
 // The part of a node's flow that came from a source.
-pub spec fn part_at(
-  layout: Layout,
-  compositions: [Combination],
-  node: Text,
-  source: Text,
-) -> Ratio {
-  level_at(layout, compositions, layout.numbers.get(source) else -1, node)
+pub spec fn part_at(layout: Layout, levels: [Combination], node: Text, source: Text) -> Ratio {
+  level_at(layout, levels, layout.numbers.get(source) else -1, node)
 }
 
-pub spec fn are_compositions(values: [Combination], layout: Layout) -> Bool {
+pub spec fn are_source_levels(values: [Combination], layout: Layout) -> Bool {
   opaque
 
   values.size == layout.nodes.size and every origin: Int {
@@ -77,9 +72,9 @@ pub spec fn are_compositions(values: [Combination], layout: Layout) -> Bool {
   }
 }
 
-// Returns what each node's flow is made of. Its origins are the numbers of the sources.
-pub fn compositions(layout: Layout) -> List<Combination> {
-  claim are_compositions(result, layout)
+// Returns each node's level of every source. Its origins are the numbers of the sources.
+pub fn source_levels(layout: Layout) -> List<Combination> {
+  claim are_source_levels(result, layout)
 
   var supplies = List<Injection>()
   for number, node in layout.nodes {
@@ -102,7 +97,7 @@ pub fn compositions(layout: Layout) -> List<Combination> {
     }
   }
 
-  values = mixing.concentrations(layout, supplies)
+  values = mixing.levels(layout, supplies)
   prove every origin: Int {
     layout.network.mixes_evenly(
       node => supply_at(layout, origin, node),
@@ -121,38 +116,35 @@ pub fn compositions(layout: Layout) -> List<Combination> {
   values
 }
 
-pub fn at_node(layout: Layout, compositions: [Combination], node: Int) -> Blend {
-  proved require 0 <= node < layout.nodes.size, are_compositions(compositions, layout)
+pub fn at_node(layout: Layout, levels: [Combination], node: Int) -> Blend {
+  proved require 0 <= node < layout.nodes.size, are_source_levels(levels, layout)
   claim result.is_whole()
   claim (result is :no_flow) == (layout.nodes[node].throughput.value().top == 0)
   claim (result is :traced(_)) == layout.nodes[node].is_fed
-  claim result.has_parts(source => part_at(layout, compositions, layout.nodes[node].name, source))
+  claim result.has_parts(source => part_at(layout, levels, layout.nodes[node].name, source))
 
   if layout.nodes[node].throughput.is_zero() { return :no_flow }
   if not layout.nodes[node].is_fed { return :untraceable }
 
-  proof origins_are_sources(layout, compositions, node)
-  composition = compositions[node]
-  origins = composition.origins()
+  proof origins_are_sources(layout, levels, node)
+  level = levels[node]
+  origins = level.origins()
   shares = origins.map(((source, weight)) => {
-    Share {
-      source: layout.nodes[source].name,
-      fraction: Fraction.from_big(weight, composition.divisor),
-    }
+    Share { source: layout.nodes[source].name, fraction: Fraction.from_big(weight, level.divisor) }
   })
 
   spec name = layout.nodes[node].name
   prove every at, share in shares {
     share.source == layout.nodes[origins[at].0].name
-      and share.fraction.value() == composition.part(origins[at].0)
+      and share.fraction.value() == level.part(origins[at].0)
   }
 
   prove every share in shares {
-    share.fraction.value() == part_at(layout, compositions, name, share.source)
+    share.fraction.value() == part_at(layout, levels, name, share.source)
       and share.fraction.value().top > 0
   }
 
-  prove are_parts(shares, source => part_at(layout, compositions, name, source))
-  proof shares_add_up(layout, compositions, name, shares)
+  prove are_parts(shares, source => part_at(layout, levels, name, source))
+  proof shares_add_up(layout, levels, name, shares)
   :traced(shares)
 }

@@ -137,7 +137,7 @@ pub fn carry(layout: Layout, charges: [Charge]) -> Allocation fails ChargeRefusa
     injections.push(injection)
   }
 
-  values = mixing.concentrations(layout, injections)
+  values = mixing.levels(layout, injections)
   proof charges_are_received(layout, charges, injections, values, total)
   carried = allocation.by_origin(layout, values, [total])[0]
   proof levels_exist(layout, charges, values, carried)

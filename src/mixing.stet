@@ -40,9 +40,9 @@ pub spec fn level_at(layout: Layout, values: [Combination], origin: Int, name: T
   }
 }
 
-// Returns how much of each origin there is in one unit of each node's flow. A node that no source
-// feeds gets none of any, and mustn't have an injection.
-pub fn concentrations(layout: Layout, injections: [Injection]) -> List<Combination> {
+// Returns each node's level: how much of each origin there is in one unit of its flow. A node that
+// no source feeds gets none of any, and mustn't have an injection.
+pub fn levels(layout: Layout, injections: [Injection]) -> List<Combination> {
   proved require are_at_fed_nodes(injections, layout)
   claim result.size == layout.nodes.size
   claim every origin: Int {

@@ -45,7 +45,7 @@ pub fn Step.of(schedule: Schedule, at: Size, take added: List<Injection>, count:
 
   period = schedule.periods[at]
   injections = with_stock(added, period, schedule.stores)
-  levels = mixing.concentrations(period.layout, injections)
+  levels = mixing.levels(period.layout, injections)
   proof levels_are_solved(period, schedule.stores, added, injections, levels)
   proof levels_are_within(period, schedule.stores, added, levels, schedule.stores.size + count)
 

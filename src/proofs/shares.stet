@@ -12,7 +12,7 @@ pub spec fn supply_at(layout: Layout, origin: Int, node: Text) -> Ratio {
 }
 
 pub proof fn parts_mix_evenly(layout: Layout, values: [Combination], source: Text) {
-  require are_compositions(values, layout)
+  require are_source_levels(values, layout)
   claim values.size == layout.nodes.size
   claim layout.network.mixes_evenly(
     node => layout.network.supply(source, node),
@@ -30,7 +30,7 @@ pub proof fn parts_mix_evenly(layout: Layout, values: [Combination], source: Tex
 }
 
 pub proof fn origins_are_sources(layout: Layout, values: [Combination], node: Int) {
-  require are_compositions(values, layout), 0 <= node < layout.nodes.size
+  require are_source_levels(values, layout), 0 <= node < layout.nodes.size
   claim values.size == layout.nodes.size
   claim every origin: Int {
     if values[node].weight(:origin(origin)) != 0 {
@@ -71,7 +71,7 @@ spec fn all_parts(layout: Layout, values: [Combination], sources: [Text], node: 
 
 // Several sources mix as if they were one.
 proof fn sources_pool(layout: Layout, values: [Combination], sources: [Text]) {
-  require are_compositions(values, layout)
+  require are_source_levels(values, layout)
   claim layout.network.mixes_evenly(
     node => all_supplies(layout, sources, node),
     node => all_parts(layout, values, sources, node),
@@ -119,7 +119,7 @@ proof fn supplies_pool(layout: Layout, sources: [Text], node: Text) {
 // All the sources together make up the whole of every fed flow, since that's an even mix too, and
 // there's only one.
 proof fn shares_add_up(layout: Layout, values: [Combination], name: Text, shares: [Share]) {
-  require are_compositions(values, layout), layout.network.is_fed(name)
+  require are_source_levels(values, layout), layout.network.is_fed(name)
   require are_parts(shares, source => part_at(layout, values, name, source)),
     every share in shares { layout.numbers.has(share.source) }
   claim total(shares) == ratio.of(1)
@@ -154,7 +154,7 @@ proof fn shares_add_up(layout: Layout, values: [Combination], name: Text, shares
 }
 
 pub proof fn supply_is_received(layout: Layout, values: [Combination], origin: Int) {
-  require are_compositions(values, layout), 0 <= origin < layout.source_count
+  require are_source_levels(values, layout), 0 <= origin < layout.source_count
   claim layout.nodes[origin].throughput.value() == ratio.sum(
     layout.names(),
     name => layout.network.receipt(name, level_at(layout, values, origin, name)),
@@ -170,7 +170,7 @@ pub proof fn supply_is_received(layout: Layout, values: [Combination], origin: I
 }
 
 pub proof fn supplies_are_totals(layout: Layout, values: [Combination], supplies: [Fraction]) {
-  require are_compositions(values, layout), supplies.size == layout.source_count
+  require are_source_levels(values, layout), supplies.size == layout.source_count
   require every source, supply in supplies { identical(supply, layout.nodes[source].throughput) }
   claim values.size == layout.nodes.size and allocation.are_totals(supplies, layout, values)
 

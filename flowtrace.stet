@@ -22,7 +22,7 @@ import ./src/refusal
 import ./src/run
 import ./src/run_charges
 import ./src/schedule { Schedule }
-import ./src/step
+import ./src/solution
 import ./src/stocktaking
 import ./src/supplies
 import ./src/whole
@@ -61,7 +61,7 @@ pub type Ratio = ratio.Ratio
 
 // The way of a source's flow, or of some charges, through a run and through one period, for claims.
 pub type Course = journal.Course
-pub type Passage = step.Passage
+pub type Passage = solution.Passage
 
 pub type Trace {
   layout: Layout,

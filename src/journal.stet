@@ -10,8 +10,8 @@ import ./network { Levels }
 import ./ratio { Ratio }
 import ./run { Run }
 import ./schedule { Schedule }
-import ./step {
-  Passage, Step, are_additions, passage_adds_up, passage_is_never_negative, passage_mixes,
+import ./solution {
+  Passage, Solution, are_additions, passage_adds_up, passage_is_never_negative, passage_mixes,
   transfer_is_true,
 }
 import ./transfer { Receipts, Transfer, receipt_of }
@@ -20,11 +20,13 @@ pub type Journal {
   pub readonly schedule: Frozen<Schedule>,
   pub readonly count: Size,
   pub readonly opening: List<Combination>,
-  pub readonly steps: List<Step>,
+  pub readonly solutions: List<Solution>,
 }
   claim is_opening(@opening, @schedule, @count)
-  claim @steps.size == @schedule.periods.size
-  claim every at, step in @steps { step.solves(@schedule, @schedule.periods[at], @count) }
+  claim @solutions.size == @schedule.periods.size
+  claim every at, solution in @solutions {
+    solution.solves(@schedule, @schedule.periods[at], @count)
+  }
 
 // The first origin that it doesn't use.
 pub spec fn Journal.limit(self) -> Int { @schedule.stores.size + @count }
@@ -58,18 +60,19 @@ pub fn Journal.of(
   proved require is_opening(opening, schedule, count), are_added(added, schedule, count)
   claim identical(result.schedule, schedule) and result.count == count
   claim identical(result.opening, old opening)
-  claim every at, step in result.steps { identical(step.added, added[at]) }
+  claim every at, solution in result.solutions { identical(solution.added, added[at]) }
 
-  var steps = List<Step>()
+  var solutions = List<Solution>()
   for at, injections in added {
-    invariant steps.size == at and every done, step in steps {
-      step.solves(schedule, schedule.periods[done], count) and identical(step.added, added[done])
+    invariant solutions.size == at and every done, solution in solutions {
+      solution.solves(schedule, schedule.periods[done], count)
+        and identical(solution.added, added[done])
     }
 
-    steps.push(Step.of(schedule, at, injections, count))
+    solutions.push(Solution.of(schedule, at, injections, count))
   }
 
-  Journal { schedule, count, opening, steps }
+  Journal { schedule, count, opening, solutions }
 }
 
 // The way of one thing through the run, for use in claims.
@@ -85,12 +88,12 @@ pub spec fn Journal.course(self, thing: Int) -> Course {
 pub spec fn Course.run(self) -> Run { @journal.schedule.run }
 
 pub spec fn Course.at(self, period: Int) -> Passage {
-  require 0 <= period < @journal.steps.size
+  require 0 <= period < @journal.solutions.size
 
   Passage {
     schedule: @journal.schedule,
     period: @journal.schedule.periods[period],
-    step: @journal.steps[period],
+    solution: @journal.solutions[period],
     count: @journal.count,
     amounts: @amounts(period),
     origin: @origin,
@@ -101,7 +104,7 @@ pub spec fn Course.at(self, period: Int) -> Passage {
 pub spec fn Course.received(self, first: Int, end: Int, name: Text) -> Ratio {
   decreases end
 
-  if not (0 <= first < end <= @journal.steps.size) { return ratio.of(0) }
+  if not (0 <= first < end <= @journal.solutions.size) { return ratio.of(0) }
   @received(first, end - 1, name).plus(@at(end - 1).received(name))
 }
 
@@ -109,21 +112,21 @@ pub spec fn Course.received(self, first: Int, end: Int, name: Text) -> Ratio {
 pub spec fn Course.added(self, first: Int, end: Int) -> Ratio {
   decreases end
 
-  if not (0 <= first < end <= @journal.steps.size) { return ratio.of(0) }
+  if not (0 <= first < end <= @journal.solutions.size) { return ratio.of(0) }
   @added(first, end - 1).plus(@at(end - 1).total_added())
 }
 
 // Whether it mixes evenly in every period, and each period opens with what the last one kept.
 pub spec fn Course.is_even_mix(self) -> Bool {
-  (every period in 0..@journal.steps.size { @at(period).is_even_mix() })
-    and every period in 1..@journal.steps.size {
+  (every period in 0..@journal.solutions.size { @at(period).is_even_mix() })
+    and every period in 1..@journal.solutions.size {
       every store: Text { @at(period).held(store) == @at(period - 1).kept(store) }
     }
 }
 
 // Whether no flow and no store ever holds a negative amount of it.
 pub spec fn Course.is_never_negative(self) -> Bool {
-  every period in 0..@journal.steps.size {
+  every period in 0..@journal.solutions.size {
     every node: Text {
       @at(period).level(node).top >= 0 and @at(period).held(node).top >= 0
     }
@@ -136,15 +139,20 @@ pub type Detail = stock | stock_and_receipts
 // The transfer over the periods `first..end`. Joining halves keeps most of the work on short
 // numbers, where a period at a time wouldn't.
 pub fn Journal.across(self, first: Int, end: Int, detail: Detail) -> Transfer {
-  require 0 <= first < end <= @steps.size
+  require 0 <= first < end <= @solutions.size
   claim @has_transfer(result, first, end, detail)
   decreases end - first
 
   if end == first + 1 {
-    step = @steps[first].transfer
-    found = if detail == :stock { Transfer { kept: step.kept, received: Map() } } else { step }
+    solution = @solutions[first].transfer
+    found = if detail == :stock {
+      Transfer { kept: solution.kept, received: Map() }
+    } else {
+      solution
+    }
+
     prove every thing in 0..@count { @course(thing).has_transfer(found, first, end, detail) } by {
-      step_transfers(@course(thing), first)
+      solution_transfers(@course(thing), first)
     }
 
     return found
@@ -170,7 +178,7 @@ pub fn Journal.stride(
   detail: Detail,
   is_long_enough: pure fn(Stride) -> Bool,
 ) -> Stride {
-  require 0 <= first < end <= @steps.size
+  require 0 <= first < end <= @solutions.size
   claim first < result.end <= end
   claim @has_transfer(result.transfer, first, result.end, detail)
 
@@ -194,7 +202,7 @@ pub fn Journal.stride(
 
 // How much of each thing is added in the periods `first..end`.
 pub fn Journal.added(self, first: Int, end: Int) -> List<Fraction> {
-  require 0 <= first < end <= @steps.size
+  require 0 <= first < end <= @solutions.size
   claim result.size == @count
   claim every thing, total in result { total.value() == @course(thing).added(first, end) }
 
@@ -204,7 +212,7 @@ pub fn Journal.added(self, first: Int, end: Int) -> List<Fraction> {
     invariant totals.size == @count
     invariant every thing, total in totals { total.value() == @course(thing).added(first, period) }
 
-    add_to(edit totals, @steps[period].added, stores)
+    add_to(edit totals, @solutions[period].added, stores)
   }
 
   totals
@@ -213,17 +221,18 @@ pub fn Journal.added(self, first: Int, end: Int) -> List<Fraction> {
 fn add_to(edit totals: [Fraction], added: [Injection], first: Size) {
   proved require every injection in added { first <= injection.origin < first + totals.size }
   claim every thing, total in totals {
-    total.value() == (old totals)[thing].value().plus(step.total_of(added, first + thing))
+    total.value() == (old totals)[thing].value().plus(solution.total_of(added, first + thing))
   }
 
   for at, injection in added {
     invariant every thing, total in totals {
-      total.value() == (old totals)[thing].value().plus(step.total_of(added[..at], first + thing))
+      total.value()
+        == (old totals)[thing].value().plus(solution.total_of(added[..at], first + thing))
     }
 
     proof ratio.plus_regroups(
       (old totals)[injection.origin - first].value(),
-      step.total_of(added[..at], injection.origin),
+      solution.total_of(added[..at], injection.origin),
       injection.quantity.value(),
     )
     totals[injection.origin - first].increase(injection.quantity)

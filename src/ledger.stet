@@ -1,7 +1,8 @@
 // Works out what a journal's periods come to, for a node or for a span.
 //
-// What a store holds gets longer to write with each period. So each period is a Step, which is
-// solved in short numbers without knowing that. The long numbers come in here, when someone asks.
+// What a store holds gets longer to write with each period. So each period has a Solution, which
+// is in short numbers, and was found without knowing that. The long numbers come in here, when
+// someone asks.
 
 part proofs/accounting
 
@@ -23,21 +24,21 @@ pub type Ledger {
   // For the start of each period, and for the run's end, the last checkpoint that isn't after it.
   checkpoints: List<Frozen<Checkpoint>>,
 }
-  claim @checkpoints.size == @journal.steps.size + 1 and are_checkpoints(@checkpoints, @journal)
+  claim @checkpoints.size == @journal.solutions.size + 1 and are_checkpoints(@checkpoints, @journal)
 
 pub fn Ledger.of(take journal: Journal) -> Ledger {
   claim identical(result.journal, old journal)
 
   var latest = Frozen.of(Checkpoint { period: 0, held: journal.opening })
   var checkpoints: List<Frozen<Checkpoint>> = [latest]
-  while latest.period < journal.steps.size {
-    invariant checkpoints.size == latest.period + 1 and latest.period <= journal.steps.size
+  while latest.period < journal.solutions.size {
+    invariant checkpoints.size == latest.period + 1 and latest.period <= journal.solutions.size
     invariant is_stock(latest.held, latest.period, journal)
       and are_checkpoints(checkpoints, journal)
-    decreases journal.steps.size - latest.period
+    decreases journal.solutions.size - latest.period
 
     bulk = total_bulk(latest.held)
-    stride = journal.stride(latest.period, journal.steps.size, :stock, so_far => {
+    stride = journal.stride(latest.period, journal.solutions.size, :stock, so_far => {
       is_checkpoint_due(so_far.transfer.kept, so_far.end - latest.period, bulk)
     })
 
@@ -61,8 +62,8 @@ fn is_checkpoint_due(kept: [Combination], periods: Int, stock_bulk: F64) -> Bool
   bulk = total_bulk(kept)
   if outweighs(bulk, stock_bulk) { return true }
 
-  // A checkpoint takes long gcds, but a blend has to step back to one through every period between.
-  // So they're as close as they can be while those steps cost less than the blend's own long gcd.
+  // A checkpoint takes long gcds, but a blend has to go back to one through every period between.
+  // So they're as close as they can be while that costs less than the blend's own long gcd.
   periods >= 16 and 16.0 * (bulk + 32.0 * F64(periods) * F64(kept.size)) > stock_bulk
 }
 
@@ -84,7 +85,7 @@ fn advanced(start: Checkpoint, stride: Stride, journal: ProofOnly<Journal>) -> L
 
 // What each store holds at the start of a period, or at the run's end.
 fn Ledger.stock(self, period: Int) -> List<Combination> {
-  proved require 0 <= period <= @journal.steps.size
+  proved require 0 <= period <= @journal.solutions.size
   claim is_stock(result, period, @journal)
 
   latest = @checkpoints[period]
@@ -95,18 +96,19 @@ fn Ledger.stock(self, period: Int) -> List<Combination> {
 
 // What a unit of a node's flow holds in a period.
 pub fn Ledger.level(self, period: Int, node: Int) -> Combination {
-  proved require 0 <= period < @journal.steps.size, 0 <= node < @journal.steps[period].levels.size
-  claim is_resolved(result, @journal.steps[period].levels[node], period, @journal)
+  proved require 0 <= period < @journal.solutions.size,
+    0 <= node < @journal.solutions[period].levels.size
+  claim is_resolved(result, @journal.solutions[period].levels[node], period, @journal)
 
-  level = @journal.steps[period].levels[node]
+  level = @journal.solutions[period].levels[node]
   latest = @checkpoints[period]
   var earlier = copy level
   for at in reverse latest.period..period {
-    // Each step back puts the level in terms of the stock of one period earlier.
+    // Each pass puts the level in terms of the stock of one period earlier.
     invariant is_restated(earlier, at, level, period, @journal)
 
     spec later = earlier
-    earlier = earlier.expanded(@journal.steps[at].transfer.kept)
+    earlier = earlier.expanded(@journal.solutions[at].transfer.kept)
     proof expanding_restates(earlier, later, at, level, period, @journal)
   }
 
@@ -116,14 +118,14 @@ pub fn Ledger.level(self, period: Int, node: Int) -> Combination {
 // An account of each thing from the start of one period to the end of another, or none if those
 // aren't a span of the run.
 pub fn Ledger.accounts(self, first: Int, last: Int) -> List<Account>? {
-  claim (result is not none) == (0 <= first <= last < @journal.steps.size)
+  claim (result is not none) == (0 <= first <= last < @journal.solutions.size)
   claim if result is some(found) {
     found.size == @journal.count and every thing, row in found {
       row.adds_up() and row.follows(@journal.course(thing), first, last)
     }
   }
 
-  if not (0 <= first <= last < @journal.steps.size) { return none }
+  if not (0 <= first <= last < @journal.solutions.size) { return none }
 
   schedule = @journal.schedule
   held = @stock(first)
@@ -154,7 +156,7 @@ pub fn Ledger.accounts(self, first: Int, last: Int) -> List<Account>? {
 
 // Where the periods `first..end` send each thing, given what the stores hold at their start.
 fn Ledger.span(self, opening: [Combination], first: Int, end: Int) -> Transfer {
-  proved require 0 <= first <= end <= @journal.steps.size, is_stock(opening, first, @journal)
+  proved require 0 <= first <= end <= @journal.solutions.size, is_stock(opening, first, @journal)
   claim is_stock(result.kept, end, @journal) and are_receipts(result.received, first, end, @journal)
 
   var at = first, held = copy opening, received = Receipts()

@@ -80,17 +80,17 @@ pub spec fn inlets(edges: [Edge], node: Text) -> [Int] {
 pub spec fn Network.reaches(self, from: Text, to: Text) -> Bool {
   opaque
 
-  any steps: Steps { @reaches_within(from, to, steps.count) }
+  any hops: Hops { @reaches_within(from, to, hops.count) }
 }
 
-spec data Steps { count: Int }
+spec data Hops { count: Int }
 
-spec fn Network.reaches_within(self, from: Text, to: Text, steps: Int) -> Bool {
-  decreases steps
+spec fn Network.reaches_within(self, from: Text, to: Text, hops: Int) -> Bool {
+  decreases hops
 
   if from == to { return true }
-  steps > 0 and any edge in @edges {
-    edge.to == to and edge.has_flow() and @reaches_within(from, edge.from, steps - 1)
+  hops > 0 and any edge in @edges {
+    edge.to == to and edge.has_flow() and @reaches_within(from, edge.from, hops - 1)
   }
 }
 

@@ -9,7 +9,7 @@ import ./period { Period, is_as_booked, unused_has_no_flow }
 import ./ratio { Ratio }
 import ./run { Run }
 import ./schedule { Schedule }
-import ./step
+import ./solution
 import ./terminals { Terminals }
 
 // A charge at a place in one period. An edge is known by its index in that period's list.
@@ -116,8 +116,8 @@ spec fn are_injections_for(
   period: Period,
   origin: Int,
 ) -> Bool {
-  step.are_additions(injections, period, origin, origin + 1)
-    and step.total_of(injections, origin) == charged_in(placed, period.run, period.number)
+  solution.are_additions(injections, period, origin, origin + 1)
+    and solution.total_of(injections, origin) == charged_in(placed, period.run, period.number)
     and every node: Text {
       mixing.added_at(period.layout, injections, origin, node)
         == charged_at(placed, period.run, period.number, node)

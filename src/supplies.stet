@@ -18,7 +18,7 @@ import ./period {
 import ./ratio { Ratio }
 import ./run { Run, Store }
 import ./schedule { Schedule }
-import ./step { Passage, are_additions, passage_mixes, total_of }
+import ./solution { Passage, are_additions, passage_mixes, total_of }
 
 // Whether it opens with the source's stock, and gains just what the source supplies.
 pub spec fn is_of_source(course: Course, source: Text) -> Bool {
@@ -178,7 +178,7 @@ proof fn nothing_is_added(added: [Injection], period: Period, origin: Int) {
 // The part of a node's flow that came from a source.
 pub spec fn part_at(journal: Journal, period: Int, node: Text, source: Text) -> Ratio {
   thing = journal.schedule.sources.find(source) else return ratio.of(0)
-  if 0 <= period < journal.steps.size {
+  if 0 <= period < journal.solutions.size {
     journal.course(thing).at(period).level(node)
   } else {
     ratio.of(0)

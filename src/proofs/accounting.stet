@@ -57,11 +57,11 @@ proof fn expanding_restates(
   period: Int,
   journal: Journal,
 ) {
-  require 0 <= at < journal.steps.size, is_restated(later, at + 1, value, period, journal)
-  require earlier.is_expansion_of(later, journal.steps[at].transfer.kept)
+  require 0 <= at < journal.solutions.size, is_restated(later, at + 1, value, period, journal)
+  require earlier.is_expansion_of(later, journal.solutions[at].transfer.kept)
   claim is_restated(earlier, at, value, period, journal)
 
-  spec kept = journal.steps[at].transfer.kept
+  spec kept = journal.solutions[at].transfer.kept
   combination.expansion_is_within(earlier, later, kept, 0, journal.limit())
   prove every thing in 0..journal.count {
     course = journal.course(thing)
@@ -113,7 +113,7 @@ proof fn receipts_grow(
 ) {
   spec more = stride.transfer.received
 
-  require 0 <= first <= at < stride.end <= journal.steps.size
+  require 0 <= first <= at < stride.end <= journal.solutions.size
   require is_stock(held, at, journal), are_receipts(before, first, at, journal)
   require journal.has_transfer(stride.transfer, at, stride.end, :stock_and_receipts)
   require every end: Text {
@@ -193,7 +193,7 @@ proof fn account_is_true(row: Account, course: Course, first: Int, last: Int) {
   spec schedule = course.journal.schedule
   spec end = last + 1
 
-  require 0 <= first <= last < course.journal.steps.size
+  require 0 <= first <= last < course.journal.solutions.size
   require are_amounts(row.opening, schedule.stores, course.amounts(first))
   require row.added.value() == course.added(first, end)
   require are_received(row.delivered, course.run().destinations, course, first, end)

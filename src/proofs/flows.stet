@@ -24,8 +24,8 @@ pub proof fn ends_have_throughput(network: Network, at: Int) {
 
 pub proof fn reaches_itself(network: Network, node: Text) { claim network.reaches(node, node) }
 
-proof fn reaches_after(network: Network, from: Text, to: Text, steps: Steps) {
-  require network.reaches_within(from, to, steps.count)
+proof fn reaches_after(network: Network, from: Text, to: Text, hops: Hops) {
+  require network.reaches_within(from, to, hops.count)
   claim network.reaches(from, to)
 }
 
@@ -35,10 +35,10 @@ pub proof fn reaches_along(network: Network, start: Text, at: Int) {
   claim network.reaches(start, network.edges[at].to)
 
   spec edge = network.edges[at]
-  prove every steps: Steps {
-    if network.reaches_within(start, edge.from, steps.count) { network.reaches(start, edge.to) }
+  prove every hops: Hops {
+    if network.reaches_within(start, edge.from, hops.count) { network.reaches(start, edge.to) }
   } by {
-    reaches_after(network, start, edge.to, Steps { count: max(steps.count, 0) + 1 })
+    reaches_after(network, start, edge.to, Hops { count: max(hops.count, 0) + 1 })
   }
 }
 
@@ -51,10 +51,10 @@ pub proof fn stays_inside(network: Network, inside: fn(Text) -> Bool, from: Text
 
   claim inside(to)
 
-  prove every steps: Steps {
-    if network.reaches_within(from, to, steps.count) { inside(to) }
+  prove every hops: Hops {
+    if network.reaches_within(from, to, hops.count) { inside(to) }
   } by {
-    stays_inside_within(network, inside, from, to, steps.count)
+    stays_inside_within(network, inside, from, to, hops.count)
   }
 }
 
@@ -63,21 +63,21 @@ proof fn stays_inside_within(
   inside: fn(Text) -> Bool,
   from: Text,
   to: Text,
-  steps: Int,
+  hops: Int,
 ) {
-  require inside(from), network.reaches_within(from, to, steps)
+  require inside(from), network.reaches_within(from, to, hops)
   require every edge in network.edges {
     if edge.has_flow() and inside(edge.from) { inside(edge.to) }
   }
 
-  decreases steps
+  decreases hops
   claim inside(to)
 
   if from != to {
     prove every edge in network.edges {
-      if network.reaches_within(from, edge.from, steps - 1) { inside(edge.from) }
+      if network.reaches_within(from, edge.from, hops - 1) { inside(edge.from) }
     } by {
-      stays_inside_within(network, inside, from, edge.from, steps - 1)
+      stays_inside_within(network, inside, from, edge.from, hops - 1)
     }
   }
 }

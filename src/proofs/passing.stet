@@ -1,6 +1,6 @@
 // Why a period's solution holds whatever the stores turn out to have held.
 
-part of step
+part of solution
 
 // How much of an origin the solver is told of at a node.
 spec fn unit_at(
@@ -98,7 +98,7 @@ proof fn levels_are_within(
   }
 }
 
-pub spec fn Step.solves(self, schedule: Schedule, period: Period, count: Int) -> Bool {
+pub spec fn Solution.solves(self, schedule: Schedule, period: Period, count: Int) -> Bool {
   limit = schedule.stores.size + count
   @levels.size == period.layout.nodes.size
     and (every level in @levels { level.is_within(0, limit) })
@@ -145,7 +145,7 @@ internal spec fn Passage.is_valid(self) -> Bool {
   opaque
 
   identical(@period.run, @schedule.run)
-    and @step.solves(@schedule, @period, @count)
+    and @solution.solves(@schedule, @period, @count)
     and @amounts.size == @schedule.stores.size
     and @amounts.size <= @origin <= Int.max_value()
     and every at, amount in @amounts {
@@ -158,7 +158,7 @@ internal spec fn Passage.booked_level(self, name: Text) -> Ratio {
 }
 
 spec fn Passage.own_level(self, origin: Int, name: Text) -> Ratio {
-  if @period.layout.numbers.get(name) is some(node) and @step.levels.get(node) is some(level) {
+  if @period.layout.numbers.get(name) is some(node) and @solution.levels.get(node) is some(level) {
     level.any_part(origin)
   } else {
     ratio.of(0)
@@ -166,7 +166,7 @@ spec fn Passage.own_level(self, origin: Int, name: Text) -> Ratio {
 }
 
 spec fn Passage.drawn_at(self, held: [Ratio], name: Text) -> Ratio {
-  if @period.layout.numbers.get(name) is some(node) and @step.levels.get(node) is some(level) {
+  if @period.layout.numbers.get(name) is some(node) and @solution.levels.get(node) is some(level) {
     level.drawn(held)
   } else {
     ratio.of(0)
@@ -178,7 +178,7 @@ spec fn Passage.held_in(self, held: [Ratio], name: Text) -> Ratio {
 }
 
 spec fn Passage.unit(self, origin: Int, name: Text) -> Ratio {
-  unit_at(@period, @schedule.stores, @step.added, origin, name)
+  unit_at(@period, @schedule.stores, @solution.added, origin, name)
 }
 
 proof fn origin_mixes(passage: Passage, origin: Int) {
@@ -190,8 +190,8 @@ proof fn origin_mixes(passage: Passage, origin: Int) {
 
   spec period = passage.period
   spec stores = passage.schedule.stores
-  spec added = passage.step.added
-  spec levels = passage.step.levels
+  spec added = passage.solution.added
+  spec levels = passage.solution.levels
   network.mixes_alike(
     period.layout.network,
     name => unit_at(period, stores, added, origin, name),
@@ -274,7 +274,7 @@ pub proof fn passage_mixes(passage: Passage) {
     }
   } by {
     if period.layout.numbers.get(name) is some(node) {
-      mixing.nothing_is_injected(passage.step.added, node, passage.origin)
+      mixing.nothing_is_injected(passage.solution.added, node, passage.origin)
     }
   }
 
@@ -302,16 +302,17 @@ pub proof fn passage_is_never_negative(passage: Passage) {
 }
 
 internal spec fn Passage.closing_amounts(self) -> [Ratio] {
-  combination.worths(@step.transfer.kept, @amounts, @origin)
+  combination.worths(@solution.transfer.kept, @amounts, @origin)
 }
 
 proof fn scaled_is_worth(passage: Passage, name: Text, amount: Ratio, value: Combination) {
-  require passage.is_valid(), is_scaled(value, passage.step.levels, passage.period, name, amount)
+  require passage.is_valid(),
+    is_scaled(value, passage.solution.levels, passage.period, name, amount)
   claim value.worth(passage.amounts, passage.origin) == passage.booked_level(name).times(amount)
 
   if passage.period.layout.numbers.get(name) is some(node) {
     combination.worth_scales(
-      passage.step.levels[node],
+      passage.solution.levels[node],
       amount,
       value,
       passage.amounts,
@@ -327,13 +328,14 @@ pub proof fn transfer_is_true(passage: Passage) {
   claim passage.closing_amounts().size == schedule.stores.size
     and every at, store in schedule.stores { passage.closing_amounts()[at] == passage.kept(store) }
   claim every end in schedule.ends() {
-    receipt_of(passage.step.transfer.received, end, passage.amounts, passage.origin)
+    receipt_of(passage.solution.transfer.received, end, passage.amounts, passage.origin)
       == passage.received(end)
   }
 
   spec period = passage.period
-  spec transfer = passage.step.transfer
-  prove passage.step.solves(schedule, period, passage.count) and identical(period.run, schedule.run)
+  spec transfer = passage.solution.transfer
+  prove passage.solution.solves(schedule, period, passage.count)
+    and identical(period.run, schedule.run)
   prove every at, store in schedule.stores { passage.closing_amounts()[at] == passage.kept(store) }
 
   prove every end in schedule.ends() {
@@ -389,7 +391,7 @@ proof fn entering_adds_up(passage: Passage) {
   spec period = passage.period
   spec names = period.layout.names()
   spec stores = passage.schedule.stores
-  spec added = passage.step.added
+  spec added = passage.solution.added
   spec origin = passage.origin
   ratio.sum_skips_zeros(stores, names, name => passage.held(name))
   ratio.sums_match(stores, name => passage.held(name), passage.amounts, amount => amount)

@@ -4,7 +4,7 @@ part of supplies
 
 spec fn passage_of(journal: Journal, period: Int, source: Text) -> Passage? {
   thing = try journal.schedule.sources.find(source)
-  if 0 <= period < journal.steps.size { journal.course(thing).at(period) } else { none }
+  if 0 <= period < journal.solutions.size { journal.course(thing).at(period) } else { none }
 }
 
 // The sum over some sources of what's held at a node, supplied there, or in a unit of its flow.
@@ -36,7 +36,7 @@ spec fn all_entering(journal: Journal, period: Int, sources: [Text], node: Text)
 
 // Several sources mix as if they were one.
 proof fn sources_pool(journal: Journal, period: Int, sources: [Text]) {
-  require follows_sources(journal), 0 <= period < journal.steps.size
+  require follows_sources(journal), 0 <= period < journal.solutions.size
   require ratio.are_distinct(sources),
     every source in sources { journal.schedule.sources.has(source) }
   claim journal.schedule.periods[period].layout.network.mixes_evenly(
@@ -109,7 +109,7 @@ proof fn opening_is_all_held(journal: Journal, node: Text) {
 
 // All the stock belongs to the sources, and so all of every fed flow does.
 proof fn sources_fill(journal: Journal, period: Int) {
-  require follows_sources(journal), 0 <= period < journal.steps.size
+  require follows_sources(journal), 0 <= period < journal.solutions.size
   decreases period
   claim every node: Text {
     if journal.schedule.run.is_fed(period, node) {
@@ -143,7 +143,7 @@ proof fn stock_is_all_held(journal: Journal, period: Int, node: Text) {
   spec sources = journal.schedule.sources
   spec last = period - 1
 
-  require 0 < period < journal.steps.size
+  require 0 < period < journal.solutions.size
   require if run.is_fed(last, node) { all_levels(journal, last, sources, node) == ratio.of(1) }
 
   claim all_held(journal, period, sources, node) == run.stock(period, node)
@@ -166,7 +166,7 @@ proof fn stock_is_all_held(journal: Journal, period: Int, node: Text) {
 }
 
 proof fn parts_add_up(journal: Journal, period: Int, name: Text, shares: [Share]) {
-  require follows_sources(journal), 0 <= period < journal.steps.size
+  require follows_sources(journal), 0 <= period < journal.solutions.size
   require journal.schedule.run.is_fed(period, name), journal.schedule.run.has_node(period, name)
   require blend.are_parts(shares, source => part_at(journal, period, name, source))
   require every share in shares { journal.schedule.sources.has(share.source) }

@@ -7,8 +7,8 @@ internal spec fn Course.amounts(self, period: Int) -> [Ratio] {
   decreases period
   claim result.size == @journal.schedule.stores.size
 
-  if not (0 < period <= @journal.steps.size) { return parts_in(@journal.opening, @origin) }
-  worths(@journal.steps[period - 1].transfer.kept, @amounts(period - 1), @origin)
+  if not (0 < period <= @journal.solutions.size) { return parts_in(@journal.opening, @origin) }
+  worths(@journal.solutions[period - 1].transfer.kept, @amounts(period - 1), @origin)
 }
 
 internal spec fn Course.ends(self) -> [Text] { @journal.schedule.ends() }
@@ -42,7 +42,7 @@ pub spec fn Journal.has_transfer(
 }
 
 pub proof fn passages_are_valid(course: Course, period: Int) {
-  require 0 <= period < course.journal.steps.size
+  require 0 <= period < course.journal.solutions.size
   decreases period
   claim course.at(period).is_valid()
 
@@ -61,7 +61,7 @@ pub proof fn passages_are_valid(course: Course, period: Int) {
 
 // What a period keeps is what the next one holds.
 pub proof fn stock_carries(course: Course, period: Int) {
-  require 0 <= period < course.journal.steps.size
+  require 0 <= period < course.journal.solutions.size
 
   spec after = Levels { nodes: course.journal.schedule.stores, values: course.amounts(period + 1) }
   claim every store: Text { after.at(store) == course.at(period).kept(store) }
@@ -79,12 +79,12 @@ pub proof fn stock_carries(course: Course, period: Int) {
 pub proof fn course_mixes_evenly(course: Course) {
   claim course.is_even_mix()
 
-  prove every period in 0..course.journal.steps.size { course.at(period).is_even_mix() } by {
+  prove every period in 0..course.journal.solutions.size { course.at(period).is_even_mix() } by {
     passages_are_valid(course, period)
     passage_mixes(course.at(period))
   }
 
-  prove every period in 1..course.journal.steps.size {
+  prove every period in 1..course.journal.solutions.size {
     every store: Text {
       course.at(period).held(store) == course.at(period - 1).kept(store)
     }
@@ -93,10 +93,10 @@ pub proof fn course_mixes_evenly(course: Course) {
   }
 }
 
-proof fn step_transfers(course: Course, period: Int) {
-  require 0 <= period < course.journal.steps.size
+proof fn solution_transfers(course: Course, period: Int) {
+  require 0 <= period < course.journal.solutions.size
   claim course.has_transfer(
-    course.journal.steps[period].transfer,
+    course.journal.solutions[period].transfer,
     period,
     period + 1,
     :stock_and_receipts,
@@ -107,7 +107,7 @@ proof fn step_transfers(course: Course, period: Int) {
 }
 
 pub proof fn receipts_join(course: Course, first: Int, middle: Int, end: Int, name: Text) {
-  require 0 <= first <= middle <= end <= course.journal.steps.size
+  require 0 <= first <= middle <= end <= course.journal.solutions.size
   decreases end
   claim course.received(first, end, name)
     == course.received(first, middle, name).plus(course.received(middle, end, name))
@@ -132,7 +132,7 @@ proof fn transfers_join(
   end: Int,
   detail: Detail,
 ) {
-  require 0 <= first < middle < end <= course.journal.steps.size
+  require 0 <= first < middle < end <= course.journal.solutions.size
   require course.has_transfer(earlier, first, middle, detail),
     course.has_transfer(later, middle, end, detail)
   require joined.is_join_of(earlier, later)
@@ -157,7 +157,7 @@ proof fn spans_join(
   end: Int,
   detail: Detail,
 ) {
-  require 0 <= first < middle < end <= journal.steps.size, joined.is_join_of(earlier, later)
+  require 0 <= first < middle < end <= journal.solutions.size, joined.is_join_of(earlier, later)
   require journal.has_transfer(earlier, first, middle, detail)
   require journal.has_transfer(later, middle, end, detail)
   claim journal.has_transfer(joined, first, end, detail)
@@ -191,7 +191,7 @@ proof fn balances_chain(
 
 // What the stores held and what was added is what was received and what they still hold.
 pub proof fn span_adds_up(course: Course, first: Int, end: Int) {
-  require 0 <= first <= end <= course.journal.steps.size
+  require 0 <= first <= end <= course.journal.solutions.size
   decreases end
   claim ratio.total(course.amounts(first)).plus(course.added(first, end))
     == course.all_received(first, end).plus(ratio.total(course.amounts(end)))
@@ -223,13 +223,14 @@ pub proof fn span_adds_up(course: Course, first: Int, end: Int) {
 }
 
 internal spec fn Course.has_no_credit(self) -> Bool {
-  (every store: Text { @at(0).held(store).top >= 0 }) and every period in 0..@journal.steps.size {
-    every node: Text { @at(period).added(node).top >= 0 }
-  }
+  (every store: Text { @at(0).held(store).top >= 0 })
+    and every period in 0..@journal.solutions.size {
+      every node: Text { @at(period).added(node).top >= 0 }
+    }
 }
 
 proof fn period_is_never_negative(course: Course, period: Int) {
-  require course.has_no_credit(), 0 <= period < course.journal.steps.size
+  require course.has_no_credit(), 0 <= period < course.journal.solutions.size
   decreases period
 
   spec passage = course.at(period)
@@ -249,7 +250,7 @@ pub proof fn course_is_never_negative(course: Course) {
   require course.has_no_credit()
   claim course.is_never_negative()
 
-  prove every period in 0..course.journal.steps.size {
+  prove every period in 0..course.journal.solutions.size {
     every node: Text {
       course.at(period).level(node).top >= 0 and course.at(period).held(node).top >= 0
     }

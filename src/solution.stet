@@ -16,7 +16,7 @@ import ./ratio { Ratio }
 import ./schedule { Schedule }
 import ./transfer { Receipts, Transfer, receipt_of }
 
-pub data Step {
+pub data Solution {
   added: List<Injection>,
   // What a unit of each node's flow holds.
   levels: List<Combination>,
@@ -33,7 +33,12 @@ pub spec fn are_additions(added: [Injection], period: Period, low: Int, high: In
   }
 }
 
-pub fn Step.of(schedule: Schedule, at: Size, take added: List<Injection>, count: Size) -> Step {
+pub fn Solution.of(
+  schedule: Schedule,
+  at: Size,
+  take added: List<Injection>,
+  count: Size,
+) -> Solution {
   require at < schedule.periods.size
   proved require are_additions(
     added,
@@ -52,7 +57,7 @@ pub fn Step.of(schedule: Schedule, at: Size, take added: List<Injection>, count:
   spec limit = schedule.stores.size + count
   kept = kept_in(schedule.stores, period, levels, proof_only(limit))
   received = received_in(period, levels, proof_only(limit))
-  Step { added, levels, transfer: Transfer { kept, received } }
+  Solution { added, levels, transfer: Transfer { kept, received } }
 }
 
 fn kept_in(
@@ -125,7 +130,7 @@ fn with_stock(added: [Injection], period: Period, stores: [Text]) -> List<Inject
 pub spec type Passage {
   internal schedule: Schedule,
   internal period: Period,
-  internal step: Step,
+  internal solution: Solution,
   internal count: Int,
   internal amounts: List<Ratio>,
   internal origin: Int,
@@ -138,7 +143,7 @@ pub spec fn Passage.held(self, store: Text) -> Ratio {
 
 // How much of it is supplied or charged at a node.
 pub spec fn Passage.added(self, node: Text) -> Ratio {
-  mixing.added_at(@period.layout, @step.added, @origin, node)
+  mixing.added_at(@period.layout, @solution.added, @origin, node)
 }
 
 // How much of it there is in a unit of a node's flow.
@@ -156,7 +161,7 @@ pub spec fn Passage.kept(self, store: Text) -> Ratio {
   @level(store).times(@period.run.stock(@period.number + 1, store))
 }
 
-pub spec fn Passage.total_added(self) -> Ratio { total_of(@step.added, @origin) }
+pub spec fn Passage.total_added(self) -> Ratio { total_of(@solution.added, @origin) }
 
 pub spec fn total_of(added: [Injection], origin: Int) -> Ratio {
   ratio.sum(added, one => if one.origin == origin { one.quantity.value() } else { ratio.of(0) })

@@ -100,20 +100,20 @@ pub spec fn Course.at(self, period: Int) -> Passage {
   }
 }
 
-// What a destination or a loss receives in the periods `first..end`.
-pub spec fn Course.received(self, first: Int, end: Int, name: Text) -> Ratio {
-  decreases end
+// What a destination or a loss receives in the periods `first..stop`.
+pub spec fn Course.received(self, first: Int, stop: Int, name: Text) -> Ratio {
+  decreases stop
 
-  if not (0 <= first < end <= @journal.solutions.size) { return ratio.of(0) }
-  @received(first, end - 1, name).plus(@at(end - 1).received(name))
+  if not (0 <= first < stop <= @journal.solutions.size) { return ratio.of(0) }
+  @received(first, stop - 1, name).plus(@at(stop - 1).received(name))
 }
 
-// What's supplied or charged in the periods `first..end`.
-pub spec fn Course.added(self, first: Int, end: Int) -> Ratio {
-  decreases end
+// What's supplied or charged in the periods `first..stop`.
+pub spec fn Course.added(self, first: Int, stop: Int) -> Ratio {
+  decreases stop
 
-  if not (0 <= first < end <= @journal.solutions.size) { return ratio.of(0) }
-  @added(first, end - 1).plus(@at(end - 1).total_added())
+  if not (0 <= first < stop <= @journal.solutions.size) { return ratio.of(0) }
+  @added(first, stop - 1).plus(@at(stop - 1).total_added())
 }
 
 // Whether it mixes evenly in every period, and each period opens with what the last one kept.
@@ -136,14 +136,14 @@ pub spec fn Course.is_never_negative(self) -> Bool {
 // Whether a transfer is wanted for its receipts too, or only for what the stores keep.
 pub type Detail = stock | stock_and_receipts
 
-// The transfer over the periods `first..end`. Joining halves keeps most of the work on short
+// The transfer over the periods `first..stop`. Joining halves keeps most of the work on short
 // numbers, where a period at a time wouldn't.
-pub fn Journal.across(self, first: Int, end: Int, detail: Detail) -> Transfer {
-  require 0 <= first < end <= @solutions.size
-  claim @has_transfer(result, first, end, detail)
-  decreases end - first
+pub fn Journal.across(self, first: Int, stop: Int, detail: Detail) -> Transfer {
+  require 0 <= first < stop <= @solutions.size
+  claim @has_transfer(result, first, stop, detail)
+  decreases stop - first
 
-  if end == first + 1 {
+  if stop == first + 1 {
     solution = @solutions[first].transfer
     found = if detail == :stock {
       Transfer { kept: solution.kept, received: Map() }
@@ -151,64 +151,64 @@ pub fn Journal.across(self, first: Int, end: Int, detail: Detail) -> Transfer {
       solution
     }
 
-    prove every thing in 0..@count { @course(thing).has_transfer(found, first, end, detail) } by {
+    prove every thing in 0..@count { @course(thing).has_transfer(found, first, stop, detail) } by {
       solution_transfers(@course(thing), first)
     }
 
     return found
   }
 
-  middle = first + (end - first) / 2
+  middle = first + (stop - first) / 2
   earlier = @across(first, middle, detail)
-  later = @across(middle, end, detail)
+  later = @across(middle, stop, detail)
   joined = earlier.then(later)
-  proof spans_join(self, earlier, later, joined, first, middle, end, detail)
+  proof spans_join(self, earlier, later, joined, first, middle, stop, detail)
   joined
 }
 
-// The transfer over some consecutive periods, up to but not including `end`.
-pub data Stride { transfer: Transfer, end: Int }
+// The transfer over some consecutive periods, up to but not including `stop`.
+pub data Stride { transfer: Transfer, stop: Int }
 
 // Begins with one period, and doubles their number until the stride is long enough, or gets to
-// `end`.
+// `stop`.
 pub fn Journal.stride(
   self,
   first: Int,
-  end: Int,
+  stop: Int,
   detail: Detail,
   is_long_enough: pure fn(Stride) -> Bool,
 ) -> Stride {
-  require 0 <= first < end <= @solutions.size
-  claim first < result.end <= end
-  claim @has_transfer(result.transfer, first, result.end, detail)
+  require 0 <= first < stop <= @solutions.size
+  claim first < result.stop <= stop
+  claim @has_transfer(result.transfer, first, result.stop, detail)
 
-  var stride = Stride { transfer: @across(first, first + 1, detail), end: first + 1 }
-  while stride.end < end and not is_long_enough(stride) {
-    invariant first < stride.end <= end
+  var stride = Stride { transfer: @across(first, first + 1, detail), stop: first + 1 }
+  while stride.stop < stop and not is_long_enough(stride) {
+    invariant first < stride.stop <= stop
 
     // However it was split, the stride is the transfer over all of its periods.
-    invariant @has_transfer(stride.transfer, first, stride.end, detail)
-    decreases end - stride.end
+    invariant @has_transfer(stride.transfer, first, stride.stop, detail)
+    decreases stop - stride.stop
 
-    next = min(2 * stride.end - first, end)
-    later = @across(stride.end, next, detail)
+    next = min(2 * stride.stop - first, stop)
+    later = @across(stride.stop, next, detail)
     joined = stride.transfer.then(later)
-    proof spans_join(self, stride.transfer, later, joined, first, stride.end, next, detail)
-    stride = Stride { transfer: joined, end: next }
+    proof spans_join(self, stride.transfer, later, joined, first, stride.stop, next, detail)
+    stride = Stride { transfer: joined, stop: next }
   }
 
   stride
 }
 
-// How much of each thing is added in the periods `first..end`.
-pub fn Journal.added(self, first: Int, end: Int) -> List<Fraction> {
-  require 0 <= first < end <= @solutions.size
+// How much of each thing is added in the periods `first..stop`.
+pub fn Journal.added(self, first: Int, stop: Int) -> List<Fraction> {
+  require 0 <= first < stop <= @solutions.size
   claim result.size == @count
-  claim every thing, total in result { total.value() == @course(thing).added(first, end) }
+  claim every thing, total in result { total.value() == @course(thing).added(first, stop) }
 
   stores = @schedule.stores.size
   var totals = List.filled(@count, Fraction.zero())
-  for period in first..end {
+  for period in first..stop {
     invariant totals.size == @count
     invariant every thing, total in totals { total.value() == @course(thing).added(first, period) }
 

@@ -39,12 +39,12 @@ pub fn Ledger.of(take journal: Journal) -> Ledger {
 
     bulk = total_bulk(latest.held)
     stride = journal.stride(latest.period, journal.solutions.size, :stock, so_far => {
-      is_checkpoint_due(so_far.transfer.kept, so_far.end - latest.period, bulk)
+      is_checkpoint_due(so_far.transfer.kept, so_far.stop - latest.period, bulk)
     })
 
-    checkpoints.grow_to(stride.end, latest)
+    checkpoints.grow_to(stride.stop, latest)
     held = advanced(latest.value, stride, proof_only(journal))
-    latest = Frozen.of(Checkpoint { period: stride.end, held })
+    latest = Frozen.of(Checkpoint { period: stride.stop, held })
     checkpoints.push(latest)
   }
 
@@ -70,8 +70,8 @@ fn is_checkpoint_due(kept: [Combination], periods: Int, stock_bulk: F64) -> Bool
 // What each store holds at the end of a stride that begins at the checkpoint.
 fn advanced(start: Checkpoint, stride: Stride, journal: ProofOnly<Journal>) -> List<Combination> {
   proved require is_stock(start.held, start.period, journal)
-  proved require journal.has_transfer(stride.transfer, start.period, stride.end, :stock)
-  claim is_stock(result, stride.end, journal)
+  proved require journal.has_transfer(stride.transfer, start.period, stride.stop, :stock)
+  claim is_stock(result, stride.stop, journal)
 
   held = stride.transfer.kept.map(value => value.expanded(start.held))
   prove every at, value in held {
@@ -90,7 +90,7 @@ fn Ledger.stock(self, period: Int) -> List<Combination> {
 
   latest = @checkpoints[period]
   if latest.period == period { return latest.held }
-  stride = Stride { transfer: @journal.across(latest.period, period, :stock), end: period }
+  stride = Stride { transfer: @journal.across(latest.period, period, :stock), stop: period }
   advanced(latest.value, stride, proof_only(@journal))
 }
 
@@ -154,19 +154,20 @@ pub fn Ledger.accounts(self, first: Int, last: Int) -> List<Account>? {
   rows
 }
 
-// Where the periods `first..end` send each thing, given what the stores hold at their start.
-fn Ledger.span(self, opening: [Combination], first: Int, end: Int) -> Transfer {
-  proved require 0 <= first <= end <= @journal.solutions.size, is_stock(opening, first, @journal)
-  claim is_stock(result.kept, end, @journal) and are_receipts(result.received, first, end, @journal)
+// Where the periods `first..stop` send each thing, given what the stores hold at their start.
+fn Ledger.span(self, opening: [Combination], first: Int, stop: Int) -> Transfer {
+  proved require 0 <= first <= stop <= @journal.solutions.size, is_stock(opening, first, @journal)
+  claim is_stock(result.kept, stop, @journal)
+    and are_receipts(result.received, first, stop, @journal)
 
   var at = first, held = copy opening, received = Receipts()
-  while at < end {
+  while at < stop {
     invariant is_stock(held, at, @journal) and are_receipts(received, first, at, @journal)
-    decreases end - at
+    decreases stop - at
 
     bulk = total_bulk(held)
     per_store = bulk / F64(max(held.size, 1))
-    stride = @journal.stride(at, end, :stock_and_receipts, so_far => {
+    stride = @journal.stride(at, stop, :stock_and_receipts, so_far => {
       outweighs(
         so_far.transfer.bulk(),
         bulk + bulk_of_totals(received, so_far.transfer.received, per_store),
@@ -176,7 +177,7 @@ fn Ledger.span(self, opening: [Combination], first: Int, end: Int) -> Transfer {
     spec before = received
     transfer.add_receipts(edit received, stride.transfer.received, held)
     proof receipts_grow(received, before, stride, held, first, at, @journal)
-    at = stride.end
+    at = stride.stop
     held = @stock(at)
   }
 

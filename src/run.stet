@@ -85,8 +85,8 @@ pub spec fn Run.is_sound_in(self, period: Int) -> Bool {
   }
 }
 
-pub spec fn Run.is_sound_before(self, end: Int) -> Bool {
-  @is_well_formed() and every period in 0..end { @is_sound_in(period) }
+pub spec fn Run.is_sound_before(self, stop: Int) -> Bool {
+  @is_well_formed() and every period in 0..stop { @is_sound_in(period) }
 }
 
 pub spec fn Run.is_sound(self) -> Bool { @is_sound_before(@periods.size) }

@@ -92,12 +92,12 @@ spec fn part_of(received: Receipts, end: Text, origin: Int) -> Ratio {
   if received.get(end) is some(value) { value.any_part(origin) } else { ratio.of(0) }
 }
 
-spec fn are_receipts(received: Receipts, first: Int, end: Int, journal: Journal) -> Bool {
+spec fn are_receipts(received: Receipts, first: Int, stop: Int, journal: Journal) -> Bool {
   (every _, value in received { is_of_things(value, journal) })
     and every thing in 0..journal.count {
       course = journal.course(thing)
       every name in course.ends() {
-        part_of(received, name, course.origin) == course.received(first, end, name)
+        part_of(received, name, course.origin) == course.received(first, stop, name)
       }
     }
 }
@@ -113,14 +113,14 @@ proof fn receipts_grow(
 ) {
   spec more = stride.transfer.received
 
-  require 0 <= first <= at < stride.end <= journal.solutions.size
+  require 0 <= first <= at < stride.stop <= journal.solutions.size
   require is_stock(held, at, journal), are_receipts(before, first, at, journal)
-  require journal.has_transfer(stride.transfer, at, stride.end, :stock_and_receipts)
+  require journal.has_transfer(stride.transfer, at, stride.stop, :stock_and_receipts)
   require every end: Text {
     transfer.is_sum(after.get(end), before.get(end), more.get(end), held)
   }
 
-  claim are_receipts(after, first, stride.end, journal)
+  claim are_receipts(after, first, stride.stop, journal)
 
   prove every end, value in after { is_of_things(value, journal) } by {
     transfer.sum_is_within(value, before.get(end), more.get(end), held, held.size, journal.limit())
@@ -129,14 +129,14 @@ proof fn receipts_grow(
   prove every thing in 0..journal.count {
     course = journal.course(thing)
     every name in course.ends() {
-      part_of(after, name, course.origin) == course.received(first, stride.end, name)
+      part_of(after, name, course.origin) == course.received(first, stride.stop, name)
     }
   } by {
     spec course = journal.course(thing)
     prove every name in course.ends() {
-      part_of(after, name, course.origin) == course.received(first, stride.end, name)
+      part_of(after, name, course.origin) == course.received(first, stride.stop, name)
     } by {
-      receipts_join(course, first, at, stride.end, name)
+      receipts_join(course, first, at, stride.stop, name)
       sum_has_parts(after, before, more, name, held, course.origin)
     }
   }
@@ -156,27 +156,28 @@ proof fn sum_has_parts(
     == part_of(before, end, origin).plus(receipt_of(more, end, parts_in(held, origin), origin))
 }
 
-// Whether each of these ends has what it received in the periods `first..end`, and nobody else has.
+// Whether each of these ends has what it received in the periods `first..stop`, and nobody else
+// has.
 spec fn are_received(
   amounts: Map<Text, Fraction>,
   ends: [Text],
   course: Course,
   first: Int,
-  end: Int,
+  stop: Int,
 ) -> Bool {
   every name: Text {
     has_just(
       amounts,
       name,
-      if ends.has(name) { course.received(first, end, name) } else { ratio.of(0) },
+      if ends.has(name) { course.received(first, stop, name) } else { ratio.of(0) },
     )
   }
 }
 
-proof fn receipts_add_up(row: Account, course: Course, first: Int, end: Int) {
-  require are_received(row.delivered, course.run().destinations, course, first, end)
-  require are_received(row.lost, course.run().losses, course, first, end)
-  claim course.all_received(first, end)
+proof fn receipts_add_up(row: Account, course: Course, first: Int, stop: Int) {
+  require are_received(row.delivered, course.run().destinations, course, first, stop)
+  require are_received(row.lost, course.run().losses, course, first, stop)
+  claim course.all_received(first, stop)
     == fraction.total(row.delivered.values()).plus(fraction.total(row.lost.values()))
 
   allocation.values_add_up(row.delivered, course.ends())
@@ -185,26 +186,26 @@ proof fn receipts_add_up(row: Account, course: Course, first: Int, end: Int) {
     course.ends(),
     name => amount_in(row.delivered, name),
     name => amount_in(row.lost, name),
-    name => course.received(first, end, name),
+    name => course.received(first, stop, name),
   )
 }
 
 proof fn account_is_true(row: Account, course: Course, first: Int, last: Int) {
   spec schedule = course.journal.schedule
-  spec end = last + 1
+  spec stop = last + 1
 
   require 0 <= first <= last < course.journal.solutions.size
   require are_amounts(row.opening, schedule.stores, course.amounts(first))
-  require row.added.value() == course.added(first, end)
-  require are_received(row.delivered, course.run().destinations, course, first, end)
-  require are_received(row.lost, course.run().losses, course, first, end)
-  require are_amounts(row.closing, schedule.stores, course.amounts(end))
+  require row.added.value() == course.added(first, stop)
+  require are_received(row.delivered, course.run().destinations, course, first, stop)
+  require are_received(row.lost, course.run().losses, course, first, stop)
+  require are_amounts(row.closing, schedule.stores, course.amounts(stop))
 
   claim row.adds_up() and row.follows(course, first, last)
 
   account.amounts_add_up(row.opening, schedule.stores, course.amounts(first))
-  account.amounts_add_up(row.closing, schedule.stores, course.amounts(end))
-  receipts_add_up(row, course, first, end)
-  span_adds_up(course, first, end)
+  account.amounts_add_up(row.closing, schedule.stores, course.amounts(stop))
+  receipts_add_up(row, course, first, stop)
+  span_adds_up(course, first, stop)
   stock_carries(course, last)
 }

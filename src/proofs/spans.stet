@@ -17,16 +17,16 @@ internal spec fn Course.has_transfer(
   self,
   transfer: Transfer,
   first: Int,
-  end: Int,
+  stop: Int,
   detail: Detail,
 ) -> Bool {
-  worths(transfer.kept, @amounts(first), @origin) == @amounts(end)
-    and (detail == :stock or @has_receipts(transfer.received, first, end))
+  worths(transfer.kept, @amounts(first), @origin) == @amounts(stop)
+    and (detail == :stock or @has_receipts(transfer.received, first, stop))
 }
 
-internal spec fn Course.has_receipts(self, received: Receipts, first: Int, end: Int) -> Bool {
+internal spec fn Course.has_receipts(self, received: Receipts, first: Int, stop: Int) -> Bool {
   every name in @ends() {
-    receipt_of(received, name, @amounts(first), @origin) == @received(first, end, name)
+    receipt_of(received, name, @amounts(first), @origin) == @received(first, stop, name)
   }
 }
 
@@ -34,11 +34,11 @@ pub spec fn Journal.has_transfer(
   self,
   transfer: Transfer,
   first: Int,
-  end: Int,
+  stop: Int,
   detail: Detail,
 ) -> Bool {
   transfer.fits(@schedule, @count)
-    and every thing in 0..@count { @course(thing).has_transfer(transfer, first, end, detail) }
+    and every thing in 0..@count { @course(thing).has_transfer(transfer, first, stop, detail) }
 }
 
 pub proof fn passages_are_valid(course: Course, period: Int) {
@@ -106,18 +106,18 @@ proof fn solution_transfers(course: Course, period: Int) {
   transfer_is_true(course.at(period))
 }
 
-pub proof fn receipts_join(course: Course, first: Int, middle: Int, end: Int, name: Text) {
-  require 0 <= first <= middle <= end <= course.journal.solutions.size
-  decreases end
-  claim course.received(first, end, name)
-    == course.received(first, middle, name).plus(course.received(middle, end, name))
+pub proof fn receipts_join(course: Course, first: Int, middle: Int, stop: Int, name: Text) {
+  require 0 <= first <= middle <= stop <= course.journal.solutions.size
+  decreases stop
+  claim course.received(first, stop, name)
+    == course.received(first, middle, name).plus(course.received(middle, stop, name))
 
-  if middle < end {
-    receipts_join(course, first, middle, end - 1, name)
+  if middle < stop {
+    receipts_join(course, first, middle, stop - 1, name)
     ratio.plus_regroups(
       course.received(first, middle, name),
-      course.received(middle, end - 1, name),
-      course.at(end - 1).received(name),
+      course.received(middle, stop - 1, name),
+      course.at(stop - 1).received(name),
     )
   }
 }
@@ -129,21 +129,21 @@ proof fn transfers_join(
   joined: Transfer,
   first: Int,
   middle: Int,
-  end: Int,
+  stop: Int,
   detail: Detail,
 ) {
-  require 0 <= first < middle < end <= course.journal.solutions.size
+  require 0 <= first < middle < stop <= course.journal.solutions.size
   require course.has_transfer(earlier, first, middle, detail),
-    course.has_transfer(later, middle, end, detail)
+    course.has_transfer(later, middle, stop, detail)
   require joined.is_join_of(earlier, later)
-  claim course.has_transfer(joined, first, end, detail)
+  claim course.has_transfer(joined, first, stop, detail)
 
   transfer.join_is_worth(joined, earlier, later, course.amounts(first), course.origin)
   prove every name in course.ends() {
-    course.received(first, end, name)
-      == course.received(first, middle, name).plus(course.received(middle, end, name))
+    course.received(first, stop, name)
+      == course.received(first, middle, name).plus(course.received(middle, stop, name))
   } by {
-    receipts_join(course, first, middle, end, name)
+    receipts_join(course, first, middle, stop, name)
   }
 }
 
@@ -154,24 +154,24 @@ proof fn spans_join(
   joined: Transfer,
   first: Int,
   middle: Int,
-  end: Int,
+  stop: Int,
   detail: Detail,
 ) {
-  require 0 <= first < middle < end <= journal.solutions.size, joined.is_join_of(earlier, later)
+  require 0 <= first < middle < stop <= journal.solutions.size, joined.is_join_of(earlier, later)
   require journal.has_transfer(earlier, first, middle, detail)
-  require journal.has_transfer(later, middle, end, detail)
-  claim journal.has_transfer(joined, first, end, detail)
+  require journal.has_transfer(later, middle, stop, detail)
+  claim journal.has_transfer(joined, first, stop, detail)
 
   transfer.join_fits(joined, earlier, later, journal.schedule, journal.count)
   prove every thing in 0..journal.count {
-    journal.course(thing).has_transfer(joined, first, end, detail)
+    journal.course(thing).has_transfer(joined, first, stop, detail)
   } by {
-    transfers_join(journal.course(thing), earlier, later, joined, first, middle, end, detail)
+    transfers_join(journal.course(thing), earlier, later, joined, first, middle, stop, detail)
   }
 }
 
-internal spec fn Course.all_received(self, first: Int, end: Int) -> Ratio {
-  ratio.sum(@ends(), name => @received(first, end, name))
+internal spec fn Course.all_received(self, first: Int, stop: Int) -> Ratio {
+  ratio.sum(@ends(), name => @received(first, stop, name))
 }
 
 proof fn balances_chain(
@@ -190,16 +190,16 @@ proof fn balances_chain(
 }
 
 // What the stores held and what was added is what was received and what they still hold.
-pub proof fn span_adds_up(course: Course, first: Int, end: Int) {
-  require 0 <= first <= end <= course.journal.solutions.size
-  decreases end
-  claim ratio.total(course.amounts(first)).plus(course.added(first, end))
-    == course.all_received(first, end).plus(ratio.total(course.amounts(end)))
+pub proof fn span_adds_up(course: Course, first: Int, stop: Int) {
+  require 0 <= first <= stop <= course.journal.solutions.size
+  decreases stop
+  claim ratio.total(course.amounts(first)).plus(course.added(first, stop))
+    == course.all_received(first, stop).plus(ratio.total(course.amounts(stop)))
 
-  if first == end {
-    ratio.sign_of_total(course.ends(), name => course.received(first, end, name))
+  if first == stop {
+    ratio.sign_of_total(course.ends(), name => course.received(first, stop, name))
   } else {
-    spec last = end - 1
+    spec last = stop - 1
     spec passage = course.at(last)
     span_adds_up(course, first, last)
     passages_are_valid(course, last)
@@ -208,7 +208,7 @@ pub proof fn span_adds_up(course: Course, first: Int, end: Int) {
       course.ends(),
       name => course.received(first, last, name),
       name => passage.received(name),
-      name => course.received(first, end, name),
+      name => course.received(first, stop, name),
     )
     balances_chain(
       ratio.total(course.amounts(first)),
@@ -217,7 +217,7 @@ pub proof fn span_adds_up(course: Course, first: Int, end: Int) {
       ratio.total(course.amounts(last)),
       passage.total_added(),
       ratio.sum(course.ends(), name => passage.received(name)),
-      ratio.total(course.amounts(end)),
+      ratio.total(course.amounts(stop)),
     )
   }
 }

@@ -191,9 +191,9 @@ pub spec fn are_amounts(amounts: Map<Text, Fraction>, names: [Text], values: [Ra
   }) and every at, name in names { values.get(at) == amount_in(amounts, name) }
 }
 
-// Given what each name has, returns who has how much of each origin. The origins are the `count`
+// Given what each name has, returns who has how much of each thing. Their origins are the `count`
 // that begin at `first`.
-pub fn by_origin(
+pub fn by_thing(
   names: [Text],
   values: [Combination],
   first: Size,

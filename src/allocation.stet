@@ -1,6 +1,6 @@
 // An amount, divided among the destinations and losses that received it.
 
-part proofs/receipts
+part proofs/allocating
 
 import ./combination { Combination }
 import ./fraction { Fraction }
@@ -94,7 +94,8 @@ pub spec fn Allocation.nearest_add_up(self, step: Fraction) -> Bool {
   nearest_steps(@total, step) == steps_in(@delivered, step) + steps_in(@lost, step)
 }
 
-data Receipts { delivered: Map<Text, Fraction> = Map(), lost: Map<Text, Fraction> = Map() }
+// An Allocation's maps, while they're being filled in.
+data Tally { delivered: Map<Text, Fraction> = Map(), lost: Map<Text, Fraction> = Map() }
 
 // Returns where each origin ended up. `totals` says how much of each entered the network, and
 // `levels` how much of each is in a unit of flow at each node.
@@ -107,12 +108,10 @@ pub fn by_origin(layout: Layout, levels: [Combination], totals: [Fraction]) -> L
       and allocated.follows(layout.network, name => level_at(layout, levels, origin, name))
   }
 
-  var receipts = List.filled(totals.size, Receipts {}), names = Set<Text>()
+  var tallies = List.filled(totals.size, Tally {}), names = Set<Text>()
   for number, node in layout.nodes {
-    invariant receipts.size == totals.size
-    invariant every origin, received in receipts {
-      received.is_filled(layout, levels, origin, number)
-    }
+    invariant tallies.size == totals.size
+    invariant every origin, tally in tallies { tally.is_filled(layout, levels, origin, number) }
 
     invariant every name: Text {
       names.has(name) == (layout.network.is_end(name) and is_before(layout, name, number))
@@ -120,22 +119,22 @@ pub fn by_origin(layout: Layout, levels: [Combination], totals: [Fraction]) -> L
 
     if node.role is :source | :junction { continue }
     names.add(node.name)
-    add_receipts(edit receipts, layout, levels, number)
+    add_to_tallies(edit tallies, layout, levels, number)
   }
 
   recipients = Frozen.of(names)
   prove every name: Text { recipients.has(name) == layout.network.is_end(name) }
-  spec all = receipts
+  spec all = tallies
   var allocations = List<Allocation>()
-  for origin, received in take receipts {
+  for origin, tally in take tallies {
     invariant allocations.size == origin
     invariant every done, allocated in allocations {
       identical(allocated.total, totals[done])
         and allocated.follows(layout.network, name => level_at(layout, levels, done, name))
     }
 
-    proof receipts_add_up(all[origin], layout, levels, origin)
-    Receipts { delivered, lost } = take received
+    proof tally_adds_up(all[origin], layout, levels, origin)
+    Tally { delivered, lost } = take tally
     allocations.push(Allocation { total: totals[origin], delivered, lost, recipients })
   }
 
@@ -158,27 +157,23 @@ pub spec fn are_totals(totals: [Fraction], layout: Layout, levels: [Combination]
 }
 
 // Records what one destination or loss received of each origin.
-fn add_receipts(edit receipts: [Receipts], layout: Layout, levels: [Combination], number: Int) {
+fn add_to_tallies(edit tallies: [Tally], layout: Layout, levels: [Combination], number: Int) {
   proved require 0 <= number < layout.nodes.size, levels.size == layout.nodes.size
   proved require layout.nodes[number].role is :destination | :loss
   proved require every origin: Int {
-    levels[number].weight(:origin(origin)) == 0 or 0 <= origin < receipts.size
+    levels[number].weight(:origin(origin)) == 0 or 0 <= origin < tallies.size
   }
 
-  proved require every origin, received in receipts {
-    received.is_filled(layout, levels, origin, number)
-  }
+  proved require every origin, tally in tallies { tally.is_filled(layout, levels, origin, number) }
 
-  claim every origin, received in receipts {
-    received.is_filled(layout, levels, origin, number + 1)
-  }
+  claim every origin, tally in tallies { tally.is_filled(layout, levels, origin, number + 1) }
 
   node = layout.nodes[number]
   if node.throughput.is_zero() { return }
   origins = levels[number].origins()
   for at, (origin, weight) in origins {
-    invariant every other, received in receipts {
-      received.is_filled(
+    invariant every other, tally in tallies {
+      tally.is_filled(
         layout,
         levels,
         other,
@@ -186,11 +181,7 @@ fn add_receipts(edit receipts: [Receipts], layout: Layout, levels: [Combination]
       )
     }
 
-    edit amounts = if node.role == :loss {
-      receipts[origin].lost
-    } else {
-      receipts[origin].delivered
-    }
+    edit amounts = if node.role == :loss { tallies[origin].lost } else { tallies[origin].delivered }
 
     per_unit = Fraction.from_big(weight, levels[number].divisor)
     amounts[node.name] = per_unit.mul(node.throughput)

@@ -221,18 +221,18 @@ pub fn Journal.added(self, first: Int, stop: Int) -> List<Fraction> {
 fn add_to(edit totals: [Fraction], added: [Injection], first: Size) {
   proved require every injection in added { first <= injection.origin < first + totals.size }
   claim every thing, total in totals {
-    total.value() == (old totals)[thing].value().plus(solution.total_of(added, first + thing))
+    total.value() == (old totals)[thing].value().plus(solution.added_in_all(added, first + thing))
   }
 
   for at, injection in added {
     invariant every thing, total in totals {
       total.value()
-        == (old totals)[thing].value().plus(solution.total_of(added[..at], first + thing))
+        == (old totals)[thing].value().plus(solution.added_in_all(added[..at], first + thing))
     }
 
     proof ratio.plus_regroups(
       (old totals)[injection.origin - first].value(),
-      solution.total_of(added[..at], injection.origin),
+      solution.added_in_all(added[..at], injection.origin),
       injection.quantity.value(),
     )
     totals[injection.origin - first].increase(injection.quantity)

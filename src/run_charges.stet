@@ -117,7 +117,7 @@ spec fn are_injections_for(
   origin: Int,
 ) -> Bool {
   solution.are_additions(injections, period, origin, origin + 1)
-    and solution.total_of(injections, origin) == charged_in(placed, period.run, period.number)
+    and solution.added_in_all(injections, origin) == charged_in(placed, period.run, period.number)
     and every node: Text {
       mixing.added_at(period.layout, injections, origin, node)
         == charged_at(placed, period.run, period.number, node)

@@ -81,7 +81,7 @@ fn received_in(period: Period, levels: [Combination], limit: ProofOnly<Int>) -> 
   proved require levels.size == period.layout.nodes.size,
     every level in levels { level.is_within(0, limit) }
   claim every _, value in result { value.is_within(0, limit) }
-  claim are_receipts(result, levels, period)
+  claim ends_get_their_flow(result, levels, period)
 
   var received = Receipts()
   ends = period.ends()
@@ -161,9 +161,9 @@ pub spec fn Passage.kept(self, store: Text) -> Ratio {
   @level(store).times(@period.run.stock(@period.number + 1, store))
 }
 
-pub spec fn Passage.total_added(self) -> Ratio { total_of(@solution.added, @origin) }
+pub spec fn Passage.total_added(self) -> Ratio { added_in_all(@solution.added, @origin) }
 
-pub spec fn total_of(added: [Injection], origin: Int) -> Ratio {
+pub spec fn added_in_all(added: [Injection], origin: Int) -> Ratio {
   ratio.sum(added, one => if one.origin == origin { one.quantity.value() } else { ratio.of(0) })
 }
 

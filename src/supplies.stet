@@ -18,7 +18,7 @@ import ./period {
 import ./ratio { Ratio }
 import ./run { Run, Store }
 import ./schedule { Schedule }
-import ./solution { Passage, are_additions, passage_mixes, total_of }
+import ./solution { Passage, are_additions, passage_mixes, added_in_all }
 
 // Whether it opens with the source's stock, and gains just what the source supplies.
 pub spec fn is_of_source(course: Course, source: Text) -> Bool {
@@ -122,7 +122,7 @@ spec fn are_supplies(added: [Injection], schedule: Schedule, period: Period) -> 
 
 spec fn is_supply(added: [Injection], period: Period, origin: Int, source: Text) -> Bool {
   measured = period.run.measured(period.number)
-  total_of(added, origin) == outflow(measured.edges, source) and every node: Text {
+  added_in_all(added, origin) == outflow(measured.edges, source) and every node: Text {
     mixing.added_at(period.layout, added, origin, node) == measured.supply(source, node)
   }
 }
@@ -169,7 +169,7 @@ fn supplied_in(schedule: Schedule, period: Period) -> List<Injection> {
 
 proof fn nothing_is_added(added: [Injection], period: Period, origin: Int) {
   require every injection in added { injection.origin != origin }
-  claim total_of(added, origin).top == 0
+  claim added_in_all(added, origin).top == 0
   claim every node: Text { mixing.added_at(period.layout, added, origin, node).top == 0 }
 
   if not added.is_empty() { nothing_is_added(added[..added.size - 1], period, origin) }

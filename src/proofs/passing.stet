@@ -114,11 +114,11 @@ pub spec fn Solution.solves(self, schedule: Schedule, period: Period, count: Int
         period.run.stock(period.number + 1, store),
       )
     })
-    and are_receipts(@transfer.received, @levels, period)
+    and ends_get_their_flow(@transfer.received, @levels, period)
 }
 
 // Whether each end that's in use receives all of its node's flow.
-spec fn are_receipts(received: Receipts, levels: [Combination], period: Period) -> Bool {
+spec fn ends_get_their_flow(received: Receipts, levels: [Combination], period: Period) -> Bool {
   every end: Text {
     received.has(end) == (period.run.is_end(end) and period.run.is_in_use(period.number, end))
       and if received.get(end) is some(value) {
@@ -354,7 +354,7 @@ proof fn additions_add_up(period: Period, added: [Injection], origin: Int) {
   claim ratio.sum(
     period.layout.names(),
     name => mixing.added_at(period.layout, added, origin, name),
-  ) == total_of(added, origin)
+  ) == added_in_all(added, origin)
 
   spec layout = period.layout
   if added.last() is some(last) {

@@ -11,7 +11,7 @@ spec fn is_before(layout: Layout, name: Text, limit: Int) -> Bool {
 }
 
 // Whether it has what's due to the nodes whose numbers are below the limit, and nothing else.
-spec fn Receipts.is_filled(
+spec fn Tally.is_filled(
   self,
   layout: Layout,
   values: [Combination],
@@ -50,21 +50,21 @@ pub proof fn values_add_up(amounts: Map<Text, Fraction>, names: [Text]) {
   )
 }
 
-proof fn receipts_add_up(received: Receipts, layout: Layout, values: [Combination], origin: Int) {
+proof fn tally_adds_up(tally: Tally, layout: Layout, values: [Combination], origin: Int) {
   require 0 <= origin <= Size.max_items()
-  require received.is_filled(layout, values, origin, layout.nodes.size)
-  claim fraction.total(received.delivered.values() + received.lost.values()) == ratio.sum(
+  require tally.is_filled(layout, values, origin, layout.nodes.size)
+  claim fraction.total(tally.delivered.values() + tally.lost.values()) == ratio.sum(
     layout.names(),
     name => layout.network.receipt(name, level_at(layout, values, origin, name)),
   )
 
-  values_add_up(received.delivered, layout.names())
-  values_add_up(received.lost, layout.names())
-  ratio.sums_join(received.delivered.values(), received.lost.values(), amount => amount.value())
+  values_add_up(tally.delivered, layout.names())
+  values_add_up(tally.lost, layout.names())
+  ratio.sums_join(tally.delivered.values(), tally.lost.values(), amount => amount.value())
   ratio.sums_add(
     layout.names(),
-    name => amount_in(received.delivered, name),
-    name => amount_in(received.lost, name),
+    name => amount_in(tally.delivered, name),
+    name => amount_in(tally.lost, name),
     name => layout.network.receipt(name, level_at(layout, values, origin, name)),
   )
 }

@@ -137,11 +137,6 @@ pub spec fn has_positive_parts(parts: [(Term, Fraction)], term: Term) -> Bool {
   }
 }
 
-pub fn Combination.coefficient(self, term: Term) -> Fraction {
-  weight = @weights.get(term) else return Fraction.zero()
-  Fraction.from_big(weight, @divisor)
-}
-
 // The nodes that it mentions.
 pub fn Combination.nodes(self) -> List<Int> {
   claim every node: Int { result.has(node) == @mentions(node) }

@@ -17,7 +17,9 @@ test "a coefficient is the sum of its term's parts" (parts: List<Part>, index: I
     if term == :origin(index) { sum.increase(coefficient) }
   }
 
-  expect Combination.of(parts_of(parts)).coefficient(:origin(index)) == sum
+  found = Combination.of(parts_of(parts))
+  weight = found.weights.get(Term.origin(index)) else Integer.from_int(0)
+  expect Fraction.from_big(weight, found.divisor) == sum
 }
 
 test "substituting is multiplying out" (outer: List<Part>, first: List<Part>, second: List<Part>) {

@@ -17,8 +17,8 @@ fn solved(equations: [Combination], members: List<List<Int>>) -> List<Combinatio
 
 test "two nodes that feed each other, and one downstream of them" {
   values = solved([half_and_half(1, 0), half_and_half(0, 1), half_and_half(1, 1)], [[0, 1], [2]])
-  expect values.map(value => "{value.coefficient(:origin(0))}") == ["2/3", "1/3", "1/6"]
-  expect values.map(value => "{value.coefficient(:origin(1))}") == ["1/3", "2/3", "5/6"]
+  expect values.map(value => "{value.parts()}")
+    == ["[(0, 2/3), (1, 1/3)]", "[(0, 1/3), (1, 2/3)]", "[(0, 1/6), (1, 5/6)]"]
   expect values.all(value => value.nodes().is_empty())
 }
 
@@ -30,6 +30,6 @@ test "in a ring that halves at each node, a node's own origin makes up 2^(n-1) /
   n = each(2, 3, 10, 41)
   ring = List.filled_by(n, node => half_and_half((node + 1) % n, node))
   for node, value in solved(ring, [List.filled_by(n, member => member)]) {
-    expect value.coefficient(:origin(node)) == Fraction(1 << (n - 1), (1 << n) - 1)
+    expect value.parts()[node] == (node, Fraction(1 << (n - 1), (1 << n) - 1))
   }
 }

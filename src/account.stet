@@ -2,7 +2,7 @@
 
 part proofs/unchanged_stock
 
-import ./allocation { amount_in, has_just }
+import ./amounts { amount_in, has_just, values_add_up }
 import ./combination { Combination, parts_in }
 import ./fraction { Fraction }
 import ./journal { Course }
@@ -242,6 +242,6 @@ pub proof fn amounts_add_up(amounts: Map<Text, Fraction>, names: [Text], values:
   require are_amounts(amounts, names, values), ratio.are_distinct(names), names.size == values.size
   claim total(amounts) == ratio.total(values)
 
-  allocation.values_add_up(amounts, names)
+  values_add_up(amounts, names)
   ratio.sums_match(names, name => amount_in(amounts, name), values, amount => amount)
 }

@@ -2,6 +2,7 @@
 
 part proofs/allocating
 
+import ./amounts { amount_in, has_just, values_add_up }
 import ./combination { Combination }
 import ./fraction { Fraction }
 import ./layout { Layout }

@@ -7,7 +7,7 @@
 part proofs/accounting
 
 import ./account { Account, are_amounts }
-import ./allocation { amount_in, has_just }
+import ./amounts { amount_in, has_just, values_add_up }
 import ./combination { Combination, parts_in, total_bulk, worths }
 import ./fraction { Fraction }
 import ./journal { Course, Journal, Stride, receipts_join, span_adds_up, stock_carries }

@@ -3,7 +3,7 @@
 part proofs/multiples
 
 import big { Integer }
-import ./allocation { amount_in, has_just }
+import ./amounts { amount_in, has_just, values_add_up }
 import ./fraction { Fraction }
 import ./ratio { Ratio }
 

@@ -2,7 +2,7 @@
 
 part proofs/pooling
 
-import ./allocation { amount_in }
+import ./amounts { amount_in, values_add_up }
 import ./blend { Blend, Share }
 import ./combination { Combination }
 import ./journal {

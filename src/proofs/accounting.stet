@@ -180,8 +180,8 @@ proof fn receipts_add_up(row: Account, course: Course, first: Int, stop: Int) {
   claim course.all_received(first, stop)
     == fraction.total(row.delivered.values()).plus(fraction.total(row.lost.values()))
 
-  allocation.values_add_up(row.delivered, course.ends())
-  allocation.values_add_up(row.lost, course.ends())
+  values_add_up(row.delivered, course.ends())
+  values_add_up(row.lost, course.ends())
   ratio.sums_add(
     course.ends(),
     name => amount_in(row.delivered, name),

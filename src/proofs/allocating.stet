@@ -2,10 +2,6 @@
 
 part of allocation
 
-pub spec fn amount_in(amounts: Map<Text, Fraction>, name: Text) -> Ratio {
-  if amounts.get(name) is some(amount) { amount.value() } else { ratio.of(0) }
-}
-
 spec fn is_before(layout: Layout, name: Text, limit: Int) -> Bool {
   layout.numbers.get(name) is some(number) and number < limit
 }
@@ -31,23 +27,6 @@ spec fn Tally.is_filled(
       if layout.network.destinations.has(name) { due } else { ratio.of(0) },
     ) and has_just(@lost, name, if layout.network.losses.has(name) { due } else { ratio.of(0) })
   }
-}
-
-pub spec fn has_just(amounts: Map<Text, Fraction>, name: Text, due: Ratio) -> Bool {
-  amount_in(amounts, name) == due and amounts.has(name) == (due.top != 0)
-}
-
-pub proof fn values_add_up(amounts: Map<Text, Fraction>, names: [Text]) {
-  require ratio.are_distinct(names), every name, _ in amounts { names.has(name) }
-  claim fraction.total(amounts.values()) == ratio.sum(names, name => amount_in(amounts, name))
-
-  ratio.sum_skips_zeros(amounts.keys(), names, name => amount_in(amounts, name))
-  ratio.sums_match(
-    amounts.values(),
-    amount => amount.value(),
-    amounts.keys(),
-    name => amount_in(amounts, name),
-  )
 }
 
 proof fn tally_adds_up(tally: Tally, layout: Layout, values: [Combination], origin: Int) {

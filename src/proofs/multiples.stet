@@ -254,7 +254,7 @@ pub proof fn names_keep_figures(
   claim round_amounts(found, exact, step, is_plain)
   claim fraction.total(found.values()) == fraction.total(figures)
 
-  allocation.values_add_up(found, exact.keys())
+  values_add_up(found, exact.keys())
   ratio.sums_match(exact.keys(), name => amount_in(found, name), figures, figure => figure.value())
 }
 

@@ -96,7 +96,7 @@ proof fn opening_is_all_held(journal: Journal, node: Text) {
 
   spec sources = journal.schedule.sources
   if journal.schedule.run.stores.first_where(found => found.name == node) is some(store) {
-    allocation.values_add_up(store.opening, sources)
+    values_add_up(store.opening, sources)
     ratio.sums_agree(
       sources,
       source => held_at(journal, 0, source, node),

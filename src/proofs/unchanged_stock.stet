@@ -108,8 +108,8 @@ proof fn total_shifts(fixed: Map<Text, Fraction>, stock: Map<Text, Fraction>, na
     every name, _ in stock { names.has(name) }
   claim total(fixed) == ratio.sum(names, name => shift(fixed, stock, name)).plus(total(stock))
 
-  allocation.values_add_up(fixed, names)
-  allocation.values_add_up(stock, names)
+  values_add_up(fixed, names)
+  values_add_up(stock, names)
   prove every name in names {
     amount_in(fixed, name) == shift(fixed, stock, name).plus(amount_in(stock, name))
   } by {

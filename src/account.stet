@@ -117,7 +117,7 @@ fn with_unchanged_rounded(
     }
 
     amount = stock[name]
-    is_unchanged = other_end.get(name) is some(other) and rounding.are_equal(other, amount)
+    is_unchanged = other_end.get(name) is some(other) and fraction.are_equal(other, amount)
     fixed[name] = if is_unchanged { rounding.nearest_multiple(amount, step) } else { amount }
   }
 

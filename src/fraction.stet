@@ -89,6 +89,39 @@ pub fn Fraction.compare(self, other: Fraction) -> Int {
   @numerator.mul(other.denominator).compare(other.numerator.mul(@denominator))
 }
 
+// Gives the same answer as `==`, in a way that a proof can rely on. `==` is right only because
+// fractions are in lowest terms, which is tested but not proved. `compare` is proved, but it
+// multiplies long numbers, so it's left for fractions that agree to 60 binary places.
+pub fn are_equal(a: Fraction, b: Fraction) -> Bool {
+  claim result == (a.value() == b.value())
+
+  if a == b { return true }
+  spec (top, bottom) = (a.numerator.value(), a.denominator.value())
+  spec (other_top, other_bottom) = (b.numerator.value(), b.denominator.value())
+  proof ratio.equal_by_crossing(top, bottom, other_top, other_bottom)
+  proof floors_agree(top * rough_scale, bottom, other_top * rough_scale, other_bottom)
+  roughly(a).compare(roughly(b)) == 0 and a.compare(b) == 0
+}
+
+const rough_scale = 1 << 60
+
+fn roughly(x: Fraction) -> Integer {
+  claim result.value() == (x.numerator.value() * rough_scale).floor_div(x.denominator.value())
+
+  (x.numerator.mul_int(rough_scale).div_rem_floor(x.denominator) else never).quotient
+}
+
+proof fn floors_agree(a: Int, b: Int, c: Int, d: Int) {
+  require b > 0, d > 0
+  claim if a * d == c * b { a.floor_div(b) == c.floor_div(d) }
+
+  spec floor = a.floor_div(b)
+  if a * d == c * b {
+    prove floor * b * d <= a * d < (floor + 1) * b * d
+    prove floor * d <= c < (floor + 1) * d
+  }
+}
+
 pub fn Fraction.neg(self) -> Fraction {
   claim result.value() == @value().negated()
 

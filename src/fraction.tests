@@ -68,6 +68,17 @@ test "long fractions are in lowest terms too" (first: Long, second: Long) {
   expect x.add(y).sub(y) == x
 }
 
+test "are_equal agrees with `==`, even for fractions that are a hair apart" (
+  first: Long,
+  second: Long,
+) {
+  x = first.fraction()
+  y = second.fraction()
+  hair = Fraction.parse("1e-400") else panic("a number")
+  expect are_equal(x, y) == (x == y)
+  expect are_equal(x, x.add(y).sub(y)) and not are_equal(x, x.add(hair))
+}
+
 test "zero has one form" {
   expect Fraction(1, 6).sub(Fraction(1, 6)) == Fraction.zero()
   expect Fraction(1, 6).mul(Fraction(0, 5)) == Fraction.zero()

@@ -146,16 +146,6 @@ pub fn nearest_multiple(figure: Fraction, step: Fraction) -> Fraction {
   multiple(Count.of(figure, step).nearest, step)
 }
 
-// Long fractions are slow to compare, so this first tries to tell them apart by rounding them.
-pub fn are_equal(a: Fraction, b: Fraction) -> Bool {
-  claim result == (a.value() == b.value())
-
-  if a == b { return true }
-  hair = Fraction(1, 1 << 60)
-  proof nearest_is_by_value(a, b, hair)
-  Count.of(a, hair).nearest.compare(Count.of(b, hair).nearest) == 0 and a.compare(b) == 0
-}
-
 fn multiple(steps: Integer, step: Fraction) -> Fraction {
   claim result.value() == ratio.of(steps.value()).times(step.value())
 

@@ -1,6 +1,6 @@
 // What became of a source's flow, or of the charges, over a span of periods.
 
-part proofs/unchanged_stock
+part proofs/figures
 
 import ./amounts { amount_in, has_just, values_add_up }
 import ./combination { Combination, parts_in }
@@ -8,9 +8,7 @@ import ./fraction { Fraction }
 import ./journal { Course }
 import ./network { Levels }
 import ./ratio { Ratio }
-import ./rounding {
-  Sides, Turn, names_keep_figures, nearest_steps, round_amounts, rounds, steps_in, with_figures,
-}
+import ./rounding { Figure, Slot, Turn, nearest_steps, round_amounts, rounds, steps_in }
 import ./whole
 
 // The maps are in the order declared, and leave out those who have none of it.
@@ -71,101 +69,71 @@ pub fn Account.rounded(self, step: Fraction) -> Account? {
   claim terminates
 
   if step.sign() <= 0 { return none }
-
-  // A figure that's already a multiple never moves, so unchanged stock is rounded first.
-  fixed = Account {
-    ..self,
-    opening: with_unchanged_rounded(@opening, @closing, step),
-    closing: with_unchanged_rounded(@closing, @opening, step),
-  }
-
-  found = fixed.rounded_together(step)
-  proof fixing_keeps_sums(self, fixed, step)
-  proof fixed_stock_is_rounded(
-    found.opening,
-    fixed.opening,
-    @opening,
-    @closing,
-    step,
-    @nearest_add_up(step),
-  )
-  proof fixed_stock_is_rounded(
-    found.closing,
-    fixed.closing,
-    @closing,
-    @opening,
-    step,
-    @nearest_add_up(step),
-  )
+  var figures = @figures()
+  spec before = figures
+  rounding.round_together(edit figures, step)
+  spec after = figures
+  found = assembled(figures)
+  proof figures_are_rounded(self, before, after, found, step)
+  proof figures_add_up(self, before, after, found, step)
   found
 }
 
-// Takes each store that has the same figure at the span's other end to its nearest multiple.
-fn with_unchanged_rounded(
-  stock: Map<Text, Fraction>,
-  other_end: Map<Text, Fraction>,
-  step: Fraction,
-) -> Map<Text, Fraction> {
-  require step.sign() > 0
-  claim is_fixed(result, stock, other_end, step)
+// Of figures that have the same turn and are equally near to halfway, the earlier here moves first.
+fn Account.figures(self) -> List<Figure> {
+  claim @has_figures(result)
 
-  var fixed = Map<Text, Fraction>()
-  for at, name in stock.keys() {
-    invariant fixed.keys() == stock.keys()[..at]
-    invariant every done, amount in fixed {
-      amount.value() == fixed_amount(stock, other_end, done, step)
-    }
-
-    amount = stock[name]
-    is_unchanged = other_end.get(name) is some(other) and fraction.are_equal(other, amount)
-    fixed[name] = if is_unchanged { rounding.nearest_multiple(amount, step) } else { amount }
-  }
-
-  fixed
+  @delivered.map((name, amount) => Figure { slot: :delivered(name), amount, turn: :received })
+    + @lost.map((name, amount) => Figure { slot: :lost(name), amount, turn: :received })
+    + @closing.map((name, amount) => Figure { slot: :closing(name), amount, turn: @turn_of(name) })
+    + @opening.map((name, amount) => Figure { slot: :opening(name), amount, turn: @turn_of(name) })
+    + [Figure { slot: :added, amount: @added, turn: :added }]
 }
 
-fn Account.rounded_together(self, step: Fraction) -> Account {
-  require step.sign() > 0
-  claim result.is_rounding_of(self, step)
-  claim if @adds_up() { result.adds_up() }
+// Decides whether a store's figures may move.
+fn Account.turn_of(self, store: Text) -> Turn {
+  claim (result == :unchanged_stock) == @is_unchanged(store)
 
-  received = @delivered.size + @lost.size
-  turns = List.filled(received, Turn.received)
-    + List.filled(@closing.size + @opening.size, Turn.stock)
-    + [Turn.added]
-  Sides { went, came } = @sides().rounded(turns, step)
-  found = Account {
-    opening: with_figures(@opening, came[..@opening.size]),
-    added: came[@opening.size],
-    delivered: with_figures(@delivered, went[..@delivered.size]),
-    lost: with_figures(@lost, went[@delivered.size..received]),
-    closing: with_figures(@closing, went[received..]),
-  }
-
-  spec is_plain = @nearest_add_up(step)
-  proof names_keep_figures(found.opening, @opening, came[..@opening.size], step, is_plain)
-  proof names_keep_figures(found.delivered, @delivered, went[..@delivered.size], step, is_plain)
-  proof names_keep_figures(found.lost, @lost, went[@delivered.size..received], step, is_plain)
-  proof names_keep_figures(found.closing, @closing, went[received..], step, is_plain)
-  proof rounding.totals_split(came, @opening.size)
-  proof rounding.totals_split(went, received)
-  proof rounding.totals_split(went[..received], @delivered.size)
-  found
+  zero = Fraction.zero()
+  is_unchanged = fraction.are_equal(@opening.get(store) else zero, @closing.get(store) else zero)
+  if is_unchanged { :unchanged_stock } else { :stock }
 }
 
-fn Account.sides(self) -> Sides {
-  claim identical(result.went, @delivered.values() + @lost.values() + @closing.values())
-  claim identical(result.came, @opening.values() + [@added])
-  claim result.adds_up() == @adds_up()
+// Puts each figure in its slot, and leaves out the zeros.
+fn assembled(take figures: List<Figure>) -> Account {
+  proved require figures.all_distinct(figure => figure.slot)
+  claim result.is_made_of(old figures)
 
-  proof ratio.sums_join(
-    @delivered.values() + @lost.values(),
-    @closing.values(),
-    amount => amount.value(),
-  )
-  Sides {
-    went: @delivered.values() + @lost.values() + @closing.values(),
-    came: @opening.values() + [@added],
+  var row = Account {
+    opening: Map(),
+    added: Fraction.zero(),
+    delivered: Map(),
+    lost: Map(),
+    closing: Map(),
+  }
+
+  for at, figure in take figures {
+    invariant row.is_made_of((old figures)[..at])
+
+    Figure { slot, amount, .. } = take figure
+    if not amount.is_zero() { row.put(slot, amount) }
+  }
+
+  row
+}
+
+fn Account.put(edit self, take slot: Slot, take amount: Fraction) {
+  claim identical(@get(old slot), some(old amount))
+  claim every other: Slot {
+    other == old slot or identical(@get(other), (old self).get(other))
+  }
+
+  match take slot {
+    :delivered(name) => @delivered[name] = amount
+    :lost(name) => @lost[name] = amount
+    :closing(name) => @closing[name] = amount
+    :opening(name) => @opening[name] = amount
+    :added => @added = amount
   }
 }
 

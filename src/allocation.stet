@@ -2,6 +2,7 @@
 
 part proofs/allocating
 
+import ./account { Account }
 import ./amounts { amount_in, has_just, values_add_up }
 import ./combination { Combination }
 import ./fraction { Fraction }
@@ -9,9 +10,7 @@ import ./layout { Layout }
 import ./mixing { level_at }
 import ./network { Network }
 import ./ratio { Ratio }
-import ./rounding {
-  Sides, Turn, have_figures, nearest_steps, round_amounts, rounds, steps_in, with_figures,
-}
+import ./rounding { nearest_steps, round_amounts, rounds, steps_in }
 import ./whole
 
 // The maps are in the order declared, and leave out those who received nothing.
@@ -70,17 +69,19 @@ pub fn Allocation.rounded(self, step: Fraction) -> Allocation? {
   claim never panics except [whole.divide_exactly, "deep recursion"]
   claim terminates
 
-  if step.sign() <= 0 { return none }
-  turns = List.filled(@delivered.size + @lost.size, Turn.received) + [Turn.added]
-  sides = @sides().rounded(turns, step)
-  delivered = with_figures(@delivered, sides.went[..@delivered.size])
-  lost = with_figures(@lost, sides.went[@delivered.size..])
-  proof rounded_receipts_add_up(self, sides, delivered, lost, step)
-  Allocation { total: sides.came[0], delivered, lost, recipients: @recipients }
-}
+  // It's rounded as an account that has no stock.
+  exact = Account {
+    opening: Map(),
+    added: @total,
+    delivered: @delivered,
+    lost: @lost,
+    closing: Map(),
+  }
 
-fn Allocation.sides(self) -> Sides {
-  Sides { went: @delivered.values() + @lost.values(), came: [@total] }
+  found = try exact.rounded(step)
+  proof rounds_without_stock(self, exact, found, step)
+  Account { added, delivered, lost, .. } = take found
+  Allocation { total: added, delivered, lost, recipients: @recipients }
 }
 
 // Whether every figure is rounded, and is at its nearest multiple if those add up.

@@ -3,17 +3,20 @@
 part proofs/multiples
 
 import big { Integer }
-import ./amounts { amount_in, has_just, values_add_up }
+import ./amounts { amount_in }
 import ./fraction { Fraction }
 import ./ratio { Ratio }
 
-// The two sides of a row: where an amount went, and where it came from.
-pub data Sides { went: List<Fraction>, came: List<Fraction> }
+// Where a figure stands in its row, and whose it is.
+pub type Slot = delivered(Text) | lost(Text) | closing(Text) | opening(Text) | added
 
-// Figures move in this order. What a destination or a loss received goes first.
-pub type Turn = received | added | stock
+// Whether it says where an amount came from. The others say where it went.
+pub fn Slot.is_incoming(self) -> Bool { self is :opening(_) | :added }
 
-pub spec fn Sides.adds_up(self) -> Bool { fraction.total(@went) == fraction.total(@came) }
+// Figures move in this order, except that unchanged stock never does.
+pub type Turn = received | added | stock | unchanged_stock
+
+pub data Figure { slot: Slot, amount: Fraction, turn: Turn }
 
 // Whether it's a whole multiple of the step, and less than one step from the exact figure.
 pub spec fn is_rounded(found: Ratio, exact: Ratio, step: Ratio) -> Bool {
@@ -56,10 +59,23 @@ pub spec fn steps_in(amounts: Map<Text, Fraction>, step: Fraction) -> Int {
   amounts.values().sum(amount => nearest_steps(amount, step))
 }
 
-// Whether the sides would agree if every figure went to its nearest multiple.
-pub spec fn Sides.nearest_add_up(self, step: Fraction) -> Bool {
-  @went.sum(figure => nearest_steps(figure, step))
-    == @came.sum(figure => nearest_steps(figure, step))
+// What came in counts against what went out, so a row adds up if its signed amounts come to zero.
+pub spec fn Slot.signed(self, amount: Ratio) -> Ratio {
+  if @is_incoming() { amount.negated() } else { amount }
+}
+
+pub spec fn Slot.signed_steps(self, steps: Int) -> Int {
+  if @is_incoming() { -steps } else { steps }
+}
+
+// By how many steps the row would be out, if every figure went to its nearest multiple.
+pub spec fn excess_steps(figures: [Figure], step: Fraction) -> Int {
+  figures.sum(figure => figure.slot.signed_steps(nearest_steps(figure.amount, step)))
+}
+
+// What it counts for when the row is made to add up. One that can't move counts as rounded already.
+pub spec fn Figure.counted(self, step: Fraction) -> Ratio {
+  if @turn == :unchanged_stock { nearest(@amount, step) } else { @amount.value() }
 }
 
 // Whether `found` is a rounding of `exact`, which has to be the nearest if `is_plain`.
@@ -67,14 +83,10 @@ pub spec fn rounds(found: Ratio, exact: Fraction, step: Fraction, is_plain: Bool
   is_rounded(found, exact.value(), step.value()) and (not is_plain or found == nearest(exact, step))
 }
 
-pub spec fn round_each(
-  found: [Fraction],
-  exact: [Fraction],
-  step: Fraction,
-  is_plain: Bool,
-) -> Bool {
-  found.size == exact.size
-    and every at, figure in found { rounds(figure.value(), exact[at], step, is_plain) }
+// Whether it's the same figure rounded, to the nearest multiple if `is_plain` or if it can't move.
+pub spec fn Figure.is_rounding_of(self, exact: Figure, step: Fraction, is_plain: Bool) -> Bool {
+  @slot == exact.slot
+    and rounds(@amount.value(), exact.amount, step, is_plain or exact.turn == :unchanged_stock)
 }
 
 // Whether each name's figure is rounded, with those that come to zero left out and no name added.
@@ -88,62 +100,49 @@ pub spec fn round_amounts(
     and every name, amount in found { exact.has(name) and amount.value().top != 0 }
 }
 
-// Takes each figure to its nearest multiple of the step. If the sides then differ, moves figures to
-// the multiple on their other side until they agree. `turns` has an item for each of `went` and
-// then of `came`, and within a turn, those that were nearest to halfway move first.
-pub fn Sides.rounded(self, turns: [Turn], step: Fraction) -> Sides {
-  require step.sign() > 0, turns.size == @went.size + @came.size
-  claim round_each(result.went, @went, step, @nearest_add_up(step))
-  claim round_each(result.came, @came, step, @nearest_add_up(step))
-  claim if @adds_up() { result.adds_up() }
+// Takes each figure to its nearest multiple of the step. If the row then doesn't add up, moves
+// figures to the multiple on their other side until it does. Within a turn, those that were nearest
+// to halfway move first, and the first of equals.
+pub fn round_together(edit figures: [Figure], step: Fraction) {
+  spec exact = old figures
 
-  exact = @went + opposites(@came)
-  proof sides_join(self, exact[@went.size..], exact, step)
-  figures = round_together(exact, turns, step)
-  found = Sides { went: figures[..@went.size], came: opposites(figures[@went.size..]) }
-  proof sides_join(found, figures[@went.size..], figures, step)
-  prove every at, figure in found.came {
-    rounds(figure.value(), @came[at], step, @nearest_add_up(step))
-  } by {
-    spec joined = @went.size + at
-    opposites_round(figure, @came[at], figures[joined], exact[joined], step, @nearest_add_up(step))
+  require step.sign() > 0
+  claim every at, figure in figures {
+    figure.is_rounding_of(exact[at], step, excess_steps(exact, step) == 0)
   }
 
-  found
-}
-
-fn opposites(figures: [Fraction]) -> List<Fraction> {
-  claim result.size == figures.size
-  claim every at, figure in result { are_opposite(figure, figures[at]) }
-
-  figures.map(figure => figure.neg())
-}
-
-// Rounds figures that add up to zero, so that they still do.
-fn round_together(figures: [Fraction], turns: [Turn], step: Fraction) -> List<Fraction> {
-  require step.sign() > 0, turns.size == figures.size
-  claim round_each(result, figures, step, figures.sum(figure => nearest_steps(figure, step)) == 0)
-  claim if fraction.total(figures) == ratio.of(0) { fraction.total(result) == ratio.of(0) }
+  claim if ratio.sum(exact, figure => figure.slot.signed(figure.counted(step))) == ratio.of(0) {
+    ratio.sum(figures, figure => figure.slot.signed(figure.amount.value())) == ratio.of(0)
+  }
 
   counts = figures.map(figure => Count.of(figure, step))
-  wholes = settled(counts, turns)
-  multiples = wholes.map(steps => multiple(steps, step))
-  proof counts_add_up(counts, figures, step)
-  proof multiples_add_up(wholes, multiples, step.value())
-  prove every at, found in multiples {
-    is_rounded(found.value(), figures[at].value(), step.value())
-  } by {
-    neighbor_is_rounded(counts[at], wholes[at].value(), figures[at], step)
+  wholes = settled(counts)
+  for at, whole in wholes {
+    invariant every other, figure in figures {
+      if other < at {
+        figure.slot == exact[other].slot and figure.has_steps(wholes[other].value(), step)
+      } else {
+        identical(figure, exact[other])
+      }
+    }
+
+    edit figure = figures[at]
+    figure.amount = multiple(signed(whole, figure.slot), step)
   }
 
-  multiples
+  proof counts_add_up(counts, exact, step)
+  proof multiples_add_up(wholes, figures, step)
+  prove every at, figure in figures {
+    is_rounded(figure.amount.value(), exact[at].amount.value(), step.value())
+  } by {
+    neighbor_is_rounded(counts[at], wholes[at].value(), exact[at], step)
+  }
 }
 
-pub fn nearest_multiple(figure: Fraction, step: Fraction) -> Fraction {
-  require step.sign() > 0
-  claim result.value() == nearest(figure, step)
+fn signed(take number: Integer, slot: Slot) -> Integer {
+  claim result.value() == slot.signed_steps((old number).value())
 
-  multiple(Count.of(figure, step).nearest, step)
+  if slot.is_incoming() { number.neg() } else { number }
 }
 
 fn multiple(steps: Integer, step: Fraction) -> Fraction {
@@ -158,8 +157,9 @@ fn multiple(steps: Integer, step: Fraction) -> Fraction {
   Fraction.from_big(steps.mul(step.numerator), step.denominator)
 }
 
-// A figure, counted in steps. It's exactly `nearest + rest / unit` of them.
-type Count { nearest: Integer, rest: Integer, unit: Integer }
+// A figure, signed and counted in steps. It counts for exactly `nearest + rest / unit` of them, and
+// can move only in the direction of its rest.
+type Count { nearest: Integer, rest: Integer, unit: Integer, turn: Turn }
   claim @unit.value() > 0 and -@unit.value() <= 2 * @rest.value() <= @unit.value()
 
 spec fn Count.value(self) -> Ratio {
@@ -171,27 +171,34 @@ spec fn Count.is_next_to(self, whole: Int) -> Bool {
   whole == @nearest.value() or whole == @nearest.value() + @rest.value().sign()
 }
 
-spec fn Count.is_of(self, figure: Fraction, step: Fraction) -> Bool {
-  @unit.value() == figure.denominator.value() * step.numerator.value()
-    and @nearest.value() * @unit.value() + @rest.value()
-      == figure.numerator.value() * step.denominator.value()
-    and @nearest.value() == nearest_steps(figure, step)
+spec fn Count.is_of(self, figure: Figure, step: Fraction) -> Bool {
+  top = figure.slot.signed_steps(figure.amount.numerator.value() * step.denominator.value())
+  @unit.value() == figure.amount.denominator.value() * step.numerator.value()
+    and @nearest.value() == figure.slot.signed_steps(nearest_steps(figure.amount, step))
+    and @rest.value()
+      == if figure.turn == :unchanged_stock { 0 } else { top - @nearest.value() * @unit.value() }
 }
 
-fn Count.of(figure: Fraction, step: Fraction) -> Count {
+fn Count.of(figure: Figure, step: Fraction) -> Count {
   require step.sign() > 0
   claim result.is_of(figure, step)
 
-  top = figure.numerator.mul(step.denominator)
-  unit = figure.denominator.mul(step.numerator)
+  top = signed(figure.amount.numerator.mul(step.denominator), figure.slot)
+  unit = figure.amount.denominator.mul(step.numerator)
   nearest = top.div_rounded(unit, :half_even) else never
   proof nearest_is_unique(nearest.value(), top.value(), unit.value())
-  Count { nearest, rest: top.sub(nearest.mul(unit)), unit }
+  proof nearest_is_opposite(top.value(), unit.value())
+  rest = if figure.turn == :unchanged_stock {
+    Integer.from_int(0)
+  } else {
+    top.sub(nearest.mul(unit))
+  }
+
+  Count { nearest, rest, unit, turn: figure.turn }
 }
 
 // A whole number for each count. If the counts add up to zero, so do these.
-fn settled(counts: [Count], turns: [Turn]) -> List<Integer> {
-  require turns.size == counts.size
+fn settled(counts: [Count]) -> List<Integer> {
   claim result.size == counts.size
   claim every at, whole in result { counts[at].is_next_to(whole.value()) }
   claim if counts.sum(count => count.nearest.value()) == 0 {
@@ -211,7 +218,7 @@ fn settled(counts: [Count], turns: [Turn]) -> List<Integer> {
 
   if excess.is_zero() { return wholes }
   direction = -excess.sign()
-  queue = movable(counts, turns, direction)
+  queue = movable(counts, direction)
 
   // There are too few moves only if the counts don't add up to zero, as in an edited Account.
   proof moves_are_enough(counts, direction)
@@ -234,8 +241,8 @@ data Move { at: Int, turn: Turn, nearness: Integer }
 
 // The counts that lie in this direction from their nearest whole numbers, in the order that they
 // move.
-fn movable(counts: [Count], turns: [Turn], direction: Int) -> List<Move> {
-  require turns.size == counts.size, direction != 0
+fn movable(counts: [Count], direction: Int) -> List<Move> {
+  require direction != 0
   claim result.size == counts.count(count => count.rest.value().sign() == direction)
   claim every move in result {
     0 <= move.at < counts.size and counts[move.at].rest.value().sign() == direction
@@ -253,7 +260,7 @@ fn movable(counts: [Count], turns: [Turn], direction: Int) -> List<Move> {
     invariant queue.all_distinct(move => move.at)
 
     if count.rest.sign() == direction {
-      queue.push(Move { at, turn: turns[at], nearness: count.nearness() })
+      queue.push(Move { at, turn: count.turn, nearness: count.nearness() })
     }
   }
 
@@ -278,21 +285,4 @@ fn Count.nearness(self) -> Integer {
 fn Count.is_further_than(self, other: Count) -> Bool {
   if @unit == other.unit { return @rest.magnitude.compare(other.rest.magnitude) > 0 }
   @rest.mul(other.unit).magnitude.compare(other.rest.mul(@unit).magnitude) > 0
-}
-
-// Gives each name its item of `figures`, and leaves out those whose figure is zero.
-pub fn with_figures(amounts: Map<Text, Fraction>, figures: [Fraction]) -> Map<Text, Fraction> {
-  proved require figures.size == amounts.size
-  claim have_figures(result, amounts, figures)
-
-  var named = Map<Text, Fraction>()
-  names = amounts.keys()
-  for at, name in names {
-    invariant every done in 0..at { has_just(named, names[done], figures[done].value()) }
-    invariant every other, _ in named { names[..at].has(other) }
-
-    if not figures[at].is_zero() { named[name] = figures[at] }
-  }
-
-  named
 }

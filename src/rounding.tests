@@ -4,11 +4,18 @@ fn numbers(text: Str) -> List<Fraction> {
   text.words().map(word => Fraction.parse(word) else panic("{word} is a number"))
 }
 
+// The two sides of a row: where an amount went, and where it came from.
+data Sides { went: List<Fraction>, came: List<Fraction> }
+
 // Gives every figure the same turn.
 fn Sides.rounded_alike(self, step: Fraction) -> Sides {
   require step.sign() > 0
 
-  @rounded(List.filled(@went.size + @came.size, Turn.received), step)
+  var figures = @went.map(amount => Figure { slot: :delivered(""), amount, turn: :received })
+    + @came.map(amount => Figure { slot: :opening(""), amount, turn: :received })
+  round_together(edit figures, step)
+  amounts = figures.map(figure => figure.amount)
+  Sides { went: amounts[..@went.size], came: amounts[@went.size..] }
 }
 
 // Rounds a row that's written as "where it went = where it came from".
@@ -52,9 +59,9 @@ test "the slightest difference decides which moves" {
 test "of recipients that are only a hair from a multiple, the furthest moves" {
   hairs = numbers(each("1e-30 2e-30 3e-31", "1e-400 1.{"0".repeat(40)}1e-400 1e-400"))
   stock = Fraction(1, 3).sub(sum(hairs))
-  exact = Sides { went: hairs + [stock, Fraction(1, 3), Fraction(1, 3)], came: numbers("1") }
-  turns = List.filled(3, Turn.received) + List.filled(3, Turn.stock) + [Turn.added]
-  expect exact.rounded(turns, Fraction(1, 1)).went == numbers("0 1 0 0 0 0")
+  all = hairs + [stock, Fraction(1, 3), Fraction(1, 3)] + numbers("0 0 0 1")
+  expect account_of(all, 3, 3, 3).rounded(Fraction(1, 1))
+    == account_of(numbers("0 1 0 0 0 0 0 0 0 1"), 3, 3, 3)
 }
 
 test "sides that no moves can bring together stay at their nearest multiples" {
@@ -64,10 +71,10 @@ test "sides that no moves can bring together stay at their nearest multiples" {
 
 // Small denominators make ties common. A hair is too small to show in a Move's nearness.
 type Bottom = Int where 1 <= it <= 12
-data Figure { top: i8, bottom: Bottom, hairs: i8, has_hairs: Bool }
-type Figures = List<Figure> where it.size <= 4
+data Drawn { top: i8, bottom: Bottom, hairs: i8, has_hairs: Bool }
+type DrawnList = List<Drawn> where it.size <= 4
 
-fn Figure.exact(self) -> Fraction {
+fn Drawn.exact(self) -> Fraction {
   hairs = Fraction.parse("{if @has_hairs { @hairs } else { 0 }}e-30") else panic("a number")
   Fraction(@top, @bottom).add(hairs)
 }
@@ -115,8 +122,8 @@ fn every_rounding(figures: [Fraction], step: Fraction) -> List<List<Fraction>> {
 }
 
 test "within a turn, no rounding that adds up is nearer" (
-  outs: Figures,
-  ins: Figures,
+  outs: DrawnList,
+  ins: DrawnList,
   top: Bottom,
   per: Bottom,
 ) {
@@ -143,9 +150,9 @@ test "within a turn, no rounding that adds up is nearer" (
 }
 
 // A store with no `closing` figure closes as it opened.
-data Held { opening: Figure, closing: Figure? }
+data Held { opening: Drawn, closing: Drawn? }
 type Stores = List<Held> where it.size <= 3
-type Recipients = List<Figure> where it.size <= 2
+type Recipients = List<Drawn> where it.size <= 2
 
 fn by_position(figures: [Fraction]) -> Map<Text, Fraction> {
   var named = Map<Text, Fraction>()

@@ -48,30 +48,17 @@ proof fn tally_adds_up(tally: Tally, layout: Layout, values: [Combination], orig
   )
 }
 
-proof fn rounded_receipts_add_up(
-  exact: Allocation,
-  sides: Sides,
-  delivered: Map<Text, Fraction>,
-  lost: Map<Text, Fraction>,
-  step: Fraction,
-) {
-  spec (split, is_plain) = (exact.delivered.size, exact.nearest_add_up(step))
+proof fn rounds_without_stock(row: Allocation, exact: Account, found: Account, step: Fraction) {
+  require exact.opening.is_empty(), exact.closing.is_empty(), identical(exact.added, row.total)
+  require identical(exact.delivered, row.delivered), identical(exact.lost, row.lost)
+  require found.is_rounding_of(exact, step), if exact.adds_up() { found.adds_up() }
+  claim exact.nearest_add_up(step) == row.nearest_add_up(step)
+  claim found.added.value() == fraction.total(found.delivered.values() + found.lost.values())
 
-  require rounding.round_each(
-    sides.went,
-    exact.delivered.values() + exact.lost.values(),
-    step,
-    is_plain,
-  )
-  require have_figures(delivered, exact.delivered, sides.went[..split])
-  require have_figures(lost, exact.lost, sides.went[split..])
-
-  claim round_amounts(delivered, exact.delivered, step, is_plain)
-  claim round_amounts(lost, exact.lost, step, is_plain)
-  claim fraction.total(delivered.values() + lost.values()) == fraction.total(sides.went)
-
-  rounding.names_keep_figures(delivered, exact.delivered, sides.went[..split], step, is_plain)
-  rounding.names_keep_figures(lost, exact.lost, sides.went[split..], step, is_plain)
-  rounding.totals_split(sides.went, split)
-  ratio.sums_join(delivered.values(), lost.values(), amount => amount.value())
+  values_add_up(exact.opening, [])
+  values_add_up(exact.closing, [])
+  values_add_up(found.opening, [])
+  values_add_up(found.closing, [])
+  ratio.sums_join(exact.delivered.values(), exact.lost.values(), amount => amount.value())
+  ratio.sums_join(found.delivered.values(), found.lost.values(), amount => amount.value())
 }

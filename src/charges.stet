@@ -5,7 +5,7 @@ part proofs/carrying
 import ./allocation { Allocation }
 import ./combination { Combination }
 import ./fraction { Fraction }
-import ./layout { Layout }
+import ./layout { Layout, Site }
 import ./mixing { Injection, level_at }
 import ./network { Levels, Network }
 import ./ratio { Ratio }
@@ -132,7 +132,7 @@ pub fn carry(layout: Layout, charges: [Charge]) -> Allocation fails ChargeRefusa
     invariant total.value() == ratio.sum(charges[..at], done => done.quantity(layout.network))
     invariant are_injections_for(injections, charges[..at], layout)
 
-    injection = injection_for(layout, charge) else continue
+    injection = injection_for(charge, locate(layout, charge), 0) else continue
     total.increase(injection.quantity)
     injections.push(injection)
   }
@@ -145,45 +145,50 @@ pub fn carry(layout: Layout, charges: [Charge]) -> Allocation fails ChargeRefusa
   carried
 }
 
+// What a charge adds to the flow, given the site of its place, or none if there's no such place.
 // Returns none for a charge that comes to nothing.
-pub fn injection_for(layout: Layout, charge: Charge) -> Injection? fails ChargeRefusal {
-  claim succeeds == charge.can_be_carried(layout.network)
-  claim if succeeds {
+pub fn injection_for(charge: Charge, found: Site?, origin: Int) -> Injection? fails ChargeRefusal {
+  claim succeeds
+    == (found is some(site)
+      and (charge.quantity_on(site.flow.value()).top == 0
+        or (site.flow.value().top != 0 and site.fed_node is not none)))
+  claim if succeeds and found is some(site) {
     if result is some(injection) {
-      injection.origin == 0
-        and injection.quantity.value() == charge.quantity(layout.network)
-        and layout.numbers.get(charge.place().entry(layout.network)) == injection.node
-        and layout.nodes[injection.node].is_fed
+      injection.origin == origin
+        and injection.quantity.value() == charge.quantity_on(site.flow.value())
+        and site.fed_node == injection.node
     } else {
-      charge.quantity(layout.network).top == 0
+      charge.quantity_on(site.flow.value()).top == 0
     }
   }
 
   :total(place, figure) | :per_unit(place, figure) = charge
-  (node, flow) = locate(layout, place) else fail :unknown_place(place)
-  quantity = if charge is :per_unit(_, _) { figure.mul(flow) } else { figure }
+  site = found else fail :unknown_place(place)
+  quantity = if charge is :per_unit(_, _) { figure.mul(site.flow) } else { figure }
   if quantity.is_zero() { return none }
-  if flow.is_zero() { fail :no_flow(place) }
-  if not layout.nodes[node].is_fed { fail :untraceable(place) }
-  Injection { node, origin: 0, quantity }
+  if site.flow.is_zero() { fail :no_flow(place) }
+  node = site.fed_node else fail :untraceable(place)
+  Injection { node, origin, quantity }
 }
 
-// Returns the node where a charge at this place is mixed in, and the flow through the place.
-fn locate(layout: Layout, place: Place) -> (Int, Fraction)? {
-  claim (result is not none) == place.is_in(layout.network)
-  claim if result is some((node, flow)) {
-    layout.numbers.get(place.entry(layout.network)) == node
-      and flow.value() == place.flow(layout.network)
+spec fn Charge.quantity_on(self, flow: Ratio) -> Ratio {
+  match self {
+    :total(_, quantity) => quantity.value()
+    :per_unit(_, rate) => rate.value().times(flow)
+  }
+}
+
+fn locate(layout: Layout, charge: Charge) -> Site? {
+  spec entry = charge.place().entry(layout.network)
+
+  claim (result is not none) == charge.place().is_in(layout.network)
+  claim if result is some(site) {
+    site.has(charge.place().flow(layout.network), entry, layout.network.is_fed(entry), layout)
   }
 
+  :total(place, _) | :per_unit(place, _) = charge
   match place {
-    :node(name) => {
-      node = try layout.numbers.get(name)
-      (node, layout.nodes[node].throughput)
-    }
-    :edge(index) => {
-      link = try layout.links.get(index)
-      (link.to, link.amount)
-    }
+    :node(name) => layout.site_at(try layout.numbers.get(name))
+    :edge(index) => layout.site_on(index)
   }
 }

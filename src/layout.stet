@@ -9,7 +9,7 @@ import ./network {
   Edge, Network, feeds_along, inflow, inlets, outflow, reaches_itself, signs_of_totals,
   stays_inside, unfed_flow_is_closed,
 }
-import ./ratio
+import ./ratio { Ratio }
 import ./search
 
 pub type Role = source | destination | loss | junction
@@ -164,6 +164,36 @@ pub fn Layout.of(network: Network) -> Layout {
   Draft { nodes, links, numbers } = take draft
   groups = find_groups(nodes, links)
   Layout { network: proof_only(network), nodes, source_count, links, numbers, groups, ranks }
+}
+
+// The flow through a node or along an edge. `fed_node` is the number of that node, or of the one
+// that the edge enters, unless no source feeds it.
+pub data Site { flow: Fraction, fed_node: Int? }
+
+// Whether it has this flow, and leads to the node of this name just if that's fed.
+pub spec fn Site.has(self, flow: Ratio, name: Text, is_fed: Bool, layout: Layout) -> Bool {
+  @flow.value() == flow
+    and (@fed_node is not none) == is_fed
+    and if @fed_node is some(node) {
+      layout.numbers.get(name) == node and layout.nodes[node].is_fed
+    }
+}
+
+pub fn Layout.site_at(self, node: Int) -> Site {
+  proved require 0 <= node < @nodes.size
+
+  @site(node, @nodes[node].throughput)
+}
+
+pub fn Layout.site_on(self, edge: Int) -> Site? {
+  link = try @links.get(edge)
+  @site(link.to, link.amount)
+}
+
+fn Layout.site(self, node: Int, flow: Fraction) -> Site {
+  proved require 0 <= node < @nodes.size
+
+  Site { flow, fed_node: if @nodes[node].is_fed { node } else { none } }
 }
 
 // In a balanced network, a group that gets nothing from a source can't send anything out either.

@@ -3,14 +3,14 @@
 import ./charges { Charge, ChargeRefusal, Place }
 import ./combination { Combination }
 import ./journal { Course, Journal, course_is_never_negative }
+import ./layout { Site }
 import ./ledger { Ledger }
 import ./mixing { Injection }
-import ./period { Period, is_as_booked, unused_has_no_flow }
+import ./period { Period, is_as_booked }
 import ./ratio { Ratio }
 import ./run { Run }
 import ./schedule { Schedule }
 import ./solution
-import ./terminals { Terminals }
 
 // A charge at a place in one period. An edge is known by its index in that period's list.
 pub data PeriodCharge { period: Int, charge: Charge }
@@ -98,12 +98,12 @@ pub fn follow(schedule: Frozen<Schedule>, placed: [PeriodCharge]) -> Ledger fail
       are_injections_for(injections, placed[..at], schedule.periods[period], origin)
     }
 
-    booked = schedule.periods.get(one.period) else fail :unknown_period(one.period)
-    found = injection_for(booked, schedule.terminals, one) catch refused {
+    if not (0 <= one.period < schedule.periods.size) { fail :unknown_period(one.period) }
+    found = charges.injection_for(one.charge, locate(schedule, one), origin) catch refused {
       fail :in_period(one.period, refused)
     }
 
-    if found is some(injection) { added[one.period].push(Injection { ..injection, origin }) }
+    if found is some(injection) { added[one.period].push(injection) }
   }
 
   opening = List.filled(schedule.stores.size, Combination.total([]))
@@ -124,49 +124,32 @@ spec fn are_injections_for(
     }
 }
 
-// Returns none for a charge that comes to nothing.
-fn injection_for(period: Period, terminals: Terminals, placed: PeriodCharge) -> Injection?
-    fails ChargeRefusal {
-  proved require placed.period == period.number, period.number < period.run.periods.size
-  proved require terminals.are_of(period.run)
-  claim succeeds == placed.can_be_carried(period.run)
-  claim if succeeds {
-    if result is some(injection) {
-      injection.quantity.value() == placed.quantity(period.run)
-        and period.run.has_node(period.number, placed.entry(period.run))
-        and period.layout.numbers.get(placed.entry(period.run)) == injection.node
-        and period.layout.nodes[injection.node].is_fed
-    } else {
-      placed.quantity(period.run).top == 0
-    }
+fn locate(schedule: Schedule, placed: PeriodCharge) -> Site? {
+  spec run = schedule.run
+  spec entry = placed.entry(run)
+
+  proved require 0 <= placed.period < schedule.periods.size
+  claim (result is not none) == is_in(placed.charge.place(), run, placed.period)
+  claim if result is some(site) {
+    run.has_node(placed.period, entry)
+      and site.has(
+        placed.flow(run),
+        entry,
+        run.is_fed(placed.period, entry),
+        schedule.periods[placed.period].layout,
+      )
   }
 
-  :total(place, figure) | :per_unit(place, figure) = placed.charge
-  if not uses_place(period, place) {
-    if not (place is :node(name) and terminals.has(name)) { fail :unknown_place(place) }
-
-    // Every period has the run's terminals, though one that it doesn't use has no flow.
-    proof unused_has_no_flow(period.run, period.number, placed.entry(period.run))
-    if placed.charge is :per_unit(_, _) or figure.is_zero() { return none }
-    fail :no_flow(place)
-  }
-
-  proof is_as_booked(period, placed.entry(period.run))
-  charges.injection_for(period.layout, placed.charge)
-}
-
-// The layout also has the nodes and edges that book the stock, which can't be charged.
-fn uses_place(period: Period, place: Place) -> Bool {
-  claim result
-    == if place is :node(name) {
-      period.run.is_in_use(period.number, name)
-    } else {
-      is_in(place, period.run, period.number)
-    }
-
+  :total(place, _) | :per_unit(place, _) = placed.charge
   match place {
-    :node(name) => period.node(name) is not none
-    :edge(index) => period.has_edge(index)
+    :node(name) => schedule.site_at(placed.period, name)
+    :edge(index) => {
+      // The layout also has the edges that book the stock, which can't be charged.
+      booked = schedule.periods[placed.period]
+      if not booked.has_edge(index) { return none }
+      proof is_as_booked(booked, entry)
+      booked.layout.site_on(index)
+    }
   }
 }
 

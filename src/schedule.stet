@@ -1,6 +1,8 @@
 // A run that has been accepted, with its periods booked.
 
-import ./period { Period }
+import ./fraction { Fraction }
+import ./layout { Site }
+import ./period { Period, unused_has_no_flow }
 import ./ratio
 import ./run { Run }
 import ./stocktaking { RunRefusal }
@@ -56,4 +58,24 @@ pub fn Schedule.of(run: Run) -> Schedule fails RunRefusal {
     stores: run.stores.map(store => store.name),
     periods,
   }
+}
+
+// The flow through one of a period's nodes, or none if it has no such node. Every period has all
+// the run's terminals, though its layout leaves out those that it doesn't use.
+pub fn Schedule.site_at(self, period: Int, name: Str) -> Site? {
+  proved require 0 <= period < @periods.size
+  claim (result is not none) == @run.has_node(period, name)
+  claim if result is some(site) {
+    site.has(
+      @run.throughput(period, name),
+      name,
+      @run.is_fed(period, name),
+      @periods[period].layout,
+    )
+  }
+
+  booked = @periods[period]
+  if booked.node(name) is some(node) { return booked.layout.site_at(node) }
+  proof unused_has_no_flow(@run, period, name)
+  if @terminals.has(name) { Site { flow: Fraction.zero(), fed_node: none } } else { none }
 }

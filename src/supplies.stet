@@ -200,12 +200,10 @@ pub fn blend_at(supplied: Ledger, period: Int, name: Str) -> Blend? {
   }
 
   schedule = supplied.journal.schedule
-  booked = try schedule.periods.get(period)
-  proof unused_has_no_flow(run, period, name)
-  node = booked.node(name)
-    else return if schedule.terminals.has(name) { Blend.no_flow } else { none }
-  if booked.layout.nodes[node].throughput.is_zero() { return Blend.no_flow }
-  if not booked.layout.nodes[node].is_fed { return Blend.untraceable }
+  if not (0 <= period < schedule.periods.size) { return none }
+  site = try schedule.site_at(period, name)
+  if site.flow.is_zero() { return Blend.no_flow }
+  node = site.fed_node else return Blend.untraceable
 
   first = schedule.stores.size
   level = supplied.level(period, node)

@@ -9,7 +9,7 @@ import ./network { Edge, Network, brought, inflow, is_named, outflow }
 import ./ratio { Ratio }
 import ./run { Run, Store }
 import ./stocktaking { Stocks, are_stocks }
-import ./terminals { Terminals, longest_of }
+import ./terminals { Terminals }
 
 pub type Period {
   pub readonly run: ProofOnly<Run>,
@@ -33,20 +33,34 @@ pub type Period {
     name == @past or name == @future or @run.is_in_use(@number, name)
   }
 
-pub fn Period.of(
+// Books every period, given the stocks at the start of each and at the run's end.
+pub fn book_all(run: Run, terminals: Terminals, stocks: [Stocks]) -> List<Period> {
+  proved require run.is_sound(), terminals.are_of(run), stocks.size == run.periods.size + 1
+  proved require every number, held in stocks { are_stocks(held, run, number) }
+  claim result.size == run.periods.size
+  claim every at, period in result { identical(period.run, run) and period.number == at }
+
+  longest = longest_declared(run)
+  List.filled_by(run.periods.size, at => {
+    Period.of(run, terminals, at, stocks[at], stocks[at + 1], unused_name(run, at, longest))
+  })
+}
+
+fn Period.of(
   run: Run,
   terminals: Terminals,
   number: Size,
   opening: Stocks,
   closing: Stocks,
+  take past: Text,
 ) -> Period {
   require number < run.periods.size
   proved require run.is_sound(), are_stocks(opening, run, number)
   proved require are_stocks(closing, run, number + 1), terminals.are_of(run)
+  proved require is_longer_than_nodes(past, run, number)
   claim identical(result.run, run) and result.number == number
 
   used = terminals.network(run.periods[number])
-  past = unused_name(run, terminals, number)
   future = past + "+"
   booked = Network {
     sources: used.sources + [past],
@@ -74,20 +88,19 @@ pub fn Period.of(
   }
 }
 
-// The caller may use any text as a name, so this is longer than all of them.
-fn unused_name(run: Run, terminals: Terminals, period: Size) -> Text {
-  require period < run.periods.size
-  proved require terminals.are_of(run)
-  claim every name: Text {
-    if run.has_node(period, name) { name.size < result.size }
+spec fn is_longer_than_nodes(unused: Text, run: Run, period: Int) -> Bool {
+  every name: Text {
+    if run.has_node(period, name) { name.size < unused.size }
   }
+}
 
-  edges = run.periods[period]
-  longest = max(
-    terminals.longest,
-    max(longest_of(run.stores.map(store => store.name)), longest_end_of(edges)),
-  )
+// The caller may use any text as a name, so this is longer than all of them.
+fn unused_name(run: Run, period: Size, declared_size: Size) -> Text {
+  require period < run.periods.size
+  proved require are_declared_within(run, declared_size)
+  claim is_longer_than_nodes(result, run, period)
 
+  longest = max(declared_size, longest_on_edges(run.periods[period]))
   var unused: Text = "+"
   for size in 0..longest {
     invariant unused.size == size + 1
@@ -98,7 +111,32 @@ fn unused_name(run: Run, terminals: Terminals, period: Size) -> Text {
   unused
 }
 
-fn longest_end_of(edges: [Edge]) -> Size {
+spec fn are_declared_within(run: Run, size: Int) -> Bool {
+  every name: Text {
+    if run.has_store(name) or run.sources.has(name) or run.is_end(name) { name.size <= size }
+  }
+}
+
+// The size of the longest name that the run declares.
+fn longest_declared(run: Run) -> Size {
+  claim are_declared_within(run, result)
+
+  max(
+    max(longest_of(run.sources), longest_of(run.stores.map(store => store.name))),
+    max(longest_of(run.destinations), longest_of(run.losses)),
+  )
+}
+
+fn longest_of(names: [Text]) -> Size {
+  claim every name in names { name.size <= result }
+
+  var longest: Size = 0
+  for name in names { longest = max(longest, name.size) }
+
+  longest
+}
+
+fn longest_on_edges(edges: [Edge]) -> Size {
   claim every edge in edges { edge.from.size <= result and edge.to.size <= result }
 
   var longest: Size = 0

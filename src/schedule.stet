@@ -45,11 +45,8 @@ pub fn Schedule.of(run: Run) -> Schedule fails RunRefusal {
   claim if fails refused { refused.is_true_of(run) }
   claim if succeeds { identical(result.run, run) }
 
-  stocks = stocktaking.stocks(run)
   terminals = Terminals.of(run)
-  periods = List.filled_by(run.periods.size, at => {
-    Period.of(run, terminals, at, stocks[at], stocks[at + 1])
-  })
+  periods = period.book_all(run, terminals, stocktaking.stocks(run, terminals))
 
   Schedule {
     run: proof_only(run),

@@ -89,7 +89,8 @@ pub spec fn are_stocks(held: Stocks, run: Run, period: Int) -> Bool {
 }
 
 // Returns the stocks at the start of each period, and then those at the end of the last.
-pub fn stocks(run: Run) -> List<Stocks> fails RunRefusal {
+pub fn stocks(run: Run, terminals: Terminals) -> List<Stocks> fails RunRefusal {
+  proved require terminals.are_of(run)
   claim succeeds == run.is_sound()
   claim if fails refused { refused.is_true_of(run) }
   claim if succeeds {
@@ -97,7 +98,6 @@ pub fn stocks(run: Run) -> List<Stocks> fails RunRefusal {
       and every period, held in result { are_stocks(held, run, period) }
   }
 
-  terminals = Terminals.of(run)
   check_names(run, terminals)
   check_opening(run, terminals)
   if run.periods.is_empty() { fail :no_periods }

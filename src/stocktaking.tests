@@ -1,8 +1,10 @@
 import ./network { Edge }
 import ../test/support/examples { holding, waterworks }
 
+fn stocks_of(run: Run) -> List<Stocks> { stocks(run, Terminals.of(run)) }
+
 fn verdict(run: Run) -> Text {
-  found = stocks(run) catch refused { return "{refused}" }
+  found = stocks_of(run) catch refused { return "{refused}" }
   found.map(stock => "{stock["tank"]}").join(" ")
 }
 
@@ -27,24 +29,24 @@ test "a store may be emptied, and may send on what enters in the same period" {
 
 test "an overdrawn store is listed with its period's unbalanced junctions" {
   overdrawn = with_period_1([Edge("tank", "main", 70), Edge("main", "town", 68)])
-  expect stocks(overdrawn) fails :unbalanced(1, [_], [_])
+  expect stocks_of(overdrawn) fails :unbalanced(1, [_], [_])
   expect verdict(overdrawn)
     == "period 1 doesn't balance: tank is 10 short; main receives 70 and sends 68, a discrepancy of 2"
   expect verdict(with_period_1([Edge("tank", "town", 61)]))
     == "period 1 doesn't balance: tank is 1 short"
-  expect stocks(with_period_1([Edge("river", "main", 1)])) fails :unbalanced(1, [_], [])
+  expect stocks_of(with_period_1([Edge("river", "main", 1)])) fails :unbalanced(1, [_], [])
 }
 
 test "a malformed period is refused as a network would be" {
   expect verdict(with_period_1([Edge("tank", "town", 99), Edge("tank", "well", 1)]))
     == "in period 1, edge 1, from tank to well, flows into a source"
-  expect stocks(Run { ..waterworks(), losses: ["town"] }) fails :malformed(0, :two_roles("town"))
+  expect stocks_of(Run { ..waterworks(), losses: ["town"] }) fails :malformed(0, :two_roles("town"))
 }
 
 test "the first faulty period is the one that's named" {
   var faulty = with_period_1([Edge("tank", "town", 61)])
   faulty.periods[2].push(Edge("river", "town", -1))
-  expect stocks(faulty) fails :unbalanced(1, _, _)
+  expect stocks_of(faulty) fails :unbalanced(1, _, _)
 }
 
 test "a store has one declaration, and no other role" {
@@ -66,8 +68,8 @@ test "opening stock is from a source, and isn't negative" {
 test "the stores are checked first, and then that there are periods" {
   empty = Run { ..waterworks(), losses: ["town"], periods: [] }
   rain = holding("tank", [("rain", 1)])
-  expect stocks(Run { ..empty, stores: [rain, rain] }) fails :repeated_store("tank")
-  expect stocks(Run { ..empty, stores: [rain] }) fails :stock_without_source(_)
+  expect stocks_of(Run { ..empty, stores: [rain, rain] }) fails :repeated_store("tank")
+  expect stocks_of(Run { ..empty, stores: [rain] }) fails :stock_without_source(_)
   expect verdict(empty) == "the run has no periods"
 }
 
@@ -123,8 +125,8 @@ test "a run is refused for its first unbalanced period, with all its gaps in ord
   }
 
   if expected_refusal(periods, tank) is some(expected) {
-    expect stocks(run) fails refused and refused == expected
+    expect stocks_of(run) fails refused and refused == expected
   } else {
-    expect stocks(run) succeeds
+    expect stocks_of(run) succeeds
   }
 }

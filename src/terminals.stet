@@ -10,8 +10,6 @@ pub type Terminals {
   pub readonly sources: Set<Text>,
   pub readonly destinations: Set<Text>,
   pub readonly losses: Set<Text>,
-  // The size of the longest name.
-  pub readonly longest: Size,
 }
 
 pub spec fn Terminals.are_of(self, run: Run) -> Bool {
@@ -19,7 +17,6 @@ pub spec fn Terminals.are_of(self, run: Run) -> Bool {
     @sources.has(name) == run.sources.has(name)
       and @destinations.has(name) == run.destinations.has(name)
       and @losses.has(name) == run.losses.has(name)
-      and if @has(name) { name.size <= @longest }
   }
 }
 
@@ -30,20 +27,7 @@ pub fn Terminals.of(run: Run) -> Terminals {
     sources: Set.of(run.sources),
     destinations: Set.of(run.destinations),
     losses: Set.of(run.losses),
-    longest: max(
-      longest_of(run.sources),
-      max(longest_of(run.destinations), longest_of(run.losses)),
-    ),
   }
-}
-
-pub fn longest_of(names: [Text]) -> Size {
-  claim every name in names { name.size <= result }
-
-  var longest: Size = 0
-  for name in names { longest = max(longest, name.size) }
-
-  longest
 }
 
 pub fn Terminals.has(self, name: Str) -> Bool {

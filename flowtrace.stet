@@ -232,7 +232,7 @@ pub spec fn RunTrace.run(self) -> Run { @supplied.journal.schedule.run }
 
 // The way of a source's flow through the run, for use in claims.
 pub spec fn RunTrace.course(self, source: Text) -> Course {
-  @supplied.journal.course(@supplied.journal.schedule.sources.find(source) else 0)
+  @supplied.journal.course(@supplied.journal.schedule.sources().find(source) else 0)
 }
 
 // The part of a node's flow that came from a source, for use in claims.
@@ -339,17 +339,17 @@ pub fn RunTrace.table(self, first: Int, last: Int) -> Map<Text, Account>? {
   claim never panics except [whole.divide_exactly, "deep recursion"]
   claim terminates
 
-  sources = @supplied.journal.schedule.sources
+  sources = @supplied.journal.schedule.terminals.sources
   rows = try @supplied.accounts(first, last)
   spec all = rows
   var by_source = Map<Text, Account>()
   for at, row in take rows {
-    invariant every name: Text { by_source.has(name) == sources[..at].has(name) }
+    invariant every name: Text { by_source.has(name) == sources.keys()[..at].has(name) }
     invariant every name, done in by_source {
-      sources.find(name) is some(found) and identical(done, all[found])
+      sources.keys().find(name) is some(found) and identical(done, all[found])
     }
 
-    by_source[sources[at]] = row
+    by_source[sources.key_at(at)] = row
   }
 
   by_source

@@ -8,27 +8,27 @@ import ./run { Run }
 import ./stocktaking { RunRefusal }
 import ./terminals { Terminals }
 
-// The lists have each name once, in the order declared.
+// The stores are in the order declared.
 pub type Schedule {
   pub readonly run: ProofOnly<Run>,
   pub readonly terminals: Terminals,
-  pub readonly sources: List<Text>,
   pub readonly stores: List<Text>,
   pub readonly periods: List<Period>,
 }
   claim @run.is_well_formed() and @run.measured(0).is_well_formed()
-  claim has_each_once(@sources, @run.sources)
-  claim @terminals.are_of(@run) and @sources == @terminals.sources.keys()
+  claim @terminals.are_of(@run)
   claim @stores.size == @run.stores.size
     and every at, name in @stores { name == @run.stores[at].name }
   claim ratio.are_distinct(@stores)
   claim @periods.size == @run.periods.size
   claim every at, period in @periods { identical(period.run, @run) and period.number == at }
 
-spec fn has_each_once(names: [Text], declared: [Text]) -> Bool {
-  ratio.are_distinct(names)
-    and (every name in names { declared.has(name) })
-    and every name in declared { names.has(name) }
+// The sources, once each, in the order declared.
+pub spec fn Schedule.sources(self) -> [Text] {
+  claim ratio.are_distinct(result)
+    and every name: Text { result.has(name) == @run.sources.has(name) }
+
+  @terminals.sources.keys()
 }
 
 // The destinations and the losses.
@@ -48,13 +48,7 @@ pub fn Schedule.of(run: Run) -> Schedule fails RunRefusal {
   terminals = Terminals.of(run)
   periods = period.book_all(run, terminals, stocktaking.stocks(run, terminals))
 
-  Schedule {
-    run: proof_only(run),
-    sources: terminals.sources.keys(),
-    terminals,
-    stores: run.stores.map(store => store.name),
-    periods,
-  }
+  Schedule { run: proof_only(run), terminals, stores: run.stores.map(store => store.name), periods }
 }
 
 // The flow through one of a period's nodes, or none if it has no such node. Every period has all

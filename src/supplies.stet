@@ -36,8 +36,8 @@ pub spec fn is_of_source(course: Course, source: Text) -> Bool {
 
 // Whether the things that it follows are the sources, in their order.
 pub spec fn follows_sources(journal: Journal) -> Bool {
-  journal.count == journal.schedule.sources.size
-    and every thing, source in journal.schedule.sources {
+  journal.count == journal.schedule.sources().size
+    and every thing, source in journal.schedule.sources() {
       is_of_source(journal.course(thing), source)
     }
 }
@@ -64,7 +64,7 @@ pub fn follow(schedule: Frozen<Schedule>, stores: [Store]) -> Ledger {
   }
 
   proof opening_is_in_stock(opening, schedule)
-  journal = Journal.of(schedule, schedule.sources.size, opening, added)
+  journal = Journal.of(schedule, schedule.terminals.sources.size, opening, added)
   prove follows_sources(journal)
   Ledger.of(journal)
 }
@@ -72,7 +72,7 @@ pub fn follow(schedule: Frozen<Schedule>, stores: [Store]) -> Ledger {
 spec fn is_opening_of(held: Combination, schedule: Schedule, store: Store) -> Bool {
   every origin: Int {
     held.part(origin)
-      == if schedule.sources.get(origin - schedule.stores.size) is some(source) {
+      == if schedule.sources().get(origin - schedule.stores.size) is some(source) {
         amount_in(store.opening, source)
       } else {
         ratio.of(0)
@@ -84,17 +84,18 @@ fn opening_of(schedule: Schedule, store: Store) -> Combination {
   claim is_opening_of(result, schedule, store)
 
   var amounts = List<Combination>()
-  for at, source in schedule.sources {
+  sources = schedule.terminals.sources
+  for at in 0..sources.size {
     invariant every origin: Int {
       ratio.sum(amounts, value => value.part(origin))
         == if 0 <= origin - schedule.stores.size < at {
-          amount_in(store.opening, schedule.sources[origin - schedule.stores.size])
+          amount_in(store.opening, schedule.sources()[origin - schedule.stores.size])
         } else {
           ratio.of(0)
         }
     }
 
-    amount = store.opening.get(source) else continue
+    amount = store.opening.get(sources.key_at(at)) else continue
     amounts.push(Combination.single(schedule.stores.size + at, amount))
   }
 
@@ -104,7 +105,7 @@ fn opening_of(schedule: Schedule, store: Store) -> Combination {
 proof fn opening_is_in_stock(opening: [Combination], schedule: Schedule) {
   require opening.size == schedule.stores.size
   require every at, held in opening { is_opening_of(held, schedule, schedule.run.stores[at]) }
-  claim is_opening(opening, schedule, schedule.sources.size)
+  claim is_opening(opening, schedule, schedule.sources().size)
 
   prove every store in schedule.run.stores {
     schedule.run.stock(0, store.name).top != 0
@@ -116,8 +117,10 @@ proof fn opening_is_in_stock(opening: [Combination], schedule: Schedule) {
 
 spec fn are_supplies(added: [Injection], schedule: Schedule, period: Period) -> Bool {
   first = schedule.stores.size
-  are_additions(added, period, first, first + schedule.sources.size)
-    and every thing, source in schedule.sources { is_supply(added, period, first + thing, source) }
+  are_additions(added, period, first, first + schedule.sources().size)
+    and every thing, source in schedule.sources() {
+      is_supply(added, period, first + thing, source)
+    }
 }
 
 spec fn is_supply(added: [Injection], period: Period, origin: Int, source: Text) -> Bool {
@@ -135,17 +138,17 @@ fn supplied_in(schedule: Schedule, period: Period) -> List<Injection> {
   sources = period.sources()
   var supplies = List<Injection>()
   for at, source in sources {
-    invariant are_additions(supplies, period, first, first + schedule.sources.size)
+    invariant are_additions(supplies, period, first, first + schedule.sources().size)
     invariant every injection in supplies {
-      sources[..at].has(schedule.sources[injection.origin - first])
+      sources[..at].has(schedule.sources()[injection.origin - first])
     }
 
-    invariant every thing, done in schedule.sources {
+    invariant every thing, done in schedule.sources() {
       if sources[..at].has(done) { is_supply(supplies, period, first + thing, done) }
     }
 
     origin = first + (schedule.terminals.sources.position(source) else never)
-    prove schedule.sources[origin - first] == source
+    prove schedule.sources()[origin - first] == source
     node = period.number_of(source)
     quantity = period.layout.nodes[node].throughput
     prove quantity.value() == outflow(period.run.measured(period.number).edges, source)
@@ -155,7 +158,7 @@ fn supplied_in(schedule: Schedule, period: Period) -> List<Injection> {
     supplies.push(Injection { node, origin, quantity })
   }
 
-  prove every thing, source in schedule.sources {
+  prove every thing, source in schedule.sources() {
     is_supply(supplies, period, first + thing, source)
   } by {
     if not sources.has(source) {
@@ -177,7 +180,7 @@ proof fn nothing_is_added(added: [Injection], period: Period, origin: Int) {
 
 // The part of a node's flow that came from a source.
 pub spec fn part_at(journal: Journal, period: Int, node: Text, source: Text) -> Ratio {
-  thing = journal.schedule.sources.find(source) else return ratio.of(0)
+  thing = journal.schedule.sources().find(source) else return ratio.of(0)
   if 0 <= period < journal.solutions.size {
     journal.course(thing).at(period).level(node)
   } else {
@@ -208,14 +211,17 @@ pub fn blend_at(supplied: Ledger, period: Int, name: Str) -> Blend? {
   first = schedule.stores.size
   level = supplied.level(period, node)
   parts = level.parts()
-  shares =
-    parts.map(((origin, fraction)) => Share { source: schedule.sources[origin - first], fraction })
-  prove every thing, source in schedule.sources {
+  shares = parts.map(((origin, fraction)) => Share {
+    source: schedule.terminals.sources.key_at(origin - first),
+    fraction,
+  })
+
+  prove every thing, source in schedule.sources() {
     part_at(supplied.journal, period, name, source) == level.part(first + thing)
   }
 
   prove blend.are_parts(shares, source => part_at(supplied.journal, period, name, source))
-  prove every thing, source in schedule.sources { level.part(first + thing).top >= 0 } by {
+  prove every thing, source in schedule.sources() { level.part(first + thing).top >= 0 } by {
     supply_is_never_negative(supplied.journal.course(thing), source)
   }
 

@@ -3,7 +3,7 @@
 part of supplies
 
 spec fn passage_of(journal: Journal, period: Int, source: Text) -> Passage? {
-  thing = try journal.schedule.sources.find(source)
+  thing = try journal.schedule.sources().find(source)
   if 0 <= period < journal.solutions.size { journal.course(thing).at(period) } else { none }
 }
 
@@ -38,14 +38,14 @@ spec fn all_entering(journal: Journal, period: Int, sources: [Text], node: Text)
 proof fn sources_pool(journal: Journal, period: Int, sources: [Text]) {
   require follows_sources(journal), 0 <= period < journal.solutions.size
   require ratio.are_distinct(sources),
-    every source in sources { journal.schedule.sources.has(source) }
+    every source in sources { journal.schedule.sources().has(source) }
   claim journal.schedule.periods[period].layout.network.mixes_evenly(
     node => all_entering(journal, period, sources, node),
     node => all_levels(journal, period, sources, node),
   )
 
   spec booked = journal.schedule.periods[period].layout.network
-  if sources.last() is some(last) and journal.schedule.sources.find(last) is some(thing) {
+  if sources.last() is some(last) and journal.schedule.sources().find(last) is some(thing) {
     spec before = sources[..sources.size - 1]
     spec passage = journal.course(thing).at(period)
     spec measured = journal.schedule.run.measured(period)
@@ -92,9 +92,10 @@ proof fn sources_pool(journal: Journal, period: Int, sources: [Text]) {
 
 proof fn opening_is_all_held(journal: Journal, node: Text) {
   require follows_sources(journal)
-  claim all_held(journal, 0, journal.schedule.sources, node) == journal.schedule.run.stock(0, node)
+  claim all_held(journal, 0, journal.schedule.sources(), node)
+    == journal.schedule.run.stock(0, node)
 
-  spec sources = journal.schedule.sources
+  spec sources = journal.schedule.sources()
   if journal.schedule.run.stores.first_where(found => found.name == node) is some(store) {
     values_add_up(store.opening, sources)
     ratio.sums_agree(
@@ -113,12 +114,12 @@ proof fn sources_fill(journal: Journal, period: Int) {
   decreases period
   claim every node: Text {
     if journal.schedule.run.is_fed(period, node) {
-      all_levels(journal, period, journal.schedule.sources, node) == ratio.of(1)
+      all_levels(journal, period, journal.schedule.sources(), node) == ratio.of(1)
     }
   }
 
   spec run = journal.schedule.run
-  spec sources = journal.schedule.sources
+  spec sources = journal.schedule.sources()
   if period > 0 { sources_fill(journal, period - 1) }
   prove every node: Text {
     all_held(journal, period, sources, node) == run.stock(period, node)
@@ -140,7 +141,7 @@ proof fn sources_fill(journal: Journal, period: Int) {
 
 proof fn stock_is_all_held(journal: Journal, period: Int, node: Text) {
   spec run = journal.schedule.run
-  spec sources = journal.schedule.sources
+  spec sources = journal.schedule.sources()
   spec last = period - 1
 
   require 0 < period < journal.solutions.size
@@ -169,10 +170,10 @@ proof fn parts_add_up(journal: Journal, period: Int, name: Text, shares: [Share]
   require follows_sources(journal), 0 <= period < journal.solutions.size
   require journal.schedule.run.is_fed(period, name), journal.schedule.run.has_node(period, name)
   require blend.are_parts(shares, source => part_at(journal, period, name, source))
-  require every share in shares { journal.schedule.sources.has(share.source) }
+  require every share in shares { journal.schedule.sources().has(share.source) }
   claim ratio.sum(shares, share => share.fraction.value()) == ratio.of(1)
 
-  spec sources = journal.schedule.sources
+  spec sources = journal.schedule.sources()
   spec listed = shares.map(share => share.source)
   sources_fill(journal, period)
   ratio.sums_agree(

@@ -9,6 +9,7 @@ import ./journal { Course }
 import ./network { Levels }
 import ./ratio { Ratio }
 import ./rounding { Figure, Slot, Turn, nearest_steps, round_amounts, rounds, steps_in }
+import ./schedule { Schedule }
 import ./whole
 
 // The maps are in the order declared, and leave out those who have none of it.
@@ -159,36 +160,43 @@ pub spec fn are_amounts(amounts: Map<Text, Fraction>, names: [Text], values: [Ra
   }) and every at, name in names { values.get(at) == amount_in(amounts, name) }
 }
 
-// Given what each name has, returns who has how much of each thing. Their origins are the `count`
-// that begin at `first`.
+// Given what each name has, returns who has how much of each of `count` things.
 pub fn by_thing(
   names: [Text],
   values: [Combination],
-  first: Size,
+  schedule: Schedule,
   count: Size,
 ) -> List<Map<Text, Fraction>> {
   proved require values.size == names.size, ratio.are_distinct(names)
-  proved require every value in values { value.is_within(first, first + count) }
+  proved require every value in values {
+    value.is_within(schedule.origin(0), schedule.origin(count))
+  }
+
   claim result.size == count
-  claim every thing, found in result { are_amounts(found, names, parts_in(values, first + thing)) }
+  claim every thing, found in result {
+    are_amounts(found, names, parts_in(values, schedule.origin(thing)))
+  }
 
   var amounts = List.filled(count, Map<Text, Fraction>())
   for at, name in names {
     invariant amounts.size == count and every thing, found in amounts {
-      are_amounts(found, names[..at], parts_in(values, first + thing))
+      are_amounts(found, names[..at], parts_in(values, schedule.origin(thing)))
     }
 
-    enter(edit amounts, name, values[at], first)
+    enter(edit amounts, name, values[at], schedule)
   }
 
   amounts
 }
 
-// Records what one name has of each origin.
-fn enter(edit amounts: [Map<Text, Fraction>], name: Text, value: Combination, first: Size) {
-  proved require value.is_within(first, first + amounts.size)
+// Records what one name has of each thing.
+fn enter(edit amounts: [Map<Text, Fraction>], name: Text, value: Combination, schedule: Schedule) {
+  proved require value.is_within(schedule.origin(0), schedule.origin(amounts.size))
   proved require every found in amounts { not found.has(name) }
-  claim every thing, found in amounts { has_just(found, name, value.any_part(first + thing)) }
+  claim every thing, found in amounts {
+    has_just(found, name, value.any_part(schedule.origin(thing)))
+  }
+
   claim every thing, found in amounts {
     every other: Text {
       other == name or identical(found.get(other), (old amounts)[thing].get(other))
@@ -198,11 +206,15 @@ fn enter(edit amounts: [Map<Text, Fraction>], name: Text, value: Combination, fi
   parts = value.parts()
   for at, (origin, amount) in parts {
     invariant every thing, found in amounts {
-      is_done = parts[..at].any(item => item.0 == first + thing)
-      has_just(found, name, if is_done { value.any_part(first + thing) } else { ratio.of(0) })
+      is_done = parts[..at].any(item => item.0 == schedule.origin(thing))
+      has_just(
+        found,
+        name,
+        if is_done { value.any_part(schedule.origin(thing)) } else { ratio.of(0) },
+      )
     }
 
-    amounts[origin - first][name] = amount
+    amounts[schedule.thing_of(origin)][name] = amount
   }
 }
 

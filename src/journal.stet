@@ -29,24 +29,19 @@ pub type Journal {
   }
 
 // The first origin that it doesn't use.
-pub spec fn Journal.limit(self) -> Int { @schedule.stores.size + @count }
+pub spec fn Journal.limit(self) -> Int { @schedule.origin(@count) }
 
 // Each store has only the things that are followed, and none of them if it's empty.
 pub spec fn is_opening(opening: [Combination], schedule: Schedule, count: Int) -> Bool {
   opening.size == schedule.stores.size and every at, held in opening {
-    held.is_within(opening.size, opening.size + count)
+    held.is_within(schedule.origin(0), schedule.origin(count))
       and (schedule.run.stock(0, schedule.stores[at]).top != 0 or held.is_within(0, 0))
   }
 }
 
 pub spec fn are_added(added: [List<Injection>], schedule: Schedule, count: Int) -> Bool {
   added.size == schedule.periods.size and every at, injections in added {
-    are_additions(
-      injections,
-      schedule.periods[at],
-      schedule.stores.size,
-      schedule.stores.size + count,
-    )
+    are_additions(injections, schedule.periods[at], schedule.origin(0), schedule.origin(count))
   }
 }
 
@@ -82,7 +77,7 @@ pub spec type Course { internal journal: Journal, internal origin: Int }
 pub spec fn Journal.course(self, thing: Int) -> Course {
   require 0 <= thing <= Size.largest()
 
-  Course { journal: self, origin: @schedule.stores.size + thing }
+  Course { journal: self, origin: @schedule.origin(thing) }
 }
 
 pub spec fn Course.run(self) -> Run { @journal.schedule.run }
@@ -206,35 +201,39 @@ pub fn Journal.added(self, first: Int, stop: Int) -> List<Fraction> {
   claim result.size == @count
   claim every thing, total in result { total.value() == @course(thing).added(first, stop) }
 
-  stores = @schedule.stores.size
   var totals = List.filled(@count, Fraction.zero())
   for period in first..stop {
     invariant totals.size == @count
     invariant every thing, total in totals { total.value() == @course(thing).added(first, period) }
 
-    add_to(edit totals, @solutions[period].added, stores)
+    add_to(edit totals, @solutions[period].added, @schedule)
   }
 
   totals
 }
 
-fn add_to(edit totals: [Fraction], added: [Injection], first: Size) {
-  proved require every injection in added { first <= injection.origin < first + totals.size }
+fn add_to(edit totals: [Fraction], added: [Injection], schedule: Schedule) {
+  proved require every injection in added {
+    schedule.origin(0) <= injection.origin < schedule.origin(totals.size)
+  }
+
   claim every thing, total in totals {
-    total.value() == (old totals)[thing].value().plus(solution.added_in_all(added, first + thing))
+    total.value()
+      == (old totals)[thing].value().plus(solution.added_in_all(added, schedule.origin(thing)))
   }
 
   for at, injection in added {
     invariant every thing, total in totals {
-      total.value()
-        == (old totals)[thing].value().plus(solution.added_in_all(added[..at], first + thing))
+      total.value() == (old totals)[thing].value()
+        .plus(solution.added_in_all(added[..at], schedule.origin(thing)))
     }
 
+    followed = schedule.thing_of(injection.origin)
     proof ratio.plus_regroups(
-      (old totals)[injection.origin - first].value(),
+      (old totals)[followed].value(),
       solution.added_in_all(added[..at], injection.origin),
       injection.quantity.value(),
     )
-    totals[injection.origin - first].increase(injection.quantity)
+    totals[followed].increase(injection.quantity)
   }
 }

@@ -222,5 +222,5 @@ fn Ledger.amounts(self, names: [Text], values: [Combination]) -> List<Map<Text, 
     are_amounts(amounts, names, parts_in(values, @journal.course(thing).origin))
   }
 
-  account.by_thing(names, values, @journal.schedule.stores.size, @journal.count)
+  account.by_thing(names, values, @journal.schedule, @journal.count)
 }

@@ -90,7 +90,7 @@ pub fn follow(schedule: Frozen<Schedule>, placed: [PeriodCharge]) -> Ledger fail
 
   claim if succeeds { is_of_charges(result.journal.course(0), placed) }
 
-  origin = schedule.stores.size
+  origin = schedule.origin_of(0)
   var added = List.filled(schedule.periods.size, List<Injection>())
   for at, one in placed {
     invariant every done in placed[..at] { done.can_be_carried(schedule.run) }

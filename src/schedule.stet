@@ -31,6 +31,23 @@ pub spec fn Schedule.sources(self) -> [Text] {
   @terminals.sources.keys()
 }
 
+// A run's first origins stand for what each store holds at the start of a period. Those of the
+// things that are followed come after them.
+pub spec fn Schedule.origin(self, thing: Int) -> Int { @stores.size + thing }
+
+pub fn Schedule.origin_of(self, thing: Size) -> Int {
+  claim result == @origin(thing)
+
+  @stores.size + thing
+}
+
+pub fn Schedule.thing_of(self, origin: Int) -> Int {
+  proved require origin >= @origin(0)
+  claim @origin(result) == origin
+
+  origin - @stores.size
+}
+
 // The destinations and the losses.
 pub spec fn Schedule.ends(self) -> [Text] {
   opaque

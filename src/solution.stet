@@ -43,8 +43,8 @@ pub fn Solution.of(
   proved require are_additions(
     added,
     schedule.periods[at],
-    schedule.stores.size,
-    schedule.stores.size + count,
+    schedule.origin(0),
+    schedule.origin(count),
   )
   claim identical(result.added, old added) and result.solves(schedule, schedule.periods[at], count)
 
@@ -52,9 +52,9 @@ pub fn Solution.of(
   injections = with_stock(added, period, schedule.stores)
   levels = mixing.levels(period.layout, injections)
   proof levels_are_solved(period, schedule.stores, added, injections, levels)
-  proof levels_are_within(period, schedule.stores, added, levels, schedule.stores.size + count)
+  proof levels_are_within(period, schedule.stores, added, levels, schedule.origin(count))
 
-  spec limit = schedule.stores.size + count
+  spec limit = schedule.origin(count)
   kept = kept_in(schedule.stores, period, levels, proof_only(limit))
   received = received_in(period, levels, proof_only(limit))
   Solution { added, levels, transfer: Transfer { kept, received } }

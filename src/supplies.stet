@@ -69,10 +69,14 @@ pub fn follow(schedule: Frozen<Schedule>, stores: [Store]) -> Ledger {
   Ledger.of(journal)
 }
 
+spec fn source_of(schedule: Schedule, origin: Int) -> Text? {
+  schedule.sources().get(origin - schedule.origin(0))
+}
+
 spec fn is_opening_of(held: Combination, schedule: Schedule, store: Store) -> Bool {
   every origin: Int {
     held.part(origin)
-      == if schedule.sources().get(origin - schedule.stores.size) is some(source) {
+      == if source_of(schedule, origin) is some(source) {
         amount_in(store.opening, source)
       } else {
         ratio.of(0)
@@ -88,15 +92,15 @@ fn opening_of(schedule: Schedule, store: Store) -> Combination {
   for at in 0..sources.size {
     invariant every origin: Int {
       ratio.sum(amounts, value => value.part(origin))
-        == if 0 <= origin - schedule.stores.size < at {
-          amount_in(store.opening, schedule.sources()[origin - schedule.stores.size])
+        == if origin < schedule.origin(at) and source_of(schedule, origin) is some(source) {
+          amount_in(store.opening, source)
         } else {
           ratio.of(0)
         }
     }
 
     amount = store.opening.get(sources.key_at(at)) else continue
-    amounts.push(Combination.single(schedule.stores.size + at, amount))
+    amounts.push(Combination.single(schedule.origin_of(at), amount))
   }
 
   Combination.total(amounts)
@@ -116,10 +120,9 @@ proof fn opening_is_in_stock(opening: [Combination], schedule: Schedule) {
 }
 
 spec fn are_supplies(added: [Injection], schedule: Schedule, period: Period) -> Bool {
-  first = schedule.stores.size
-  are_additions(added, period, first, first + schedule.sources().size)
+  are_additions(added, period, schedule.origin(0), schedule.origin(schedule.sources().size))
     and every thing, source in schedule.sources() {
-      is_supply(added, period, first + thing, source)
+      is_supply(added, period, schedule.origin(thing), source)
     }
 }
 
@@ -134,21 +137,25 @@ fn supplied_in(schedule: Schedule, period: Period) -> List<Injection> {
   proved require identical(period.run, schedule.run)
   claim are_supplies(result, schedule, period)
 
-  first = schedule.stores.size
   sources = period.sources()
   var supplies = List<Injection>()
   for at, source in sources {
-    invariant are_additions(supplies, period, first, first + schedule.sources().size)
+    invariant are_additions(
+      supplies,
+      period,
+      schedule.origin(0),
+      schedule.origin(schedule.sources().size),
+    )
     invariant every injection in supplies {
-      sources[..at].has(schedule.sources()[injection.origin - first])
+      source_of(schedule, injection.origin) is some(done) and sources[..at].has(done)
     }
 
     invariant every thing, done in schedule.sources() {
-      if sources[..at].has(done) { is_supply(supplies, period, first + thing, done) }
+      if sources[..at].has(done) { is_supply(supplies, period, schedule.origin(thing), done) }
     }
 
-    origin = first + (schedule.terminals.sources.position(source) else never)
-    prove schedule.sources()[origin - first] == source
+    origin = schedule.origin_of(schedule.terminals.sources.position(source) else never)
+    prove source_of(schedule, origin) == source
     node = period.number_of(source)
     quantity = period.layout.nodes[node].throughput
     prove quantity.value() == outflow(period.run.measured(period.number).edges, source)
@@ -159,10 +166,10 @@ fn supplied_in(schedule: Schedule, period: Period) -> List<Injection> {
   }
 
   prove every thing, source in schedule.sources() {
-    is_supply(supplies, period, first + thing, source)
+    is_supply(supplies, period, schedule.origin(thing), source)
   } by {
     if not sources.has(source) {
-      nothing_is_added(supplies, period, first + thing)
+      nothing_is_added(supplies, period, schedule.origin(thing))
       unused_has_no_flow(period.run, period.number, source)
     }
   }
@@ -208,20 +215,21 @@ pub fn blend_at(supplied: Ledger, period: Int, name: Str) -> Blend? {
   if site.flow.is_zero() { return Blend.no_flow }
   node = site.fed_node else return Blend.untraceable
 
-  first = schedule.stores.size
   level = supplied.level(period, node)
   parts = level.parts()
   shares = parts.map(((origin, fraction)) => Share {
-    source: schedule.terminals.sources.key_at(origin - first),
+    source: schedule.terminals.sources.key_at(schedule.thing_of(origin)),
     fraction,
   })
 
   prove every thing, source in schedule.sources() {
-    part_at(supplied.journal, period, name, source) == level.part(first + thing)
+    part_at(supplied.journal, period, name, source) == level.part(schedule.origin(thing))
   }
 
   prove blend.are_parts(shares, source => part_at(supplied.journal, period, name, source))
-  prove every thing, source in schedule.sources() { level.part(first + thing).top >= 0 } by {
+  prove every thing, source in schedule.sources() {
+    level.part(schedule.origin(thing)).top >= 0
+  } by {
     supply_is_never_negative(supplied.journal.course(thing), source)
   }
 

@@ -21,7 +21,7 @@ pub data Transfer {
 
 // Whether it has the schedule's stores, and mentions only those and `count` things.
 pub spec fn Transfer.fits(self, schedule: Schedule, count: Int) -> Bool {
-  @kept.size == schedule.stores.size and @is_within(schedule.stores.size + count)
+  @kept.size == schedule.stores.size and @is_within(schedule.origin(count))
 }
 
 spec fn Transfer.is_within(self, limit: Int) -> Bool {
@@ -110,7 +110,7 @@ pub proof fn join_fits(
     later.fits(schedule, count)
   claim joined.fits(schedule, count)
 
-  spec limit = schedule.stores.size + count
+  spec limit = schedule.origin(count)
   prove every at, value in joined.kept { value.is_within(0, limit) } by {
     combination.expansion_is_within(value, later.kept[at], earlier.kept, 0, limit)
   }

@@ -10,7 +10,7 @@ spec fn are_checkpoints(checkpoints: [Frozen<Checkpoint>], journal: Journal) -> 
 
 // Whether it mentions only the things that are followed, and no store.
 spec fn is_of_things(value: Combination, journal: Journal) -> Bool {
-  value.is_within(journal.schedule.stores.size, journal.limit())
+  value.is_within(journal.schedule.origin(0), journal.limit())
 }
 
 spec fn is_stock(held: [Combination], period: Int, journal: Journal) -> Bool {

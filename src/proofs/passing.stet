@@ -99,11 +99,11 @@ proof fn levels_are_within(
 }
 
 pub spec fn Solution.solves(self, schedule: Schedule, period: Period, count: Int) -> Bool {
-  limit = schedule.stores.size + count
+  limit = schedule.origin(count)
   @levels.size == period.layout.nodes.size
     and (every level in @levels { level.is_within(0, limit) })
     and @transfer.fits(schedule, count)
-    and are_additions(@added, period, schedule.stores.size, limit)
+    and are_additions(@added, period, schedule.origin(0), limit)
     and are_levels(@levels, period, schedule.stores, @added)
     and (every at, store in schedule.stores {
       is_scaled(

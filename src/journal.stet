@@ -128,71 +128,43 @@ pub spec fn Course.is_never_negative(self) -> Bool {
   }
 }
 
-// Whether a transfer is wanted for its receipts too, or only for what the stores keep.
-pub type Detail = stock | stock_and_receipts
-
 // The transfer over the periods `first..stop`. Joining halves keeps most of the work on short
 // numbers, where a period at a time wouldn't.
-pub fn Journal.across(self, first: Int, stop: Int, detail: Detail) -> Transfer {
+pub fn Journal.across(self, first: Int, stop: Int) -> Transfer {
   require 0 <= first < stop <= @solutions.size
-  claim @has_transfer(result, first, stop, detail)
+  claim @has_transfer(result, first, stop)
   decreases stop - first
 
   if stop == first + 1 {
-    solution = @solutions[first].transfer
-    found = if detail == :stock {
-      Transfer { kept: solution.kept, received: Map() }
-    } else {
-      solution
-    }
-
-    prove every thing in 0..@count { @course(thing).has_transfer(found, first, stop, detail) } by {
-      solution_transfers(@course(thing), first)
-    }
-
-    return found
+    proof period_transfers(self, first)
+    return @solutions[first].transfer
   }
 
   middle = first + (stop - first) / 2
-  earlier = @across(first, middle, detail)
-  later = @across(middle, stop, detail)
+  earlier = @across(first, middle)
+  later = @across(middle, stop)
   joined = earlier.then(later)
-  proof spans_join(self, earlier, later, joined, first, middle, stop, detail)
+  proof spans_join(self, earlier, later, joined, first, middle, stop)
   joined
 }
 
-// The transfer over some consecutive periods, up to but not including `stop`.
-pub data Stride { transfer: Transfer, stop: Int }
-
-// Begins with one period, and doubles their number until the stride is long enough, or gets to
-// `stop`.
-pub fn Journal.stride(
-  self,
-  first: Int,
-  stop: Int,
-  detail: Detail,
-  is_long_enough: pure fn(Stride) -> Bool,
-) -> Stride {
+// What that transfer keeps in the stores, without the work of finding its receipts.
+pub fn Journal.kept_across(self, first: Int, stop: Int) -> List<Combination> {
   require 0 <= first < stop <= @solutions.size
-  claim first < result.stop <= stop
-  claim @has_transfer(result.transfer, first, result.stop, detail)
+  claim @keeps(result, first, stop)
+  decreases stop - first
 
-  var stride = Stride { transfer: @across(first, first + 1, detail), stop: first + 1 }
-  while stride.stop < stop and not is_long_enough(stride) {
-    invariant first < stride.stop <= stop
-
-    // However it was split, the stride is the transfer over all of its periods.
-    invariant @has_transfer(stride.transfer, first, stride.stop, detail)
-    decreases stop - stride.stop
-
-    next = min(2 * stride.stop - first, stop)
-    later = @across(stride.stop, next, detail)
-    joined = stride.transfer.then(later)
-    proof spans_join(self, stride.transfer, later, joined, first, stride.stop, next, detail)
-    stride = Stride { transfer: joined, stop: next }
+  if stop == first + 1 {
+    proof period_transfers(self, first)
+    return @solutions[first].transfer.kept
   }
 
-  stride
+  middle = first + (stop - first) / 2
+  earlier = @kept_across(first, middle)
+  later = @kept_across(middle, stop)
+  joined = transfer.all_expanded(later, earlier)
+  proof kept_joins(self, earlier, later, joined, first, middle, stop)
+  joined
 }
 
 // How much of each thing is added in the periods `first..stop`.

@@ -8,13 +8,14 @@ part proofs/accounting
 
 import ./account { Account, are_amounts }
 import ./amounts { amount_in, has_just, values_add_up }
-import ./combination { Combination, parts_in, total_bulk, worths }
+import ./combination { Combination, parts_in, worths }
 import ./fraction { Fraction }
-import ./journal { Course, Journal, Stride, receipts_join, span_adds_up, stock_carries }
+import ./journal { Course, Journal, receipts_join, span_adds_up, stock_carries }
 import ./network { Levels }
 import ./ratio { Ratio }
+import ./strides { Stride }
 import ./terminals
-import ./transfer { Receipts, Transfer, receipt_of }
+import ./transfer { Receipts, receipt_of }
 
 // What each store holds at the start of a period.
 data Checkpoint { period: Int, held: List<Combination> }
@@ -37,13 +38,9 @@ pub fn Ledger.of(take journal: Journal) -> Ledger {
       and are_checkpoints(checkpoints, journal)
     decreases journal.solutions.size - latest.period
 
-    bulk = total_bulk(latest.held)
-    stride = journal.stride(latest.period, journal.solutions.size, :stock, so_far => {
-      is_checkpoint_due(so_far.transfer.kept, so_far.stop - latest.period, bulk)
-    })
-
+    stride = strides.to_next_checkpoint(journal, latest.period, latest.held)
     checkpoints.grow_to(stride.stop, latest)
-    held = advanced(latest.value, stride, proof_only(journal))
+    held = advanced(latest.value, stride.kept, proof_only(stride.stop), proof_only(journal))
     latest = Frozen.of(Checkpoint { period: stride.stop, held })
     checkpoints.push(latest)
   }
@@ -51,33 +48,20 @@ pub fn Ledger.of(take journal: Journal) -> Ledger {
   Ledger { journal, checkpoints }
 }
 
-// Whether a stride would be bulkier than the amounts that it's applied to, if it were doubled.
-// Where n stores supply each other, joining two strides takes n³ products, and applying one takes
-// only n² for each thing. So joining pays only while a stride's numbers are much the shorter.
-fn outweighs(stride_bulk: F64, amounts_bulk: F64) -> Bool { 2.0 * stride_bulk > amounts_bulk }
+// What each store holds at `stop`, given what the periods since the checkpoint keep.
+fn advanced(
+  start: Checkpoint,
+  kept: [Combination],
+  stop: ProofOnly<Int>,
+  journal: ProofOnly<Journal>,
+) -> List<Combination> {
+  proved require is_stock(start.held, start.period, journal),
+    journal.keeps(kept, start.period, stop)
+  claim is_stock(result, stop, journal)
 
-// Decides when to work out the stock again, given what's kept over some periods since a checkpoint
-// of this bulk. It changes only how long things take.
-fn is_checkpoint_due(kept: [Combination], periods: Int, stock_bulk: F64) -> Bool {
-  bulk = total_bulk(kept)
-  if outweighs(bulk, stock_bulk) { return true }
-
-  // A checkpoint takes long gcds, but a blend has to go back to one through every period between.
-  // So they're as close as they can be while that costs less than the blend's own long gcd.
-  periods >= 16 and 16.0 * (bulk + 32.0 * F64(periods) * F64(kept.size)) > stock_bulk
-}
-
-// What each store holds at the end of a stride that begins at the checkpoint.
-fn advanced(start: Checkpoint, stride: Stride, journal: ProofOnly<Journal>) -> List<Combination> {
-  proved require is_stock(start.held, start.period, journal)
-  proved require journal.has_transfer(stride.transfer, start.period, stride.stop, :stock)
-  claim is_stock(result, stride.stop, journal)
-
-  held = stride.transfer.kept.map(value => value.expanded(start.held))
-  prove every at, value in held {
-    is_resolved(value, stride.transfer.kept[at], start.period, journal)
-  } by {
-    stock_resolves(value, stride.transfer.kept[at], start.held, start.period, journal)
+  held = transfer.all_expanded(kept, start.held)
+  prove every at, value in held { is_resolved(value, kept[at], start.period, journal) } by {
+    stock_resolves(value, kept[at], start.held, start.period, journal)
   }
 
   held
@@ -90,8 +74,8 @@ fn Ledger.stock(self, period: Int) -> List<Combination> {
 
   latest = @checkpoints[period]
   if latest.period == period { return latest.held }
-  stride = Stride { transfer: @journal.across(latest.period, period, :stock), stop: period }
-  advanced(latest.value, stride, proof_only(@journal))
+  kept = @journal.kept_across(latest.period, period)
+  advanced(latest.value, kept, proof_only(period), proof_only(@journal))
 }
 
 // What a unit of a node's flow holds in a period.
@@ -129,12 +113,12 @@ pub fn Ledger.accounts(self, first: Int, last: Int) -> List<Account>? {
 
   schedule = @journal.schedule
   held = @stock(first)
-  span = @span(held, first, last + 1)
+  outcome = @outcome(held, first, last + 1)
   opening = @amounts(schedule.stores, held)
   added = @journal.added(first, last + 1)
-  delivered = @receipts(schedule.terminals.destinations, span.received)
-  lost = @receipts(schedule.terminals.losses, span.received)
-  closing = @amounts(schedule.stores, span.kept)
+  delivered = @receipts(schedule.terminals.destinations, outcome.received)
+  lost = @receipts(schedule.terminals.losses, outcome.received)
+  closing = @amounts(schedule.stores, outcome.closing)
   rows = List.filled_by(@journal.count, thing => {
     Account {
       opening: opening[thing],
@@ -154,10 +138,14 @@ pub fn Ledger.accounts(self, first: Int, last: Int) -> List<Account>? {
   rows
 }
 
-// Where the periods `first..stop` send each thing, given what the stores hold at their start.
-fn Ledger.span(self, opening: [Combination], first: Int, stop: Int) -> Transfer {
+// Where each thing is at the end of a span. Unlike a Transfer, it has finished amounts, which
+// mention no store's origin.
+data Outcome { received: Receipts, closing: List<Combination> }
+
+// The outcome of the periods `first..stop`, given what the stores hold at their start.
+fn Ledger.outcome(self, opening: [Combination], first: Int, stop: Int) -> Outcome {
   proved require 0 <= first <= stop <= @journal.solutions.size, is_stock(opening, first, @journal)
-  claim is_stock(result.kept, stop, @journal)
+  claim is_stock(result.closing, stop, @journal)
     and are_receipts(result.received, first, stop, @journal)
 
   var at = first, held = copy opening, received = Receipts()
@@ -165,15 +153,7 @@ fn Ledger.span(self, opening: [Combination], first: Int, stop: Int) -> Transfer 
     invariant is_stock(held, at, @journal) and are_receipts(received, first, at, @journal)
     decreases stop - at
 
-    bulk = total_bulk(held)
-    per_store = bulk / F64(max(held.size, 1))
-    stride = @journal.stride(at, stop, :stock_and_receipts, so_far => {
-      outweighs(
-        so_far.transfer.bulk(),
-        bulk + bulk_of_totals(received, so_far.transfer.received, per_store),
-      )
-    })
-
+    stride = strides.through_span(@journal, at, stop, held, received)
     spec before = received
     transfer.add_receipts(edit received, stride.transfer.received, held)
     proof receipts_grow(received, before, stride, held, first, at, @journal)
@@ -181,16 +161,7 @@ fn Ledger.span(self, opening: [Combination], first: Int, stop: Int) -> Transfer 
     held = @stock(at)
   }
 
-  Transfer { kept: held, received }
-}
-
-// The bulk of the totals that more receipts would be added to. An end that has none yet will get
-// one that's about as bulky as a store's stock.
-fn bulk_of_totals(totals: Receipts, more: Receipts, per_store: F64) -> F64 {
-  var bulk = 0.0
-  for end, _ in more { bulk += totals.get(end)?.bulk() else per_store }
-
-  bulk
+  Outcome { received, closing: held }
 }
 
 // How much of each thing these ends received.

@@ -1,7 +1,7 @@
 // Where one or more consecutive periods send what the stores hold at their start, and what's added
 // during them. Origin n stands for what store n holds at the start.
 
-import ./combination { Combination, total_bulk, worths }
+import ./combination { Combination, worths }
 import ./ratio { Ratio }
 import ./schedule { Schedule }
 
@@ -29,20 +29,28 @@ spec fn Transfer.is_within(self, limit: Int) -> Bool {
     and every _, value in @received { value.is_within(0, limit) }
 }
 
-pub fn Transfer.bulk(self) -> F64 {
-  var bits = total_bulk(@kept)
-  for _, value in @received { bits += value.bulk() }
-
-  bits
-}
-
 // These periods, followed by the ones that come next.
 pub fn Transfer.then(self, later: Transfer) -> Transfer {
   claim result.is_join_of(self, later)
 
   var received = copy @received
   add_receipts(edit received, later.received, @kept)
-  Transfer { kept: later.kept.map(held => held.expanded(@kept)), received }
+  Transfer { kept: all_expanded(later.kept, @kept), received }
+}
+
+// Puts what the stores held into values that are in terms of that.
+pub fn all_expanded(values: [Combination], held: [Combination]) -> List<Combination> {
+  claim are_expansions(result, values, held)
+
+  values.map(value => value.expanded(held))
+}
+
+pub spec fn are_expansions(
+  found: [Combination],
+  values: [Combination],
+  held: [Combination],
+) -> Bool {
+  found.size == values.size and every at, value in found { value.is_expansion_of(values[at], held) }
 }
 
 // Adds later receipts, which are in terms of what the stores then held.
@@ -74,11 +82,9 @@ fn plus_expanded(first: read Combination?, more: Combination, held: [Combination
 }
 
 pub spec fn Transfer.is_join_of(self, earlier: Transfer, later: Transfer) -> Bool {
-  @kept.size == later.kept.size
-    and (every at, value in @kept { value.is_expansion_of(later.kept[at], earlier.kept) })
-    and every end: Text {
-      is_sum(@received.get(end), earlier.received.get(end), later.received.get(end), earlier.kept)
-    }
+  are_expansions(@kept, later.kept, earlier.kept) and every end: Text {
+    is_sum(@received.get(end), earlier.received.get(end), later.received.get(end), earlier.kept)
+  }
 }
 
 // Whether the sum is the first, plus the second with the stock put in. Either may be missing.
@@ -170,10 +176,26 @@ pub proof fn join_is_worth(
     sum_is_worth(joined.received, earlier.received, later.received, end, earlier.kept, held, origin)
   }
 
-  prove every at, value in joined.kept {
-    value.worth(held, origin) == later.kept[at].worth(between, origin)
+  expansions_are_worth(joined.kept, later.kept, earlier.kept, held, origin)
+}
+
+pub proof fn expansions_are_worth(
+  joined: [Combination],
+  later: [Combination],
+  earlier: [Combination],
+  held: [Ratio],
+  origin: Int,
+) {
+  require are_expansions(joined, later, earlier)
+  require held.size == earlier.size <= Size.max_items(), held.size <= origin <= Int.max_value()
+
+  spec between = worths(earlier, held, origin)
+  claim worths(joined, held, origin) == worths(later, between, origin)
+
+  prove every at, value in joined {
+    value.worth(held, origin) == later[at].worth(between, origin)
   } by {
-    combination.expansion_is_worth(value, later.kept[at], earlier.kept, held, origin)
+    combination.expansion_is_worth(value, later[at], earlier, held, origin)
   }
 }
 

@@ -115,7 +115,7 @@ proof fn receipts_grow(
 
   require 0 <= first <= at < stride.stop <= journal.solutions.size
   require is_stock(held, at, journal), are_receipts(before, first, at, journal)
-  require journal.has_transfer(stride.transfer, at, stride.stop, :stock_and_receipts)
+  require journal.has_transfer(stride.transfer, at, stride.stop)
   require every end: Text {
     transfer.is_sum(after.get(end), before.get(end), more.get(end), held)
   }

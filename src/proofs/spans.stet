@@ -13,15 +13,9 @@ internal spec fn Course.amounts(self, period: Int) -> [Ratio] {
 
 internal spec fn Course.ends(self) -> [Text] { @journal.schedule.ends() }
 
-internal spec fn Course.has_transfer(
-  self,
-  transfer: Transfer,
-  first: Int,
-  stop: Int,
-  detail: Detail,
-) -> Bool {
+internal spec fn Course.has_transfer(self, transfer: Transfer, first: Int, stop: Int) -> Bool {
   worths(transfer.kept, @amounts(first), @origin) == @amounts(stop)
-    and (detail == :stock or @has_receipts(transfer.received, first, stop))
+    and @has_receipts(transfer.received, first, stop)
 }
 
 internal spec fn Course.has_receipts(self, received: Receipts, first: Int, stop: Int) -> Bool {
@@ -30,15 +24,19 @@ internal spec fn Course.has_receipts(self, received: Receipts, first: Int, stop:
   }
 }
 
-pub spec fn Journal.has_transfer(
-  self,
-  transfer: Transfer,
-  first: Int,
-  stop: Int,
-  detail: Detail,
-) -> Bool {
+pub spec fn Journal.has_transfer(self, transfer: Transfer, first: Int, stop: Int) -> Bool {
   transfer.fits(@schedule, @count)
-    and every thing in 0..@count { @course(thing).has_transfer(transfer, first, stop, detail) }
+    and every thing in 0..@count { @course(thing).has_transfer(transfer, first, stop) }
+}
+
+// Whether it's what the stores hold at `stop`, in terms of what they held at `first`.
+pub spec fn Journal.keeps(self, kept: [Combination], first: Int, stop: Int) -> Bool {
+  kept.size == @schedule.stores.size
+    and (every value in kept { value.is_within(0, @limit()) })
+    and every thing in 0..@count {
+      course = @course(thing)
+      worths(kept, course.amounts(first), course.origin) == course.amounts(stop)
+    }
 }
 
 pub proof fn passages_are_valid(course: Course, period: Int) {
@@ -95,15 +93,50 @@ pub proof fn course_mixes_evenly(course: Course) {
 
 proof fn solution_transfers(course: Course, period: Int) {
   require 0 <= period < course.journal.solutions.size
-  claim course.has_transfer(
-    course.journal.solutions[period].transfer,
-    period,
-    period + 1,
-    :stock_and_receipts,
-  )
+  claim course.has_transfer(course.journal.solutions[period].transfer, period, period + 1)
 
   passages_are_valid(course, period)
   transfer_is_true(course.at(period))
+}
+
+proof fn period_transfers(journal: Journal, period: Int) {
+  require 0 <= period < journal.solutions.size
+
+  spec own = journal.solutions[period].transfer
+  claim journal.has_transfer(own, period, period + 1)
+    and journal.keeps(own.kept, period, period + 1)
+
+  prove every thing in 0..journal.count {
+    journal.course(thing).has_transfer(own, period, period + 1)
+  } by {
+    solution_transfers(journal.course(thing), period)
+  }
+}
+
+pub proof fn kept_joins(
+  journal: Journal,
+  earlier: [Combination],
+  later: [Combination],
+  joined: [Combination],
+  first: Int,
+  middle: Int,
+  stop: Int,
+) {
+  require journal.keeps(earlier, first, middle), journal.keeps(later, middle, stop)
+  require transfer.are_expansions(joined, later, earlier)
+  claim journal.keeps(joined, first, stop)
+
+  prove every at, value in joined { value.is_within(0, journal.limit()) } by {
+    combination.expansion_is_within(value, later[at], earlier, 0, journal.limit())
+  }
+
+  prove every thing in 0..journal.count {
+    course = journal.course(thing)
+    worths(joined, course.amounts(first), course.origin) == course.amounts(stop)
+  } by {
+    spec course = journal.course(thing)
+    transfer.expansions_are_worth(joined, later, earlier, course.amounts(first), course.origin)
+  }
 }
 
 pub proof fn receipts_join(course: Course, first: Int, middle: Int, stop: Int, name: Text) {
@@ -130,13 +163,11 @@ proof fn transfers_join(
   first: Int,
   middle: Int,
   stop: Int,
-  detail: Detail,
 ) {
   require 0 <= first < middle < stop <= course.journal.solutions.size
-  require course.has_transfer(earlier, first, middle, detail),
-    course.has_transfer(later, middle, stop, detail)
+  require course.has_transfer(earlier, first, middle), course.has_transfer(later, middle, stop)
   require joined.is_join_of(earlier, later)
-  claim course.has_transfer(joined, first, stop, detail)
+  claim course.has_transfer(joined, first, stop)
 
   transfer.join_is_worth(joined, earlier, later, course.amounts(first), course.origin)
   prove every name in course.ends() {
@@ -147,7 +178,7 @@ proof fn transfers_join(
   }
 }
 
-proof fn spans_join(
+pub proof fn spans_join(
   journal: Journal,
   earlier: Transfer,
   later: Transfer,
@@ -155,18 +186,17 @@ proof fn spans_join(
   first: Int,
   middle: Int,
   stop: Int,
-  detail: Detail,
 ) {
   require 0 <= first < middle < stop <= journal.solutions.size, joined.is_join_of(earlier, later)
-  require journal.has_transfer(earlier, first, middle, detail)
-  require journal.has_transfer(later, middle, stop, detail)
-  claim journal.has_transfer(joined, first, stop, detail)
+  require journal.has_transfer(earlier, first, middle)
+  require journal.has_transfer(later, middle, stop)
+  claim journal.has_transfer(joined, first, stop)
 
   transfer.join_fits(joined, earlier, later, journal.schedule, journal.count)
   prove every thing in 0..journal.count {
-    journal.course(thing).has_transfer(joined, first, stop, detail)
+    journal.course(thing).has_transfer(joined, first, stop)
   } by {
-    transfers_join(journal.course(thing), earlier, later, joined, first, middle, stop, detail)
+    transfers_join(journal.course(thing), earlier, later, joined, first, middle, stop)
   }
 }
 

@@ -226,6 +226,12 @@ pub fn blend_at(supplied: Ledger, period: Int, name: Str) -> Blend? {
     part_at(supplied.journal, period, name, source) == level.part(schedule.origin(thing))
   }
 
+  // The prover needs a long search to find each source's share, unless it's told where that is.
+  prove every at, (origin, _) in parts { source_of(schedule, origin) == shares[at].source }
+  prove every thing, source in schedule.sources() {
+    level.part(schedule.origin(thing)).top == 0 or any share in shares { share.source == source }
+  }
+
   prove blend.are_parts(shares, source => part_at(supplied.journal, period, name, source))
   prove every thing, source in schedule.sources() {
     level.part(schedule.origin(thing)).top >= 0

@@ -116,10 +116,7 @@ proof fn floors_agree(a: Int, b: Int, c: Int, d: Int) {
   claim if a * d == c * b { a.floor_div(b) == c.floor_div(d) }
 
   spec floor = a.floor_div(b)
-  if a * d == c * b {
-    prove floor * b * d <= a * d < (floor + 1) * b * d
-    prove floor * d <= c < (floor + 1) * d
-  }
+  if a * d == c * b { prove floor * d <= c < (floor + 1) * d }
 }
 
 pub fn Fraction.neg(self) -> Fraction {

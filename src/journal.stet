@@ -155,6 +155,7 @@ pub fn Journal.kept_across(self, first: Int, stop: Int) -> List<Combination> {
   decreases stop - first
 
   if stop == first + 1 {
+    // One period's own transfer is true of its stock too.
     proof period_transfers(self, first)
     return @solutions[first].transfer.kept
   }

@@ -24,6 +24,7 @@ pub fn to_next_checkpoint(journal: Journal, first: Int, held: [Combination]) -> 
   var kept = journal.kept_across(first, first + 1), reached = first + 1
   while reached < journal.solutions.size
       and not is_checkpoint_due(kept, reached - first, stock_bulk) {
+    // However it was split, it's what all of its periods keep.
     invariant first < reached <= journal.solutions.size and journal.keeps(kept, first, reached)
     decreases journal.solutions.size - reached
 
@@ -53,6 +54,7 @@ pub fn through_span(
   stock_bulk = total_bulk(held)
   var so_far = journal.across(first, first + 1), reached = first + 1
   while reached < stop and not is_ready_to_apply(so_far, totals, stock_bulk) {
+    // However it was split, it's the transfer over all of its periods.
     invariant first < reached <= stop and journal.has_transfer(so_far, first, reached)
     decreases stop - reached
 

@@ -176,6 +176,7 @@ pub proof fn join_is_worth(
     sum_is_worth(joined.received, earlier.received, later.received, end, earlier.kept, held, origin)
   }
 
+  // This gives the first claim, on what's kept.
   expansions_are_worth(joined.kept, later.kept, earlier.kept, held, origin)
 }
 

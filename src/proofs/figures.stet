@@ -66,6 +66,7 @@ proof fn unchanged_counts_alike(row: Account, store: Text, step: Fraction) {
     row.counted(:opening(store), step) == row.counted(:closing(store), step)
   }
 
+  // An edited Account may list a zero at one end, and leave the store out at the other.
   if row.opening.get(store) is some(first) { rounding.zero_is_nearest(first, step) }
   if row.closing.get(store) is some(last) {
     rounding.zero_is_nearest(last, step)
@@ -171,6 +172,8 @@ proof fn slots_add_up(row: Account, amount: fn(Slot) -> Ratio) {
   ratio.sums_match(closing, amount, row.closing.keys(), name => amount(:closing(name)))
   ratio.sums_match(opening, amount, row.opening.keys(), name => amount(:opening(name)))
   ratio.sums_join(delivered, lost, amount)
+
+  // With the closing stock, that's all that went.
   ratio.sums_join(delivered + lost, closing, amount)
   sides_cancel(row.slots(), delivered + lost + closing, opening + [Slot.added], amount)
 }

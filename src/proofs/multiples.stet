@@ -156,9 +156,6 @@ proof fn nearest_is_unique(steps: Int, top: Int, unit: Int) {
 proof fn nearest_is_opposite(top: Int, unit: Int) {
   require unit > 0
   claim half_even(-top, unit) == -half_even(top, unit)
-
-  nearest_is_unique(half_even(top, unit), top, unit)
-  nearest_is_unique(-half_even(top, unit), -top, unit)
 }
 
 proof fn multiples_are_known(steps: Int, step: Ratio) {
@@ -203,6 +200,4 @@ pub proof fn nearest_is_by_value(one: Fraction, other: Fraction, step: Fraction)
 pub proof fn zero_is_nearest(figure: Fraction, step: Fraction) {
   require step.numerator.value() > 0
   claim if figure.value().top == 0 { nearest(figure, step) == ratio.of(0) }
-
-  nearest_is_unique(0, 0, figure.denominator.value() * step.numerator.value())
 }

@@ -1,4 +1,5 @@
-// Traces known flows back to their sources by proportional mixing.
+// Traces known flows back to their sources by proportional mixing. MAINTAINING.md explains the
+// words that the modules use, and which to read first.
 
 pub module
 

@@ -36,7 +36,7 @@
 - Every period has all the sources, destinations, losses and stores, and just the junctions that its own edges name. An empty store that nothing enters has no flow.
 
 ### Rounded rows
-- Of figures in one group that were equally near to halfway, destinations move before losses, closing stock before opening stock, and names in the row's order.
+- Of figures in one group that were equally near to halfway, the first moves: destinations before losses, closing stock before opening stock, and names in the row's order.
 - A recipient that's left out of a rounded Allocation is still known to `received_by`, which gives zero. `share_of` divides the rounded figures.
 - An Account that a caller built or edited so that it doesn't add up is rounded like any other. If no moves that are allowed can make it add up, each figure stays at its nearest multiple.
 

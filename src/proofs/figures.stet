@@ -61,7 +61,8 @@ spec fn Account.counted(self, slot: Slot, step: Fraction) -> Ratio {
 }
 
 proof fn unchanged_counts_alike(row: Account, store: Text, step: Fraction) {
-  require step.numerator.value() > 0
+  // A proof's text has no limit, but a Slot's does. A name that's in the row is known to fit.
+  require step.numerator.value() > 0, row.opening.has(store) or row.closing.has(store)
   claim if row.is_unchanged(store) {
     row.counted(:opening(store), step) == row.counted(:closing(store), step)
   }
@@ -131,7 +132,9 @@ proof fn figures_are_rounded(
   prove every store: Text {
     if exact.is_unchanged(store) { found.is_unchanged(store) }
   } by {
-    unchanged_counts_alike(exact, store, step)
+    if exact.opening.has(store) or exact.closing.has(store) {
+      unchanged_counts_alike(exact, store, step)
+    }
   }
 }
 
